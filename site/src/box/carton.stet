@@ -3,7 +3,7 @@
 // Panels are measured from crease to crease, along the middle of the card. Wherever a flap folds in
 // behind a wall, the box grows by one thickness and the flap's crease is set in by one.
 import json { Json }
-import ./panels { Panel, Style }
+import ./panels { Hinge, Panel, Style }
 import ./plane { Point, Rect, mm, rect }
 import ./solid { Cuboid, Lie, Point3, point3 }
 
@@ -76,6 +76,13 @@ pub fn Carton.area(self, panel: Panel) -> Rect {
   require @style.has(panel)
 
   @piece(panel).area
+}
+
+// The stretch of edge that a panel shares with its parent.
+pub fn Carton.crease(self, panel: Panel, hinge: Hinge) -> Rect {
+  require @style.hinge(panel) == hinge
+
+  @area(panel).shared_with(@area(hinge.parent))
 }
 
 // The rectangle that the whole flat pattern takes.

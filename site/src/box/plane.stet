@@ -70,6 +70,15 @@ pub fn Rect.joined(self, other: Rect) -> Rect {
   }
 }
 
+pub fn Rect.shared_with(self, other: Rect) -> Rect {
+  Rect {
+    left: max(@left, other.left),
+    top: max(@top, other.top),
+    right: min(@right, other.right),
+    bottom: min(@bottom, other.bottom),
+  }
+}
+
 // One side, as a rectangle with no thickness.
 pub fn Rect.edge(self, side: Side) -> Rect {
   match side {

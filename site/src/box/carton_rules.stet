@@ -1,0 +1,113 @@
+// What's proved about every carton. The first proofs show that a piece's place in the box is where
+// folding the flat sheet really puts it, and the others build on that.
+import ./carton { Carton, Piece }
+import ./panels { Face, Hinge, Panel, Style }
+import ./plane { Point }
+import ./solid { Direction, Point3, point3 }
+
+// A panel stays joined to its parent all along their crease, and turns a right angle toward the
+// parent's plain side.
+pub proof fn folds_on_its_crease(carton: Carton, panel: Panel, hinge: Hinge, at: Point) {
+  require carton.style.hinge(panel) == hinge
+
+  spec (child, parent) = (carton.piece(panel), carton.piece(hinge.parent))
+  spec crease = carton.crease(panel, hinge)
+  claim crease.width() >= 0 and crease.height() >= 0 and crease.width() + crease.height() > 0
+  claim if crease.has(at) {
+    child.area.edge(hinge.side.opposite()).has(at) and parent.area.edge(hinge.side).has(at)
+  }
+
+  claim if crease.has(at) { child.fold(at) == parent.fold(at) }
+  claim child.lie.toward(hinge.side) == parent.lie.inward
+}
+
+// So that covers every panel but the front, which stays where it is.
+claim every style: Style {
+  every panel: Panel {
+    (style.hinge(panel) is not none) == (style.has(panel) and panel != :front)
+  }
+}
+
+// No piece is mirrored: its print is on the side that faces away from `inward`.
+pub proof fn keeps_its_print_side(carton: Carton, panel: Panel) {
+  require carton.style.has(panel)
+
+  spec lie = carton.piece(panel).lie
+  claim is_right_handed(lie.across, lie.down, lie.inward)
+}
+
+// Whether the cross product of the first two directions is the third.
+pub spec fn is_right_handed(first: Direction, second: Direction, third: Direction) -> Bool {
+  origin = point3(0, 0, 0)
+  (a, b, c) = (origin.moved(first, 1), origin.moved(second, 1), origin.moved(third, 1))
+  c.x == a.y * b.z - a.z * b.y and c.y == a.z * b.x - a.x * b.z and c.z == a.x * b.y - a.y * b.x
+}
+
+// The pattern can be cut from one sheet: every panel has some size, and none overlaps another.
+pub proof fn lies_flat(carton: Carton, panel: Panel, other: Panel) {
+  require carton.style.has(panel) and carton.style.has(other)
+  claim carton.area(panel).width() > 0 and carton.area(panel).height() > 0
+  claim panel == other or not carton.area(panel).overlaps(carton.area(other))
+}
+
+// Every bit of card, flaps included and through its whole thickness, keeps the allowance from the
+// product. `sunk` is how far the bit is from the middle of the card.
+pub proof fn clears_the_product(carton: Carton, panel: Panel, at: Point, sunk: Int) {
+  require carton.style.has(panel) and carton.area(panel).has(at)
+  require -carton.thickness <= 2 * sunk <= carton.thickness
+
+  spec (product, gap) = (carton.product(), carton.allowance)
+  spec bit = carton.piece(panel).fold(at).moved(carton.piece(panel).lie.inward, sunk)
+  claim product.size() == point3(carton.width, carton.height, carton.depth)
+  claim bit.x <= product.low.x - gap
+    or bit.x >= product.high.x + gap
+    or bit.y <= product.low.y - gap
+    or bit.y >= product.high.y + gap
+    or bit.z <= product.low.z - gap
+    or bit.z >= product.high.z + gap
+}
+
+// The product is inside the box and not beside it, and the box is no looser than it has to be. Past
+// the allowance there's half a wall, and at most one flap.
+pub proof fn holds_the_product(carton: Carton, face: Face) {
+  require carton.style.has(face.panel())
+
+  spec (product, wall) = (carton.product(), carton.piece(face.panel()))
+  spec side = max(product.low.reach(face.outward), product.high.reach(face.outward))
+  spec gap = wall.corner.reach(face.outward) - side
+  claim carton.thickness <= 2 * (gap - carton.allowance) <= 3 * carton.thickness
+}
+
+// A face shows its print to the outside, and no card is ever in front of it. So nothing hides it.
+pub proof fn shows_its_faces(carton: Carton, face: Face, other: Panel, at: Point) {
+  require carton.style.has(face.panel()) and carton.style.has(other)
+  require carton.area(other).has(at)
+
+  spec wall = carton.piece(face.panel())
+  claim wall.lie.inward == face.outward.opposite()
+  claim carton.piece(other).fold(at).reach(face.outward) <= wall.corner.reach(face.outward)
+}
+
+// The glue tab lies against the inside of a wall, exactly one thickness in, and within its edges.
+pub proof fn can_be_glued(carton: Carton, at: Point) {
+  require carton.area(:glue_tab).has(at)
+
+  spec wall = carton.piece(if carton.style == :tuck { :left } else { :back })
+  spec tab = carton.piece(:glue_tab)
+  claim tab.lie.inward == wall.lie.inward
+  claim is_on(wall, tab.fold(at).moved(wall.lie.inward, -carton.thickness))
+}
+
+spec fn is_on(piece: Piece, spot: Point3) -> Bool {
+  (corner, lie) = (piece.corner, piece.lie)
+  spot.reach(lie.inward) == corner.reach(lie.inward)
+    and 0 <= spot.reach(lie.across) - corner.reach(lie.across) <= piece.area.width()
+    and 0 <= spot.reach(lie.down) - corner.reach(lie.down) <= piece.area.height()
+}
+
+// The box can be closed: two panels never want the same place, except at their very edges.
+pub proof fn closes(carton: Carton, panel: Panel, other: Panel, at: Point) {
+  require carton.style.has(panel) and carton.style.has(other) and panel != other
+  require carton.area(panel).grown(-1).has(at)
+  claim not is_on(carton.piece(other), carton.piece(panel).fold(at))
+}
