@@ -4,8 +4,8 @@
 // behind a wall, the box grows by one thickness and the flap's crease is set in by one.
 import json { Json }
 import ./panels { Hinge, Panel, Style }
-import ./plane { Point, Rect, mm, rect }
-import ./solid { Cuboid, Lie, Point3, point3 }
+import ../geometry/plane { Point, Rect, mm, rect }
+import ../geometry/solid { Cuboid, Lie, Point3, point3 }
 
 pub type ProductLength = Int where 10 * mm <= it <= 600 * mm
 pub type Thickness = Int where 200 <= it <= 3 * mm and it % 10 == 0

@@ -1,8 +1,5 @@
-import ./plane { point }
-
-fn gadget(style: Style) -> Carton {
-  Carton { style, width: 60 * mm, height: 90 * mm, depth: 30 * mm, thickness: 500, allowance: mm }
-}
+import ../geometry/plane { point }
+import ../helpers { gadget }
 
 test "a tuck box allows for its walls and flaps" {
   carton = gadget(:tuck)

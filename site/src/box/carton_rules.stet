@@ -2,8 +2,8 @@
 // folding the flat sheet really puts it, and the others build on that.
 import ./carton { Carton, Piece }
 import ./panels { Face, Hinge, Panel, Style }
-import ./plane { Point }
-import ./solid { Direction, Point3, point3 }
+import ../geometry/plane { Point }
+import ../geometry/solid { Direction, Point3, point3 }
 
 // A panel stays joined to its parent all along their crease, and turns a right angle toward the
 // parent's plain side.

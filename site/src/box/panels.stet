@@ -1,7 +1,7 @@
 // The pieces that a box is made of, and which is hinged to which.
 import json { Json }
-import ./plane { Side }
-import ./solid { Direction }
+import ../geometry/plane { Side }
+import ../geometry/solid { Direction }
 
 pub table Style | label: Str {
   tuck          | "Tuck box"

@@ -1,0 +1,129 @@
+// The markings that a cutter needs: where to cut, where to crease and where to glue.
+import ../geometry/plane { Point, Rect, Side, mm, point }
+import ../geometry/shape { Shape, Step, polygon, polyline }
+import ./carton { Carton }
+import ./panels { Panel }
+
+// The colors are the ones that print shops commonly expect.
+pub table Marking | label: Str | color: Literal {
+  cut             | "Cut"      | "#e4002b"
+  crease          | "Crease"   | "#0072ce"
+  glue            | "Glue"     | "#00a651"
+}
+
+pub fn marking(carton: Carton, kind: Marking) -> Shape {
+  match kind {
+    :cut => cut_line(carton)
+    :crease => creases(carton)
+    :glue => glue_patch(carton)
+  }
+}
+
+// One panel's own outline.
+pub fn outline(carton: Carton, panel: Panel) -> Shape {
+  if panel.face() is none and carton.style.hinge(panel) is some(hinge) {
+    closed(flap_edge(carton, panel, hinge.side))
+  } else {
+    polygon(carton.area(panel).corners())
+  }
+}
+
+// The whole pattern is a single closed cut, so a knife never has to be lifted.
+fn cut_line(carton: Carton) -> Shape {
+  var steps = List<Step>()
+  for side in Side.all { steps.append(walk_side(carton, :front, side)) }
+  closed(steps)
+}
+
+// Goes clockwise along one side of a face, and round whatever hangs from that side.
+fn walk_side(carton: Carton, face: Panel, side: Side) -> Shape {
+  var steps: List<Step> = [:line(first_corner(carton.area(face), side))]
+  child = Panel.all.first_where(
+    panel => carton.style.hinge(panel) == panels.Hinge { parent: face, side }
+  ) else return steps
+
+  if child.face() is none { return steps + flap_edge(carton, child, side) }
+  for next in [side.turned(:left), side, side.clockwise()] {
+    steps.append(walk_side(carton, child, next))
+  }
+
+  steps.push(:line(first_corner(carton.area(child), side.opposite())))
+  steps
+}
+
+// The corner where a side begins, going clockwise.
+fn first_corner(area: Rect, side: Side) -> Point { area.corners()[Int(side)] }
+
+// Makes a closed shape of a run of lines and curves, and leaves out the lines of no length.
+fn closed(steps: [Step]) -> Shape {
+  start = steps[0].end() else panic("an edge begins with a line")
+  var shape: List<Step> = [:move(start)]
+  for step in steps {
+    if step.end() != shape.last()?.end() { shape.push(step) }
+  }
+
+  shape + [Step.close]
+}
+
+// A flap's free edge, clockwise, for a flap that hangs from this side of its parent.
+fn flap_edge(carton: Carton, flap: Panel, side: Side) -> Shape {
+  area = carton.area(flap)
+  (length, depth) = if side.is_sideways() {
+    (area.height(), area.width())
+  } else {
+    (area.width(), area.height())
+  }
+
+  profile(flap, length, depth).map(step => step.mapped(at => match side {
+    :top => point(area.left + at.x, area.bottom - at.y)
+    :right => point(area.left + at.y, area.top + at.x)
+    :bottom => point(area.right - at.x, area.top + at.y)
+    :left => point(area.right - at.y, area.bottom - at.x)
+  }))
+}
+
+// A flap's shape, where x runs along its crease and y runs out from it. Corners are rounded or
+// tapered, so that the flap slides in.
+fn profile(flap: Panel, length: Int, depth: Int) -> Shape {
+  if flap is :top_tuck | :bottom_tuck {
+    radius = min(depth * 2 / 3, length / 3)
+    return [
+      :line(point(0, 0)),
+      :line(point(0, depth - radius)),
+      :curve(point(0, depth), point(radius, depth)),
+      :line(point(length - radius, depth)),
+      :curve(point(length, depth), point(length, depth - radius)),
+      :line(point(length, 0)),
+    ]
+  }
+
+  taper = taper_of(length, depth)
+  [
+    :line(point(0, 0)),
+    :line(point(taper, depth)),
+    :line(point(length - taper, depth)),
+    :line(point(length, 0)),
+  ]
+}
+
+fn taper_of(length: Int, depth: Int) -> Int { min(depth / 4, length / 6) }
+
+fn creases(carton: Carton) -> Shape {
+  var lines = List<Step>()
+  for panel in carton.style.panels() {
+    hinge = carton.style.hinge(panel) else continue
+    crease = carton.crease(panel, hinge)
+    lines.append(polyline([point(crease.left, crease.top), point(crease.right, crease.bottom)]))
+  }
+
+  lines
+}
+
+// Glue stays clear of the tab's edges, where it would squeeze out. In both styles the tab hangs
+// from the right of its parent.
+fn glue_patch(carton: Carton) -> Shape {
+  tab = carton.area(:glue_tab)
+  margin = min(2 * mm, tab.width() / 4)
+  taper = taper_of(tab.height(), tab.width())
+  polygon(Rect { ..tab, top: tab.top + taper, bottom: tab.bottom - taper }.grown(-margin).corners())
+}

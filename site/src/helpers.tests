@@ -1,0 +1,34 @@
+// What several test files share.
+import ./box/carton { Carton }
+import ./box/panels { Style }
+import ./geometry/plane { Point, mm, point }
+import ./geometry/shape { Step }
+
+// Its tuck box is 63 × 93.5 × 33.5 mm from crease to crease.
+pub fn gadget(style: Style) -> Carton {
+  Carton { style, width: 60 * mm, height: 90 * mm, depth: 30 * mm, thickness: 500, allowance: mm }
+}
+
+// The straight pieces of a shape, with each curve taken as the line between its ends.
+pub fn segments(shape: [Step]) -> List<(Point, Point)> {
+  var found = List<(Point, Point)>(), start = point(0, 0), pen = point(0, 0)
+  for step in shape {
+    to = step.end() else start
+    if step is :move(_) { start = to } else { found.push((pen, to)) }
+    pen = to
+  }
+
+  found
+}
+
+// Whether a point is painted when the shape is filled by the nonzero rule, as SVG and PDF do.
+pub fn covers(shape: [Step], at: Point) -> Bool {
+  var winding = 0
+  for (from, to) in segments(shape) {
+    side = (to.x - from.x) * (at.y - from.y) - (to.y - from.y) * (at.x - from.x)
+    if from.y <= at.y < to.y and side > 0 { winding += 1 }
+    if to.y <= at.y < from.y and side < 0 { winding -= 1 }
+  }
+
+  winding != 0
+}
