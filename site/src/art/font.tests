@@ -1,0 +1,36 @@
+import ../geometry/plane { mm }
+import ../helpers { covers }
+
+test "an L stands on its baseline, with its stem on the left" (font: Font) {
+  letter = font.write("L", 100 * mm, point(0, 0))
+  expect letter.all(step => step.is_in(plane.rect(0, -73 * mm, 65 * mm, 73 * mm)))
+  expect covers(letter, point(16 * mm, -50 * mm)) and covers(letter, point(40 * mm, -2 * mm))
+  expect not covers(letter, point(45 * mm, -50 * mm))
+}
+
+test "an o has a hole, and an accent is drawn above its letter" {
+  expect not covers(Font.bold.write("o", 1000, point(0, 0)), point(310, -270))
+  (plain, accented) =
+    (Font.bold.write("e", 1000, point(0, 0)), Font.bold.write("é", 1000, point(0, 0)))
+  expect accented[..plain.size] == plain
+  expect accented.size > plain.size
+  expect accented[plain.size..].all(step => step.is_in(plane.rect(100, -850, 500, 250)))
+}
+
+test "pairs are kerned, except in the font of fixed width" {
+  expect Font.bold.width("AV", 1000) < Font.bold.width("A", 1000) + Font.bold.width("V", 1000)
+  expect Font.mono.width("AVil", 10 * mm) == 24_080
+}
+
+test "a letter that the font lacks gets a stand-in" (font: Font) {
+  expect font.has('ß') and font.has('Ж') and not font.has('箱')
+  expect font.write("箱", mm, point(0, 0)) == font.write(stand_in, mm, point(0, 0))
+}
+
+test "every glyph in the files can be read" {
+  for font in Font.all {
+    for name, _ in entries[Int(font)] {
+      expect font.glyph(name).all(step => step.is_in(plane.rect(-700, -1200, 2200, 1600)))
+    }
+  }
+}
