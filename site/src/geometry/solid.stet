@@ -53,6 +53,13 @@ pub fn Lie.toward(self, side: Side) -> Direction {
   }
 }
 
+// The side of the piece that points this way, which has to be a way along the card.
+pub fn Lie.side_toward(self, direction: Direction) -> Side {
+  if direction == @across { return :right }
+  if direction == @down { return :bottom }
+  if direction == @across.opposite() { :left } else { :top }
+}
+
 // The lie of a piece that's hinged on one side of this one, and is folded a right angle away from
 // the print.
 pub fn Lie.folded_at(self, side: Side) -> Lie {
