@@ -1,0 +1,54 @@
+// A run of boxes, and the serial number of each.
+import json { Json }
+
+pub const longest_prefix = 10
+pub const highest_first = 99_999_999
+pub const largest_run = 250
+
+// These are the characters that any barcode scanner, file system and spreadsheet takes as they are.
+pub type Prefix = Text where is_prefix(it)
+pub type FirstNumber = Int where 0 <= it <= highest_first
+pub type BoxCount = Int where 1 <= it <= largest_run
+
+fn is_prefix(text: Str) -> Bool {
+  text.size <= longest_prefix
+    and not text.starts_with("-")
+    and text.bytes.all(c => c is 'A'..='Z' | '0'..='9' | '-')
+}
+
+pub data Run { prefix: Prefix, first: FirstNumber, count: BoxCount }
+pub Run is Json
+
+// `box` counts from zero.
+pub fn Run.serial(self, box: Int) -> Text {
+  require 0 <= box < @count
+
+  "{@prefix}{(@first + box).zero_pad(4)}"
+}
+
+// There's a serial for every box, and no two are the same text.
+pub fn Run.serials(self) -> List<Text> {
+  claim result.size == @count
+  claim every box in 0..@count { result[box] == @serial(box) }
+  claim every later in 0..result.size {
+    every earlier in 0..later { result[earlier] != result[later] }
+  }
+
+  List.filled_by(@count, box => @serial(box))
+}
+
+// The run that carries on where this one stops, if the numbers go that high.
+pub fn Run.next(self) -> Run? { Run { ..self, first: try FirstNumber.of(@first + @count) } }
+
+pub proof fn next_run_repeats_nothing(run: Run, next: Run, box: Int, next_box: Int) {
+  require run.next() == next and 0 <= box < run.count and 0 <= next_box < next.count
+  claim run.serial(box) != next.serial(next_box)
+}
+
+test "serials count up, and grow a digit when they have to" {
+  run = Run { prefix: "A-", first: 9998, count: 3 }
+  expect run.serials() == ["A-9998", "A-9999", "A-10000"]
+  expect run.next()?.serial(0) == "A-10001"
+  expect Run { prefix: "", first: 0, count: 1 }.serials() == ["0000"]
+  expect Run { ..run, first: highest_first }.next() is none
+}
