@@ -1,0 +1,82 @@
+// Everything that someone decides about their box, and the artwork that follows from it.
+import json { Json }
+import ../box/carton { Carton }
+import ../box/panels { Panel }
+import ../geometry/plane { mm }
+import ../geometry/shape { polygon }
+import ./block { Block }
+import ./blocks { Blocks }
+import ./drawing { Ink }
+import ./placing { Placed, place, room }
+import ./scheme { Scheme }
+import ./serials { Run }
+import ./stripes { Stripe }
+
+// Color goes on this far past the cut, so that a cut that's slightly off shows no white.
+pub const bleed = 2 * mm
+
+pub data Design { carton: Carton, run: Run, scheme: Scheme, stripes: List<Stripe>, blocks: Blocks }
+pub Design is Json
+
+// The background and the stripes, on some panels and for `margin` round them.
+pub fn coat(
+  carton: Carton,
+  colors: Scheme,
+  stripes: [Stripe],
+  panels: [Panel],
+  margin: Int,
+) -> List<Ink> {
+  // Glue holds better on bare card.
+  painted = panels.filter(panel => panel != :glue_tab)
+  ground = painted.flat_map(panel => polygon(carton.area(panel).grown(margin).corners()))
+  var inks: List<Ink> = [Ink { color: colors.color(:ground), shape: ground }]
+  for stripe in stripes {
+    shape = painted.flat_map(panel => stripe.shape_on(carton, panel, margin))
+    inks.push(Ink { color: colors.color(stripe.tone), shape })
+  }
+
+  inks.filter(ink => not ink.shape.is_empty())
+}
+
+// A panel's bleed also spills onto its neighbors, so a second coat paints each panel exactly.
+pub fn backdrop(carton: Carton, colors: Scheme, stripes: [Stripe]) -> List<Ink> {
+  panels = carton.style.panels()
+  coat(carton, colors, stripes, panels, bleed) + coat(carton, colors, stripes, panels, 0)
+}
+
+// A block as it's printed on the box that has this serial, or none if it's left out.
+pub fn print_block(carton: Carton, colors: Scheme, block: Block, serial: Str) -> Placed? {
+  claim (result is none) == (block.position_on(carton.style) is none)
+
+  position = try block.position_on(carton.style)
+  place(carton, position, block.drawing(colors, serial, room(carton, position).0))
+}
+
+// Serial labels are printed last, so that nothing can cover one.
+pub fn Design.blocks_in_order(self) -> List<Block> {
+  @blocks.all.sorted_by(block => block.is_serial())
+}
+
+// The artwork that's the same on every box of the run.
+pub fn Design.shared_inks(self) -> List<Ink> {
+  others = @blocks.all.filter(block => not block.is_serial())
+  placed = others.filter_map(block => print_block(@carton, @scheme, block, ""))
+  backdrop(@carton, @scheme, @stripes) + placed.flat_map(it => it.inks)
+}
+
+// The labels that go on top of the shared artwork. Every box has one, whatever its style.
+pub fn Design.labels(self, serial: Str) -> List<Placed> {
+  claim not result.is_empty()
+
+  labels = @blocks.all.filter(block => block.is_serial())
+  labels.filter_map(block => print_block(@carton, @scheme, block, serial))
+}
+
+// The first name on the box, which its files are called after.
+pub fn Design.name(self) -> Text {
+  for block in @blocks.all {
+    if block.content is :name(words) and not words.is_blank() { return block.title() }
+  }
+
+  "Box"
+}

@@ -1,0 +1,80 @@
+import colors { Color }
+import ../box/die
+import ../geometry/plane { Point, point }
+import ../helpers { covers, gadget }
+import ./barcode
+import ./placing { Position, middle }
+import ./samples
+import ./scheme { black, white }
+
+// The color that's seen at a point, if anything is printed there.
+fn color_at(inks: [Ink], at: Point) -> Color? {
+  inks.last_where(ink => covers(ink.shape, at))?.color
+}
+
+test "color bleeds past the cut, and the glue stays on bare card" (carton: Carton) {
+  example = samples.example()
+  inks = backdrop(carton, example.scheme, example.stripes)
+  for step in die.outline(carton, :back) {
+    corner = step.end() else continue
+    for near in plane.rect(corner.x, corner.y, 0, 0).grown(bleed - 1).corners() {
+      expect color_at(inks, near) is not none
+    }
+  }
+
+  expect color_at(inks, carton.area(:glue_tab).center()) is none
+}
+
+test "a slanted stripe's bleed doesn't show on the panel beside it" {
+  (carton, colors) = (gadget(:tuck), samples.example().scheme)
+  stripe = Stripe { course: :belt, position: 5000, width: 4 * mm, tone: :accent, slant: 100 }
+  inks = backdrop(carton, colors, [stripe])
+
+  // It leaves the front between 12.4 and 18.1 mm down, and is level on the right wall.
+  expect [12_000, 12_800, 17_700, 18_500].map(
+    y => color_at(inks, point(64_500, y)) == colors.accent
+  ) == [false, true, true, false]
+}
+
+test "a scan of the printed label reads that box's serial" {
+  design = Design { ..samples.blank(), carton: gadget(:tuck) }
+  for serial in design.run.serials() {
+    [label] = design.labels(serial) else panic("there's one label")
+    (width, height) = label.frame.size()
+    var runs: List<Int> = [0], last = white
+    for x in 150..width by 300 {
+      seen = color_at(label.inks, label.frame.to_sheet(point(x, height / 3))) else black
+      if seen == last { runs[runs.size - 1] += 1 } else { runs.push(1) }
+      last = seen
+    }
+
+    expect runs == [10] + barcode.widths(serial) + [10]
+  }
+}
+
+test "a sleeve leaves out what's on its open ends, but never its serial" {
+  var design = Design { ..samples.blank(), carton: gadget(:sleeve) }
+  on_the_end = Position { face: :left, spot: middle, up: :top }
+  design.blocks.update(Block { ..design.blocks.all[0], position: on_the_end })
+  _ = design.blocks.add(Block {
+    id: 0,
+    content: :name("Hidden"),
+    position: on_the_end,
+    size: 5 * mm,
+  })
+
+  expect design.shared_inks() == backdrop(design.carton, design.scheme, [])
+  expect design.labels("1").map(it => design.carton.area(:bottom).has(it.frame.area.center()))
+    == [true]
+}
+
+test "any block can be printed on any box" (carton: Carton, block: Block) {
+  placed = print_block(carton, samples.blank().scheme, block, "SN-0001") else return
+  for panel in carton.style.panels() {
+    if panel.face() is none { expect not placed.frame.area.overlaps(carton.area(panel)) }
+  }
+}
+
+test "a design reads back from its file" {
+  expect json.try_decode<Design>(json.encode(samples.example())) == samples.example()
+}

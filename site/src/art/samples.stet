@@ -1,0 +1,64 @@
+// The designs that someone starts from.
+import ../box/carton { Carton }
+import ../box/panels { Face }
+import ../geometry/plane { Side, mm }
+import ./block { Block, BlockSize, Content }
+import ./blocks { Blocks }
+import ./design { Design }
+import ./placing { Position, Share, Spot }
+import ./scheme { Preset }
+import ./serials { Run }
+import ./stripes { Stripe }
+
+pub fn blank() -> Design {
+  Design {
+    carton: Carton {
+      style: :tuck,
+      width: 70 * mm,
+      height: 95 * mm,
+      depth: 40 * mm,
+      thickness: 400,
+      allowance: mm,
+    },
+    run: Run { prefix: "SN-", first: 1, count: 10 },
+    scheme: Preset.paper.scheme(),
+    stripes: [],
+    blocks: Blocks(),
+  }
+}
+
+// A first visit shows a finished box, since that's quicker to change than to explain.
+pub fn example() -> Design {
+  features = "Smoke, dust and humidity\nA year on one charge\nWi-Fi and Thread\nOpen firmware"
+  small_print = "Engineering prototype. Not for resale.\nDesigned and built by hand."
+  var blocks = Blocks()
+  for block in [
+    Block { ..on(:front, 5000, 2500, :name("Wren"), 21 * mm), font: :bold },
+    on(:front, 5000, 4100, :note("The pocket air monitor"), 5 * mm),
+    Block {
+      ..on(:top, 5000, 5000, :name("Hello, fresh air."), 7 * mm),
+      font: :bold,
+      tone: :second,
+    },
+    Block { ..on(:right, 5000, 3400, :name("Wren"), 15 * mm, up: :right), font: :bold },
+    on(:back, 5000, 2400, :features(features), 4600),
+    on(:back, 5000, 9300, :note(small_print), 2600),
+  ] {
+    _ = blocks.add(block)
+  }
+
+  Design {
+    ..blank(),
+    run: Run { prefix: "WREN-", first: 1, count: 10 },
+    scheme: Preset.harbor.scheme(),
+    stripes: [
+      Stripe { course: :belt, position: 6900, width: 11 * mm, tone: :accent, slant: 25 },
+      Stripe { course: :belt, position: 5850, width: 1500, tone: :second, slant: 25, lines: 3 },
+    ],
+    blocks,
+  }
+}
+
+fn on(face: Face, x: Share, y: Share, content: Content, size: BlockSize, up: Side = :top) -> Block {
+  Block { id: 0, content, position: Position { face, spot: Spot { x, y }, up }, size }
+}
