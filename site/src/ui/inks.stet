@@ -1,0 +1,24 @@
+// Draws artwork in an <svg> whose units are the sheet's millimeters.
+import ../art/block { Block }
+import ../art/design { print_block }
+import ../art/drawing { Ink }
+import ../geometry/plane { Rect, in_mm }
+import ../geometry/shape { svg_path }
+import ../studio
+
+pub fn view_box(area: Rect) -> Text {
+  [area.left, area.top, area.width(), area.height()].map(in_mm).join(" ")
+}
+
+pub view Inks(inks: List<Ink>) {
+  for i, ink in inks key i { <path fill={ink.color} d={svg_path(ink.shape)}/> }
+}
+
+pub view PrintedBlock(block: Block) {
+  live serial = if block.is_serial() { studio.serial } else { "" }
+  live placed = print_block(studio.carton, studio.scheme, block, @serial)
+
+  if @placed is some(placed) {
+    <g class="block" data-block={block.title()}><Inks inks={placed.inks}/></g>
+  }
+}

@@ -1,0 +1,81 @@
+// The flat cutting pattern, as it will be exported.
+import extra/zoomable { Zoomable }
+import ../art/design { backdrop }
+import ../box/die { Marking }
+import ../geometry/plane { mm }
+import ../geometry/shape { svg_path }
+import ../studio
+import ./inks { Inks, PrintedBlock, view_box }
+
+pub view Pattern() {
+  var shows_artwork = true
+  var hidden: List<Marking> = []
+  live stripes = studio.design.stripes
+  live ground = backdrop(studio.carton, studio.scheme, @stripes)
+
+  fn toggle(marking: Marking, is_shown: Bool) {
+    @hidden.retain(other => other != marking)
+    if not is_shown { @hidden.push(marking) }
+  }
+
+  <section class="pattern" aria-label="Flat pattern">
+    <h2>"Flat pattern"</h2>
+    <div class="sheet">
+      <Zoomable label="The flat sheet" fills>
+        <svg
+          id="sheet"
+          viewBox={view_box(studio.carton.bounds().grown(8 * mm))}
+          role="img"
+          aria-label="The unfolded box"
+        >
+          <path class="card" d={svg_path(die.marking(studio.carton, :cut))}/>
+          if @shows_artwork {
+            <g class="backdrop"><Inks inks={@ground}/></g>
+            for block in studio.design.blocks_in_order() { <PrintedBlock block={block}/> }
+          } else {
+            <PanelNames/>
+          }
+          for marking in Marking.all if not @hidden.has(marking) {
+            <path
+              class="marking {marking.name}"
+              stroke={marking.color}
+              d={svg_path(die.marking(studio.carton, marking))}
+            />
+          }
+        </svg>
+      </Zoomable>
+    </div>
+    <div class="layers" role="group" aria-label="Layers">
+      <label><input type="checkbox" checked={edit @shows_artwork}/>"Artwork"</label>
+      for marking in Marking.all {
+        <label>
+          <input
+            type="checkbox"
+            checked={not @hidden.has(marking)}
+            on.change={toggle(marking, checked)}
+          />
+          {marking.label}
+          <i class="key {marking.name}" style.color={marking.color}></i>
+        </label>
+      }
+    </div>
+  </section>
+}
+
+// With the artwork hidden, each panel shows its name and its size.
+view PanelNames() {
+  for panel in studio.carton.style.panels() {
+    area = studio.carton.area(panel)
+    (width, height) = (F64(area.width()) / 1000.0, F64(area.height()) / 1000.0)
+    (x, y) = (F64(area.center().x) / 1000.0, F64(area.center().y) / 1000.0)
+    turn = if height > width * 1.6 { -90 } else { 0 }
+    <g
+      class="panel-name"
+      transform="translate({x} {y}) rotate({turn})"
+      font-size={min(max(width, height) / 9.0, min(width, height) / 3.2)}
+    >
+      <text dy="-0.15em">{panel.label}</text>
+      <text dy="1.05em" class="size">"{width.round_to(2)} × {height.round_to(2)}"</text>
+    </g>
+  }
+}
