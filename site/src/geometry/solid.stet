@@ -76,9 +76,6 @@ pub data Cuboid { low: Point3, high: Point3 }
 
 pub fn Cuboid.size(self) -> Point3 { point3(@high.x - @low.x, @high.y - @low.y, @high.z - @low.z) }
 
-pub fn Cuboid.grown(self, by: Int) -> Cuboid {
-  Cuboid {
-    low: point3(@low.x - by, @low.y - by, @low.z - by),
-    high: point3(@high.x + by, @high.y + by, @high.z + by),
-  }
+pub fn Cuboid.center(self) -> Point3 {
+  point3((@low.x + @high.x) / 2, (@low.y + @high.y) / 2, (@low.z + @high.z) / 2)
 }
