@@ -1,4 +1,4 @@
-import test_tabs { css, open_tab }
+import test_tabs { css, open_tab, wait }
 
 with test_tabs
 
@@ -12,4 +12,29 @@ test "the pattern shows its markings, and each can be hidden" {
 
   // The product is 70 × 95 × 40, with 1 mm round it, in card of 0.4 mm.
   expect tab.texts(css(".panel-name .size"))[..2] == ["72.8 × 98.2", "43.2 × 97.4"]
+}
+
+fn facing(tab: test_tabs.BrowserTab) -> Text? { tab.attribute(css("#viewport"), "aria-label") }
+
+test "the model turns by itself until a face is chosen" {
+  tab = open_tab("/")
+  tab.set_frame_rate(20)
+  expect facing(tab) == "The box, with its front toward you"
+  wait(3s)
+  expect facing(tab) == "The box, with its right toward you"
+  tab.click("Top")
+  wait(10s)
+  expect facing(tab) == "The box, with its top toward you"
+  expect tab.attribute("Keep turning", "aria-pressed") == "false"
+}
+
+test "the box unfolds, and closes again to show a face" {
+  tab = open_tab("/")
+  tab.set_frame_rate(5)
+  tab.click("Unfold")
+  wait(4s)
+  expect tab.value("How far it's folded") == "0" and tab.is_visible("Fold up")
+  tab.click("Back")
+  wait(4s)
+  expect tab.value("How far it's folded") == "100"
 }

@@ -8,7 +8,7 @@
 .sheet {
   min-height: 0;
   border-radius: var(--radius);
-  background: light-dark(#e6e4df, #3a3c42);
+  background: var(--table);
   overflow: hidden;
 }
 

@@ -1,0 +1,66 @@
+// The box in 3D. Each panel is a flat SVG of its part of the sheet, which CSS puts in place.
+import ../art/design { coat }
+import ../box/die
+import ../box/panels { Face, Panel }
+import ../geometry/plane { mm, point }
+import ../geometry/shape { svg_path }
+import ../model/folding { on_sheet }
+import ../model/scene { Plate, eye_distance }
+import ../studio
+import ../viewer
+import ./inks { Inks, PrintedBlock, view_box }
+
+pub view Model() {
+  <div class="eye" style.perspective="{eye_distance}cqmin" aria-hidden="true">
+    <div class="space">
+      for panel in studio.carton.style.panels() { <Card panel={panel}/> }
+      for face in Face.all {
+        <Placed plate={viewer.scene.product_plate(face)}><div class="product"></div></Placed>
+      }
+    </div>
+  </div>
+}
+
+view Card(panel: Panel) {
+  live outline = svg_path(die.outline(studio.carton, panel))
+  live stripes = studio.design.stripes
+  live ground = coat(studio.carton, studio.scheme, @stripes, [panel], mm)
+  live blocks = studio.design.blocks_in_order().filter(block => {
+    block.position_on(studio.carton.style)?.face.panel() == panel
+  })
+
+  <Placed plate={viewer.scene.plate(panel)}>
+    <svg
+      viewBox={view_box(studio.carton.area(panel))}
+      preserveAspectRatio="none"
+      data-panel={panel.name}
+    >
+      <clipPath id="outline-{Int(panel)}"><path d={@outline}/></clipPath>
+      <path class="bare" d={@outline}/>
+      <g class="print" clip-path="url(#outline-{Int(panel)})">
+        <Inks inks={@ground}/>
+        for block in @blocks { <PrintedBlock block={block}/> }
+      </g>
+      <path class="rim" d={@outline}/>
+    </svg>
+  </Placed>
+}
+
+// CSS has z toward the eye, so every term that mixes z with x or y changes its sign.
+view Placed(plate: Plate, children: view()) {
+  scale = plate.scale()
+  corner = plate.pose.transform_point(on_sheet(point(plate.area.left, plate.area.top)))
+  axes = plate.pose.linear
+  (x, y, z) = (axes.x.scale(1.0 / scale), axes.y.scale(1.0 / scale), axes.z.scale(1.0 / scale))
+
+  <div
+    class="plate"
+    class.from-inside={not plate.shows_print()}
+    style.width="{F64(plate.area.width()) * scale}cqmin"
+    style.height="{F64(plate.area.height()) * scale}cqmin"
+    style.filter="brightness({plate.brightness()})"
+    style.transform="translate3d({corner.x}cqmin, {corner.y}cqmin, {-corner.z}cqmin) matrix3d({x.x}, {x.y}, {-x.z}, 0, {y.x}, {y.y}, {-y.z}, 0, {-z.x}, {-z.y}, {z.z}, 0, 0, 0, 0, 1)"
+  >
+    children()
+  </div>
+}

@@ -1,0 +1,37 @@
+.stage {
+  display: flex;
+  flex-direction: column;
+  min-width: 0;
+  background: radial-gradient(ellipse at 50% 42%, var(--spotlight), var(--table) 85%);
+}
+
+#viewport {
+  position: relative;
+  flex: 1;
+  container-type: size;
+  overflow: hidden;
+  cursor: grab;
+  touch-action: none;
+  user-select: none;
+}
+
+.shadow {
+  position: absolute;
+  top: calc(50% + 31cqmin);
+  left: calc(50% - 42cqmin);
+  width: 84cqmin;
+  height: 18cqmin;
+  background: radial-gradient(closest-side, #0000003d, transparent);
+}
+
+.controls {
+  display: flex;
+  flex-wrap: wrap;
+  justify-content: center;
+  gap: 0.5rem 1.25rem;
+  padding: 0.5rem 0.75rem 0.875rem;
+}
+
+.folding { display: flex; align-items: center; gap: 0.5rem }
+.folding input { width: 8rem }
+.fold { min-width: 4.5rem }
