@@ -83,3 +83,39 @@ h1 svg { flex: none; width: 1.5rem; height: 1.5rem; color: var(--primary) }
   .settings { max-height: none; border: 0 }
   h1 { font-size: 0.9rem; line-height: 1.1 }
 }
+
+/* The settings panels share these. */
+.panel {
+  display: flex;
+  flex-direction: column;
+  gap: 0.625rem;
+  padding: 1rem;
+  overflow-y: auto;
+}
+
+.panel > h2:not(:first-child) { margin-top: 0.75rem }
+
+.fields {
+  display: grid;
+  grid-template-columns: repeat(2, minmax(0, 1fr));
+  gap: 0.5rem;
+}
+
+.fields.three { grid-template-columns: repeat(3, minmax(0, 1fr)) }
+
+.hint { font-size: 0.8rem; color: var(--muted-foreground) }
+
+.choice {
+  flex-direction: column;
+  gap: 0.25rem;
+  height: auto;
+  padding: 0.5rem;
+  border: 1px solid var(--border);
+  background: var(--card);
+}
+
+.choice[aria-pressed="true"] {
+  border-color: var(--primary);
+  box-shadow: 0 0 0 1px var(--primary);
+  color: var(--primary-text);
+}

@@ -1,16 +1,15 @@
 // First Product Box Builder: design a carton on a model that turns, and export its flat pattern.
-import icons { Icon }
 import widgets/tooltips
+import ./ui/box_panel { BoxPanel }
 import ./ui/pattern { Pattern }
 import ./ui/stage { Stage }
+import ./ui/toolbar { Toolbar }
 
 view Page() {
   <div class="app">
-    <header class="top">
-      <h1><Icon name={icons.package_open}/>"First Product Box Builder"</h1>
-    </header>
+    <Toolbar/>
     <main class="workshop">
-      <aside class="settings"></aside>
+      <aside class="settings"><div class="panel"><BoxPanel/></div></aside>
       <Stage/>
       <div class="output"><Pattern/></div>
     </main>

@@ -1,11 +1,50 @@
-// The design that's being worked on. It's saved in the browser at each change.
+// The design that's being worked on, and its history. It's saved in the browser at each change.
 import storage
+import extra/undo
 import ./art/design { Design }
 import ./art/samples
 
-live saved = storage.slot("design", samples.example())
+// Undo would erase another tab's work, so a change from there clears the history.
+live saved = storage.slot("design", samples.example(), on.outside_change: @history.clear())
+
+var history = undo.History<Design>.new(max_steps: 200)
+
+// What the latest change was part of, such as typing in one field.
+var burst: Text? = none
 
 pub live design: Design = @saved.value
 pub live carton = @design.carton
 pub live scheme = @design.scheme
 pub live serial = @design.run.serial(0)
+pub live can_undo = @history.can_undo()
+pub live can_redo = @history.can_redo()
+
+// Changes that follow each other closely, and are `part_of` the same thing, are undone together.
+pub fn change(make_change: fn(edit Design), part_of: Text? = none) {
+  var changed = copy @design
+  make_change(edit changed)
+  if changed == @design { return }
+  if part_of is none or part_of != @burst or not @can_undo { @history.record(@design) }
+  @saved.set(changed)
+  @burst = part_of
+  end_burst_soon()
+}
+
+action end_burst_soon() {
+  restart if running
+
+  await sleep(1500ms)
+  @burst = none
+}
+
+pub fn undo() {
+  var earlier = copy @design
+  if @history.undo(edit earlier) { @saved.set(earlier) }
+  @burst = none
+}
+
+pub fn redo() {
+  var later = copy @design
+  if @history.redo(edit later) { @saved.set(later) }
+  @burst = none
+}

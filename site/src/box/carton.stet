@@ -7,9 +7,15 @@ import ./panels { Hinge, Panel, Style }
 import ../geometry/plane { Point, Rect, mm, rect }
 import ../geometry/solid { Cuboid, Lie, Point3, point3 }
 
-pub type ProductLength = Int where 10 * mm <= it <= 600 * mm
-pub type Thickness = Int where 200 <= it <= 3 * mm and it % 10 == 0
-pub type Allowance = Int where 0 <= it <= 20 * mm
+pub const shortest_side = 10 * mm
+pub const longest_side = 600 * mm
+pub const thinnest_card = 200
+pub const thickest_card = 3 * mm
+pub const largest_allowance = 20 * mm
+
+pub type ProductLength = Int where shortest_side <= it <= longest_side
+pub type Thickness = Int where thinnest_card <= it <= thickest_card and it % 10 == 0
+pub type Allowance = Int where 0 <= it <= largest_allowance
 
 pub data Carton {
   style: Style,

@@ -1,0 +1,95 @@
+// The product's size, the card and the style of box.
+import ../box/carton {
+  largest_allowance, longest_side, shortest_side, thickest_card, thinnest_card,
+}
+import ../box/panels { Style }
+import ../geometry/plane { in_mm }
+import ../geometry/solid { Point3 }
+import ../studio { change }
+import ./fields { LengthField }
+
+pub view BoxPanel() {
+  carton = studio.carton
+
+  <h2>"Your product"</h2>
+  <div class="fields three">
+    <SizeField
+      label="Width"
+      length={carton.width}
+      on.enter={change(it => it.carton.width = value)}
+    />
+    <SizeField
+      label="Height"
+      length={carton.height}
+      on.enter={change(it => it.carton.height = value)}
+    />
+    <SizeField
+      label="Depth"
+      length={carton.depth}
+      on.enter={change(it => it.carton.depth = value)}
+    />
+  </div>
+  <h2>"Style"</h2>
+  <div class="fields" role="group" aria-label="Style">
+    for style in Style.all {
+      <button
+        class="choice"
+        aria-pressed={carton.style == style}
+        on.click={change(it => it.carton.style = style)}
+      >
+        <Sketch style={style}/>
+        {style.label}
+      </button>
+    }
+  </div>
+  <h2>"Card and fit"</h2>
+  <div class="fields">
+    <LengthField
+      label="Card thickness"
+      length={carton.thickness}
+      least={thinnest_card}
+      most={thickest_card}
+      step={0.05}
+      on.enter={change(it => it.carton.thickness = value)}
+    />
+    <LengthField
+      label="Allowance"
+      length={carton.allowance}
+      least={0}
+      most={largest_allowance}
+      step={0.25}
+      on.enter={change(it => it.carton.allowance = value)}
+    />
+  </div>
+  <p class="hint">
+    "Card of 300 g/m² is about 0.4 mm thick. The allowance is the gap on each side of the product, with every flap folded in."
+  </p>
+  <h2>"Your box"</h2>
+  <dl class="figures">
+    <dt>"Free inside"</dt><dd>{dimensions(carton.inside())}</dd>
+    <dt>"Outside"</dt><dd>{dimensions(carton.outside())}</dd>
+    <dt>"Flat pattern"</dt>
+    <dd>"{in_mm(carton.bounds().width())} × {in_mm(carton.bounds().height())} mm"</dd>
+  </dl>
+}
+
+fn dimensions(size: Point3) -> Text { "{in_mm(size.x)} × {in_mm(size.y)} × {in_mm(size.z)} mm" }
+
+view SizeField(label: Str, length: Int, on.enter: Int) {
+  <LengthField
+    label={label}
+    length={length}
+    least={shortest_side}
+    most={longest_side}
+    on.enter={on.enter(value)}
+  />
+}
+
+view Sketch(style: Style) {
+  <svg class="sketch" viewBox="0 0 64 48" aria-hidden="true">
+    match style {
+      :tuck => <path d="M16 22h24v23H16zM40 22l9-6v23l-9 6M16 22l9-6h24M25 16l-2-10h24l2 10M23 6l-3-3h23l4 3"/>
+      :sleeve => <path d="M14 20h30v21H14zM14 20l11-9h30l-11 9M55 11v21l-11 9M44 32h11"/>
+    }
+  </svg>
+}

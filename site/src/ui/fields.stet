@@ -1,0 +1,55 @@
+// Form controls that several panels use.
+import ../geometry/plane { in_mm, mm }
+
+// A length in millimeters. An entry that's out of range is turned down, and the field goes back to
+// the length that's in use, so it never shows a size that the box doesn't have.
+pub view LengthField(
+  label: Str,
+  length: Int,
+  least: Int,
+  most: Int,
+  step: F64 = 1.0,
+  on.enter: Int,
+) {
+  var refused_at: Int? = none
+
+  fn enter(typed: Str) {
+    entered = read_length(typed)
+    is_valid = entered is some(it) and least <= it <= most
+    @refused_at = if is_valid { none } else { length }
+    if is_valid and entered is some(it) { on.enter(it) }
+  }
+
+  <label class="length">
+    {label}
+    <span class="input">
+      <input
+        type="number"
+        inputmode="decimal"
+        aria-label={label}
+        step={step}
+        value={in_mm(length)}
+        on.change={enter(value)}
+      />
+      <span class="muted">"mm"</span>
+    </span>
+  </label>
+  if @refused_at == length {
+    <Problem>
+      "{label} can be {in_mm(least)} to {in_mm(most)} mm, so it's still {in_mm(length)}."
+    </Problem>
+  }
+}
+
+pub view Problem(children: view()) {
+  <small class="problem danger" role="alert">children()</small>
+}
+
+// Rounds up to a hundredth of a millimeter, since a box that's a hair too large still closes.
+fn read_length(typed: Str) -> Int? {
+  micrometers = try (try typed.trim().to_float() * F64(mm)).round().to_int(0, 1_000_000 * mm)
+  micrometers.ceil_div(10) * 10
+}
+
+expect ["0.35", "0.451", "1e2"].map(read_length) == [some(350), some(460), some(100_000)]
+expect ["", "-1", "wide", "1e99"].all(typed => read_length(typed) is none)

@@ -1,0 +1,27 @@
+// The bar along the top.
+import icons { Icon }
+import ../studio
+
+pub view Toolbar() {
+  <header class="top">
+    <h1><Icon name={icons.package_open}/>"First Product Box Builder"</h1>
+    <button
+      class="ghost icon"
+      aria-label="Undo"
+      data-tip="Undo"
+      disabled={not studio.can_undo}
+      on.click={studio.undo()}
+    >
+      <Icon name={icons.undo_2}/>
+    </button>
+    <button
+      class="ghost icon"
+      aria-label="Redo"
+      data-tip="Redo"
+      disabled={not studio.can_redo}
+      on.click={studio.redo()}
+    >
+      <Icon name={icons.redo_2}/>
+    </button>
+  </header>
+}
