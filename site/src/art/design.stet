@@ -1,7 +1,7 @@
 // Everything that someone decides about their box, and the artwork that follows from it.
 import json { Json }
 import ../box/carton { Carton }
-import ../box/panels { Panel }
+import ../box/panels { Face, Panel }
 import ../geometry/plane { mm }
 import ../geometry/shape { polygon }
 import ./block { Block }
@@ -55,6 +55,10 @@ pub fn print_block(carton: Carton, colors: Scheme, block: Block, serial: Str) ->
 // Serial labels are printed last, so that nothing can cover one.
 pub fn Design.blocks_in_order(self) -> List<Block> {
   @blocks.all.sorted_by(block => block.is_serial())
+}
+
+pub fn Design.blocks_on(self, face: Face) -> List<Block> {
+  @blocks_in_order().filter(block => block.position_on(@carton.style)?.face == face)
 }
 
 // The artwork that's the same on every box of the run.

@@ -26,6 +26,8 @@ pub fn Run.serial(self, box: Int) -> Text {
   "{@prefix}{(@first + box).zero_pad(4)}"
 }
 
+pub fn Run.last_serial(self) -> Text { @serial(@count - 1) }
+
 // There's a serial for every box, and no two are the same text.
 pub fn Run.serials(self) -> List<Text> {
   claim result.size == @count

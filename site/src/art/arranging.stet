@@ -1,0 +1,75 @@
+// Finding blocks on a box, and choosing where they go.
+import ../box/carton { Carton }
+import ../box/panels { Face }
+import ../geometry/plane { Point, Side, mm, point }
+import ./block { Block, Content }
+import ./design { Design, print_block }
+import ./placing { Frame, Position, Spot, face_frame, middle, whole }
+
+// A block this near the pointer is taken hold of, so that even a thin one is easy to catch.
+pub const grip_margin = 1500
+
+// Where a block is on the sheet, on the run's last box. No serial is longer than that one's.
+pub fn frame_of(design: Design, block: Block) -> Frame? {
+  print_block(design.carton, design.scheme, block, design.run.last_serial())?.frame
+}
+
+// The topmost block at a point of one face.
+pub fn block_at(design: Design, face: Face, at: Point) -> Block? {
+  design.blocks_on(face).last_where(block => {
+    frame_of(design, block) is some(frame) and frame.area.grown(grip_margin).has(at)
+  })
+}
+
+// A new block, with a size and a font that suit what it is and the box that it's for.
+pub fn new_block(carton: Carton, content: Content, face: Face) -> Block {
+  side = min(carton.width, carton.height)
+  position = Position { face, spot: middle, up: :top }
+  block = Block { id: 0, content, position, size: 3 * mm }
+  match content {
+    :name(_) => Block { ..block, font: :bold, size: (side / 6 / mm).clamp(4, 60) * mm }
+    :features(_) => Block { ..block, size: (side / 15 / mm).clamp(3, 20) * mm }
+    else => block
+  }
+}
+
+// Moves a block up or down its face to where it covers no other, if there's such a place.
+pub fn in_free_spot(design: Design, block: Block) -> Block {
+  taken = design.blocks_on(block.position.face).filter_map(other => frame_of(design, other))
+  for y in List
+      .filled_by(21, step => step * whole / 20)
+      .sorted_by(y => (y - block.position.spot.y).abs()) {
+    var moved = block
+    moved.position.spot.y = y
+    frame = frame_of(design, moved) else break
+    if not taken.any(other => other.area.grown(mm).overlaps(frame.area)) { return moved }
+  }
+
+  block
+}
+
+// A spot that's nearly on one of a face's center lines goes onto it.
+pub fn snapped(spot: Spot) -> Spot {
+  Spot {
+    x: if (spot.x - middle.x).abs() < 250 { middle.x } else { spot.x },
+    y: if (spot.y - middle.y).abs() < 250 { middle.y } else { spot.y },
+  }
+}
+
+// Moves a block toward a side of its face. It starts from where it's printed, which differs from
+// its spot if it was held back from an edge.
+pub fn nudged(design: Design, block: Block, toward: Side, distance: Int) -> Block {
+  position = block.position_on(design.carton.style) else return block
+  frame = frame_of(design, block) else return block
+  face = face_frame(design.carton, position.face)
+  from = face.from_sheet(frame.area.center())
+  step = if toward is :left | :top { -distance } else { distance }
+  moved = face.spot_at(face.to_sheet(point(from.x + step, from.y + step)))
+  spot = if toward.is_sideways() {
+    Spot { ..position.spot, x: moved.x }
+  } else {
+    Spot { ..position.spot, y: moved.y }
+  }
+
+  Block { ..block, position: Position { ..position, spot } }
+}
