@@ -119,3 +119,6 @@ h1 svg { flex: none; width: 1.5rem; height: 1.5rem; color: var(--primary) }
   box-shadow: 0 0 0 1px var(--primary);
   color: var(--primary-text);
 }
+
+.settings [role="tablist"] { flex: none; padding-inline: 0.5rem }
+.settings [role="tab"] { flex: 1; justify-content: center }

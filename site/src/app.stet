@@ -1,7 +1,7 @@
 // First Product Box Builder: design a carton on a model that turns, and export its flat pattern.
 import widgets/tooltips
-import ./ui/box_panel { BoxPanel }
 import ./ui/pattern { Pattern }
+import ./ui/settings { Settings }
 import ./ui/stage { Stage }
 import ./ui/toolbar { Toolbar }
 
@@ -9,7 +9,7 @@ view Page() {
   <div class="app">
     <Toolbar/>
     <main class="workshop">
-      <aside class="settings"><div class="panel"><BoxPanel/></div></aside>
+      <Settings/>
       <Stage/>
       <div class="output"><Pattern/></div>
     </main>

@@ -35,7 +35,8 @@ pub fn new_block(carton: Carton, content: Content, face: Face) -> Block {
 
 // Moves a block up or down its face to where it covers no other, if there's such a place.
 pub fn in_free_spot(design: Design, block: Block) -> Block {
-  taken = design.blocks_on(block.position.face).filter_map(other => frame_of(design, other))
+  others = design.blocks_on(block.position.face).filter(other => other.id != block.id)
+  taken = others.filter_map(other => frame_of(design, other))
   for y in List
       .filled_by(21, step => step * whole / 20)
       .sorted_by(y => (y - block.position.spot.y).abs()) {

@@ -11,11 +11,20 @@ import ./scheme { Scheme, Tone, black, white }
 import ./typesetting { Align, Lettering }
 
 pub const most_letters = 500
+pub const smallest_size = mm
+pub const largest_size = 120 * mm
 
 pub type Words = Text where it.size <= 4 * most_letters
-pub type BlockSize = Int where mm <= it <= 120 * mm
+pub type BlockSize = Int where smallest_size <= it <= largest_size
 
 pub type Content = name(Words) | features(Words) | note(Words) | serial
+
+pub table Content.kind(self) -> Str {
+  :name(_)     => "Name"
+  :features(_) => "Feature list"
+  :note(_)     => "Small print"
+  :serial      => "Serial label"
+}
 
 // `size` is the size of the type.
 pub data Block {
@@ -48,19 +57,10 @@ pub fn Block.set_words(edit self, words: Words) {
   }
 }
 
-pub fn Block.kind(self) -> Str {
-  match @content {
-    :name(_) => "Name"
-    :features(_) => "Feature list"
-    :note(_) => "Small print"
-    :serial => "Serial label"
-  }
-}
-
 // What to call the block in a list or a warning.
 pub fn Block.title(self) -> Text {
-  words = @words() else return @kind()
-  line = words.lines().first_where(line => not line.is_blank())?.trim() else return @kind()
+  words = @words() else return @content.kind()
+  line = words.lines().first_where(line => not line.is_blank())?.trim() else return @content.kind()
   if line.size > 28 { "{line.first_bytes(26).trim()}…" } else { line }
 }
 

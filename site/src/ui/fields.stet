@@ -1,5 +1,7 @@
 // Form controls that several panels use.
+import ../art/scheme { Tone }
 import ../geometry/plane { in_mm, mm }
+import ../studio
 
 // A length in millimeters. An entry that's out of range is turned down, and the field goes back to
 // the length that's in use, so it never shows a size that the box doesn't have.
@@ -53,3 +55,66 @@ fn read_length(typed: Str) -> Int? {
 
 expect ["0.35", "0.451", "1e2"].map(read_length) == [some(350), some(460), some(100_000)]
 expect ["", "-1", "wide", "1e99"].all(typed => read_length(typed) is none)
+
+// A row of buttons, of which one is chosen.
+pub view Choices<T: Equal + Owned + Copy>(
+  label: Str,
+  items: [T],
+  chosen: T,
+  on.choose: T,
+  item: view(T),
+) {
+  <div class="choices" role="group" aria-label={label}>
+    <span class="caption">{label}</span>
+    <div class="segmented">
+      for i, choice in items key i {
+        <button class="small" aria-pressed={choice == chosen} on.click={on.choose(choice)}>
+          item(choice)
+        </button>
+      }
+    </div>
+  </div>
+}
+
+pub view Slider(
+  label: Str,
+  amount: Int,
+  shown: Str,
+  least: Int,
+  most: Int,
+  step: Int = 1,
+  on.slide: Int,
+) {
+  <label class="slider">
+    <span class="caption">{label}</span>
+    <input
+      type="range"
+      aria-label={label}
+      aria-valuetext={shown}
+      min={least}
+      max={most}
+      step={step}
+      value={amount}
+      on.input={on.slide(value.clamp(least, most))}
+    />
+    <span class="amount">{shown}</span>
+  </label>
+}
+
+pub view TonePicker(label: Str, tone: Tone, on.pick: Tone) {
+  <div class="choices" role="group" aria-label={label}>
+    <span class="caption">{label}</span>
+    <div class="swatches">
+      for other in Tone.all {
+        <button
+          class="swatch"
+          aria-label={other.label}
+          data-tip={other.label}
+          aria-pressed={other == tone}
+          style.background-color={studio.scheme.color(other)}
+          on.click={on.pick(other)}
+        ></button>
+      }
+    </div>
+  </div>
+}

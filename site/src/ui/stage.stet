@@ -4,6 +4,7 @@ import extra/gestures
 import ../studio
 import ../viewer
 import ./model { Model }
+import ./palette { Palette }
 
 pub view Stage() {
   var pointers = gestures.Pointers.new()
@@ -20,6 +21,7 @@ pub view Stage() {
   }
 
   <section class="stage" aria-label="Model">
+    <Palette/>
     <div
       id="viewport"
       role="img"

@@ -1,0 +1,84 @@
+import test_tabs { BrowserTab, css, role }
+import ../page_helpers { blocks_on, ink_bounds, look_at, open_still }
+
+with test_tabs
+
+fn add_name(tab: BrowserTab, face: Str, text: Str) {
+  look_at(tab, face)
+  tab.click("Add Name")
+  tab.type("Text", text)
+}
+
+test "a block is added to the face that's showing, and is listed" {
+  tab = open_still()
+  before = blocks_on(tab, "back")
+  add_name(tab, "Back", "Mark II")
+  expect blocks_on(tab, "back") == before + 1
+  tab.click("All blocks")
+  expect tab.texts(css(".blocks .title")).last() == "Mark II"
+  expect tab.texts(css(".blocks small")).last() == "Back"
+}
+
+// An L's foot is the end of it that's wide, so this tells which way it's turned on the sheet.
+fn is_foot_at_the_bottom(tab: BrowserTab) -> Bool {
+  (area, corners) = ink_bounds(tab, "L")
+  corners.has(area.corners()[2])
+    and corners.has(area.corners()[0])
+    and corners.has(area.corners()[3])
+}
+
+test "text is turned over for the lid, and turned back if it's to read upside down" {
+  tab = open_still()
+  add_name(tab, "Front", "L")
+  expect is_foot_at_the_bottom(tab)
+  tab.type("Face", "Top")
+  (area, corners) = ink_bounds(tab, "L")
+  expect area.bottom < 0 and area.corners().map(at => corners.has(at)) == [true, true, true, false]
+  tab.click("Upside down")
+  expect is_foot_at_the_bottom(tab)
+}
+
+test "the size and the color are what's printed" {
+  tab = open_still()
+  add_name(tab, "Front", "L")
+  tab.type("Size", "20000")
+  tab.click("Accent")
+
+  // A capital is 0.729 of the type size.
+  expect ink_bounds(tab, "L").0.height() == 14_580
+  expect tab.attribute(css("#sheet [data-block=L] path"), "fill") == "#ff7847ff"
+}
+
+test "typing is undone in one step, and then so is the block" {
+  tab = open_still()
+  add_name(tab, "Front", "A")
+  tab.type("Text", "AB")
+  tab.click("Undo")
+  expect tab.value("Text") == "Your product"
+  tab.click("Undo")
+  expect tab.is_visible("On the box") and tab.is_disabled("Undo")
+}
+
+test "the only serial label can't be deleted, but one of two can" {
+  tab = open_still()
+  tab.click(role(:tab, "Blocks"))
+  tab.click(css(".blocks .title", text: "Serial label"))
+  expect tab.is_disabled("Delete")
+  tab.click("Duplicate")
+  expect blocks_on(tab, "bottom") == 2
+  tab.click("Delete")
+  expect blocks_on(tab, "bottom") == 1
+}
+
+test "a block on an open end waits there for the tuck box to come back" {
+  tab = open_still()
+  add_name(tab, "Left", "Side")
+  for (style, where_it_is, count) in [("Sleeve", "Not printed", 0), ("Tuck box", "Left", 1)] {
+    tab.click(role(:tab, "Box"))
+    tab.click(style)
+    tab.click(role(:tab, "Blocks"))
+    if tab.is_visible("All blocks") { tab.click("All blocks") }
+    expect tab.texts(css(".blocks small")).last() == where_it_is
+    expect tab.count(css("#sheet [data-block=Side]")) == count
+  }
+}

@@ -1,0 +1,23 @@
+.palette {
+  display: flex;
+  flex-wrap: wrap;
+  justify-content: center;
+  gap: 0.375rem;
+  padding: 0.875rem 0.5rem 0;
+}
+
+.chip {
+  flex-direction: column;
+  gap: 0.125rem;
+  height: auto;
+  min-width: 4.25rem;
+  padding: 0.4rem 0.5rem;
+  border: 1px solid var(--border);
+  border-radius: var(--radius);
+  background: var(--card);
+  box-shadow: 0 1px 3px #0000001a;
+  font-size: 0.8rem;
+}
+
+.chip:hover { border-color: var(--primary) }
+.chip :global(svg) { width: 1.25rem; height: 1.25rem; color: var(--primary-text) }
