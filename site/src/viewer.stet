@@ -1,6 +1,7 @@
 // Where the model is seen from, and how far it's folded.
 import extra/gestures { Motion }
 import ./box/panels { Face }
+import ./geometry/plane { Side }
 import ./model/folding { eased }
 import ./model/scene { Camera, Scene, angles_for }
 import ./studio
@@ -44,6 +45,12 @@ pub fn follow(motion: Motion) {
   @camera.yaw -= motion.dx * degrees_a_pixel
   @camera.pitch = (@camera.pitch + motion.dy * degrees_a_pixel).clamp(-89.0, 89.0)
   @camera.zoom = (@camera.zoom * motion.scale).clamp(0.6, 3.0)
+}
+
+pub fn step(toward: Side) {
+  pixels = if toward is :left | :top { -20.0 } else { 20.0 }
+  (dx, dy) = if toward.is_sideways() { (pixels, 0.0) } else { (0.0, pixels) }
+  follow(Motion { x: 0.0, y: 0.0, dx, dy })
 }
 
 pub fn set_folded(folded: F64) {

@@ -25,6 +25,12 @@ pub table angles_for(face: Face) -> (F64, F64) {
   :bottom => (0.0, -72.0)
 }
 
+// Takes a position in pixels, on a stage of this size, to the scene's units.
+pub fn stage_point(x: F64, y: F64, width: F64, height: F64) -> (F64, F64) {
+  cqmin = min(width, height) / 100.0
+  ((x - width / 2.0) / cqmin, (y - height / 2.0) / cqmin)
+}
+
 // A flat rectangle in the scene. `pose` takes the points of `area` there, and scales them.
 pub data Plate { area: Rect, pose: Pose }
 

@@ -46,7 +46,7 @@ test "the size and the color are what's printed" {
 
   // A capital is 0.729 of the type size.
   expect ink_bounds(tab, "L").0.height() == 14_580
-  expect tab.attribute(css("#sheet [data-block=L] path"), "fill") == "#ff7847ff"
+  expect tab.attribute(css("#sheet [data-block=L] path:first-child"), "fill") == "#ff7847ff"
 }
 
 test "typing is undone in one step, and then so is the block" {

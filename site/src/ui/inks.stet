@@ -1,9 +1,11 @@
 // Draws artwork in an <svg> whose units are the sheet's millimeters.
+import ../art/arranging { grip_margin }
 import ../art/block { Block }
 import ../art/design { print_block }
 import ../art/drawing { Ink }
+import ../editor
 import ../geometry/plane { Rect, in_mm }
-import ../geometry/shape { svg_path }
+import ../geometry/shape { polygon, svg_path }
 import ../studio
 
 pub fn view_box(area: Rect) -> Text {
@@ -19,6 +21,13 @@ pub view PrintedBlock(block: Block) {
   live placed = print_block(studio.carton, studio.scheme, block, @serial)
 
   if @placed is some(placed) {
-    <g class="block" data-block={block.title()}><Inks inks={placed.inks}/></g>
+    <g class="block" data-block={block.title()} on.click={editor.show(block.id)}>
+      <Inks inks={placed.inks}/>
+      <path
+        class="handle"
+        class.selected={editor.selected?.id == block.id}
+        d={svg_path(polygon(placed.frame.area.grown(grip_margin).corners()))}
+      />
+    </g>
   }
 }

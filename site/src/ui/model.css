@@ -41,3 +41,11 @@
   background: linear-gradient(135deg, #aab2bd, #8b94a1);
   box-shadow: inset 0 0 0 1px #ffffff55;
 }
+
+.guide {
+  fill: none;
+  stroke: #ff3ea5;
+  stroke-width: 1.25px;
+  stroke-dasharray: 4 4;
+  vector-effect: non-scaling-stroke;
+}

@@ -1,9 +1,12 @@
 // The box in 3D. Each panel is a flat SVG of its part of the sheet, which CSS puts in place.
+import ../art/block { Block }
 import ../art/design { coat }
+import ../art/placing { Position, Spot, face_frame, middle, safe_area, whole }
 import ../box/die
 import ../box/panels { Face, Panel }
+import ../dragging
 import ../geometry/plane { mm, point }
-import ../geometry/shape { svg_path }
+import ../geometry/shape { polygon, polyline, svg_path }
 import ../model/folding { on_sheet }
 import ../model/scene { Plate, eye_distance }
 import ../studio
@@ -25,9 +28,11 @@ view Card(panel: Panel) {
   live outline = svg_path(die.outline(studio.carton, panel))
   live stripes = studio.design.stripes
   live ground = coat(studio.carton, studio.scheme, @stripes, [panel], mm)
-  live blocks = studio.design.blocks_in_order().filter(block => {
-    block.position_on(studio.carton.style)?.face.panel() == panel
-  })
+  live blocks: List<Block> = if panel.face() is some(face) {
+    dragging.preview.blocks_on(face)
+  } else {
+    []
+  }
 
   <Placed plate={viewer.scene.plate(panel)}>
     <svg
@@ -40,10 +45,32 @@ view Card(panel: Panel) {
       <g class="print" clip-path="url(#outline-{Int(panel)})">
         <Inks inks={@ground}/>
         for block in @blocks { <PrintedBlock block={block}/> }
+        if dragging.target is some(target) and target.face.panel() == panel {
+          <Guides target={target}/>
+        }
       </g>
       <path class="rim" d={@outline}/>
     </svg>
   </Placed>
+}
+
+// Shows the margin that blocks keep, and the center lines that one has snapped to.
+view Guides(target: Position) {
+  frame = face_frame(studio.carton, target.face)
+
+  <path class="guide" d={svg_path(polygon(safe_area(studio.carton, target.face).corners()))}/>
+  if target.spot.x == middle.x {
+    <path
+      class="guide"
+      d={svg_path(polyline([0, whole].map(y => frame.point_at(Spot { ..middle, y }))))}
+    />
+  }
+  if target.spot.y == middle.y {
+    <path
+      class="guide"
+      d={svg_path(polyline([0, whole].map(x => frame.point_at(Spot { ..middle, x }))))}
+    />
+  }
 }
 
 // CSS has z toward the eye, so every term that mixes z with x or y changes its sign.

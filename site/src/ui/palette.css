@@ -17,7 +17,21 @@
   background: var(--card);
   box-shadow: 0 1px 3px #0000001a;
   font-size: 0.8rem;
+  cursor: grab;
+  touch-action: none;
 }
 
 .chip:hover { border-color: var(--primary) }
 .chip :global(svg) { width: 1.25rem; height: 1.25rem; color: var(--primary-text) }
+
+.carried {
+  position: fixed;
+  z-index: 10;
+  translate: -50% -130%;
+  padding: 0.25rem 0.625rem;
+  border-radius: 1rem;
+  background: var(--foreground);
+  color: var(--background);
+  white-space: nowrap;
+  pointer-events: none;
+}

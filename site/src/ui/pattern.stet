@@ -2,6 +2,7 @@
 import extra/zoomable { Zoomable }
 import ../art/design { backdrop }
 import ../box/die { Marking }
+import ../dragging
 import ../geometry/plane { mm }
 import ../geometry/shape { svg_path }
 import ../studio
@@ -31,7 +32,7 @@ pub view Pattern() {
           <path class="card" d={svg_path(die.marking(studio.carton, :cut))}/>
           if @shows_artwork {
             <g class="backdrop"><Inks inks={@ground}/></g>
-            for block in studio.design.blocks_in_order() { <PrintedBlock block={block}/> }
+            for block in dragging.preview.blocks_in_order() { <PrintedBlock block={block}/> }
           } else {
             <PanelNames/>
           }

@@ -35,3 +35,7 @@
 .folding { display: flex; align-items: center; gap: 0.5rem }
 .folding input { width: 8rem }
 .fold { min-width: 4.5rem }
+
+#viewport.carrying { cursor: grabbing }
+#viewport:focus-visible { outline-offset: -6px; border-radius: 1rem }
+.hint { padding-inline: 1rem; text-align: center; color: var(--foreground); opacity: 0.75 }
