@@ -10,6 +10,7 @@ import ./viewer
 pub table Tab | label: Str {
   box         | "Box"
   blocks      | "Blocks"
+  colors | "Colors"
 }
 
 pub var tab = Tab.box

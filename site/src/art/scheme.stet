@@ -19,6 +19,9 @@ pub Scheme is Json
 pub const white = rgb(255, 255, 255)
 pub const black = rgb(0, 0, 0)
 
+// As #rrggbb, which a color field needs, and which every SVG reader knows.
+pub fn hex(color: Color) -> Text { "#{Int(color.rgba >> 8).hex(6)}" }
+
 // Ink is opaque, whatever a design file says.
 pub fn Scheme.color(self, tone: Tone) -> Color {
   chosen = match tone {
@@ -50,10 +53,15 @@ pub table Preset | label: Str  | ground: Str | ink: Str  | accent: Str | second:
 }
 
 pub fn Preset.scheme(self) -> Scheme {
-  Scheme { ground: hex(@ground), ink: hex(@ink), accent: hex(@accent), second: hex(@second) }
+  Scheme {
+    ground: parsed(@ground),
+    ink: parsed(@ink),
+    accent: parsed(@accent),
+    second: parsed(@second),
+  }
 }
 
-fn hex(text: Str) -> Color {
+fn parsed(text: Str) -> Color {
   colors.parse(text) else panic("a preset has a misspelled color")
 }
 

@@ -16,9 +16,13 @@ pub table Course | label: Str {
   hoop           | "Over the top, side to side"
 }
 
-pub type StripeWidth = Int where mm / 2 <= it <= 200 * mm
+pub const narrowest = mm / 2
+pub const widest = 80 * mm
+pub const most_lines = 12
+
+pub type StripeWidth = Int where narrowest <= it <= widest
 pub type Slant = Int where -100 <= it <= 100  // As a percentage, so 100 is 45°.
-pub type LineCount = Int where 1 <= it <= 12
+pub type LineCount = Int where 1 <= it <= most_lines
 
 // Several lines have gaps as wide as themselves between them.
 pub data Stripe {
@@ -31,6 +35,10 @@ pub data Stripe {
 }
 
 pub Stripe is Json
+
+pub fn Stripe.degrees(self) -> Int {
+  (F64(@slant) / 100.0).atan().to_degrees().round().to_int_clamped()
+}
 
 // The direction across the stripe.
 fn Stripe.normal(self) -> Point3 {

@@ -3,6 +3,7 @@ import widgets/tabs
 import ../editor { Tab }
 import ./blocks_panel { BlocksPanel }
 import ./box_panel { BoxPanel }
+import ./colors_panel { ColorsPanel }
 
 pub view Settings() {
   <aside class="settings">
@@ -19,6 +20,7 @@ pub view Settings() {
       match editor.tab {
         :box => <BoxPanel/>
         :blocks => <BlocksPanel/>
+        :colors => <ColorsPanel/>
       }
     </tabs.Panel>
   </aside>
