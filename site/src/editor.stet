@@ -10,7 +10,8 @@ import ./viewer
 pub table Tab | label: Str {
   box         | "Box"
   blocks      | "Blocks"
-  colors | "Colors"
+  colors      | "Colors"
+  run | "Run"
 }
 
 pub var tab = Tab.box

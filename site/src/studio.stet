@@ -12,12 +12,17 @@ var history = undo.History<Design>.new(max_steps: 200)
 // What the latest change was part of, such as typing in one field.
 var burst: Text? = none
 
+// Which box of the run the model and the pattern show.
+var shown_box = 0
+
 pub live design: Design = @saved.value
 pub live carton = @design.carton
 pub live scheme = @design.scheme
-pub live serial = @design.run.serial(0)
+pub live serial = @design.run.serial(min(@shown_box, @design.run.count - 1))
 pub live can_undo = @history.can_undo()
 pub live can_redo = @history.can_redo()
+
+pub fn show_box(box: Int) { @shown_box = box }
 
 // Changes that follow each other closely, and are `part_of` the same thing, are undone together.
 pub fn change(make_change: fn(edit Design), part_of: Text? = none) {

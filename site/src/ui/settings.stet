@@ -4,6 +4,7 @@ import ../editor { Tab }
 import ./blocks_panel { BlocksPanel }
 import ./box_panel { BoxPanel }
 import ./colors_panel { ColorsPanel }
+import ./run_panel { RunPanel }
 
 pub view Settings() {
   <aside class="settings">
@@ -21,6 +22,7 @@ pub view Settings() {
         :box => <BoxPanel/>
         :blocks => <BlocksPanel/>
         :colors => <ColorsPanel/>
+        :run => <RunPanel/>
       }
     </tabs.Panel>
   </aside>

@@ -1,0 +1,3 @@
+.serials { flex: none; max-height: 18rem; padding: 2px; overflow-y: auto }
+.choice { padding: 0.375rem 0.25rem; font-family: monospace; overflow-wrap: anywhere; white-space: normal }
+input { min-width: 0 }

@@ -1,0 +1,75 @@
+// How many boxes there are, and their serial numbers.
+import ../art/serials { BoxCount, FirstNumber, Prefix, highest_first, largest_run, longest_prefix }
+import ../studio { change }
+import ../viewer
+import ./fields { Problem }
+
+pub view RunPanel() {
+  var problem: Text? = none
+  live run = studio.design.run
+
+  fn set_count(typed: Str) {
+    count =
+      BoxCount.of(typed.to_int() else -1) else return refuse("A run has 1 to {largest_run} boxes.")
+    @problem = none
+    change(it => it.run.count = count)
+  }
+
+  fn set_prefix(typed: Str) {
+    prefix = Prefix.of(typed.trim().upper_ascii()) else return refuse(
+      "A prefix has up to {longest_prefix} letters from A to Z, digits and dashes, and can't start with a dash."
+    )
+    @problem = none
+    change(it => it.run.prefix = copy prefix)
+  }
+
+  fn set_first(typed: Str) {
+    first = FirstNumber.of(typed.to_int() else -1) else return refuse(
+      "The first number is a whole number from 0 to {highest_first.with_commas()}."
+    )
+    @problem = none
+    change(it => it.run.first = first)
+  }
+
+  fn refuse(reason: Str) { @problem = "{reason} The run hasn't changed." }
+
+  <h2>"This run"</h2>
+  <div class="fields three">
+    <label>"Boxes" <input type="number" value="{@run.count}" on.change={set_count(value)}/></label>
+    <label>
+      "Prefix"
+      <input
+        autocapitalize="characters"
+        spellcheck="false"
+        value="{@run.prefix}"
+        on.change={set_prefix(value)}
+      />
+    </label>
+    <label>
+      "First number" <input type="number" value="{@run.first}" on.change={set_first(value)}/>
+    </label>
+    if @problem is some(message) { <Problem>{message}</Problem> }
+  </div>
+  <h2>"Serial numbers"</h2>
+  <p class="hint">"Choose one to see that box."</p>
+  <div class="fields serials">
+    for box, serial in @run.serials() key box {
+      <button class="choice" aria-pressed={serial == studio.serial} on.click={show_box(box)}>
+        {serial}
+      </button>
+    }
+  </div>
+  if @run.next() is some(next) {
+    <h2>"Printed these?"</h2>
+    <button on.click={change(it => it.run = copy next)}>
+      "Start the next run at {next.serial(0)}"
+    </button>
+  }
+}
+
+// Turns the model to the box's serial label.
+fn show_box(box: Int) {
+  studio.show_box(box)
+  label = studio.design.blocks.all.first_where(block => block.is_serial())
+  if label?.position_on(studio.carton.style) is some(position) { viewer.look_at(position.face) }
+}

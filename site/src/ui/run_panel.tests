@@ -1,0 +1,50 @@
+import test_tabs { BrowserTab, css, role }
+import ../art/samples
+import ../geometry/shape { svg_path }
+import ../page_helpers { enter, open_still }
+
+with test_tabs
+
+fn open_run() -> BrowserTab {
+  tab = open_still()
+  tab.click(role(:tab, "Run"))
+  tab
+}
+
+fn shows_label_for(tab: BrowserTab, serial: Str) -> Bool {
+  tab.attribute(css("#viewport [data-block='Serial label'] path:nth-child(2)"), "d")
+    == svg_path(samples.example().labels(serial)[0].inks[1].shape)
+}
+
+test "the run lists a serial for each box, and the next run goes on from there" {
+  tab = open_run()
+  enter(tab, "Boxes", "3")
+  enter(tab, "Prefix", " evt-")
+  enter(tab, "First number", "99")
+  expect tab.texts(css(".serials button")) == ["EVT-0099", "EVT-0100", "EVT-0101"]
+  tab.click("Start the next run at EVT-0102")
+  expect tab.texts(css(".serials button")) == ["EVT-0102", "EVT-0103", "EVT-0104"]
+}
+
+test "the model shows the chosen box, or the last one if the run gets shorter" {
+  tab = open_run()
+  expect shows_label_for(tab, "WREN-0001")
+  tab.click("WREN-0007")
+  expect shows_label_for(tab, "WREN-0007")
+  enter(tab, "Boxes", "2")
+  expect shows_label_for(tab, "WREN-0002")
+}
+
+test "a mistaken entry is explained, and changes nothing" {
+  tab = open_run()
+  for (field, typed) in [
+    ("Boxes", "0"), ("Boxes", "2.5"), ("Boxes", "251"), ("Prefix", "né"), ("Prefix", "=A1"),
+    ("First number", ""),
+  ] {
+    before = tab.value(field)
+    enter(tab, field, typed)
+    expect tab.has_text(css(".problem"), "The run hasn't changed.") and tab.value(field) == before
+  }
+
+  expect tab.is_disabled("Undo")
+}
