@@ -1,0 +1,140 @@
+// A run as one PDF, with a page for each box. The artwork and the three markings are layers, and
+// each marking is a spot color of its own, which is how a cutting table tells them apart.
+import colors { Color }
+import ../art/design { Design }
+import ../art/drawing { Ink }
+import ../box/die { Marking }
+import ../geometry/plane { Point, Rect, in_mm, point }
+import ../geometry/shape { Step }
+
+const points_a_mm = 72.0 / 25.4
+
+// Objects are numbered from 1, in the order that they're added.
+type Objects { bodies: List<Text> = [] }
+
+fn Objects.add(edit self, body: Str) -> Text {
+  @bodies.push(body)
+  "{@bodies.size} 0 R"
+}
+
+fn Objects.add_stream(edit self, content: Str) -> Text {
+  @add("<< /Length {content.size} >>\nstream\n{content}\nendstream")
+}
+
+// Without `marks_each_page`, the markings are on a last page of their own.
+pub fn run_pdf(design: Design, page: Rect, marks_each_page: Bool) -> Text {
+  // The first two objects are the catalog and the list of pages, which are filled in last.
+  var objects = Objects { bodies: ["", ""] }
+  var layers = List<Text>()
+  var pages = List<Text>()
+  var titles = ""
+  for name in ["Artwork"] + Marking.all.map(marking => marking.label) {
+    layers.push(objects.add("<< /Type /OCG /Name ({name}) >>"))
+  }
+
+  shared = objects.add_stream(layer(0, page, filled(design.shared_inks())))
+  marks = objects.add_stream(Marking.all.map(marking => stroked(design, marking, page)).join("\n"))
+  common = "/Type /Page /Parent 2 0 R /MediaBox [0 0 {in_points(page.width())} {in_points(page.height())}] /Resources {objects.add(resources(layers))}"
+  for serial in design.run.serials() {
+    label = objects.add_stream(layer(0, page, filled(design.label_inks(serial))))
+    contents: Text = if marks_each_page { "{shared} {label} {marks}" } else { "{shared} {label}" }
+    titles.add("{pages.size} << /P ({serial}) >> ")
+    pages.push(objects.add("<< {common} /Contents [{contents}] >>"))
+  }
+
+  if not marks_each_page {
+    titles.add("{pages.size} << /P (Markings) >> ")
+    pages.push(objects.add("<< {common} /Contents [{marks}] >>"))
+  }
+
+  objects.bodies[0] = catalog(layers.join(" "), titles)
+  objects.bodies[1] = "<< /Type /Pages /Count {pages.size} /Kids [{pages.join(" ")}] >>"
+  objects.file()
+}
+
+// A page that's scaled to fit the printer would make a box that doesn't fit the product.
+fn catalog(layers: Str, page_titles: Str) -> Text {
+  """
+    << /Type /Catalog /Pages 2 0 R /ViewerPreferences << /PrintScaling /None >>
+    /OCProperties << /OCGs [{layers}] /D << /Order [{layers}] >> >>
+    /PageLabels << /Nums [{page_titles}] >> >>
+    """
+}
+
+fn resources(layers: [Text]) -> Text {
+  var properties = "", spot_colors = ""
+  for i, reference in layers { properties.add("/Layer{i} {reference} ") }
+  for marking in Marking.all {
+    color = colors.parse(marking.color) else panic("a marking has a misspelled color")
+    tint = "<< /FunctionType 2 /Domain [0 1] /N 1 /C0 [1 1 1] /C1 [{channels(color)}] >>"
+    spot_colors.add("/{marking.label} [/Separation /{marking.label} /DeviceRGB {tint}] ")
+  }
+
+  // Overprinting stops a marking from leaving a white line in the artwork under it.
+  overprint = "/Overprint << /OP true /op true /OPM 1 >>"
+  "<< /Properties << {properties}>> /ColorSpace << {spot_colors}>> /ExtGState << {overprint} >> >>"
+}
+
+fn Objects.file(self) -> Text {
+  var file = "%PDF-1.6\n", index = "0 {@bodies.size + 1}\n0000000000 65535 f \n"
+  for i, body in @bodies {
+    index.add("{file.size.zero_pad(10)} 00000 n \n")
+    file.add("{i + 1} 0 obj\n{body}\nendobj\n")
+  }
+
+  trailer = "<< /Size {@bodies.size + 1} /Root 1 0 R >>"
+  "{file}xref\n{index}trailer\n{trailer}\nstartxref\n{file.size}\n%%EOF\n"
+}
+
+fn in_points(length: Int) -> Text { (F64(length) / 1000.0 * points_a_mm).to_fixed(3) }
+
+// A PDF measures in points from the bottom left. Inside a layer, it's the sheet's millimeters.
+fn layer(number: Int, page: Rect, content: Str) -> Text {
+  scale = points_a_mm.to_fixed(6)
+  matrix = "{scale} 0 0 -{scale} {in_points(-page.left)} {in_points(page.bottom)} cm"
+  "/OC /Layer{number} BDC q {matrix}\n{content}Q EMC"
+}
+
+fn filled(inks: [Ink]) -> Text {
+  inks
+    .filter(ink => not ink.shape.is_empty())
+    .map(ink => "{channels(ink.color)} rg\n{path(ink.shape)}f\n")
+    .join("")
+}
+
+fn stroked(design: Design, marking: Marking, page: Rect) -> Text {
+  dashes = if marking == :crease { "[2 1] 0 d" } else { "[] 0 d" }
+  pen = "/Overprint gs /{marking.label} CS 1 SCN 0.2 w {dashes}"
+  layer(1 + Int(marking), page, "{pen}\n{path(die.marking(design.carton, marking))}S\n")
+}
+
+fn channels(color: Color) -> Text {
+  [color.red(), color.green(), color.blue()]
+    .map(level => (F64(level) / 255.0).to_fixed(3))
+    .join(" ")
+}
+
+// A PDF has only cubic curves. A quadratic is one whose control points are two thirds of the way
+// from each end to its own.
+fn path(shape: [Step]) -> Text {
+  var text = "", pen = point(0, 0)
+  for step in shape {
+    text.add(match step {
+      :move(at) => "{pair(at)} m\n"
+      :line(at) => "{pair(at)} l\n"
+      :curve(control, end) =>
+        "{pair(toward(pen, control))} {pair(toward(end, control))} {pair(end)} c\n"
+      :close => "h\n"
+    })
+
+    pen = step.end() else pen
+  }
+
+  text
+}
+
+fn toward(from: Point, control: Point) -> Point {
+  point((from.x + 2 * control.x) / 3, (from.y + 2 * control.y) / 3)
+}
+
+fn pair(at: Point) -> Text { "{in_mm(at.x)} {in_mm(at.y)}" }
