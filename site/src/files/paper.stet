@@ -4,12 +4,12 @@ import ../box/carton { Carton }
 import ../geometry/plane { Rect, mm, rect }
 
 // From the smallest to the largest.
-pub table Paper | label: Str | short: Int | long: Int {
-  letter        | "US Letter" | 215_900 | 279_400
-  a4            | "A4" | 210_000 | 297_000
-  tabloid       | "Tabloid" | 279_400 | 431_800
-  a3            | "A3" | 297_000 | 420_000
-  a2            | "A2" | 420_000 | 594_000
+pub table Paper | label: Str  | short: Int | long: Int {
+  letter        | "US Letter" | 215_900    | 279_400
+  a4            | "A4"        | 210_000    | 297_000
+  tabloid       | "Tabloid"   | 279_400    | 431_800
+  a3            | "A3"        | 297_000    | 420_000
+  a2            | "A2"        | 420_000    | 594_000
 }
 
 // Most printers can't reach the last few millimeters of a page.
@@ -23,10 +23,17 @@ pub fn Paper.page(self, carton: Carton) -> Rect? {
   claim if result is some(page) { page.joined(fitted_page(carton)) == page }
 
   needed = fitted_page(carton)
-  (width, height) = if needed.width() >= needed.height() { (@long, @short) } else { (@short, @long) }
+  (width, height) = if needed.width() >= needed.height() {
+    (@long, @short)
+  } else {
+    (@short, @long)
+  }
+
   (spare_x, spare_y) = (width - needed.width(), height - needed.height())
   if spare_x < 0 or spare_y < 0 { return none }
   rect(needed.left - spare_x / 2, needed.top - spare_y / 2, width, height)
 }
 
-pub fn papers_for(carton: Carton) -> List<Paper> { Paper.all.filter(paper => paper.page(carton) is not none) }
+pub fn papers_for(carton: Carton) -> List<Paper> {
+  Paper.all.filter(paper => paper.page(carton) is not none)
+}

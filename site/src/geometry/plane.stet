@@ -89,6 +89,9 @@ pub fn Rect.edge(self, side: Side) -> Rect {
   }
 }
 
+// The rectangle as an SVG's viewBox, in millimeters.
+pub fn Rect.view_box(self) -> Text { [@left, @top, @width(), @height()].map(in_mm).join(" ") }
+
 // Writes a length in millimeters, with no more decimals than it needs.
 pub fn in_mm(length: Int) -> Text {
   sign = if length < 0 { "-" } else { "" }

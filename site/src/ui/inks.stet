@@ -4,13 +4,8 @@ import ../art/block { Block }
 import ../art/design { print_block }
 import ../art/drawing { Ink }
 import ../editor
-import ../geometry/plane { Rect, in_mm }
 import ../geometry/shape { polygon, svg_path }
 import ../studio
-
-pub fn view_box(area: Rect) -> Text {
-  [area.left, area.top, area.width(), area.height()].map(in_mm).join(" ")
-}
 
 pub view Inks(inks: List<Ink>) {
   for i, ink in inks key i { <path fill={ink.color} d={svg_path(ink.shape)}/> }

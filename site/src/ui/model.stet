@@ -11,7 +11,7 @@ import ../model/folding { on_sheet }
 import ../model/scene { Plate, eye_distance }
 import ../studio
 import ../viewer
-import ./inks { Inks, PrintedBlock, view_box }
+import ./inks { Inks, PrintedBlock }
 
 pub view Model() {
   <div class="eye" style.perspective="{eye_distance}cqmin" aria-hidden="true">
@@ -36,7 +36,7 @@ view Card(panel: Panel) {
 
   <Placed plate={viewer.scene.plate(panel)}>
     <svg
-      viewBox={view_box(studio.carton.area(panel))}
+      viewBox={studio.carton.area(panel).view_box()}
       preserveAspectRatio="none"
       data-panel={panel.name}
     >

@@ -6,7 +6,7 @@ import ../dragging
 import ../geometry/plane { mm }
 import ../geometry/shape { svg_path }
 import ../studio
-import ./inks { Inks, PrintedBlock, view_box }
+import ./inks { Inks, PrintedBlock }
 
 pub view Pattern() {
   var shows_artwork = true
@@ -25,7 +25,7 @@ pub view Pattern() {
       <Zoomable label="The flat sheet" fills>
         <svg
           id="sheet"
-          viewBox={view_box(studio.carton.bounds().grown(8 * mm))}
+          viewBox={studio.carton.bounds().grown(8 * mm).view_box()}
           role="img"
           aria-label="The unfolded box"
         >
