@@ -9,6 +9,7 @@ import ./ui/pattern { Pattern }
 import ./ui/settings { Settings }
 import ./ui/stage { Stage }
 import ./ui/toolbar { Toolbar }
+import ./ui/warnings { Warnings }
 
 type Shortcut = undo | redo | turn | duplicate | delete | let_go
 
@@ -44,7 +45,7 @@ view Page() {
     <main class="workshop">
       <Settings/>
       <Stage/>
-      <div class="output"><Pattern/></div>
+      <div class="output"><Pattern/><Warnings/></div>
     </main>
     <toasts.ToastList/>
     <tooltips.Tooltips/>

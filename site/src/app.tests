@@ -10,8 +10,8 @@ test "the pattern shows its markings, and each can be hidden" {
   tab.click("Artwork")
   expect tab.count(css("#sheet .block")) == 0
 
-  // The product is 70 × 95 × 40, with 1 mm round it, in card of 0.4 mm.
-  expect tab.texts(css(".panel-name .size"))[..2] == ["72.8 × 98.2", "43.2 × 97.4"]
+  // The product is 66 × 88 × 32, with 1 mm round it, in card of 0.4 mm.
+  expect tab.texts(css(".panel-name .size"))[..2] == ["68.8 × 91.2", "35.2 × 90.4"]
 }
 
 fn facing(tab: test_tabs.BrowserTab) -> Text? { tab.attribute(css("#viewport"), "aria-label") }
@@ -37,4 +37,12 @@ test "the box unfolds, and closes again to show a face" {
   tab.click("Back")
   wait(4s)
   expect tab.value("How far it's folded") == "100"
+}
+
+test "a warning leads to its block, and goes once that's put right" {
+  tab = open_tab("/")
+  tab.click("Sleeve")
+  tab.click("“Wren” is on an open end of the sleeve, so it won't be printed.")
+  tab.click("Delete")
+  expect not tab.has_text(css(".checks"), "“Wren”")
 }

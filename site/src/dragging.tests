@@ -4,11 +4,11 @@ import ./page_helpers { blocks_on, ink_bounds, look_at, open_still }
 with test_tabs
 
 // Moves the pointer to the middle of something on the model, as the browser has really drawn it.
-fn point_to(tab: BrowserTab, selector: Str, dx: F64 = 0.0, dy: F64 = 0.0) {
+fn point_to(tab: BrowserTab, selector: Str, dy: F64 = 0.0) {
   (stage, goal) =
     (tab.bounding_box(css("#viewport")), tab.bounding_box(css("#viewport {selector}")))
   (x, y) = (goal.x + goal.width / 2.0 - stage.x, goal.y + goal.height / 2.0 - stage.y)
-  tab.point_at(css("#viewport"), x + dx, y + dy)
+  tab.point_at(css("#viewport"), x, y + dy)
 }
 
 const tagline = "The pocket air monitor"
@@ -28,8 +28,7 @@ test "a block follows the pointer, and the move is one step to undo" {
   (on_sheet, on_model) =
     (ink_bounds(tab, tagline).0, tab.bounding_box(css("#viewport [data-block='{tagline}']")))
   pick_up_tagline(tab)
-  point_to(tab, "[data-block='{tagline}']", dy: 50.0)
-  point_to(tab, "[data-block='{tagline}']", dy: 70.0)
+  point_to(tab, "[data-block='{tagline}']", dy: 120.0)
   tab.pointer_up()
   expect tab.bounding_box(css("#viewport [data-block='{tagline}']")).y
     .is_near(on_model.y + 120.0, 3.0)

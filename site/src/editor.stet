@@ -11,7 +11,7 @@ pub table Tab | label: Str {
   box         | "Box"
   blocks      | "Blocks"
   colors      | "Colors"
-  run | "Run"
+  run         | "Run"
 }
 
 pub var tab = Tab.box

@@ -76,7 +76,9 @@ pub fn Design.labels(self, serial: Str) -> List<Placed> {
   labels.filter_map(block => print_block(@carton, @scheme, block, serial))
 }
 
-pub fn Design.label_inks(self, serial: Str) -> List<Ink> { @labels(serial).flat_map(label => label.inks) }
+pub fn Design.label_inks(self, serial: Str) -> List<Ink> {
+  @labels(serial).flat_map(label => label.inks)
+}
 
 // The first name on the box, which its files are called after.
 pub fn Design.name(self) -> Text {

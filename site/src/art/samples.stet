@@ -10,13 +10,14 @@ import ./scheme { Preset }
 import ./serials { Run }
 import ./stripes { Stripe }
 
+// Its pattern fits on both A4 and US Letter.
 pub fn blank() -> Design {
   Design {
     carton: Carton {
       style: :tuck,
-      width: 70 * mm,
-      height: 95 * mm,
-      depth: 40 * mm,
+      width: 66 * mm,
+      height: 88 * mm,
+      depth: 32 * mm,
       thickness: 400,
       allowance: mm,
     },
@@ -33,15 +34,15 @@ pub fn example() -> Design {
   small_print = "Engineering prototype. Not for resale.\nDesigned and built by hand."
   var blocks = Blocks()
   for block in [
-    Block { ..on(:front, 5000, 2500, :name("Wren"), 21 * mm), font: :bold },
-    on(:front, 5000, 4100, :note("The pocket air monitor"), 5 * mm),
+    Block { ..on(:front, 5000, 2300, :name("Wren"), 20 * mm), font: :bold },
+    on(:front, 5000, 3900, :note("The pocket air monitor"), 5 * mm),
     Block {
       ..on(:top, 5000, 5000, :name("Hello, fresh air."), 7 * mm),
       font: :bold,
       tone: :second,
     },
-    Block { ..on(:right, 5000, 3400, :name("Wren"), 15 * mm, up: :right), font: :bold },
-    on(:back, 5000, 2400, :features(features), 4600),
+    Block { ..on(:right, 5000, 2400, :name("Wren"), 11 * mm, up: :right), font: :bold },
+    on(:back, 5000, 2400, :features(features), 4400),
     on(:back, 5000, 9300, :note(small_print), 2600),
   ] {
     _ = blocks.add(block)
@@ -53,7 +54,7 @@ pub fn example() -> Design {
     scheme: Preset.harbor.scheme(),
     stripes: [
       Stripe { course: :belt, position: 6900, width: 11 * mm, tone: :accent, slant: 25 },
-      Stripe { course: :belt, position: 5850, width: 1500, tone: :second, slant: 25, lines: 3 },
+      Stripe { course: :belt, position: 5800, width: 1500, tone: :second, slant: 25, lines: 3 },
     ],
     blocks,
   }

@@ -4,7 +4,7 @@
 import json { Json }
 import ../box/carton { Carton }
 import ../box/panels { Hinge, Panel }
-import ../geometry/plane { Point, mm, point }
+import ../geometry/plane { Point, Rect, mm, point }
 import ../geometry/shape { Shape, Step, polygon }
 import ../geometry/solid { Point3, point3 }
 import ./placing { Share, whole }
@@ -89,6 +89,16 @@ pub fn Stripe.shape_on(self, carton: Carton, panel: Panel, bleed: Int) -> Shape 
   }
 
   steps
+}
+
+pub type Cover = nothing | part | all
+
+// How much of a rectangle of a panel is under the stripe.
+pub fn Stripe.cover(self, carton: Carton, panel: Panel, area: Rect) -> Cover {
+  levels = area.corners().map(at => @level(carton, panel, at)).sorted()
+  (least, most, slices) = (levels[0], levels[3], @slices(carton))
+  if slices.any(((low, high)) => low <= least and most <= high) { return :all }
+  if slices.any(((low, high)) => low < most and least < high) { :part } else { :nothing }
 }
 
 // The part of a convex polygon where `height`, which slopes evenly, isn't negative.

@@ -16,7 +16,13 @@ pub view PrintedBlock(block: Block) {
   live placed = print_block(studio.carton, studio.scheme, block, @serial)
 
   if @placed is some(placed) {
-    <g class="block" data-block={block.title()} on.click={editor.show(block.id)}>
+    // The list of blocks does for a keyboard what this click does for a pointer.
+    <g
+      role="presentation"
+      class="block"
+      data-block={block.title()}
+      on.click={editor.show(block.id)}
+    >
       <Inks inks={placed.inks}/>
       <path
         class="handle"

@@ -1,0 +1,93 @@
+// Looks for things that would print, but would disappoint. None of them stops an export.
+import palette
+import ../geometry/plane { Rect }
+import ./block { Block, bar_width }
+import ./design { Design, print_block }
+import ./drawing { scaled }
+import ./placing { Placed }
+import ./scheme { Tone }
+
+const smallest_legible_type = 1750  // That's about 5 points.
+const narrowest_scannable_bar = 190
+const least_contrast = 2.5
+
+pub data Warning { block_id: Int, message: Text }
+
+pub fn warnings(design: Design) -> List<Warning> {
+  var found = List<Warning>(), earlier = List<(Text, Rect)>()
+  for block in design.blocks_in_order() {
+    placed = print_block(design.carton, design.scheme, block, design.run.last_serial()) else {
+      found.push(warning(block, "is on an open end of the sleeve, so it won't be printed"))
+      continue
+    }
+
+    if placed.inks.all(ink => ink.shape.is_empty()) {
+      found.push(warning(block, "is empty"))
+      continue
+    }
+
+    for problem in problems(design, block, placed) { found.push(warning(block, problem)) }
+    for (title, area) in earlier {
+      if area.overlaps(placed.frame.area) { found.push(warning(block, "overlaps “{title}”")) }
+    }
+
+    earlier.push((block.title(), placed.frame.area))
+  }
+
+  found
+}
+
+fn warning(block: Block, problem: Str) -> Warning {
+  Warning { block_id: block.id, message: "“{block.title()}” {problem}." }
+}
+
+fn problems(design: Design, block: Block, placed: Placed) -> List<Text> {
+  var found = List<Text>()
+  if block.is_serial() {
+    if scaled(bar_width(block.size), placed.scale) < narrowest_scannable_bar {
+      found.push("is too small to scan reliably")
+    }
+
+    return found
+  }
+
+  if block.words() is some(words) {
+    if scaled(block.size, placed.scale) < smallest_legible_type {
+      found.push("is too small to read")
+    }
+
+    if missing_letter(block, words) is some(letter) {
+      found.push("has “{letter}”, which its font lacks")
+    }
+  }
+
+  color = design.scheme.color(block.tone)
+  if tones_under(design, block, placed.frame.area)
+      .any(tone => palette.contrast(color, design.scheme.color(tone)) < least_contrast) {
+    found.push("is hard to see against what's behind it")
+  }
+
+  found
+}
+
+fn missing_letter(block: Block, words: Str) -> Char? {
+  for letter in words.chars {
+    if letter is not '\n' | '\t' and not block.font.has(letter) { return letter }
+  }
+
+  none
+}
+
+fn tones_under(design: Design, block: Block, area: Rect) -> List<Tone> {
+  var tones: List<Tone> = [:ground]
+  face = block.position_on(design.carton.style)?.face else return tones
+  for stripe in design.stripes {
+    match stripe.cover(design.carton, face.panel(), area) {
+      :all => tones = [stripe.tone]
+      :part => tones.push(stripe.tone)
+      :nothing => {}
+    }
+  }
+
+  tones
+}

@@ -1,0 +1,57 @@
+import ../box/panels { Face }
+import ../geometry/plane { mm }
+import ../helpers { gadget }
+import ./block { Content }
+import ./placing { Position, middle }
+import ./samples
+import ./stripes { Stripe }
+
+fn box_with(content: Content, face: Face = :front) -> Design {
+  var design = Design { ..samples.blank(), carton: gadget(:tuck) }
+  _ = design.blocks.add(Block {
+    id: 0,
+    content,
+    position: Position { face, spot: middle, up: :top },
+    size: 5 * mm,
+  })
+
+  design
+}
+
+fn messages(design: Design) -> List<Text> { warnings(design).map(it => it.message) }
+
+expect messages(samples.example()).is_empty() and messages(samples.blank()).is_empty()
+expect messages(box_with(:name(" \n"))) == ["“Name” is empty."]
+expect messages(box_with(:name("Box 箱"))) == ["“Box 箱” has “箱”, which its font lacks."]
+expect messages(box_with(:name("Hi"), face: :bottom)) == ["“Serial label” overlaps “Hi”."]
+
+test "a block on an open end is reported" {
+  design = Design { ..box_with(:name("Hi"), face: :left), carton: gadget(:sleeve) }
+  expect messages(design) == ["“Hi” is on an open end of the sleeve, so it won't be printed."]
+}
+
+test "what's shrunk to fit is judged at its printed size" {
+  var design = box_with(:name("Supercalifragilistic"))
+  expect messages(design).is_empty()
+  design.carton.width = 15 * mm
+  expect messages(design) == [
+    "“Supercalifragilistic” is too small to read.",
+    "“Serial label” is too small to scan reliably.",
+  ]
+}
+
+test "text is judged against the stripes under it" {
+  var design = box_with(:name("Hi"))
+  hard_to_see: List<Text> = ["“Hi” is hard to see against what's behind it."]
+  stripe = Stripe { course: :belt, position: 5000, width: 20 * mm, tone: :ink }
+  design.stripes = [Stripe { ..stripe, position: 1000 }]
+  expect messages(design).is_empty()
+  design.stripes = [stripe]
+  expect messages(design) == hard_to_see
+
+  // White on the dark stripe is fine, until the stripe is too thin to cover the white behind it.
+  design.blocks.update(Block { ..design.blocks.all[1], tone: :ground })
+  expect messages(design).is_empty()
+  design.stripes[0].width = mm
+  expect messages(design) == hard_to_see
+}
