@@ -80,11 +80,13 @@ pub fn Design.label_inks(self, serial: Str) -> List<Ink> {
   @labels(serial).flat_map(label => label.inks)
 }
 
-// The first name on the box, which its files are called after.
-pub fn Design.name(self) -> Text {
-  for block in @blocks.all {
-    if block.content is :name(words) and not words.is_blank() { return block.title() }
+// Files are called after the first name on the box.
+pub fn Design.file_stem(self) -> Text {
+  name = @blocks.all.first_where(block => block.content is :name(_))?.words() else ""
+  var plain = ""
+  for c in name.first_bytes(40).lower_ascii().bytes {
+    plain.push(if c is 'a'..='z' | '0'..='9' { c } else { ' ' })
   }
 
-  "Box"
+  if plain.is_blank() { "box" } else { plain.words().list().join("-") }
 }

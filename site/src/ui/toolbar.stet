@@ -1,8 +1,11 @@
 // The bar along the top.
 import icons { Icon }
 import ../studio
+import ./export_dialog { ExportDialog }
 
 pub view Toolbar() {
+  var is_exporting = false
+
   <header class="top">
     <h1><Icon name={icons.package_open}/>"First Product Box Builder"</h1>
     <button
@@ -23,5 +26,7 @@ pub view Toolbar() {
     >
       <Icon name={icons.redo_2}/>
     </button>
+    <button class="primary" on.click={@is_exporting = true}><Icon name={icons.printer}/>"Export"</button>
   </header>
+  if @is_exporting { <ExportDialog on.close={@is_exporting = false}/> }
 }

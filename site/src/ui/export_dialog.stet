@@ -1,0 +1,109 @@
+// Downloads the run, as a PDF or as SVG files.
+import icons { Icon }
+import widgets/dialog
+import ../files/paper { Paper, fitted_page, papers_for }
+import ../files/pdf
+import ../files/svg
+import ../files/zip
+import ../geometry/plane { in_mm }
+import ../studio
+import ./warnings
+
+pub view ExportDialog(on.close) {
+  var paper: Paper? = usual_paper()
+  var marks_each_box = true
+  var saved_as: Text? = none
+  live run = studio.design.run
+  live sheet = @paper?.page(studio.carton) else fitted_page(studio.carton)
+  live file_stem = "{studio.design.file_stem()}-{@run.serial(0)}-to-{@run.last_serial()}"
+
+  fn download(name: Str, content_type: Str, bytes: [u8]) {
+    Files.download(Files.from_bytes(name, content_type, bytes))
+    @saved_as = name
+  }
+
+  fn download_pdf() {
+    download(
+      "{@file_stem}.pdf",
+      "application/pdf",
+      pdf.run_pdf(studio.design, @sheet, @marks_each_box),
+    )
+  }
+
+  fn download_svgs() {
+    files = svg.run_files(studio.design, @sheet, @marks_each_box)
+    download("{@file_stem}.zip", "application/zip", zip.pack(files))
+  }
+
+  <dialog.Dialog aria-label="Export" on.close={on.close()}>
+    <div class="stack">
+      <hgroup>
+        <h2>"Export {@run.count.with_noun("box", "boxes")}"</h2>
+        <p class="range">
+          if @run.count == 1 {
+            {@run.serial(0)}
+          } else {
+            "{@run.serial(0)} to {@run.last_serial()}"
+          }
+        </p>
+      </hgroup>
+      if not warnings.warnings.is_empty() {
+        <div class="alert warning">
+          <ul>
+            for i, warning in warnings.warnings key i { <li>{warning.message}</li> }
+          </ul>
+        </div>
+      }
+      <label>
+        "Paper"
+        <select value={edit @paper}>
+          for size in papers_for(studio.carton) { <option value={size.name}>{size.label}</option> }
+          <option value="">"Just large enough"</option>
+        </select>
+        <small class="page-size">"{in_mm(@sheet.width())} × {in_mm(@sheet.height())} mm"</small>
+      </label>
+      <label>
+        <input type="checkbox" checked={edit @marks_each_box}/>
+        "Put the cut, crease and glue lines on every box"
+        <small>
+          "That suits cutting by hand. For a print shop or a cutting machine, turn it off, and they come separately."
+        </small>
+      </label>
+      <Instructions/>
+      <p role="status" class="success">
+        if @saved_as is some(name) { "Downloaded {name}" }
+      </p>
+      <footer class="row">
+        <button class="ghost" on.click={on.close()}>"Close"</button>
+        <button class="end" on.click={download_svgs()}>
+          <Icon name={icons.folder_archive}/>"SVG files"
+        </button>
+        <button class="primary" on.click={download_pdf()}>
+          <Icon name={icons.download}/>"PDF"
+        </button>
+      </footer>
+    </div>
+  </dialog.Dialog>
+}
+
+fn usual_paper() -> Paper? {
+  [Paper.a4, :a3].first_where(paper => papers_for(studio.carton).has(paper))
+}
+
+view Instructions() {
+  carton = studio.carton
+
+  <ol class="steps">
+    <li>
+      "Print at actual size, on {in_mm(carton.thickness)} mm card. The cut line should be {in_mm(carton.bounds().width())} mm from end to end."
+    </li>
+    <li>"Score the blue lines, and then cut the red one."</li>
+    <li>
+      if carton.style == :tuck {
+        "Fold away from the print, glue the green tab inside the left wall, and tuck in the ends."
+      } else {
+        "Fold away from the print, and glue the green tab inside the back."
+      }
+    </li>
+  </ol>
+}

@@ -1,0 +1,52 @@
+import test_tabs { css, role }
+import ../page_helpers { enter, open_still }
+
+with test_tabs
+
+test "the PDF has a page for each box, on the chosen paper" {
+  tab = open_still()
+  tab.click("Export")
+  expect tab.texts(css("dialog hgroup > *")) == ["Export 10 boxes", "WREN-0001 to WREN-0010"]
+  expect tab.texts(css(".page-size")) == ["297 × 210 mm"]
+  tab.type(css("dialog select"), "US Letter")
+  tab.click("PDF")
+  [file] = tab.downloads() else panic("one file is downloaded")
+  expect file.name == "wren-WREN-0001-to-WREN-0010.pdf"
+  expect file.text().contains("/Count 10 ")
+    and file.text().contains("/MediaBox [0 0 792.000 612.000]")
+  for number in 1..=10 {
+    expect file.text().contains("{number - 1} << /P (WREN-{number.zero_pad(4)})")
+  }
+}
+
+test "the markings are kept off the artwork if that's asked for" {
+  tab = open_still()
+  tab.click(role(:tab, "Run"))
+  enter(tab, "Boxes", "2")
+  tab.click("Export")
+  tab.click(css("dialog [type=checkbox]"))
+  tab.click("PDF")
+  tab.click("SVG files")
+  [pages, archive] = tab.downloads() else panic("two files are downloaded")
+  expect pages.text().contains("2 << /P (Markings)")
+  expect archive.name.ends_with(".zip") and archive.body.contains("boxes/WREN-0002.svg")
+  expect archive.body.utf8_lossy().split_text(`id="Cut"`).list().size == 2
+}
+
+test "a size that's typed just before exporting counts, and paper that's too small isn't offered" {
+  tab = open_still()
+  tab.type("Width", "300")
+  tab.click("Export")
+  expect tab.texts(css("dialog option")) == ["Just large enough"]
+
+  // The pattern is 35.2 + 302.8 + 35.2 + 302.4 + 14 mm across, and there are 7 mm on each side.
+  expect tab.texts(css(".page-size")) == ["703.6 × 206.8 mm"]
+  expect tab.has_text(css(".steps"), "689.6 mm from end to end")
+}
+
+test "warnings are repeated before a download" {
+  tab = open_still()
+  tab.click("Sleeve")
+  tab.click("Export")
+  expect tab.has_text(css("dialog .alert"), "“Wren” is on an open end")
+}
