@@ -4,7 +4,7 @@ with test_tabs
 
 test "the pattern shows its markings, and each can be hidden" {
   tab = open_tab("/")
-  expect tab.count(css("#sheet .marking")) == 3 and tab.count(css("#sheet .block")) == 7
+  expect tab.count(css("#sheet .marking")) == 3 and tab.count(css("#sheet .block")) == 9
   tab.click("Crease")
   expect tab.count(css("#sheet .marking.crease")) == 0 and tab.count(css("#sheet .marking")) == 2
   tab.click("Artwork")

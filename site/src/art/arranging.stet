@@ -29,6 +29,7 @@ pub fn new_block(carton: Carton, content: Content, face: Face) -> Block {
   match content {
     :name(_) => Block { ..block, font: :bold, size: (side / 6 / mm).clamp(4, 60) * mm }
     :features(_) => Block { ..block, size: (side / 15 / mm).clamp(3, 20) * mm }
+    :symbol(_) => Block { ..block, size: (side / 6 / mm).clamp(5, 40) * mm }
     else => block
   }
 }

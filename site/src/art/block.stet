@@ -8,6 +8,7 @@ import ./drawing { Drawing, Ink }
 import ./font { Font }
 import ./placing { Position }
 import ./scheme { Scheme, Tone, black, white }
+import ./symbols { Symbol }
 import ./typesetting { Align, Lettering }
 
 pub const most_letters = 500
@@ -17,16 +18,17 @@ pub const largest_size = 120 * mm
 pub type Words = Text where it.size <= 4 * most_letters
 pub type BlockSize = Int where smallest_size <= it <= largest_size
 
-pub type Content = name(Words) | features(Words) | note(Words) | serial
+pub type Content = name(Words) | features(Words) | note(Words) | serial | symbol(Symbol)
 
 pub table Content.kind(self) -> Str {
   :name(_)     => "Name"
   :features(_) => "Feature list"
   :note(_)     => "Small print"
   :serial      => "Serial label"
+  :symbol(_)   => "Symbol"
 }
 
-// `size` is the size of the type.
+// `size` is the size of the type, or the height of a symbol.
 pub data Block {
   key id: Int,
   content: Content,
@@ -59,6 +61,7 @@ pub fn Block.set_words(edit self, words: Words) {
 
 // What to call the block in a list or a warning.
 pub fn Block.title(self) -> Text {
+  if @content is :symbol(symbol) { return symbol.label }
   words = @words() else return @content.kind()
   line = words.lines().first_where(line => not line.is_blank())?.trim() else return @content.kind()
   if line.size > 28 { "{line.first_bytes(26).trim()}…" } else { line }
@@ -82,6 +85,7 @@ pub fn Block.drawing(self, colors: Scheme, serial: Str, width: Int) -> Drawing {
     :name(words) => typesetting.headline(words, lettering)
     :features(words) => typesetting.bulleted(words, lettering, width)
     :note(words) => typesetting.paragraph(words, lettering, width)
+    :symbol(symbol) => symbol.shape(@size)
     :serial => return serial_label(serial, @size)
   }
 

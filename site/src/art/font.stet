@@ -2,11 +2,11 @@
 // shapes, so the text is the same size everywhere and a print shop needs no fonts.
 //
 // fonts/trace.py writes the files. A line has a name, a width and some contours, with tabs between.
-// Lengths are thousandths of the type size. `1,2` is a point on a contour, `1~2` is a curve's
-// control point, and `use e 1,2` borrows the glyph e. A name of two letters is a kerning pair.
+// Lengths are thousandths of the type size. In place of a contour, `use e 1,2` borrows the glyph e
+// at an offset. A name of two letters is a kerning pair.
 import json { Json }
 import ../geometry/plane { Point, point }
-import ../geometry/shape { Shape, Step }
+import ../geometry/shape { Shape, Step, read_contour, read_point }
 
 pub table Font | label: Str {
   bold         | "Bold"
@@ -83,34 +83,11 @@ fn Font.glyph(self, name: Str) -> Shape {
       by = read_point(offset)
       steps.append(@glyph(other).map(step => step.mapped(at => point(at.x + by.x, at.y + by.y))))
     } else {
-      steps.append(contour(words))
+      steps.append(read_contour(words))
     }
   }
 
   steps
-}
-
-// As in TrueType, two control points in a row imply a point on the curve halfway between them.
-fn contour(words: [Str]) -> Shape {
-  var steps: List<Step> = [:move(read_point(words[0]))]
-  for i in 1..words.size {
-    (word, next_word) = (words[i], words[(i + 1) % words.size])
-    if word.has('~') {
-      (control, next) = (read_point(word), read_point(next_word))
-      halfway = point((control.x + next.x) / 2, (control.y + next.y) / 2)
-      steps.push(:curve(control, if next_word.has('~') { halfway } else { next }))
-    } else if not words[i - 1].has('~') {
-      steps.push(:line(read_point(word)))
-    }
-  }
-
-  steps.push(:close)
-  steps
-}
-
-fn read_point(word: Str) -> Point {
-  (x, y) = word.cut(if word.has('~') { '~' } else { ',' })
-  point(number(x), number(y else ""))
 }
 
 fn number(text: Str) -> Int { text.to_int() else panic("a font file is damaged") }

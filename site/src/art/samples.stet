@@ -43,6 +43,8 @@ pub fn example() -> Design {
     },
     Block { ..on(:right, 5000, 2400, :name("Wren"), 11 * mm, up: :right), font: :bold },
     on(:back, 5000, 2400, :features(features), 4400),
+    on(:left, 5000, 1500, :symbol(:this_way_up), 12 * mm),
+    on(:left, 5000, 3500, :symbol(:battery), 12 * mm),
     on(:back, 5000, 9300, :note(small_print), 2600),
   ] {
     _ = blocks.add(block)

@@ -1,6 +1,6 @@
 // Outlines made of straight lines and quadratic curves. Everything that's printed or cut is one.
 import json { Json }
-import ./plane { Point, Rect, in_mm }
+import ./plane { Point, Rect, in_mm, point }
 
 pub type Step = move(Point) | line(Point) | curve(control: Point, end: Point) | close
 pub Step is Json
@@ -44,6 +44,31 @@ pub fn Step.is_in(self, area: Rect) -> Bool {
     :curve(control, end) => area.has(control) and area.has(end)
     :close => true
   }
+}
+
+// Reads a closed outline that comes with the program. `1,2` is a point on it, and `1~2` is a
+// control point. As in TrueType, two control points in a row imply a point on the curve halfway
+// between them.
+pub fn read_contour(words: [Str]) -> Shape {
+  var steps: List<Step> = [:move(read_point(words[0]))]
+  for i in 1..words.size {
+    (word, next_word) = (words[i], words[(i + 1) % words.size])
+    if word.has('~') {
+      (control, next) = (read_point(word), read_point(next_word))
+      halfway = point((control.x + next.x) / 2, (control.y + next.y) / 2)
+      steps.push(:curve(control, if next_word.has('~') { halfway } else { next }))
+    } else if not words[i - 1].has('~') {
+      steps.push(:line(read_point(word)))
+    }
+  }
+
+  steps.push(:close)
+  steps
+}
+
+pub fn read_point(word: Str) -> Point {
+  (x, y) = word.cut(if word.has('~') { '~' } else { ',' })
+  point(x.to_int() else panic("x isn't a number"), y?.to_int() else panic("y isn't a number"))
 }
 
 // The shape as the `d` of an SVG path, in millimeters.

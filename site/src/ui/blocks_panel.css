@@ -13,3 +13,4 @@ textarea { min-height: 3.5rem; max-height: 12rem }
 .font-mono { font-family: monospace; font-weight: 400 }
 
 .way-up { font-weight: 700 }
+.symbol { width: 1.125rem; height: 1.125rem; fill: currentColor }

@@ -2,10 +2,12 @@
 import icons { Icon }
 import ../art/block { Block, Words, largest_size, most_letters, smallest_size }
 import ../art/font { Font }
+import ../art/symbols { Symbol }
 import ../art/typesetting { Align }
 import ../box/panels { Face }
 import ../editor { change }
-import ../geometry/plane { Side, in_mm }
+import ../geometry/plane { Side, in_mm, mm }
+import ../geometry/shape { svg_path }
 import ../studio
 import ./fields { Choices, Slider, TonePicker }
 import ./palette { KindIcon }
@@ -37,6 +39,8 @@ view BlockList() {
 }
 
 view Inspector(block: Block) {
+  var first_size = block.size
+
   <div class="heading">
     <button
       class="ghost icon small"
@@ -66,6 +70,20 @@ view Inspector(block: Block) {
     </button>
   </div>
   if block.words() is some(words) { <TextSettings block={block} words={words}/> }
+  if block.content is :symbol(chosen) {
+    <Choices
+      label="Shows"
+      items={Symbol.all}
+      chosen={chosen}
+      on.choose={change(it => it.content = :symbol(value))}
+    >
+      view item(symbol) {
+        <svg class="symbol" viewBox="0 0 1 1" role="img" aria-label={symbol.label}>
+          <path d={svg_path(symbol.shape(mm))}/>
+        </svg>
+      }
+    </Choices>
+  }
   if block.is_serial() {
     <p class="hint">
       "Each box gets its own number and barcode here. A box always keeps at least one label."
@@ -78,7 +96,7 @@ view Inspector(block: Block) {
     amount={block.size}
     shown="{in_mm(block.size)} mm"
     least={smallest_size}
-    most={slider_top(block)}
+    most={max(slider_top(block), @first_size)}
     step={100}
     on.slide={change(it => it.size = value, aspect: "size")}
   />
@@ -89,7 +107,7 @@ view Inspector(block: Block) {
 fn slider_top(block: Block) -> Int {
   side = max(studio.carton.width, studio.carton.height)
   useful = if block.content is :features(_) | :note(_) | :serial { side / 8 } else { side * 2 / 3 }
-  max(useful / 1000 * 1000, block.size).clamp(6000, largest_size)
+  (useful / mm * mm).clamp(6 * mm, largest_size)
 }
 
 view TextSettings(block: Block, words: Str) {

@@ -82,3 +82,11 @@ test "a block on an open end waits there for the tuck box to come back" {
     expect tab.count(css("#sheet [data-block=Side]")) == count
   }
 }
+
+test "a symbol can be swapped for another" {
+  tab = open_still()
+  tab.click("Add Symbol")
+  tab.click("Fragile")
+  tab.type("Size", "15000")
+  expect ink_bounds(tab, "Fragile").0.height() == 15_000
+}

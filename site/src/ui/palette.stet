@@ -13,6 +13,7 @@ pub view Palette() {
     <Chip content={:features("What it does\nWhy it's better\nWhat's in the box")}/>
     <Chip content={:note("Engineering prototype. Not for resale.")}/>
     <Chip content={:serial}/>
+    <Chip content={:symbol(:this_way_up)}/>
   </div>
 }
 
@@ -77,5 +78,6 @@ pub view KindIcon(content: Content) {
     :features(_) => <Icon name={icons.list}/>
     :note(_) => <Icon name={icons.text_align_start}/>
     :serial => <Icon name={icons.barcode}/>
+    :symbol(_) => <Icon name={icons.umbrella}/>
   }
 }

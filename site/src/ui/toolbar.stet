@@ -26,7 +26,9 @@ pub view Toolbar() {
     >
       <Icon name={icons.redo_2}/>
     </button>
-    <button class="primary" on.click={@is_exporting = true}><Icon name={icons.printer}/>"Export"</button>
+    <button class="primary" on.click={@is_exporting = true}>
+      <Icon name={icons.printer}/>"Export"
+    </button>
   </header>
   if @is_exporting { <ExportDialog on.close={@is_exporting = false}/> }
 }
