@@ -30,6 +30,7 @@ pub fn new_block(carton: Carton, content: Content, face: Face) -> Block {
     :name(_) => Block { ..block, font: :bold, size: (side / 6 / mm).clamp(4, 60) * mm }
     :features(_) => Block { ..block, size: (side / 15 / mm).clamp(3, 20) * mm }
     :symbol(_) => Block { ..block, size: (side / 6 / mm).clamp(5, 40) * mm }
+    :logo(_) => Block { ..block, size: (side / 3 / mm).clamp(5, 100) * mm }
     else => block
   }
 }

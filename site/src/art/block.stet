@@ -2,13 +2,14 @@
 import json { Json }
 import ../box/panels { Style }
 import ../geometry/plane { mm, point, rect }
-import ../geometry/shape { Step, polygon }
+import ../geometry/shape { Step, polygon, resized }
 import ./barcode
 import ./drawing { Drawing, Ink }
 import ./font { Font }
 import ./placing { Position }
 import ./scheme { Scheme, Tone, black, white }
 import ./symbols { Symbol }
+import ./tracing { Logo, logo_size }
 import ./typesetting { Align, Lettering }
 
 pub const most_letters = 500
@@ -18,7 +19,7 @@ pub const largest_size = 120 * mm
 pub type Words = Text where it.size <= 4 * most_letters
 pub type BlockSize = Int where smallest_size <= it <= largest_size
 
-pub type Content = name(Words) | features(Words) | note(Words) | serial | symbol(Symbol)
+pub type Content = name(Words) | features(Words) | note(Words) | serial | symbol(Symbol) | logo(Logo)
 
 pub table Content.kind(self) -> Str {
   :name(_)     => "Name"
@@ -26,9 +27,10 @@ pub table Content.kind(self) -> Str {
   :note(_)     => "Small print"
   :serial      => "Serial label"
   :symbol(_)   => "Symbol"
+  :logo(_) => "Logo"
 }
 
-// `size` is the size of the type, or the height of a symbol.
+// `size` is the size of the type, the height of a symbol, or the longer side of a logo's picture.
 pub data Block {
   key id: Int,
   content: Content,
@@ -86,6 +88,7 @@ pub fn Block.drawing(self, colors: Scheme, serial: Str, width: Int) -> Drawing {
     :features(words) => typesetting.bulleted(words, lettering, width)
     :note(words) => typesetting.paragraph(words, lettering, width)
     :symbol(symbol) => symbol.shape(@size)
+    :logo(logo) => resized(logo, logo_size, @size)
     :serial => return serial_label(serial, @size)
   }
 

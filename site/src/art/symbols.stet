@@ -1,7 +1,7 @@
 // Handling symbols, drawn on a grid of 100 by 100.
 import json { Json }
-import ../geometry/plane { point }
-import ../geometry/shape { Shape, read_contour }
+import ../geometry/plane
+import ../geometry/shape { Shape, read_contour, resized }
 
 pub table Symbol | label: Str {
   this_way_up    | "This way up"
@@ -22,7 +22,7 @@ table contours(symbol: Symbol) -> Str {
 
 pub fn Symbol.shape(self, size: Int) -> Shape {
   steps = contours(self).lines().flat_map(line => read_contour(line.split(' ').list()))
-  steps.map(step => step.mapped(at => point(at.x * size / 100, at.y * size / 100)))
+  resized(steps, 100, size)
 }
 
 test "a symbol fills the height of its grid" (symbol: Symbol) {

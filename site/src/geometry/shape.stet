@@ -29,6 +29,10 @@ pub fn Step.mapped(self, change: fn(Point) -> Point) -> Step {
   }
 }
 
+pub fn resized(shape: [Step], from: Int, to: Int) -> Shape {
+  shape.map(step => step.mapped(at => point(at.x * to / from, at.y * to / from)))
+}
+
 pub fn Step.end(self) -> Point? {
   match self {
     :move(at) | :line(at) | :curve(_, at) => at

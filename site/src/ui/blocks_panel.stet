@@ -106,7 +106,7 @@ view Inspector(block: Block) {
 // The slider stops where the box makes a larger size pointless, so that it stays easy to set.
 fn slider_top(block: Block) -> Int {
   side = max(studio.carton.width, studio.carton.height)
-  useful = if block.content is :features(_) | :note(_) | :serial { side / 8 } else { side * 2 / 3 }
+  useful = if block.content is :features(_) | :note(_) | :serial { side / 8 } else { side }
   (useful / mm * mm).clamp(6 * mm, largest_size)
 }
 

@@ -21,6 +21,7 @@
   touch-action: none;
 }
 
+.chip.file { cursor: pointer }
 .chip:hover { border-color: var(--primary) }
 .chip :global(svg) { width: 1.25rem; height: 1.25rem; color: var(--primary-text) }
 

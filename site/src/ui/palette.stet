@@ -6,6 +6,7 @@ import ../art/block { Content }
 import ../dragging
 import ../editor
 import ../model/scene { stage_point }
+import ./logo_chip { LogoChip }
 
 pub view Palette() {
   <div class="palette" role="group" aria-label="Add a block">
@@ -14,6 +15,7 @@ pub view Palette() {
     <Chip content={:note("Engineering prototype. Not for resale.")}/>
     <Chip content={:serial}/>
     <Chip content={:symbol(:this_way_up)}/>
+    <LogoChip class="chip file"/>
   </div>
 }
 
@@ -79,5 +81,6 @@ pub view KindIcon(content: Content) {
     :note(_) => <Icon name={icons.text_align_start}/>
     :serial => <Icon name={icons.barcode}/>
     :symbol(_) => <Icon name={icons.umbrella}/>
+    :logo(_) => <Icon name={icons.image}/>
   }
 }

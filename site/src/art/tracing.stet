@@ -1,0 +1,132 @@
+// Traces a picture of a logo into an outline of one color, which then prints as sharply as text.
+import ../geometry/plane { Point, point, rect }
+import ../geometry/shape { Shape, Step, polygon }
+
+// A picture is read with this many pixels along its longer side, and traced to a tenth of a pixel.
+pub const picture_size = 600
+const steps_a_pixel = 10
+pub const logo_size = picture_size * steps_a_pixel
+
+// More corners than this means a photograph, which makes a poor outline and a huge file.
+const most_corners = 5000
+
+pub type Logo = Shape
+  where it.size <= most_corners
+    and it.all(step => step.is_in(rect(-20, -20, logo_size + 40, logo_size + 40)))
+
+pub type TraceError = blank | too_detailed
+
+// How much each pixel differs from the background. Pixels past `edge` are part of the logo.
+data Picture { width: Int, height: Int, levels: List<Int>, edge: Int }
+
+// `pixels` has red, green, blue and alpha for each, row by row.
+pub fn trace(width: Int, height: Int, pixels: [u8]) -> Logo {
+  require 0 < width <= picture_size
+    and 0 < height <= picture_size
+    and pixels.size == 4 * width * height
+
+  levels = differences(pixels)
+  strongest = levels.max() else 0
+  if strongest < 24 { fail TraceError.blank }
+  outlines = Picture { width, height, levels, edge: strongest * 2 / 5 }.outlines()
+  shape = outlines
+    .map(points => simplified(points))
+    .filter(points => points.size >= 3)
+    .flat_map(points => polygon(points))
+  if shape.is_empty() { fail TraceError.blank }
+  Logo.of(shape) else fail TraceError.too_detailed
+}
+
+// The background is the color of the corner. Clear pixels count as white, or as black if the
+// picture has nothing darker than a pale gray, as a white logo hasn't.
+fn differences(pixels: [u8]) -> List<Int> {
+  is_pale = not pixels.chunks(4)
+    .any(pixel => pixel[3] > 128 and min(pixel[0], min(pixel[1], pixel[2])) < 200)
+  paper = if is_pale { 0 } else { 255 }
+  var levels = List<Int>()
+  for pixel in pixels.chunks(4) {
+    var level = 0
+    for channel in 0..3 {
+      level = max(level, (shade(pixel, channel, paper) - shade(pixels, channel, paper)).abs())
+    }
+
+    levels.push(level)
+  }
+
+  levels
+}
+
+fn shade(pixel: [u8], channel: Int, paper: Int) -> Int {
+  alpha = Int(pixel[3])
+  (Int(pixel[channel]) * alpha + paper * (255 - alpha)) / 255
+}
+
+fn Picture.level(self, at: Point) -> Int {
+  if 0 <= at.x < @width and 0 <= at.y < @height { @levels[at.y * @width + at.x] } else { 0 }
+}
+
+fn Picture.is_inked(self, at: Point) -> Bool { @level(at) > @edge }
+
+// This is marching squares. An outline passes between each inked pixel and a bare one beside it,
+// and `next` leads from each such pair to the following one. Holes come out the other way round.
+fn Picture.outlines(self) -> List<List<Point>> {
+  var next = Map<(Point, Point), (Point, Point)>()
+  for y in -1..@height {
+    for x in -1..@width { @link_square(x, y, edit next) }
+  }
+
+  var found = List<List<Point>>()
+  for start in next.keys() {
+    var points = List<Point>(), pair = start
+    while next.swap_remove(pair) is some(following) {
+      points.push(@crossing(pair.0, pair.1))
+      pair = following
+    }
+
+    if not points.is_empty() { found.push(points) }
+  }
+
+  found
+}
+
+// Going clockwise round four pixels, each step out of the ink is joined to the next step into it.
+fn Picture.link_square(self, x: Int, y: Int, edit next: Map<(Point, Point), (Point, Point)>) {
+  corners = [point(x, y), point(x + 1, y), point(x + 1, y + 1), point(x, y + 1)]
+  for i in 0..4 {
+    if not @is_inked(corners[i]) or @is_inked(corners[(i + 1) % 4]) { continue }
+    var entry = i + 2
+    while not @is_inked(corners[entry % 4]) { entry += 1 }
+    next[(corners[i], corners[(i + 1) % 4])] = (corners[entry % 4], corners[(entry - 1) % 4])
+  }
+}
+
+// A soft pixel moves the outline part of the way, which is what keeps a curve smooth.
+fn Picture.crossing(self, inked: Point, bare: Point) -> Point {
+  way = steps_a_pixel * (@level(inked) - @edge) / (@level(inked) - @level(bare))
+  point(
+    inked.x * steps_a_pixel + (bare.x - inked.x) * way,
+    inked.y * steps_a_pixel + (bare.y - inked.y) * way,
+  )
+}
+
+// Leaves out the points that are within half a pixel of a line between the others.
+fn simplified(points: [Point]) -> List<Point> {
+  var kept = List<Point>()
+  var spans: List<(Int, Int)> = [(points.size / 2, points.size), (0, points.size / 2)]
+  while spans.pop() is some((from, to)) {
+    var furthest: Int? = none, most = F64(steps_a_pixel) / 2.0
+    for i in from + 1..to {
+      distance = distance_from_line(points[i], points[from], points[to % points.size])
+      if distance > most { (furthest, most) = (i, distance) }
+    }
+
+    if furthest is some(i) { spans.extend([(i, to), (from, i)]) } else { kept.push(points[from]) }
+  }
+
+  kept
+}
+
+fn distance_from_line(at: Point, from: Point, to: Point) -> F64 {
+  (dx, dy) = (to.x - from.x, to.y - from.y)
+  F64((dx * (at.y - from.y) - dy * (at.x - from.x)).abs()) / max(F64(dx).hypot(F64(dy)), 1.0)
+}

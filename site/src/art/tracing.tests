@@ -1,0 +1,53 @@
+import ../helpers { covers }
+
+fn painted(size: Int, color_at: fn(Int, Int) -> [u8; 4]) -> List<u8> {
+  var pixels = List<u8>()
+  for i in 0..size * size { pixels.extend(color_at(i % size, i / size)) }
+  pixels
+}
+
+fn is_on_ring(x: Int, y: Int) -> Bool { 100 <= (x - 30) * (x - 30) + (y - 30) * (y - 30) <= 625 }
+
+test "a ring keeps its hole, whatever it's drawn on" {
+  schemes: List<([u8; 4], [u8; 4])> = [
+    ([0, 0, 0, 255], [255, 255, 255, 255]),
+    ([255, 210, 0, 255], [10, 20, 60, 255]),
+    ([200, 0, 0, 255], [0, 0, 0, 0]),
+    ([255, 255, 255, 255], [0, 0, 0, 0]),
+  ]
+
+  for (ink, ground) in schemes {
+    logo = trace(60, 60, painted(60, (x, y) => if is_on_ring(x, y) { ink } else { ground }))
+    expect [20, 70, 180, 300, 420, 530, 580].map(x => covers(logo, point(x, 300)))
+      == [false, true, true, false, true, true, false]
+    expect logo.size < 120
+  }
+}
+
+test "a blank picture and a noisy one are turned down" {
+  expect trace(8, 8, painted(8, (_, _) => [255, 255, 255, 255])) fails TraceError.blank
+  checks = painted(150, (x, y) => if (x / 3 + y / 3) % 2 == 0 {
+    [255, 255, 255, 255]
+  } else {
+    [0, 0, 0, 255]
+  })
+
+  expect trace(150, 150, checks) fails TraceError.too_detailed
+}
+
+test "the middle of each square of a pattern is traced as it's painted" (squares: [Bool; 16]) {
+  pixels = painted(20, (x, y) => if squares[y / 5 * 4 + x / 5] {
+    [0, 0, 0, 255]
+  } else {
+    [255, 255, 255, 255]
+  })
+
+  logo = trace(20, 20, pixels) catch :blank {
+    expect squares.all(square => square == squares[0])
+    return
+  }
+
+  for i, square in squares {
+    expect covers(logo, point(i % 4 * 50 + 20, i / 4 * 50 + 20)) == (square != squares[0])
+  }
+}
