@@ -8,7 +8,7 @@
   :root { --spotlight: #6a655f; --table: #38342f }
 }
 
-h2 {
+main h2 {
   font-size: 0.75rem;
   font-weight: 700;
   letter-spacing: 0.06em;

@@ -1,5 +1,3 @@
-h2 { font-size: 1.25rem; letter-spacing: 0; text-transform: none; color: var(--foreground) }
-
 .range { font-family: monospace }
 
 ul, ol { margin: 0; padding-inline-start: 1.25rem }

@@ -1,0 +1,49 @@
+import test_tabs { BrowserTab, becomes_true, css }
+import ../page_helpers { enter, open_still }
+
+with test_tabs
+
+fn choose(tab: BrowserTab, item: Str) {
+  tab.click("More")
+  tab.click(item)
+}
+
+fn open_file(tab: BrowserTab, contents: [u8]) {
+  tab.add_file("design.json", "application/json", contents)
+  tab.type(css("header [type=file]"), "design.json")
+}
+
+test "a design is saved, replaced and opened again" {
+  tab = open_still()
+  enter(tab, "Width", "77")
+  choose(tab, "Save the design as a file")
+  choose(tab, "Start a blank box")
+  expect tab.count(css("#sheet .block")) == 1 and tab.value("Width") == "66"
+  open_file(tab, tab.downloads()[0].body)
+  expect becomes_true(1s, () => tab.value("Width") == "77")
+  expect tab.count(css("#sheet .block")) == 9
+  tab.click("Undo")
+  expect tab.count(css("#sheet .block")) == 1
+}
+
+test "a file that breaks a rule is turned down" {
+  good = json.encode(samples.example())
+  for bad in [
+    "",
+    "[]",
+    good.replace(`"allowance":1000`, `"allowance":-1000`),
+    good.replace(`"content":"serial"`, `"content":{"name":"x"}`),
+  ] {
+    tab = open_still()
+    open_file(tab, bad)
+    expect becomes_true(1s, () => tab.has_text(css(".toasts"), "That file isn't a design"))
+    expect tab.is_disabled("Undo")
+    tab.close()
+  }
+}
+
+test "the shortcuts are listed" {
+  tab = open_still()
+  choose(tab, "Keyboard shortcuts")
+  expect tab.has_text(css("dialog"), "Turn the block")
+}
