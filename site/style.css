@@ -79,9 +79,10 @@ h1 svg { flex: none; width: 1.5rem; height: 1.5rem; color: var(--primary) }
 
 @media (max-width: 44rem) {
   .workshop { grid-template: none / minmax(0, 1fr) }
-  .workshop > .stage { order: -1; height: 62dvh }
+  .workshop > .stage { order: -1; height: 64dvh }
   .settings { max-height: none; border: 0 }
-  h1 { font-size: 0.9rem; line-height: 1.1 }
+  .top { gap: 0.125rem; padding-inline: 0.625rem }
+  h1 { font-size: 0.8rem; line-height: 1.1 }
 }
 
 /* The settings panels share these. */

@@ -1,4 +1,4 @@
-import test_tabs { css, open_tab, wait }
+import test_tabs { css, open_tab, role, wait }
 
 with test_tabs
 
@@ -45,4 +45,20 @@ test "a warning leads to its block, and goes once that's put right" {
   tab.click("“Wren” is on an open end of the sleeve, so it won't be printed.")
   tab.click("Delete")
   expect not tab.has_text(css(".checks"), "“Wren”")
+}
+
+test "the page fits a phone" {
+  tab = open_tab("/")
+  tab.resize(360, 740)
+  for name in ["Box", "Blocks", "Colors", "Run"] {
+    tab.click(role(:tab, name))
+    expect not tab.overflows_horizontally(css("html"))
+  }
+}
+
+test "nothing that someone clicks or types makes the page panic" {
+  set_time_limit(120s)
+  tab = open_tab("/")
+  tab.set_frame_rate(2)
+  tab.run_random_steps(150)
 }

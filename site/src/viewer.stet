@@ -30,13 +30,13 @@ task turntable {
 }
 
 pub fn toggle_turning() {
-  look_at.stop()
+  glide_to.stop()
   @is_turning = not @is_turning
 }
 
 // The model holds still for as long as someone is working on it.
 pub fn hold_still() {
-  look_at.stop()
+  glide_to.stop()
   @is_turning = false
 }
 
@@ -68,14 +68,26 @@ pub action fold_to(goal: F64) {
   )
 }
 
-// Turns the model the short way round to show a face. It's closed too, since a face is only where
-// it belongs then.
-pub action look_at(face: Face) {
+// The box is closed too, since a face is only where it belongs then.
+pub fn look_at(face: Face) {
+  if @camera.folded < 1.0 or fold_to.running { fold_to(1.0) }
+  (yaw, pitch) = angles_for(face)
+  glide_to(yaw, pitch)
+}
+
+// The box opens toward the eye, which then sees its printed side.
+pub fn unfold() {
+  fold_to(0.0)
+  (yaw, pitch) = angles_for(:front)
+  glide_to(yaw, pitch)
+}
+
+// Turns the model the short way round.
+action glide_to(yaw: F64, pitch: F64) {
   restart if running
 
   @is_turning = false
-  if @camera.folded < 1.0 { fold_to(1.0) }
-  (start, (yaw, pitch)) = (@camera, angles_for(face))
+  start = @camera
   nearest_yaw = start.yaw + (yaw - start.yaw + 180.0).floor_mod(360.0) - 180.0
   await animate(450.0, progress => {
     @camera.yaw = mix(start.yaw, nearest_yaw, eased(progress))

@@ -19,7 +19,13 @@ pub const largest_size = 120 * mm
 pub type Words = Text where it.size <= 4 * most_letters
 pub type BlockSize = Int where smallest_size <= it <= largest_size
 
-pub type Content = name(Words) | features(Words) | note(Words) | serial | symbol(Symbol) | logo(Logo)
+pub type Content =
+  | name(Words)
+  | features(Words)
+  | note(Words)
+  | serial
+  | symbol(Symbol)
+  | logo(Logo)
 
 pub table Content.kind(self) -> Str {
   :name(_)     => "Name"
@@ -27,7 +33,7 @@ pub table Content.kind(self) -> Str {
   :note(_)     => "Small print"
   :serial      => "Serial label"
   :symbol(_)   => "Symbol"
-  :logo(_) => "Logo"
+  :logo(_)     => "Logo"
 }
 
 // `size` is the size of the type, the height of a symbol, or the longer side of a logo's picture.

@@ -39,7 +39,7 @@ pub fn example() -> Design {
     Block {
       ..on(:top, 5000, 5000, :name("Hello, fresh air."), 7 * mm),
       font: :bold,
-      tone: :second,
+      tone: :accent,
     },
     Block { ..on(:right, 5000, 2400, :name("Wren"), 11 * mm, up: :right), font: :bold },
     on(:back, 5000, 2400, :features(features), 4400),

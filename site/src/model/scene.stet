@@ -125,8 +125,8 @@ pub fn Scene.pick(self, x: F64, y: F64) -> Hit? {
   nearest
 }
 
-// The face that's turned most squarely to the eye.
+// The face that's turned most squarely to the eye, or would be if the box were closed.
 pub fn Scene.facing(self) -> Face {
-  @carton.style.faces().max_by(face => @plate(face.panel()).inward().z)
-    else panic("a box has faces")
+  nearest = @carton.style.faces().min_by(face => @lens.transform_vector(unit(face.outward)).z)
+  nearest else panic("a box has faces")
 }

@@ -28,7 +28,7 @@ pub view ColorsPanel() {
   </div>
   <div class="heading">
     <h2>"Stripes"</h2>
-    <button class="small" on.click={change(it => it.stripes.push(next_stripe(it.stripes.size)))}>
+    <button class="small" on.click={add_stripe()}>
       <Icon name={icons.plus}/>"Add a stripe"
     </button>
   </div>
@@ -41,9 +41,12 @@ pub view ColorsPanel() {
 }
 
 // Each new stripe starts beside the one before it, so that it can be seen.
-fn next_stripe(count: Int) -> Stripe {
+fn add_stripe() {
+  count = studio.design.stripes.size
   tone: Tone = if count % 2 == 0 { :accent } else { :second }
-  Stripe { course: :ribbon, position: 500 + count % 10 * 1000, width: 4 * mm, tone }
+  stripe = Stripe { course: :ribbon, position: 500 + count % 10 * 1000, width: 4 * mm, tone }
+  change(it => it.stripes.push(stripe))
+  Window.scroll_into_view("stripe-{count}")
 }
 
 view PresetButton(preset: Preset) {
@@ -68,7 +71,7 @@ view StripeSettings(index: Int, stripe: Stripe) {
     change(design => make_change(edit design.stripes[index]), part_of: "{aspect} of stripe {index}")
   }
 
-  <div class="stripe" role="group" aria-label="Stripe {index + 1}">
+  <div id="stripe-{index}" class="stripe" role="group" aria-label="Stripe {index + 1}">
     <div class="course">
       <select
         aria-label="Course"

@@ -40,7 +40,9 @@ pub view KeysDialog(on.close) {
     <div class="stack">
       <h2>"Keyboard shortcuts"</h2>
       <shortcuts.Sheet commands={commands}/>
-      <p>"While the model has the focus, the arrows move the selected block by 0.5 mm, or by 5 mm with Shift. If none is selected, they turn the box."</p>
+      <p>
+        "While the model has the focus, the arrows move the selected block by 0.5 mm, or by 5 mm with Shift. If none is selected, they turn the box."
+      </p>
       <button on.click={on.close()}>"Close"</button>
     </div>
   </dialog.Dialog>

@@ -36,3 +36,17 @@
   white-space: nowrap;
   pointer-events: none;
 }
+
+@media (max-width: 44rem) {
+  .palette { flex-wrap: nowrap; gap: 0.25rem }
+
+  .chip {
+    flex: 1;
+    justify-content: start;
+    min-width: 0;
+    padding-inline: 0.125rem;
+    font-size: 0.7rem;
+    line-height: 1.1;
+    white-space: normal;
+  }
+}

@@ -39,3 +39,10 @@
 #viewport.carrying { cursor: grabbing }
 #viewport:focus-visible { outline-offset: -6px; border-radius: 1rem }
 .hint { padding-inline: 1rem; text-align: center; color: var(--foreground); opacity: 0.75 }
+
+.segmented, .folding button { background: var(--card); box-shadow: 0 1px 3px #0000001a }
+.controls [aria-pressed="true"] { background: var(--foreground); color: var(--background) }
+
+@media (max-width: 44rem) {
+  .hint { display: none }
+}

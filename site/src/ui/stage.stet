@@ -105,7 +105,10 @@ view ViewControls() {
       >
         <Icon name={icons.rotate_3d}/>
       </button>
-      <button class="small fold" on.click={viewer.fold_to(if @percent > 50 { 0.0 } else { 1.0 })}>
+      <button
+        class="small fold"
+        on.click={if @percent > 50 { viewer.unfold() } else { viewer.fold_to(1.0) }}
+      >
         if @percent > 50 { "Unfold" } else { "Fold up" }
       </button>
       <input
