@@ -36,13 +36,13 @@ pub fn new_block(carton: Carton, content: Content, face: Face) -> Block {
 }
 
 // Moves a block up or down its face to where it covers no other, if there's such a place.
-pub fn in_free_spot(design: Design, block: Block) -> Block {
+pub fn in_free_spot(design: Design, take block: Block) -> Block {
   others = design.blocks_on(block.position.face).filter(other => other.id != block.id)
   taken = others.filter_map(other => frame_of(design, other))
   for y in List
       .filled_by(21, step => step * whole / 20)
       .sorted_by(y => (y - block.position.spot.y).abs()) {
-    var moved = block
+    var moved = copy block
     moved.position.spot.y = y
     frame = frame_of(design, moved) else break
     if not taken.any(other => other.area.grown(mm).overlaps(frame.area)) { return moved }
@@ -61,7 +61,7 @@ pub fn snapped(spot: Spot) -> Spot {
 
 // Moves a block toward a side of its face. It starts from where it's printed, which differs from
 // its spot if it was held back from an edge.
-pub fn nudged(design: Design, block: Block, toward: Side, distance: Int) -> Block {
+pub fn nudged(design: Design, take block: Block, toward: Side, distance: Int) -> Block {
   position = block.position_on(design.carton.style) else return block
   frame = frame_of(design, block) else return block
   face = face_frame(design.carton, position.face)

@@ -39,7 +39,8 @@ fn document(page: Rect, layers: Html) -> Text {
     </svg>
     """
 
-  svg.xml()
+  // Lettering is outlines, so there's no one's text in it that `xml()` would have to clean.
+  svg.into_text()
 }
 
 fn layer(name: Str, paths: Html) -> Html {

@@ -14,10 +14,12 @@ import ../viewer
 import ./inks { Inks, PrintedBlock }
 
 pub view Model() {
+  live shows_product = studio.carton.style == :sleeve or viewer.camera.folded < 1.0
+
   <div class="eye" style.perspective="{eye_distance}cqmin" aria-hidden="true">
     <div class="space">
       for panel in studio.carton.style.panels() { <Card panel={panel}/> }
-      for face in Face.all {
+      for face in Face.all if @shows_product {
         <Placed plate={viewer.scene.product_plate(face)}><div class="product"></div></Placed>
       }
     </div>

@@ -70,6 +70,9 @@ pub view RunPanel() {
 // Turns the model to the box's serial label.
 fn show_box(box: Int) {
   studio.show_box(box)
-  label = studio.design.blocks.all.first_where(block => block.is_serial())
-  if label?.position_on(studio.carton.style) is some(position) { viewer.look_at(position.face) }
+  for block in studio.design.blocks.all {
+    if block.is_serial() and block.position_on(studio.carton.style) is some(position) {
+      return viewer.look_at(position.face)
+    }
+  }
 }
