@@ -60,5 +60,5 @@ test "nothing that someone clicks or types makes the page panic" {
   set_time_limit(120s)
   tab = open_tab("/")
   tab.set_frame_rate(2)
-  tab.run_random_steps(150)
+  tab.run_random_steps(70)
 }

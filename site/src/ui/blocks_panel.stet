@@ -1,6 +1,8 @@
 // The list of blocks, or the settings of the one that's selected.
 import icons { Icon }
 import ../art/block { Block, Words, largest_size, most_letters, smallest_size }
+import ../art/design { print_block }
+import ../art/drawing { full_scale, scaled }
 import ../art/font { Font }
 import ../art/symbols { Symbol }
 import ../art/typesetting { Align }
@@ -40,6 +42,8 @@ view BlockList() {
 
 view Inspector(block: Block) {
   var first_size = block.size
+  live scale =
+    print_block(studio.carton, studio.scheme, block, studio.serial)?.scale else full_scale
 
   <div class="heading">
     <button
@@ -100,6 +104,11 @@ view Inspector(block: Block) {
     step={100}
     on.slide={change(it => it.size = value, aspect: "size")}
   />
+  if @scale < full_scale {
+    <p class="hint shrunk">
+      "That's too large for its face, so it prints at {in_mm(scaled(block.size, @scale) / 100 * 100)} mm."
+    </p>
+  }
   <Placement block={block}/>
 }
 

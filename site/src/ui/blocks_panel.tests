@@ -90,3 +90,15 @@ test "a symbol can be swapped for another" {
   tab.type("Size", "15000")
   expect ink_bounds(tab, "Fragile").0.height() == 15_000
 }
+
+test "a block that's too large says what size it's printed at" {
+  tab = open_still()
+  add_name(tab, "Top", "L")
+  tab.type("Size", "39000")
+  expect tab.count(css(".shrunk")) == 0
+  tab.type("Size", "60000")
+
+  // The lid is 34.8 mm deep, which leaves 28.8 mm for a capital, and 28.8 / 0.729 is 39.5.
+  expect tab.texts(css(".shrunk")) == ["That's too large for its face, so it prints at 39.5 mm."]
+  expect (ink_bounds(tab, "L").0.height() - 28_800).abs() < 10
+}

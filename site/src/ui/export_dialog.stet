@@ -66,7 +66,7 @@ pub view ExportDialog(on.close) {
         <input type="checkbox" checked={edit @marks_each_box}/>
         "Put the cut, crease and glue lines on every box"
         <small>
-          "That suits cutting by hand. For a print shop or a cutting machine, turn it off, and they come separately."
+          "That suits cutting by hand, though the crease lines will show on the folds. For a print shop or a cutting machine, turn it off, and they come separately."
         </small>
       </label>
       <Instructions/>
