@@ -7,7 +7,7 @@ import ../geometry/shape { polygon }
 import ./block { Block }
 import ./blocks { Blocks }
 import ./drawing { Ink }
-import ./placing { Placed, place, room }
+import ./placing { Placed, is_placed_at, place, room }
 import ./scheme { Scheme }
 import ./serials { Run }
 import ./stripes { Stripe }
@@ -47,6 +47,9 @@ pub fn backdrop(carton: Carton, colors: Scheme, stripes: [Stripe]) -> List<Ink> 
 // A block as it's printed on the box that has this serial, or none if it's left out.
 pub fn print_block(carton: Carton, colors: Scheme, block: Block, serial: Str) -> Placed? {
   claim (result is none) == (block.position_on(carton.style) is none)
+  claim if result is some(placed) and block.position_on(carton.style) is some(position) {
+    is_placed_at(carton, position, placed)
+  }
 
   position = try block.position_on(carton.style)
   place(carton, position, block.drawing(colors, serial, room(carton, position).0))

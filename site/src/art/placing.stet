@@ -92,9 +92,20 @@ pub fn room(carton: Carton, position: Position) -> (Int, Int) {
 
 pub data Placed { frame: Frame, scale: Scale, inks: List<Ink> }
 
+// The ink is inside the face's margins, and is turned as far from the face's top as was chosen.
+pub spec fn is_placed_at(carton: Carton, position: Position, placed: Placed) -> Bool {
+  require carton.style.has(position.face.panel())
+
+  safe = safe_area(carton, position.face)
+  placed.frame.up == face_frame(carton, position.face).up.turned(position.up)
+    and placed.frame.area.joined(safe) == safe
+    and every ink in placed.inks { ink.is_in(placed.frame.area) }
+}
+
 // Shrinks a drawing if it has to, turns it for the sheet, and slides it in from the face's edges.
 pub fn place(carton: Carton, position: Position, drawing: Drawing) -> Placed {
   require carton.style.has(position.face.panel())
+  claim is_placed_at(carton, position, result)
 
   (width, height) = room(carton, position)
   scale = drawing.scale_to_fit(width, height)

@@ -4,8 +4,11 @@ import ../box/carton_rules { is_right_handed }
 import ../box/panels { Face, Panel }
 import ../geometry/plane { Point, Side, mm, point, rect }
 import ../geometry/solid { Direction }
+import ./block { Block }
+import ./design { print_block }
 import ./drawing { Drawing, full_scale }
-import ./placing { Position, place }
+import ./placing { Placed, Position, place }
+import ./scheme { Scheme }
 
 // Which way a reader's head points, for each face and each side of it that can be chosen as the
 // top.
@@ -76,4 +79,24 @@ pub proof fn prints_the_drawing(carton: Carton, position: Position, drawing: Dra
   claim if max(drawing.width, drawing.height) + 6 * mm <= min(face.width(), face.height()) {
     placed.scale == full_scale
   }
+}
+
+// The same holds for every block of a design, as the page and the files print it. It's on a face,
+// the way up that was chosen for it, and nowhere near a flap.
+pub proof fn blocks_are_placed(
+  carton: Carton,
+  colors: Scheme,
+  block: Block,
+  serial: Str,
+  placed: Placed,
+  position: Position,
+  flap: Panel,
+) {
+  require print_block(carton, colors, block, serial) == placed
+  require block.position_on(carton.style) == position
+  require carton.style.has(flap) and flap is not :front | :right | :back | :left | :top | :bottom
+  claim every ink in placed.inks { ink.is_in(placed.frame.area) }
+  claim not placed.frame.area.grown(mm).overlaps(carton.area(flap))
+  claim carton.piece(position.face.panel()).lie.toward(placed.frame.up)
+    == chosen_up(position.face, block.position.up)
 }
