@@ -3,6 +3,8 @@ import ../box/die
 import ../geometry/plane { Point, point }
 import ../helpers { covers, gadget }
 import ./barcode
+import ./block { Content }
+import ./font { Font }
 import ./placing { Position, middle }
 import ./samples
 import ./scheme { black, white }
@@ -84,4 +86,32 @@ test "a file's name has nothing in it that a file system would refuse" {
   expect design.file_stem() == "box"
   _ = design.blocks.add(Block { ..design.blocks.all[0], content: :name("../Wren:\nMk 2™") })
   expect design.file_stem() == "wren-mk-2"
+}
+
+test "the shared artwork has the background, the stripes and the blocks on top" {
+  var design = Design { ..samples.blank(), carton: gadget(:tuck) }
+  design.stripes = [Stripe { course: :belt, position: 5000, width: 30 * mm, tone: :accent }]
+  position = Position { face: :front, spot: middle, up: :top }
+  _ = design.blocks.add(Block { id: 0, content: :name("I"), position, size: 10 * mm })
+  (inks, colors) = (design.shared_inks(), design.scheme)
+  expect [46_750, 55 * mm, 70 * mm].map(y => color_at(inks, point(31_500, y)))
+    == [some(colors.ink), some(colors.accent), some(colors.ground)]
+}
+
+test "a label spells out its serial under the bars" {
+  [label] = samples.blank().labels("AB-0042") else panic("there's one label")
+  (area, marks) = (label.frame.area, label.inks[1].shape)
+
+  // Seven letters of 1.806 mm are centered, on a baseline that's 13.2 mm down.
+  spelled = Font.mono.write("AB-0042", 3 * mm, point(area.center().x - 6321, area.top + 13_200))
+  expect marks[marks.size - spelled.size..] == spelled
+}
+
+test "long lines wrap to a narrow face, and keep their size" {
+  words = "A line that is far too long for one side"
+  position = Position { face: :right, spot: middle, up: :top }
+  for content in [Content.features(words), :note(words)] {
+    block = Block { id: 0, content, position, size: 4 * mm }
+    expect print_block(gadget(:tuck), samples.blank().scheme, block, "")?.scale == 10_000
+  }
 }

@@ -1,4 +1,4 @@
-import test_tabs { css, role }
+import test_tabs { BrowserTab, css, role }
 import ../page_helpers { enter, open_still }
 
 with test_tabs
@@ -49,4 +49,26 @@ test "warnings are repeated before a download" {
   tab.click("Sleeve")
   tab.click("Export")
   expect tab.has_text(css("dialog .alert"), "“Wren” is on an open end")
+}
+
+test "the exported artwork is just what the flat pattern shows" {
+  tab = open_still()
+  var shown = List<Text>()
+  for layer in 1..=6 {
+    shown.push(outline(tab, ".backdrop path:nth-child({layer})"))
+  }
+
+  for title in ["Hello, fresh air.", "Smoke, dust and humidity", "Battery inside", "Serial label"] {
+    shown.push(outline(tab, "[data-block='{title}'] path:nth-last-child(2)"))
+  }
+
+  for marking in ["cut", "crease", "glue"] { shown.push(outline(tab, ".marking.{marking}")) }
+  tab.click("Export")
+  tab.click("SVG files")
+  archive = tab.downloads()[0].body
+  for path in shown { expect archive.contains("d='{path}'") }
+}
+
+fn outline(tab: BrowserTab, selector: Str) -> Text {
+  tab.attribute(css("#sheet {selector}"), "d") else panic("it isn't drawn")
 }
