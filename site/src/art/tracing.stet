@@ -16,6 +16,8 @@ pub type Logo = Shape
 
 pub type TraceError = blank | too_detailed
 
+type Shade = (Int, Int, Int)  // Red, green and blue.
+
 // How much each pixel differs from the background. Pixels past `edge` are part of the logo.
 data Picture { width: Int, height: Int, levels: List<Int>, edge: Int }
 
@@ -25,7 +27,9 @@ pub fn trace(width: Int, height: Int, pixels: [u8]) -> Logo {
     and 0 < height <= picture_size
     and pixels.size == 4 * width * height
 
-  levels = differences(pixels)
+  shades = flattened(pixels)
+  ground = background(width, shades)
+  levels = shades.map(shade => difference(shade, ground))
   strongest = levels.max() else 0
   if strongest < 24 { fail TraceError.blank }
   outlines = Picture { width, height, levels, edge: strongest * 2 / 5 }.outlines()
@@ -37,28 +41,35 @@ pub fn trace(width: Int, height: Int, pixels: [u8]) -> Logo {
   Logo.of(shape) else fail TraceError.too_detailed
 }
 
-// The background is the color of the corner. Clear pixels count as white, or as black if the
-// picture has nothing darker than a pale gray, as a white logo hasn't.
-fn differences(pixels: [u8]) -> List<Int> {
-  is_pale = not pixels.chunks(4)
-    .any(pixel => pixel[3] > 128 and min(pixel[0], min(pixel[1], pixel[2])) < 200)
+// Clear pixels count as white, or as black if nothing in the picture is darker than a pale gray,
+// as in a white logo.
+fn flattened(pixels: [u8]) -> List<Shade> {
+  is_pale =
+    not pixels.chunks(4).any(pixel => pixel[3] > 128 and pixel[..3].any(level => level < 200))
   paper = if is_pale { 0 } else { 255 }
-  var levels = List<Int>()
+  var shades = List<Shade>()
   for pixel in pixels.chunks(4) {
-    var level = 0
-    for channel in 0..3 {
-      level = max(level, (shade(pixel, channel, paper) - shade(pixels, channel, paper)).abs())
-    }
-
-    levels.push(level)
+    (alpha, through) = (Int(pixel[3]), paper * (255 - Int(pixel[3])))
+    (red, green, blue) = (alpha * pixel[0], alpha * pixel[1], alpha * pixel[2])
+    shades.push(((red + through) / 255, (green + through) / 255, (blue + through) / 255))
   }
 
-  levels
+  shades
 }
 
-fn shade(pixel: [u8], channel: Int, paper: Int) -> Int {
-  alpha = Int(pixel[3])
-  (Int(pixel[channel]) * alpha + paper * (255 - alpha)) / 255
+// The background is the most common color round the edge, since a logo may touch the edge too.
+fn background(width: Int, shades: [Shade]) -> Shade {
+  var counts = Map<Shade, Int>()
+  for i, shade in shades {
+    is_on_edge = i < width or i >= shades.size - width or i % width == 0 or i % width == width - 1
+    if is_on_edge { counts.get_or_insert(shade, 0) += 1 }
+  }
+
+  counts.keys().max_by(shade => counts[shade]) else panic("a picture has an edge")
+}
+
+fn difference(a: Shade, b: Shade) -> Int {
+  max((a.0 - b.0).abs(), max((a.1 - b.1).abs(), (a.2 - b.2).abs()))
 }
 
 fn Picture.level(self, at: Point) -> Int {

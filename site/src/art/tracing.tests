@@ -47,7 +47,16 @@ test "the middle of each square of a pattern is traced as it's painted" (squares
     return
   }
 
+  // Either color may be the background, but the other is then traced wherever it is.
+  ground = squares[0] != covers(logo, point(20, 20))
   for i, square in squares {
-    expect covers(logo, point(i % 4 * 50 + 20, i / 4 * 50 + 20)) == (square != squares[0])
+    expect covers(logo, point(i % 4 * 50 + 20, i / 4 * 50 + 20)) == (square != ground)
   }
+}
+
+test "a logo that's cropped to its very corner isn't taken for the background" {
+  pixels =
+    painted(20, (x, y) => if x < 5 or (y < 5 and x < 10) { [0, 0, 0, 255] } else { [0, 0, 0, 0] })
+  logo = trace(20, 20, pixels)
+  expect covers(logo, point(20, 20)) and not covers(logo, point(150, 150))
 }

@@ -34,7 +34,8 @@ pub fn run_pdf(design: Design, page: Rect, marks_each_page: Bool) -> Text {
 
   shared = objects.add_stream(layer(0, page, filled(design.shared_inks())))
   marks = objects.add_stream(Marking.all.map(marking => stroked(design, marking, page)).join("\n"))
-  common = "/Type /Page /Parent 2 0 R /MediaBox [0 0 {in_points(page.width())} {in_points(page.height())}] /Resources {objects.add(resources(layers))}"
+  size = "/MediaBox [0 0 {in_points(page.width())} {in_points(page.height())}]"
+  common = "/Type /Page /Parent 2 0 R {size} /Resources {objects.add(resources(layers))}"
   for serial in design.run.serials() {
     label = objects.add_stream(layer(0, page, filled(design.label_inks(serial))))
     contents: Text = if marks_each_page { "{shared} {label} {marks}" } else { "{shared} {label}" }
