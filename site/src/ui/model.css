@@ -26,7 +26,7 @@
   max-width: none;
 }
 
-.bare { fill: #f3efe6 }
+.bare { fill: #e3d2b4 }
 .from-inside .print { visibility: hidden }
 
 /* A pale edge stands for the worn crease, and keeps the faces of a dark box apart. */
