@@ -1,7 +1,7 @@
 // What several test files share.
 import ./box/carton { Carton }
 import ./box/panels { Style }
-import ./geometry/plane { Point, mm, point }
+import ./geometry/plane { Point, Rect, mm, point }
 import ./geometry/shape { Step }
 
 // Its tuck box is 63 × 93.5 × 33.5 mm from crease to crease.
@@ -31,4 +31,19 @@ pub fn covers(shape: [Step], at: Point) -> Bool {
   }
 
   winding != 0
+}
+
+// A shape as rows of `#` and `.`, so that a test can show what a person would see.
+pub fn sketch(shape: [Step], area: Rect, columns: Int, rows: Int) -> Text {
+  List
+    .filled_by(rows, row => {
+      y = area.top + area.height() * (2 * row + 1) / (2 * rows)
+      List
+        .filled_by(columns, column => {
+          x = area.left + area.width() * (2 * column + 1) / (2 * columns)
+          if covers(shape, point(x, y)) { "#" } else { "." }
+        })
+        .join("")
+    })
+    .join("\n")
 }

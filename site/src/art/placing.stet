@@ -3,7 +3,7 @@ import json { Json }
 import ../box/carton { Carton }
 import ../box/panels { Face }
 import ../geometry/plane { Point, Rect, Side, mm, point, rect }
-import ./drawing { Drawing, Ink, Scale }
+import ./drawing { Drawing, Ink, Scale, is_copy_of, scaled }
 
 pub const whole = 10_000
 
@@ -106,6 +106,9 @@ pub spec fn is_placed_at(carton: Carton, position: Position, placed: Placed) -> 
 pub fn place(carton: Carton, position: Position, drawing: Drawing) -> Placed {
   require carton.style.has(position.face.panel())
   claim is_placed_at(carton, position, result)
+  claim is_copy_of(result.inks, drawing.inks, (from, to) => {
+    to == result.frame.to_sheet(point(scaled(from.x, result.scale), scaled(from.y, result.scale)))
+  })
 
   (width, height) = room(carton, position)
   scale = drawing.scale_to_fit(width, height)

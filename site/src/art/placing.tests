@@ -1,6 +1,8 @@
 import colors
 import ../geometry/shape { polygon }
-import ../helpers { gadget }
+import ../helpers { gadget, sketch }
+import ./font { Font }
+import ./scheme { black }
 
 fn bar(width: Int, height: Int) -> Drawing {
   Drawing([
@@ -42,4 +44,20 @@ test "a spot is found again from the sheet" (carton: Carton, face: Face, spot: S
   frame = face_frame(carton, face)
   found = frame.spot_at(frame.point_at(spot))
   expect (found.x - spot.x).abs() <= 2 and (found.y - spot.y).abs() <= 2
+}
+
+test "a name that's too long for its face still reads forward" {
+  name = Font.bold.write("LF", 100 * mm, point(0, 0))
+  placed =
+    place(gadget(:tuck), upright(:right, middle), Drawing([Ink { color: black, shape: name }]))
+
+  // The name is 102.9 mm long, and the wall has room for 27.5.
+  expect placed.scale == 2672
+  expect sketch(placed.inks[0].shape, placed.frame.area, 24, 5) == """
+    ####.........###########
+    ####.........####.......
+    ####.........###########
+    ####.........####.......
+    ###########..####.......
+    """
 }

@@ -6,8 +6,8 @@ import ../geometry/plane { Point, Side, mm, point, rect }
 import ../geometry/solid { Direction }
 import ./block { Block }
 import ./design { print_block }
-import ./drawing { Drawing, full_scale }
-import ./placing { Placed, Position, place }
+import ./drawing { Drawing, full_scale, is_copy_of }
+import ./placing { Placed, Position, face_frame, place }
 import ./scheme { Scheme }
 
 // Which way a reader's head points, for each face and each side of it that can be chosen as the
@@ -51,6 +51,34 @@ pub proof fn reads_the_chosen_way(
   }
 }
 
+// The same holds for the ink itself, shrunk or not. On the folded box, every point of the drawing
+// is as far to the reader's right, and as far below its corner, as it was drawn, but for one scale.
+pub proof fn ink_reads_the_chosen_way(
+  carton: Carton,
+  position: Position,
+  drawing: Drawing,
+  right: Direction,
+) {
+  require carton.style.has(position.face.panel())
+  require is_right_handed(right, chosen_up(position.face, position.up), position.face.outward)
+
+  spec (placed, piece) = (place(carton, position, drawing), carton.piece(position.face.panel()))
+  spec corner = piece.fold(placed.frame.to_sheet(point(0, 0)))
+  spec (up, scale) = (chosen_up(position.face, position.up), placed.scale)
+  claim is_copy_of(placed.inks, drawing.inks, (drawn, printed) => {
+    piece.fold(printed) == corner
+      .moved(right, drawn.x * scale / full_scale)
+      .moved(up, -(drawn.y * scale / full_scale))
+  })
+}
+
+// Every reader has a right hand, so the proofs above leave out no face and no way up.
+claim every face: Face {
+  every side: Side {
+    any right: Direction { is_right_handed(right, chosen_up(face, side), face.outward) }
+  }
+}
+
 // All of the ink is on the chosen face, and stays more than a millimeter from every other panel,
 // so from every flap.
 pub proof fn stays_off_the_flaps(
@@ -78,6 +106,35 @@ pub proof fn prints_the_drawing(carton: Carton, position: Position, drawing: Dra
   claim placed.inks == placed.frame.carry(drawing.shrunk(placed.scale))
   claim if max(drawing.width, drawing.height) + 6 * mm <= min(face.width(), face.height()) {
     placed.scale == full_scale
+  }
+}
+
+// A drawing keeps 3 mm from the edges of its face, or a sixth of a face that's under 18 mm. One
+// that's shrunk would cross that margin if it were a step larger, and one that has room is centered
+// on its spot.
+pub proof fn fits_its_face(carton: Carton, position: Position, drawing: Drawing) {
+  require carton.style.has(position.face.panel())
+
+  spec (placed, face) = (place(carton, position, drawing), carton.area(position.face.panel()))
+  spec (area, width, height) = (placed.frame.area, face.right - face.left, face.bottom - face.top)
+  spec margin = if min(width, height) >= 18 * mm { 3 * mm } else { min(width, height) / 6 }
+  claim face.left + margin <= area.left <= area.right <= face.right - margin
+  claim face.top + margin <= area.top <= area.bottom <= face.bottom - margin
+
+  spec is_sideways = placed.frame.up is :left | :right
+  spec across = if is_sideways { drawing.height } else { drawing.width }
+  spec down = if is_sideways { drawing.width } else { drawing.height }
+  claim placed.scale == full_scale
+    or across * (placed.scale + 1) > (width - 2 * margin) * full_scale
+    or down * (placed.scale + 1) > (height - 2 * margin) * full_scale
+
+  spec spot = face_frame(carton, position.face).point_at(position.spot)
+  claim if face.left + margin < area.left and area.right < face.right - margin {
+    0 <= area.left + area.right - 2 * spot.x <= 1
+  }
+
+  claim if face.top + margin < area.top and area.bottom < face.bottom - margin {
+    0 <= area.top + area.bottom - 2 * spot.y <= 1
   }
 }
 

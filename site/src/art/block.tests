@@ -1,0 +1,100 @@
+import ../helpers { sketch }
+import ./placing { middle }
+import ./scheme { Preset }
+
+// A rough picture of a block as it's drawn, before it's turned for the sheet.
+fn picture(content: Content, columns: Int, rows: Int) -> Text {
+  position = Position { face: :front, spot: middle, up: :top }
+  block = Block { id: 0, content, position, size: 10 * mm, font: :bold, align: :left }
+  drawing = block.drawing(Preset.paper.scheme(), "", 30 * mm)
+  sketch(drawing.inks[0].shape, rect(0, 0, drawing.width, drawing.height), columns, rows)
+}
+
+test "a name is upright, and runs from left to right and from the top down" {
+  expect picture(:name("LF\n7"), 26, 13) == """
+    .####..........###########
+    .####..........####.......
+    .####..........###########
+    .####..........####.......
+    .###########...####.......
+    ..........................
+    ..........................
+    ..........................
+    ############..............
+    .......####...............
+    .....####.................
+    ....####..................
+    ...####...................
+    """
+}
+
+test "so is small print, which wraps" {
+  expect picture(:note("LF EE TL"), 48, 14) == """
+    .###........########.........########...########
+    .###........###..............###........###.....
+    .###........########.........#######....########
+    .###........###..............###........###.....
+    .#########..###..............########...########
+    ................................................
+    ................................................
+    ................................................
+    ................................................
+    ###########..###................................
+    ....###......###................................
+    ....###......###................................
+    ....###......###................................
+    ....###......########...........................
+    """
+}
+
+test "so is a feature list, whose lines hang beside their bullets" {
+  expect picture(:features("LF EE\nT"), 44, 24) == """
+    .....................###.........##########.
+    .####................###.........####.......
+    #######..............###.........##########.
+    ..###................###.........####.......
+    .....................##########..####.......
+    ............................................
+    ............................................
+    ............................................
+    .....................#########....##########
+    .....................###..........####......
+    .....................#########....#########.
+    .....................###..........####......
+    .....................##########...##########
+    ............................................
+    ............................................
+    ............................................
+    ............................................
+    ............................................
+    ............................................
+    ...................#############............
+    ..###...................###.................
+    #######.................###.................
+    ..###...................###.................
+    ........................###.................
+    """
+}
+
+test "so are a symbol and a logo" {
+  expect picture(:symbol(:this_way_up), 21, 10) == """
+    ....##.........##....
+    ...####.......####...
+    .########...########.
+    ....##.........##....
+    ....##.........##....
+    ....##.........##....
+    ....##.........##....
+    ....##.........##....
+    .....................
+    #####################
+    """
+
+  wedge = polygon([point(0, 0), point(6000, 0), point(0, 3000)])
+  expect picture(:logo(wedge), 12, 4) == """
+    ##########..
+    #######.....
+    ####........
+    #...........
+    """
+}
