@@ -81,6 +81,9 @@ pub fn Block.position_on(self, style: Style) -> Position? {
   claim if result is some(position) { style.has(position.face.panel()) }
   claim if style.has(@position.face.panel()) { result == @position }
   claim if @is_serial() { result is not none }
+  claim if not style.has(@position.face.panel()) {
+    result == if @content is :serial { some(Position { ..@position, face: :bottom }) } else { none }
+  }
 
   if style.has(@position.face.panel()) { return @position }
   if @is_serial() { Position { ..@position, face: :bottom } } else { none }

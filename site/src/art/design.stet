@@ -49,37 +49,82 @@ pub fn print_block(carton: Carton, colors: Scheme, block: Block, serial: Str) ->
   claim (result is none) == (block.position_on(carton.style) is none)
   claim if result is some(placed) and block.position_on(carton.style) is some(position) {
     is_placed_at(carton, position, placed)
+      and placed == place(carton, position, block.drawing(colors, serial, room(carton, position).0))
   }
 
   position = try block.position_on(carton.style)
   place(carton, position, block.drawing(colors, serial, room(carton, position).0))
 }
 
+// The ink that one block puts on the box that has this serial.
+spec fn Design.inks_of(self, block: Block, serial: Str) -> [Ink] {
+  placed = print_block(@carton, @scheme, block, serial) else return []
+  placed.inks
+}
+
+// Printing some blocks and then gathering their ink loses none of it.
+proof fn Design.gathers_every_ink(self, blocks: [Block], serial: Str) {
+  claim blocks
+      .filter_map(block => print_block(@carton, @scheme, block, serial))
+      .flat_map(placed => placed.inks)
+    == blocks.flat_map(block => @inks_of(block, serial))
+
+  if blocks.size > 0 { @gathers_every_ink(blocks[..blocks.size - 1], serial) }
+}
+
 // Serial labels are printed last, so that nothing can cover one.
 pub fn Design.blocks_in_order(self) -> List<Block> {
+  claim is_permutation(result, @blocks.all)
+  claim every later in 0..result.size {
+    every earlier in 0..later {
+      if result[earlier].content is :serial { result[later].content is :serial }
+    }
+  }
+
   @blocks.all.sorted_by(block => block.is_serial())
 }
 
 pub fn Design.blocks_on(self, face: Face) -> List<Block> {
+  claim every block in @blocks.all {
+    result.has(block) == (block.position_on(@carton.style) is some(it) and it.face == face)
+  }
+
   @blocks_in_order().filter(block => block.position_on(@carton.style)?.face == face)
 }
 
 // The artwork that's the same on every box of the run.
 pub fn Design.shared_inks(self) -> List<Ink> {
+  // Every block but the labels is there in full, and nothing else is on top of the backdrop.
+  claim result
+    == backdrop(@carton, @scheme, @stripes)
+      + @blocks.all
+        .filter(block => block.content is not :serial)
+        .flat_map(block => @inks_of(block, ""))
+
   others = @blocks.all.filter(block => not block.is_serial())
+  prove others == @blocks.all.filter(block => block.content is not :serial)
+  proof @gathers_every_ink(others, "")
   placed = others.filter_map(block => print_block(@carton, @scheme, block, ""))
+  prove placed.flat_map(it => it.inks) == others.flat_map(block => @inks_of(block, ""))
   backdrop(@carton, @scheme, @stripes) + placed.flat_map(it => it.inks)
 }
 
 // The labels that go on top of the shared artwork. Every box has one, whatever its style.
 pub fn Design.labels(self, serial: Str) -> List<Placed> {
   claim not result.is_empty()
+  claim result.size == @blocks.all.count(block => block.content is :serial)
 
   labels = @blocks.all.filter(block => block.is_serial())
   labels.filter_map(block => print_block(@carton, @scheme, block, serial))
 }
 
 pub fn Design.label_inks(self, serial: Str) -> List<Ink> {
+  // Every label is there in full, with this box's serial.
+  claim result == @blocks.all
+    .filter(block => block.content is :serial)
+    .flat_map(block => @inks_of(block, serial))
+
+  proof @gathers_every_ink(@blocks.all.filter(block => block.is_serial()), serial)
   @labels(serial).flat_map(label => label.inks)
 }
 

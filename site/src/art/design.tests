@@ -115,3 +115,17 @@ test "long lines wrap to a narrow face, and keep their size" {
     expect print_block(gadget(:tuck), samples.blank().scheme, block, "")?.scale == 10_000
   }
 }
+
+test "a second label is printed too, and both go over a block that's added after them" {
+  var design = Design { ..samples.blank(), carton: gadget(:tuck) }
+  on_the_back = Position { face: :back, spot: middle, up: :top }
+  _ = design.blocks.add(Block { id: 0, content: :serial, position: on_the_back, size: 3 * mm })
+  _ = design.blocks.add(Block { id: 0, content: :name("I"), position: on_the_back, size: 90 * mm })
+  expect design.blocks_on(:back).map(block => block.title()) == ["I", "Serial label"]
+
+  // A label is 15 mm high, and its top 2.1 mm are white.
+  inks = design.shared_inks() + design.label_inks("SN-0001")
+  expect inks[inks.size - 4..].map(ink => ink.color) == [white, black, white, black]
+  expect [38 * mm, 40 * mm].map(y => color_at(inks, point(127_750, y)))
+    == [some(design.scheme.ink), some(white)]
+}

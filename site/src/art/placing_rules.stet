@@ -6,7 +6,7 @@ import ../geometry/plane { Point, Side, mm, point, rect }
 import ../geometry/solid { Direction }
 import ./block { Block }
 import ./design { print_block }
-import ./drawing { Drawing, full_scale, is_copy_of }
+import ./drawing { Drawing, Ink, full_scale, is_copy_of }
 import ./placing { Placed, Position, face_frame, place }
 import ./scheme { Scheme }
 
@@ -156,4 +156,37 @@ pub proof fn blocks_are_placed(
   claim not placed.frame.area.grown(mm).overlaps(carton.area(flap))
   claim carton.piece(position.face.panel()).lie.toward(placed.frame.up)
     == chosen_up(position.face, block.position.up)
+}
+
+// The harm itself, in bare coordinates, so that it doesn't rest on `is_in` or `overlaps`, which the
+// code uses too. No corner or control point of a block's ink is within a millimeter of a flap.
+pub proof fn no_ink_is_near_a_flap(
+  carton: Carton,
+  colors: Scheme,
+  block: Block,
+  serial: Str,
+  placed: Placed,
+  flap: Panel,
+) {
+  require print_block(carton, colors, block, serial) == placed
+  require carton.style.has(flap) and flap is not :front | :right | :back | :left | :top | :bottom
+
+  // It's all on one side of the flap, so the lines and curves between those points are too.
+  spec area = carton.area(flap)
+  claim all_points(placed.inks, at => at.x <= area.left - mm)
+    or all_points(placed.inks, at => at.x >= area.right + mm)
+    or all_points(placed.inks, at => at.y <= area.top - mm)
+    or all_points(placed.inks, at => at.y >= area.bottom + mm)
+}
+
+spec fn all_points(inks: [Ink], holds: fn(Point) -> Bool) -> Bool {
+  every ink in inks {
+    every step in ink.shape {
+      match step {
+        :move(at) | :line(at) => holds(at)
+        :curve(control, end) => holds(control) and holds(end)
+        :close => true
+      }
+    }
+  }
 }

@@ -40,7 +40,12 @@ pub fn Run.serials(self) -> List<Text> {
 }
 
 // The run that carries on where this one stops, if the numbers go that high.
-pub fn Run.next(self) -> Run? { Run { ..self, first: try FirstNumber.of(@first + @count) } }
+pub fn Run.next(self) -> Run? {
+  claim (result is none) == (@first + @count > highest_first)
+  claim if result is some(next) { next.prefix == @prefix and next.first == @first + @count }
+
+  Run { ..self, first: try FirstNumber.of(@first + @count) }
+}
 
 pub proof fn next_run_repeats_nothing(run: Run, next: Run, box: Int, next_box: Int) {
   require run.next() == next and 0 <= box < run.count and 0 <= next_box < next.count
