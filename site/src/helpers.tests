@@ -47,3 +47,9 @@ pub fn sketch(shape: [Step], area: Rect, columns: Int, rows: Int) -> Text {
     })
     .join("\n")
 }
+
+// The smallest rectangle that has all of these points.
+pub fn around(points: [Point]) -> Rect {
+  (xs, ys) = (points.map(at => at.x).sorted(), points.map(at => at.y).sorted())
+  Rect { left: xs[0], top: ys[0], right: xs[xs.size - 1], bottom: ys[ys.size - 1] }
+}

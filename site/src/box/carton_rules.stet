@@ -17,6 +17,7 @@ pub proof fn folds_on_its_crease(carton: Carton, panel: Panel, hinge: Hinge, at:
     child.area.edge(hinge.side.opposite()).has(at) and parent.area.edge(hinge.side).has(at)
   }
 
+  claim if child.area.has(at) and parent.area.has(at) { crease.has(at) }
   claim if crease.has(at) { child.fold(at) == parent.fold(at) }
   claim child.lie.toward(hinge.side) == parent.lie.inward
 }
@@ -76,6 +77,21 @@ pub proof fn holds_the_product(carton: Carton, face: Face) {
   spec side = max(product.low.reach(face.outward), product.high.reach(face.outward))
   spec gap = wall.corner.reach(face.outward) - side
   claim carton.thickness <= 2 * (gap - carton.allowance) <= 3 * carton.thickness
+}
+
+// Each wall is wide and high enough to cover the product, with the allowance all round it.
+pub proof fn covers_the_product(carton: Carton, face: Face, spot: Point3) {
+  require carton.style.has(face.panel())
+
+  spec (product, gap, wall) = (carton.product(), carton.allowance, carton.piece(face.panel()))
+  claim if product.low.x - gap <= spot.x <= product.high.x + gap
+      and product.low.y - gap <= spot.y <= product.high.y + gap
+      and product.low.z - gap <= spot.z <= product.high.z + gap {
+    is_on(
+      wall,
+      spot.moved(face.outward, wall.corner.reach(face.outward) - spot.reach(face.outward)),
+    )
+  }
 }
 
 // A face shows its print to the outside, and no card is ever in front of it. So nothing hides it.

@@ -1,6 +1,6 @@
 // The markings that a cutter needs: where to cut, where to crease and where to glue.
 import ../geometry/plane { Point, Rect, Side, mm, point }
-import ../geometry/shape { Shape, Step, polygon, polyline }
+import ../geometry/shape { Shape, Step, polygon }
 import ./carton { Carton }
 import ./panels { Panel }
 
@@ -12,6 +12,11 @@ pub table Marking | label: Str | color: Literal {
 }
 
 pub fn marking(carton: Carton, kind: Marking) -> Shape {
+  // The creases are the very hinges that carton_rules folds on, and there are no others.
+  claim if kind == :crease {
+    result == Panel.all.flat_map(panel => hinge_line(carton, panel))
+  }
+
   match kind {
     :cut => cut_line(carton)
     :crease => creases(carton)
@@ -108,12 +113,21 @@ fn profile(flap: Panel, length: Int, depth: Int) -> Shape {
 
 fn taper_of(length: Int, depth: Int) -> Int { min(depth / 4, length / 6) }
 
+// A panel's hinge, from one end to the other.
+spec fn hinge_line(carton: Carton, panel: Panel) -> [Step] {
+  hinge = carton.style.hinge(panel) else return []
+  edge = carton.crease(panel, hinge)
+  [Step.move(Point { x: edge.left, y: edge.top }), :line(Point { x: edge.right, y: edge.bottom })]
+}
+
 fn creases(carton: Carton) -> Shape {
+  claim result == Panel.all.flat_map(panel => hinge_line(carton, panel))
+
   var lines = List<Step>()
-  for panel in carton.style.panels() {
+  for panel in Panel.all {
     hinge = carton.style.hinge(panel) else continue
     crease = carton.crease(panel, hinge)
-    lines.append(polyline([point(crease.left, crease.top), point(crease.right, crease.bottom)]))
+    lines.extend([:move(point(crease.left, crease.top)), :line(point(crease.right, crease.bottom))])
   }
 
   lines

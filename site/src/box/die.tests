@@ -1,3 +1,5 @@
+import ../folded_sheet { FoldedSheet }
+import ../geometry/solid { point3 }
 import ../geometry/shape { svg_path }
 import ../helpers { covers, gadget, segments }
 
@@ -7,6 +9,57 @@ test "a sleeve's markings are where a ruler says they should be" {
     == "M0 0L92.5 0L125 0L139 3.5L139 58.5L125 62L92.5 62L0 62L-33 62L-125.5 62L-125.5 0L-33 0L0 0Z"
   expect svg_path(marking(sleeve, :crease)) == "M-33 0L-33 62M0 0L0 62M92.5 0L92.5 62M125 0L125 62"
   expect svg_path(marking(sleeve, :glue)) == "M127 5.5L137 5.5L137 56.5L127 56.5Z"
+}
+
+test "so are a tuck box's creases and its glue" {
+  tuck = gadget(:tuck)
+  expect svg_path(marking(tuck, :crease))
+    == [
+      "M63 0.5L63 93",  // The right wall, the back and the left wall.
+      "M96.5 0.5L96.5 93",
+      "M0 0.5L0 93",
+      "M96.5 0L159 0",  // The lids.
+      "M0 93.5L63 93.5",
+      "M159 1L159 92.5",    // The glue tab.
+      "M97 -33L158.5 -33",  // The tuck flaps.
+      "M1 126.5L62.5 126.5",
+      "M-32.5 0.5L-1 0.5",  // The dust flaps.
+      "M64 0.5L95.5 0.5",
+      "M-32.5 93L-1 93",
+      "M64 93L95.5 93",
+    ].join("")
+  expect svg_path(marking(tuck, :glue)) == "M161 6.5L171 6.5L171 87L161 87Z"
+}
+
+fn folded(carton: Carton) -> FoldedSheet {
+  FoldedSheet(marking(carton, :cut), marking(carton, :crease), point(mm, mm))
+}
+
+test "the box that's folded from the lines alone clears the product by the allowance" (
+  carton: Carton,
+) {
+  (outside, inside) = folded(carton).measure(carton.thickness)
+  gaps = 2 * carton.allowance
+
+  // A sleeve lies on its side on the sheet.
+  upright = [outside, inside].map(size => if carton.style == :sleeve {
+    point3(size.y, size.x, size.z)
+  } else {
+    size
+  })
+
+  expect upright[1] == point3(carton.width + gaps, carton.height + gaps, carton.depth + gaps)
+  expect upright == [carton.outside(), carton.inside()]
+}
+
+test "that box has each panel where the proofs put it" (carton: Carton) {
+  (sheet, front) = (folded(carton), carton.piece(:front))
+  for panel in carton.style.panels() {
+    for corner in carton.area(panel).corners() {
+      at = sheet.carry(corner, carton.area(panel).center())
+      expect front.fold(point(at.x, at.y)).moved(:back, at.z) == carton.piece(panel).fold(corner)
+    }
+  }
 }
 
 test "the cut is one closed line round all the panels and nothing else" (carton: Carton) {
