@@ -1,6 +1,7 @@
 // Everything that someone decides about their box, and the artwork that follows from it.
 import json { Json }
 import ../box/carton { Carton }
+import ../box/die
 import ../box/panels { Face, Panel }
 import ../geometry/plane { mm }
 import ../geometry/shape { polygon }
@@ -42,6 +43,16 @@ pub fn coat(
 pub fn backdrop(carton: Carton, colors: Scheme, stripes: [Stripe]) -> List<Ink> {
   panels = carton.style.panels()
   coat(carton, colors, stripes, panels, bleed) + coat(carton, colors, stripes, panels, 0)
+}
+
+// Even the smallest tab has room for some glue, and no other panel's bleed reaches it.
+pub proof fn bleed_misses_the_glue(carton: Carton, panel: Panel) {
+  require carton.style.has(panel) and panel != :glue_tab
+
+  spec (patch, tab) = (die.glue_patch(carton), carton.area(:glue_tab))
+  claim tab.left < patch.left < patch.right < tab.right
+  claim tab.top < patch.top < patch.bottom < tab.bottom
+  claim not carton.area(panel).grown(bleed).overlaps(patch)
 }
 
 // A block as it's printed on the box that has this serial, or none if it's left out.

@@ -1,7 +1,6 @@
 import colors { Color }
-import ../box/die
 import ../geometry/plane { Point, point }
-import ../helpers { covers, gadget }
+import ../helpers { around, covers, gadget }
 import ./barcode
 import ./block { Content }
 import ./font { Font }
@@ -25,6 +24,18 @@ test "color bleeds past the cut, and the glue stays on bare card" (carton: Carto
   }
 
   expect color_at(inks, carton.area(:glue_tab).center()) is none
+  expect is_glue_on_bare_card(carton)
+}
+
+fn is_glue_on_bare_card(carton: Carton) -> Bool {
+  inks = backdrop(carton, samples.example().scheme, samples.example().stripes)
+  patch = around(die.marking(carton, :glue).filter_map(step => step.end()))
+  patch.grown(-1).corners().all(corner => color_at(inks, corner) is none)
+}
+
+test "the bleed stays off the glue even where the tab is at its narrowest" {
+  expect is_glue_on_bare_card(Carton { ..gadget(:tuck), depth: 10 * mm, allowance: 0 })
+  expect is_glue_on_bare_card(Carton { ..gadget(:sleeve), height: 10 * mm, allowance: 0 })
 }
 
 test "a slanted stripe's bleed doesn't show on the panel beside it" {

@@ -20,7 +20,7 @@ pub fn marking(carton: Carton, kind: Marking) -> Shape {
   match kind {
     :cut => cut_line(carton)
     :crease => creases(carton)
-    :glue => glue_patch(carton)
+    :glue => polygon(glue_patch(carton).corners())
   }
 }
 
@@ -133,11 +133,10 @@ fn creases(carton: Carton) -> Shape {
   lines
 }
 
-// Glue stays clear of the tab's edges, where it would squeeze out. In both styles the tab hangs
-// from the right of its parent.
-fn glue_patch(carton: Carton) -> Shape {
+// Glue stays 2 mm from the tab's edges, where it would squeeze out, and where the color bleeds over
+// the crease. In both styles the tab hangs from the right of its parent.
+pub fn glue_patch(carton: Carton) -> Rect {
   tab = carton.area(:glue_tab)
-  margin = min(2 * mm, tab.width() / 4)
   taper = taper_of(tab.height(), tab.width())
-  polygon(Rect { ..tab, top: tab.top + taper, bottom: tab.bottom - taper }.grown(-margin).corners())
+  Rect { ..tab, top: tab.top + taper, bottom: tab.bottom - taper }.grown(-2 * mm)
 }
