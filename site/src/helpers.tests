@@ -1,4 +1,6 @@
 // What several test files share.
+import colors { Color }
+import ./art/drawing { Ink }
 import ./box/carton { Carton }
 import ./box/panels { Style }
 import ./geometry/plane { Point, Rect, mm, point }
@@ -52,4 +54,9 @@ pub fn sketch(shape: [Step], area: Rect, columns: Int, rows: Int) -> Text {
 pub fn around(points: [Point]) -> Rect {
   (xs, ys) = (points.map(at => at.x).sorted(), points.map(at => at.y).sorted())
   Rect { left: xs[0], top: ys[0], right: xs[xs.size - 1], bottom: ys[ys.size - 1] }
+}
+
+// The color that's seen at a point, if anything is printed there.
+pub fn color_at(inks: [Ink], at: Point) -> Color? {
+  inks.last_where(ink => covers(ink.shape, at))?.color
 }

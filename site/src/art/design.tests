@@ -1,17 +1,12 @@
-import colors { Color }
-import ../geometry/plane { Point, point }
-import ../helpers { around, covers, gadget }
+import ../geometry/plane { point }
+import ../helpers { around, color_at, gadget }
+import ../scanner { scan }
 import ./barcode
-import ./block { Content }
+import ./block { BlockSize, Content }
 import ./font { Font }
 import ./placing { Position, middle }
 import ./samples
 import ./scheme { black, white }
-
-// The color that's seen at a point, if anything is printed there.
-fn color_at(inks: [Ink], at: Point) -> Color? {
-  inks.last_where(ink => covers(ink.shape, at))?.color
-}
 
 test "color bleeds past the cut, and the glue stays on bare card" (carton: Carton) {
   example = samples.example()
@@ -62,7 +57,20 @@ test "a scan of the printed label reads that box's serial" {
     }
 
     expect runs == [10] + barcode.widths(serial) + [10]
+    expect scan(label.inks, label.frame) == serial
   }
+}
+
+test "any run's label scans, at any size and anywhere on any box" (
+  carton: Carton,
+  run: Run,
+  position: Position,
+  size: BlockSize,
+) {
+  block = Block { id: 0, content: :serial, position, size }
+  label = print_block(carton, samples.example().scheme, block, run.last_serial())
+    else panic("a label is always printed")
+  expect scan(label.inks, label.frame) == run.last_serial()
 }
 
 test "a sleeve leaves out what's on its open ends, but never its serial" {

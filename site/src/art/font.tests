@@ -1,5 +1,5 @@
 import ../geometry/plane { mm }
-import ../helpers { covers }
+import ../helpers { covers, sketch }
 
 test "an L stands on its baseline, with its stem on the left" (font: Font) {
   letter = font.write("L", 100 * mm, point(0, 0))
@@ -33,4 +33,26 @@ test "every glyph in the files can be read" {
       expect font.glyph(name).all(step => step.is_in(plane.rect(-700, -1200, 2200, 1600)))
     }
   }
+}
+
+test "a label's digits look like themselves" {
+  digits = Font.mono.write("0123456789", 10 * mm, point(0, 0))
+  expect sketch(digits, plane.rect(0, -7400, 60_200, 7500), 90, 9) == """
+    ...###.....####....#####....#####........##....#####......###...#######...#####.....###...
+    ..#...#....#.##....#....#........#......###....#........##...........#....#...#....#...#..
+    .##...#......##.........##.......##....#.##....#........#............#...##...##..##...#..
+    .##...##.....##.........#.......##....##.##....###.....#####........##....#...#...##...##.
+    .#..#..#.....##........##.....###.....#..##.......##...##...#.......#......###.....#...##.
+    .##...##.....##.......##.........##..#...##........##..##...##.....##....##...##....#####.
+    .##...##.....##......#...........##..#######.......##..##...##.....#.....#.....#.......#..
+    ..#...#......##.....#............#.......##........#....#...#.....##.....##...##......##..
+    ...###.....######..#######..#####........##...#####......###......#.......#####....###....
+    """
+}
+
+test "no two letters that a serial can have look the same" {
+  letters = "ABCDEFGHIJKLMNOPQRSTUVWXYZ0123456789-{stand_in}"
+  var shapes = Set<Shape>()
+  for letter in letters.chars { _ = shapes.add(Font.mono.write("{letter}", mm, point(0, 0))) }
+  expect shapes.size == letters.char_count()
 }
