@@ -2,7 +2,7 @@
 import json { Json }
 import ../box/panels { Style }
 import ../geometry/plane { mm, point, rect }
-import ../geometry/shape { Step, polygon, resized }
+import ../geometry/shape { Step, polygon, resized, well_begun }
 import ./barcode
 import ./drawing { Drawing, Ink }
 import ./font { Font }
@@ -97,7 +97,7 @@ pub fn Block.drawing(self, colors: Scheme, serial: Str, width: Int) -> Drawing {
     :features(words) => typesetting.bulleted(words, lettering, width)
     :note(words) => typesetting.paragraph(words, lettering, width)
     :symbol(symbol) => symbol.shape(@size)
-    :logo(logo) => resized(logo, logo_size, @size)
+    :logo(logo) => resized(well_begun(logo), logo_size, @size)
     :serial => return serial_label(serial, @size)
   }
 

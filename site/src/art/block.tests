@@ -98,3 +98,13 @@ test "so are a symbol and a logo" {
     #...........
     """
 }
+
+test "a logo from a design file that was edited by hand has a start for each outline" {
+  (a, b, c) = (point(0, 0), point(6000, 0), point(0, 6000))
+  logo: Logo = [:close, :curve(b, a), :line(b), :line(c), :close, :line(c), :curve(a, b)]
+  position = Position { face: :front, spot: middle, up: :top }
+  block = Block { id: 0, content: :logo(logo), position, size: logo_size }
+  expect json.try_decode<Block>(json.encode(block)) == block
+  expect block.drawing(Preset.paper.scheme(), "", 30 * mm).inks[0].shape
+    == [:move(a), :line(b), :line(c), :close, :move(c), :curve(a, b)]
+}

@@ -33,6 +33,21 @@ pub fn resized(shape: [Step], from: Int, to: Int) -> Shape {
   shape.map(step => step.mapped(at => point(at.x * to / from, at.y * to / from)))
 }
 
+// A line or a curve that has no outline to carry on begins one instead. Otherwise it would have no
+// start, and a PDF could draw it from anywhere on the sheet.
+pub fn well_begun(shape: [Step]) -> Shape {
+  var steps = List<Step>()
+  for step in shape {
+    if steps.last() is some(last) and last is not :close {
+      steps.push(step)
+    } else if step.end() is some(start) {
+      steps.push(:move(start))
+    }
+  }
+
+  steps
+}
+
 pub fn Step.end(self) -> Point? {
   match self {
     :move(at) | :line(at) | :curve(_, at) => at
