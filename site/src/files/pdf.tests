@@ -1,8 +1,12 @@
 import ../art/samples
 import ../art/serials { Run }
 import ../box/carton { Carton }
+import ../box/panels { Style }
+import ../geometry/solid { point3 }
 import ../helpers { gadget }
 import ./paper { Paper, fitted_page, papers_for }
+import ./pdf_reader { between, pages, read_pdf }
+import ./print_shop { Order, artwork, markings, two_labels }
 
 fn three_sleeves() -> Design {
   Design {
@@ -10,41 +14,6 @@ fn three_sleeves() -> Design {
     carton: gadget(:sleeve),
     run: Run { prefix: "A", first: 7, count: 3 },
   }
-}
-
-fn between(text: Str, before: Str, after: Str) -> Text {
-  rest = text.cut_text(before).1 else panic("there's no {before}")
-  rest.cut_text(after).0
-}
-
-fn number(text: Str) -> Int { text.trim().to_int() else panic("{text} isn't a number") }
-
-// Finds an object as a reader does, by the index at the end of the file.
-fn object(pdf: Str, id: Int) -> Text {
-  index_at = number(between(pdf, "startxref\n", "\n"))
-  entry = pdf[index_at..].lines()[2 + id]
-  body =
-    pdf[number(entry.cut(' ').0)..].strip_prefix("{id} 0 obj\n") else panic("the index is wrong")
-  body.cut_text("\nendobj").0
-}
-
-fn referenced(list: Str) -> List<Int> {
-  list.split_text(" 0 R").list().filter(id => not id.is_blank()).map(number)
-}
-
-// What's drawn on each page.
-fn pages(pdf: Str) -> List<Text> {
-  referenced(between(object(pdf, 2), "/Kids [", "]")).map(page => {
-    referenced(between(object(pdf, page), "/Contents [", "]"))
-      .map(id => stream(object(pdf, id)))
-      .join("\n")
-  })
-}
-
-fn stream(body: Str) -> Text {
-  content = between(body, "stream\n", "\nendstream")
-  expect content.size == number(between(body, "/Length ", " "))
-  content
 }
 
 test "each box has a page with the artwork, its own label and no other, and the markings" {
@@ -59,6 +28,40 @@ test "each box has a page with the artwork, its own label and no other, and the 
     expect between(page, "/Layer2", "EMC")
       .contains("/Crease CS 1 SCN 0.2 w [2 1] 0 d\n-33 0 m\n-33 62 l")
     expect between(page, "/Layer3", "EMC").contains("/Glue CS 1 SCN 0.2 w [] 0 d\n127 5.5 m")
+  }
+}
+
+// A curve's control point is worked back from handles that were rounded to the micrometer.
+const rounding = 4
+
+fn expect_true_pages(design: Design, page: Rect, marks_each_page: Bool) {
+  (printed, lines) = (read_pdf(run_pdf(design, page, marks_each_page)), markings(design.carton))
+  boxes = design.run.serials().map(serial => artwork(design, serial))
+  wanted = if marks_each_page { boxes.map(box => box + lines) } else { boxes + [lines] }
+  expect printed.size == wanted.size
+  for i, printout in printed { printout.expect_to_show(page, wanted[i], rounding) }
+}
+
+test "a printer puts every shape of any design where the flat pattern has it" (
+  order: Order,
+  paper: Paper,
+  marks_each_page: Bool,
+) {
+  page = paper.page(order.carton) else fitted_page(order.carton)
+  expect_true_pages(order.design(), page, marks_each_page)
+}
+
+test "each printed page scans as its own box, and folds round the product" {
+  for (style, room) in [
+    (Style.tuck, point3(62_000, 92_000, 32_000)),
+    (Style.sleeve, point3(92_000, 62_000, 32_000)),
+  ] {
+    (design, page) = (two_labels(gadget(style)), fitted_page(gadget(style)))
+    expect_true_pages(design, page, true)
+    [first, second] = read_pdf(run_pdf(design, page, true)) else panic("there are two boxes")
+    expect first.scans(page, design, "A0004") == [some("A0004"), some("A0004")]
+    expect second.scans(page, design, "A0005") == [some("A0005"), some("A0005")]
+    expect first.room_inside(page, 500) == room
   }
 }
 
