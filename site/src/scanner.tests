@@ -6,7 +6,8 @@ import ./art/placing { Frame }
 import ./geometry/plane { point }
 import ./helpers { color_at, segments }
 
-// The standard's symbols from 0 to 102, eight to a row, with a 1 for each narrow bar's worth of black.
+// The standard's symbols from 0 to 102, eight to a row, with a 1 for each narrow bar's worth of
+// black.
 const symbols = """
   11011001100 11001101100 11001100110 10010011000 10010001100 10001001100 10011001000 10011000100
   10001100100 11001001000 11001000100 11000100100 10110011100 10011011100 10011001110 10111001100
@@ -75,7 +76,10 @@ pub fn decoded(pattern: Str) -> Text? {
   middle = try (try pattern.strip_prefix(start_b)).strip_suffix(stop)
   known = symbols.words().list()
   var values = List<Int>()
-  for symbol in middle.bytes.chunks(11) { values.push(try known.find_where(it => it.bytes == symbol)) }
+  for symbol in middle.bytes.chunks(11) {
+    values.push(try known.find_where(it => it.bytes == symbol))
+  }
+
   checksum = try values.pop()
   var text = "", total = 104
   for i, value in values {

@@ -22,6 +22,7 @@ pub Run is Json
 // `box` counts from zero.
 pub fn Run.serial(self, box: Int) -> Text {
   require 0 <= box < @count
+
   // So a barcode can spell it, and it's safe in a PDF and as a file's name.
   claim every c in result.bytes { c is 'A'..='Z' | '0'..='9' | '-' }
 

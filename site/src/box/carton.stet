@@ -93,8 +93,16 @@ pub fn Carton.crease(self, panel: Panel, hinge: Hinge) -> Rect {
 
 // The rectangle that the whole flat pattern takes.
 pub fn Carton.bounds(self) -> Rect {
+  claim every panel in @style.panels() { result.joined(@area(panel)) == result }
+
   var whole = @area(:front)
-  for panel in @style.panels() { whole = whole.joined(@area(panel)) }
+  panels = @style.panels()
+  for i, panel in panels {
+    invariant every done in panels[..i] { whole.joined(@area(done)) == whole }
+
+    whole = whole.joined(@area(panel))
+  }
+
   whole
 }
 

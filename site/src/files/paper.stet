@@ -1,6 +1,7 @@
 // The sheet that a pattern is printed on. A pattern is never scaled to fit.
 import ../art/design { bleed }
 import ../box/carton { Carton }
+import ../box/panels { Panel }
 import ../geometry/plane { Rect, mm, rect }
 
 // From the smallest to the largest.
@@ -18,9 +19,24 @@ const margin = 5 * mm
 // The smallest page that holds the pattern, its bleed and a margin, in the sheet's coordinates.
 pub fn fitted_page(carton: Carton) -> Rect { carton.bounds().grown(bleed + margin) }
 
+// No panel runs off that page, or off any paper that's offered, and 7 mm are left round each one.
+pub proof fn holds_the_pattern(carton: Carton, paper: Paper?, panel: Panel) {
+  require carton.style.has(panel)
+
+  spec (page, area) = (paper?.page(carton) else fitted_page(carton), carton.area(panel))
+  claim page.left + 7 * mm <= area.left and area.right <= page.right - 7 * mm
+  claim page.top + 7 * mm <= area.top and area.bottom <= page.bottom - 7 * mm
+
+  prove carton.style.panels().has(panel)
+  prove carton.bounds().joined(area) == carton.bounds()
+}
+
 // The paper with the pattern in its middle, turned whichever way holds it, or none if neither does.
 pub fn Paper.page(self, carton: Carton) -> Rect? {
   claim if result is some(page) { page.joined(fitted_page(carton)) == page }
+  claim if result is some(page) {
+    min(page.width(), page.height()) == @short and max(page.width(), page.height()) == @long
+  }
 
   needed = fitted_page(carton)
   (width, height) = if needed.width() >= needed.height() {

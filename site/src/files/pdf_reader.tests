@@ -55,8 +55,8 @@ pub fn read_pdf(pdf: Str) -> List<Printout> {
   page_objects(pdf).map(page => {
     expect page.words().list().filter(word => word.starts_with("/"))
       == ["/Type", "/Page", "/Parent", "/MediaBox", "/Resources", "/Contents"]
-    ["0", "0", width, height] = between(page, "/MediaBox [", "]").words().list()
-      else panic("the paper doesn't start at zero")
+    ["0", "0", width, height] =
+      between(page, "/MediaBox [", "]").words().list() else panic("the paper doesn't start at zero")
     Printout {
       width: micrometers(decimal(width)),
       height: micrometers(decimal(height)),
@@ -128,7 +128,12 @@ fn level(word: Str) -> u8 { u8((decimal(word) * 255.0).round().to_int_clamped())
 
 // Closing an outline takes the pen back to where it began.
 fn current_point(shape: [Step]) -> Point {
-  step = if shape.last() == Step.close { shape.last_where(it => it is :move(_)) } else { shape.last() }
+  step = if shape.last() == Step.close {
+    shape.last_where(it => it is :move(_))
+  } else {
+    shape.last()
+  }
+
   step?.end() else panic("a line has no start")
 }
 

@@ -1,7 +1,10 @@
 import ../art/samples
 import ../art/serials { Run }
+import ../geometry/solid { point3 }
 import ../helpers { gadget }
-import ./paper { fitted_page }
+import ./paper { Paper, fitted_page }
+import ./print_shop { Order, artwork, markings, two_labels }
+import ./svg_reader { read_svg }
 
 fn two_sleeves() -> Design {
   Design {
@@ -37,4 +40,38 @@ test "a box's file has its own label, and can have the markings as layers" {
   expect ["A0007", "A0008"].map(
     serial => svg.contains(svg_path(two_sleeves().label_inks(serial)[1].shape))
   ) == [false, true]
+}
+
+fn expect_true_files(design: Design, page: Rect, marks_each_box: Bool) {
+  (entries, lines) = (run_files(design, page, marks_each_box), markings(design.carton))
+  (all, serials) = (Map.of(entries, it => (it.name, it.content)), design.run.serials())
+  expect entries.size == all.size and all.size == serials.size + 4
+  for i, name in ["cut.svg", "crease.svg", "glue.svg"] {
+    read_svg(all[name]).expect_to_show(page, lines[i..i + 1], 0)
+  }
+
+  for serial in serials {
+    wanted = artwork(design, serial) + lines.filter(_ => marks_each_box)
+    read_svg(all["boxes/{serial}.svg"]).expect_to_show(page, wanted, 0)
+  }
+}
+
+test "the files have every shape of any design where the flat pattern has it" (
+  order: Order,
+  paper: Paper,
+  marks_each_box: Bool,
+) {
+  page = paper.page(order.carton) else fitted_page(order.carton)
+  expect_true_files(order.design(), page, marks_each_box)
+}
+
+test "each box's file scans as that box, and folds round the product" {
+  (design, page) = (two_labels(gadget(:tuck)), fitted_page(gadget(:tuck)))
+  expect_true_files(design, page, true)
+  all = Map.of(run_files(design, page, true), it => (it.name, it.content))
+  for serial in ["A0004", "A0005"] {
+    printout = read_svg(all["boxes/{serial}.svg"])
+    expect printout.scans(page, design, serial) == [some(serial), some(serial)]
+    expect printout.room_inside(page, 500) == point3(62_000, 92_000, 32_000)
+  }
 }
