@@ -1,7 +1,9 @@
 import ../box/panels { Face }
 import ../geometry/plane { rect }
-import ../helpers { covers, gadget }
-import ./placing { Spot, face_frame }
+import ../helpers { color_at, covers, gadget }
+import ./design { backdrop }
+import ./placing { Frame, Spot, face_frame }
+import ./scheme { Preset }
 
 fn stripe(course: Course, position: Share) -> Stripe {
   Stripe { course, position, width: 10 * mm, tone: :accent }
@@ -54,6 +56,62 @@ test "a face is painted just where it lies in a slice" (
     // Corners are rounded to the micrometer, which is up to 200 levels.
     if depths.all(depth => depth.abs() > 500) {
       expect covers(shape, at) == depths.any(depth => depth > 0)
+    }
+  }
+}
+
+// A plain model, which knows the folded box and nothing of the sheet. It says how far inside one of
+// the stripe's lines a point is, which is negative if it's outside them all.
+fn depth_in(lines: Stripe, size: Point3, at: Point3) -> F64 {
+  angle = (F64(lines.slant) / 100.0).atan()
+  (x, y, z) = match lines.course {
+    :belt => (angle.sin(), angle.cos(), 0.0)
+    :ribbon => (angle.cos(), angle.sin(), 0.0)
+    :hoop => (0.0, angle.sin(), angle.cos())
+  }
+
+  from_center = x * F64(2 * at.x - size.x) / 2.0
+    + y * F64(2 * at.y - size.y) / 2.0
+    + z * F64(2 * at.z - size.z) / 2.0
+  span = x.abs() * F64(size.x) + y.abs() * F64(size.y) + z.abs() * F64(size.z)
+  from_middle = from_center - span * (F64(lines.position) / 10_000.0 - 0.5)
+  width = F64(lines.width)
+  List
+      .filled_by(
+        lines.lines,
+        i => width / 2.0 - (from_middle - width * F64(2 * i + 1 - lines.lines)).abs(),
+      )
+      .max()
+    else panic("a stripe has a line")
+}
+
+type FewStripes = List<Stripe> where it.size <= 3
+
+// The spots by a panel's edges are the ones that have to match across a fold or a seam.
+test "the printed sheet folds into a box whose stripes run unbroken round it" (
+  carton: Carton,
+  stripes: FewStripes,
+  along: Share,
+) {
+  set_time_limit(60s)
+  colors = Preset.harbor.scheme()
+  inks = backdrop(carton, colors, stripes)
+  for panel in carton.style.panels() {
+    if panel == :glue_tab { continue }
+    frame = Frame { area: carton.area(panel).grown(-1), up: :top }
+    for (x, y) in [(along, 0), (along, whole), (0, along), (whole, along), (along, along)] {
+      at = frame.point_at(Spot { x, y })
+      depths = stripes.map(it => depth_in(it, carton.creased(), carton.piece(panel).fold(at)))
+
+      // A stripe's corners are rounded to the micrometer.
+      if depths.any(depth => depth.abs() < 5.0) { continue }
+      tone = if depths.find_last_where(depth => depth > 0.0) is some(i) {
+        stripes[i].tone
+      } else {
+        Tone.ground
+      }
+
+      expect color_at(inks, at) == colors.color(tone)
     }
   }
 }
