@@ -1,5 +1,10 @@
 // What the page tests share.
-import test_tabs { BrowserTab, css, open_tab, wait }
+import colors
+import json
+import test_tabs { BrowserTab, becomes_true, css, open_tab, wait }
+import ./art/design { Design }
+import ./files/print_shop { Painted }
+import ./files/svg_reader { read_path }
 import ./geometry/plane { Point, Rect, point, rect }
 
 // Opens the page, and stops the model with its front toward the eye.
@@ -7,6 +12,15 @@ pub fn open_still() -> BrowserTab {
   tab = open_tab("/")
   tab.set_frame_rate(10)
   look_at(tab, "Front")
+  tab
+}
+
+// Opens the page with a design of the test's own.
+pub fn open_with(design: Design) -> BrowserTab {
+  tab = open_still()
+  tab.add_file("design.json", "application/json", json.encode(design))
+  tab.type(css("header [type=file]"), "design.json")
+  expect becomes_true(1s, () => tab.is_enabled("Undo"))
   tab
 }
 
@@ -43,4 +57,24 @@ pub fn ink_bounds(tab: BrowserTab, title: Str) -> (Rect, List<Point>) {
   var area = rect(points[0].x, points[0].y, 0, 0)
   for at in points { area = area.joined(rect(at.x, at.y, 0, 0)) }
   (area, points)
+}
+
+// The artwork inside one of the page's <svg>s, from the lowest shape up. `ground` is the group that
+// starts with the background and the stripes.
+pub fn shown_artwork(tab: BrowserTab, svg: Str, ground: Str) -> List<Painted> {
+  expect tab.count(css("{svg} [transform]")) == 0
+  var found = filled_paths(tab, "{svg} {ground}")
+  for i in 1..=tab.count(css("{svg} g")) {
+    found.append(filled_paths(tab, "{svg} g.block:nth-of-type({i})"))
+  }
+
+  found
+}
+
+fn filled_paths(tab: BrowserTab, group: Str) -> List<Painted> {
+  List.filled_by(tab.count(css("{group} > path[fill]")), i => {
+    path = css("{group} > path:nth-child({i + 1})")
+    fill = colors.parse(tab.attribute(path, "fill") else panic("it has no color"))
+    Painted { layer: "Artwork", fill, shape: read_path(tab.attribute(path, "d") else "") }
+  })
 }

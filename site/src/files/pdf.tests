@@ -5,7 +5,7 @@ import ../box/panels { Style }
 import ../geometry/solid { point3 }
 import ../helpers { gadget }
 import ./paper { Paper, fitted_page, papers_for }
-import ./pdf_reader { between, pages, read_pdf }
+import ./pdf_reader { between, pages, pdf_rounding, read_pdf }
 import ./print_shop { Order, artwork, markings, two_labels }
 
 fn three_sleeves() -> Design {
@@ -31,15 +31,12 @@ test "each box has a page with the artwork, its own label and no other, and the 
   }
 }
 
-// A curve's control point is worked back from handles that were rounded to the micrometer.
-const rounding = 4
-
 fn expect_true_pages(design: Design, page: Rect, marks_each_page: Bool) {
   (printed, lines) = (read_pdf(run_pdf(design, page, marks_each_page)), markings(design.carton))
   boxes = design.run.serials().map(serial => artwork(design, serial))
   wanted = if marks_each_page { boxes.map(box => box + lines) } else { boxes + [lines] }
   expect printed.size == wanted.size
-  for i, printout in printed { printout.expect_to_show(page, wanted[i], rounding) }
+  for i, printout in printed { printout.expect_to_show(page, wanted[i], pdf_rounding) }
 }
 
 test "a printer puts every shape of any design where the flat pattern has it" (

@@ -5,6 +5,9 @@ import ../geometry/plane { Point, point }
 import ../geometry/shape { Step }
 import ./print_shop { Painted, Printout }
 
+// A curve's control point is worked back from handles that were rounded to the micrometer.
+pub const pdf_rounding = 4
+
 pub fn between(text: Str, before: Str, after: Str) -> Text {
   rest = text.cut_text(before).1 else panic("there's no {before}")
   rest.cut_text(after).0

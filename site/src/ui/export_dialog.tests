@@ -1,5 +1,13 @@
 import test_tabs { BrowserTab, css, role }
-import ../page_helpers { enter, open_still }
+import ../art/design { Design }
+import ../art/samples
+import ../art/serials { Run }
+import ../box/carton { Carton }
+import ../files/pdf_reader { pdf_rounding, read_pdf }
+import ../files/print_shop { Painted, artwork, markings, two_labels }
+import ../files/svg_reader { read_path }
+import ../helpers { gadget }
+import ../page_helpers { enter, open_still, open_with, shown_artwork }
 
 with test_tabs
 
@@ -71,4 +79,58 @@ test "the exported artwork is just what the flat pattern shows" {
 
 fn outline(tab: BrowserTab, selector: Str) -> Text {
   tab.attribute(css("#sheet {selector}"), "d") else panic("it isn't drawn")
+}
+
+test "each page of the PDF is what the flat pattern shows for that box, with both of its labels" {
+  design = two_labels(gadget(:tuck))
+  tab = open_with(design)
+  tab.click("Export")
+  tab.type(css("dialog select"), "Just large enough")
+  tab.click("PDF")
+  tab.click("Close")
+  tab.click(role(:tab, "Run"))
+  (printed, page) = (read_pdf(tab.downloads()[0].text()), fitted_page(design.carton))
+  expect printed.size == 2
+  for box, serial in ["A0004", "A0005"] {
+    tab.click(serial)
+    lines = ["Cut", "Crease", "Glue"].map(layer => Painted {
+      layer,
+      fill: none,
+      shape: read_path(outline(tab, ".marking.{layer.lower_ascii()}")),
+    })
+
+    printed[box].expect_to_show(
+      page,
+      shown_artwork(tab, "#sheet", ".backdrop") + lines,
+      pdf_rounding,
+    )
+    expect printed[box].scans(page, design, serial) == [some(serial), some(serial)]
+  }
+}
+
+test "the largest run of the largest box is exported to its last page" {
+  set_time_limit(120s)
+  carton = Carton {
+    style: :tuck,
+    width: 600_000,
+    height: 600_000,
+    depth: 600_000,
+    thickness: 3000,
+    allowance: 20_000,
+  }
+
+  run = Run { prefix: "PROTOTYPE-", first: 99_999_999, count: 250 }
+  design = Design { ..samples.blank(), carton, run, stripes: samples.example().stripes }
+  tab = open_with(design)
+  tab.click("Export")
+  tab.click("PDF")
+  printed = read_pdf(tab.downloads()[0].text())
+  expect printed.size == 250
+  for box, printout in printed {
+    serial = "PROTOTYPE-{99_999_999 + box}"
+    expect printout.scans(fitted_page(carton), design, serial) == [some(serial)]
+  }
+
+  wanted = artwork(design, "PROTOTYPE-100000248") + markings(carton)
+  printed[249].expect_to_show(fitted_page(carton), wanted, pdf_rounding)
 }
