@@ -131,3 +131,16 @@ test "a block is chosen on the pattern, and then moved, turned and deleted by ke
   tab.press_in(css("#viewport"), "delete")
   expect tab.count(css("[data-block='{tagline}']")) == 0
 }
+
+test "a block keeps its way up when it's dragged round a corner" {
+  tab = open_still()
+  pick_up_tagline(tab)
+  tab.pointer_up()
+  tab.click("Reading up")
+  right = blocks_on(tab, "right")
+  pick_up_tagline(tab)
+  point_to(tab, "[data-panel=right]")
+  tab.pointer_up()
+  expect blocks_on(tab, "right") == right + 1
+  expect tab.attribute("Reading up", "aria-pressed") == "true"
+}

@@ -35,8 +35,15 @@ pub fn new_block(carton: Carton, content: Content, face: Face) -> Block {
   }
 }
 
+// Nothing about the block has changed but its spot, so it's on the same face and the same way up.
+spec fn has_only_slid(block: Block, was: Block) -> Bool {
+  block == Block { ..was, position: Position { ..was.position, spot: block.position.spot } }
+}
+
 // Moves a block up or down its face to where it covers no other, if there's such a place.
 pub fn in_free_spot(design: Design, take block: Block) -> Block {
+  claim has_only_slid(result, block)
+
   others = design.blocks_on(block.position.face).filter(other => other.id != block.id)
   taken = others.filter_map(other => frame_of(design, other))
   for y in List
@@ -62,6 +69,11 @@ pub fn snapped(spot: Spot) -> Spot {
 // Moves a block toward a side of its face. It starts from where it's printed, which differs from
 // its spot if it was held back from an edge.
 pub fn nudged(design: Design, take block: Block, toward: Side, distance: Int) -> Block {
+  claim result.position.up == block.position.up
+
+  // A label on a sleeve's open end is the exception, since it moves to where it's printed.
+  claim if design.carton.style.has(block.position.face.panel()) { has_only_slid(result, block) }
+
   position = block.position_on(design.carton.style) else return block
   frame = frame_of(design, block) else return block
   face = face_frame(design.carton, position.face)

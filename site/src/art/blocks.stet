@@ -33,6 +33,11 @@ pub fn Blocks.add(edit self, block: Block) -> Int {
 
 // Replaces the block that has the same id. A serial label can't become anything else.
 pub fn Blocks.update(edit self, block: Block) {
+  claim @all.size == old @all.size
+  claim every i, was in old @all {
+    @all[i] == if was.id == block.id and was.is_serial() == block.is_serial() { block } else { was }
+  }
+
   at = @all.find_where(other => other.id == block.id) else return
   if @all[at].is_serial() == block.is_serial() { @all[at] = block }
 }

@@ -38,6 +38,38 @@ test "text is turned over for the lid, and turned back if it's to read upside do
   expect is_foot_at_the_bottom(tab)
 }
 
+// An L touches three corners of the rectangle round it. This is the other, clockwise from the top
+// left, so it's 1 for an L that's upright.
+fn open_corner(tab: BrowserTab) -> Int? {
+  (area, corners) = ink_bounds(tab, "L")
+  area.corners().find_where(at => not corners.has(at))
+}
+
+test "each way up reads as its name says" {
+  tab = open_still()
+  add_name(tab, "Front", "L")
+
+  // Text that reads down has been turned clockwise.
+  for (name, corner) in [
+    ("Reading down", 2), ("Upside down", 3), ("Reading up", 0), ("Upright", 1),
+  ] {
+    tab.click(name)
+    expect open_corner(tab) == corner
+  }
+}
+
+test "a block keeps its way up on another face, and so does a copy of it" {
+  tab = open_still()
+  add_name(tab, "Front", "L")
+  tab.click("Reading down")
+  tab.type("Face", "Left")
+  expect open_corner(tab) == 2
+  before = blocks_on(tab, "left")
+  tab.click("Duplicate")
+  expect blocks_on(tab, "left") == before + 1
+  expect tab.attribute("Reading down", "aria-pressed") == "true"
+}
+
 test "the size and the color are what's printed" {
   tab = open_still()
   add_name(tab, "Front", "L")
