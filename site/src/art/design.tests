@@ -11,7 +11,8 @@ import ./scheme { black, white }
 test "color bleeds past the cut, and the glue stays on bare card" (carton: Carton) {
   example = samples.example()
   inks = backdrop(carton, example.scheme, example.stripes)
-  for step in die.outline(carton, :back) {
+  painted = carton.style.panels().filter(panel => panel != :glue_tab)
+  for step in painted.flat_map(panel => die.outline(carton, panel)) {
     corner = step.end() else continue
     for near in plane.rect(corner.x, corner.y, 0, 0).grown(bleed - 1).corners() {
       expect color_at(inks, near) is not none
@@ -71,6 +72,26 @@ test "any run's label scans, at any size and anywhere on any box" (
   label = print_block(carton, samples.example().scheme, block, run.last_serial())
     else panic("a label is always printed")
   expect scan(label.inks, label.frame) == run.last_serial()
+}
+
+test "a label's letters are those of its serial, one after another" {
+  for serial in ["ABCDEFGHIJ0123", "KLMNOPQRST456", "UVWXYZ-789"] {
+    [label] = Design {
+      ..samples.blank(),
+      carton: Carton { ..gadget(:tuck), width: 90 * mm },
+    }.labels(serial) else panic("there's one label")
+
+    // Each letter is 1.806 mm wide, and they're centered on a baseline that's 13.2 mm down.
+    area = label.frame.area
+    left = area.center().x - 903 * serial.size
+    spelled = List
+      .filled_by(serial.size, i => {
+        Font.mono.write(serial[i..i + 1], 3 * mm, point(left + 1806 * i, area.top + 13_200))
+      })
+      .flat_map(letter => letter)
+    marks = label.inks[1].shape
+    expect marks[marks.size - spelled.size..] == spelled
+  }
 }
 
 test "a sleeve leaves out what's on its open ends, but never its serial" {

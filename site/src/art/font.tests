@@ -1,5 +1,5 @@
 import ../geometry/plane { mm }
-import ../helpers { covers, sketch }
+import ../helpers { around, covers, sketch }
 
 test "an L stands on its baseline, with its stem on the left" (font: Font) {
   letter = font.write("L", 100 * mm, point(0, 0))
@@ -55,4 +55,11 @@ test "no two letters that a serial can have look the same" {
   var shapes = Set<Shape>()
   for letter in letters.chars { _ = shapes.add(Font.mono.write("{letter}", mm, point(0, 0))) }
   expect shapes.size == letters.char_count()
+}
+
+test "each font is the one that it's named for" {
+  // A bold I is thicker than a plain one, and the other two have bars at their ends.
+  expect Font.all.map(font => {
+    around(font.write("I", 1000, point(0, 0)).filter_map(step => step.end())).width()
+  }) == [169, 89, 338, 405]
 }

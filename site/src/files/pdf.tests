@@ -5,7 +5,7 @@ import ../box/panels { Style }
 import ../geometry/solid { point3 }
 import ../helpers { gadget }
 import ./paper { Paper, fitted_page, papers_for }
-import ./pdf_reader { between, pages, pdf_rounding, read_pdf }
+import ./pdf_reader { between, layer_names, pages, pdf_rounding, read_catalog, read_pdf }
 import ./print_shop { Order, artwork, markings, two_labels }
 
 fn three_sleeves() -> Design {
@@ -76,6 +76,13 @@ test "the pattern is at its true size, in the middle of the paper" {
 
   // The sheet's zero is 16.25 + 125.5 mm from the left, and 74 + 62 mm from the bottom.
   expect pages(pdf)[0].contains("q 2.834646 0 0 -2.834646 401.811 385.512 cm")
+}
+
+test "a printer is told not to scale the page, and not to let a marking erase the artwork" {
+  pdf = run_pdf(three_sleeves(), fitted_page(gadget(:sleeve)), true)
+  expect read_catalog(pdf).contains("/ViewerPreferences << /PrintScaling /None >>")
+  expect between(pdf, "/Overprint <<", ">>").contains("/OP true")
+  expect layer_names(pdf) == ["Artwork", "Cut", "Crease", "Glue"]
 }
 
 test "paper is offered only if the pattern fits with its bleed and margins" {

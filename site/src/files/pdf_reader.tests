@@ -33,9 +33,17 @@ fn follow(pdf: Str, dictionary: Str, name: Str) -> Text {
   object(pdf, number(between(dictionary, "{name} ", " 0 R")))
 }
 
+pub fn read_catalog(pdf: Str) -> Text { follow(pdf, between(pdf, "trailer", "startxref"), "/Root") }
+
+// The layers that a viewer lets someone turn on and off.
+pub fn layer_names(pdf: Str) -> List<Text> {
+  ids = referenced(between(read_catalog(pdf), "/OCGs [", "]"))
+  expect referenced(between(read_catalog(pdf), "/Order [", "]")) == ids
+  ids.map(id => between(object(pdf, id), "/Name (", ")"))
+}
+
 fn page_objects(pdf: Str) -> List<Text> {
-  catalog = follow(pdf, between(pdf, "trailer", "startxref"), "/Root")
-  list = follow(pdf, catalog, "/Pages")
+  list = follow(pdf, read_catalog(pdf), "/Pages")
   kids = referenced(between(list, "/Kids [", "]"))
   expect kids.size == number(between(list, "/Count ", " "))
   kids.map(id => object(pdf, id))

@@ -54,6 +54,9 @@ fn expect_true_files(design: Design, page: Rect, marks_each_box: Bool) {
     wanted = artwork(design, serial) + lines.filter(_ => marks_each_box)
     read_svg(all["boxes/{serial}.svg"]).expect_to_show(page, wanted, 0)
   }
+
+  rows = List.filled_by(serials.size, box => "{box + 1},{serials[box]}\n")
+  expect all["serials.csv"] == "box,serial\n{rows.join("")}"
 }
 
 test "the files have every shape of any design where the flat pattern has it" (

@@ -5,7 +5,7 @@ import ../art/serials { Run }
 import ../box/carton { Carton }
 import ../files/pdf_reader { pdf_rounding, read_pdf }
 import ../files/print_shop { Painted, artwork, markings, two_labels }
-import ../files/svg_reader { read_path }
+import ../files/svg_reader { read_path, read_svg }
 import ../helpers { gadget }
 import ../page_helpers { enter, open_still, open_with, shown_artwork }
 
@@ -133,4 +133,32 @@ test "the largest run of the largest box is exported to its last page" {
 
   wanted = artwork(design, "PROTOTYPE-100000248") + markings(carton)
   printed[249].expect_to_show(fitted_page(carton), wanted, pdf_rounding)
+}
+
+// The files in a zip that isn't compressed.
+fn unzipped(archive: [u8]) -> Map<Text, Text> {
+  var files = Map<Text, Text>(), at = 0
+  while archive[at..].starts_with("PK\u{3}\u{4}") {
+    name_end = at + 30 + (archive.le16(at + 26) else panic("it's cut short"))
+    end = name_end + (archive.le32(at + 18) else panic("it's cut short"))
+    files[archive[at + 30..name_end].utf8_lossy()] = archive[name_end..end].utf8_lossy()
+    at = end
+  }
+
+  files
+}
+
+test "the zip has a file for each box, on the chosen paper, that scans as that box" {
+  tab = open_still()
+  tab.click("Export")
+  tab.type(css("dialog select"), "A3")
+  tab.click("SVG files")
+  (files, design) = (unzipped(tab.downloads()[0].body), samples.example())
+  page = Paper.a3.page(design.carton) else panic("it fits")
+  expect files.size == 14
+  read_svg(files["cut.svg"]).expect_to_show(page, markings(design.carton)[..1], 0)
+  for number in 1..=10 {
+    serial = "WREN-{number.zero_pad(4)}"
+    expect read_svg(files["boxes/{serial}.svg"]).scans(page, design, serial) == [some(serial)]
+  }
 }
