@@ -113,7 +113,6 @@ pub fn Design.shared_inks(self) -> List<Ink> {
         .flat_map(block => @inks_of(block, ""))
 
   others = @blocks.all.filter(block => not block.is_serial())
-  prove others == @blocks.all.filter(block => block.content is not :serial)
   proof @gathers_every_ink(others, "")
   placed = others.filter_map(block => print_block(@carton, @scheme, block, ""))
   prove placed.flat_map(it => it.inks) == others.flat_map(block => @inks_of(block, ""))

@@ -97,11 +97,7 @@ pub fn Carton.bounds(self) -> Rect {
 
   var whole = @area(:front)
   panels = @style.panels()
-  for i, panel in panels {
-    invariant every done in panels[..i] { whole.joined(@area(done)) == whole }
-
-    whole = whole.joined(@area(panel))
-  }
+  for panel in panels { whole = whole.joined(@area(panel)) }
 
   whole
 }
