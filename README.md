@@ -32,18 +32,36 @@ these boxes, so make one before you print a run.
 
 | Rule | Proved | Only tested |
 |-|-|-|
-| Text reads the chosen way up once the box is folded. | Each block's frame is turned so that, after folding, its top points the chosen way and it isn't mirrored. | That the letters are drawn upright in that frame, and stay so when they're shrunk. |
-| Text never lands on a glued or hidden flap. | All of a block's ink is on its face, and at least 1 mm from every other panel. No card is ever in front of a face. | That the page and the files draw that ink where it was placed. |
-| The inside clears the product by the allowance. | Every panel and flap, through its whole thickness, keeps the allowance from the product. Each wall is at most one flap further away than that. | That the cut and crease lines follow those panels, that the files are at true size, and the figures on the page. |
-| Every box in a run gets its own serial number. | A run has one serial for each box, and no two are the same. The run that follows it repeats none of them. Every box has at least one serial label. | That each page and file has its own box's label, and that the label's bars and letters spell that serial. |
-| Stripes continue across folds. | A point of a crease is at the same place across a stripe for both of its panels. | That the painted shapes match those places. |
+| Text reads the chosen way up once the box is folded. | After folding, every point of a block's drawing lies the chosen way up and isn't mirrored, whether or not it's shrunk. Nudging a block, or finding it a free spot, doesn't turn it. | That the letters, symbols and logos are upright in that drawing. That the buttons choose the way that they name, and that dragging a block or changing its face keeps it. |
+| Text never lands on a glued or hidden flap. | All of a block's ink is inside its face's margin, and at least 1 mm from every other panel. No card is ever in front of a face. The artwork is the backdrop and the blocks' ink, and nothing else. | That the page and the files draw that ink where it was placed. |
+| The inside clears the product by the allowance. | Every panel and flap, through its whole thickness, keeps the allowance from the product. Each wall covers the product, and is at most one flap further away than that. The crease lines are just the hinges of those panels. | That the cut line follows those panels, that the files have the lines in place and at true size, and the figures on the page. |
+| Every box in a run gets its own serial number. | A run has one serial for each box, and no two are the same. The run that follows it repeats none of them. The artwork for a serial has all of the design's labels, and there's at least one. | That each page and file has its own box's labels, on top of the rest, and that a label's bars and letters spell that serial. |
+| Stripes continue across folds. | A point of a crease is at the same place across a stripe for both of its panels. | How that place is measured, and that the painted shapes match it. |
 
-Under those, it's proved that the panels don't overlap on the sheet, that each one ends up where
-folding on its crease puts it, and that the glue tab lies against the inside of a wall. The proofs
-are in `box/carton_rules.stet` and `art/placing_rules.stet`, and beside the code in `art/`.
+Under those, it's proved that:
+
+- The panels don't overlap on the sheet, and each one ends up where folding on its crease puts it.
+- The glue tab lies against the inside of a wall, and the glue patch is beyond the reach of the
+  bleed.
+- A block is shrunk no more than it has to be, and loses none of its lines or curves.
+- Every panel is at least 7 mm inside any paper that's offered.
+
+The proofs are in `box/carton_rules.stet` and `art/placing_rules.stet`, and beside the code. They
+stop at shapes on the sheet, so none covers a view or the text of a file. Nor do they cover a call
+that panics, as one would if a number overflowed. The limits on sizes and serials are checked at run
+time, as a field is entered or a design is read, and so is that a saved design has a serial label.
+
+The tests go on from there with four readers. Each has its own arithmetic and its own tables, and
+has to keep them, or one slip would change both it and the code that it checks.
+
+| | |
+|-|-|
+| `folded_sheet.tests` | Folds a box from its cut and crease lines alone, and measures the room inside. |
+| `scanner.tests` | Scans a label's ink. Its Code 128 table is the one in Chromium's PDF engine. |
+| `files/pdf_reader.tests`, `files/svg_reader.tests` | Read each shape's place on the paper back from a file, for generated designs and for the page's own downloads. |
 
 The model, dragging, undo, saving, the warnings and logo tracing are only tested. The PDF has been
-opened in Chromium, but not by a print shop, and no real scanner has read the barcodes (Code 128).
+opened in Chromium, but not by a print shop, and no real scanner has read the barcodes.
 
 ## Choices that the brief left open
 
@@ -62,7 +80,8 @@ opened in Chromium, but not by a print shop, and no real scanner has read the ba
 - A pattern is never scaled to fit the paper. Paper that's too small isn't offered.
 - Lettering is exported as outlines. The four fonts cover Latin, Greek and Cyrillic, and any other
   letter gets a warning. A logo comes from a PNG, a JPEG or a WebP, and is traced in one color.
-- Colors are RGB, with 2 mm of bleed. The glue patch is left bare.
+- Colors are RGB, with 2 mm of bleed. The glue patch keeps 2 mm from its tab's edges, and is left
+  bare.
 
 ## The code
 
