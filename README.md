@@ -51,8 +51,8 @@ stop at shapes on the sheet, so none covers a view or the text of a file. Nor do
 that panics, as one would if a number overflowed. The limits on sizes and serials are checked at run
 time, as a field is entered or a design is read, and so is that a saved design has a serial label.
 
-The tests go on from there with four readers. Each has its own arithmetic and its own tables, and
-has to keep them, or one slip would change both it and the code that it checks.
+The tests go on from there with four readers. None calls the code that wrote what it reads, and it
+has to stay that way, or one slip would change both.
 
 | | |
 |-|-|
