@@ -1,13 +1,10 @@
 import test_tabs { BrowserTab, css, wait }
-import ./page_helpers { blocks_on, ink_bounds, look_at, open_still }
+import ./page_helpers { blocks_on, ink_bounds, look_at, on_stage, open_still }
 
 with test_tabs
 
-// Moves the pointer to the middle of something on the model, as the browser has really drawn it.
 fn point_to(tab: BrowserTab, selector: Str, dy: F64 = 0.0) {
-  (stage, goal) =
-    (tab.bounding_box(css("#viewport")), tab.bounding_box(css("#viewport {selector}")))
-  (x, y) = (goal.x + goal.width / 2.0 - stage.x, goal.y + goal.height / 2.0 - stage.y)
+  (x, y) = on_stage(tab, selector)
   tab.point_at(css("#viewport"), x, y + dy)
 }
 
@@ -64,11 +61,7 @@ test "Escape, a canceled touch and a plain click all leave a block where it was"
   tab.pointer_up()
   expect ink_bounds(tab, tagline).0 == before
 
-  (stage, block) = (
-    tab.bounding_box(css("#viewport")),
-    tab.bounding_box(css("#viewport [data-block='{tagline}']")),
-  )
-  (x, y) = (block.x + block.width / 2.0 - stage.x, block.y + block.height / 2.0 - stage.y)
+  (x, y) = on_stage(tab, "[data-block='{tagline}']")
   tab.finger_down(css("#viewport"), x, y)
   tab.finger_move(css("#viewport"), x, y + 100.0)
   expect ink_bounds(tab, tagline).0 != before

@@ -78,3 +78,11 @@ fn filled_paths(tab: BrowserTab, group: Str) -> List<Painted> {
     Painted { layer: "Artwork", fill, shape: read_path(tab.attribute(path, "d") else "") }
   })
 }
+
+// The middle of something on the model, as the browser has really drawn it. It's in pixels from the
+// stage's top left corner.
+pub fn on_stage(tab: BrowserTab, selector: Str) -> (F64, F64) {
+  (stage, goal) =
+    (tab.bounding_box(css("#viewport")), tab.bounding_box(css("#viewport {selector}")))
+  (goal.x + goal.width / 2.0 - stage.x, goal.y + goal.height / 2.0 - stage.y)
+}
