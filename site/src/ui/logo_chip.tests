@@ -11,14 +11,16 @@ const bar_png = [
   "AgICAgICAgICAgICAgIy1pE/7e1FO/ikAAAAAElFTkSuQmCC",
 ]
 
-fn choose(tab: BrowserTab, contents: [u8]) {
+pub fn bar_picture() -> List<u8> { codec.from_base64(bar_png.join("")) else panic("it's base64") }
+
+pub fn choose_logo(tab: BrowserTab, contents: [u8]) {
   tab.add_file("logo.png", "image/png", contents)
   tab.type(css(".palette [type=file]"), "logo.png")
 }
 
 test "a logo is traced in proportion, and is still there after a reload" {
   tab = open_still()
-  choose(tab, codec.from_base64(bar_png.join("")) else panic("it's base64"))
+  choose_logo(tab, bar_picture())
   expect becomes_true(5s, () => tab.count(css("#sheet [data-block=Logo]")) == 1)
   tab.type("Size", "40000")
   tab.reload()
@@ -28,7 +30,7 @@ test "a logo is traced in proportion, and is still there after a reload" {
 
 test "a file that's no picture is explained" {
   tab = open_still()
-  choose(tab, "not a picture")
+  choose_logo(tab, "not a picture")
   expect becomes_true(5s, () => tab.has_text(css(".toasts"), "That picture couldn't be read."))
   expect tab.is_disabled("Undo")
 }
