@@ -1,4 +1,5 @@
 // Which block is selected, and what can be done to it.
+import browser
 import ./art/arranging { in_free_spot, new_block, nudged }
 import ./art/block { Block, Content }
 import ./art/placing { middle }
@@ -26,11 +27,21 @@ pub live selected: Block? = if @selected_id is some(id) {
 
 pub live can_remove = @selected is some(block) and studio.design.blocks.can_remove(block.id)
 
-pub fn open(chosen: Tab) { @tab = chosen }
+// A field that's removed never hands over what was typed in it, so it's made to do that first.
+pub action open(chosen: Tab) {
+  restart if running
+
+  if chosen != @tab and document.active_element?.as<HTMLInputElement>() is some(field) {
+    field.blur()
+    await next_draw()
+  }
+
+  @tab = chosen
+}
 
 pub fn select(id: Int) {
   @selected_id = id
-  @tab = :blocks
+  open(:blocks)
 }
 
 pub fn deselect() { @selected_id = none }

@@ -11,7 +11,9 @@ const bar_png = [
   "AgICAgICAgICAgICAgIy1pE/7e1FO/ikAAAAAElFTkSuQmCC",
 ]
 
-pub fn bar_picture() -> List<u8> { codec.from_base64(bar_png.join("")) else panic("it's base64") }
+pub fn bar_picture() -> List<u8> {
+  codec.from_base64(bar_png.join("")) else panic("it's base64")
+}
 
 pub fn choose_logo(tab: BrowserTab, contents: [u8]) {
   tab.add_file("logo.png", "image/png", contents)
