@@ -68,3 +68,40 @@ test "an allowance of 1,5 is a millimeter and a half" {
   enter(tab, "Allowance", "1,5")
   expect tab.texts(css(".figures dd"))[0] == "69 × 91 × 35 mm"
 }
+
+test "a length is taken as it's written or turned down, and never becomes another number" {
+  set_time_limit(120s)
+  tab = open_in_chromium()
+  var misread = List<Text>()
+  for (field, whole) in [
+    ("Width", 12), ("Height", 25), ("Depth", 40), ("Card thickness", 1), ("Allowance", 0),
+  ] {
+    for (typed, meant) in [
+      ("{whole}.5", "{whole}.5"),
+      ("{whole},25", "{whole}.25"),
+      (" {whole},7 mm ", "{whole}.7"),
+    ] {
+      enter(tab, field, typed)
+      if tab.value(field) != meant { misread.push("{field} {typed}") }
+    }
+
+    // These have another unit, or aren't one number.
+    for typed in ["{whole} cm", "{whole}\"", "1/{whole}", "1 {whole}", "{whole}.1,5"] {
+      before = tab.value(field)
+      enter(tab, field, typed)
+      if tab.value(field) != before or not tab.has_text(css(".panel"), "{field} can be") {
+        misread.push("{field} {typed}")
+      }
+    }
+  }
+
+  expect misread == []
+}
+
+test "the arrow keys step a length, as far as its limit" {
+  tab = open_in_chromium()
+  tab.press_in("Width", "up")
+  for _ in 0..5 { tab.press_in("Card thickness", "down") }
+  expect [tab.value("Width"), tab.value("Card thickness")] == ["67", "0.2"]
+  expect tab.texts(css(".figures dd"))[1] == "69.6 × 90.8 × 34.8 mm"
+}
