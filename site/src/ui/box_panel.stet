@@ -49,7 +49,7 @@ pub view BoxPanel() {
       length={carton.thickness}
       least={thinnest_card}
       most={thickest_card}
-      step={0.05}
+      step={50}
       on.enter={change(it => it.carton.thickness = value)}
     />
     <LengthField
@@ -57,7 +57,7 @@ pub view BoxPanel() {
       length={carton.allowance}
       least={0}
       most={largest_allowance}
-      step={0.25}
+      step={250}
       on.enter={change(it => it.carton.allowance = value)}
     />
   </div>

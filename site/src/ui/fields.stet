@@ -10,7 +10,7 @@ pub view LengthField(
   length: Int,
   least: Int,
   most: Int,
-  step: F64 = 1.0,
+  step: Int = mm,
   on.enter: Int,
 ) {
   var refused_at: Int? = none
@@ -22,16 +22,22 @@ pub view LengthField(
     if is_valid and entered is some(it) { on.enter(it) }
   }
 
+  fn step_by(typed: Str, distance: Int) {
+    enter(in_mm((read_length(typed) else length) + distance))
+  }
+
   <label class="length">
     {label}
     <span class="input">
+      // A number field would drop the keys that it doesn't like, and so make 15 of 1,5.
       <input
-        type="number"
         inputmode="decimal"
+        autocomplete="off"
         aria-label={label}
-        step={step}
         value={in_mm(length)}
         on.change={enter(value)}
+        on.keydown.up.prevent={step_by(value, step)}
+        on.keydown.down.prevent={step_by(value, -step)}
       />
       <span class="muted">"mm"</span>
     </span>
@@ -47,14 +53,16 @@ pub view Problem(children: view()) {
   <small class="problem danger" role="alert">children()</small>
 }
 
-// Rounds up to a hundredth of a millimeter, since a box that's a hair too large still closes.
+// Rounds up to a hundredth of a millimeter, since a box that's a hair too large still closes. No
+// length reaches a thousand, so a comma can only be a decimal mark.
 fn read_length(typed: Str) -> Int? {
-  micrometers = try (try typed.trim().to_float() * F64(mm)).round().to_int(0, 1_000_000 * mm)
+  number = (typed.trim().strip_suffix("mm") else typed).trim().replace(",", ".")
+  micrometers = try (try number.to_float() * F64(mm)).round().to_int(0, 1_000_000 * mm)
   micrometers.ceil_div(10) * 10
 }
 
 expect ["0.35", "0.451", "1e2"].map(read_length) == [some(350), some(460), some(100_000)]
-expect ["", "-1", "wide", "1e99"].all(typed => read_length(typed) is none)
+expect ["", "-1", "wide", "1e99", "nan", "mm"].all(typed => read_length(typed) is none)
 
 // A row of buttons, of which one is chosen.
 pub view Choices<T: Equal + Owned + Copy>(
