@@ -1,5 +1,5 @@
-import test_tabs { BrowserTab, becomes_true, css, role }
-import ../page_helpers { on_stage, open_still }
+import test_tabs { BrowserTab, becomes_true, css, open_blank_tab, role }
+import ../page_helpers { enter, on_stage, open_still }
 import ./logo_chip { bar_picture, choose_logo }
 
 with test_tabs
@@ -55,4 +55,18 @@ test "an entry counts, however its panel is left" {
   }
 
   expect lost == []
+}
+
+fn open_on_touch_screen() -> BrowserTab {
+  tab = open_blank_tab()
+  tab.add_touch_screen()
+  tab.visit("/")
+  tab.set_frame_rate(2)
+  tab
+}
+
+test "a width of three digits can be read on a tablet" {
+  tab = open_on_touch_screen()
+  enter(tab, "Width", "125")
+  expect not tab.overflows_horizontally(role(:field, "Width"))
 }
