@@ -1,5 +1,6 @@
-.length { min-width: 0 }
+.length { min-width: 0; align-self: end }
 .length input { min-width: 0 }
+.length .muted { font-size: 0.8em; font-weight: 400 }
 
 /* In a row of fields, a problem goes below them all. */
 .problem { order: 1; grid-column: 1 / -1 }

@@ -27,20 +27,17 @@ pub view LengthField(
   }
 
   <label class="length">
-    {label}
-    <span class="input">
-      // A number field would drop the keys that it doesn't like, and so make 15 of 1,5.
-      <input
-        inputmode="decimal"
-        autocomplete="off"
-        aria-label={label}
-        value={in_mm(length)}
-        on.change={enter(value)}
-        on.keydown.up.prevent={step_by(value, step)}
-        on.keydown.down.prevent={step_by(value, -step)}
-      />
-      <span class="muted">"mm"</span>
-    </span>
+    <span>"{label} " <span class="muted">"mm"</span></span>
+    // A number field would drop the keys that it doesn't like, and so make 15 of 1,5.
+    <input
+      inputmode="decimal"
+      autocomplete="off"
+      aria-label={label}
+      value={in_mm(length)}
+      on.change={enter(value)}
+      on.keydown.up.prevent={step_by(value, step)}
+      on.keydown.down.prevent={step_by(value, -step)}
+    />
   </label>
   if @refused_at == length {
     <Problem>

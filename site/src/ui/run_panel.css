@@ -1,3 +1,4 @@
 .serials { flex: none; max-height: 18rem; padding: 2px; overflow-y: auto }
 .choice { padding: 0.375rem 0.25rem; font-family: monospace; overflow-wrap: anywhere; white-space: normal }
 input { min-width: 0 }
+.count { grid-column: 1 / -1 }

@@ -34,8 +34,10 @@ pub view RunPanel() {
   fn refuse(reason: Str) { @problem = "{reason} The run hasn't changed." }
 
   <h2>"This run"</h2>
-  <div class="fields three">
-    <label>"Boxes" <input type="number" value="{@run.count}" on.change={set_count(value)}/></label>
+  <div class="fields">
+    <label class="count">
+      "Boxes" <input type="number" value="{@run.count}" on.change={set_count(value)}/>
+    </label>
     <label>
       "Prefix"
       <input
