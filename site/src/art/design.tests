@@ -169,3 +169,22 @@ test "a second label is printed too, and both go over a block that's added after
   expect [38 * mm, 40 * mm].map(y => color_at(inks, point(127_750, y)))
     == [some(design.scheme.ink), some(white)]
 }
+
+// The size of type that a block ends up with, once it has been fitted to its face.
+fn printed_size(carton: Carton, block: Block) -> Int {
+  placed = print_block(carton, samples.blank().scheme, block, "") else panic("it's on a face")
+  block.size * placed.scale / 10_000
+}
+
+test "a feature list that fits the lid at 7 mm is no smaller when it's set to 11" {
+  content = Content.features("What it does\nWhy it's better\nWhat's in the box")
+  block = Block {
+    id: 0,
+    content,
+    position: Position { face: :top, spot: middle, up: :top },
+    size: 7 * mm,
+  }
+
+  expect printed_size(samples.blank().carton, block) == 7 * mm
+  expect printed_size(samples.blank().carton, Block { ..block, size: 11 * mm }) >= 7 * mm
+}
