@@ -188,3 +188,33 @@ test "a feature list that fits the lid at 7 mm is no smaller when it's set to 11
   expect printed_size(samples.blank().carton, block) == 7 * mm
   expect printed_size(samples.blank().carton, Block { ..block, size: 11 * mm }) >= 7 * mm
 }
+
+table Filler | text: Str {
+  short      | "a "
+  tall       | "Wi-Fi "
+  low        | "gypsy "
+  flat       | "warm "
+  long       | "rechargeable "
+  line_break | "\n"
+}
+
+type Fillers = List<Filler> where it.size <= 30
+
+test "asking for larger type never prints it smaller" (
+  carton: Carton,
+  style: Block,
+  fillers: Fillers,
+  other_size: BlockSize,
+) {
+  set_time_limit(120s)
+  if not carton.style.has(style.position.face.panel()) { return }
+  words = fillers.map(filler => filler.text).join("")
+  for content in [Content.name(words), :features(words), :note(words)] {
+    [smaller, larger] = [style.size, other_size].sorted()
+        .map(size => printed_size(carton, Block { ..style, content, size }))
+      else panic("there are two")
+
+    // A scale goes in steps of up to 12 µm of type, and each point of a letter is rounded.
+    expect larger >= smaller - 12 - smaller / 200
+  }
+}
