@@ -89,13 +89,13 @@ pub fn Block.position_on(self, style: Style) -> Position? {
   if @is_serial() { Position { ..@position, face: :bottom } } else { none }
 }
 
-// Lines wrap at `width`.
-pub fn Block.drawing(self, colors: Scheme, serial: Str, width: Int) -> Drawing {
+// Lines wrap to suit the width and the height of `room`.
+pub fn Block.drawing(self, colors: Scheme, serial: Str, room: (Int, Int)) -> Drawing {
   lettering = Lettering { font: @font, size: @size, align: @align }
   shape = match @content {
     :name(words) => typesetting.headline(words, lettering)
-    :features(words) => typesetting.bulleted(words, lettering, width)
-    :note(words) => typesetting.paragraph(words, lettering, width)
+    :features(words) => typesetting.bulleted(words, lettering, room)
+    :note(words) => typesetting.paragraph(words, lettering, room)
     :symbol(symbol) => symbol.shape(@size)
     :logo(logo) => resized(well_begun(logo), logo_size, @size)
     :serial => return serial_label(serial, @size)

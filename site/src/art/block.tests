@@ -6,7 +6,7 @@ import ./scheme { Preset }
 fn picture(content: Content, columns: Int, rows: Int) -> Text {
   position = Position { face: :front, spot: middle, up: :top }
   block = Block { id: 0, content, position, size: 10 * mm, font: :bold, align: :left }
-  drawing = block.drawing(Preset.paper.scheme(), "", 30 * mm)
+  drawing = block.drawing(Preset.paper.scheme(), "", (30 * mm, 90 * mm))
   sketch(drawing.inks[0].shape, rect(0, 0, drawing.width, drawing.height), columns, rows)
 }
 
@@ -105,6 +105,6 @@ test "a logo from a design file that was edited by hand has a start for each out
   position = Position { face: :front, spot: middle, up: :top }
   block = Block { id: 0, content: :logo(logo), position, size: logo_size }
   expect json.try_decode<Block>(json.encode(block)) == block
-  expect block.drawing(Preset.paper.scheme(), "", 30 * mm).inks[0].shape
+  expect block.drawing(Preset.paper.scheme(), "", (30 * mm, 90 * mm)).inks[0].shape
     == [:move(a), :line(b), :line(c), :close, :move(c), :curve(a, b)]
 }

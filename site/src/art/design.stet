@@ -60,11 +60,11 @@ pub fn print_block(carton: Carton, colors: Scheme, block: Block, serial: Str) ->
   claim (result is none) == (block.position_on(carton.style) is none)
   claim if result is some(placed) and block.position_on(carton.style) is some(position) {
     is_placed_at(carton, position, placed)
-      and placed == place(carton, position, block.drawing(colors, serial, room(carton, position).0))
+      and placed == place(carton, position, block.drawing(colors, serial, room(carton, position)))
   }
 
   position = try block.position_on(carton.style)
-  place(carton, position, block.drawing(colors, serial, room(carton, position).0))
+  place(carton, position, block.drawing(colors, serial, room(carton, position)))
 }
 
 // The ink that one block puts on the box that has this serial.

@@ -52,7 +52,7 @@ pub fn Drawing.new(inks: [Ink]) -> Drawing {
   }
 }
 
-fn bounds(inks: [Ink]) -> Rect {
+pub fn bounds(inks: [Ink]) -> Rect {
   claim result.width() >= 0 and result.height() >= 0
   claim every ink in inks { ink.is_in(result) }
 
@@ -89,7 +89,7 @@ pub fn Drawing.scale_to_fit(self, width: Int, height: Int) -> Scale {
   min(fitting_scale(@width, width), fitting_scale(@height, height))
 }
 
-fn fitting_scale(length: Int, room: Int) -> Scale {
+pub fn fitting_scale(length: Int, room: Int) -> Scale {
   require length >= 0 and room >= 0
 
   if length <= room { full_scale } else { room * full_scale / length }

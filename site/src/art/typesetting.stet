@@ -1,8 +1,10 @@
 // Sets text in lines.
 import json { Json }
-import ../geometry/plane { point }
-import ../geometry/shape { Shape, Step }
+import ../geometry/plane { Point, Rect, point }
+import ../geometry/shape { Shape }
+import ./drawing { Ink, Scale, bounds, fitting_scale, full_scale, scaled }
 import ./font { Font }
+import ./scheme { black }
 
 pub table Align | label: Str {
   left          | "Left"
@@ -16,56 +18,75 @@ pub data Lettering { font: Font, size: Int, align: Align }
 
 // A name breaks only where its author broke it.
 pub fn headline(text: Str, lettering: Lettering) -> Shape {
-  stacked(text.lines().map(tidied), lettering, leading: lettering.size * 11 / 10)
+  lines = text.lines().map(line => measured(line.replace("\t", " ").trim(), lettering))
+  written(stacked(lines, lettering.align, leading: lettering.size * 11 / 10), lettering)
 }
 
-pub fn paragraph(text: Str, lettering: Lettering, width: Int) -> Shape {
-  lines = text.lines().flat_map(line => wrapped(line, lettering, width))
-  stacked(lines, lettering, leading: lettering.size * 13 / 10)
+// `room` is the width and the height that the text will be shrunk to, if it's larger.
+pub fn paragraph(text: Str, lettering: Lettering, room: (Int, Int)) -> Shape {
+  (parts, space) = (measured_words(text, lettering), lettering.font.width(" ", lettering.size))
+  best_fitting(lettering, room, first_width: room.0, lay_out: width => {
+    lines = parts.flat_map(words => wrapped(words, space, width))
+    stacked(lines, lettering.align, leading: lettering.size * 13 / 10)
+  })
 }
 
 // Each line of the text gets a bullet, and hangs beside it if it has to wrap.
-pub fn bulleted(text: Str, lettering: Lettering, width: Int) -> Shape {
-  (font, size) = (lettering.font, lettering.size)
-  var steps = List<Step>(), y = 0
-  for item in text.lines() {
-    if item.is_blank() { continue }
-    steps.append(font.write("•", size, point(0, y)))
-    for line in wrapped(item, lettering, width - size) {
-      steps.append(font.write(line, size, point(size, y)))
-      y += size * 12 / 10
+pub fn bulleted(text: Str, lettering: Lettering, room: (Int, Int)) -> Shape {
+  (size, bullet) = (lettering.size, measured("•", lettering))
+  (items, space) = (measured_words(text, lettering), lettering.font.width(" ", size))
+  best_fitting(lettering, room, first_width: room.0 - size, lay_out: width => {
+    var layout = List<(Line, Point)>(), y = 0
+    for words in items {
+      if words.is_empty() { continue }
+      layout.push((bullet, point(0, y)))
+      for line in wrapped(words, space, width) {
+        layout.push((line, point(size, y)))
+        y += size * 12 / 10
+      }
+
+      y += size * 4 / 10
     }
 
-    y += size * 4 / 10
-  }
-
-  steps
+    layout
+  })
 }
 
-fn stacked(lines: [Text], lettering: Lettering, leading: Int) -> Shape {
-  var steps = List<Step>()
-  for i, line in lines {
-    width = lettering.font.width(line, lettering.size)
-    x = match lettering.align {
-      :left => 0
-      :center => -width / 2
-      :right => -width
-    }
+// Some words, measured from the start of their baseline. If the next word didn't fit after them,
+// `width_with_next` is the width that it needed.
+data Line { text: Text, width: Int, ink: Rect?, width_with_next: Int? = none }
 
-    steps.append(lettering.font.write(line, lettering.size, point(x, i * leading)))
-  }
+// Each line, and where it starts.
+type Layout = List<(Line, Point)>
 
-  steps
+fn measured(text: Str, lettering: Lettering) -> Line {
+  shape = lettering.font.write(text, lettering.size, point(0, 0))
+  ink = if shape.is_empty() { none } else { some(bounds([Ink { color: black, shape }])) }
+  Line { text, width: lettering.font.width(text, lettering.size), ink }
+}
+
+fn measured_words(text: Str, lettering: Lettering) -> List<List<Line>> {
+  text.lines().map(line => line.words().list().map(word => measured(word, lettering)))
+}
+
+// `ink`, together with that of a line which starts at `origin`.
+fn with_ink_of(ink: Rect?, line: Line, origin: Point) -> Rect? {
+  added = line.ink?.moved(origin) else return ink
+  ink?.joined(added) else added
 }
 
 // A word that's wider than `width` gets a line to itself.
-fn wrapped(text: Str, lettering: Lettering, width: Int) -> List<Text> {
-  var lines = List<Text>(), line = ""
-  for word in text.words() {
-    longer: Text = if line.is_empty() { word } else { "{line} {word}" }
-    if line.is_empty() or lettering.font.width(longer, lettering.size) <= width {
-      line = longer
+fn wrapped(words: [Line], space: Int, width: Int) -> List<Line> {
+  var lines = List<Line>()
+  var line = words.first() else return [Line { text: "", width: 0, ink: none }]
+  for word in words[1..] {
+    start = point(line.width + space, 0)
+    longer = start.x + word.width
+    if longer <= width {
+      ink = with_ink_of(line.ink, word, start)
+      line = Line { text: "{line.text} {word.text}", width: longer, ink }
     } else {
+      line.width_with_next = longer
       lines.push(replace(edit line, word))
     }
   }
@@ -74,15 +95,61 @@ fn wrapped(text: Str, lettering: Lettering, width: Int) -> List<Text> {
   lines
 }
 
-fn tidied(line: Str) -> Text { line.replace("\t", " ").trim() }
+fn stacked(lines: [Line], align: Align, leading: Int) -> Layout {
+  List.filled_by(lines.size, i => {
+    x = match align {
+      :left => 0
+      :center => -lines[i].width / 2
+      :right => -lines[i].width
+    }
+
+    (lines[i], point(x, i * leading))
+  })
+}
+
+// Text that's shrunk has room for more words on a line. So if it doesn't fit, this tries each wider
+// way to break its lines, and writes the one that will be shrunk least.
+fn best_fitting(
+  lettering: Lettering,
+  room: (Int, Int),
+  first_width: Int,
+  lay_out: fn(Int) -> Layout,
+) -> Shape {
+  var tried = lay_out(first_width)
+  var best = tried, best_scale = scale_to_fit(tried, room)
+  while best_scale < full_scale {
+    width = tried.filter_map(((line, _)) => line.width_with_next).min() else break
+
+    // A line's ink falls short of its width by less than the type size, so no wider one can win.
+    if scaled(width - lettering.size, best_scale) > room.0 { break }
+    tried = lay_out(width)
+    scale = scale_to_fit(tried, room)
+    if scale > best_scale { (best, best_scale) = (tried, scale) }
+  }
+
+  written(best, lettering)
+}
+
+fn scale_to_fit(layout: Layout, room: (Int, Int)) -> Scale {
+  var ink: Rect? = none
+  for (line, origin) in layout { ink = with_ink_of(ink, line, origin) }
+  area = ink else return full_scale
+  min(fitting_scale(area.width(), room.0), fitting_scale(area.height(), room.1))
+}
+
+fn written(layout: Layout, lettering: Lettering) -> Shape {
+  layout.flat_map(((line, origin)) => lettering.font.write(line.text, lettering.size, origin))
+}
 
 test "lines break between words" {
   // Each letter is 602 wide, so ten fit.
   mono = Lettering { font: :mono, size: 1000, align: :left }
-  expect wrapped("one two ten extraordinarily so", mono, 6100)
-    == ["one two", "ten", "extraordinarily", "so"]
-  expect wrapped("fits in it", mono, 6100) == ["fits in it"]
-  expect paragraph("", mono, 6100).is_empty() and bulleted(" \n", mono, 6100).is_empty()
+  broken = measured_words("one two ten extraordinarily so\nfits in it", mono)
+    .map(words => wrapped(words, 602, 6100).map(line => line.text))
+  expect broken[0] == ["one two", "ten", "extraordinarily", "so"]
+  expect broken[1] == ["fits in it"]
+  expect paragraph("", mono, (6100, 6100)).is_empty()
+  expect bulleted(" \n", mono, (6100, 6100)).is_empty()
 }
 
 test "lines are aligned with each other" {

@@ -61,6 +61,8 @@ pub fn Rect.grown(self, by: Int) -> Rect {
   Rect { left: @left - by, top: @top - by, right: @right + by, bottom: @bottom + by }
 }
 
+pub fn Rect.moved(self, by: Point) -> Rect { rect(@left + by.x, @top + by.y, @width(), @height()) }
+
 pub fn Rect.joined(self, other: Rect) -> Rect {
   Rect {
     left: min(@left, other.left),
