@@ -1,3 +1,4 @@
+import unicode
 import ../geometry/plane { mm }
 import ../helpers { around, covers, sketch }
 
@@ -62,4 +63,26 @@ test "each font is the one that it's named for" {
   expect Font.all.map(font => {
     around(font.write("I", 1000, point(0, 0)).filter_map(step => step.end())).width()
   }) == [169, 89, 338, 405]
+}
+
+fn looks(font: Font, text: Str) -> Shape { font.write(text, mm, point(0, 0)) }
+
+test "no character that can't be seen leaves a mark" {
+  var marked = List<Text>()
+  for code in 0..0x20000 {
+    c = Char.of(code) else continue
+    if not c.is_space() and not unicode.is_default_ignorable(c) { continue }
+    seen = if c.is_space() { "A V" } else { "AV" }
+    if Font.all.any(font => looks(font, "A{c}V") != looks(font, seen)) { marked.push(code.hex(4)) }
+  }
+
+  expect marked == []
+}
+
+test "a letter looks the same whether or not its accent is stored apart" (font: Font) {
+  set_time_limit(60s)
+  for code in 0xc0..0x500 {
+    letter = Char.of(code) else continue
+    expect looks(font, unicode.nfd("{letter}")) == looks(font, "{letter}")
+  }
 }
