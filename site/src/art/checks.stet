@@ -56,7 +56,7 @@ fn problems(design: Design, block: Block, placed: Placed) -> List<Text> {
       found.push("is too small to read")
     }
 
-    if missing_letter(block, words) is some(letter) {
+    if block.font.first_missing(words) is some(letter) {
       found.push("has “{letter}”, which its font lacks")
     }
   }
@@ -68,14 +68,6 @@ fn problems(design: Design, block: Block, placed: Placed) -> List<Text> {
   }
 
   found
-}
-
-fn missing_letter(block: Block, words: Str) -> Char? {
-  for letter in words.chars {
-    if letter is not '\n' | '\t' and not block.font.has(letter) { return letter }
-  }
-
-  none
 }
 
 fn tones_under(design: Design, block: Block, area: Rect) -> List<Tone> {

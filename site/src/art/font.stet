@@ -5,6 +5,7 @@
 // Lengths are thousandths of the type size. In place of a contour, `use e 1,2` borrows the glyph e
 // at an offset. A name of two letters is a kerning pair.
 import json { Json }
+import unicode
 import ../geometry/plane { Point, point }
 import ../geometry/shape { Shape, Step, read_contour, read_point }
 
@@ -35,7 +36,25 @@ fn read_entries(file: Str) -> Map<Text, Text> {
   found
 }
 
-pub fn Font.has(self, letter: Char) -> Bool { entries[Int(self)].has("{letter}") }
+fn Font.has(self, letter: Char) -> Bool { entries[Int(self)].has("{letter}") }
+
+// The first letter of the text that gets a stand-in.
+pub fn Font.first_missing(self, text: Str) -> Char? {
+  as_seen(text).first_where(letter => not @has(letter))
+}
+
+// The letters that a reader sees. Pasted text has other kinds of space and hyphen, characters that
+// don't show, and accents that are stored apart from their letters.
+fn as_seen(text: Str) -> List<Char> {
+  var letters = List<Char>()
+  for letter in unicode.nfc(text).chars {
+    if unicode.is_default_ignorable(letter) { continue }
+    is_hyphen = letter is '\u{2010}' | '\u{2011}'
+    letters.push(if letter.is_space() { ' ' } else if is_hyphen { '-' } else { letter })
+  }
+
+  letters
+}
 
 // The outlines of one line of text, which starts at `origin` on its baseline.
 pub fn Font.write(self, line: Str, size: Int, origin: Point) -> Shape {
@@ -56,7 +75,7 @@ pub fn Font.width(self, line: Str, size: Int) -> Int { @spaced(line).1 * size / 
 // Each glyph's name and position, and the whole line's width.
 fn Font.spaced(self, line: Str) -> (List<(Text, Int)>, Int) {
   var glyphs = List<(Text, Int)>(), x = 0
-  for letter in line.chars {
+  for letter in as_seen(line) {
     name: Text = if @has(letter) { "{letter}" } else { stand_in }
     if glyphs.last() is some((previous, _))
         and entries[Int(self)].get(previous + name) is some(kerning) {

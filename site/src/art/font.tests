@@ -1,4 +1,3 @@
-import unicode
 import ../geometry/plane { mm }
 import ../helpers { around, covers, sketch }
 

@@ -1,5 +1,6 @@
 // Sets text in lines.
 import json { Json }
+import unicode
 import ../geometry/plane { Point, Rect, point }
 import ../geometry/shape { Shape }
 import ./drawing { Ink, Scale, bounds, fitting_scale, full_scale, scaled }
@@ -18,7 +19,7 @@ pub data Lettering { font: Font, size: Int, align: Align }
 
 // A name breaks only where its author broke it.
 pub fn headline(text: Str, lettering: Lettering) -> Shape {
-  lines = text.lines().map(line => measured(line.replace("\t", " ").trim(), lettering))
+  lines = text.lines().map(line => measured(unicode.trim(line), lettering))
   written(stacked(lines, lettering.align, leading: lettering.size * 11 / 10), lettering)
 }
 
