@@ -218,3 +218,14 @@ test "asking for larger type never prints it smaller" (
     expect larger >= smaller - 12 - smaller / 200
   }
 }
+
+// "gypsy gypsy" and "gypsy a a a" are equally wide, and rounding mustn't tell them apart.
+test "text that's shrunk breaks the same way whatever size was asked for" {
+  carton = Carton { ..gadget(:tuck), width: 22_979, depth: 31_573, thickness: 200, allowance: 0 }
+  content = Content.note("gypsy ".repeat(7) + "a ".repeat(8))
+  position = Position { face: :bottom, spot: middle, up: :top }
+  for size in [2700, 3000, 4003, 10_000] {
+    expect printed_size(carton, Block { id: 0, content, position, size, font: :mono })
+      is 2662..=2666
+  }
+}

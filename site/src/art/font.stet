@@ -18,7 +18,7 @@ pub table Font | label: Str {
 
 pub Font is Json
 
-const em = 1000
+pub const em = 1000
 const stand_in = "\u{fffd}"
 
 const bold_file: Str = embed "fonts/bold.txt"
