@@ -1,4 +1,4 @@
-import ../helpers { covers }
+import ../helpers { covers, sketch }
 
 fn painted(size: Int, color_at: fn(Int, Int) -> [u8; 4]) -> List<u8> {
   var pixels = List<u8>()
@@ -59,4 +59,17 @@ test "a logo that's cropped to its very corner isn't taken for the background" {
     painted(20, (x, y) => if x < 5 or (y < 5 and x < 10) { [0, 0, 0, 255] } else { [0, 0, 0, 0] })
   logo = trace(20, 20, pixels)
   expect covers(logo, point(20, 20)) and not covers(logo, point(150, 150))
+}
+
+test "a letter on a clear background that's cropped tight isn't traced as its negative" {
+  // This E takes up more of the picture's edge than the background does.
+  pixels =
+    painted(25, (x, y) => if x < 5 or y / 5 % 2 == 0 { [0, 0, 0, 255] } else { [0, 0, 0, 0] })
+  expect sketch(trace(25, 25, pixels), rect(0, 0, 240, 240), 5, 5) == """
+    #####
+    #....
+    #####
+    #....
+    #####
+    """
 }
