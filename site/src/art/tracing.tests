@@ -73,3 +73,17 @@ test "a letter on a clear background that's cropped tight isn't traced as its ne
     #####
     """
 }
+
+const clear: [u8; 4] = [0, 0, 0, 0]
+
+test "what's clear is never printed, and a logo of one color always is" (
+  squares: [Bool; 16],
+  color: [u8; 3],
+) {
+  if squares.all(square => square == squares[0]) { return }
+  ink = [color[0], color[1], color[2], 255]
+  logo = trace(20, 20, painted(20, (x, y) => if squares[y / 5 * 4 + x / 5] { ink } else { clear }))
+  for i, square in squares {
+    expect covers(logo, point(i % 4 * 50 + 20, i / 4 * 50 + 20)) == square
+  }
+}
