@@ -28,7 +28,8 @@ pub fn trace(width: Int, height: Int, pixels: [u8]) -> Logo {
     and pixels.size == 4 * width * height
 
   shades = flattened(pixels)
-  ground = background(width, shades)
+  clear_at = pixels.chunks(4).list().find_where(pixel => pixel[3] == 0)
+  ground = if clear_at is some(i) { shades[i] } else { background(width, shades) }
   levels = shades.map(shade => difference(shade, ground))
   strongest = levels.max() else 0
   if strongest < 24 { fail TraceError.blank }
@@ -57,7 +58,8 @@ fn flattened(pixels: [u8]) -> List<Shade> {
   shades
 }
 
-// The background is the most common color round the edge, since a logo may touch the edge too.
+// If nothing is clear, the background is the most common color round the edge, since a logo may
+// touch the edge too.
 fn background(width: Int, shades: [Shade]) -> Shade {
   var counts = Map<Shade, Int>()
   for i, shade in shades {
