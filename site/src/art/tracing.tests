@@ -87,3 +87,21 @@ test "what's clear is never printed, and a logo of one color always is" (
     expect covers(logo, point(i % 4 * 50 + 20, i / 4 * 50 + 20)) == square
   }
 }
+
+const white: [u8; 4] = [255, 255, 255, 255]
+
+test "a logo that's made for a dark box keeps the white name beside its red mark" {
+  red: [u8; 4] = [230, 60, 20, 255]
+  pixels = painted(35, (x, y) => match (x / 5, y / 5) {
+    (1, 3) | (4..=6, 3) => white
+    (0..=2, 2..=4) => red
+    else => clear
+  })
+
+  // The white that's inside the mark is a hole in it.
+  expect sketch(trace(35, 35, pixels), rect(0, 100, 340, 140), 7, 3) == """
+    ###....
+    #.#.###
+    ###....
+    """
+}
