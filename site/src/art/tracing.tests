@@ -105,3 +105,14 @@ test "a logo that's made for a dark box keeps the white name beside its red mark
     ###....
     """
 }
+
+test "every separate part of a logo is printed, whatever the colors of the others" (
+  parts: [[u8; 3]; 4],
+) {
+  pixels = painted(20, (x, y) => {
+    color = parts[y / 10 * 2 + x / 10]
+    if x % 10 < 5 and y % 10 < 5 { [color[0], color[1], color[2], 255] } else { clear }
+  })
+
+  expect sketch(trace(20, 20, pixels), rect(0, 0, 190, 190), 4, 4) == "#.#.\n....\n#.#.\n...."
+}
