@@ -18,6 +18,9 @@ pub type TraceError = blank | too_detailed
 
 type Shade = (Int, Int, Int)  // Red, green and blue.
 
+// A pale gray differs from white by this much.
+const pale = 55
+
 // How much each pixel differs from the background. Pixels past `edge` are part of the logo.
 data Picture { width: Int, height: Int, levels: List<Int>, edge: Int }
 
@@ -27,13 +30,18 @@ pub fn trace(width: Int, height: Int, pixels: [u8]) -> Logo {
     and 0 < height <= picture_size
     and pixels.size == 4 * width * height
 
-  shades = flattened(pixels)
-  clear_at = pixels.chunks(4).list().find_where(pixel => pixel[3] == 0)
-  ground = if clear_at is some(i) { shades[i] } else { background(width, shades) }
-  levels = shades.map(shade => difference(shade, ground))
+  alphas = pixels.chunks(4).list().map(pixel => Int(pixel[3]))
+  levels = if alphas.has(0) {
+    levels_on_clear(width, pixels, alphas)
+  } else {
+    shades = flattened(pixels, paper: 255)
+    ground = background(width, shades)
+    shades.map(shade => difference(shade, ground))
+  }
+
   strongest = levels.max() else 0
   if strongest < 24 { fail TraceError.blank }
-  outlines = Picture { width, height, levels, edge: strongest * 2 / 5 }.outlines()
+  outlines = Picture { width, height, levels, edge: edge_for(strongest) }.outlines()
   shape = outlines
     .map(points => simplified(points))
     .filter(points => points.size >= 3)
@@ -42,12 +50,10 @@ pub fn trace(width: Int, height: Int, pixels: [u8]) -> Logo {
   Logo.of(shape) else fail TraceError.too_detailed
 }
 
-// Clear pixels count as white, or as black if nothing in the picture is darker than a pale gray,
-// as in a white logo.
-fn flattened(pixels: [u8]) -> List<Shade> {
-  is_pale =
-    not pixels.chunks(4).any(pixel => pixel[3] > 128 and pixel[..3].any(level => level < 200))
-  paper = if is_pale { 0 } else { 255 }
+fn edge_for(strongest: Int) -> Int { strongest * 2 / 5 }
+
+// The picture as it looks on paper that's white, at 255, or black, at 0.
+fn flattened(pixels: [u8], paper: Int) -> List<Shade> {
   var shades = List<Shade>()
   for pixel in pixels.chunks(4) {
     (alpha, through) = (Int(pixel[3]), paper * (255 - Int(pixel[3])))
@@ -56,6 +62,45 @@ fn flattened(pixels: [u8]) -> List<Shade> {
   }
 
   shades
+}
+
+// A clear picture is seen on white, so white that's on a darker color is a hole in it. But a part
+// that's pale all over, such as a white letter, is seen on black, and made as strong as the rest.
+fn levels_on_clear(width: Int, pixels: [u8], alphas: [Int]) -> List<Int> {
+  var levels = flattened(pixels, paper: 255).map(shade => difference(shade, (255, 255, 255)))
+  on_black = flattened(pixels, paper: 0).map(shade => difference(shade, (0, 0, 0)))
+  darkest = levels.max() else 0
+  strongest = if darkest > pale { darkest } else { 255 }
+  for part in separate_parts(width, alphas) {
+    // A shadow can be seen through, so it doesn't make a part dark.
+    is_dark = part.any(i => alphas[i] > 128 and levels[i] > max(pale, edge_for(darkest)))
+    if is_dark or part.all(i => on_black[i] <= levels[i]) { continue }
+    for i in part { levels[i] = on_black[i] * strongest / 255 }
+  }
+
+  levels
+}
+
+// The pixels of each part of the picture that has clear ones all round it. Scaling a picture leaves
+// a faint haze between its parts, which doesn't join them.
+fn separate_parts(width: Int, alphas: [Int]) -> List<List<Int>> {
+  var parts = List<List<Int>>(), is_left = alphas.map(alpha => alpha > 16)
+  for start in 0..alphas.size {
+    if not is_left[start] { continue }
+    var part = List<Int>(), waiting: List<Int> = [start]
+    while waiting.pop() is some(i) {
+      if i < 0 or i >= alphas.size or not is_left[i] { continue }
+      is_left[i] = false
+      part.push(i)
+      waiting.extend([i - width, i + width])
+      if i % width > 0 { waiting.push(i - 1) }
+      if i % width < width - 1 { waiting.push(i + 1) }
+    }
+
+    parts.push(part)
+  }
+
+  parts
 }
 
 // If nothing is clear, the background is the most common color round the edge, since a logo may

@@ -116,3 +116,12 @@ test "every separate part of a logo is printed, whatever the colors of the other
 
   expect sketch(trace(20, 20, pixels), rect(0, 0, 190, 190), 4, 4) == "#.#.\n....\n#.#.\n...."
 }
+
+test "a logo that can be seen through is printed, but a white logo's shadow isn't" {
+  shadow: [u8; 4] = [0, 0, 0, 110]
+  pairs: List<([u8; 4], [u8; 4])> = [(white, shadow), (shadow, clear), ([255, 255, 255, 90], clear)]
+  for (left, middle) in pairs {
+    pixels = painted(15, (x, _) => [left, middle, clear][x / 5])
+    expect sketch(trace(15, 15, pixels), rect(0, 0, 140, 140), 3, 1) == "#.."
+  }
+}
