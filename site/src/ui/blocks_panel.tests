@@ -134,3 +134,19 @@ test "a block that's too large says what size it's printed at" {
   expect tab.texts(css(".shrunk")) == ["That's too large for its face, so it prints at 39.5 mm."]
   expect (ink_bounds(tab, "L").0.height() - 28_800).abs() < 10
 }
+
+// Chromium cuts a paste at a field's limit, so this is tried there.
+fn open_small_print(text: Str) -> BrowserTab {
+  tab = open_still()
+  _ = tab.bounding_box("Add Small print")
+  tab.click("Add Small print")
+  tab.type("Text", text)
+  tab
+}
+
+test "a legal notice that's too long is turned down, and isn't cut off halfway" {
+  tab = open_small_print("FCC: ")
+  tab.paste("Text", "This device complies with part 15 of the rules. ".repeat(11))
+  expect tab.value("Text") == "FCC: "
+  expect tab.has_text(css(".problem"), "A block holds 500 characters, and that would make 533.")
+}
