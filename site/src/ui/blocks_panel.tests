@@ -150,3 +150,16 @@ test "a legal notice that's too long is turned down, and isn't cut off halfway" 
   expect tab.value("Text") == "FCC: "
   expect tab.has_text(css(".problem"), "A block holds 500 characters, and that would make 533.")
 }
+
+test "text is kept whole up to the limit, and turned down whole after it, in any alphabet" {
+  set_time_limit(120s)
+  tab = open_small_print("")
+  for letter in ["i", "ж", "™", "🙂"] {
+    for count in [501, 500] {
+      tab.type("Text", "")
+      tab.paste("Text", letter.repeat(count))
+      expect tab.value("Text").char_count() == if count == 500 { 500 } else { 0 }
+      expect tab.count(css(".problem")) == count - 500
+    }
+  }
+}
