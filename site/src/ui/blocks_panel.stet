@@ -11,7 +11,7 @@ import ../editor { change }
 import ../geometry/plane { Side, in_mm, mm }
 import ../geometry/shape { svg_path }
 import ../studio
-import ./fields { Choices, Slider, TonePicker }
+import ./fields { Choices, Problem, Slider, TonePicker }
 import ./palette { KindIcon }
 
 pub view BlocksPanel() {
@@ -120,14 +120,31 @@ fn slider_top(block: Block) -> Int {
 }
 
 view TextSettings(block: Block, words: Str) {
+  var refused_count: Int? = none
+
+  // A `maxlength` would cut a paste short without a word. Text that's too long already, from a file
+  // that was edited by hand, can still be shortened.
   fn write(typed: Str) {
-    if Words.of(typed) is some(valid) { change(it => it.set_words(valid), aspect: "words") }
+    if typed.char_count() <= max(most_letters, words.char_count())
+        and Words.of(typed) is some(valid) {
+      @refused_count = none
+      change(it => it.set_words(valid), aspect: "words")
+    } else {
+      @refused_count = typed.char_count()
+    }
   }
 
   <label>
     if block.content is :features(_) { "Features, one to a line" } else { "Text" }
-    <textarea rows="2" maxlength={most_letters} value={words} on.input={write(value)}></textarea>
+    <textarea rows="2" value={words} on.input={write(value)}></textarea>
   </label>
+  if @refused_count is some(count) {
+    <div>
+      <Problem>
+        "A block holds {most_letters} characters, and that would make {count}. Share it between two."
+      </Problem>
+    </div>
+  }
   <Choices
     label="Font"
     items={Font.all}
