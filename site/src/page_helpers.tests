@@ -15,6 +15,14 @@ pub fn open_still() -> BrowserTab {
   tab
 }
 
+// A real browser's field may drop some of what's typed or pasted. Asking for a layout moves the test
+// to one.
+pub fn open_in_chromium() -> BrowserTab {
+  tab = open_still()
+  _ = tab.bounding_box(css("#viewport"))
+  tab
+}
+
 // Opens the page with a design of the test's own.
 pub fn open_with(design: Design) -> BrowserTab {
   tab = open_still()

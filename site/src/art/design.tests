@@ -219,6 +219,21 @@ test "asking for larger type never prints it smaller" (
   }
 }
 
+test "however its lines are broken, text has each of its letters once" (
+  carton: Carton,
+  style: Block,
+  fillers: Fillers,
+) {
+  set_time_limit(120s)
+  words = fillers.map(filler => filler.text).join("")
+  bullets = "•".repeat(words.lines().count(line => not line.is_blank()))
+  cases: List<(Content, Text)> = [(:note(words), words), (:features(words), words + bullets)]
+  for (content, letters) in cases {
+    placed = print_block(carton, samples.blank().scheme, Block { ..style, content }, "") else return
+    expect placed.inks[0].shape.size == style.font.write(letters, mm, point(0, 0)).size
+  }
+}
+
 // "gypsy gypsy" and "gypsy a a a" are equally wide, and rounding mustn't tell them apart.
 test "text that's shrunk breaks the same way whatever size was asked for" {
   carton = Carton { ..gadget(:tuck), width: 22_979, depth: 31_573, thickness: 200, allowance: 0 }

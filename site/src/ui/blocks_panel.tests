@@ -1,5 +1,5 @@
 import test_tabs { BrowserTab, css, role }
-import ../page_helpers { blocks_on, ink_bounds, look_at, open_still }
+import ../page_helpers { blocks_on, ink_bounds, look_at, open_in_chromium, open_still }
 
 with test_tabs
 
@@ -135,10 +135,8 @@ test "a block that's too large says what size it's printed at" {
   expect (ink_bounds(tab, "L").0.height() - 28_800).abs() < 10
 }
 
-// Chromium cuts a paste at a field's limit, so this is tried there.
 fn open_small_print(text: Str) -> BrowserTab {
-  tab = open_still()
-  _ = tab.bounding_box("Add Small print")
+  tab = open_in_chromium()
   tab.click("Add Small print")
   tab.type("Text", text)
   tab

@@ -1,5 +1,5 @@
-import test_tabs { BrowserTab, css }
-import ../page_helpers { enter, open_still }
+import test_tabs { css }
+import ../page_helpers { enter, open_in_chromium, open_still }
 
 with test_tabs
 
@@ -54,13 +54,6 @@ test "two tabs build on each other's changes, and neither can undo the other's" 
   enter(second, "Height", "82")
   expect [first.value("Height"), second.value("Width")] == ["82", "81"]
   expect first.is_disabled("Undo") and second.is_enabled("Undo")
-}
-
-// Chromium's own number field drops the keys that it doesn't like, and the simulated one doesn't.
-fn open_in_chromium() -> BrowserTab {
-  tab = open_still()
-  _ = tab.bounding_box("Width")
-  tab
 }
 
 test "an allowance of 1,5 is a millimeter and a half" {
