@@ -11,6 +11,22 @@ It's written in Stet, whose pages are experimental. It has been tried only in Ch
     stet test           # runs the tests, some of them in Chromium
     stet release        # writes the site to site/dist
 
+## Open questions for the owner
+
+1. **Should the page remember which serials were exported?** It doesn't, so two runs can share some.
+   Export 10 boxes, lower **Boxes** to 5 and then press "Start the next run", and it starts at 6.
+   Undo, or opening an older file, takes the numbers back too. A record of exports would let it warn
+   and skip ahead, but it would count trial prints, and know of only one browser.
+2. **Should a replaced design outlast a reload?** After starting a new box or opening a file, only
+   Undo has the old one, and a reload or a change in another tab clears that. The page could ask
+   first, or keep the last design. It also shows the example, without a word, if what the browser
+   saved can't be read.
+3. **Should a logo have a switch to invert it?** If a picture has no clear pixels, the most common
+   color round its edge is taken as the background. So a black E on white, cropped with no margin,
+   comes out as its negative. It can't be told from a white shape on black.
+4. **Should there be a least allowance, or extra room for the creases?** An allowance of 0 is
+   accepted even with 3 mm card, and then nothing is spared for the way that real card bends.
+
 ## Using it
 
 1. In **Box**, enter the product's size, the card's thickness and the allowance, and pick a tuck box
@@ -32,10 +48,10 @@ these boxes, so make one before you print a run.
 
 | Rule | Proved | Only tested |
 |-|-|-|
-| Text reads the chosen way up once the box is folded. | After folding, every point of a block's drawing lies the chosen way up and isn't mirrored, whether or not it's shrunk. Nudging a block, or finding it a free spot, doesn't turn it. | That the letters, symbols and logos are upright in that drawing. That the buttons choose the way that they name, and that dragging a block or changing its face keeps it. |
+| Text reads the chosen way up once the box is folded. | After folding, every point of a block's drawing lies the chosen way up and isn't mirrored, whether or not it's shrunk. Nudging a block, or finding it a free spot, doesn't turn it. | That the drawing has the letters, symbol or logo that were chosen, upright. That the buttons choose the way that they name, and that dragging a block or changing its face keeps it. |
 | Text never lands on a glued or hidden flap. | All of a block's ink is inside its face's margin, and at least 1 mm from every other panel. No card is ever in front of a face. The artwork is the backdrop and the blocks' ink, and nothing else. | That the page and the files draw that ink where it was placed. |
 | The inside clears the product by the allowance. | Every panel and flap, through its whole thickness, keeps the allowance from the product. Each wall covers the product, and is at most one flap further away than that. The crease lines are just the hinges of those panels. | That the cut line follows those panels, that the files have the lines in place and at true size, and the figures on the page. |
-| Every box in a run gets its own serial number. | A run has one serial for each box, and no two are the same. The run that follows it repeats none of them. The artwork for a serial has all of the design's labels, and there's at least one. | That each page and file has its own box's labels, on top of the rest, and that a label's bars and letters spell that serial. |
+| Every box in a run gets its own serial number. | A run has one serial for each box, and no two are the same. The next run repeats none of the serials that are listed when it's started. The artwork for a serial has all of the design's labels, and there's at least one. | That each page and file has its own box's labels, on top of the rest, and that a label's bars and letters spell that serial. |
 | Stripes continue across folds. | A point of a crease is at the same place across a stripe for both of its panels. | How that place is measured, and that the painted shapes match it. |
 
 Under those, it's proved that:
@@ -43,7 +59,8 @@ Under those, it's proved that:
 - The panels don't overlap on the sheet, and each one ends up where folding on its crease puts it.
 - The glue tab lies against the inside of a wall, and the glue patch is beyond the reach of the
   bleed.
-- A block is shrunk no more than it has to be, and loses none of its lines or curves.
+- A block's drawing is shrunk no more than it has to be, and loses none of its lines or curves.
+  Breaking its text into the lines that need the least shrinking is only tested.
 - Every panel is at least 7 mm inside any paper that's offered.
 
 The proofs are in `box/carton_rules.stet` and `art/placing_rules.stet`, and beside the code. They
@@ -67,19 +84,23 @@ opened in Chromium, but not by a print shop, and no real scanner has read the ba
 
 - The allowance is the gap on *each* side of the product. A sleeve overhangs each end by that much.
 - Products are 10 to 600 mm a side, card is 0.2 to 3 mm, and a run is up to 250 boxes. Lengths are
-  rounded up to 0.01 mm.
+  in millimeters, with a decimal point or a comma, and are rounded up to 0.01 mm.
 - "Upright" on the top reads from the front. On the bottom, it reads with the box tipped onto its
   back.
 - Blocks keep 3 mm from each edge, or less on a face under 18 mm. One that's too large is shrunk,
-  and never cropped.
+  and never cropped. A block holds 500 characters, and an entry that would pass that is turned down.
 - A sleeve has no left or right. Blocks there are kept but not printed, with a warning, except that
   a serial label moves to the bottom.
 - The last serial label can't be deleted, and labels print over everything else.
 - The page doesn't know what you've printed. Exporting again gives the same serials, until you press
-  "Start the next run".
+  "Start the next run". Press it before you change the number of boxes.
 - A pattern is never scaled to fit the paper. Paper that's too small isn't offered.
-- Lettering is exported as outlines. The four fonts cover Latin, Greek and Cyrillic, and any other
-  letter gets a warning. A logo comes from a PNG, a JPEG or a WebP, and is traced in one color.
+- Lettering is exported as outlines. The four fonts cover most European languages, in Latin, Greek
+  and Cyrillic, and any other letter gets a warning. Any kind of space prints as a plain one, and a
+  character that can't be seen, such as a soft hyphen, is left out.
+- A logo comes from a PNG, a JPEG or a WebP, and is traced in one color. Give it a clear background,
+  or else a margin. What's clear is never printed. A pale part is printed if it stands alone on a
+  clear background, and is left bare if it touches a darker one.
 - Colors are RGB, with 2 mm of bleed. The glue patch keeps 2 mm from its tab's edges, and is left
   bare.
 
