@@ -15,8 +15,8 @@ pub fn open_still() -> BrowserTab {
   tab
 }
 
-// A real browser's field may drop some of what's typed or pasted. Asking for a layout moves the test
-// to one.
+// A real browser's field may drop some of what's typed or pasted. Asking for a layout moves the
+// test to one.
 pub fn open_in_chromium() -> BrowserTab {
   tab = open_still()
   _ = tab.bounding_box(css("#viewport"))
