@@ -48,3 +48,13 @@ test "a mistaken entry is explained, and changes nothing" {
 
   expect tab.is_disabled("Undo")
 }
+
+test "the next run starts past what was exported, though the run has been shortened since" {
+  tab = open_run()
+  tab.click("Export")
+  tab.click("PDF")
+  tab.click("Close")
+  enter(tab, "Boxes", "5")
+  tab.click(css(".panel > button"))
+  expect tab.texts(css(".serials button"))[0] == "WREN-0011"
+}
