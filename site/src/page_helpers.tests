@@ -26,10 +26,20 @@ pub fn open_in_chromium() -> BrowserTab {
 // Opens the page with a design of the test's own.
 pub fn open_with(design: Design) -> BrowserTab {
   tab = open_still()
-  tab.add_file("design.json", "application/json", json.encode(design))
-  tab.type(css("header [type=file]"), "design.json")
+  open_file(tab, json.encode(design))
   expect becomes_true(1s, () => tab.is_enabled("Undo"))
   tab
+}
+
+pub fn open_file(tab: BrowserTab, contents: [u8]) {
+  tab.add_file("design.json", "application/json", contents)
+  tab.type(css("header [type=file]"), "design.json")
+}
+
+// Picks an item from the "…" menu.
+pub fn choose(tab: BrowserTab, item: Str) {
+  tab.click("More")
+  tab.click(item)
 }
 
 pub fn look_at(tab: BrowserTab, face: Str) {

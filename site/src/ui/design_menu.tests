@@ -1,17 +1,7 @@
-import test_tabs { BrowserTab, becomes_true, css }
-import ../page_helpers { enter, open_still }
+import test_tabs { becomes_true, css }
+import ../page_helpers { choose, enter, open_file, open_still }
 
 with test_tabs
-
-fn choose(tab: BrowserTab, item: Str) {
-  tab.click("More")
-  tab.click(item)
-}
-
-fn open_file(tab: BrowserTab, contents: [u8]) {
-  tab.add_file("design.json", "application/json", contents)
-  tab.type(css("header [type=file]"), "design.json")
-}
 
 test "a design is saved, replaced and opened again" {
   tab = open_still()
