@@ -42,23 +42,73 @@ pub fn Run.serials(self) -> List<Text> {
   List.filled_by(@count, box => @serial(box))
 }
 
-// The run that carries on where this one stops, if the numbers go that high.
-pub fn Run.next(self) -> Run? {
-  claim (result is none) == (@first + @count > highest_first)
-  claim if result is some(next) { next.prefix == @prefix and next.first == @first + @count }
+// Two serials are the same if they print the same, so it's their text that's compared.
+pub fn serials_of(runs: [Run]) -> Set<Text> {
+  claim every serial: Text {
+    result.has(serial) == runs.any(run => run.serials().has(serial))
+  }
 
-  Run { ..self, first: try FirstNumber.of(@first + @count) }
+  Set.of(runs.flat_map(run => run.serials()))
 }
 
-pub proof fn next_run_repeats_nothing(run: Run, next: Run, box: Int, next_box: Int) {
-  require run.next() == next and 0 <= box < run.count and 0 <= next_box < next.count
+// The number that prints as `serial` with this run's prefix, whichever prefix it was made with.
+fn Run.number_of(self, serial: Str) -> Int? {
+  claim every number: Int {
+    (result == number) == (number >= 0 and serial == "{@prefix}{number.zero_pad(4)}")
+  }
+
+  digits = try serial.strip_prefix(@prefix)
+  number = try digits.parse_digits(10)
+  if number.zero_pad(4) == digits { number } else { none }
+}
+
+// Whether a number's serial is either listed or was exported.
+spec fn Run.has_used(self, exported: Set<Text>, number: Int) -> Bool {
+  @first <= number < @first + @count
+    or number >= 0 and any serial in exported { serial == "{@prefix}{number.zero_pad(4)}" }
+}
+
+fn Run.highest_used(self, exported: Set<Text>) -> Int {
+  claim @has_used(exported, result)
+  claim every number: Int {
+    if @has_used(exported, number) { number <= result }
+  }
+
+  var highest = @first + @count - 1
+  for serial in exported {
+    if @number_of(serial) is some(number) { highest = max(highest, number) }
+  }
+
+  highest
+}
+
+// The run that carries on past this one and past every export, if the numbers go that high.
+pub fn Run.next(self, exported: Set<Text>) -> Run? {
+  spec start = @highest_used(exported) + 1
+  claim (result is none) == (start > highest_first)
+  claim if result is some(next) {
+    next.prefix == @prefix and next.first == start and next.count == @count
+  }
+
+  Run { ..self, first: try FirstNumber.of(try @highest_used(exported).checked_add(1)) }
+}
+
+pub proof fn next_run_repeats_nothing(
+  run: Run,
+  exported: Set<Text>,
+  next: Run,
+  box: Int,
+  next_box: Int,
+) {
+  require run.next(exported) == next and 0 <= box < run.count and 0 <= next_box < next.count
   claim run.serial(box) != next.serial(next_box)
+  claim not exported.has(next.serial(next_box))
 }
 
 test "serials count up, and grow a digit when they have to" {
   run = Run { prefix: "A-", first: 9998, count: 3 }
   expect run.serials() == ["A-9998", "A-9999", "A-10000"]
-  expect run.next()?.serial(0) == "A-10001"
+  expect run.next(Set())?.serial(0) == "A-10001"
   expect Run { prefix: "", first: 0, count: 1 }.serials() == ["0000"]
-  expect Run { ..run, first: highest_first }.next() is none
+  expect Run { ..run, first: highest_first }.next(Set()) is none
 }

@@ -1,6 +1,7 @@
 // Downloads the run, as a PDF or as SVG files.
 import icons { Icon }
 import widgets/dialog
+import ../exports
 import ../files/paper { Paper, fitted_page, papers_for }
 import ../files/pdf
 import ../files/svg
@@ -18,6 +19,7 @@ pub view ExportDialog(on.close) {
   live file_stem = "{studio.design.file_stem()}-{@run.serial(0)}-to-{@run.last_serial()}"
 
   fn download(name: Str, content_type: Str, bytes: [u8]) {
+    exports.record(@run)
     Files.download(Files.from_bytes(name, content_type, bytes))
     @saved_as = name
   }

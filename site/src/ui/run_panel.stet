@@ -1,5 +1,6 @@
 // How many boxes there are, and their serial numbers.
 import ../art/serials { BoxCount, FirstNumber, Prefix, highest_first, largest_run, longest_prefix }
+import ../exports
 import ../studio { change }
 import ../viewer
 import ./fields { Problem }
@@ -61,11 +62,9 @@ pub view RunPanel() {
       </button>
     }
   </div>
-  if @run.next() is some(next) {
+  if exports.next_run is some(next) {
     <h2>"Printed these?"</h2>
-    <button on.click={change(it => it.run = copy next)}>
-      "Start the next run at {next.serial(0)}"
-    </button>
+    <button on.click={exports.start_next_run()}>"Start the next run at {next.serial(0)}"</button>
   }
 }
 
