@@ -13,10 +13,6 @@ It's written in Stet, whose pages are experimental. It has been tried only in Ch
 
 ## Open questions for the owner
 
-1. **Should the page remember which serials were exported?** It doesn't, so two runs can share some.
-   Export 10 boxes, lower **Boxes** to 5 and then press "Start the next run", and it starts at 6.
-   Undo, or opening an older file, takes the numbers back too. A record of exports would let it warn
-   and skip ahead, but it would count trial prints, and know of only one browser.
 2. **Should a replaced design outlast a reload?** After starting a new box or opening a file, only
    Undo has the old one, and a reload or a change in another tab clears that. The page could ask
    first, or keep the last design. It also shows the example, without a word, if what the browser
@@ -39,6 +35,23 @@ It's written in Stet, whose pages are experimental. It has been tried only in Ch
 
 **Unfold** shows how the sheet becomes the box. The "…" menu saves the design as a file, starts a
 blank one, and lists the keys.
+
+## Exported serials
+
+- The page records every serial that's downloaded, as a PDF or as SVG files. **The record knows only
+  this one browser, and only exports from now on:** it has none that were made before the page began
+  to keep it, and clearing the site's data erases it.
+- It's no part of the design. Undo, a new box, an opened file and a reload leave it alone, and every
+  tab shares it.
+- Two serials are the same if they print the same, as A with 10001 and A1 with 1 do.
+- "Start the next run" starts one past the highest number whose serial, with the present prefix, is
+  listed or was exported. It isn't offered if that passes 99,999,999. The page never changes the
+  numbers by itself, and you can type any first number.
+- **Run** ticks the serials that were exported. You can export them again, but **Export** first says
+  how many there are, gives the first and the last, and offers the next run. The dialog's own
+  downloads bring no warning until it's opened again. Another tab's do at once.
+- If the browser won't store a download's serials, you still get the file, and **Export** says so.
+  It also says if some of the record can't be read, and no next run is offered then.
 
 ## The rules, and how they're checked
 
@@ -92,8 +105,6 @@ opened in Chromium, but not by a print shop, and no real scanner has read the ba
 - A sleeve has no left or right. Blocks there are kept but not printed, with a warning, except that
   a serial label moves to the bottom.
 - The last serial label can't be deleted, and labels print over everything else.
-- The page doesn't know what you've printed. Exporting again gives the same serials, until you press
-  "Start the next run". Press it before you change the number of boxes.
 - A pattern is never scaled to fit the paper. Paper that's too small isn't offered.
 - Lettering is exported as outlines. The four fonts cover most European languages, in Latin, Greek
   and Cyrillic, and any other letter gets a warning. Any kind of space prints as a plain one, and a

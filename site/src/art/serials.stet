@@ -51,6 +51,14 @@ pub fn serials_of(runs: [Run]) -> Set<Text> {
   Set.of(runs.flat_map(run => run.serials()))
 }
 
+// The serials that exporting this run would print a second time, in the run's order.
+pub fn Run.repeats(self, exported: Set<Text>) -> List<Text> {
+  claim every box in 0..@count { result.has(@serial(box)) == exported.has(@serial(box)) }
+  claim result.size == @serials().count(serial => exported.has(serial))
+
+  @serials().filter(serial => exported.has(serial))
+}
+
 // The number that prints as `serial` with this run's prefix, whichever prefix it was made with.
 fn Run.number_of(self, serial: Str) -> Int? {
   claim every number: Int {

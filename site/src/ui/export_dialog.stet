@@ -14,12 +14,14 @@ pub view ExportDialog(on.close) {
   var paper: Paper? = usual_paper()
   var marks_each_box = true
   var saved_as: Text? = none
+  var own_downloads = List<Text>()
   live run = studio.design.run
+  live repeats = @run.repeats(exports.serials_apart_from(@own_downloads))
   live sheet = @paper?.page(studio.carton) else fitted_page(studio.carton)
   live file_stem = "{studio.design.file_stem()}-{@run.serial(0)}-to-{@run.last_serial()}"
 
   fn download(name: Str, content_type: Str, bytes: [u8]) {
-    exports.record(@run)
+    @own_downloads.push(exports.record(@run))
     Files.download(Files.from_bytes(name, content_type, bytes))
     @saved_as = name
   }
@@ -37,6 +39,12 @@ pub view ExportDialog(on.close) {
     download("{@file_stem}.zip", "application/zip", zip.pack(files))
   }
 
+  fn start_next_run() {
+    exports.start_next_run()
+    @saved_as = none
+    Window.focus("paper")
+  }
+
   <dialog.Dialog aria-label="Export" on.close={on.close()}>
     <div class="stack">
       <hgroup>
@@ -49,6 +57,14 @@ pub view ExportDialog(on.close) {
           }
         </p>
       </hgroup>
+      if not @repeats.is_empty() {
+        <Repeats serials={@repeats} on.start_next={start_next_run()}/>
+      }
+      if not exports.is_complete {
+        <p class="alert warning">
+          "This browser's record of exports can't all be read, so some of these serials may have been exported before."
+        </p>
+      }
       if not warnings.warnings.is_empty() {
         <div class="alert warning">
           <ul>
@@ -58,7 +74,7 @@ pub view ExportDialog(on.close) {
       }
       <label>
         "Paper"
-        <select value={edit @paper}>
+        <select id="paper" value={edit @paper}>
           for size in papers_for(studio.carton) { <option value={size.name}>{size.label}</option> }
           <option value="">"Just large enough"</option>
         </select>
@@ -75,6 +91,11 @@ pub view ExportDialog(on.close) {
       <p role="status" class="success">
         if @saved_as is some(name) { "Downloaded {name}" }
       </p>
+      if exports.has_failed {
+        <p class="alert danger" role="alert">
+          "This browser couldn't record your latest download. Note its serials, since a reload will forget them."
+        </p>
+      }
       <footer class="row">
         <button class="ghost" on.click={on.close()}>"Close"</button>
         <button class="end" on.click={download_svgs()}>
@@ -86,6 +107,24 @@ pub view ExportDialog(on.close) {
       </footer>
     </div>
   </dialog.Dialog>
+}
+
+// It takes the focus, so that it's in sight and a stray Enter doesn't take its offer.
+view Repeats(serials: [Text], on.start_next) {
+  (first, last) = (serials.first() else return, serials.last() else return)
+
+  <div class="repeats alert warning" role="alert" tabindex="-1" autofocus>
+    <p>
+      if serials.size == 1 {
+        "1 of these serials was exported before: {first}."
+      } else {
+        "{serials.size} of these serials were exported before, from {first} to {last}."
+      }
+    </p>
+    if exports.next_run is some(next) {
+      <button on.click={on.start_next()}>"Start the next run at {next.serial(0)}"</button>
+    }
+  </div>
 }
 
 fn usual_paper() -> Paper? {

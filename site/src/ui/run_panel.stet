@@ -1,4 +1,5 @@
 // How many boxes there are, and their serial numbers.
+import icons { Icon }
 import ../art/serials { BoxCount, FirstNumber, Prefix, highest_first, largest_run, longest_prefix }
 import ../exports
 import ../studio { change }
@@ -54,11 +55,19 @@ pub view RunPanel() {
     if @problem is some(message) { <Problem>{message}</Problem> }
   </div>
   <h2>"Serial numbers"</h2>
-  <p class="hint">"Choose one to see that box."</p>
+  <p class="hint">"Choose one to see that box. A tick means that it was exported."</p>
   <div class="fields serials">
     for box, serial in @run.serials() key box {
-      <button class="choice" aria-pressed={serial == studio.serial} on.click={show_box(box)}>
+      was_exported = exports.serials.has(serial)
+      <button
+        class="choice"
+        class.exported={was_exported}
+        aria-description={if was_exported { "Exported" } else { none }}
+        aria-pressed={serial == studio.serial}
+        on.click={show_box(box)}
+      >
         {serial}
+        if was_exported { <Icon name={icons.check}/> }
       </button>
     }
   </div>
