@@ -37,3 +37,13 @@ test "the shortcuts are listed" {
   choose(tab, "Keyboard shortcuts")
   expect tab.has_text(css("dialog"), "Turn the block")
 }
+
+test "a design that a blank box replaced can be had back after a reload" {
+  tab = open_still()
+  enter(tab, "Width", "123")
+  choose(tab, "Start a blank box")
+  tab.reload()
+  choose(tab, "Earlier designs")
+  tab.click("Wren, 123 × 88 × 32 mm")
+  expect tab.value("Width") == "123" and tab.count(css("#sheet .block")) == 9
+}
