@@ -104,3 +104,11 @@ pub fn on_stage(tab: BrowserTab, selector: Str) -> (F64, F64) {
     (tab.bounding_box(css("#viewport")), tab.bounding_box(css("#viewport {selector}")))
   (goal.x + goal.width / 2.0 - stage.x, goal.y + goal.height / 2.0 - stage.y)
 }
+
+// The whole of the design that's on screen, from the file that the page saves it as.
+pub fn design_on_screen(tab: BrowserTab) -> Design {
+  count = tab.downloads().size
+  choose(tab, "Save the design as a file")
+  expect becomes_true(2s, () => tab.downloads().size > count)
+  json.decode<Design>(tab.downloads()[count].text())
+}
