@@ -13,10 +13,8 @@ It's written in Stet, whose pages are experimental. It has been tried only in Ch
 
 ## Open questions for the owner
 
-2. **Should a replaced design outlast a reload?** After starting a new box or opening a file, only
-   Undo has the old one, and a reload or a change in another tab clears that. The page could ask
-   first, or keep the last design. It also shows the example, without a word, if what the browser
-   saved can't be read.
+2. **Should the page say when the saved design can't be read?** It shows the example, without a
+   word.
 3. **Should a logo have a switch to invert it?** If a picture has no clear pixels, the most common
    color round its edge is taken as the background. So a black E on white, cropped with no margin,
    comes out as its negative. It can't be told from a white shape on black.
@@ -34,7 +32,7 @@ It's written in Stet, whose pages are experimental. It has been tried only in Ch
    separate layers. In the PDF each is a spot color, and in the zip each has its own file too.
 
 **Unfold** shows how the sheet becomes the box. The "…" menu saves the design as a file, starts a
-blank one, and lists the keys.
+blank one, leads to earlier ones, and lists the keys.
 
 ## Exported serials
 
@@ -52,6 +50,17 @@ blank one, and lists the keys.
   downloads bring no warning until it's opened again. Another tab's do at once.
 - If the browser won't store a download's serials, you still get the file, and **Export** says so.
   It also says if some of the record can't be read, and no next run is offered then.
+
+## Earlier designs
+
+- Starting a blank box, starting from the example and opening a file each keep the design that they
+  replace. The last five are kept, through reloads, and every tab shares them.
+- **Earlier designs**, in the "…" menu, lists them newest first, each with the first name on the box
+  (or "Unnamed box") and its product's size. Choosing one keeps the design on screen in the same
+  way. The chosen one stays in the list until newer ones push it out.
+- The untouched example and the untouched blank box aren't kept. A design that's already there moves
+  to the front. Undo and Redo keep nothing, and remove nothing.
+- If the browser won't store the design, it's replaced only if you agree to save it as a file.
 
 ## The rules, and how they're checked
 

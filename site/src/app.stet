@@ -1,4 +1,5 @@
 // First Product Box Builder: design a carton on a model that turns, and export its flat pattern.
+import widgets/dialog
 import widgets/toasts
 import widgets/tooltips
 import ./ui/keys
@@ -16,6 +17,7 @@ view Page() {
       <Stage/>
       <div class="output"><Pattern/><Warnings/></div>
     </main>
+    <dialog.ConfirmDialog/>
     <toasts.ToastList/>
     <tooltips.Tooltips/>
   </div>

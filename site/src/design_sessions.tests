@@ -1,7 +1,7 @@
 // Draws sessions in two tabs, and checks the designs that are kept against a plain list.
 import json
 import random
-import test_tabs { css, role, wait }
+import test_tabs { css, wait }
 import ./art/design { Design }
 import ./art/samples
 import ./page_helpers { choose, design_on_screen, enter, open_file, open_still }
@@ -16,7 +16,7 @@ test "a design that's replaced, by any means, can be had back until five others 
   tabs = [open_still(), open_still()]
   for _ in 0..30 {
     tab = tabs[rng.below(2)]
-    if rng.below(3) > 0 { enter(tab, "Width", "{66 + rng.below(5)}") }
+    if rng.below(3) > 0 { enter(tab, "Width", "{66 + rng.below(8)}") }
     (before, step) = (design_on_screen(tab), Step.all[rng.below(Step.all.size)])
     var wanted = samples.example()
     match step {
@@ -26,7 +26,7 @@ test "a design that's replaced, by any means, can be had back until five others 
         choose(tab, "Start a blank box")
       }
       :open_a_file => {
-        wanted.carton.width += 1000 * rng.below(5)
+        wanted.carton.width += 1000 * rng.below(8)
         open_file(tab, json.encode(wanted))
         wait(100ms)
       }
@@ -52,6 +52,7 @@ test "a design that's replaced, by any means, can be had back until five others 
     either.click("Close")
   }
 
+  // Otherwise the session was too tame to fill the list.
   expect latest_five(replaced).size == 5
 }
 

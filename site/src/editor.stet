@@ -31,12 +31,15 @@ pub live can_remove = @selected is some(block) and studio.design.blocks.can_remo
 pub action open(chosen: Tab) {
   restart if running
 
-  if chosen != @tab and document.active_element?.as<HTMLInputElement>() is some(field) {
-    field.blur()
-    await next_draw()
-  }
-
+  if chosen != @tab { await finish_entry() }
   @tab = chosen
+}
+
+// Puts what's being typed into the design.
+pub fn finish_entry() {
+  field = document.active_element?.as<HTMLInputElement>() else return
+  field.blur()
+  await next_draw()
 }
 
 pub fn select(id: Int) {

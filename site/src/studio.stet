@@ -2,10 +2,13 @@
 import storage
 import extra/undo
 import ./art/design { Design }
+import ./art/keeping
 import ./art/samples
 
 // Undo would erase another tab's work, so a change from there clears the history.
 live saved = storage.slot("design", samples.example(), on.outside_change: @history.clear())
+
+live replaced = storage.slot("replaced-designs", List<Design>())
 
 var history = undo.History<Design>.new(max_steps: 200)
 
@@ -19,6 +22,7 @@ pub live design: Design = @saved.value
 pub live carton = @design.carton
 pub live scheme = @design.scheme
 pub live serial = @design.run.serial(min(@shown_box, @design.run.count - 1))
+pub live kept: List<Design> = @replaced.value
 pub live can_undo = @history.can_undo()
 pub live can_redo = @history.can_redo()
 
@@ -52,4 +56,12 @@ pub fn redo() {
   var later = copy @design
   if @history.redo(edit later) { @saved.set(later) }
   @burst = none
+}
+
+// Keeps the design, which is about to be replaced. Returns false if the browser wouldn't store it.
+pub fn keep() -> Bool {
+  current = copy @design
+  if keeping.is_untouched(current) { return true }
+  @replaced.change(designs => designs = keeping.with_newest(designs, current))
+  not @replaced.has_failed
 }

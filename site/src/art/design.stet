@@ -138,6 +138,12 @@ pub fn Design.label_inks(self, serial: Str) -> List<Ink> {
   @labels(serial).flat_map(label => label.inks)
 }
 
+// What to call the design in a list.
+pub fn Design.title(self) -> Text {
+  name = @blocks.all.first_where(block => block.content is :name(words) and not words.is_blank())
+  name?.title() else "Unnamed box"
+}
+
 // Files are called after the first name on the box.
 pub fn Design.file_stem(self) -> Text {
   name = @blocks.all.first_where(block => block.content is :name(_))?.words() else ""

@@ -1,15 +1,25 @@
-// Starts a new design, or keeps one in a file.
+// Starts a new design, goes back to an earlier one, or keeps one in a file.
 import icons { Icon }
 import json
 import uploads
+import widgets/dialog
 import widgets/menus { Menu, MenuItem }
 import widgets/toasts
 import ../art/design { Design }
+import ../art/keeping { most_kept }
 import ../art/samples
 import ../editor
+import ../geometry/plane { in_mm }
 import ../studio
 
 pub view DesignMenu(on.help) {
+  var shows_earlier = false
+
+  fn go_back_to(design: Design) {
+    @shows_earlier = false
+    start_from(design)
+  }
+
   <uploads.FileButton
     class="ghost icon"
     accept=".json"
@@ -25,8 +35,40 @@ pub view DesignMenu(on.help) {
     <MenuItem on.click={save()}>"Save the design as a file"</MenuItem>
     <MenuItem on.click={start_from(samples.blank())}>"Start a blank box"</MenuItem>
     <MenuItem on.click={start_from(samples.example())}>"Start from the example"</MenuItem>
+    <MenuItem on.click={@shows_earlier = true}>"Earlier designs"</MenuItem>
     <MenuItem on.click={on.help()}>"Keyboard shortcuts"</MenuItem>
   </Menu>
+  if @shows_earlier {
+    <EarlierDialog on.choose={go_back_to(value)} on.close={@shows_earlier = false}/>
+  }
+}
+
+view EarlierDialog(on.choose: Design, on.close) {
+  <dialog.Dialog aria-label="Earlier designs" on.close={on.close()}>
+    <div class="stack">
+      <hgroup>
+        <h2>"Earlier designs"</h2>
+        <p>
+          "Starting or opening a design keeps the one that it replaces. The last {most_kept} are here, newest first."
+        </p>
+      </hgroup>
+      if studio.kept.is_empty() {
+        <p class="empty">"There are none."</p>
+      } else {
+        <ul class="earlier stack">
+          for i, design in studio.kept key i {
+            carton = design.carton
+            <li>
+              <button on.click={on.choose(design)}>
+                "{design.title()}, {in_mm(carton.width)} × {in_mm(carton.height)} × {in_mm(carton.depth)} mm"
+              </button>
+            </li>
+          }
+        </ul>
+      }
+      <button class="ghost" on.click={on.close()}>"Close"</button>
+    </div>
+  </dialog.Dialog>
 }
 
 fn save() {
@@ -44,7 +86,21 @@ action open(file: File) {
   }
 }
 
-fn start_from(other: Design) {
+// Every way of replacing the design comes here, so that none of them loses it.
+action start_from(other: Design) {
+  queue if running
+
+  await editor.finish_entry()
+  if not studio.keep() {
+    goes_on = await dialog.confirm(
+      "This browser couldn't keep your design",
+      detail: "Its storage is full or turned off.",
+      accept: "Save it as a file and go on",
+    )
+    if not goes_on { return }
+    save()
+  }
+
   if other != studio.design {
     toasts.show("Undo brings back the design that you had before.")
   }

@@ -1,5 +1,5 @@
-import test_tabs { becomes_true, css }
-import ../page_helpers { choose, enter, open_file, open_still }
+import test_tabs { BrowserTab, becomes_true, css }
+import ../page_helpers { choose, design_on_screen, enter, open_file, open_in_chromium, open_still }
 
 with test_tabs
 
@@ -46,4 +46,70 @@ test "a design that a blank box replaced can be had back after a reload" {
   choose(tab, "Earlier designs")
   tab.click("Wren, 123 × 88 × 32 mm")
   expect tab.value("Width") == "123" and tab.count(css("#sheet .block")) == 9
+}
+
+fn kept(tab: BrowserTab) -> List<Text> {
+  choose(tab, "Earlier designs")
+  captions = tab.texts(css("dialog li"))
+  expect tab.is_visible("There are none.") == captions.is_empty()
+  tab.click("Close")
+  captions
+}
+
+fn wrens(widths: [Int]) -> List<Text> { widths.map(width => "Wren, {width} × 88 × 32 mm") }
+
+test "the untouched samples aren't kept, and a design comes back whole" {
+  tab = open_still()
+  expect kept(tab) == []
+  enter(tab, "Width", "123")
+  mine = design_on_screen(tab)
+  choose(tab, "Start a blank box")
+  choose(tab, "Start from the example")
+  tab.reload()
+  expect kept(tab) == wrens([123])
+  choose(tab, "Earlier designs")
+  tab.click("Wren, 123 × 88 × 32 mm")
+  expect design_on_screen(tab) == mine
+  tab.click("Undo")
+  expect design_on_screen(tab) == samples.example() and kept(tab) == wrens([123])
+}
+
+fn replace_at_width(tab: BrowserTab, width: Int) {
+  enter(tab, "Width", "{width}")
+  choose(tab, "Start from the example")
+}
+
+test "the last five designs are kept, and one that's there already moves to the front" {
+  tab = open_still()
+  for width in 101..=106 { replace_at_width(tab, width) }
+  expect kept(tab) == wrens([106, 105, 104, 103, 102])
+  replace_at_width(tab, 104)
+  expect kept(tab) == wrens([104, 106, 105, 103, 102])
+
+  // The oldest can be chosen, though keeping the design on screen pushes it out.
+  enter(tab, "Width", "107")
+  choose(tab, "Earlier designs")
+  tab.click("Wren, 102 × 88 × 32 mm")
+  expect tab.value("Width") == "102" and kept(tab) == wrens([107, 104, 106, 105, 103])
+}
+
+test "what's being typed when a file arrives is kept with the design that it was typed for" {
+  tab = open_in_chromium()
+  tab.type("Width", "123")
+  open_file(tab, json.encode(samples.blank()))
+  expect becomes_true(2s, () => tab.count(css("#sheet .block")) == 1)
+  expect kept(tab) == wrens([123]) and tab.value("Width") == "66"
+}
+
+test "a design that the browser can't keep is replaced only once it's saved as a file" {
+  tab = open_still()
+  enter(tab, "Width", "123")
+  tab.set_storage_full(true)
+  choose(tab, "Start a blank box")
+  tab.click("Cancel")
+  expect tab.value("Width") == "123" and tab.downloads().is_empty()
+  choose(tab, "Start a blank box")
+  tab.click("Save it as a file and go on")
+  expect tab.value("Width") == "66"
+  expect json.decode<Design>(tab.downloads()[0].text()).carton.width == 123_000
 }
