@@ -13,8 +13,6 @@ It's written in Stet, whose pages are experimental. It has been tried only in Ch
 
 ## Open questions for the owner
 
-2. **Should the page say when the saved design can't be read?** It shows the example, without a
-   word.
 3. **Should a logo have a switch to invert it?** If a picture has no clear pixels, the most common
    color round its edge is taken as the background. So a black E on white, cropped with no margin,
    comes out as its negative. It can't be told from a white shape on black.
@@ -61,6 +59,8 @@ blank one, leads to earlier ones, and lists the keys.
 - The untouched example and the untouched blank box aren't kept. A design that's already there moves
   to the front. Undo and Redo keep nothing, and remove nothing.
 - If the browser won't store the design, it's replaced only if you agree to save it as a file.
+- If the saved design can't be read, the page shows the example, says so, and offers exactly what was
+  saved as a file. That outlasts changes and reloads. Dismissing it discards what was saved.
 
 ## The rules, and how they're checked
 

@@ -7,11 +7,12 @@ import ./ui/pattern { Pattern }
 import ./ui/settings { Settings }
 import ./ui/stage { Stage }
 import ./ui/toolbar { Toolbar }
+import ./ui/unread_notice { UnreadNotice }
 import ./ui/warnings { Warnings }
 
 view Page() {
   <div class="app" on.keydown={keys.press(event)}>
-    <Toolbar/>
+    <div><Toolbar/><UnreadNotice/></div>
     <main class="workshop">
       <Settings/>
       <Stage/>

@@ -46,11 +46,11 @@ test "whatever is wrong with the saved design, it's offered until that's dismiss
   is_edited = each(false, true)
   (tab, other) = (open_still(), open_still())
   for it in [tab, other] { it.set_frame_rate(1) }
-  for text in damaged {
+  for i, text in damaged {
     tab.store(:local, "design", text)
     expect reports_unreadable(tab)
     other.reload()
-    if is_edited { enter(tab, "Width", "77") }
+    if is_edited { enter(tab, "Width", "{70 + i}") }
     expect offered_file(tab) == text and offered_file(other) == text
     tab.reload()
     wait(6s)
@@ -60,6 +60,15 @@ test "whatever is wrong with the saved design, it's offered until that's dismiss
     expect not reports_unreadable(tab) and not reports_unreadable(other)
     tab.reload()
     expect not reports_unreadable(tab)
-    expect tab.value("Width") == if is_edited { "77" } else { "66" }
+    expect tab.value("Width") == if is_edited { "{70 + i}" } else { "66" }
   }
+}
+
+test "a tab that was open when the damage was done keeps its design" {
+  tab = open_still()
+  enter(tab, "Width", "123")
+  tab.store(:local, "design", "[]")
+  tab.click("Dismiss")
+  tab.reload()
+  expect tab.value("Width") == "123"
 }
