@@ -11,14 +11,6 @@ It's written in Stet, whose pages are experimental. It has been tried only in Ch
     stet test           # runs the tests, some of them in Chromium
     stet release        # writes the site to site/dist
 
-## Open questions for the owner
-
-3. **Should a logo have a switch to invert it?** If a picture has no clear pixels, the most common
-   color round its edge is taken as the background. So a black E on white, cropped with no margin,
-   comes out as its negative. It can't be told from a white shape on black.
-4. **Should there be a least allowance, or extra room for the creases?** An allowance of 0 is
-   accepted even with 3 mm card, and then nothing is spared for the way that real card bends.
-
 ## Using it
 
 1. In **Box**, enter the product's size, the card's thickness and the allowance, and pick a tuck box
@@ -105,6 +97,8 @@ opened in Chromium, but not by a print shop, and no real scanner has read the ba
 ## Choices that the brief left open
 
 - The allowance is the gap on *each* side of the product. A sleeve overhangs each end by that much.
+  It may be 0, and no room is added for creases. If it's less than the card's thickness, **Before
+  you print** and **Export** warn that the box may be tight, which stops no export.
 - Products are 10 to 600 mm a side, card is 0.2 to 3 mm, and a run is up to 250 boxes. Lengths are
   in millimeters, with a decimal point or a comma, and are rounded up to 0.01 mm.
 - "Upright" on the top reads from the front. On the bottom, it reads with the box tipped onto its
@@ -120,7 +114,9 @@ opened in Chromium, but not by a print shop, and no real scanner has read the ba
   character that can't be seen, such as a soft hyphen, is left out.
 - A logo comes from a PNG, a JPEG or a WebP, and is traced in one color. Give it a clear background,
   or else a margin. What's clear is never printed. A pale part is printed if it stands alone on a
-  clear background, and is left bare if it touches a darker one.
+  clear background, and is left bare if it touches a darker one. If a picture has no clear pixels,
+  the most common color round its edge is taken as the background. So one with no clear pixels and
+  no margin may come out as its negative, and there's no switch to invert it.
 - Colors are RGB, with 2 mm of bleed. The glue patch keeps 2 mm from its tab's edges, and is left
   bare.
 
