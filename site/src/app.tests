@@ -47,6 +47,14 @@ test "a warning leads to its block, and goes once that's put right" {
   expect not tab.has_text(css(".checks"), "“Wren”")
 }
 
+test "a warning that the box is tight leads to its allowance" {
+  tab = open_tab("/")
+  tab.type("Allowance", "0")
+  tab.click(role(:tab, "Run"))
+  tab.click(css(".checks button", showing: "may be tight"))
+  expect tab.value("Allowance") == "0"
+}
+
 test "the page fits a phone" {
   tab = open_tab("/")
   tab.resize(360, 740)

@@ -11,10 +11,20 @@ const smallest_legible_type = 1750  // That's about 5 points.
 const narrowest_scannable_bar = 190
 const least_contrast = 2.5
 
-pub data Warning { block_id: Int, message: Text }
+// One that has no block is about the box itself.
+pub data Warning { block_id: Int?, message: Text }
 
 pub fn warnings(design: Design) -> List<Warning> {
   var found = List<Warning>(), earlier = List<(Text, Rect)>()
+
+  // Real card bends round a crease, and the pattern leaves no room for that.
+  if design.carton.allowance < design.carton.thickness {
+    found.push(Warning {
+      block_id: none,
+      message: "The allowance is less than the card's thickness, so the box may be tight. Make one first.",
+    })
+  }
+
   for block in design.blocks_in_order() {
     placed = print_block(design.carton, design.scheme, block, design.run.last_serial()) else {
       found.push(warning(block, "is on an open end of the sleeve, so it won't be printed"))

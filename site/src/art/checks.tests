@@ -1,3 +1,4 @@
+import ../box/carton { Carton }
 import ../box/panels { Face }
 import ../geometry/plane { mm }
 import ../helpers { gadget }
@@ -24,6 +25,11 @@ expect messages(samples.example()).is_empty() and messages(samples.blank()).is_e
 expect messages(box_with(:name(" \n"))) == ["“Name” is empty."]
 expect messages(box_with(:name("Box 箱"))) == ["“Box 箱” has “箱”, which its font lacks."]
 expect messages(box_with(:name("Hi"), face: :bottom)) == ["“Serial label” overlaps “Hi”."]
+
+test "any box is called tight just when its allowance is less than its card" (carton: Carton) {
+  found = messages(Design { ..samples.blank(), carton }).count(it => it.contains("may be tight"))
+  expect found == if carton.allowance >= carton.thickness { 0 } else { 1 }
+}
 
 test "a block on an open end is reported" {
   design = Design { ..box_with(:name("Hi"), face: :left), carton: gadget(:sleeve) }

@@ -17,7 +17,9 @@ pub fn with_newest(kept: [Design], replaced: Design) -> List<Design> {
 
   // Nothing is lost but the oldest of five, and that only to make room for a new one.
   claim every i, design in kept { result.has(design) or i >= 4 }
-  claim if kept.size <= 5 and kept.has(replaced) { every design in kept { result.has(design) } }
+  claim if kept.size <= 5 and kept.has(replaced) {
+    every design in kept { result.has(design) }
+  }
 
   var designs = kept.filter(design => design != replaced)
   designs.insert(0, replaced)

@@ -59,6 +59,26 @@ test "warnings are repeated before a download" {
   expect tab.has_text(css("dialog .alert"), "“Wren” is on an open end")
 }
 
+test "a tight allowance gets a warning in both places, and stops no download" {
+  tab = open_still()
+  tight =
+    "The allowance is less than the card's thickness, so the box may be tight. Make one first."
+  (allowance, is_tight, inside) = each(
+    ("0", true, "66 × 88 × 32 mm"),
+    ("2.99", true, "71.98 × 93.98 × 37.98 mm"),
+    ("3", false, "72 × 94 × 38 mm"),
+  )
+  enter(tab, "Card thickness", "3")
+  enter(tab, "Allowance", allowance)
+  expect tab.has_text(css(".checks"), tight) == is_tight
+  expect tab.texts(css(".figures dd"))[0] == inside
+  tab.click("Export")
+  expect tab.has_text(css("dialog"), tight) == is_tight
+  tab.click("PDF")
+  tab.click("SVG files")
+  expect tab.downloads().size == 2
+}
+
 test "the exported artwork is just what the flat pattern shows" {
   tab = open_still()
   var shown = List<Text>()

@@ -8,7 +8,9 @@ pub view UnreadNotice() {
     <p>
       "Your saved design couldn't be read. When that happens, the page opens with the example. What was saved is kept until you dismiss this."
     </p>
-    <button on.click={Files.download(Files.from_bytes("unread.box.json", "application/json", text))}>
+    <button
+      on.click={Files.download(Files.from_bytes("unread.box.json", "application/json", text))}
+    >
       "Download what was saved"
     </button>
     <button class="ghost" on.click={studio.dismiss_unread()}>"Dismiss"</button>

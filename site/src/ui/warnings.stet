@@ -15,7 +15,10 @@ pub view Warnings() {
       </p>
     }
     for i, warning in @warnings key i {
-      <button class="plain" on.click={editor.show(warning.block_id)}>
+      <button
+        class="plain"
+        on.click={if warning.block_id is some(id) { editor.show(id) } else { editor.open(:box) }}
+      >
         <span class="warning"><Icon name={icons.triangle_alert}/></span>{warning.message}
       </button>
     }
