@@ -1,6 +1,7 @@
 .range { font-family: monospace }
 
 .repeats { display: flex; flex-direction: column; align-items: start; gap: 0.5rem }
+.repeats span { display: inline-block }
 .repeats button { height: auto; white-space: normal }
 
 ul, ol { margin: 0; padding-inline-start: 1.25rem }

@@ -116,9 +116,10 @@ view Repeats(serials: [Text], on.start_next) {
   <div class="repeats alert warning" role="alert" tabindex="-1" autofocus>
     <p>
       if serials.size == 1 {
-        "1 of these serials was exported before: {first}."
+        "1 of these serials was exported before: " <span>"{first}."</span>
       } else {
-        "{serials.size} of these serials were exported before, from {first} to {last}."
+        "{serials.size} of these serials were exported before, "
+        <span>"from {first} to {last}."</span>
       }
     </p>
     if exports.next_run is some(next) {
