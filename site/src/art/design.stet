@@ -140,8 +140,11 @@ pub fn Design.label_inks(self, serial: Str) -> List<Ink> {
 
 // What to call the design in a list.
 pub fn Design.title(self) -> Text {
-  name = @blocks.all.first_where(block => block.content is :name(words) and not words.is_blank())
-  name?.title() else "Unnamed box"
+  for block in @blocks.all {
+    if block.content is :name(words) and not words.is_blank() { return block.title() }
+  }
+
+  "Unnamed box"
 }
 
 // Files are called after the first name on the box.

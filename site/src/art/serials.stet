@@ -59,11 +59,13 @@ pub fn Run.repeats(self, exported: Set<Text>) -> List<Text> {
   @serials().filter(serial => exported.has(serial))
 }
 
+spec fn Run.prints_as(self, number: Int, serial: Str) -> Bool {
+  number >= 0 and serial.bytes == @prefix.bytes + zero_padded(number, 4)
+}
+
 // The number that prints as `serial` with this run's prefix, whichever prefix it was made with.
 fn Run.number_of(self, serial: Str) -> Int? {
-  claim every number: Int {
-    (result == number) == (number >= 0 and serial == "{@prefix}{number.zero_pad(4)}")
-  }
+  claim every number: Int { (result == number) == @prints_as(number, serial) }
 
   digits = try serial.strip_prefix(@prefix)
   number = try digits.parse_digits(10)
@@ -72,8 +74,7 @@ fn Run.number_of(self, serial: Str) -> Int? {
 
 // Whether a number's serial is either listed or was exported.
 spec fn Run.has_used(self, exported: Set<Text>, number: Int) -> Bool {
-  @first <= number < @first + @count
-    or number >= 0 and any serial in exported { serial == "{@prefix}{number.zero_pad(4)}" }
+  @first <= number < @first + @count or any serial in exported { @prints_as(number, serial) }
 }
 
 fn Run.highest_used(self, exported: Set<Text>) -> Int {
