@@ -65,7 +65,10 @@ these boxes, so make one before you print a run.
 | Text reads the chosen way up once the box is folded. | After folding, every point of a block's drawing lies the chosen way up and isn't mirrored, whether or not it's shrunk. Nudging a block, or finding it a free spot, doesn't turn it. | That the drawing has the letters, symbol or logo that were chosen, upright. That the buttons choose the way that they name, and that dragging a block or changing its face keeps it. |
 | Text never lands on a glued or hidden flap. | All of a block's ink is inside its face's margin, and at least 1 mm from every other panel. No card is ever in front of a face. The artwork is the backdrop and the blocks' ink, and nothing else. | That the page and the files draw that ink where it was placed. |
 | The inside clears the product by the allowance. | Every panel and flap, through its whole thickness, keeps the allowance from the product. Each wall covers the product, and is at most one flap further away than that. The crease lines are just the hinges of those panels. | That the cut line follows those panels, that the files have the lines in place and at true size, and the figures on the page. |
-| Every box in a run gets its own serial number. | A run has one serial for each box, and no two are the same. The next run repeats none of the serials that are listed when it's started. The artwork for a serial has all of the design's labels, and there's at least one. | That each page and file has its own box's labels, on top of the rest, and that a label's bars and letters spell that serial. |
+| Every box in a run gets its own serial number. | A run has one serial for each box, and no two are the same. The artwork for a serial has all of the design's labels, and there's at least one. | That each page and file has its own box's labels, on top of the rest, and that a label's bars and letters spell that serial. |
+| "Start the next run" never gives a serial that this browser has exported. | The next run repeats no serial that's listed or in the record, whatever prefix made it. It starts one past the highest of those numbers, unless that's too high. | That each download gets into the record and stays there, in every tab, and that the buttons start that run. |
+| No serial is exported again without your being told first. | Given the exported serials, a run's repeats are just those of its serials that are among them. | That the dialog is given every download but its own, and shows the count, the first and the last. |
+| Starting or opening a design never loses the one before, until five others have been kept. | A design that's kept goes first, isn't listed twice, and leaves the rest in order. Only the oldest of five is dropped, and only for a new one. | That each way of replacing a design keeps it, unless it's an untouched sample, and that the list is stored and shared. |
 | Stripes continue across folds. | A point of a crease is at the same place across a stripe for both of its panels. | How that place is measured, and that the painted shapes match it. |
 
 Under those, it's proved that:
@@ -90,6 +93,10 @@ has to stay that way, or one slip would change both.
 | `folded_sheet.tests` | Folds a box from its cut and crease lines alone, and measures the room inside. |
 | `scanner.tests` | Scans a label's ink. Its Code 128 table is the one in Chromium's PDF engine. |
 | `files/pdf_reader.tests`, `files/svg_reader.tests` | Read each shape's place on the paper back from a file, for generated designs and for the page's own downloads. |
+
+`serial_sessions.tests` and `design_sessions.tests` draw sessions in two tabs. One checks what the
+page says about serials against the files that it downloaded, and the other checks the earlier
+designs against a plain list.
 
 The model, dragging, undo, saving, the warnings and logo tracing are only tested. The PDF has been
 opened in Chromium, but not by a print shop, and no real scanner has read the barcodes.
@@ -131,7 +138,7 @@ All of it is in `site/src`. The first five folders have no vars or views.
 | `art/` | Blocks, lettering, stripes and serials, and how they're placed on the sheet |
 | `model/` | Folding by degrees, the camera, and what's under the pointer |
 | `files/` | Paper sizes, PDF, SVG and zip |
-| `studio`, `editor`, `dragging`, `viewer` | The page's state |
+| `studio`, `exports`, `editor`, `dragging`, `viewer` | The page's state |
 | `ui/` | The views |
 
 The letters are traced from the DejaVu fonts by `fonts/trace.py`, under `fonts/LICENSE`.
@@ -139,4 +146,4 @@ The letters are traced from the DejaVu fonts by `fonts/trace.py`, under `fonts/L
 The page uses Stet's look, icons, tabs, dialogs, menus, toasts, tooltips, shortcuts and uploads, and
 its zoomable, gestures, undo and space packages. Two parts that might have fitted were left:
 extra/panes, since the three columns have to become one on a phone, and extra/data_table, since the
-blocks and the serials are rows of buttons, with no columns to sort or filter.
+blocks, the serials and the earlier designs are rows of buttons, with no columns to sort or filter.
