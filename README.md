@@ -13,16 +13,53 @@ It's written in Stet, whose pages are experimental. It has been tried only in Ch
 
 ## Using it
 
-1. In **Box**, enter the product's size, the card's thickness and the allowance, and pick a tuck box
-   or a sleeve.
+1. In **Box**, enter the product's size, the card's thickness and the allowance, pick a tuck box or
+   a sleeve, and choose your paper.
 2. Drag a name, a feature list, small print, a serial label or a symbol onto any face, or choose a
    picture of your logo. Click a block to change its text, its size and its way up.
 3. In **Colors**, pick a scheme and add stripes. In **Run**, say how many boxes you need.
-4. **Export** gives a PDF with a page for each box, or a zip of SVG files. Cut, crease and glue are
-   separate layers. In the PDF each is a spot color, and in the zip each has its own file too.
+4. **Export** gives a PDF with a page for each piece of each box, or a zip of SVG files. Cut, crease
+   and glue are separate layers. In the PDF each is a spot color, and in the zip each has its own
+   file too.
 
 **Unfold** shows how the sheet becomes the box. The "…" menu saves the design as a file, starts a
 blank one, leads to earlier ones, and lists the keys.
+
+## Paper and pieces
+
+- Paper is part of the design, and is chosen in **Box** or in **Export**. **Automatic** is A4 if the
+  box fits that in one piece, or else A3, or else a page that's just large enough. Both samples have
+  it, and so does every design from before there was a choice.
+- On a named paper, a box takes the fewest pieces that fit: one, two or four. Automatic and "Just
+  large enough" always give one. The list shows each paper's number of pieces, or "too small", and
+  both places say how many sheets the run needs.
+- Each piece has its own sheet, turned whichever way holds it, with 7 mm clear all round. When there
+  are several, each needs 5 mm more above it, for a caption. Nothing is ever scaled.
+- If even four won't fit, the choice stays, and the box is one piece on a page just large enough.
+  **Before you print** and **Export** say so, and name the papers that would do, or say that none
+  would.
+- Seams run only along the corners between walls, and lids and flaps stay on their walls. The pieces
+  are numbered in this order:
+
+  | | Two | Four |
+  |-|-|-|
+  | Tuck box | left and front; right and back | front; right; back; left |
+  | Sleeve | front and bottom; back and top | front; bottom; back; top |
+
+- Every seam has a glue tab with a bare patch, hidden inside a tuck box's left or right wall, or a
+  sleeve's front or back. A tab is as wide as a one-piece box's, but narrower where two would touch.
+- Free inside doesn't change. The box grows outward by one thickness of card, across a tuck box's
+  width or a sleeve's depth.
+- Blocks keep their face, their place on it and their way up. Stripes meet across every seam, and
+  every cut edge has its bleed. The flat pattern numbers the pieces, and **Unfold** lays them apart.
+- The PDF goes box by box, with each box's pieces in order. With the lines turned off, it ends with
+  a page of markings for each piece. The zip has artwork for each piece of each box, and cut, crease
+  and glue files for each piece, which line up with it. Its list of serials has a row for each box.
+- A caption reads like "WREN-0002, piece 1 of 2". It's outside the cut and the bleed, and at least
+  5 mm inside the paper. A box in one piece has none.
+- If serial labels are on different pieces, **Before you print** and **Export** warn you to keep
+  each box's pieces together.
+- The steps in **Export** give each piece's width, and say which tab goes inside which wall.
 
 ## Exported serials
 
@@ -47,7 +84,8 @@ blank one, leads to earlier ones, and lists the keys.
   replace. The last five are kept, through reloads, and every tab shares them.
 - **Earlier designs**, in the "…" menu, lists them newest first, each with the first name on the box
   (or "Unnamed box") and its product's size. Choosing one keeps the design on screen in the same
-  way. The chosen one stays in the list until newer ones push it out.
+  way. The chosen one stays in the list until newer ones push it out. Two may share a caption, as
+  when only their colors or their paper differ.
 - The untouched example and the untouched blank box aren't kept. A design that's already there moves
   to the front. Undo and Redo keep nothing, and remove nothing.
 - If the browser won't store the design, it's replaced only if you agree to save it as a file.
@@ -115,7 +153,6 @@ opened in Chromium, but not by a print shop, and no real scanner has read the ba
 - A sleeve has no left or right. Blocks there are kept but not printed, with a warning, except that
   a serial label moves to the bottom.
 - The last serial label can't be deleted, and labels print over everything else.
-- A pattern is never scaled to fit the paper. Paper that's too small isn't offered.
 - Lettering is exported as outlines. The four fonts cover most European languages, in Latin, Greek
   and Cyrillic, and any other letter gets a warning. Any kind of space prints as a plain one, and a
   character that can't be seen, such as a soft hyphen, is left out.
