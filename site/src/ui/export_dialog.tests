@@ -1,3 +1,4 @@
+import crc
 import test_tabs { BrowserTab, css, role }
 import ../art/design { Design }
 import ../art/samples
@@ -181,4 +182,20 @@ test "the zip has a file for each box, on the chosen paper, that scans as that b
     serial = "WREN-{number.zero_pad(4)}"
     expect read_svg(files["boxes/{serial}.svg"]).scans(page, design, serial) == [some(serial)]
   }
+}
+
+// The sums are those of the files that the page wrote before a box could be in pieces.
+test "a box in one piece is downloaded just as it always was" {
+  tab = open_still()
+  for style in ["Tuck box", "Sleeve"] {
+    tab.click(style)
+    tab.click("Export")
+    for control in ["PDF", "SVG files"] { tab.click(control) }
+    tab.click(css("dialog [type=checkbox]"))
+    for control in ["PDF", "SVG files", "Close"] { tab.click(control) }
+  }
+
+  expect tab.downloads().map(file => crc.crc32(0, file.body)) == [
+    2375308929, 1674303625, 3921527584, 1403654925, 2558347465, 3918742560, 89084589, 3708755553,
+  ]
 }
