@@ -47,7 +47,7 @@ pub fn FoldedSheet.carry(self, at: Point, beside: Point) -> Point3 {
   spot
 }
 
-// The space that each piece of card takes, through its whole thickness.
+// The space that each slab of card takes, through its whole thickness.
 pub fn FoldedSheet.slabs(self, thickness: Int) -> List<Cuboid> {
   (@folds.map(fold => fold.part) + [@corners]).map(part => {
     inner = @folds.filter(fold => fold.part.size < part.size and fold.part.all(at => part.has(at)))

@@ -70,8 +70,8 @@ pub fn Frame.spot_at(self, at: Point) -> Spot {
 pub fn face_frame(carton: Carton, face: Face) -> Frame {
   require carton.style.has(face.panel())
 
-  piece = carton.piece(face.panel())
-  Frame { area: piece.area, up: piece.lie.side_toward(face.up) }
+  slab = carton.slab(face.panel())
+  Frame { area: slab.area, up: slab.lie.side_toward(face.up) }
 }
 
 // Blocks keep 3 mm from every cut and crease, or less on a face too small for that.

@@ -42,12 +42,11 @@ pub proof fn reads_the_chosen_way(
   require rect(0, 0, 1000 * mm, 1000 * mm).has(at)  // No face is as large as that.
   require carton.style.has(position.face.panel())
 
-  spec (frame, piece) =
-    (place(carton, position, drawing).frame, carton.piece(position.face.panel()))
-  spec (here, up) = (piece.fold(frame.to_sheet(at)), chosen_up(position.face, position.up))
-  claim piece.fold(frame.to_sheet(point(at.x, at.y - 1))) == here.moved(up, 1)
+  spec (frame, slab) = (place(carton, position, drawing).frame, carton.slab(position.face.panel()))
+  spec (here, up) = (slab.fold(frame.to_sheet(at)), chosen_up(position.face, position.up))
+  claim slab.fold(frame.to_sheet(point(at.x, at.y - 1))) == here.moved(up, 1)
   claim if is_right_handed(right, up, position.face.outward) {
-    piece.fold(frame.to_sheet(point(at.x + 1, at.y))) == here.moved(right, 1)
+    slab.fold(frame.to_sheet(point(at.x + 1, at.y))) == here.moved(right, 1)
   }
 }
 
@@ -62,11 +61,11 @@ pub proof fn ink_reads_the_chosen_way(
   require carton.style.has(position.face.panel())
   require is_right_handed(right, chosen_up(position.face, position.up), position.face.outward)
 
-  spec (placed, piece) = (place(carton, position, drawing), carton.piece(position.face.panel()))
-  spec corner = piece.fold(placed.frame.to_sheet(point(0, 0)))
+  spec (placed, slab) = (place(carton, position, drawing), carton.slab(position.face.panel()))
+  spec corner = slab.fold(placed.frame.to_sheet(point(0, 0)))
   spec (up, scale) = (chosen_up(position.face, position.up), placed.scale)
   claim is_copy_of(placed.inks, drawing.inks, (drawn, printed) => {
-    piece.fold(printed) == corner
+    slab.fold(printed) == corner
       .moved(right, drawn.x * scale / full_scale)
       .moved(up, -(drawn.y * scale / full_scale))
   })
@@ -154,7 +153,7 @@ pub proof fn blocks_are_placed(
   require carton.style.has(flap) and flap is not :front | :right | :back | :left | :top | :bottom
   claim every ink in placed.inks { ink.is_in(placed.frame.area) }
   claim not placed.frame.area.grown(mm).overlaps(carton.area(flap))
-  claim carton.piece(position.face.panel()).lie.toward(placed.frame.up)
+  claim carton.slab(position.face.panel()).lie.toward(placed.frame.up)
     == chosen_up(position.face, block.position.up)
 }
 

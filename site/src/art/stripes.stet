@@ -53,7 +53,7 @@ fn Stripe.normal(self) -> Point3 {
 fn Stripe.level(self, carton: Carton, panel: Panel, at: Point) -> Int {
   require carton.style.has(panel)
 
-  (normal, folded) = (@normal(), carton.piece(panel).fold(at))
+  (normal, folded) = (@normal(), carton.slab(panel).fold(at))
   normal.x * folded.x + normal.y * folded.y + normal.z * folded.z
 }
 

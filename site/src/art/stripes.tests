@@ -101,7 +101,7 @@ test "the printed sheet folds into a box whose stripes run unbroken round it" (
     frame = Frame { area: carton.area(panel).grown(-1), up: :top }
     for (x, y) in [(along, 0), (along, whole), (0, along), (whole, along), (along, along)] {
       at = frame.point_at(Spot { x, y })
-      depths = stripes.map(it => depth_in(it, carton.creased(), carton.piece(panel).fold(at)))
+      depths = stripes.map(it => depth_in(it, carton.creased(), carton.slab(panel).fold(at)))
 
       // A stripe's corners are rounded to the micrometer.
       if depths.any(depth => depth.abs() < 5.0) { continue }

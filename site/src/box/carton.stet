@@ -62,26 +62,26 @@ pub fn Carton.product(self) -> Cuboid {
 
 // A panel's place on the flat sheet, and in the folded box. `corner` is where the top left corner
 // of `area` ends up.
-pub data Piece { area: Rect, corner: Point3, lie: Lie }
+pub data Slab { area: Rect, corner: Point3, lie: Lie }
 
-// Where a point of the sheet ends up once this piece is folded into place.
-pub fn Piece.fold(self, at: Point) -> Point3 {
+// Where a point of the sheet ends up once this slab is folded into place.
+pub fn Slab.fold(self, at: Point) -> Point3 {
   @corner.moved(@lie.across, at.x - @area.left).moved(@lie.down, at.y - @area.top)
 }
 
-pub fn Carton.piece(self, panel: Panel) -> Piece {
+pub fn Carton.slab(self, panel: Panel) -> Slab {
   require @style.has(panel)
 
   match @style {
-    :tuck => @tuck_piece(panel)
-    :sleeve => @sleeve_piece(panel)
+    :tuck => @tuck_slab(panel)
+    :sleeve => @sleeve_slab(panel)
   }
 }
 
 pub fn Carton.area(self, panel: Panel) -> Rect {
   require @style.has(panel)
 
-  @piece(panel).area
+  @slab(panel).area
 }
 
 // The stretch of edge that a panel shares with its parent.
@@ -105,10 +105,10 @@ pub fn Carton.bounds(self) -> Rect {
 const longest_glue_tab = 14 * mm
 const longest_tuck = 16 * mm
 
-fn piece(area: Rect, corner: Point3, lie: Lie) -> Piece { Piece { area, corner, lie } }
+fn slab(area: Rect, corner: Point3, lie: Lie) -> Slab { Slab { area, corner, lie } }
 
 // The walls run left, front, right and back across the sheet, and the tab is glued inside the left.
-fn Carton.tuck_piece(self, panel: Panel) -> Piece {
+fn Carton.tuck_slab(self, panel: Panel) -> Slab {
   (size, card) = (@creased(), @thickness)
   (w, h, d) = (size.x, size.y, size.z)
   (side_height, lid_depth, back_left) = (h - 2 * card, d - card, w + d)
@@ -122,46 +122,46 @@ fn Carton.tuck_piece(self, panel: Panel) -> Piece {
   (top, bottom) = (back.folded_at(:top), front.folded_at(:bottom))
 
   match panel {
-    :front => piece(rect(0, 0, w, h), point3(0, 0, 0), front)
-    :left => piece(rect(-d, card, d, side_height), point3(0, card, d), left)
-    :right => piece(rect(w, card, d, side_height), point3(w, card, 0), right)
-    :back => piece(rect(back_left, 0, w - card, h), point3(w, 0, d), back)
-    :top => piece(rect(back_left, -lid_depth, w - card, lid_depth), point3(w, 0, card), top)
-    :bottom => piece(rect(0, h, w, lid_depth), point3(0, h, 0), bottom)
+    :front => slab(rect(0, 0, w, h), point3(0, 0, 0), front)
+    :left => slab(rect(-d, card, d, side_height), point3(0, card, d), left)
+    :right => slab(rect(w, card, d, side_height), point3(w, card, 0), right)
+    :back => slab(rect(back_left, 0, w - card, h), point3(w, 0, d), back)
+    :top => slab(rect(back_left, -lid_depth, w - card, lid_depth), point3(w, 0, card), top)
+    :bottom => slab(rect(0, h, w, lid_depth), point3(0, h, 0), bottom)
     :glue_tab => {
       area = rect(back_left + w - card, 2 * card, glue, h - 4 * card)
-      piece(area, point3(card, 2 * card, d), back.folded_at(:right))
+      slab(area, point3(card, 2 * card, d), back.folded_at(:right))
     }
     :top_tuck => {
       area = rect(back_left + card, -lid_depth - tuck, tuck_width, tuck)
-      piece(area, point3(w - card, tuck, card), top.folded_at(:top))
+      slab(area, point3(w - card, tuck, card), top.folded_at(:top))
     }
     :bottom_tuck => {
       area = rect(2 * card, h + lid_depth, tuck_width, tuck)
-      piece(area, point3(2 * card, h, lid_depth), bottom.folded_at(:bottom))
+      slab(area, point3(2 * card, h, lid_depth), bottom.folded_at(:bottom))
     }
     :top_left_dust => {
       area = rect(2 * card - d, card - dust, dust_width, dust)
-      piece(area, point3(dust, card, d - 2 * card), left.folded_at(:top))
+      slab(area, point3(dust, card, d - 2 * card), left.folded_at(:top))
     }
     :bottom_left_dust => {
       area = rect(2 * card - d, h - card, dust_width, dust)
-      piece(area, point3(0, h - card, d - 2 * card), left.folded_at(:bottom))
+      slab(area, point3(0, h - card, d - 2 * card), left.folded_at(:bottom))
     }
     :top_right_dust => {
       area = rect(w + 2 * card, card - dust, dust_width, dust)
-      piece(area, point3(w - dust, card, 2 * card), right.folded_at(:top))
+      slab(area, point3(w - dust, card, 2 * card), right.folded_at(:top))
     }
     :bottom_right_dust => {
       area = rect(w + 2 * card, h - card, dust_width, dust)
-      piece(area, point3(w, h - card, 2 * card), right.folded_at(:bottom))
+      slab(area, point3(w, h - card, 2 * card), right.folded_at(:bottom))
     }
   }
 }
 
 // The walls run back, top, front and bottom across the sheet, so the box lies on its side. The tab
 // is glued inside the back.
-fn Carton.sleeve_piece(self, panel: Panel) -> Piece {
+fn Carton.sleeve_slab(self, panel: Panel) -> Slab {
   require Style.sleeve.has(panel)
 
   (size, card) = (@creased(), @thickness)
@@ -170,13 +170,13 @@ fn Carton.sleeve_piece(self, panel: Panel) -> Piece {
   (top, bottom) = (front.folded_at(:left), front.folded_at(:right))
 
   match panel {
-    :front => piece(rect(0, 0, h, w), point3(w, 0, 0), front)
-    :top => piece(rect(-d, 0, d, w), point3(w, 0, d), top)
-    :back => piece(rect(-d - h, 0, h, w), point3(w, h, d), top.folded_at(:left))
-    :bottom => piece(rect(h, 0, d - card, w), point3(w, h, 0), bottom)
+    :front => slab(rect(0, 0, h, w), point3(w, 0, 0), front)
+    :top => slab(rect(-d, 0, d, w), point3(w, 0, d), top)
+    :back => slab(rect(-d - h, 0, h, w), point3(w, h, d), top.folded_at(:left))
+    :bottom => slab(rect(h, 0, d - card, w), point3(w, h, 0), bottom)
     else => {
       area = rect(h + d - card, 0, min(longest_glue_tab, h * 2 / 3), w)
-      piece(area, point3(w, h, d - card), bottom.folded_at(:right))
+      slab(area, point3(w, h, d - card), bottom.folded_at(:right))
     }
   }
 }

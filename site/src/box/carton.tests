@@ -22,5 +22,5 @@ test "a sleeve has no card at its ends" {
 }
 
 test "the far corner of the back folds round to the left wall" {
-  expect gadget(:tuck).piece(:back).fold(point(159_000, 0)) == point3(500, 0, 33_500)
+  expect gadget(:tuck).slab(:back).fold(point(159_000, 0)) == point3(500, 0, 33_500)
 }

@@ -1,6 +1,6 @@
-// What's proved about every carton. The first proofs show that a piece's place in the box is where
+// What's proved about every carton. The first proofs show that a slab's place in the box is where
 // folding the flat sheet really puts it, and the others build on that.
-import ./carton { Carton, Piece }
+import ./carton { Carton, Slab }
 import ./panels { Face, Hinge, Panel, Style }
 import ../geometry/plane { Point }
 import ../geometry/solid { Direction, Point3, point3 }
@@ -10,7 +10,7 @@ import ../geometry/solid { Direction, Point3, point3 }
 pub proof fn folds_on_its_crease(carton: Carton, panel: Panel, hinge: Hinge, at: Point) {
   require carton.style.hinge(panel) == hinge
 
-  spec (child, parent) = (carton.piece(panel), carton.piece(hinge.parent))
+  spec (child, parent) = (carton.slab(panel), carton.slab(hinge.parent))
   spec crease = carton.crease(panel, hinge)
   claim crease.width() >= 0 and crease.height() >= 0 and crease.width() + crease.height() > 0
   claim if crease.has(at) {
@@ -29,11 +29,11 @@ claim every style: Style {
   }
 }
 
-// No piece is mirrored: its print is on the side that faces away from `inward`.
+// No slab is mirrored: its print is on the side that faces away from `inward`.
 pub proof fn keeps_its_print_side(carton: Carton, panel: Panel) {
   require carton.style.has(panel)
 
-  spec lie = carton.piece(panel).lie
+  spec lie = carton.slab(panel).lie
   claim is_right_handed(lie.across, lie.down, lie.inward)
 }
 
@@ -58,7 +58,7 @@ pub proof fn clears_the_product(carton: Carton, panel: Panel, at: Point, sunk: I
   require -carton.thickness <= 2 * sunk <= carton.thickness
 
   spec (product, gap) = (carton.product(), carton.allowance)
-  spec bit = carton.piece(panel).fold(at).moved(carton.piece(panel).lie.inward, sunk)
+  spec bit = carton.slab(panel).fold(at).moved(carton.slab(panel).lie.inward, sunk)
   claim product.size() == point3(carton.width, carton.height, carton.depth)
   claim bit.x <= product.low.x - gap
     or bit.x >= product.high.x + gap
@@ -73,7 +73,7 @@ pub proof fn clears_the_product(carton: Carton, panel: Panel, at: Point, sunk: I
 pub proof fn holds_the_product(carton: Carton, face: Face) {
   require carton.style.has(face.panel())
 
-  spec (product, wall) = (carton.product(), carton.piece(face.panel()))
+  spec (product, wall) = (carton.product(), carton.slab(face.panel()))
   spec side = max(product.low.reach(face.outward), product.high.reach(face.outward))
   spec gap = wall.corner.reach(face.outward) - side
   claim carton.thickness <= 2 * (gap - carton.allowance) <= 3 * carton.thickness
@@ -83,7 +83,7 @@ pub proof fn holds_the_product(carton: Carton, face: Face) {
 pub proof fn covers_the_product(carton: Carton, face: Face, spot: Point3) {
   require carton.style.has(face.panel())
 
-  spec (product, gap, wall) = (carton.product(), carton.allowance, carton.piece(face.panel()))
+  spec (product, gap, wall) = (carton.product(), carton.allowance, carton.slab(face.panel()))
   claim if product.low.x - gap <= spot.x <= product.high.x + gap
       and product.low.y - gap <= spot.y <= product.high.y + gap
       and product.low.z - gap <= spot.z <= product.high.z + gap {
@@ -99,31 +99,31 @@ pub proof fn shows_its_faces(carton: Carton, face: Face, other: Panel, at: Point
   require carton.style.has(face.panel()) and carton.style.has(other)
   require carton.area(other).has(at)
 
-  spec wall = carton.piece(face.panel())
+  spec wall = carton.slab(face.panel())
   claim wall.lie.inward == face.outward.opposite()
-  claim carton.piece(other).fold(at).reach(face.outward) <= wall.corner.reach(face.outward)
+  claim carton.slab(other).fold(at).reach(face.outward) <= wall.corner.reach(face.outward)
 }
 
 // The glue tab lies against the inside of a wall, exactly one thickness in, and within its edges.
 pub proof fn can_be_glued(carton: Carton, at: Point) {
   require carton.area(:glue_tab).has(at)
 
-  spec wall = carton.piece(if carton.style == :tuck { :left } else { :back })
-  spec tab = carton.piece(:glue_tab)
+  spec wall = carton.slab(if carton.style == :tuck { :left } else { :back })
+  spec tab = carton.slab(:glue_tab)
   claim tab.lie.inward == wall.lie.inward
   claim is_on(wall, tab.fold(at).moved(wall.lie.inward, -carton.thickness))
 }
 
-spec fn is_on(piece: Piece, spot: Point3) -> Bool {
-  (corner, lie) = (piece.corner, piece.lie)
+spec fn is_on(slab: Slab, spot: Point3) -> Bool {
+  (corner, lie) = (slab.corner, slab.lie)
   spot.reach(lie.inward) == corner.reach(lie.inward)
-    and 0 <= spot.reach(lie.across) - corner.reach(lie.across) <= piece.area.width()
-    and 0 <= spot.reach(lie.down) - corner.reach(lie.down) <= piece.area.height()
+    and 0 <= spot.reach(lie.across) - corner.reach(lie.across) <= slab.area.width()
+    and 0 <= spot.reach(lie.down) - corner.reach(lie.down) <= slab.area.height()
 }
 
 // The box can be closed: two panels never want the same place, except at their very edges.
 pub proof fn closes(carton: Carton, panel: Panel, other: Panel, at: Point) {
   require carton.style.has(panel) and carton.style.has(other) and panel != other
   require carton.area(panel).grown(-1).has(at)
-  claim not is_on(carton.piece(other), carton.piece(panel).fold(at))
+  claim not is_on(carton.slab(other), carton.slab(panel).fold(at))
 }

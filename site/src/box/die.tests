@@ -53,11 +53,11 @@ test "the box that's folded from the lines alone clears the product by the allow
 }
 
 test "that box has each panel where the proofs put it" (carton: Carton) {
-  (sheet, front) = (folded(carton), carton.piece(:front))
+  (sheet, front) = (folded(carton), carton.slab(:front))
   for panel in carton.style.panels() {
     for corner in carton.area(panel).corners() {
       at = sheet.carry(corner, carton.area(panel).center())
-      expect front.fold(point(at.x, at.y)).moved(:back, at.z) == carton.piece(panel).fold(corner)
+      expect front.fold(point(at.x, at.y)).moved(:back, at.z) == carton.slab(panel).fold(corner)
     }
   }
 }

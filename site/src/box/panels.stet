@@ -1,4 +1,4 @@
-// The pieces that a box is made of, and which is hinged to which.
+// The panels that a box is made of, and which is hinged to which.
 import json { Json }
 import ../geometry/plane { Side }
 import ../geometry/solid { Direction }

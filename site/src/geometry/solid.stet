@@ -40,7 +40,7 @@ pub fn Point3.reach(self, toward: Direction) -> Int {
   }
 }
 
-// How a piece of card lies: where the sheet's x and y have ended up, and where its plain side
+// How a slab of card lies: where the sheet's x and y have ended up, and where its plain side
 // faces.
 pub data Lie { across: Direction, down: Direction, inward: Direction }
 
@@ -53,14 +53,14 @@ pub fn Lie.toward(self, side: Side) -> Direction {
   }
 }
 
-// The side of the piece that points this way, which has to be a way along the card.
+// The side of the slab that points this way, which has to be a way along the card.
 pub fn Lie.side_toward(self, direction: Direction) -> Side {
   if direction == @across { return :right }
   if direction == @down { return :bottom }
   if direction == @across.opposite() { :left } else { :top }
 }
 
-// The lie of a piece that's hinged on one side of this one, and is folded a right angle away from
+// The lie of a slab that's hinged on one side of this one, and is folded a right angle away from
 // the print.
 pub fn Lie.folded_at(self, side: Side) -> Lie {
   inward = @toward(side).opposite()

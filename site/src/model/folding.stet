@@ -32,7 +32,7 @@ pub fn lying(lie: Lie, corner: Point3) -> Pose {
 // Takes a panel's points from the sheet into space. `folded` runs from 0 for flat to 1 for closed.
 pub fn pose(carton: Carton, panel: Panel, folded: F64) -> Pose {
   hinge = carton.style.hinge(panel) else {
-    front = carton.piece(:front)
+    front = carton.slab(:front)
     return lying(front.lie, front.corner)
   }
 
@@ -86,7 +86,7 @@ test "the closed model is the box that the proofs are about" (carton: Carton) {
   for panel in carton.style.panels() {
     for corner in carton.area(panel).corners() {
       folded = pose(carton, panel, 1.0).transform_point(on_sheet(corner))
-      expect (folded - vector(carton.piece(panel).fold(corner))).length() < 0.01
+      expect (folded - vector(carton.slab(panel).fold(corner))).length() < 0.01
     }
   }
 }
