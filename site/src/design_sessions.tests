@@ -26,7 +26,7 @@ test "a design that's replaced, by any means, can be had back until five others 
         choose(tab, "Start a blank box")
       }
       :open_a_file => {
-        wanted.carton.width += 1000 * rng.below(8)
+        wanted.sizing.width += 1000 * rng.below(8)
         open_file(tab, json.encode(wanted))
         wait(100ms)
       }
@@ -68,5 +68,5 @@ fn latest_five(replaced: [Design]) -> List<Design> {
 
 fn caption(design: Design) -> Text {
   name = if design.run.prefix == "WREN-" { "Wren" } else { "Unnamed box" }
-  "{name}, {design.carton.width / 1000} × 88 × 32 mm"
+  "{name}, {design.sizing.width / 1000} × 88 × 32 mm"
 }

@@ -34,7 +34,7 @@ fn previewed(design: Design, moving: Held?, content: Content?, landing: Position
   if moving is some(it) and design.blocks.get(it.id) is some(block) {
     shown.blocks.update(Block { ..block, position: Position { ..position, up: block.position.up } })
   } else if content is some(it) {
-    _ = shown.blocks.add(Block { ..new_block(design.carton, it, position.face), position })
+    _ = shown.blocks.add(Block { ..new_block(design.carton(), it, position.face), position })
   }
 
   shown

@@ -1,14 +1,16 @@
 // What several test files share.
 import colors { Color }
 import ./art/drawing { Ink }
-import ./box/carton { Carton }
+import ./box/carton { Carton, Sizing }
 import ./box/panels { Style }
 import ./geometry/plane { Point, Rect, mm, point }
 import ./geometry/shape { Step }
 
 // Its tuck box is 63 × 93.5 × 33.5 mm from crease to crease.
-pub fn gadget(style: Style) -> Carton {
-  Carton { style, width: 60 * mm, height: 90 * mm, depth: 30 * mm, thickness: 500, allowance: mm }
+pub fn gadget(style: Style) -> Carton { gadget_sizing(style).carton() }
+
+pub fn gadget_sizing(style: Style) -> Sizing {
+  Sizing { style, width: 60 * mm, height: 90 * mm, depth: 30 * mm, thickness: 500, allowance: mm }
 }
 
 // The straight pieces of a shape, with each curve taken as the line between its ends.

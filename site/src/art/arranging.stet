@@ -11,7 +11,7 @@ pub const grip_margin = 1500
 
 // Where a block is on the sheet, on the run's last box. No serial is longer than that one's.
 pub fn frame_of(design: Design, block: Block) -> Frame? {
-  print_block(design.carton, design.scheme, block, design.run.last_serial())?.frame
+  print_block(design.carton(), design.scheme, block, design.run.last_serial())?.frame
 }
 
 // The topmost block at a point of one face.
@@ -72,11 +72,11 @@ pub fn nudged(design: Design, take block: Block, toward: Side, distance: Int) ->
   claim result.position.up == block.position.up
 
   // A label on a sleeve's open end is the exception, since it moves to where it's printed.
-  claim if design.carton.style.has(block.position.face.panel()) { has_only_slid(result, block) }
+  claim if design.sizing.style.has(block.position.face.panel()) { has_only_slid(result, block) }
 
-  position = block.position_on(design.carton.style) else return block
+  position = block.position_on(design.sizing.style) else return block
   frame = frame_of(design, block) else return block
-  face = face_frame(design.carton, position.face)
+  face = face_frame(design.carton(), position.face)
   from = face.from_sheet(frame.area.center())
   step = if toward is :left | :top { -distance } else { distance }
   moved = face.spot_at(face.to_sheet(point(from.x + step, from.y + step)))

@@ -1,7 +1,7 @@
-import ../helpers { gadget }
+import ../helpers { gadget_sizing }
 import ./samples
 
-fn empty_box() -> Design { Design { ..samples.blank(), carton: gadget(:tuck) } }
+fn empty_box() -> Design { Design { ..samples.blank(), sizing: gadget_sizing(:tuck) } }
 
 fn center(design: Design, block: Block) -> Point {
   frame_of(design, block)?.area.center() else panic("it's printed")
@@ -10,7 +10,7 @@ fn center(design: Design, block: Block) -> Point {
 test "new blocks make room for each other" {
   var design = empty_box()
   for _ in 0..4 {
-    _ = design.blocks.add(in_free_spot(design, new_block(design.carton, :name("Name"), :front)))
+    _ = design.blocks.add(in_free_spot(design, new_block(design.carton(), :name("Name"), :front)))
   }
 
   expect design.blocks_on(:front).map(block => block.position.spot.y) == [5000, 4000, 6000, 3000]
@@ -18,14 +18,14 @@ test "new blocks make room for each other" {
 
 test "the serial label is found before a name that lies under it" {
   var design = empty_box()
-  _ = design.blocks.add(new_block(design.carton, :name("Name"), :bottom))
-  expect block_at(design, :bottom, design.carton.area(:bottom).center())?.is_serial() == true
-  expect block_at(design, :front, design.carton.area(:front).center()) is none
+  _ = design.blocks.add(new_block(design.carton(), :name("Name"), :bottom))
+  expect block_at(design, :bottom, design.carton().area(:bottom).center())?.is_serial() == true
+  expect block_at(design, :front, design.carton().area(:front).center()) is none
 }
 
 test "a nudge to the right on the lid goes left on the sheet, even from the very edge" {
   design = empty_box()
-  var block = new_block(design.carton, :name("Hi"), :top)
+  var block = new_block(design.carton(), :name("Hi"), :top)
   block.position.spot.x = 0
   (before, after) = (center(design, block), center(design, nudged(design, block, :right, mm)))
   expect (after.x - (before.x - mm)).abs() < 10 and after.y == before.y

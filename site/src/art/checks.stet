@@ -18,7 +18,7 @@ pub fn warnings(design: Design) -> List<Warning> {
   var found = List<Warning>(), earlier = List<(Text, Rect)>()
 
   // Real card bends round a crease, and the pattern leaves no room for that.
-  if design.carton.allowance < design.carton.thickness {
+  if design.sizing.allowance < design.sizing.thickness {
     found.push(Warning {
       block_id: none,
       message: "The allowance is less than the card's thickness, so the box may be tight. Make one first.",
@@ -26,7 +26,7 @@ pub fn warnings(design: Design) -> List<Warning> {
   }
 
   for block in design.blocks_in_order() {
-    placed = print_block(design.carton, design.scheme, block, design.run.last_serial()) else {
+    placed = print_block(design.carton(), design.scheme, block, design.run.last_serial()) else {
       found.push(warning(block, "is on an open end of the sleeve, so it won't be printed"))
       continue
     }
@@ -82,9 +82,9 @@ fn problems(design: Design, block: Block, placed: Placed) -> List<Text> {
 
 fn tones_under(design: Design, block: Block, area: Rect) -> List<Tone> {
   var tones: List<Tone> = [:ground]
-  face = block.position_on(design.carton.style)?.face else return tones
+  face = block.position_on(design.sizing.style)?.face else return tones
   for stripe in design.stripes {
-    match stripe.cover(design.carton, face.panel(), area) {
+    match stripe.cover(design.carton(), face.panel(), area) {
       :all => tones = [stripe.tone]
       :part => tones.push(stripe.tone)
       :nothing => {}

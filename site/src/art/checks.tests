@@ -1,14 +1,14 @@
-import ../box/carton { Carton }
+import ../box/carton { Sizing }
 import ../box/panels { Face }
 import ../geometry/plane { mm }
-import ../helpers { gadget }
+import ../helpers { gadget_sizing }
 import ./block { Content }
 import ./placing { Position, middle }
 import ./samples
 import ./stripes { Stripe }
 
 fn box_with(content: Content, face: Face = :front) -> Design {
-  var design = Design { ..samples.blank(), carton: gadget(:tuck) }
+  var design = Design { ..samples.blank(), sizing: gadget_sizing(:tuck) }
   _ = design.blocks.add(Block {
     id: 0,
     content,
@@ -26,20 +26,20 @@ expect messages(box_with(:name(" \n"))) == ["“Name” is empty."]
 expect messages(box_with(:name("Box 箱"))) == ["“Box 箱” has “箱”, which its font lacks."]
 expect messages(box_with(:name("Hi"), face: :bottom)) == ["“Serial label” overlaps “Hi”."]
 
-test "any box is called tight just when its allowance is less than its card" (carton: Carton) {
-  found = messages(Design { ..samples.blank(), carton }).count(it => it.contains("may be tight"))
-  expect found == if carton.allowance >= carton.thickness { 0 } else { 1 }
+test "any box is called tight just when its allowance is less than its card" (sizing: Sizing) {
+  found = messages(Design { ..samples.blank(), sizing }).count(it => it.contains("may be tight"))
+  expect found == if sizing.allowance >= sizing.thickness { 0 } else { 1 }
 }
 
 test "a block on an open end is reported" {
-  design = Design { ..box_with(:name("Hi"), face: :left), carton: gadget(:sleeve) }
+  design = Design { ..box_with(:name("Hi"), face: :left), sizing: gadget_sizing(:sleeve) }
   expect messages(design) == ["“Hi” is on an open end of the sleeve, so it won't be printed."]
 }
 
 test "what's shrunk to fit is judged at its printed size" {
   var design = box_with(:name("Supercalifragilistic"))
   expect messages(design).is_empty()
-  design.carton.width = 15 * mm
+  design.sizing.width = 15 * mm
   expect messages(design) == [
     "“Supercalifragilistic” is too small to read.",
     "“Serial label” is too small to scan reliably.",

@@ -1,6 +1,6 @@
 // Everything that someone decides about their box, and the artwork that follows from it.
 import json { Json }
-import ../box/carton { Carton }
+import ../box/carton { Carton, Sizing }
 import ../box/die
 import ../box/panels { Face, Panel }
 import ../geometry/plane { mm }
@@ -16,8 +16,10 @@ import ./stripes { Stripe }
 // Color goes on this far past the cut, so that a cut that's slightly off shows no white.
 pub const bleed = 2 * mm
 
-pub data Design { carton: Carton, run: Run, scheme: Scheme, stripes: List<Stripe>, blocks: Blocks }
-pub Design is Json
+pub data Design { sizing: Sizing, run: Run, scheme: Scheme, stripes: List<Stripe>, blocks: Blocks }
+pub Design is Json { sizing as "carton" }
+
+pub fn Design.carton(self) -> Carton { @sizing.carton() }
 
 // The background and the stripes, on some panels and for `margin` round them.
 pub fn coat(
@@ -69,14 +71,14 @@ pub fn print_block(carton: Carton, colors: Scheme, block: Block, serial: Str) ->
 
 // The ink that one block puts on the box that has this serial.
 spec fn Design.inks_of(self, block: Block, serial: Str) -> [Ink] {
-  placed = print_block(@carton, @scheme, block, serial) else return []
+  placed = print_block(@carton(), @scheme, block, serial) else return []
   placed.inks
 }
 
 // Printing some blocks and then gathering their ink loses none of it.
 proof fn Design.gathers_every_ink(self, blocks: [Block], serial: Str) {
   claim blocks
-      .filter_map(block => print_block(@carton, @scheme, block, serial))
+      .filter_map(block => print_block(@carton(), @scheme, block, serial))
       .flat_map(placed => placed.inks)
     == blocks.flat_map(block => @inks_of(block, serial))
 
@@ -97,26 +99,26 @@ pub fn Design.blocks_in_order(self) -> List<Block> {
 
 pub fn Design.blocks_on(self, face: Face) -> List<Block> {
   claim every block in @blocks.all {
-    result.has(block) == (block.position_on(@carton.style) is some(it) and it.face == face)
+    result.has(block) == (block.position_on(@sizing.style) is some(it) and it.face == face)
   }
 
-  @blocks_in_order().filter(block => block.position_on(@carton.style)?.face == face)
+  @blocks_in_order().filter(block => block.position_on(@sizing.style)?.face == face)
 }
 
 // The artwork that's the same on every box of the run.
 pub fn Design.shared_inks(self) -> List<Ink> {
   // Every block but the labels is there in full, and nothing else is on top of the backdrop.
   claim result
-    == backdrop(@carton, @scheme, @stripes)
+    == backdrop(@carton(), @scheme, @stripes)
       + @blocks.all
         .filter(block => block.content is not :serial)
         .flat_map(block => @inks_of(block, ""))
 
   others = @blocks.all.filter(block => not block.is_serial())
   proof @gathers_every_ink(others, "")
-  placed = others.filter_map(block => print_block(@carton, @scheme, block, ""))
+  placed = others.filter_map(block => print_block(@carton(), @scheme, block, ""))
   prove placed.flat_map(it => it.inks) == others.flat_map(block => @inks_of(block, ""))
-  backdrop(@carton, @scheme, @stripes) + placed.flat_map(it => it.inks)
+  backdrop(@carton(), @scheme, @stripes) + placed.flat_map(it => it.inks)
 }
 
 // The labels that go on top of the shared artwork. Every box has one, whatever its style.
@@ -125,7 +127,7 @@ pub fn Design.labels(self, serial: Str) -> List<Placed> {
   claim result.size == @blocks.all.count(block => block.content is :serial)
 
   labels = @blocks.all.filter(block => block.is_serial())
-  labels.filter_map(block => print_block(@carton, @scheme, block, serial))
+  labels.filter_map(block => print_block(@carton(), @scheme, block, serial))
 }
 
 pub fn Design.label_inks(self, serial: Str) -> List<Ink> {

@@ -1,5 +1,5 @@
 import ../geometry/plane { point }
-import ../helpers { around, color_at, gadget }
+import ../helpers { around, color_at, gadget, gadget_sizing }
 import ../scanner { scan }
 import ./barcode
 import ./block { BlockSize, Content }
@@ -46,7 +46,7 @@ test "a slanted stripe's bleed doesn't show on the panel beside it" {
 }
 
 test "a scan of the printed label reads that box's serial" {
-  design = Design { ..samples.blank(), carton: gadget(:tuck) }
+  design = Design { ..samples.blank(), sizing: gadget_sizing(:tuck) }
   for serial in design.run.serials() {
     [label] = design.labels(serial) else panic("there's one label")
     (width, height) = label.frame.size()
@@ -78,7 +78,7 @@ test "a label's letters are those of its serial, one after another" {
   for serial in ["ABCDEFGHIJ0123", "KLMNOPQRST456", "UVWXYZ-789"] {
     [label] = Design {
       ..samples.blank(),
-      carton: Carton { ..gadget(:tuck), width: 90 * mm },
+      sizing: Sizing { ..gadget_sizing(:tuck), width: 90 * mm },
     }.labels(serial) else panic("there's one label")
 
     // Each letter is 1.806 mm wide, and they're centered on a baseline that's 13.2 mm down.
@@ -95,7 +95,7 @@ test "a label's letters are those of its serial, one after another" {
 }
 
 test "a sleeve leaves out what's on its open ends, but never its serial" {
-  var design = Design { ..samples.blank(), carton: gadget(:sleeve) }
+  var design = Design { ..samples.blank(), sizing: gadget_sizing(:sleeve) }
   on_the_end = Position { face: :left, spot: middle, up: :top }
   design.blocks.update(Block { ..design.blocks.all[0], position: on_the_end })
   _ = design.blocks.add(Block {
@@ -105,8 +105,8 @@ test "a sleeve leaves out what's on its open ends, but never its serial" {
     size: 5 * mm,
   })
 
-  expect design.shared_inks() == backdrop(design.carton, design.scheme, [])
-  expect design.labels("1").map(it => design.carton.area(:bottom).has(it.frame.area.center()))
+  expect design.shared_inks() == backdrop(design.carton(), design.scheme, [])
+  expect design.labels("1").map(it => design.carton().area(:bottom).has(it.frame.area.center()))
     == [true]
 }
 
@@ -129,7 +129,7 @@ test "a file's name has nothing in it that a file system would refuse" {
 }
 
 test "the shared artwork has the background, the stripes and the blocks on top" {
-  var design = Design { ..samples.blank(), carton: gadget(:tuck) }
+  var design = Design { ..samples.blank(), sizing: gadget_sizing(:tuck) }
   design.stripes = [Stripe { course: :belt, position: 5000, width: 30 * mm, tone: :accent }]
   position = Position { face: :front, spot: middle, up: :top }
   _ = design.blocks.add(Block { id: 0, content: :name("I"), position, size: 10 * mm })
@@ -157,7 +157,7 @@ test "long lines wrap to a narrow face, and keep their size" {
 }
 
 test "a second label is printed too, and both go over a block that's added after them" {
-  var design = Design { ..samples.blank(), carton: gadget(:tuck) }
+  var design = Design { ..samples.blank(), sizing: gadget_sizing(:tuck) }
   on_the_back = Position { face: :back, spot: middle, up: :top }
   _ = design.blocks.add(Block { id: 0, content: :serial, position: on_the_back, size: 3 * mm })
   _ = design.blocks.add(Block { id: 0, content: :name("I"), position: on_the_back, size: 90 * mm })
@@ -185,8 +185,8 @@ test "a feature list that fits the lid at 7 mm is no smaller when it's set to 11
     size: 7 * mm,
   }
 
-  expect printed_size(samples.blank().carton, block) == 7 * mm
-  expect printed_size(samples.blank().carton, Block { ..block, size: 11 * mm }) >= 7 * mm
+  expect printed_size(samples.blank().carton(), block) == 7 * mm
+  expect printed_size(samples.blank().carton(), Block { ..block, size: 11 * mm }) >= 7 * mm
 }
 
 table Filler | text: Str {

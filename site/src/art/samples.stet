@@ -1,5 +1,5 @@
 // The designs that someone starts from.
-import ../box/carton { Carton }
+import ../box/carton { Sizing }
 import ../box/panels { Face }
 import ../geometry/plane { Side, mm }
 import ./block { Block, BlockSize, Content }
@@ -13,7 +13,7 @@ import ./stripes { Stripe }
 // Its pattern fits on both A4 and US Letter.
 pub fn blank() -> Design {
   Design {
-    carton: Carton {
+    sizing: Sizing {
       style: :tuck,
       width: 66 * mm,
       height: 88 * mm,

@@ -17,7 +17,8 @@ pub type ProductLength = Int where shortest_side <= it <= longest_side
 pub type Thickness = Int where thinnest_card <= it <= thickest_card and it % 10 == 0
 pub type Allowance = Int where 0 <= it <= largest_allowance
 
-pub data Carton {
+// What someone enters about their box.
+pub data Sizing {
   style: Style,
   width: ProductLength,
   height: ProductLength,
@@ -26,7 +27,28 @@ pub data Carton {
   allowance: Allowance,  // The gap on each side of the product.
 }
 
-pub Carton is Json
+pub Sizing is Json
+
+// The box that's made to a sizing. It's worked out, and never saved.
+pub data Carton {
+  style: Style,
+  width: ProductLength,
+  height: ProductLength,
+  depth: ProductLength,
+  thickness: Thickness,
+  allowance: Allowance,
+}
+
+pub fn Sizing.carton(self) -> Carton {
+  Carton {
+    style: @style,
+    width: @width,
+    height: @height,
+    depth: @depth,
+    thickness: @thickness,
+    allowance: @allowance,
+  }
+}
 
 // The room that's free inside, with every flap folded in.
 pub fn Carton.inside(self) -> Point3 {

@@ -3,7 +3,7 @@ import ../art/serials { Run }
 import ../box/carton { Carton }
 import ../box/panels { Style }
 import ../geometry/solid { point3 }
-import ../helpers { gadget }
+import ../helpers { gadget, gadget_sizing }
 import ./paper { Paper, fitted_page, papers_for }
 import ./pdf_reader { between, layer_names, pages, pdf_rounding, read_catalog, read_pdf }
 import ./print_shop { Order, artwork, markings, two_labels }
@@ -11,14 +11,14 @@ import ./print_shop { Order, artwork, markings, two_labels }
 fn three_sleeves() -> Design {
   Design {
     ..samples.blank(),
-    carton: gadget(:sleeve),
+    sizing: gadget_sizing(:sleeve),
     run: Run { prefix: "A", first: 7, count: 3 },
   }
 }
 
 test "each box has a page with the artwork, its own label and no other, and the markings" {
   design = three_sleeves()
-  drawn = pages(run_pdf(design, fitted_page(design.carton), true))
+  drawn = pages(run_pdf(design, fitted_page(design.carton()), true))
   labels = ["A0007", "A0008", "A0009"].map(serial => filled(design.label_inks(serial)))
   expect drawn.size == 3
   for i, page in drawn {
@@ -32,7 +32,7 @@ test "each box has a page with the artwork, its own label and no other, and the 
 }
 
 fn expect_true_pages(design: Design, page: Rect, marks_each_page: Bool) {
-  (printed, lines) = (read_pdf(run_pdf(design, page, marks_each_page)), markings(design.carton))
+  (printed, lines) = (read_pdf(run_pdf(design, page, marks_each_page)), markings(design.carton()))
   boxes = design.run.serials().map(serial => artwork(design, serial))
   wanted = if marks_each_page { boxes.map(box => box + lines) } else { boxes + [lines] }
   expect printed.size == wanted.size
@@ -44,7 +44,7 @@ test "a printer puts every shape of any design where the flat pattern has it" (
   paper: Paper,
   marks_each_page: Bool,
 ) {
-  page = paper.page(order.carton) else fitted_page(order.carton)
+  page = paper.page(order.sizing.carton()) else fitted_page(order.sizing.carton())
   expect_true_pages(order.design(), page, marks_each_page)
 }
 
@@ -53,7 +53,7 @@ test "each printed page scans as its own box, and folds round the product" {
     (Style.tuck, point3(62_000, 92_000, 32_000)),
     (Style.sleeve, point3(92_000, 62_000, 32_000)),
   ] {
-    (design, page) = (two_labels(gadget(style)), fitted_page(gadget(style)))
+    (design, page) = (two_labels(gadget_sizing(style)), fitted_page(gadget(style)))
     expect_true_pages(design, page, true)
     [first, second] = read_pdf(run_pdf(design, page, true)) else panic("there are two boxes")
     expect first.scans(page, design, "A0004") == [some("A0004"), some("A0004")]
@@ -64,14 +64,14 @@ test "each printed page scans as its own box, and folds round the product" {
 
 test "the markings can be kept to a page of their own" {
   design = three_sleeves()
-  drawn = pages(run_pdf(design, fitted_page(design.carton), false))
+  drawn = pages(run_pdf(design, fitted_page(design.carton()), false))
   expect drawn.map(page => page.contains("/Cut CS")) == [false, false, false, true]
   expect drawn.map(page => page.contains(" rg\n")) == [true, true, true, false]
 }
 
 test "the pattern is at its true size, in the middle of the paper" {
   design = three_sleeves()
-  pdf = run_pdf(design, Paper.a4.page(design.carton) else panic("it fits"), true)
+  pdf = run_pdf(design, Paper.a4.page(design.carton()) else panic("it fits"), true)
   expect pdf.contains("/MediaBox [0 0 841.890 595.276]")
 
   // The sheet's zero is 16.25 + 125.5 mm from the left, and 74 + 62 mm from the bottom.

@@ -6,7 +6,7 @@ import ../art/drawing { Ink }
 import ../art/samples
 import ../art/serials { Run }
 import ../art/stripes { Stripe }
-import ../box/carton { Carton }
+import ../box/carton { Carton, Sizing }
 import ../box/die { Marking }
 import ../folded_sheet { FoldedSheet }
 import ../geometry/plane { Point, Rect, mm, point }
@@ -21,13 +21,13 @@ pub data Painted { layer: Text, fill: Color?, shape: Shape }
 pub data Printout { width: Int, height: Int, painted: List<Painted> }
 
 // The parts of a design that a test can generate. It's kept small, since each one is exported.
-pub data Order { carton: Carton, run: Run, stripes: List<Stripe>, blocks: List<Block> }
+pub data Order { sizing: Sizing, run: Run, stripes: List<Stripe>, blocks: List<Block> }
   where run.count <= 3 and stripes.size <= 2 and blocks.size <= 4
 
 pub fn Order.design(self) -> Design {
   var made = Design {
     ..samples.blank(),
-    carton: @carton,
+    sizing: @sizing,
     run: @run,
     scheme: samples.example().scheme,
     stripes: @stripes,
@@ -38,8 +38,8 @@ pub fn Order.design(self) -> Design {
 }
 
 // The example, with a second label that's turned on its side.
-pub fn two_labels(carton: Carton) -> Design {
-  var made = Design { ..samples.example(), carton, run: Run { prefix: "A", first: 4, count: 2 } }
+pub fn two_labels(sizing: Sizing) -> Design {
+  var made = Design { ..samples.example(), sizing, run: Run { prefix: "A", first: 4, count: 2 } }
   var label = copy made.blocks.all[0]
   (label.position.face, label.position.up) = (:back, :left)
   _ = made.blocks.add(label)
@@ -48,9 +48,9 @@ pub fn two_labels(carton: Carton) -> Design {
 
 // One box's artwork as the flat pattern shows it, block by block.
 pub fn artwork(design: Design, serial: Str) -> List<Painted> {
-  var inks = backdrop(design.carton, design.scheme, design.stripes)
+  var inks = backdrop(design.carton(), design.scheme, design.stripes)
   for block in design.blocks_in_order() {
-    if print_block(design.carton, design.scheme, block, serial) is some(placed) {
+    if print_block(design.carton(), design.scheme, block, serial) is some(placed) {
       inks.append(placed.inks)
     }
   }

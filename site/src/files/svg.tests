@@ -1,7 +1,7 @@
 import ../art/samples
 import ../art/serials { Run }
 import ../geometry/solid { point3 }
-import ../helpers { gadget }
+import ../helpers { gadget, gadget_sizing }
 import ./paper { Paper, fitted_page }
 import ./print_shop { Order, artwork, markings, two_labels }
 import ./svg_reader { read_svg }
@@ -9,7 +9,7 @@ import ./svg_reader { read_svg }
 fn two_sleeves() -> Design {
   Design {
     ..samples.blank(),
-    carton: gadget(:sleeve),
+    sizing: gadget_sizing(:sleeve),
     run: Run { prefix: "A", first: 7, count: 2 },
   }
 }
@@ -43,7 +43,7 @@ test "a box's file has its own label, and can have the markings as layers" {
 }
 
 fn expect_true_files(design: Design, page: Rect, marks_each_box: Bool) {
-  (entries, lines) = (run_files(design, page, marks_each_box), markings(design.carton))
+  (entries, lines) = (run_files(design, page, marks_each_box), markings(design.carton()))
   (all, serials) = (Map.of(entries, it => (it.name, it.content)), design.run.serials())
   expect entries.size == all.size and all.size == serials.size + 4
   for i, name in ["cut.svg", "crease.svg", "glue.svg"] {
@@ -64,12 +64,12 @@ test "the files have every shape of any design where the flat pattern has it" (
   paper: Paper,
   marks_each_box: Bool,
 ) {
-  page = paper.page(order.carton) else fitted_page(order.carton)
+  page = paper.page(order.sizing.carton()) else fitted_page(order.sizing.carton())
   expect_true_files(order.design(), page, marks_each_box)
 }
 
 test "each box's file scans as that box, and folds round the product" {
-  (design, page) = (two_labels(gadget(:tuck)), fitted_page(gadget(:tuck)))
+  (design, page) = (two_labels(gadget_sizing(:tuck)), fitted_page(gadget(:tuck)))
   expect_true_files(design, page, true)
   all = Map.of(run_files(design, page, true), it => (it.name, it.content))
   for serial in ["A0004", "A0005"] {

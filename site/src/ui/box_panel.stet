@@ -16,17 +16,17 @@ pub view BoxPanel() {
     <SizeField
       label="Width"
       length={carton.width}
-      on.enter={change(it => it.carton.width = value)}
+      on.enter={change(it => it.sizing.width = value)}
     />
     <SizeField
       label="Height"
       length={carton.height}
-      on.enter={change(it => it.carton.height = value)}
+      on.enter={change(it => it.sizing.height = value)}
     />
     <SizeField
       label="Depth"
       length={carton.depth}
-      on.enter={change(it => it.carton.depth = value)}
+      on.enter={change(it => it.sizing.depth = value)}
     />
   </div>
   <h2>"Style"</h2>
@@ -35,7 +35,7 @@ pub view BoxPanel() {
       <button
         class="choice"
         aria-pressed={carton.style == style}
-        on.click={change(it => it.carton.style = style)}
+        on.click={change(it => it.sizing.style = style)}
       >
         <Sketch style={style}/>
         {style.label}
@@ -50,7 +50,7 @@ pub view BoxPanel() {
       least={thinnest_card}
       most={thickest_card}
       step={50}
-      on.enter={change(it => it.carton.thickness = value)}
+      on.enter={change(it => it.sizing.thickness = value)}
     />
     <LengthField
       label="Allowance"
@@ -58,7 +58,7 @@ pub view BoxPanel() {
       least={0}
       most={largest_allowance}
       step={250}
-      on.enter={change(it => it.carton.allowance = value)}
+      on.enter={change(it => it.sizing.allowance = value)}
     />
   </div>
   <p class="hint">

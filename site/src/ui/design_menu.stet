@@ -57,10 +57,10 @@ view EarlierDialog(on.choose: Design, on.close) {
       } else {
         <ul class="earlier stack">
           for i, design in studio.kept key i {
-            carton = design.carton
+            size = design.sizing
             <li>
               <button on.click={on.choose(design)}>
-                "{design.title()}, {in_mm(carton.width)} × {in_mm(carton.height)} × {in_mm(carton.depth)} mm"
+                "{design.title()}, {in_mm(size.width)} × {in_mm(size.height)} × {in_mm(size.depth)} mm"
               </button>
             </li>
           }

@@ -111,5 +111,5 @@ test "a design that the browser can't keep is replaced only once it's saved as a
   choose(tab, "Start a blank box")
   tab.click("Save it as a file and go on")
   expect tab.value("Width") == "66"
-  expect json.decode<Design>(tab.downloads()[0].text()).carton.width == 123_000
+  expect json.decode<Design>(tab.downloads()[0].text()).sizing.width == 123_000
 }

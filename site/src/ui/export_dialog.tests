@@ -3,11 +3,11 @@ import test_tabs { BrowserTab, css, role }
 import ../art/design { Design }
 import ../art/samples
 import ../art/serials { Run }
-import ../box/carton { Carton }
+import ../box/carton { Sizing }
 import ../files/pdf_reader { pdf_rounding, read_pdf }
 import ../files/print_shop { Painted, artwork, markings, two_labels }
 import ../files/svg_reader { read_path, read_svg }
-import ../helpers { gadget }
+import ../helpers { gadget_sizing }
 import ../page_helpers { enter, open_still, open_with, shown_artwork }
 
 with test_tabs
@@ -103,14 +103,14 @@ fn outline(tab: BrowserTab, selector: Str) -> Text {
 }
 
 test "each page of the PDF is what the flat pattern shows for that box, with both of its labels" {
-  design = two_labels(gadget(:tuck))
+  design = two_labels(gadget_sizing(:tuck))
   tab = open_with(design)
   tab.click("Export")
   tab.type(css("dialog select"), "Just large enough")
   tab.click("PDF")
   tab.click("Close")
   tab.click(role(:tab, "Run"))
-  (printed, page) = (read_pdf(tab.downloads()[0].text()), fitted_page(design.carton))
+  (printed, page) = (read_pdf(tab.downloads()[0].text()), fitted_page(design.carton()))
   expect printed.size == 2
   for box, serial in ["A0004", "A0005"] {
     tab.click(serial)
@@ -131,7 +131,7 @@ test "each page of the PDF is what the flat pattern shows for that box, with bot
 
 test "the largest run of the largest box is exported to its last page" {
   set_time_limit(120s)
-  carton = Carton {
+  sizing = Sizing {
     style: :tuck,
     width: 600_000,
     height: 600_000,
@@ -141,7 +141,7 @@ test "the largest run of the largest box is exported to its last page" {
   }
 
   run = Run { prefix: "PROTOTYPE-", first: 99_999_999, count: 250 }
-  design = Design { ..samples.blank(), carton, run, stripes: samples.example().stripes }
+  design = Design { ..samples.blank(), sizing, run, stripes: samples.example().stripes }
   tab = open_with(design)
   tab.click("Export")
   tab.click("PDF")
@@ -149,11 +149,11 @@ test "the largest run of the largest box is exported to its last page" {
   expect printed.size == 250
   for box, printout in printed {
     serial = "PROTOTYPE-{99_999_999 + box}"
-    expect printout.scans(fitted_page(carton), design, serial) == [some(serial)]
+    expect printout.scans(fitted_page(design.carton()), design, serial) == [some(serial)]
   }
 
-  wanted = artwork(design, "PROTOTYPE-100000248") + markings(carton)
-  printed[249].expect_to_show(fitted_page(carton), wanted, pdf_rounding)
+  wanted = artwork(design, "PROTOTYPE-100000248") + markings(design.carton())
+  printed[249].expect_to_show(fitted_page(design.carton()), wanted, pdf_rounding)
 }
 
 // The files in a zip that isn't compressed.
@@ -175,9 +175,9 @@ test "the zip has a file for each box, on the chosen paper, that scans as that b
   tab.type(css("dialog select"), "A3")
   tab.click("SVG files")
   (files, design) = (unzipped(tab.downloads()[0].body), samples.example())
-  page = Paper.a3.page(design.carton) else panic("it fits")
+  page = Paper.a3.page(design.carton()) else panic("it fits")
   expect files.size == 14
-  read_svg(files["cut.svg"]).expect_to_show(page, markings(design.carton)[..1], 0)
+  read_svg(files["cut.svg"]).expect_to_show(page, markings(design.carton())[..1], 0)
   for number in 1..=10 {
     serial = "WREN-{number.zero_pad(4)}"
     expect read_svg(files["boxes/{serial}.svg"]).scans(page, design, serial) == [some(serial)]

@@ -3,21 +3,21 @@ import ../art/design { Design }
 import ../art/samples
 import ../box/panels { Style }
 import ../files/print_shop { two_labels }
-import ../helpers { around, gadget }
+import ../helpers { around, gadget_sizing }
 import ../page_helpers { look_at, open_with, shown_artwork }
 
 with test_tabs
 
 test "each panel of the model has the blocks that the flat pattern has there, and no others" {
   for style in [Style.tuck, :sleeve] {
-    design = two_labels(gadget(style))
+    design = two_labels(gadget_sizing(style))
     tab = open_with(design)
 
     // The sheet has two coats of a background and two stripes under its blocks.
     on_sheet = shown_artwork(tab, "#sheet", ".backdrop")[6..]
     for panel in style.panels() {
-      area = design.carton.area(panel)
-      ground = coat(design.carton, design.scheme, design.stripes, [panel], mm)
+      area = design.carton().area(panel)
+      ground = coat(design.carton(), design.scheme, design.stripes, [panel], mm)
       blocks = on_sheet.filter(it => area.overlaps(around(it.shape.filter_map(step => step.end()))))
       expect shown_artwork(tab, "[data-panel={panel.name}]", ".print")
           .map(it => (it.fill, it.shape))
@@ -31,7 +31,7 @@ test "each panel of the model has the blocks that the flat pattern has there, an
 test "the browser draws every face the right way up, and not mirrored" {
   set_time_limit(120s)
   for style in [Style.tuck, :sleeve] {
-    var design = Design { ..samples.blank(), carton: gadget(style) }
+    var design = Design { ..samples.blank(), sizing: gadget_sizing(style) }
     for face in style.faces() {
       for (name, x, y) in [("A", 0, 0), ("B", whole, 0), ("C", 0, whole)] {
         position = Position { face, spot: Spot { x, y }, up: :top }
