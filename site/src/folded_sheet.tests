@@ -2,7 +2,7 @@
 // hinges or cartons, so it shares none of their mistakes.
 import ./geometry/plane { Point, point }
 import ./geometry/shape { Step, polygon }
-import ./geometry/solid { Cuboid, Direction, Point3, point3 }
+import ./geometry/solid { Cuboid, Point3, point3 }
 import ./helpers { around, covers, segments }
 
 // `part` is all the card beyond a crease, and `outward` is a step across the crease onto it.
@@ -73,32 +73,4 @@ fn span(from: Int, to: Int, thickness: Int) -> (Int, Int) {
   } else {
     (min(from, to), max(from, to))
   }
-}
-
-// The size of the whole box, and of the room that's free inside it. Their x and y run as they do on
-// the card that's held.
-pub fn FoldedSheet.measure(self, thickness: Int) -> (Point3, Point3) {
-  slabs = @slabs(thickness)
-  (x, y, z) = (
-    lengths(slabs, :right, thickness),
-    lengths(slabs, :down, thickness),
-    lengths(slabs, :back, thickness),
-  )
-
-  (point3(x.0, y.0, z.0), point3(x.1, y.1, z.1))
-}
-
-fn lengths(slabs: [Cuboid], way: Direction, thickness: Int) -> (Int, Int) {
-  spans = slabs.map(slab => (slab.low.reach(way), slab.high.reach(way)))
-  var start = spans[0].0, end = spans[0].1
-  for (low, high) in spans { (start, end) = (min(start, low), max(end, high)) }
-
-  // Card that lies square to this way takes room from the nearer end.
-  var floor = start, ceiling = end
-  for (low, high) in spans {
-    if high - low != thickness { continue }
-    if low + high < start + end { floor = max(floor, high) } else { ceiling = min(ceiling, low) }
-  }
-
-  (end - start, ceiling - floor)
 }

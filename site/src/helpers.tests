@@ -2,12 +2,12 @@
 import colors { Color }
 import ./art/drawing { Ink }
 import ./box/carton { Carton, Sizing }
-import ./box/panels { Style }
+import ./box/panels { Split, Style }
 import ./geometry/plane { Point, Rect, mm, point }
 import ./geometry/shape { Step }
 
 // Its tuck box is 63 × 93.5 × 33.5 mm from crease to crease.
-pub fn gadget(style: Style) -> Carton { gadget_sizing(style).carton() }
+pub fn gadget(style: Style, split: Split = :one) -> Carton { gadget_sizing(style).carton(split) }
 
 pub fn gadget_sizing(style: Style) -> Sizing {
   Sizing { style, width: 60 * mm, height: 90 * mm, depth: 30 * mm, thickness: 500, allowance: mm }

@@ -19,7 +19,7 @@ pub const bleed = 2 * mm
 pub data Design { sizing: Sizing, run: Run, scheme: Scheme, stripes: List<Stripe>, blocks: Blocks }
 pub Design is Json { sizing as "carton" }
 
-pub fn Design.carton(self) -> Carton { @sizing.carton() }
+pub fn Design.carton(self) -> Carton { @sizing.carton(:one) }
 
 // The background and the stripes, on some panels and for `margin` round them.
 pub fn coat(
@@ -30,7 +30,7 @@ pub fn coat(
   margin: Int,
 ) -> List<Ink> {
   // Glue holds better on bare card.
-  painted = panels.filter(panel => panel != :glue_tab)
+  painted = panels.filter(panel => not panel.is_tab())
   ground = painted.flat_map(panel => polygon(carton.area(panel).grown(margin).corners()))
   var inks: List<Ink> = [Ink { color: colors.color(:ground), shape: ground }]
   for stripe in stripes {
@@ -43,15 +43,16 @@ pub fn coat(
 
 // A panel's bleed also spills onto its neighbors, so a second coat paints each panel exactly.
 pub fn backdrop(carton: Carton, colors: Scheme, stripes: [Stripe]) -> List<Ink> {
-  panels = carton.style.panels()
+  panels = carton.panels()
   coat(carton, colors, stripes, panels, bleed) + coat(carton, colors, stripes, panels, 0)
 }
 
 // Even the smallest tab has room for some glue, and no other panel's bleed reaches it.
-pub proof fn bleed_misses_the_glue(carton: Carton, panel: Panel) {
-  require carton.style.has(panel) and panel != :glue_tab
+pub proof fn bleed_misses_the_glue(carton: Carton, panel: Panel, glued: Panel) {
+  require carton.has(panel) and not panel.is_tab()
+  require carton.has(glued) and glued.is_tab()
 
-  spec (patch, tab) = (die.glue_patch(carton), carton.area(:glue_tab))
+  spec (patch, tab) = (die.glue_patch(carton, glued), carton.area(glued))
   claim tab.left < patch.left < patch.right < tab.right
   claim tab.top < patch.top < patch.bottom < tab.bottom
   claim not carton.area(panel).grown(bleed).overlaps(patch)

@@ -1,3 +1,4 @@
+import ../box/panels { Split }
 import ../geometry/plane { point }
 import ../helpers { around, color_at, gadget, gadget_sizing }
 import ../scanner { scan }
@@ -11,7 +12,7 @@ import ./scheme { black, white }
 test "color bleeds past the cut, and the glue stays on bare card" (carton: Carton) {
   example = samples.example()
   inks = backdrop(carton, example.scheme, example.stripes)
-  painted = carton.style.panels().filter(panel => panel != :glue_tab)
+  painted = carton.panels().filter(panel => not panel.is_tab())
   for step in painted.flat_map(panel => die.outline(carton, panel)) {
     corner = step.end() else continue
     for near in plane.rect(corner.x, corner.y, 0, 0).grown(bleed - 1).corners() {
@@ -19,19 +20,24 @@ test "color bleeds past the cut, and the glue stays on bare card" (carton: Carto
     }
   }
 
-  expect color_at(inks, carton.area(:glue_tab).center()) is none
+  for tab in carton.panels().filter(panel => panel.is_tab()) {
+    expect color_at(inks, carton.area(tab).center()) is none
+  }
+
   expect is_glue_on_bare_card(carton)
 }
 
 fn is_glue_on_bare_card(carton: Carton) -> Bool {
   inks = backdrop(carton, samples.example().scheme, samples.example().stripes)
-  patch = around(die.marking(carton, :glue).filter_map(step => step.end()))
-  patch.grown(-1).corners().all(corner => color_at(inks, corner) is none)
+  glue = carton.pieces().flat_map(piece => die.marking(carton, piece, :glue))
+  patches = glue.filter_map(step => step.end()).chunks(4).map(around)
+  patches.flat_map(patch => patch.grown(-1).corners()).all(at => color_at(inks, at) is none)
 }
 
 test "the bleed stays off the glue even where the tab is at its narrowest" {
-  expect is_glue_on_bare_card(Carton { ..gadget(:tuck), depth: 10 * mm, allowance: 0 })
-  expect is_glue_on_bare_card(Carton { ..gadget(:sleeve), height: 10 * mm, allowance: 0 })
+  split = each(Split.one, :two, :four)
+  expect is_glue_on_bare_card(Carton { ..gadget(:tuck, split), depth: 10 * mm, allowance: 0 })
+  expect is_glue_on_bare_card(Carton { ..gadget(:sleeve, split), height: 10 * mm, allowance: 0 })
 }
 
 test "a slanted stripe's bleed doesn't show on the panel beside it" {
@@ -112,7 +118,7 @@ test "a sleeve leaves out what's on its open ends, but never its serial" {
 
 test "any block can be printed on any box" (carton: Carton, block: Block) {
   placed = print_block(carton, samples.blank().scheme, block, "SN-0001") else return
-  for panel in carton.style.panels() {
+  for panel in carton.panels() {
     if panel.face() is none { expect not placed.frame.area.overlaps(carton.area(panel)) }
   }
 }

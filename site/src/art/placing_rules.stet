@@ -87,7 +87,7 @@ pub proof fn stays_off_the_flaps(
   other: Panel,
 ) {
   require carton.style.has(position.face.panel())
-  require carton.style.has(other) and other != position.face.panel()
+  require carton.has(other) and other != position.face.panel()
 
   spec placed = place(carton, position, drawing)
   claim every ink in placed.inks { ink.is_in(placed.frame.area) }
@@ -150,7 +150,7 @@ pub proof fn blocks_are_placed(
 ) {
   require print_block(carton, colors, block, serial) == placed
   require block.position_on(carton.style) == position
-  require carton.style.has(flap) and flap is not :front | :right | :back | :left | :top | :bottom
+  require carton.has(flap) and flap is not :front | :right | :back | :left | :top | :bottom
   claim every ink in placed.inks { ink.is_in(placed.frame.area) }
   claim not placed.frame.area.grown(mm).overlaps(carton.area(flap))
   claim carton.slab(position.face.panel()).lie.toward(placed.frame.up)
@@ -168,7 +168,7 @@ pub proof fn no_ink_is_near_a_flap(
   flap: Panel,
 ) {
   require print_block(carton, colors, block, serial) == placed
-  require carton.style.has(flap) and flap is not :front | :right | :back | :left | :top | :bottom
+  require carton.has(flap) and flap is not :front | :right | :back | :left | :top | :bottom
 
   // It's all on one side of the flap, so the lines and curves between those points are too.
   spec area = carton.area(flap)

@@ -51,7 +51,7 @@ fn Stripe.normal(self) -> Point3 {
 
 // How far across the stripe a point of the sheet will be, once its panel is folded.
 fn Stripe.level(self, carton: Carton, panel: Panel, at: Point) -> Int {
-  require carton.style.has(panel)
+  require carton.has(panel)
 
   (normal, folded) = (@normal(), carton.slab(panel).fold(at))
   normal.x * folded.x + normal.y * folded.y + normal.z * folded.z
@@ -65,7 +65,7 @@ pub proof fn continues_across_folds(
   hinge: Hinge,
   at: Point,
 ) {
-  require carton.style.hinge(panel) == hinge and carton.crease(panel, hinge).has(at)
+  require carton.hinge(panel) == hinge and carton.crease(panel, hinge).has(at)
   claim stripe.level(carton, panel, at) == stripe.level(carton, hinge.parent, at)
 }
 

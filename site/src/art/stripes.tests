@@ -96,8 +96,8 @@ test "the printed sheet folds into a box whose stripes run unbroken round it" (
   set_time_limit(60s)
   colors = Preset.harbor.scheme()
   inks = backdrop(carton, colors, stripes)
-  for panel in carton.style.panels() {
-    if panel == :glue_tab { continue }
+  for panel in carton.panels() {
+    if panel.is_tab() { continue }
     frame = Frame { area: carton.area(panel).grown(-1), up: :top }
     for (x, y) in [(along, 0), (along, whole), (0, along), (whole, along), (along, along)] {
       at = frame.point_at(Spot { x, y })

@@ -2,8 +2,10 @@
 //
 // Panels are measured from crease to crease, along the middle of the card. Wherever a flap folds in
 // behind a wall, the box grows by one thickness and the flap's crease is set in by one.
+//
+// The pieces of a box share one sheet's coordinates, where they lie side by side and apart.
 import json { Json }
-import ./panels { Hinge, Panel, Style }
+import ./panels { Hinge, Panel, Split, Style }
 import ../geometry/plane { Point, Rect, mm, rect }
 import ../geometry/solid { Cuboid, Lie, Point3, point3 }
 
@@ -37,9 +39,10 @@ pub data Carton {
   depth: ProductLength,
   thickness: Thickness,
   allowance: Allowance,
+  split: Split,
 }
 
-pub fn Sizing.carton(self) -> Carton {
+pub fn Sizing.carton(self, split: Split) -> Carton {
   Carton {
     style: @style,
     width: @width,
@@ -47,7 +50,37 @@ pub fn Sizing.carton(self) -> Carton {
     depth: @depth,
     thickness: @thickness,
     allowance: @allowance,
+    split,
   }
+}
+
+pub fn Carton.has(self, panel: Panel) -> Bool { @style.has(panel) and @split.has(panel) }
+
+pub fn Carton.panels(self) -> List<Panel> { Panel.all.filter(panel => @has(panel)) }
+
+pub fn Carton.pieces(self) -> List<Int> { List.filled_by(@split.count, i => i + 1) }
+
+pub fn Carton.piece_of(self, panel: Panel) -> Int { @split.piece_with(@style.wall_of(panel)) }
+
+pub fn Carton.panels_on(self, piece: Int) -> List<Panel> {
+  Panel.all.filter(panel => @has(panel) and @piece_of(panel) == piece)
+}
+
+pub fn Carton.tabs_on(self, piece: Int) -> List<Panel> {
+  @panels_on(piece).filter(panel => panel.is_tab())
+}
+
+// The wall that the rest of a piece hangs from.
+pub fn Carton.anchor(self, piece: Int) -> Panel {
+  require 1 <= piece <= @split.count
+
+  @panels_on(piece).first_where(panel => @hinge(panel) is none) else panic("a piece has a wall")
+}
+
+// The crease that a panel hangs from, unless it's an anchor.
+pub fn Carton.hinge(self, panel: Panel) -> Hinge? {
+  joint = try @style.joint(panel)
+  if @has(panel) and @piece_of(panel) == @piece_of(joint.parent) { joint } else { none }
 }
 
 // The room that's free inside, with every flap folded in.
@@ -59,9 +92,12 @@ pub fn Carton.inside(self) -> Point3 {
 // The size from crease to crease. That takes in half of each outer wall, and all of each flap.
 pub fn Carton.creased(self) -> Point3 {
   (room, card) = (@inside(), @thickness)
+
+  // One piece has a tab inside one wall. More have tabs inside the opposite wall too.
+  tabs = if @split == :one { card } else { 2 * card }
   match @style {
-    :tuck => point3(room.x + 2 * card, room.y + 3 * card, room.z + 3 * card)
-    :sleeve => point3(room.x, room.y + card, room.z + 2 * card)
+    :tuck => point3(room.x + card + tabs, room.y + 3 * card, room.z + 3 * card)
+    :sleeve => point3(room.x, room.y + card, room.z + card + tabs)
   }
 }
 
@@ -74,9 +110,10 @@ pub fn Carton.outside(self) -> Point3 {
 pub fn Carton.product(self) -> Cuboid {
   (gap, wall) = (@allowance, @thickness / 2)
   wall_and_flap = wall + @thickness
+  sleeve_front = if @split == :one { wall } else { wall_and_flap }
   low = match @style {
     :tuck => point3(wall_and_flap + gap, wall_and_flap + gap, wall_and_flap + gap)
-    :sleeve => point3(gap, wall + gap, wall + gap)
+    :sleeve => point3(gap, wall + gap, sleeve_front + gap)
   }
 
   Cuboid { low, high: point3(low.x + @width, low.y + @height, low.z + @depth) }
@@ -92,7 +129,7 @@ pub fn Slab.fold(self, at: Point) -> Point3 {
 }
 
 pub fn Carton.slab(self, panel: Panel) -> Slab {
-  require @style.has(panel)
+  require @has(panel)
 
   match @style {
     :tuck => @tuck_slab(panel)
@@ -101,24 +138,24 @@ pub fn Carton.slab(self, panel: Panel) -> Slab {
 }
 
 pub fn Carton.area(self, panel: Panel) -> Rect {
-  require @style.has(panel)
+  require @has(panel)
 
   @slab(panel).area
 }
 
 // The stretch of edge that a panel shares with its parent.
 pub fn Carton.crease(self, panel: Panel, hinge: Hinge) -> Rect {
-  require @style.hinge(panel) == hinge
+  require @hinge(panel) == hinge
 
   @area(panel).shared_with(@area(hinge.parent))
 }
 
 // The rectangle that the whole flat pattern takes.
 pub fn Carton.bounds(self) -> Rect {
-  claim every panel in @style.panels() { result.joined(@area(panel)) == result }
+  claim every panel in @panels() { result.joined(@area(panel)) == result }
 
   var whole = @area(:front)
-  panels = @style.panels()
+  panels = @panels()
   for panel in panels { whole = whole.joined(@area(panel)) }
 
   whole
@@ -126,16 +163,37 @@ pub fn Carton.bounds(self) -> Rect {
 
 const longest_glue_tab = 14 * mm
 const longest_tuck = 16 * mm
+const between_pieces = 12 * mm
 
 fn slab(area: Rect, corner: Point3, lie: Lie) -> Slab { Slab { area, corner, lie } }
 
-// The walls run left, front, right and back across the sheet, and the tab is glued inside the left.
+// The width of a tab that's glued inside a wall as wide as this. In four pieces there's one at each
+// end of that wall, and if they'd touch, they stop one thickness apart.
+fn Carton.tab_width(self, wall: Int) -> Int {
+  usual = min(longest_glue_tab, wall * 2 / 3)
+  if @split == :four and 2 * usual >= wall { (wall - @thickness) / 2 } else { usual }
+}
+
+// What a seam does to a corner: how far its tab's crease is set in, and how far its walls are apart
+// on the sheet. Both are zero if this carton hasn't that tab.
+fn Carton.seam(self, tab: Panel, tab_width: Int) -> (Int, Int) {
+  if @split.has(tab) { (@thickness, tab_width + between_pieces) } else { (0, 0) }
+}
+
+// The walls run left, front, right and back across the sheet. The tabs hang from the front and the
+// back, and are glued inside the left and the right.
 fn Carton.tuck_slab(self, panel: Panel) -> Slab {
   (size, card) = (@creased(), @thickness)
   (w, h, d) = (size.x, size.y, size.z)
-  (side_height, lid_depth, back_left) = (h - 2 * card, d - card, w + d)
-  glue = min(longest_glue_tab, d * 2 / 3)
-  (tuck, tuck_width) = (min(longest_tuck, h / 3), w - 3 * card)
+  (glue, tab_height) = (@tab_width(d), h - 4 * card)
+  (second_inset, second_gap) = @seam(:second_tab, glue)
+  (third_inset, third_gap) = @seam(:third_tab, glue)
+  (fourth_inset, fourth_gap) = @seam(:fourth_tab, glue)
+  (front_width, back_width) = (w - second_inset - third_inset, w - card - fourth_inset)
+  (left_x, right_x) = (-third_gap - d, front_width + second_gap)
+  (back_x, back_end) = (right_x + d + fourth_gap, w - fourth_inset)
+  (side_height, lid_depth) = (h - 2 * card, d - card)
+  (tuck, tuck_width) = (min(longest_tuck, h / 3), w - 3 * card - second_inset)
   (dust, dust_width) = (min(w / 2 - card, (d + tuck) / 2), d - 4 * card)
 
   front = Lie { across: :right, down: :down, inward: :back }
@@ -144,61 +202,82 @@ fn Carton.tuck_slab(self, panel: Panel) -> Slab {
   (top, bottom) = (back.folded_at(:top), front.folded_at(:bottom))
 
   match panel {
-    :front => slab(rect(0, 0, w, h), point3(0, 0, 0), front)
-    :left => slab(rect(-d, card, d, side_height), point3(0, card, d), left)
-    :right => slab(rect(w, card, d, side_height), point3(w, card, 0), right)
-    :back => slab(rect(back_left, 0, w - card, h), point3(w, 0, d), back)
-    :top => slab(rect(back_left, -lid_depth, w - card, lid_depth), point3(w, 0, card), top)
-    :bottom => slab(rect(0, h, w, lid_depth), point3(0, h, 0), bottom)
+    :front => slab(rect(0, 0, front_width, h), point3(third_inset, 0, 0), front)
+    :left => slab(rect(left_x, card, d, side_height), point3(0, card, d), left)
+    :right => slab(rect(right_x, card, d, side_height), point3(w, card, 0), right)
+    :back => slab(rect(back_x, 0, back_width, h), point3(back_end, 0, d), back)
+    :top => slab(rect(back_x, -lid_depth, back_width, lid_depth), point3(back_end, 0, card), top)
+    :bottom => slab(rect(0, h, front_width, lid_depth), point3(third_inset, h, 0), bottom)
     :glue_tab => {
-      area = rect(back_left + w - card, 2 * card, glue, h - 4 * card)
+      area = rect(back_x + back_width, 2 * card, glue, tab_height)
       slab(area, point3(card, 2 * card, d), back.folded_at(:right))
     }
+    :second_tab => {
+      area = rect(front_width, 2 * card, glue, tab_height)
+      slab(area, point3(w - card, 2 * card, 0), front.folded_at(:right))
+    }
+    :third_tab => {
+      area = rect(-glue, 2 * card, glue, tab_height)
+      slab(area, point3(card, 2 * card, glue), front.folded_at(:left))
+    }
+    :fourth_tab => {
+      area = rect(back_x - glue, 2 * card, glue, tab_height)
+      slab(area, point3(w - card, 2 * card, d - glue), back.folded_at(:left))
+    }
     :top_tuck => {
-      area = rect(back_left + card, -lid_depth - tuck, tuck_width, tuck)
-      slab(area, point3(w - card, tuck, card), top.folded_at(:top))
+      start = 2 * card + tuck_width
+      area = rect(back_x + back_end - start, -lid_depth - tuck, tuck_width, tuck)
+      slab(area, point3(start, tuck, card), top.folded_at(:top))
     }
     :bottom_tuck => {
-      area = rect(2 * card, h + lid_depth, tuck_width, tuck)
+      area = rect(2 * card - third_inset, h + lid_depth, tuck_width, tuck)
       slab(area, point3(2 * card, h, lid_depth), bottom.folded_at(:bottom))
     }
     :top_left_dust => {
-      area = rect(2 * card - d, card - dust, dust_width, dust)
+      area = rect(left_x + 2 * card, card - dust, dust_width, dust)
       slab(area, point3(dust, card, d - 2 * card), left.folded_at(:top))
     }
     :bottom_left_dust => {
-      area = rect(2 * card - d, h - card, dust_width, dust)
+      area = rect(left_x + 2 * card, h - card, dust_width, dust)
       slab(area, point3(0, h - card, d - 2 * card), left.folded_at(:bottom))
     }
     :top_right_dust => {
-      area = rect(w + 2 * card, card - dust, dust_width, dust)
+      area = rect(right_x + 2 * card, card - dust, dust_width, dust)
       slab(area, point3(w - dust, card, 2 * card), right.folded_at(:top))
     }
     :bottom_right_dust => {
-      area = rect(w + 2 * card, h - card, dust_width, dust)
+      area = rect(right_x + 2 * card, h - card, dust_width, dust)
       slab(area, point3(w, h - card, 2 * card), right.folded_at(:bottom))
     }
   }
 }
 
-// The walls run back, top, front and bottom across the sheet, so the box lies on its side. The tab
-// is glued inside the back.
+// The walls run back, top, front and bottom across the sheet, so the box lies on its side. The tabs
+// hang from the top and the bottom, and are glued inside the front and the back.
 fn Carton.sleeve_slab(self, panel: Panel) -> Slab {
   require Style.sleeve.has(panel)
 
   (size, card) = (@creased(), @thickness)
   (w, h, d) = (size.x, size.y, size.z)
+  glue = @tab_width(h)
+  (second_inset, second_gap) = @seam(:second_tab, glue)
+  (third_inset, third_gap) = @seam(:third_tab, glue)
+  (fourth_inset, fourth_gap) = @seam(:fourth_tab, glue)
+  (top_depth, bottom_depth) = (d - second_inset - fourth_inset, d - card - third_inset)
+  (top_x, bottom_x) = (-second_gap - top_depth, h + third_gap)
+
   front = Lie { across: :down, down: :left, inward: :back }
   (top, bottom) = (front.folded_at(:left), front.folded_at(:right))
+  back = top.folded_at(:left)
 
   match panel {
     :front => slab(rect(0, 0, h, w), point3(w, 0, 0), front)
-    :top => slab(rect(-d, 0, d, w), point3(w, 0, d), top)
-    :back => slab(rect(-d - h, 0, h, w), point3(w, h, d), top.folded_at(:left))
-    :bottom => slab(rect(h, 0, d - card, w), point3(w, h, 0), bottom)
-    else => {
-      area = rect(h + d - card, 0, min(longest_glue_tab, h * 2 / 3), w)
-      slab(area, point3(w, h, d - card), bottom.folded_at(:right))
-    }
+    :top => slab(rect(top_x, 0, top_depth, w), point3(w, 0, d - fourth_inset), top)
+    :back => slab(rect(top_x - fourth_gap - h, 0, h, w), point3(w, h, d), back)
+    :bottom => slab(rect(bottom_x, 0, bottom_depth, w), point3(w, h, third_inset), bottom)
+    :second_tab => slab(rect(top_x + top_depth, 0, glue, w), point3(w, 0, card), front)
+    :third_tab => slab(rect(bottom_x - glue, 0, glue, w), point3(w, h - glue, card), front)
+    :fourth_tab => slab(rect(top_x - glue, 0, glue, w), point3(w, glue, d - card), back)
+    else => slab(rect(bottom_x + bottom_depth, 0, glue, w), point3(w, h, d - card), back)
   }
 }

@@ -24,3 +24,33 @@ test "a sleeve has no card at its ends" {
 test "the far corner of the back folds round to the left wall" {
   expect gadget(:tuck).slab(:back).fold(point(159_000, 0)) == point3(500, 0, 33_500)
 }
+
+fn faces_by_piece(carton: Carton) -> List<Text> {
+  carton.pieces()
+    .map(piece => carton.panels_on(piece).filter_map(panel => panel.face()?.name).join(" "))
+}
+
+test "the pieces are numbered round the box, and lids stay on their walls" {
+  expect faces_by_piece(gadget(:tuck, :two)) == ["front left bottom", "right back top"]
+  expect faces_by_piece(gadget(:tuck, :four)) == ["front bottom", "right", "back top", "left"]
+  expect faces_by_piece(gadget(:sleeve, :two)) == ["front bottom", "back top"]
+  expect faces_by_piece(gadget(:sleeve, :four)) == ["front", "bottom", "back", "top"]
+}
+
+test "a box in pieces grows outward by one layer of card" {
+  split = each(Split.two, :four)
+  expect gadget(:tuck, split).outside() == point3(64_000, 94_000, 34_000)
+  expect gadget(:sleeve, split).outside() == point3(62_000, 93_000, 34_000)
+}
+
+fn tab_widths(carton: Carton) -> List<Int> {
+  carton.panels().filter(panel => panel.is_tab()).map(tab => carton.area(tab).width())
+}
+
+test "tabs are narrowed only where two would touch" {
+  // The side walls are 3.5 mm wider than the product is deep.
+  expect tab_widths(Carton { ..gadget(:tuck, :four), depth: 24_510 }) == [14_000; 4]
+  expect tab_widths(Carton { ..gadget(:tuck, :four), depth: 24_500 }) == [13_750; 4]
+  expect tab_widths(Carton { ..gadget(:tuck, :two), depth: 11_500 }) == [10_000; 2]
+  expect tab_widths(Carton { ..gadget(:sleeve, :four), height: 12_500 }) == [7250; 4]
+}

@@ -8,7 +8,7 @@ import ../geometry/solid { Direction, Point3, point3 }
 // A panel stays joined to its parent all along their crease, and turns a right angle toward the
 // parent's plain side.
 pub proof fn folds_on_its_crease(carton: Carton, panel: Panel, hinge: Hinge, at: Point) {
-  require carton.style.hinge(panel) == hinge
+  require carton.hinge(panel) == hinge
 
   spec (child, parent) = (carton.slab(panel), carton.slab(hinge.parent))
   spec crease = carton.crease(panel, hinge)
@@ -22,16 +22,23 @@ pub proof fn folds_on_its_crease(carton: Carton, panel: Panel, hinge: Hinge, at:
   claim child.lie.toward(hinge.side) == parent.lie.inward
 }
 
-// So that covers every panel but the front, which stays where it is.
-claim every style: Style {
-  every panel: Panel {
-    (style.hinge(panel) is not none) == (style.has(panel) and panel != :front)
+// So that covers every panel but one wall of each piece, and no crease joins two pieces.
+pub proof fn hangs_together(carton: Carton, panel: Panel, other: Panel) {
+  require carton.has(panel) and carton.has(other)
+  claim carton.hinge(:front) is none
+  claim if carton.hinge(panel) is some(hinge) {
+    carton.has(hinge.parent) and carton.piece_of(hinge.parent) == carton.piece_of(panel)
+  }
+
+  claim if carton.hinge(panel) is none and carton.hinge(other) is none {
+    panel.face() is not none
+      and (panel == other) == (carton.piece_of(panel) == carton.piece_of(other))
   }
 }
 
 // No slab is mirrored: its print is on the side that faces away from `inward`.
 pub proof fn keeps_its_print_side(carton: Carton, panel: Panel) {
-  require carton.style.has(panel)
+  require carton.has(panel)
 
   spec lie = carton.slab(panel).lie
   claim is_right_handed(lie.across, lie.down, lie.inward)
@@ -46,7 +53,7 @@ pub spec fn is_right_handed(first: Direction, second: Direction, third: Directio
 
 // The pattern can be cut from one sheet: every panel has some size, and none overlaps another.
 pub proof fn lies_flat(carton: Carton, panel: Panel, other: Panel) {
-  require carton.style.has(panel) and carton.style.has(other)
+  require carton.has(panel) and carton.has(other)
   claim carton.area(panel).width() > 0 and carton.area(panel).height() > 0
   claim panel == other or not carton.area(panel).overlaps(carton.area(other))
 }
@@ -54,7 +61,7 @@ pub proof fn lies_flat(carton: Carton, panel: Panel, other: Panel) {
 // Every bit of card, flaps included and through its whole thickness, keeps the allowance from the
 // product. `sunk` is how far the bit is from the middle of the card.
 pub proof fn clears_the_product(carton: Carton, panel: Panel, at: Point, sunk: Int) {
-  require carton.style.has(panel) and carton.area(panel).has(at)
+  require carton.has(panel) and carton.area(panel).has(at)
   require -carton.thickness <= 2 * sunk <= carton.thickness
 
   spec (product, gap) = (carton.product(), carton.allowance)
@@ -96,7 +103,7 @@ pub proof fn covers_the_product(carton: Carton, face: Face, spot: Point3) {
 
 // A face shows its print to the outside, and no card is ever in front of it. So nothing hides it.
 pub proof fn shows_its_faces(carton: Carton, face: Face, other: Panel, at: Point) {
-  require carton.style.has(face.panel()) and carton.style.has(other)
+  require carton.style.has(face.panel()) and carton.has(other)
   require carton.area(other).has(at)
 
   spec wall = carton.slab(face.panel())
@@ -104,12 +111,12 @@ pub proof fn shows_its_faces(carton: Carton, face: Face, other: Panel, at: Point
   claim carton.slab(other).fold(at).reach(face.outward) <= wall.corner.reach(face.outward)
 }
 
-// The glue tab lies against the inside of a wall, exactly one thickness in, and within its edges.
-pub proof fn can_be_glued(carton: Carton, at: Point) {
-  require carton.area(:glue_tab).has(at)
+// Every tab lies against the inside of its wall, exactly one thickness in, and within its edges.
+pub proof fn can_be_glued(carton: Carton, panel: Panel, over: Panel, at: Point) {
+  require carton.has(panel) and carton.style.wall_over(panel) == over
+  require carton.area(panel).has(at)
 
-  spec wall = carton.slab(if carton.style == :tuck { :left } else { :back })
-  spec tab = carton.slab(:glue_tab)
+  spec (tab, wall) = (carton.slab(panel), carton.slab(over))
   claim tab.lie.inward == wall.lie.inward
   claim is_on(wall, tab.fold(at).moved(wall.lie.inward, -carton.thickness))
 }
@@ -123,7 +130,7 @@ spec fn is_on(slab: Slab, spot: Point3) -> Bool {
 
 // The box can be closed: two panels never want the same place, except at their very edges.
 pub proof fn closes(carton: Carton, panel: Panel, other: Panel, at: Point) {
-  require carton.style.has(panel) and carton.style.has(other) and panel != other
+  require carton.has(panel) and carton.has(other) and panel != other
   require carton.area(panel).grown(-1).has(at)
   claim not is_on(carton.slab(other), carton.slab(panel).fold(at))
 }

@@ -11,41 +11,42 @@ pub table Marking | label: Str | color: Literal {
   glue            | "Glue"     | "#00a651"
 }
 
-pub fn marking(carton: Carton, kind: Marking) -> Shape {
+pub fn marking(carton: Carton, piece: Int, kind: Marking) -> Shape {
+  require 1 <= piece <= carton.split.count
+
   // The creases are the very hinges that carton_rules folds on, and there are no others.
   claim if kind == :crease {
-    result == Panel.all.flat_map(panel => hinge_line(carton, panel))
+    result == carton.panels_on(piece).flat_map(panel => hinge_line(carton, panel))
   }
 
   match kind {
-    :cut => cut_line(carton)
-    :crease => creases(carton)
-    :glue => polygon(glue_patch(carton).corners())
+    :cut => cut_line(carton, piece)
+    :crease => creases(carton, piece)
+    :glue => carton.tabs_on(piece).flat_map(tab => polygon(glue_patch(carton, tab).corners()))
   }
 }
 
 // One panel's own outline.
 pub fn outline(carton: Carton, panel: Panel) -> Shape {
-  if panel.face() is none and carton.style.hinge(panel) is some(hinge) {
+  if panel.face() is none and carton.hinge(panel) is some(hinge) {
     closed(flap_edge(carton, panel, hinge.side))
   } else {
     polygon(carton.area(panel).corners())
   }
 }
 
-// The whole pattern is a single closed cut, so a knife never has to be lifted.
-fn cut_line(carton: Carton) -> Shape {
+// Each piece is a single closed cut, so a knife never has to be lifted.
+fn cut_line(carton: Carton, piece: Int) -> Shape {
   var steps = List<Step>()
-  for side in Side.all { steps.append(walk_side(carton, :front, side)) }
+  for side in Side.all { steps.append(walk_side(carton, carton.anchor(piece), side)) }
   closed(steps)
 }
 
 // Goes clockwise along one side of a face, and round whatever hangs from that side.
 fn walk_side(carton: Carton, face: Panel, side: Side) -> Shape {
   var steps: List<Step> = [:line(first_corner(carton.area(face), side))]
-  child = Panel.all.first_where(
-    panel => carton.style.hinge(panel) == panels.Hinge { parent: face, side }
-  ) else return steps
+  child = Panel.all.first_where(panel => carton.hinge(panel) == panels.Hinge { parent: face, side })
+    else return steps
 
   if child.face() is none { return steps + flap_edge(carton, child, side) }
   for next in [side.turned(:left), side, side.clockwise()] {
@@ -115,17 +116,18 @@ fn taper_of(length: Int, depth: Int) -> Int { min(depth / 4, length / 6) }
 
 // A panel's hinge, from one end to the other.
 spec fn hinge_line(carton: Carton, panel: Panel) -> [Step] {
-  hinge = carton.style.hinge(panel) else return []
+  hinge = carton.hinge(panel) else return []
   edge = carton.crease(panel, hinge)
   [Step.move(Point { x: edge.left, y: edge.top }), :line(Point { x: edge.right, y: edge.bottom })]
 }
 
-fn creases(carton: Carton) -> Shape {
-  claim result == Panel.all.flat_map(panel => hinge_line(carton, panel))
+fn creases(carton: Carton, piece: Int) -> Shape {
+  claim result == carton.panels_on(piece).flat_map(panel => hinge_line(carton, panel))
 
   var lines = List<Step>()
-  for panel in Panel.all {
-    hinge = carton.style.hinge(panel) else continue
+  panels_here = carton.panels_on(piece)
+  for panel in panels_here {
+    hinge = carton.hinge(panel) else continue
     crease = carton.crease(panel, hinge)
     lines.extend([:move(point(crease.left, crease.top)), :line(point(crease.right, crease.bottom))])
   }
@@ -134,9 +136,11 @@ fn creases(carton: Carton) -> Shape {
 }
 
 // Glue stays 2 mm from the tab's edges, where it would squeeze out, and where the color bleeds over
-// the crease. In both styles the tab hangs from the right of its parent.
-pub fn glue_patch(carton: Carton) -> Rect {
-  tab = carton.area(:glue_tab)
-  taper = taper_of(tab.height(), tab.width())
-  Rect { ..tab, top: tab.top + taper, bottom: tab.bottom - taper }.grown(-2 * mm)
+// the crease. Every tab hangs from the left or the right of its parent.
+pub fn glue_patch(carton: Carton, tab: Panel) -> Rect {
+  require carton.has(tab)
+
+  area = carton.area(tab)
+  taper = taper_of(area.height(), area.width())
+  Rect { ..area, top: area.top + taper, bottom: area.bottom - taper }.grown(-2 * mm)
 }

@@ -1,19 +1,20 @@
-import ../folded_sheet { FoldedSheet }
 import ../geometry/solid { point3 }
 import ../geometry/shape { svg_path }
+import ../glued_box { GluedBox, Lines }
 import ../helpers { covers, gadget, segments }
 
 test "a sleeve's markings are where a ruler says they should be" {
   sleeve = gadget(:sleeve)
-  expect svg_path(marking(sleeve, :cut))
+  expect svg_path(marking(sleeve, 1, :cut))
     == "M0 0L92.5 0L125 0L139 3.5L139 58.5L125 62L92.5 62L0 62L-33 62L-125.5 62L-125.5 0L-33 0L0 0Z"
-  expect svg_path(marking(sleeve, :crease)) == "M-33 0L-33 62M0 0L0 62M92.5 0L92.5 62M125 0L125 62"
-  expect svg_path(marking(sleeve, :glue)) == "M127 5.5L137 5.5L137 56.5L127 56.5Z"
+  expect svg_path(marking(sleeve, 1, :crease))
+    == "M-33 0L-33 62M0 0L0 62M92.5 0L92.5 62M125 0L125 62"
+  expect svg_path(marking(sleeve, 1, :glue)) == "M127 5.5L137 5.5L137 56.5L127 56.5Z"
 }
 
 test "so are a tuck box's creases and its glue" {
   tuck = gadget(:tuck)
-  expect svg_path(marking(tuck, :crease))
+  expect svg_path(marking(tuck, 1, :crease))
     == [
       "M63 0.5L63 93",  // The right wall, the back and the left wall.
       "M96.5 0.5L96.5 93",
@@ -28,17 +29,23 @@ test "so are a tuck box's creases and its glue" {
       "M-32.5 93L-1 93",
       "M64 93L95.5 93",
     ].join("")
-  expect svg_path(marking(tuck, :glue)) == "M161 6.5L171 6.5L171 87L161 87Z"
+  expect svg_path(marking(tuck, 1, :glue)) == "M161 6.5L171 6.5L171 87L161 87Z"
 }
 
-fn folded(carton: Carton) -> FoldedSheet {
-  FoldedSheet(marking(carton, :cut), marking(carton, :crease), point(mm, mm))
+fn folded(carton: Carton) -> GluedBox {
+  pieces = carton.pieces().map(piece => Lines {
+    cut: marking(carton, piece, :cut),
+    creases: marking(carton, piece, :crease),
+    glue: marking(carton, piece, :glue),
+  })
+
+  GluedBox(pieces, point(mm, mm), carton.thickness)
 }
 
-test "the box that's folded from the lines alone clears the product by the allowance" (
+test "the box that's folded and glued from the lines alone clears the product by the allowance" (
   carton: Carton,
 ) {
-  (outside, inside) = folded(carton).measure(carton.thickness)
+  (outside, inside) = folded(carton).measure()
   gaps = 2 * carton.allowance
 
   // A sleeve lies on its side on the sheet.
@@ -53,20 +60,22 @@ test "the box that's folded from the lines alone clears the product by the allow
 }
 
 test "that box has each panel where the proofs put it" (carton: Carton) {
-  (sheet, front) = (folded(carton), carton.slab(:front))
-  for panel in carton.style.panels() {
+  (box, front) = (folded(carton), carton.slab(:front))
+  for panel in carton.panels() {
     for corner in carton.area(panel).corners() {
-      at = sheet.carry(corner, carton.area(panel).center())
+      at = box.carry(carton.piece_of(panel), corner, carton.area(panel).center())
       expect front.fold(point(at.x, at.y)).moved(:back, at.z) == carton.slab(panel).fold(corner)
     }
   }
 }
 
-test "the cut is one closed line round all the panels and nothing else" (carton: Carton) {
-  cut = marking(carton, :cut)
-  expect cut.count(step => step is :move(_)) == 1 and cut.last() == Step.close
-  expect double_area(cut) == carton.style.panels().sum(panel => double_area(outline(carton, panel)))
-  for panel in carton.style.panels() { expect covers(cut, carton.area(panel).center()) }
+test "a piece's cut is one closed line round its panels and nothing else" (carton: Carton) {
+  for piece in carton.pieces() {
+    (cut, own) = (marking(carton, piece, :cut), carton.panels_on(piece))
+    expect cut.count(step => step is :move(_)) == 1 and cut.last() == Step.close
+    expect double_area(cut) == own.sum(panel => double_area(outline(carton, panel)))
+    expect carton.panels().filter(panel => covers(cut, carton.area(panel).center())) == own
+  }
 }
 
 fn double_area(shape: [Step]) -> Int {
@@ -74,22 +83,33 @@ fn double_area(shape: [Step]) -> Int {
 }
 
 test "a flap's outline stays in the room that the proofs give it" (carton: Carton) {
-  for panel in carton.style.panels() {
+  for panel in carton.panels() {
     expect outline(carton, panel).all(step => step.is_in(carton.area(panel)))
   }
 }
 
 test "every crease has card on both sides, and is never cut" (carton: Carton) {
-  (cut, lines) = (marking(carton, :cut), segments(marking(carton, :crease)))
-  expect lines.size == if carton.style == :tuck { 12 } else { 4 }
-  for (from, to) in lines {
-    middle = point((from.x + to.x) / 2, (from.y + to.y) / 2)
-    expect plane.rect(middle.x, middle.y, 0, 0).grown(50).corners().all(at => covers(cut, at))
+  var count = 0
+  for piece in carton.pieces() {
+    cut = marking(carton, piece, :cut)
+    for (from, to) in segments(marking(carton, piece, :crease)) {
+      middle = point((from.x + to.x) / 2, (from.y + to.y) / 2)
+      expect plane.rect(middle.x, middle.y, 0, 0).grown(50).corners().all(at => covers(cut, at))
+      count += 1
+    }
   }
+
+  // A seam takes away a crease between walls, and adds one for its tab.
+  expect count == if carton.style == :tuck { 12 } else { 4 }
 }
 
-test "glue goes only on the tab" (carton: Carton) {
-  patch = marking(carton, :glue)
-  expect double_area(patch) > 0
-  for (corner, _) in segments(patch) { expect covers(outline(carton, :glue_tab), corner) }
+test "glue goes on every tab, and only there" (carton: Carton) {
+  for piece in carton.pieces() {
+    (patches, tabs) = (marking(carton, piece, :glue).chunks(5).list(), carton.tabs_on(piece))
+    expect patches.size == tabs.size
+    for i, patch in patches {
+      expect double_area(patch) > 0
+      for (corner, _) in segments(patch) { expect covers(outline(carton, tabs[i]), corner) }
+    }
+  }
 }

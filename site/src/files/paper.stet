@@ -21,13 +21,13 @@ pub fn fitted_page(carton: Carton) -> Rect { carton.bounds().grown(bleed + margi
 
 // No panel runs off that page, or off any paper that's offered, and 7 mm are left round each one.
 pub proof fn holds_the_pattern(carton: Carton, paper: Paper?, panel: Panel) {
-  require carton.style.has(panel)
+  require carton.has(panel)
 
   spec (page, area) = (paper?.page(carton) else fitted_page(carton), carton.area(panel))
   claim page.left + 7 * mm <= area.left and area.right <= page.right - 7 * mm
   claim page.top + 7 * mm <= area.top and area.bottom <= page.bottom - 7 * mm
 
-  prove carton.style.panels().has(panel)
+  prove carton.panels().has(panel)
   prove carton.bounds().joined(area) == carton.bounds()
 }
 

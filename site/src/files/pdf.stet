@@ -106,7 +106,7 @@ fn filled(inks: [Ink]) -> Text {
 fn stroked(design: Design, marking: Marking, page: Rect) -> Text {
   dashes = if marking == :crease { "[2 1] 0 d" } else { "[] 0 d" }
   pen = "/Overprint gs /{marking.label} CS 1 SCN 0.2 w {dashes}"
-  layer(1 + Int(marking), page, "{pen}\n{path(die.marking(design.carton(), marking))}S\n")
+  layer(1 + Int(marking), page, "{pen}\n{path(die.marking(design.carton(), 1, marking))}S\n")
 }
 
 fn channels(color: Color) -> Text {

@@ -44,7 +44,7 @@ test "a printer puts every shape of any design where the flat pattern has it" (
   paper: Paper,
   marks_each_page: Bool,
 ) {
-  page = paper.page(order.sizing.carton()) else fitted_page(order.sizing.carton())
+  page = paper.page(order.sizing.carton(:one)) else fitted_page(order.sizing.carton(:one))
   expect_true_pages(order.design(), page, marks_each_page)
 }
 

@@ -8,10 +8,10 @@ import ../art/serials { Run }
 import ../art/stripes { Stripe }
 import ../box/carton { Carton, Sizing }
 import ../box/die { Marking }
-import ../folded_sheet { FoldedSheet }
 import ../geometry/plane { Point, Rect, mm, point }
 import ../geometry/shape { Shape, Step }
 import ../geometry/solid { Point3 }
+import ../glued_box { GluedBox, Lines }
 import ../scanner { scan }
 
 // A marking is a line, and has no `fill`.
@@ -62,7 +62,7 @@ pub fn artwork(design: Design, serial: Str) -> List<Painted> {
 
 pub fn markings(carton: Carton) -> List<Painted> {
   [("Cut", Marking.cut), ("Crease", Marking.crease), ("Glue", Marking.glue)].map(
-    ((layer, kind)) => Painted { layer, fill: none, shape: die.marking(carton, kind) }
+    ((layer, kind)) => Painted { layer, fill: none, shape: die.marking(carton, 1, kind) }
   )
 }
 
@@ -106,5 +106,6 @@ pub fn Printout.scans(self, page: Rect, design: Design, serial: Str) -> List<Tex
 // The room inside the box that's cut, creased and folded from this printout.
 pub fn Printout.room_inside(self, page: Rect, thickness: Int) -> Point3 {
   lines = Map.of(@on_sheet(page), it => (it.layer, it.shape))
-  FoldedSheet(lines["Cut"], lines["Crease"], point(mm, mm)).measure(thickness).1
+  piece = Lines { cut: lines["Cut"], creases: lines["Crease"], glue: lines["Glue"] }
+  GluedBox([piece], point(mm, mm), thickness).measure().1
 }

@@ -60,7 +60,7 @@ fn filled(inks: [Ink]) -> Html {
 
 // Lines are solid, since a cutting machine would take the dashes of a crease for perforations.
 fn marking_layer(design: Design, marking: Marking) -> Html {
-  outline = svg_path(die.marking(design.carton(), marking))
+  outline = svg_path(die.marking(design.carton(), 1, marking))
   line: Html = "<path fill='none' stroke='{marking.color}' stroke-width='0.2' d='{outline}'/>"
   layer(marking.label, line)
 }

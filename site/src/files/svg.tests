@@ -64,7 +64,7 @@ test "the files have every shape of any design where the flat pattern has it" (
   paper: Paper,
   marks_each_box: Bool,
 ) {
-  page = paper.page(order.sizing.carton()) else fitted_page(order.sizing.carton())
+  page = paper.page(order.sizing.carton(:one)) else fitted_page(order.sizing.carton(:one))
   expect_true_files(order.design(), page, marks_each_box)
 }
 

@@ -1,10 +1,10 @@
 // Folds the flat sheet by any amount, one hinge at a time, for the model. It knows only the flat
-// pattern and its hinges, so the model shows what a real sheet would do.
+// pattern, its hinges and where its seams meet, so the model shows what a real sheet would do.
 import vectors { Vec3, vec3 }
 import extra/space { Affine, Mat3 }
-import ../box/carton { Carton }
+import ../box/carton { Carton, Slab }
 import ../box/panels { Panel, Style }
-import ../geometry/plane { Point, Side }
+import ../geometry/plane { Point, Side, point }
 import ../geometry/solid { Direction, Lie, Point3, point3 }
 
 pub type Vector = Vec3<F64>
@@ -31,17 +31,32 @@ pub fn lying(lie: Lie, corner: Point3) -> Pose {
 
 // Takes a panel's points from the sheet into space. `folded` runs from 0 for flat to 1 for closed.
 pub fn pose(carton: Carton, panel: Panel, folded: F64) -> Pose {
-  hinge = carton.style.hinge(panel) else {
+  hinge = carton.style.joint(panel) else {
     front = carton.slab(:front)
     return lying(front.lie, front.corner)
   }
 
-  pivot = on_sheet(carton.crease(panel, hinge).center())
-  swing = turn(hinge_axis(hinge.side), angle(carton.style, panel, folded))
+  degrees = angle(carton.style, panel, folded)
+  (pivot, held) = if carton.hinge(panel) is none {
+    // A piece slides up to its neighbor as it turns, so the two lie apart when they're flat.
+    (own, parent) = (carton.slab(panel), carton.slab(hinge.parent))
+    (start, end) = (meeting(parent, own), meeting(own, parent))
+    (start, start + (end - start).scale(degrees / 90.0))
+  } else {
+    crease = on_sheet(carton.crease(panel, hinge).center())
+    (crease, crease)
+  }
+
   pose(carton, hinge.parent, folded)
     .times(shift(pivot))
-    .times(swing)
-    .times(shift(pivot.scale(-1.0)))
+    .times(turn(hinge_axis(hinge.side), degrees))
+    .times(shift(held.scale(-1.0)))
+}
+
+// How far across the sheet a wall would meet the next one, if it ran right to their corner.
+fn meeting(wall: Slab, next: Slab) -> Vector {
+  across = next.corner.reach(wall.lie.across) - wall.corner.reach(wall.lie.across)
+  on_sheet(point(wall.area.left + across, 0))
 }
 
 table hinge_axis(side: Side) -> Direction {
@@ -52,11 +67,11 @@ table hinge_axis(side: Side) -> Direction {
 }
 
 fn angle(style: Style, panel: Panel, folded: F64) -> F64 {
-  (start, end) = timing(style, panel)
+  (start, end) = timing(style, if panel.is_tab() { :glue_tab } else { panel })
   progress = eased(((folded - start) / (end - start)).clamp(0.0, 1.0))
 
   // A tuck flap is bent further while its lid is ajar, so that it slips in behind the wall.
-  if panel is :top_tuck | :bottom_tuck and style.hinge(panel) is some(hinge) {
+  if panel is :top_tuck | :bottom_tuck and style.joint(panel) is some(hinge) {
     return progress * (90.0 + min(90.0 - angle(style, hinge.parent, folded), 40.0))
   }
 
@@ -83,7 +98,7 @@ table timing(style: Style, panel: Panel) -> (F64, F64) {
 pub fn eased(progress: F64) -> F64 { progress * progress * (3.0 - 2.0 * progress) }
 
 test "the closed model is the box that the proofs are about" (carton: Carton) {
-  for panel in carton.style.panels() {
+  for panel in carton.panels() {
     for corner in carton.area(panel).corners() {
       folded = pose(carton, panel, 1.0).transform_point(on_sheet(corner))
       expect (folded - vector(carton.slab(panel).fold(corner))).length() < 0.01
@@ -91,9 +106,11 @@ test "the closed model is the box that the proofs are about" (carton: Carton) {
   }
 }
 
-test "the open model is flat" (carton: Carton) {
-  for panel in carton.style.panels() {
-    expect pose(carton, panel, 0.0).transform_point(on_sheet(carton.area(panel).center())).z.abs()
-      < 0.01
+test "the open model is the flat pattern, with its pieces apart" (carton: Carton) {
+  for panel in carton.panels() {
+    for corner in carton.area(panel).corners() {
+      open = pose(carton, panel, 0.0).transform_point(on_sheet(corner))
+      expect (open - vector(carton.slab(:front).fold(corner))).length() < 0.01
+    }
   }
 }

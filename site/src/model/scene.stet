@@ -38,7 +38,7 @@ pub data Scene { carton: Carton, folded: F64, lens: Pose }
 
 // The box is centered and fills the stage, however far it's folded.
 pub fn Scene.new(carton: Carton, camera: Camera) -> Scene {
-  corners = carton.style.panels().flat_map(panel => {
+  corners = carton.panels().flat_map(panel => {
     pose = folding.pose(carton, panel, camera.folded)
     carton.area(panel).corners().map(corner => pose.transform_point(on_sheet(corner)))
   })
@@ -114,7 +114,7 @@ pub fn Hit.face(self) -> Face? {
 // The nearest card at a point of the stage.
 pub fn Scene.pick(self, x: F64, y: F64) -> Hit? {
   var nearest: Hit? = none, least = F64.infinity()
-  for panel in @carton.style.panels() {
+  for panel in @carton.panels() {
     plate = @plate(panel)
     (at, distance) = plate.point_under(x, y) else continue
     if plate.area.has(at) and distance < least {

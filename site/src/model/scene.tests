@@ -40,7 +40,7 @@ test "the box stays on the stage as it turns and folds" (
 ) {
   scene =
     Scene(carton, Camera { yaw: F64(yaw) * 1.5, pitch: F64(pitch), folded: F64(folded) / 255.0 })
-  for panel in carton.style.panels() {
+  for panel in carton.panels() {
     for corner in carton.area(panel).corners() {
       (x, y) = scene.plate(panel).project(corner)
       expect x.hypot(y) < 50.0

@@ -18,7 +18,7 @@ pub view Model() {
 
   <div class="eye" style.perspective="{eye_distance}cqmin" aria-hidden="true">
     <div class="space">
-      for panel in studio.carton.style.panels() { <Card panel={panel}/> }
+      for panel in studio.carton.panels() { <Card panel={panel}/> }
       for face in Face.all if @shows_product {
         <Placed plate={viewer.scene.product_plate(face)}><div class="product"></div></Placed>
       }

@@ -15,7 +15,7 @@ test "each panel of the model has the blocks that the flat pattern has there, an
 
     // The sheet has two coats of a background and two stripes under its blocks.
     on_sheet = shown_artwork(tab, "#sheet", ".backdrop")[6..]
-    for panel in style.panels() {
+    for panel in design.carton().panels() {
       area = design.carton().area(panel)
       ground = coat(design.carton(), design.scheme, design.stripes, [panel], mm)
       blocks = on_sheet.filter(it => area.overlaps(around(it.shape.filter_map(step => step.end()))))

@@ -29,7 +29,7 @@ pub view Pattern() {
           role="img"
           aria-label="The unfolded box"
         >
-          <path class="card" d={svg_path(die.marking(studio.carton, :cut))}/>
+          <path class="card" d={marking_path(:cut)}/>
           if @shows_artwork {
             <g class="backdrop"><Inks inks={@ground}/></g>
             for block in dragging.preview.blocks_in_order() { <PrintedBlock block={block}/> }
@@ -37,11 +37,7 @@ pub view Pattern() {
             <PanelNames/>
           }
           for marking in Marking.all if not @hidden.has(marking) {
-            <path
-              class="marking {marking.name}"
-              stroke={marking.color}
-              d={svg_path(die.marking(studio.carton, marking))}
-            />
+            <path class="marking {marking.name}" stroke={marking.color} d={marking_path(marking)}/>
           }
         </svg>
       </Zoomable>
@@ -63,9 +59,13 @@ pub view Pattern() {
   </section>
 }
 
+fn marking_path(kind: Marking) -> Text {
+  svg_path(studio.carton.pieces().flat_map(piece => die.marking(studio.carton, piece, kind)))
+}
+
 // With the artwork hidden, each panel shows its name and its size.
 view PanelNames() {
-  for panel in studio.carton.style.panels() {
+  for panel in studio.carton.panels() {
     area = studio.carton.area(panel)
     (width, height) = (F64(area.width()) / 1000.0, F64(area.height()) / 1000.0)
     (x, y) = (F64(area.center().x) / 1000.0, F64(area.center().y) / 1000.0)
