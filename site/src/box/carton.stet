@@ -161,6 +161,17 @@ pub fn Carton.bounds(self) -> Rect {
   whole
 }
 
+// The rectangle that one piece takes.
+pub fn Carton.bounds_of(self, piece: Int) -> Rect {
+  require 1 <= piece <= @split.count
+
+  var whole = @area(@anchor(piece))
+  panels = @panels_on(piece)
+  for panel in panels { whole = whole.joined(@area(panel)) }
+
+  whole
+}
+
 const longest_glue_tab = 14 * mm
 const longest_tuck = 16 * mm
 const between_pieces = 12 * mm

@@ -1,7 +1,8 @@
-// The sheet that a pattern is printed on. A pattern is never scaled to fit.
+// The sheet that each piece is printed on, and how many pieces that takes. Nothing is scaled to
+// fit.
 import ../art/design { bleed }
-import ../box/carton { Carton }
-import ../box/panels { Panel }
+import ../box/carton { Carton, Sizing }
+import ../box/panels { Panel, Split }
 import ../geometry/plane { Rect, mm, rect }
 
 // From the smallest to the largest.
@@ -16,29 +17,39 @@ pub table Paper | label: Str  | short: Int | long: Int {
 // Most printers can't reach the last few millimeters of a page.
 const margin = 5 * mm
 
-// The smallest page that holds the pattern, its bleed and a margin, in the sheet's coordinates.
-pub fn fitted_page(carton: Carton) -> Rect { carton.bounds().grown(bleed + margin) }
+const caption_height = 5 * mm
 
-// No panel runs off that page, or off any paper that's offered, and 7 mm are left round each one.
+// The smallest page that holds a piece, its bleed, a margin and any caption, in the sheet's
+// coordinates.
+pub fn fitted_page(carton: Carton, piece: Int) -> Rect {
+  require 1 <= piece <= carton.split.count
+
+  page = carton.bounds_of(piece).grown(bleed + margin)
+  if carton.split == :one { page } else { Rect { ..page, top: page.top - caption_height } }
+}
+
+// No panel runs off that page, or off any paper that holds its piece, and 7 mm are left round each.
 pub proof fn holds_the_pattern(carton: Carton, paper: Paper?, panel: Panel) {
   require carton.has(panel)
 
-  spec (page, area) = (paper?.page(carton) else fitted_page(carton), carton.area(panel))
+  spec (piece, area) = (carton.piece_of(panel), carton.area(panel))
+  spec page = paper?.page(carton, piece) else fitted_page(carton, piece)
   claim page.left + 7 * mm <= area.left and area.right <= page.right - 7 * mm
   claim page.top + 7 * mm <= area.top and area.bottom <= page.bottom - 7 * mm
 
-  prove carton.panels().has(panel)
-  prove carton.bounds().joined(area) == carton.bounds()
+  prove carton.panels_on(piece).has(panel)
+  prove carton.bounds_of(piece).joined(area) == carton.bounds_of(piece)
 }
 
-// The paper with the pattern in its middle, turned whichever way holds it, or none if neither does.
-pub fn Paper.page(self, carton: Carton) -> Rect? {
-  claim if result is some(page) { page.joined(fitted_page(carton)) == page }
+// The paper with a piece in its middle, turned whichever way holds it, or none if neither does.
+pub fn Paper.page(self, carton: Carton, piece: Int) -> Rect? {
+  require 1 <= piece <= carton.split.count
+  claim if result is some(page) { page.joined(fitted_page(carton, piece)) == page }
   claim if result is some(page) {
     min(page.width(), page.height()) == @short and max(page.width(), page.height()) == @long
   }
 
-  needed = fitted_page(carton)
+  needed = fitted_page(carton, piece)
   (width, height) = if needed.width() >= needed.height() {
     (@long, @short)
   } else {
@@ -50,6 +61,13 @@ pub fn Paper.page(self, carton: Carton) -> Rect? {
   rect(needed.left - spare_x / 2, needed.top - spare_y / 2, width, height)
 }
 
-pub fn papers_for(carton: Carton) -> List<Paper> {
-  Paper.all.filter(paper => paper.page(carton) is not none)
+fn Paper.holds(self, carton: Carton) -> Bool {
+  carton.pieces().all(piece => @page(carton, piece) is not none)
 }
+
+// The fewest pieces that fit, or none if the paper is too small even for four.
+pub fn Paper.split_for(self, sizing: Sizing) -> Split? {
+  Split.all.first_where(split => @holds(sizing.carton(split)))
+}
+
+pub fn papers_for(carton: Carton) -> List<Paper> { Paper.all.filter(paper => paper.holds(carton)) }

@@ -18,7 +18,7 @@ fn three_sleeves() -> Design {
 
 test "each box has a page with the artwork, its own label and no other, and the markings" {
   design = three_sleeves()
-  drawn = pages(run_pdf(design, fitted_page(design.carton()), true))
+  drawn = pages(run_pdf(design, fitted_page(design.carton(), 1), true))
   labels = ["A0007", "A0008", "A0009"].map(serial => filled(design.label_inks(serial)))
   expect drawn.size == 3
   for i, page in drawn {
@@ -44,7 +44,7 @@ test "a printer puts every shape of any design where the flat pattern has it" (
   paper: Paper,
   marks_each_page: Bool,
 ) {
-  page = paper.page(order.sizing.carton(:one)) else fitted_page(order.sizing.carton(:one))
+  page = paper.page(order.sizing.carton(:one), 1) else fitted_page(order.sizing.carton(:one), 1)
   expect_true_pages(order.design(), page, marks_each_page)
 }
 
@@ -53,7 +53,7 @@ test "each printed page scans as its own box, and folds round the product" {
     (Style.tuck, point3(62_000, 92_000, 32_000)),
     (Style.sleeve, point3(92_000, 62_000, 32_000)),
   ] {
-    (design, page) = (two_labels(gadget_sizing(style)), fitted_page(gadget(style)))
+    (design, page) = (two_labels(gadget_sizing(style)), fitted_page(gadget(style), 1))
     expect_true_pages(design, page, true)
     [first, second] = read_pdf(run_pdf(design, page, true)) else panic("there are two boxes")
     expect first.scans(page, design, "A0004") == [some("A0004"), some("A0004")]
@@ -64,14 +64,14 @@ test "each printed page scans as its own box, and folds round the product" {
 
 test "the markings can be kept to a page of their own" {
   design = three_sleeves()
-  drawn = pages(run_pdf(design, fitted_page(design.carton()), false))
+  drawn = pages(run_pdf(design, fitted_page(design.carton(), 1), false))
   expect drawn.map(page => page.contains("/Cut CS")) == [false, false, false, true]
   expect drawn.map(page => page.contains(" rg\n")) == [true, true, true, false]
 }
 
 test "the pattern is at its true size, in the middle of the paper" {
   design = three_sleeves()
-  pdf = run_pdf(design, Paper.a4.page(design.carton()) else panic("it fits"), true)
+  pdf = run_pdf(design, Paper.a4.page(design.carton(), 1) else panic("it fits"), true)
   expect pdf.contains("/MediaBox [0 0 841.890 595.276]")
 
   // The sheet's zero is 16.25 + 125.5 mm from the left, and 74 + 62 mm from the bottom.
@@ -79,7 +79,7 @@ test "the pattern is at its true size, in the middle of the paper" {
 }
 
 test "a printer is told not to scale the page, and not to let a marking erase the artwork" {
-  pdf = run_pdf(three_sleeves(), fitted_page(gadget(:sleeve)), true)
+  pdf = run_pdf(three_sleeves(), fitted_page(gadget(:sleeve), 1), true)
   expect read_catalog(pdf).contains("/ViewerPreferences << /PrintScaling /None >>")
   expect between(pdf, "/Overprint <<", ">>").contains("/OP true")
   expect layer_names(pdf) == ["Artwork", "Cut", "Crease", "Glue"]

@@ -15,7 +15,7 @@ fn two_sleeves() -> Design {
 }
 
 fn files(marks_each_box: Bool) -> Map<Text, Text> {
-  entries = run_files(two_sleeves(), fitted_page(gadget(:sleeve)), marks_each_box)
+  entries = run_files(two_sleeves(), fitted_page(gadget(:sleeve), 1), marks_each_box)
   Map.of(entries, entry => (entry.name, entry.content))
 }
 
@@ -64,12 +64,12 @@ test "the files have every shape of any design where the flat pattern has it" (
   paper: Paper,
   marks_each_box: Bool,
 ) {
-  page = paper.page(order.sizing.carton(:one)) else fitted_page(order.sizing.carton(:one))
+  page = paper.page(order.sizing.carton(:one), 1) else fitted_page(order.sizing.carton(:one), 1)
   expect_true_files(order.design(), page, marks_each_box)
 }
 
 test "each box's file scans as that box, and folds round the product" {
-  (design, page) = (two_labels(gadget_sizing(:tuck)), fitted_page(gadget(:tuck)))
+  (design, page) = (two_labels(gadget_sizing(:tuck)), fitted_page(gadget(:tuck), 1))
   expect_true_files(design, page, true)
   all = Map.of(run_files(design, page, true), it => (it.name, it.content))
   for serial in ["A0004", "A0005"] {

@@ -17,7 +17,7 @@ pub view ExportDialog(on.close) {
   var own_downloads = List<Text>()
   live run = studio.design.run
   live repeats = @run.repeats(exports.serials_apart_from(@own_downloads))
-  live sheet = @paper?.page(studio.carton) else fitted_page(studio.carton)
+  live sheet = @paper?.page(studio.carton, 1) else fitted_page(studio.carton, 1)
   live file_stem = "{studio.design.file_stem()}-{@run.serial(0)}-to-{@run.last_serial()}"
 
   fn download(name: Str, content_type: Str, bytes: [u8]) {

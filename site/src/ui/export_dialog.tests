@@ -110,7 +110,7 @@ test "each page of the PDF is what the flat pattern shows for that box, with bot
   tab.click("PDF")
   tab.click("Close")
   tab.click(role(:tab, "Run"))
-  (printed, page) = (read_pdf(tab.downloads()[0].text()), fitted_page(design.carton()))
+  (printed, page) = (read_pdf(tab.downloads()[0].text()), fitted_page(design.carton(), 1))
   expect printed.size == 2
   for box, serial in ["A0004", "A0005"] {
     tab.click(serial)
@@ -149,11 +149,11 @@ test "the largest run of the largest box is exported to its last page" {
   expect printed.size == 250
   for box, printout in printed {
     serial = "PROTOTYPE-{99_999_999 + box}"
-    expect printout.scans(fitted_page(design.carton()), design, serial) == [some(serial)]
+    expect printout.scans(fitted_page(design.carton(), 1), design, serial) == [some(serial)]
   }
 
   wanted = artwork(design, "PROTOTYPE-100000248") + markings(design.carton())
-  printed[249].expect_to_show(fitted_page(design.carton()), wanted, pdf_rounding)
+  printed[249].expect_to_show(fitted_page(design.carton(), 1), wanted, pdf_rounding)
 }
 
 // The files in a zip that isn't compressed.
@@ -175,7 +175,7 @@ test "the zip has a file for each box, on the chosen paper, that scans as that b
   tab.type(css("dialog select"), "A3")
   tab.click("SVG files")
   (files, design) = (unzipped(tab.downloads()[0].body), samples.example())
-  page = Paper.a3.page(design.carton()) else panic("it fits")
+  page = Paper.a3.page(design.carton(), 1) else panic("it fits")
   expect files.size == 14
   read_svg(files["cut.svg"]).expect_to_show(page, markings(design.carton())[..1], 0)
   for number in 1..=10 {

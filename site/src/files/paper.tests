@@ -1,0 +1,38 @@
+import ../box/panels { Style }
+import ../art/samples
+
+// The example's card and allowance, round a product whose size is in micrometers.
+fn sized(style: Style, width: Int, height: Int, depth: Int) -> Sizing {
+  Sizing { ..samples.example().sizing, style, width, height, depth }
+}
+
+// On US Letter, A4, Tabloid, A3 and A2. Zero is too small.
+fn counts(sizing: Sizing) -> List<Int> {
+  Paper.all.map(paper => paper.split_for(sizing)?.count else 0)
+}
+
+test "a box takes the fewest pieces that fit" {
+  expect counts(sized(:tuck, 66_000, 91_200, 32_000)) == [1, 1, 1, 1, 1]
+  expect counts(sized(:tuck, 66_000, 91_210, 32_000)) == [1, 2, 1, 1, 1]
+  expect counts(sized(:tuck, 100_000, 100_000, 100_000)) == [4, 4, 2, 2, 1]
+  expect counts(sized(:tuck, 200_000, 140_000, 50_000)) == [0, 0, 2, 2, 1]
+  expect counts(sized(:tuck, 600_000, 600_000, 600_000)) == [0, 0, 0, 0, 0]
+  expect counts(sized(:sleeve, 150_000, 100_000, 60_000)) == [2, 2, 1, 1, 1]
+  expect counts(sized(:sleeve, 150_000, 200_000, 100_000)) == [4, 4, 2, 2, 2]
+}
+
+test "a piece needs 7 mm all round, and 5 mm more above it" {
+  // A sleeve's pieces are 2 mm longer than its product, and that runs down the sheet.
+  expect Paper.a4.split_for(sized(:sleeve, 276_000, 100_000, 60_000)) == Split.two
+  expect Paper.a4.split_for(sized(:sleeve, 276_001, 100_000, 60_000)) is none
+
+  // Across it, the front, the bottom and a tab are 19.2 mm more than the height and the depth.
+  expect Paper.a4.split_for(sized(:sleeve, 276_000, 116_800, 60_000)) == Split.two
+  expect Paper.a4.split_for(sized(:sleeve, 276_000, 116_801, 60_000)) == Split.four
+}
+
+test "each piece's sheet is turned its own way" {
+  carton = sized(:sleeve, 150_000, 200_000, 100_000).carton(:four)
+  expect carton.pieces().map(piece => Paper.a4.page(carton, piece)?.width())
+    == [some(297_000), some(210_000), some(297_000), some(210_000)]
+}
