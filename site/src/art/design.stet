@@ -3,7 +3,8 @@ import json { Json }
 import ../box/carton { Carton, Sizing }
 import ../box/die
 import ../box/panels { Face, Panel }
-import ../geometry/plane { mm }
+import ../files/paper { PaperChoice }
+import ../geometry/plane { Rect, mm }
 import ../geometry/shape { polygon }
 import ./block { Block }
 import ./blocks { Blocks }
@@ -16,10 +17,21 @@ import ./stripes { Stripe }
 // Color goes on this far past the cut, so that a cut that's slightly off shows no white.
 pub const bleed = 2 * mm
 
-pub data Design { sizing: Sizing, run: Run, scheme: Scheme, stripes: List<Stripe>, blocks: Blocks }
+pub data Design {
+  sizing: Sizing,
+  run: Run,
+  scheme: Scheme,
+  stripes: List<Stripe>,
+  blocks: Blocks,
+  paper: PaperChoice = :automatic,
+}
+
 pub Design is Json { sizing as "carton" }
 
 pub fn Design.carton(self) -> Carton { @sizing.carton(:one) }
+
+// Where the paper lies under one piece.
+pub fn Design.page(self, piece: Int) -> Rect { @paper.page(@carton(), piece) }
 
 // The background and the stripes, on some panels and for `margin` round them.
 pub fn coat(

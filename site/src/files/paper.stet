@@ -1,5 +1,6 @@
 // The sheet that each piece is printed on, and how many pieces that takes. Nothing is scaled to
 // fit.
+import json { Json }
 import ../art/design { bleed }
 import ../box/carton { Carton, Sizing }
 import ../box/panels { Panel, Split }
@@ -13,6 +14,19 @@ pub table Paper | label: Str  | short: Int | long: Int {
   a3            | "A3"        | 297_000    | 420_000
   a2            | "A2"        | 420_000    | 594_000
 }
+
+// What's chosen for a design, in the order that it's offered.
+pub table PaperChoice | paper: Paper? {
+  automatic           | none
+  letter              | Paper.letter
+  a4                  | Paper.a4
+  tabloid             | Paper.tabloid
+  a3                  | Paper.a3
+  a2                  | Paper.a2
+  just_large_enough   | none
+}
+
+pub PaperChoice is Json
 
 // Most printers can't reach the last few millimeters of a page.
 const margin = 5 * mm
@@ -70,4 +84,15 @@ pub fn Paper.split_for(self, sizing: Sizing) -> Split? {
   Split.all.first_where(split => @holds(sizing.carton(split)))
 }
 
-pub fn papers_for(carton: Carton) -> List<Paper> { Paper.all.filter(paper => paper.holds(carton)) }
+// A piece that the chosen paper doesn't hold gets a page that's just large enough.
+pub fn PaperChoice.page(self, carton: Carton, piece: Int) -> Rect {
+  require 1 <= piece <= carton.split.count
+
+  paper = if self == :automatic {
+    [Paper.a4, :a3].first_where(usual => usual.holds(carton))
+  } else {
+    @paper
+  }
+
+  paper?.page(carton, piece) else fitted_page(carton, piece)
+}

@@ -36,3 +36,11 @@ test "each piece's sheet is turned its own way" {
   expect carton.pieces().map(piece => Paper.a4.page(carton, piece)?.width())
     == [some(297_000), some(210_000), some(297_000), some(210_000)]
 }
+
+test "Automatic is A4, or else A3, or else just large enough" {
+  widths = [66_000, 120_000, 200_000].map(
+    width => PaperChoice.automatic.page(sized(:tuck, width, 88_000, 32_000).carton(:one), 1).width()
+  )
+
+  expect widths == [297_000, 420_000, 503_600]
+}

@@ -22,7 +22,9 @@ fn Objects.add_stream(edit self, content: Str) -> Text {
 }
 
 // Without `marks_each_page`, the markings are on a last page of their own.
-pub fn run_pdf(design: Design, page: Rect, marks_each_page: Bool) -> Text {
+pub fn run_pdf(design: Design, marks_each_page: Bool) -> Text {
+  page = design.page(1)
+
   // The first two objects are the catalog and the list of pages, which are filled in last.
   var objects = Objects { bodies: ["", ""] }
   var layers = List<Text>()

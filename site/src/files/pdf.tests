@@ -4,7 +4,7 @@ import ../box/carton { Carton }
 import ../box/panels { Style }
 import ../geometry/solid { point3 }
 import ../helpers { gadget, gadget_sizing }
-import ./paper { Paper, fitted_page, papers_for }
+import ./paper { Paper, PaperChoice }
 import ./pdf_reader { between, layer_names, pages, pdf_rounding, read_catalog, read_pdf }
 import ./print_shop { Order, artwork, markings, two_labels }
 
@@ -13,12 +13,13 @@ fn three_sleeves() -> Design {
     ..samples.blank(),
     sizing: gadget_sizing(:sleeve),
     run: Run { prefix: "A", first: 7, count: 3 },
+    paper: :just_large_enough,
   }
 }
 
 test "each box has a page with the artwork, its own label and no other, and the markings" {
   design = three_sleeves()
-  drawn = pages(run_pdf(design, fitted_page(design.carton(), 1), true))
+  drawn = pages(run_pdf(design, true))
   labels = ["A0007", "A0008", "A0009"].map(serial => filled(design.label_inks(serial)))
   expect drawn.size == 3
   for i, page in drawn {
@@ -31,8 +32,9 @@ test "each box has a page with the artwork, its own label and no other, and the 
   }
 }
 
-fn expect_true_pages(design: Design, page: Rect, marks_each_page: Bool) {
-  (printed, lines) = (read_pdf(run_pdf(design, page, marks_each_page)), markings(design.carton()))
+fn expect_true_pages(design: Design, marks_each_page: Bool) {
+  page = design.page(1)
+  (printed, lines) = (read_pdf(run_pdf(design, marks_each_page)), markings(design.carton()))
   boxes = design.run.serials().map(serial => artwork(design, serial))
   wanted = if marks_each_page { boxes.map(box => box + lines) } else { boxes + [lines] }
   expect printed.size == wanted.size
@@ -41,11 +43,9 @@ fn expect_true_pages(design: Design, page: Rect, marks_each_page: Bool) {
 
 test "a printer puts every shape of any design where the flat pattern has it" (
   order: Order,
-  paper: Paper,
   marks_each_page: Bool,
 ) {
-  page = paper.page(order.sizing.carton(:one), 1) else fitted_page(order.sizing.carton(:one), 1)
-  expect_true_pages(order.design(), page, marks_each_page)
+  expect_true_pages(order.design(), marks_each_page)
 }
 
 test "each printed page scans as its own box, and folds round the product" {
@@ -53,9 +53,10 @@ test "each printed page scans as its own box, and folds round the product" {
     (Style.tuck, point3(62_000, 92_000, 32_000)),
     (Style.sleeve, point3(92_000, 62_000, 32_000)),
   ] {
-    (design, page) = (two_labels(gadget_sizing(style)), fitted_page(gadget(style), 1))
-    expect_true_pages(design, page, true)
-    [first, second] = read_pdf(run_pdf(design, page, true)) else panic("there are two boxes")
+    design = two_labels(gadget_sizing(style))
+    page = design.page(1)
+    expect_true_pages(design, true)
+    [first, second] = read_pdf(run_pdf(design, true)) else panic("there are two boxes")
     expect first.scans(page, design, "A0004") == [some("A0004"), some("A0004")]
     expect second.scans(page, design, "A0005") == [some("A0005"), some("A0005")]
     expect first.room_inside(page, 500) == room
@@ -64,14 +65,13 @@ test "each printed page scans as its own box, and folds round the product" {
 
 test "the markings can be kept to a page of their own" {
   design = three_sleeves()
-  drawn = pages(run_pdf(design, fitted_page(design.carton(), 1), false))
+  drawn = pages(run_pdf(design, false))
   expect drawn.map(page => page.contains("/Cut CS")) == [false, false, false, true]
   expect drawn.map(page => page.contains(" rg\n")) == [true, true, true, false]
 }
 
 test "the pattern is at its true size, in the middle of the paper" {
-  design = three_sleeves()
-  pdf = run_pdf(design, Paper.a4.page(design.carton(), 1) else panic("it fits"), true)
+  pdf = run_pdf(Design { ..three_sleeves(), paper: :a4 }, true)
   expect pdf.contains("/MediaBox [0 0 841.890 595.276]")
 
   // The sheet's zero is 16.25 + 125.5 mm from the left, and 74 + 62 mm from the bottom.
@@ -79,13 +79,17 @@ test "the pattern is at its true size, in the middle of the paper" {
 }
 
 test "a printer is told not to scale the page, and not to let a marking erase the artwork" {
-  pdf = run_pdf(three_sleeves(), fitted_page(gadget(:sleeve), 1), true)
+  pdf = run_pdf(three_sleeves(), true)
   expect read_catalog(pdf).contains("/ViewerPreferences << /PrintScaling /None >>")
   expect between(pdf, "/Overprint <<", ">>").contains("/OP true")
   expect layer_names(pdf) == ["Artwork", "Cut", "Crease", "Glue"]
 }
 
-test "paper is offered only if the pattern fits with its bleed and margins" {
+fn papers_for(carton: Carton) -> List<Paper> {
+  Paper.all.filter(paper => paper.page(carton, 1) is not none)
+}
+
+test "paper holds a box in one piece only if the pattern fits with its bleed and margins" {
   // The tuck box's pattern is 206.5 × 191.5 mm, and the sleeve's is 264.5 × 62 mm.
   expect papers_for(gadget(:tuck)) == Paper.all and papers_for(gadget(:sleeve)) == Paper.all
   expect papers_for(Carton { ..gadget(:tuck), height: 94_501 })

@@ -13,6 +13,7 @@ import ../geometry/shape { Shape, Step }
 import ../geometry/solid { Point3 }
 import ../glued_box { GluedBox, Lines }
 import ../scanner { scan }
+import ./paper { PaperChoice }
 
 // A marking is a line, and has no `fill`.
 pub data Painted { layer: Text, fill: Color?, shape: Shape }
@@ -21,8 +22,13 @@ pub data Painted { layer: Text, fill: Color?, shape: Shape }
 pub data Printout { width: Int, height: Int, painted: List<Painted> }
 
 // The parts of a design that a test can generate. It's kept small, since each one is exported.
-pub data Order { sizing: Sizing, run: Run, stripes: List<Stripe>, blocks: List<Block> }
-  where run.count <= 3 and stripes.size <= 2 and blocks.size <= 4
+pub data Order {
+  sizing: Sizing,
+  run: Run,
+  stripes: List<Stripe>,
+  blocks: List<Block>,
+  paper: PaperChoice,
+} where run.count <= 3 and stripes.size <= 2 and blocks.size <= 4
 
 pub fn Order.design(self) -> Design {
   var made = Design {
@@ -31,6 +37,7 @@ pub fn Order.design(self) -> Design {
     run: @run,
     scheme: samples.example().scheme,
     stripes: @stripes,
+    paper: @paper,
   }
 
   for block in @blocks { _ = made.blocks.add(block) }

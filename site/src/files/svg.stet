@@ -10,7 +10,8 @@ import ../geometry/shape { svg_path }
 import ./zip { Entry }
 
 // There's a file for each marking, one for each box, and a list of the serials.
-pub fn run_files(design: Design, page: Rect, marks_each_box: Bool) -> List<Entry> {
+pub fn run_files(design: Design, marks_each_box: Bool) -> List<Entry> {
+  page = design.page(1)
   var entries = List<Entry>(), marks = List<Html>(), list = "box,serial\n"
   for marking in Marking.all {
     drawn = marking_layer(design, marking)

@@ -2,7 +2,6 @@ import ../art/samples
 import ../art/serials { Run }
 import ../geometry/solid { point3 }
 import ../helpers { gadget, gadget_sizing }
-import ./paper { Paper, fitted_page }
 import ./print_shop { Order, artwork, markings, two_labels }
 import ./svg_reader { read_svg }
 
@@ -11,11 +10,12 @@ fn two_sleeves() -> Design {
     ..samples.blank(),
     sizing: gadget_sizing(:sleeve),
     run: Run { prefix: "A", first: 7, count: 2 },
+    paper: :just_large_enough,
   }
 }
 
 fn files(marks_each_box: Bool) -> Map<Text, Text> {
-  entries = run_files(two_sleeves(), fitted_page(gadget(:sleeve), 1), marks_each_box)
+  entries = run_files(two_sleeves(), marks_each_box)
   Map.of(entries, entry => (entry.name, entry.content))
 }
 
@@ -42,8 +42,9 @@ test "a box's file has its own label, and can have the markings as layers" {
   ) == [false, true]
 }
 
-fn expect_true_files(design: Design, page: Rect, marks_each_box: Bool) {
-  (entries, lines) = (run_files(design, page, marks_each_box), markings(design.carton()))
+fn expect_true_files(design: Design, marks_each_box: Bool) {
+  page = design.page(1)
+  (entries, lines) = (run_files(design, marks_each_box), markings(design.carton()))
   (all, serials) = (Map.of(entries, it => (it.name, it.content)), design.run.serials())
   expect entries.size == all.size and all.size == serials.size + 4
   for i, name in ["cut.svg", "crease.svg", "glue.svg"] {
@@ -61,17 +62,16 @@ fn expect_true_files(design: Design, page: Rect, marks_each_box: Bool) {
 
 test "the files have every shape of any design where the flat pattern has it" (
   order: Order,
-  paper: Paper,
   marks_each_box: Bool,
 ) {
-  page = paper.page(order.sizing.carton(:one), 1) else fitted_page(order.sizing.carton(:one), 1)
-  expect_true_files(order.design(), page, marks_each_box)
+  expect_true_files(order.design(), marks_each_box)
 }
 
 test "each box's file scans as that box, and folds round the product" {
-  (design, page) = (two_labels(gadget_sizing(:tuck)), fitted_page(gadget(:tuck), 1))
-  expect_true_files(design, page, true)
-  all = Map.of(run_files(design, page, true), it => (it.name, it.content))
+  design = two_labels(gadget_sizing(:tuck))
+  page = design.page(1)
+  expect_true_files(design, true)
+  all = Map.of(run_files(design, true), it => (it.name, it.content))
   for serial in ["A0004", "A0005"] {
     printout = read_svg(all["boxes/{serial}.svg"])
     expect printout.scans(page, design, serial) == [some(serial), some(serial)]

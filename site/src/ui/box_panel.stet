@@ -7,6 +7,7 @@ import ../geometry/plane { in_mm }
 import ../geometry/solid { Point3 }
 import ../studio { change }
 import ./fields { LengthField }
+import ./paper_field { PaperField }
 
 pub view BoxPanel() {
   carton = studio.carton
@@ -64,6 +65,8 @@ pub view BoxPanel() {
   <p class="hint">
     "Card of 300 g/m² is about 0.4 mm thick. The allowance is the gap on each side of the product, with every flap folded in."
   </p>
+  <h2>"Your printer"</h2>
+  <PaperField id="box-paper"/>
   <h2>"Your box"</h2>
   <dl class="figures">
     <dt>"Free inside"</dt><dd>{dimensions(carton.inside())}</dd>

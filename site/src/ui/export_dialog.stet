@@ -2,22 +2,20 @@
 import icons { Icon }
 import widgets/dialog
 import ../exports
-import ../files/paper { Paper, fitted_page, papers_for }
 import ../files/pdf
 import ../files/svg
 import ../files/zip
 import ../geometry/plane { in_mm }
 import ../studio
+import ./paper_field { PaperField }
 import ./warnings
 
 pub view ExportDialog(on.close) {
-  var paper: Paper? = usual_paper()
   var marks_each_box = true
   var saved_as: Text? = none
   var own_downloads = List<Text>()
   live run = studio.design.run
   live repeats = @run.repeats(exports.serials_apart_from(@own_downloads))
-  live sheet = @paper?.page(studio.carton, 1) else fitted_page(studio.carton, 1)
   live file_stem = "{studio.design.file_stem()}-{@run.serial(0)}-to-{@run.last_serial()}"
 
   fn download(name: Str, content_type: Str, bytes: [u8]) {
@@ -27,15 +25,11 @@ pub view ExportDialog(on.close) {
   }
 
   fn download_pdf() {
-    download(
-      "{@file_stem}.pdf",
-      "application/pdf",
-      pdf.run_pdf(studio.design, @sheet, @marks_each_box),
-    )
+    download("{@file_stem}.pdf", "application/pdf", pdf.run_pdf(studio.design, @marks_each_box))
   }
 
   fn download_svgs() {
-    files = svg.run_files(studio.design, @sheet, @marks_each_box)
+    files = svg.run_files(studio.design, @marks_each_box)
     download("{@file_stem}.zip", "application/zip", zip.pack(files))
   }
 
@@ -72,14 +66,7 @@ pub view ExportDialog(on.close) {
           </ul>
         </div>
       }
-      <label>
-        "Paper"
-        <select id="paper" value={edit @paper}>
-          for size in papers_for(studio.carton) { <option value={size.name}>{size.label}</option> }
-          <option value="">"Just large enough"</option>
-        </select>
-        <small class="page-size">"{in_mm(@sheet.width())} × {in_mm(@sheet.height())} mm"</small>
-      </label>
+      <PaperField id="paper"/>
       <label>
         <input type="checkbox" checked={edit @marks_each_box}/>
         "Put the cut, crease and glue lines on every box"
@@ -126,10 +113,6 @@ view Repeats(serials: [Text], on.start_next) {
       <button on.click={on.start_next()}>"Start the next run at {next.serial(0)}"</button>
     }
   </div>
-}
-
-fn usual_paper() -> Paper? {
-  [Paper.a4, :a3].first_where(paper => papers_for(studio.carton).has(paper))
 }
 
 view Instructions() {

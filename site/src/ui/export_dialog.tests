@@ -4,6 +4,7 @@ import ../art/design { Design }
 import ../art/samples
 import ../art/serials { Run }
 import ../box/carton { Sizing }
+import ../files/paper { Paper, fitted_page }
 import ../files/pdf_reader { pdf_rounding, read_pdf }
 import ../files/print_shop { Painted, artwork, markings, two_labels }
 import ../files/svg_reader { read_path, read_svg }
@@ -16,7 +17,7 @@ test "the PDF has a page for each box, on the chosen paper" {
   tab = open_still()
   tab.click("Export")
   expect tab.texts(css("dialog hgroup > *")) == ["Export 10 boxes", "WREN-0001 to WREN-0010"]
-  expect tab.texts(css(".page-size")) == ["297 × 210 mm"]
+  expect tab.texts(css("dialog .page-size")) == ["297 × 210 mm"]
   tab.type(css("dialog select"), "US Letter")
   tab.click("PDF")
   [file] = tab.downloads() else panic("one file is downloaded")
@@ -42,14 +43,13 @@ test "the markings are kept off the artwork if that's asked for" {
   expect archive.body.utf8_lossy().split_text(`id="Cut"`).list().size == 2
 }
 
-test "a size that's typed just before exporting counts, and paper that's too small isn't offered" {
+test "a size that's typed just before exporting counts" {
   tab = open_still()
   tab.type("Width", "300")
   tab.click("Export")
-  expect tab.texts(css("dialog option")) == ["Just large enough"]
 
   // The pattern is 35.2 + 302.8 + 35.2 + 302.4 + 14 mm across, and there are 7 mm on each side.
-  expect tab.texts(css(".page-size")) == ["703.6 × 206.8 mm"]
+  expect tab.texts(css("dialog .page-size")) == ["703.6 × 206.8 mm"]
   expect tab.has_text(css(".steps"), "689.6 mm from end to end")
 }
 
