@@ -15,6 +15,7 @@ const least_contrast = 2.5
 pub data Warning { block_id: Int?, message: Text }
 
 pub fn warnings(design: Design) -> List<Warning> {
+  carton = design.carton()
   var found = List<Warning>(), earlier = List<(Text, Rect)>()
 
   // Real card bends round a crease, and the pattern leaves no room for that.
@@ -26,7 +27,7 @@ pub fn warnings(design: Design) -> List<Warning> {
   }
 
   for block in design.blocks_in_order() {
-    placed = print_block(design.carton(), design.scheme, block, design.run.last_serial()) else {
+    placed = print_block(carton, design.scheme, block, design.run.last_serial()) else {
       found.push(warning(block, "is on an open end of the sleeve, so it won't be printed"))
       continue
     }

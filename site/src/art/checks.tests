@@ -65,5 +65,5 @@ test "text is judged against the stripes under it" {
 test "text that's pasted from a web page is printed as it looked there" {
   pasted = box_with(:name("5\u{a0}V proto\u{ad}type, Cafe\u{301}™\u{fe0f} Wi\u{2011}Fi"))
   expect messages(pasted) == []
-  expect pasted.shared_inks() == box_with(:name("5 V prototype, Café™ Wi-Fi")).shared_inks()
+  expect pasted.shared_inks(1) == box_with(:name("5 V prototype, Café™ Wi-Fi")).shared_inks(1)
 }

@@ -28,10 +28,22 @@ pub data Design {
 
 pub Design is Json { sizing as "carton" }
 
-pub fn Design.carton(self) -> Carton { @sizing.carton(:one) }
+pub fn Design.carton(self) -> Carton { @sizing.carton(@paper.split_for(@sizing)) }
 
 // Where the paper lies under one piece.
 pub fn Design.page(self, piece: Int) -> Rect { @paper.page(@carton(), piece) }
+
+// One piece of one box, which is printed on a sheet of its own.
+pub data Sheet { serial: Text, piece: Int }
+
+// They go box by box, with each box's pieces in order.
+pub fn Design.sheets(self) -> List<Sheet> {
+  (serials, count) = (@run.serials(), @carton().split.count)
+  List.filled_by(serials.size * count, i => Sheet {
+    serial: serials[i / count],
+    piece: i % count + 1,
+  })
+}
 
 // The background and the stripes, on some panels and for `margin` round them.
 pub fn coat(
@@ -54,8 +66,8 @@ pub fn coat(
 }
 
 // A panel's bleed also spills onto its neighbors, so a second coat paints each panel exactly.
-pub fn backdrop(carton: Carton, colors: Scheme, stripes: [Stripe]) -> List<Ink> {
-  panels = carton.panels()
+pub fn backdrop(carton: Carton, piece: Int, colors: Scheme, stripes: [Stripe]) -> List<Ink> {
+  panels = carton.panels_on(piece)
   coat(carton, colors, stripes, panels, bleed) + coat(carton, colors, stripes, panels, 0)
 }
 
@@ -118,39 +130,51 @@ pub fn Design.blocks_on(self, face: Face) -> List<Block> {
   @blocks_in_order().filter(block => block.position_on(@sizing.style)?.face == face)
 }
 
-// The artwork that's the same on every box of the run.
-pub fn Design.shared_inks(self) -> List<Ink> {
-  // Every block but the labels is there in full, and nothing else is on top of the backdrop.
+// A block goes wherever its face does.
+pub fn Design.blocks_on_piece(self, piece: Int) -> List<Block> {
+  carton = @carton()
+  @blocks.all.filter(block => {
+    block.position_on(carton.style) is some(it) and carton.piece_of(it.face.panel()) == piece
+  })
+}
+
+// The artwork that's the same on this piece of every box in the run.
+pub fn Design.shared_inks(self, piece: Int) -> List<Ink> {
+  // Each of its blocks but the labels is there in full, and nothing else is on top of the backdrop.
   claim result
-    == backdrop(@carton(), @scheme, @stripes)
-      + @blocks.all
+    == backdrop(@carton(), piece, @scheme, @stripes)
+      + @blocks_on_piece(piece)
         .filter(block => block.content is not :serial)
         .flat_map(block => @inks_of(block, ""))
 
-  others = @blocks.all.filter(block => not block.is_serial())
+  (carton, others) = (@carton(), @blocks_on_piece(piece).filter(block => not block.is_serial()))
   proof @gathers_every_ink(others, "")
-  placed = others.filter_map(block => print_block(@carton(), @scheme, block, ""))
+  placed = others.filter_map(block => print_block(carton, @scheme, block, ""))
   prove placed.flat_map(it => it.inks) == others.flat_map(block => @inks_of(block, ""))
-  backdrop(@carton(), @scheme, @stripes) + placed.flat_map(it => it.inks)
+  backdrop(carton, piece, @scheme, @stripes) + placed.flat_map(it => it.inks)
 }
 
-// The labels that go on top of the shared artwork. Every box has one, whatever its style.
-pub fn Design.labels(self, serial: Str) -> List<Placed> {
-  claim not result.is_empty()
-  claim result.size == @blocks.all.count(block => block.content is :serial)
+// The labels that go on top of a piece's shared artwork.
+pub fn Design.labels(self, serial: Str, piece: Int) -> List<Placed> {
+  claim result.size == @blocks_on_piece(piece).count(block => block.content is :serial)
 
-  labels = @blocks.all.filter(block => block.is_serial())
-  labels.filter_map(block => print_block(@carton(), @scheme, block, serial))
+  (carton, labels) = (@carton(), @blocks_on_piece(piece).filter(block => block.is_serial()))
+  labels.filter_map(block => print_block(carton, @scheme, block, serial))
 }
 
-pub fn Design.label_inks(self, serial: Str) -> List<Ink> {
-  // Every label is there in full, with this box's serial.
-  claim result == @blocks.all
+// Every box has a label on one of its pieces, whatever its style.
+pub proof fn Design.labels_every_box(self, serial: Str) {
+  claim any piece in 1..=@carton().split.count { not @labels(serial, piece).is_empty() }
+}
+
+pub fn Design.label_inks(self, serial: Str, piece: Int) -> List<Ink> {
+  // Each of the piece's labels is there in full, with this box's serial.
+  claim result == @blocks_on_piece(piece)
     .filter(block => block.content is :serial)
     .flat_map(block => @inks_of(block, serial))
 
-  proof @gathers_every_ink(@blocks.all.filter(block => block.is_serial()), serial)
-  @labels(serial).flat_map(label => label.inks)
+  proof @gathers_every_ink(@blocks_on_piece(piece).filter(block => block.is_serial()), serial)
+  @labels(serial, piece).flat_map(label => label.inks)
 }
 
 // What to call the design in a list.

@@ -11,24 +11,25 @@ import ./scheme { black, white }
 
 test "color bleeds past the cut, and the glue stays on bare card" (carton: Carton) {
   example = samples.example()
-  inks = backdrop(carton, example.scheme, example.stripes)
-  painted = carton.panels().filter(panel => not panel.is_tab())
-  for step in painted.flat_map(panel => die.outline(carton, panel)) {
-    corner = step.end() else continue
-    for near in plane.rect(corner.x, corner.y, 0, 0).grown(bleed - 1).corners() {
-      expect color_at(inks, near) is not none
+  for piece in carton.pieces() {
+    inks = backdrop(carton, piece, example.scheme, example.stripes)
+    painted = carton.panels_on(piece).filter(panel => not panel.is_tab())
+    for step in painted.flat_map(panel => die.outline(carton, panel)) {
+      corner = step.end() else continue
+      for near in plane.rect(corner.x, corner.y, 0, 0).grown(bleed - 1).corners() {
+        expect color_at(inks, near) is not none
+      }
     }
-  }
 
-  for tab in carton.panels().filter(panel => panel.is_tab()) {
-    expect color_at(inks, carton.area(tab).center()) is none
+    for tab in carton.tabs_on(piece) { expect color_at(inks, carton.area(tab).center()) is none }
   }
 
   expect is_glue_on_bare_card(carton)
 }
 
 fn is_glue_on_bare_card(carton: Carton) -> Bool {
-  inks = backdrop(carton, samples.example().scheme, samples.example().stripes)
+  example = samples.example()
+  inks = carton.pieces().flat_map(piece => backdrop(carton, piece, example.scheme, example.stripes))
   glue = carton.pieces().flat_map(piece => die.marking(carton, piece, :glue))
   patches = glue.filter_map(step => step.end()).chunks(4).map(around)
   patches.flat_map(patch => patch.grown(-1).corners()).all(at => color_at(inks, at) is none)
@@ -43,7 +44,7 @@ test "the bleed stays off the glue even where the tab is at its narrowest" {
 test "a slanted stripe's bleed doesn't show on the panel beside it" {
   (carton, colors) = (gadget(:tuck), samples.example().scheme)
   stripe = Stripe { course: :belt, position: 5000, width: 4 * mm, tone: :accent, slant: 100 }
-  inks = backdrop(carton, colors, [stripe])
+  inks = backdrop(carton, 1, colors, [stripe])
 
   // It leaves the front between 12.4 and 18.1 mm down, and is level on the right wall.
   expect [12_000, 12_800, 17_700, 18_500].map(
@@ -54,7 +55,7 @@ test "a slanted stripe's bleed doesn't show on the panel beside it" {
 test "a scan of the printed label reads that box's serial" {
   design = Design { ..samples.blank(), sizing: gadget_sizing(:tuck) }
   for serial in design.run.serials() {
-    [label] = design.labels(serial) else panic("there's one label")
+    [label] = design.labels(serial, 1) else panic("there's one label")
     (width, height) = label.frame.size()
     var runs: List<Int> = [0], last = white
     for x in 150..width by 300 {
@@ -85,7 +86,7 @@ test "a label's letters are those of its serial, one after another" {
     [label] = Design {
       ..samples.blank(),
       sizing: Sizing { ..gadget_sizing(:tuck), width: 90 * mm },
-    }.labels(serial) else panic("there's one label")
+    }.labels(serial, 1) else panic("there's one label")
 
     // Each letter is 1.806 mm wide, and they're centered on a baseline that's 13.2 mm down.
     area = label.frame.area
@@ -111,8 +112,8 @@ test "a sleeve leaves out what's on its open ends, but never its serial" {
     size: 5 * mm,
   })
 
-  expect design.shared_inks() == backdrop(design.carton(), design.scheme, [])
-  expect design.labels("1").map(it => design.carton().area(:bottom).has(it.frame.area.center()))
+  expect design.shared_inks(1) == backdrop(design.carton(), 1, design.scheme, [])
+  expect design.labels("1", 1).map(it => design.carton().area(:bottom).has(it.frame.area.center()))
     == [true]
 }
 
@@ -139,13 +140,13 @@ test "the shared artwork has the background, the stripes and the blocks on top" 
   design.stripes = [Stripe { course: :belt, position: 5000, width: 30 * mm, tone: :accent }]
   position = Position { face: :front, spot: middle, up: :top }
   _ = design.blocks.add(Block { id: 0, content: :name("I"), position, size: 10 * mm })
-  (inks, colors) = (design.shared_inks(), design.scheme)
+  (inks, colors) = (design.shared_inks(1), design.scheme)
   expect [46_750, 55 * mm, 70 * mm].map(y => color_at(inks, point(31_500, y)))
     == [some(colors.ink), some(colors.accent), some(colors.ground)]
 }
 
 test "a label spells out its serial under the bars" {
-  [label] = samples.blank().labels("AB-0042") else panic("there's one label")
+  [label] = samples.blank().labels("AB-0042", 1) else panic("there's one label")
   (area, marks) = (label.frame.area, label.inks[1].shape)
 
   // Seven letters of 1.806 mm are centered, on a baseline that's 13.2 mm down.
@@ -170,7 +171,7 @@ test "a second label is printed too, and both go over a block that's added after
   expect design.blocks_on(:back).map(block => block.title()) == ["I", "Serial label"]
 
   // A label is 15 mm high, and its top 2.1 mm are white.
-  inks = design.shared_inks() + design.label_inks("SN-0001")
+  inks = design.shared_inks(1) + design.label_inks("SN-0001", 1)
   expect inks[inks.size - 4..].map(ink => ink.color) == [white, black, white, black]
   expect [38 * mm, 40 * mm].map(y => color_at(inks, point(127_750, y)))
     == [some(design.scheme.ink), some(white)]

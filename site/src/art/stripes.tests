@@ -95,7 +95,7 @@ test "the printed sheet folds into a box whose stripes run unbroken round it" (
 ) {
   set_time_limit(60s)
   colors = Preset.harbor.scheme()
-  inks = backdrop(carton, colors, stripes)
+  inks = carton.pieces().map(piece => backdrop(carton, piece, colors, stripes))
   for panel in carton.panels() {
     if panel.is_tab() { continue }
     frame = Frame { area: carton.area(panel).grown(-1), up: :top }
@@ -111,7 +111,7 @@ test "the printed sheet folds into a box whose stripes run unbroken round it" (
         Tone.ground
       }
 
-      expect color_at(inks, at) == colors.color(tone)
+      expect color_at(inks[carton.piece_of(panel) - 1], at) == colors.color(tone)
     }
   }
 }

@@ -84,6 +84,9 @@ pub fn Paper.split_for(self, sizing: Sizing) -> Split? {
   Split.all.first_where(split => @holds(sizing.carton(split)))
 }
 
+// Only a named paper splits a box, and one that's too small for it leaves it whole.
+pub fn PaperChoice.split_for(self, sizing: Sizing) -> Split { @paper?.split_for(sizing) else :one }
+
 // A piece that the chosen paper doesn't hold gets a page that's just large enough.
 pub fn PaperChoice.page(self, carton: Carton, piece: Int) -> Rect {
   require 1 <= piece <= carton.split.count

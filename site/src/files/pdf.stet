@@ -1,8 +1,11 @@
-// A run as one PDF, with a page for each box. The artwork and the three markings are layers, and
-// each marking is a spot color of its own, which is how a cutting table tells them apart.
+// A run as one PDF, with a page for each piece of each box. The artwork and the three markings are
+// layers, and each marking is a spot color of its own, which is how a cutting table tells them
+// apart.
 import colors { Color }
+import ../art/caption
 import ../art/design { Design }
 import ../art/drawing { Ink }
+import ../box/carton { Carton }
 import ../box/die { Marking }
 import ../geometry/plane { Point, Rect, in_mm, point }
 import ../geometry/shape { Step }
@@ -21,10 +24,11 @@ fn Objects.add_stream(edit self, content: Str) -> Text {
   @add("<< /Length {content.size} >>\nstream\n{content}\nendstream")
 }
 
-// Without `marks_each_page`, the markings are on a last page of their own.
-pub fn run_pdf(design: Design, marks_each_page: Bool) -> Text {
-  page = design.page(1)
+// What all the pages of one piece have in common. `shared` and `marks` refer to streams.
+data PieceParts { page: Rect, shared: Text, marks: Text }
 
+// Without `marks_each_page`, the markings come last, on a page for each piece.
+pub fn run_pdf(design: Design, marks_each_page: Bool) -> Text {
   // The first two objects are the catalog and the list of pages, which are filled in last.
   var objects = Objects { bodies: ["", ""] }
   var layers = List<Text>()
@@ -34,25 +38,41 @@ pub fn run_pdf(design: Design, marks_each_page: Bool) -> Text {
     layers.push(objects.add("<< /Type /OCG /Name ({name}) >>"))
   }
 
-  shared = objects.add_stream(layer(0, page, filled(design.shared_inks())))
-  marks = objects.add_stream(Marking.all.map(marking => stroked(design, marking, page)).join("\n"))
-  size = "/MediaBox [0 0 {in_points(page.width())} {in_points(page.height())}]"
-  common = "/Type /Page /Parent 2 0 R {size} /Resources {objects.add(resources(layers))}"
-  for serial in design.run.serials() {
-    label = objects.add_stream(layer(0, page, filled(design.label_inks(serial))))
-    contents: Text = if marks_each_page { "{shared} {label} {marks}" } else { "{shared} {label}" }
-    titles.add("{pages.size} << /P ({serial}) >> ")
-    pages.push(objects.add("<< {common} /Contents [{contents}] >>"))
+  carton = design.carton()
+  var parts = Map<Int, PieceParts>()
+  for piece in carton.pieces() {
+    page = design.page(piece)
+    shared = objects.add_stream(layer(0, page, filled(design.shared_inks(piece))))
+    lines = Marking.all.map(marking => stroked(carton, piece, marking, page))
+    parts[piece] = PieceParts { page, shared, marks: objects.add_stream(lines.join("\n")) }
+  }
+
+  common = objects.add(resources(layers))
+  for sheet in design.sheets() {
+    part = parts[sheet.piece]
+    label =
+      objects.add_stream(layer(0, part.page, filled(design.label_inks(sheet.serial, sheet.piece))))
+    artwork = "{part.shared} {label}"
+    contents: Text = if marks_each_page { "{artwork} {part.marks}" } else { artwork }
+    titles.add("{pages.size} << /P ({caption.title(carton, sheet.serial, sheet.piece)}) >> ")
+    pages.push(objects.add(page_object(part.page, common, contents)))
   }
 
   if not marks_each_page {
-    titles.add("{pages.size} << /P (Markings) >> ")
-    pages.push(objects.add("<< {common} /Contents [{marks}] >>"))
+    for piece, part in parts {
+      titles.add("{pages.size} << /P ({caption.title(carton, "Markings", piece)}) >> ")
+      pages.push(objects.add(page_object(part.page, common, part.marks)))
+    }
   }
 
   objects.bodies[0] = catalog(layers.join(" "), titles)
   objects.bodies[1] = "<< /Type /Pages /Count {pages.size} /Kids [{pages.join(" ")}] >>"
   objects.file()
+}
+
+fn page_object(page: Rect, common: Str, contents: Str) -> Text {
+  size = "/MediaBox [0 0 {in_points(page.width())} {in_points(page.height())}]"
+  "<< /Type /Page /Parent 2 0 R {size} /Resources {common} /Contents [{contents}] >>"
 }
 
 // A page that's scaled to fit the printer would make a box that doesn't fit the product.
@@ -105,10 +125,13 @@ fn filled(inks: [Ink]) -> Text {
     .join("")
 }
 
-fn stroked(design: Design, marking: Marking, page: Rect) -> Text {
+fn stroked(carton: Carton, piece: Int, marking: Marking, page: Rect) -> Text {
   dashes = if marking == :crease { "[2 1] 0 d" } else { "[] 0 d" }
   pen = "/Overprint gs /{marking.label} CS 1 SCN 0.2 w {dashes}"
-  layer(1 + Int(marking), page, "{pen}\n{path(die.marking(design.carton(), 1, marking))}S\n")
+  lines = die.marking(carton, piece, marking)
+
+  // A piece may have no glue or no crease, and it's an error to stroke nothing.
+  layer(1 + Int(marking), page, if lines.is_empty() { "" } else { "{pen}\n{path(lines)}S\n" })
 }
 
 fn channels(color: Color) -> Text {

@@ -1,12 +1,12 @@
 import ../art/samples
 import ../art/serials { Run }
 import ../box/carton { Carton }
-import ../box/panels { Style }
+import ../box/panels { Split, Style }
 import ../geometry/solid { point3 }
 import ../helpers { gadget, gadget_sizing }
 import ./paper { Paper, PaperChoice }
 import ./pdf_reader { between, layer_names, pages, pdf_rounding, read_catalog, read_pdf }
-import ./print_shop { Order, artwork, markings, two_labels }
+import ./print_shop { Order, Painted, artwork, markings, two_labels }
 
 fn three_sleeves() -> Design {
   Design {
@@ -20,11 +20,11 @@ fn three_sleeves() -> Design {
 test "each box has a page with the artwork, its own label and no other, and the markings" {
   design = three_sleeves()
   drawn = pages(run_pdf(design, true))
-  labels = ["A0007", "A0008", "A0009"].map(serial => filled(design.label_inks(serial)))
+  labels = ["A0007", "A0008", "A0009"].map(serial => filled(design.label_inks(serial, 1)))
   expect drawn.size == 3
   for i, page in drawn {
     expect labels.map(label => page.contains(label)) == [i == 0, i == 1, i == 2]
-    expect page.contains(filled(design.shared_inks()))
+    expect page.contains(filled(design.shared_inks(1)))
     expect between(page, "/Layer1", "EMC").contains("/Cut CS 1 SCN 0.2 w [] 0 d\n0 0 m\n92.5 0 l")
     expect between(page, "/Layer2", "EMC")
       .contains("/Crease CS 1 SCN 0.2 w [2 1] 0 d\n-33 0 m\n-33 62 l")
@@ -33,12 +33,24 @@ test "each box has a page with the artwork, its own label and no other, and the 
 }
 
 fn expect_true_pages(design: Design, marks_each_page: Bool) {
-  page = design.page(1)
-  (printed, lines) = (read_pdf(run_pdf(design, marks_each_page)), markings(design.carton()))
-  boxes = design.run.serials().map(serial => artwork(design, serial))
-  wanted = if marks_each_page { boxes.map(box => box + lines) } else { boxes + [lines] }
+  var wanted = List<(Int, List<Painted>)>()
+  pieces = design.carton().pieces()
+  for serial in design.run.serials() {
+    for piece in pieces {
+      lines = markings(design.carton(), piece).filter(_ => marks_each_page)
+      wanted.push((piece, artwork(design, serial, piece) + lines))
+    }
+  }
+
+  if not marks_each_page {
+    wanted.append(pieces.map(piece => (piece, markings(design.carton(), piece))))
+  }
+
+  printed = read_pdf(run_pdf(design, marks_each_page))
   expect printed.size == wanted.size
-  for i, printout in printed { printout.expect_to_show(page, wanted[i], pdf_rounding) }
+  for i, (piece, painted) in wanted {
+    printed[i].expect_to_show(design.page(piece), painted, pdf_rounding)
+  }
 }
 
 test "a printer puts every shape of any design where the flat pattern has it" (
@@ -46,6 +58,14 @@ test "a printer puts every shape of any design where the flat pattern has it" (
   marks_each_page: Bool,
 ) {
   expect_true_pages(order.design(), marks_each_page)
+}
+
+test "and it does so for every piece of every box" (
+  order: Order,
+  split: Split,
+  marks_each_page: Bool,
+) {
+  expect_true_pages(order.design_in(split), marks_each_page)
 }
 
 test "each printed page scans as its own box, and folds round the product" {

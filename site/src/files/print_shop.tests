@@ -8,10 +8,12 @@ import ../art/serials { Run }
 import ../art/stripes { Stripe }
 import ../box/carton { Carton, Sizing }
 import ../box/die { Marking }
+import ../box/panels { Split }
 import ../geometry/plane { Point, Rect, mm, point }
 import ../geometry/shape { Shape, Step }
 import ../geometry/solid { Point3 }
 import ../glued_box { GluedBox, Lines }
+import ../helpers { covers }
 import ../scanner { scan }
 import ./paper { PaperChoice }
 
@@ -44,6 +46,21 @@ pub fn Order.design(self) -> Design {
   made
 }
 
+// A drawn size seldom needs pieces, so this is the same order on A4, at a size that takes that
+// many.
+pub fn Order.design_in(self, split: Split) -> Design {
+  (width, height, depth) = match split {
+    :one => (60 * mm, 80 * mm, 30 * mm)
+    :two => (120 * mm, 90 * mm, 45 * mm)
+    :four => (100 * mm, if @sizing.style == :tuck { 100 * mm } else { 200 * mm }, 100 * mm)
+  }
+
+  sizing = Sizing { style: @sizing.style, width, height, depth, thickness: 400, allowance: mm }
+  made = Design { ..@design(), sizing, paper: :a4 }
+  expect made.carton().split == split
+  made
+}
+
 // The example, with a second label that's turned on its side.
 pub fn two_labels(sizing: Sizing) -> Design {
   var made = Design { ..samples.example(), sizing, run: Run { prefix: "A", first: 4, count: 2 } }
@@ -53,13 +70,14 @@ pub fn two_labels(sizing: Sizing) -> Design {
   made
 }
 
-// One box's artwork as the flat pattern shows it, block by block.
-pub fn artwork(design: Design, serial: Str) -> List<Painted> {
-  var inks = backdrop(design.carton(), design.scheme, design.stripes)
+// One piece of a box as the flat pattern shows it, with each block that lies inside its cut.
+pub fn artwork(design: Design, serial: Str, piece: Int) -> List<Painted> {
+  carton = design.carton()
+  cut = die.marking(carton, piece, :cut)
+  var inks = backdrop(carton, piece, design.scheme, design.stripes)
   for block in design.blocks_in_order() {
-    if print_block(design.carton(), design.scheme, block, serial) is some(placed) {
-      inks.append(placed.inks)
-    }
+    placed = print_block(carton, design.scheme, block, serial) else continue
+    if covers(cut, placed.frame.area.center()) { inks.append(placed.inks) }
   }
 
   inks
@@ -67,10 +85,11 @@ pub fn artwork(design: Design, serial: Str) -> List<Painted> {
     .map(ink => Painted { layer: "Artwork", fill: ink.color, shape: ink.shape })
 }
 
-pub fn markings(carton: Carton) -> List<Painted> {
-  [("Cut", Marking.cut), ("Crease", Marking.crease), ("Glue", Marking.glue)].map(
-    ((layer, kind)) => Painted { layer, fill: none, shape: die.marking(carton, 1, kind) }
-  )
+// A wall that's a piece by itself has no glue, and may have no crease.
+pub fn markings(carton: Carton, piece: Int) -> List<Painted> {
+  [("Cut", Marking.cut), ("Crease", Marking.crease), ("Glue", Marking.glue)]
+    .map(((layer, kind)) => Painted { layer, fill: none, shape: die.marking(carton, piece, kind) })
+    .filter(it => not it.shape.is_empty())
 }
 
 // What's painted, measured from the sheet's zero, given where the paper lies on the sheet.
@@ -104,15 +123,28 @@ fn is_near(found: Step, wanted: Step, within: Int) -> Bool {
 
 fn distance(a: Point, b: Point) -> Int { max((a.x - b.x).abs(), (a.y - b.y).abs()) }
 
-// What a scanner reads at each place where the design has a label.
-pub fn Printout.scans(self, page: Rect, design: Design, serial: Str) -> List<Text?> {
+// What a scanner reads at each place where the piece has a label.
+pub fn Printout.scans(
+  self,
+  page: Rect,
+  design: Design,
+  serial: Str,
+  piece: Int = 1,
+) -> List<Text?> {
   inks = @on_sheet(page).filter_map(it => Ink { color: try it.fill, shape: it.shape })
-  design.labels(serial).map(label => scan(inks, label.frame))
+  design.labels(serial, piece).map(label => scan(inks, label.frame))
+}
+
+pub fn Printout.lines(self, page: Rect) -> Lines {
+  layers = Map.of(@on_sheet(page), it => (it.layer, it.shape))
+  Lines {
+    cut: layers["Cut"],
+    creases: layers.get("Crease") else [],
+    glue: layers.get("Glue") else [],
+  }
 }
 
 // The room inside the box that's cut, creased and folded from this printout.
 pub fn Printout.room_inside(self, page: Rect, thickness: Int) -> Point3 {
-  lines = Map.of(@on_sheet(page), it => (it.layer, it.shape))
-  piece = Lines { cut: lines["Cut"], creases: lines["Crease"], glue: lines["Glue"] }
-  GluedBox([piece], point(mm, mm), thickness).measure().1
+  GluedBox([@lines(page)], point(mm, mm), thickness).measure().1
 }

@@ -1,36 +1,58 @@
-// A run as SVG files, for a cutting machine or a drawing program. They all have the same page, in
-// millimeters, so they line up when they're laid over each other.
+// A run as SVG files, for a cutting machine or a drawing program. A piece's files all have the same
+// page, in millimeters, so they line up when they're laid over each other.
 import markup
 import ../art/design { Design }
 import ../art/drawing { Ink }
 import ../art/scheme { hex }
+import ../box/carton { Carton }
 import ../box/die { Marking }
 import ../geometry/plane { Rect, in_mm }
 import ../geometry/shape { svg_path }
 import ./zip { Entry }
 
-// There's a file for each marking, one for each box, and a list of the serials.
+// What all the files of one piece have in common.
+data PieceParts { page: Rect, shared: Html, marks: Html }
+
+// Each piece has a file for each marking and one for each box. A list of the serials comes last.
 pub fn run_files(design: Design, marks_each_box: Bool) -> List<Entry> {
-  page = design.page(1)
-  var entries = List<Entry>(), marks = List<Html>(), list = "box,serial\n"
-  for marking in Marking.all {
-    drawn = marking_layer(design, marking)
-    entries.push(Entry { name: "{marking.name}.svg", content: document(page, drawn) })
-    if marks_each_box { marks.push(drawn) }
+  carton = design.carton()
+  var entries = List<Entry>(), parts = Map<Int, PieceParts>(), list = "box,serial\n"
+  for piece in carton.pieces() {
+    page = design.page(piece)
+    var marks = List<Html>()
+    for marking in Marking.all {
+      drawn = marking_layer(carton, piece, marking)
+      entries.push(Entry {
+        name: file_name(carton, marking.name, piece),
+        content: document(page, drawn),
+      })
+
+      if marks_each_box { marks.push(drawn) }
+    }
+
+    parts[piece] = PieceParts {
+      page,
+      shared: filled(design.shared_inks(piece)),
+      marks: Html.join(marks),
+    }
   }
 
-  (shared, all_marks) = (filled(design.shared_inks()), Html.join(marks))
-  for box, serial in design.run.serials() {
-    artwork = layer("Artwork", "{shared}{filled(design.label_inks(serial))}")
+  for sheet in design.sheets() {
+    part = parts[sheet.piece]
+    artwork =
+      layer("Artwork", "{part.shared}{filled(design.label_inks(sheet.serial, sheet.piece))}")
     entries.push(Entry {
-      name: "boxes/{serial}.svg",
-      content: document(page, "{artwork}{all_marks}"),
+      name: "boxes/{file_name(carton, sheet.serial, sheet.piece)}",
+      content: document(part.page, "{artwork}{part.marks}"),
     })
-
-    list.add("{box + 1},{serial}\n")
   }
 
+  for box, serial in design.run.serials() { list.add("{box + 1},{serial}\n") }
   entries + [Entry { name: "serials.csv", content: list }]
+}
+
+fn file_name(carton: Carton, stem: Str, piece: Int) -> Text {
+  if carton.split == :one { "{stem}.svg" } else { "{stem}-piece-{piece}.svg" }
 }
 
 fn document(page: Rect, layers: Html) -> Text {
@@ -60,8 +82,9 @@ fn filled(inks: [Ink]) -> Html {
 }
 
 // Lines are solid, since a cutting machine would take the dashes of a crease for perforations.
-fn marking_layer(design: Design, marking: Marking) -> Html {
-  outline = svg_path(die.marking(design.carton(), 1, marking))
+fn marking_layer(carton: Carton, piece: Int, marking: Marking) -> Html {
+  outline = svg_path(die.marking(carton, piece, marking))
+  if outline.is_empty() { return layer(marking.label, "") }
   line: Html = "<path fill='none' stroke='{marking.color}' stroke-width='0.2' d='{outline}'/>"
   layer(marking.label, line)
 }

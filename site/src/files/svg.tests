@@ -1,5 +1,6 @@
 import ../art/samples
 import ../art/serials { Run }
+import ../box/panels { Split }
 import ../geometry/solid { point3 }
 import ../helpers { gadget, gadget_sizing }
 import ./print_shop { Order, artwork, markings, two_labels }
@@ -38,22 +39,26 @@ test "a box's file has its own label, and can have the markings as layers" {
   svg = files(true)["boxes/A0008.svg"]
   expect layers(svg) == ["Artwork", "Cut", "Crease", "Glue"]
   expect ["A0007", "A0008"].map(
-    serial => svg.contains(svg_path(two_sleeves().label_inks(serial)[1].shape))
+    serial => svg.contains(svg_path(two_sleeves().label_inks(serial, 1)[1].shape))
   ) == [false, true]
 }
 
 fn expect_true_files(design: Design, marks_each_box: Bool) {
-  page = design.page(1)
-  (entries, lines) = (run_files(design, marks_each_box), markings(design.carton()))
+  (entries, pieces) = (run_files(design, marks_each_box), design.carton().pieces())
   (all, serials) = (Map.of(entries, it => (it.name, it.content)), design.run.serials())
-  expect entries.size == all.size and all.size == serials.size + 4
-  for i, name in ["cut.svg", "crease.svg", "glue.svg"] {
-    read_svg(all[name]).expect_to_show(page, lines[i..i + 1], 0)
-  }
+  expect entries.size == all.size and all.size == (serials.size + 3) * pieces.size + 1
+  for piece in pieces {
+    (page, lines) = (design.page(piece), markings(design.carton(), piece))
+    ending: Text = if pieces.size == 1 { ".svg" } else { "-piece-{piece}.svg" }
+    for name in ["Cut", "Crease", "Glue"] {
+      read_svg(all["{name.lower_ascii()}{ending}"])
+        .expect_to_show(page, lines.filter(it => it.layer == name), 0)
+    }
 
-  for serial in serials {
-    wanted = artwork(design, serial) + lines.filter(_ => marks_each_box)
-    read_svg(all["boxes/{serial}.svg"]).expect_to_show(page, wanted, 0)
+    for serial in serials {
+      wanted = artwork(design, serial, piece) + lines.filter(_ => marks_each_box)
+      read_svg(all["boxes/{serial}{ending}"]).expect_to_show(page, wanted, 0)
+    }
   }
 
   rows = List.filled_by(serials.size, box => "{box + 1},{serials[box]}\n")
@@ -65,6 +70,14 @@ test "the files have every shape of any design where the flat pattern has it" (
   marks_each_box: Bool,
 ) {
   expect_true_files(order.design(), marks_each_box)
+}
+
+test "and they do so for every piece of every box" (
+  order: Order,
+  split: Split,
+  marks_each_box: Bool,
+) {
+  expect_true_files(order.design_in(split), marks_each_box)
 }
 
 test "each box's file scans as that box, and folds round the product" {

@@ -152,7 +152,7 @@ test "the largest run of the largest box is exported to its last page" {
     expect printout.scans(fitted_page(design.carton(), 1), design, serial) == [some(serial)]
   }
 
-  wanted = artwork(design, "PROTOTYPE-100000248") + markings(design.carton())
+  wanted = artwork(design, "PROTOTYPE-100000248", 1) + markings(design.carton(), 1)
   printed[249].expect_to_show(fitted_page(design.carton(), 1), wanted, pdf_rounding)
 }
 
@@ -177,7 +177,7 @@ test "the zip has a file for each box, on the chosen paper, that scans as that b
   (files, design) = (unzipped(tab.downloads()[0].body), samples.example())
   page = Paper.a3.page(design.carton(), 1) else panic("it fits")
   expect files.size == 14
-  read_svg(files["cut.svg"]).expect_to_show(page, markings(design.carton())[..1], 0)
+  read_svg(files["cut.svg"]).expect_to_show(page, markings(design.carton(), 1)[..1], 0)
   for number in 1..=10 {
     serial = "WREN-{number.zero_pad(4)}"
     expect read_svg(files["boxes/{serial}.svg"]).scans(page, design, serial) == [some(serial)]

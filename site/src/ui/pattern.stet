@@ -12,7 +12,8 @@ pub view Pattern() {
   var shows_artwork = true
   var hidden: List<Marking> = []
   live stripes = studio.design.stripes
-  live ground = backdrop(studio.carton, studio.scheme, @stripes)
+  live ground = studio.carton.pieces()
+    .flat_map(piece => backdrop(studio.carton, piece, studio.scheme, @stripes))
 
   fn toggle(marking: Marking, is_shown: Bool) {
     @hidden.retain(other => other != marking)

@@ -13,7 +13,7 @@ fn open_run() -> BrowserTab {
 
 fn shows_label_for(tab: BrowserTab, serial: Str) -> Bool {
   tab.attribute(css("#viewport [data-block='Serial label'] path:nth-child(2)"), "d")
-    == svg_path(samples.example().labels(serial)[0].inks[1].shape)
+    == svg_path(samples.example().labels(serial, 1)[0].inks[1].shape)
 }
 
 test "the run lists a serial for each box, and the next run goes on from there" {
