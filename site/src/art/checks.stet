@@ -1,5 +1,6 @@
 // Looks for things that would print, but would disappoint. None of them stops an export.
 import palette
+import ../files/paper { Paper, papers_for }
 import ../geometry/plane { Rect }
 import ./block { Block, bar_width }
 import ./design { Design, print_block }
@@ -17,6 +18,17 @@ pub data Warning { block_id: Int?, message: Text }
 pub fn warnings(design: Design) -> List<Warning> {
   carton = design.carton()
   var found = List<Warning>(), earlier = List<(Text, Rect)>()
+
+  if design.paper.too_small_for(design.sizing) is some(chosen) {
+    found.push(Warning { block_id: none, message: too_small(chosen, papers_for(design.sizing)) })
+  }
+
+  if carton.pieces().count(piece => design.blocks_on_piece(piece).any(it => it.is_serial())) > 1 {
+    found.push(Warning {
+      block_id: none,
+      message: "The serial labels are on different pieces, so keep each box's pieces together.",
+    })
+  }
 
   // Real card bends round a crease, and the pattern leaves no room for that.
   if design.sizing.allowance < design.sizing.thickness {
@@ -46,6 +58,17 @@ pub fn warnings(design: Design) -> List<Warning> {
   }
 
   found
+}
+
+fn too_small(chosen: Paper, others: [Paper]) -> Text {
+  names = others.map(other => other.label)
+  remedy: Text = match names[..] {
+    [] => "No paper"
+    [only] => only
+    [.., last] => "{names[..names.size - 1].join(", ")} or {last}"
+  }
+
+  "{chosen.label} is too small even for four pieces, so the box is one piece on a page just large enough. {remedy} would do."
 }
 
 fn warning(block: Block, problem: Str) -> Warning {

@@ -1,5 +1,6 @@
 import ../box/carton { Sizing }
 import ../box/panels { Face }
+import ../files/paper { PaperChoice }
 import ../geometry/plane { mm }
 import ../helpers { gadget_sizing }
 import ./block { Content }
@@ -66,4 +67,38 @@ test "text that's pasted from a web page is printed as it looked there" {
   pasted = box_with(:name("5\u{a0}V proto\u{ad}type, Cafe\u{301}™\u{fe0f} Wi\u{2011}Fi"))
   expect messages(pasted) == []
   expect pasted.shared_inks(1) == box_with(:name("5 V prototype, Café™ Wi-Fi")).shared_inks(1)
+}
+
+test "paper that's too small is reported, with every paper that would do" {
+  on_letter = Design { ..samples.blank(), paper: :letter }
+  remedies = [(270, 100), (300, 100), (300, 300), (600, 100)].map(((width, height)) => {
+    sizing = Sizing { ..on_letter.sizing, style: :sleeve, width: width * mm, height: height * mm }
+    messages(Design { ..on_letter, sizing }).join("\n")
+  })
+
+  start = "US Letter is too small even for four pieces, so the box is one piece on a page just large enough."
+  expect remedies == ["A4, Tabloid, A3 or A2", "Tabloid, A3 or A2", "A2", "No paper"].map(
+    papers => "{start} {papers} would do."
+  )
+}
+
+test "a page isn't the paper that was named just when that's reported" (
+  sizing: Sizing,
+  paper: PaperChoice,
+) {
+  design = Design { ..samples.blank(), sizing, paper }
+  reports = messages(design).count(it => it.contains("would do"))
+  for piece in design.carton().pieces() {
+    sides = [design.page(piece).width(), design.page(piece).height()].sorted()
+    is_other = paper.paper is some(named) and sides != [named.short, named.long]
+    expect reports == if is_other { 1 } else { 0 }
+  }
+}
+
+test "a label that moves off a sleeve's open end is counted where it's printed" {
+  (face, is_apart) = each((Face.left, false), (Face.front, true))
+  var design = Design { ..box_with(:serial, face: face), paper: :a4 }
+  design.sizing = Sizing { ..design.sizing, style: :sleeve, height: 200 * mm, depth: 100 * mm }
+  expect design.carton().split == :four
+  expect messages(design).any(it => it.contains("pieces together")) == is_apart
 }

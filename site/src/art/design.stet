@@ -3,11 +3,12 @@ import json { Json }
 import ../box/carton { Carton, Sizing }
 import ../box/die
 import ../box/panels { Face, Panel }
-import ../files/paper { PaperChoice }
+import ../files/paper { PaperChoice, caption_strip }
 import ../geometry/plane { Rect, mm }
 import ../geometry/shape { polygon }
 import ./block { Block }
 import ./blocks { Blocks }
+import ./caption
 import ./drawing { Ink }
 import ./placing { Placed, is_placed_at, place, room }
 import ./scheme { Scheme }
@@ -175,6 +176,18 @@ pub fn Design.label_inks(self, serial: Str, piece: Int) -> List<Ink> {
 
   proof @gathers_every_ink(@blocks_on_piece(piece).filter(block => block.is_serial()), serial)
   @labels(serial, piece).flat_map(label => label.inks)
+}
+
+pub fn Design.caption_inks(self, sheet: Sheet) -> List<Ink> {
+  carton = @carton()
+  if carton.split == :one { return [] }
+  strip = caption_strip(carton, sheet.piece, @page(sheet.piece))
+  caption.lettered(caption.title(carton, sheet.serial, sheet.piece), strip)
+}
+
+// All the ink that differs from one box to the next.
+pub fn Design.own_inks(self, sheet: Sheet) -> List<Ink> {
+  @label_inks(sheet.serial, sheet.piece) + @caption_inks(sheet)
 }
 
 // What to call the design in a list.

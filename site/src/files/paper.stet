@@ -42,7 +42,16 @@ pub fn fitted_page(carton: Carton, piece: Int) -> Rect {
   if carton.split == :one { page } else { Rect { ..page, top: page.top - caption_height } }
 }
 
-// No panel runs off that page, or off any paper that holds its piece, and 7 mm are left round each.
+// The strip of a page that's kept for a caption, between the margin and the piece's bleed.
+pub fn caption_strip(carton: Carton, piece: Int, page: Rect) -> Rect {
+  require 1 <= piece <= carton.split.count
+
+  bottom = carton.bounds_of(piece).top - bleed
+  Rect { ..page.grown(-margin), top: bottom - caption_height, bottom }
+}
+
+// No panel runs off a fitted page, or off any paper that holds its piece, and 7 mm are left round
+// each.
 pub proof fn holds_the_pattern(carton: Carton, paper: Paper?, panel: Panel) {
   require carton.has(panel)
 
@@ -84,8 +93,18 @@ pub fn Paper.split_for(self, sizing: Sizing) -> Split? {
   Split.all.first_where(split => @holds(sizing.carton(split)))
 }
 
+pub fn papers_for(sizing: Sizing) -> List<Paper> {
+  Paper.all.filter(paper => paper.split_for(sizing) is not none)
+}
+
 // Only a named paper splits a box, and one that's too small for it leaves it whole.
 pub fn PaperChoice.split_for(self, sizing: Sizing) -> Split { @paper?.split_for(sizing) else :one }
+
+// The chosen paper, if even four pieces won't fit it.
+pub fn PaperChoice.too_small_for(self, sizing: Sizing) -> Paper? {
+  paper = try @paper
+  if paper.split_for(sizing) is none { paper } else { none }
+}
 
 // A piece that the chosen paper doesn't hold gets a page that's just large enough.
 pub fn PaperChoice.page(self, carton: Carton, piece: Int) -> Rect {

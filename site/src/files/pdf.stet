@@ -50,9 +50,8 @@ pub fn run_pdf(design: Design, marks_each_page: Bool) -> Text {
   common = objects.add(resources(layers))
   for sheet in design.sheets() {
     part = parts[sheet.piece]
-    label =
-      objects.add_stream(layer(0, part.page, filled(design.label_inks(sheet.serial, sheet.piece))))
-    artwork = "{part.shared} {label}"
+    own = objects.add_stream(layer(0, part.page, filled(design.own_inks(sheet))))
+    artwork = "{part.shared} {own}"
     contents: Text = if marks_each_page { "{artwork} {part.marks}" } else { artwork }
     titles.add("{pages.size} << /P ({caption.title(carton, sheet.serial, sheet.piece)}) >> ")
     pages.push(objects.add(page_object(part.page, common, contents)))

@@ -1,11 +1,13 @@
 import ../art/samples
 import ../art/serials { Run }
-import ../box/carton { Carton }
+import ../box/carton { Carton, Sizing }
 import ../box/panels { Split, Style }
 import ../geometry/solid { point3 }
 import ../helpers { gadget, gadget_sizing }
 import ./paper { Paper, PaperChoice }
-import ./pdf_reader { between, layer_names, pages, pdf_rounding, read_catalog, read_pdf }
+import ./pdf_reader {
+  between, layer_names, page_titles, pages, pdf_rounding, read_catalog, read_pdf,
+}
 import ./print_shop { Order, Painted, artwork, markings, two_labels }
 
 fn three_sleeves() -> Design {
@@ -68,6 +70,33 @@ test "and it does so for every piece of every box" (
   expect_true_pages(order.design_in(split), marks_each_page)
 }
 
+test "each piece is captioned with its own box's serial" (order: Order) {
+  design = order.design_in(each(Split.two, :four))
+  (pdf, count) = (run_pdf(design, true), design.carton().split.count)
+  wanted = design.run.serials()
+    .flat_map(serial => List.filled_by(count, i => "{serial}, piece {i + 1} of {count}"))
+
+  expect page_titles(pdf) == wanted
+  for i, printout in read_pdf(pdf) { printout.expect_caption(wanted[i]) }
+}
+
+test "the longest caption fits above a piece that fills its paper, and above a sliver" {
+  run = Run { prefix: "PROTOTYPE-", first: 99_999_999, count: 2 }
+  sizing = Sizing {
+    ..samples.blank().sizing,
+    style: :sleeve,
+    width: 276_000,
+    height: 170_000,
+    depth: 10_000,
+  }
+
+  printed = read_pdf(run_pdf(Design { ..samples.example(), sizing, run, paper: :a4 }, true))
+  expect printed.size == 8
+  for i in 0..4 {
+    printed[4 + i].expect_caption("PROTOTYPE-100000000, piece {i + 1} of 4")
+  }
+}
+
 test "each printed page scans as its own box, and folds round the product" {
   for (style, room) in [
     (Style.tuck, point3(62_000, 92_000, 32_000)),
@@ -105,17 +134,16 @@ test "a printer is told not to scale the page, and not to let a marking erase th
   expect layer_names(pdf) == ["Artwork", "Cut", "Crease", "Glue"]
 }
 
-fn papers_for(carton: Carton) -> List<Paper> {
+fn whole_on(carton: Carton) -> List<Paper> {
   Paper.all.filter(paper => paper.page(carton, 1) is not none)
 }
 
 test "paper holds a box in one piece only if the pattern fits with its bleed and margins" {
   // The tuck box's pattern is 206.5 × 191.5 mm, and the sleeve's is 264.5 × 62 mm.
-  expect papers_for(gadget(:tuck)) == Paper.all and papers_for(gadget(:sleeve)) == Paper.all
-  expect papers_for(Carton { ..gadget(:tuck), height: 94_501 })
-    == [Paper.letter, :tabloid, :a3, :a2]
-  expect papers_for(Carton { ..gadget(:sleeve), height: 90_500 }) == [Paper.a4, :tabloid, :a3, :a2]
-  expect papers_for(Carton { ..gadget(:tuck), width: 600_000 }).is_empty()
+  expect whole_on(gadget(:tuck)) == Paper.all and whole_on(gadget(:sleeve)) == Paper.all
+  expect whole_on(Carton { ..gadget(:tuck), height: 94_501 }) == [Paper.letter, :tabloid, :a3, :a2]
+  expect whole_on(Carton { ..gadget(:sleeve), height: 90_500 }) == [Paper.a4, :tabloid, :a3, :a2]
+  expect whole_on(Carton { ..gadget(:tuck), width: 600_000 }).is_empty()
 }
 
 expect path([:move(point(0, 0)), :curve(point(3000, 0), point(3000, 6000))])

@@ -42,6 +42,12 @@ pub fn layer_names(pdf: Str) -> List<Text> {
   ids.map(id => between(object(pdf, id), "/Name (", ")"))
 }
 
+// What a viewer calls each page.
+pub fn page_titles(pdf: Str) -> List<Text> {
+  entries = between(read_catalog(pdf), "/Nums [", "]").split_text(" >> ").list()
+  List.filled_by(entries.size - 1, i => between(entries[i], "{i} << /P (", ")"))
+}
+
 fn page_objects(pdf: Str) -> List<Text> {
   list = follow(pdf, read_catalog(pdf), "/Pages")
   kids = referenced(between(list, "/Kids [", "]"))

@@ -1,8 +1,9 @@
 // What a print shop finds in an exported file, and what it should find there.
-import colors { Color }
+import colors { Color, rgb }
 import ../art/block { Block }
-import ../art/design { Design, backdrop, print_block }
+import ../art/design { Design, Sheet, backdrop, print_block }
 import ../art/drawing { Ink }
+import ../art/font { Font }
 import ../art/samples
 import ../art/serials { Run }
 import ../art/stripes { Stripe }
@@ -13,7 +14,7 @@ import ../geometry/plane { Point, Rect, mm, point }
 import ../geometry/shape { Shape, Step }
 import ../geometry/solid { Point3 }
 import ../glued_box { GluedBox, Lines }
-import ../helpers { covers }
+import ../helpers { around, covers }
 import ../scanner { scan }
 import ./paper { PaperChoice }
 
@@ -70,7 +71,8 @@ pub fn two_labels(sizing: Sizing) -> Design {
   made
 }
 
-// One piece of a box as the flat pattern shows it, with each block that lies inside its cut.
+// One piece of a box as the flat pattern shows it, with each block that lies inside its cut. Its
+// caption comes last.
 pub fn artwork(design: Design, serial: Str, piece: Int) -> List<Painted> {
   carton = design.carton()
   cut = die.marking(carton, piece, :cut)
@@ -80,6 +82,7 @@ pub fn artwork(design: Design, serial: Str, piece: Int) -> List<Painted> {
     if covers(cut, placed.frame.area.center()) { inks.append(placed.inks) }
   }
 
+  inks.append(design.caption_inks(Sheet { serial, piece }))
   inks
     .filter(ink => not ink.shape.is_empty())
     .map(ink => Painted { layer: "Artwork", fill: ink.color, shape: ink.shape })
@@ -133,6 +136,29 @@ pub fn Printout.scans(
 ) -> List<Text?> {
   inks = @on_sheet(page).filter_map(it => Ink { color: try it.fill, shape: it.shape })
   design.labels(serial, piece).map(label => scan(inks, label.frame))
+}
+
+// The last of the artwork spells these words in black, at least 5 mm inside the paper. It's above
+// all the rest and clear of the bleed, and there are 7 mm round the cut.
+pub fn Printout.expect_caption(self, words: Str) {
+  inks = @painted.filter(it => it.fill is not none)
+  last = inks[inks.size - 1]
+  spelled = Font.plain.write(words, 3500, point(0, 0))
+  (area, drawn) = (extent([last.shape]), extent([spelled]))
+  expect last.fill == rgb(0, 0, 0) and last.shape.size == spelled.size
+  for i, step in spelled {
+    moved = step.mapped(at => point(at.x - drawn.left + area.left, at.y - drawn.top + area.top))
+    expect is_near(last.shape[i], moved, 6)
+  }
+
+  paper = Rect { left: 0, top: 0, right: @width, bottom: @height }
+  cut = extent([@lines(paper).cut])
+  expect paper.joined(area.grown(5 * mm)) == paper and paper.joined(cut.grown(7 * mm)) == paper
+  expect area.bottom < min(cut.top - 2 * mm, extent(inks[..inks.size - 1].map(it => it.shape)).top)
+}
+
+fn extent(shapes: [Shape]) -> Rect {
+  around(shapes.flat_map(shape => shape.filter_map(step => step.end())))
 }
 
 pub fn Printout.lines(self, page: Rect) -> Lines {

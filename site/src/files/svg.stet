@@ -39,8 +39,7 @@ pub fn run_files(design: Design, marks_each_box: Bool) -> List<Entry> {
 
   for sheet in design.sheets() {
     part = parts[sheet.piece]
-    artwork =
-      layer("Artwork", "{part.shared}{filled(design.label_inks(sheet.serial, sheet.piece))}")
+    artwork = layer("Artwork", "{part.shared}{filled(design.own_inks(sheet))}")
     entries.push(Entry {
       name: "boxes/{file_name(carton, sheet.serial, sheet.piece)}",
       content: document(part.page, "{artwork}{part.marks}"),
