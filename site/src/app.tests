@@ -1,4 +1,6 @@
 import test_tabs { css, open_tab, role, wait }
+import ./files/svg_reader { read_path }
+import ./page_helpers { open_on_a4 }
 
 with test_tabs
 
@@ -12,6 +14,20 @@ test "the pattern shows its markings, and each can be hidden" {
 
   // The product is 66 × 88 × 32, with 1 mm round it, in card of 0.4 mm.
   expect tab.texts(css(".panel-name .size"))[..2] == ["68.8 × 91.2", "35.2 × 90.4"]
+}
+
+test "the pattern and the model show every piece, and the pattern numbers them" {
+  tab = open_on_a4("100", "100", "100")
+  cut = read_path(tab.attribute(css("#sheet .marking.cut"), "d") else "")
+  expect cut.count(step => step is :close) == 4 and tab.count(css("#sheet .block")) == 9
+  expect tab.count(css("[data-panel]")) == 16
+  expect tab.texts(css(".piece-number")) == ["1", "2", "3", "4"]
+
+  // The front is 102.4 mm wide, and the left wall lies before it.
+  expect [1, 4].map(i => tab.attribute(css(".piece-number:nth-of-type({i})"), "x"))
+    == [some("51.2"), some("-77.6")]
+  tab.type(css("#box-paper"), "a2")
+  expect tab.count(css("[data-panel]")) == 13 and tab.count(css(".piece-number")) == 0
 }
 
 fn facing(tab: test_tabs.BrowserTab) -> Text? { tab.attribute(css("#viewport"), "aria-label") }

@@ -52,6 +52,20 @@ pub fn enter(tab: BrowserTab, field: Str, text: Str) {
   tab.press_in(field, "enter")
 }
 
+pub fn set_size(tab: BrowserTab, width: Str, height: Str, depth: Str) {
+  for (field, text) in [("Width", width), ("Height", height), ("Depth", depth)] {
+    enter(tab, field, text)
+  }
+}
+
+// Opens the example at this size, on A4.
+pub fn open_on_a4(width: Str, height: Str, depth: Str) -> BrowserTab {
+  tab = open_still()
+  tab.type(css("#box-paper"), "a4")
+  set_size(tab, width, height, depth)
+  tab
+}
+
 // How many blocks the model shows on a panel.
 pub fn blocks_on(tab: BrowserTab, panel: Str) -> Int {
   tab.count(css("[data-panel={panel}] .block"))

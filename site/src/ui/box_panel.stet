@@ -71,8 +71,13 @@ pub view BoxPanel() {
   <dl class="figures">
     <dt>"Free inside"</dt><dd>{dimensions(carton.inside())}</dd>
     <dt>"Outside"</dt><dd>{dimensions(carton.outside())}</dd>
-    <dt>"Flat pattern"</dt>
-    <dd>"{in_mm(carton.bounds().width())} × {in_mm(carton.bounds().height())} mm"</dd>
+    for piece in carton.pieces() {
+      bounds = carton.bounds_of(piece)
+      <dt>
+        if carton.split == :one { "Flat pattern" } else { "Piece {piece}" }
+      </dt>
+      <dd>"{in_mm(bounds.width())} × {in_mm(bounds.height())} mm"</dd>
+    }
   </dl>
 }
 

@@ -1,6 +1,8 @@
 // Downloads the run, as a PDF or as SVG files.
 import icons { Icon }
 import widgets/dialog
+import ../box/carton { Carton }
+import ../box/panels { Panel }
 import ../exports
 import ../files/pdf
 import ../files/svg
@@ -74,7 +76,7 @@ pub view ExportDialog(on.close) {
           "That suits cutting by hand, though the crease lines will show on the folds. For a print shop or a cutting machine, turn it off, and they come separately."
         </small>
       </label>
-      <Instructions/>
+      if studio.carton.split == :one { <Instructions/> } else { <PieceInstructions/> }
       <p role="status" class="success">
         if @saved_as is some(name) { "Downloaded {name}" }
       </p>
@@ -131,4 +133,34 @@ view Instructions() {
       }
     </li>
   </ol>
+}
+
+view PieceInstructions() {
+  carton = studio.carton
+  widths =
+    carton.pieces().map(piece => "{in_mm(carton.bounds_of(piece).width())} mm on piece {piece}")
+
+  <ol class="steps">
+    <li>
+      "Print at actual size, on {in_mm(carton.thickness)} mm card. From left to right, the cut line should be {widths.join(", ")}."
+    </li>
+    <li>
+      "Score the blue lines, and then cut the red one. The caption gets cut off, so copy it onto the back of each piece, at the top."
+    </li>
+    <li>
+      "Fold away from the print, and glue the green tabs. Left and right are as printed, with every piece the same way up."
+      <ul>
+        for tab in carton.pieces().flat_map(piece => carton.tabs_on(piece)) {
+          <li>{gluing(carton, tab)}</li>
+        }
+      </ul>
+    </li>
+    if carton.style == :tuck { <li>"Tuck in the ends."</li> }
+  </ol>
+}
+
+fn gluing(carton: Carton, tab: Panel) -> Text {
+  side = carton.hinge(tab)?.side else panic("a tab has a crease")
+  wall = carton.style.wall_over(tab) else panic("a tab has a wall")
+  "Piece {carton.piece_of(tab)}'s {side.name} tab goes inside the {wall.name} wall (piece {carton.piece_of(wall)})."
 }

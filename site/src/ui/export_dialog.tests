@@ -9,7 +9,7 @@ import ../files/pdf_reader { pdf_rounding, read_pdf }
 import ../files/print_shop { Painted, artwork, markings, two_labels }
 import ../files/svg_reader { read_path, read_svg }
 import ../helpers { gadget_sizing }
-import ../page_helpers { enter, open_still, open_with, shown_artwork }
+import ../page_helpers { enter, open_on_a4, open_still, open_with, shown_artwork }
 
 with test_tabs
 
@@ -18,7 +18,7 @@ test "the PDF has a page for each box, on the chosen paper" {
   tab.click("Export")
   expect tab.texts(css("dialog hgroup > *")) == ["Export 10 boxes", "WREN-0001 to WREN-0010"]
   expect tab.texts(css("dialog .page-size")) == ["297 × 210 mm"]
-  tab.type(css("dialog select"), "US Letter")
+  tab.type(css("dialog select"), "US Letter (1 piece)")
   tab.click("PDF")
   [file] = tab.downloads() else panic("one file is downloaded")
   expect file.name == "wren-WREN-0001-to-WREN-0010.pdf"
@@ -51,6 +51,31 @@ test "a size that's typed just before exporting counts" {
   // The pattern is 35.2 + 302.8 + 35.2 + 302.4 + 14 mm across, and there are 7 mm on each side.
   expect tab.texts(css("dialog .page-size")) == ["703.6 × 206.8 mm"]
   expect tab.has_text(css(".steps"), "689.6 mm from end to end")
+}
+
+test "the steps give each piece's width, and say which tab goes inside which wall" {
+  tab = open_on_a4("120", "80", "35")
+  tab.click("Export")
+  expect tab.has_text(css(".steps"), "should be 175 mm on piece 1, 175 mm on piece 2.")
+  expect tab.texts(css(".steps ul li")) == [
+    "Piece 1's right tab goes inside the right wall (piece 2).",
+    "Piece 2's right tab goes inside the left wall (piece 1).",
+  ]
+
+  tab.click("Close")
+  tab.click("Sleeve")
+  enter(tab, "Height", "240")
+  tab.click("Export")
+  expect tab.has_text(
+    css(".steps"),
+    "242.4 mm on piece 1, 65.4 mm on piece 2, 242.4 mm on piece 3, 65.4 mm on piece 4.",
+  )
+  expect tab.texts(css(".steps ul li")) == [
+    "Piece 2's right tab goes inside the back wall (piece 3).",
+    "Piece 2's left tab goes inside the front wall (piece 1).",
+    "Piece 4's right tab goes inside the front wall (piece 1).",
+    "Piece 4's left tab goes inside the back wall (piece 3).",
+  ]
 }
 
 test "warnings are repeated before a download" {
@@ -172,7 +197,7 @@ fn unzipped(archive: [u8]) -> Map<Text, Text> {
 test "the zip has a file for each box, on the chosen paper, that scans as that box" {
   tab = open_still()
   tab.click("Export")
-  tab.type(css("dialog select"), "A3")
+  tab.type(css("dialog select"), "A3 (1 piece)")
   tab.click("SVG files")
   (files, design) = (unzipped(tab.downloads()[0].body), samples.example())
   page = Paper.a3.page(design.carton(), 1) else panic("it fits")

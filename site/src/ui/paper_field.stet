@@ -1,26 +1,33 @@
 // The choice of paper, which is in both Box and Export.
+import ../box/carton { Sizing }
 import ../files/paper { PaperChoice }
 import ../geometry/plane { in_mm }
 import ../studio
 
 pub view PaperField(id: HtmlName) {
+  live sizing = studio.design.sizing
   page = studio.design.page(1)
+  sheets = studio.design.sheets().size
 
   fn choose(choice: PaperChoice) { studio.change(design => design.paper = choice) }
 
   <label>
     "Paper"
-    <select id={id} value={studio.design.paper} on.change={choose(value)}>
+    <select id={id} aria-label="Paper" value={studio.design.paper} on.change={choose(value)}>
       for choice in PaperChoice.all {
-        <option value={choice.name}>{option_text(choice)}</option>
+        <option value={choice.name}>{option_text(choice, @sizing)}</option>
       }
     </select>
-    <small class="page-size">"{in_mm(page.width())} × {in_mm(page.height())} mm"</small>
+    <small class="sheets">
+      "The run needs {sheets.with_noun("sheet", "sheets")} of "
+      <span class="page-size">"{in_mm(page.width())} × {in_mm(page.height())} mm"</span>
+    </small>
   </label>
 }
 
-fn option_text(choice: PaperChoice) -> Text {
+fn option_text(choice: PaperChoice, sizing: Sizing) -> Text {
   paper = choice.paper
     else return if choice == :automatic { "Automatic" } else { "Just large enough" }
-  paper.label
+  split = paper.split_for(sizing) else return "{paper.label} (too small)"
+  "{paper.label} ({split.count.with_noun("piece", "pieces")})"
 }

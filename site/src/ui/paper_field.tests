@@ -2,7 +2,7 @@ import json
 import test_tabs { BrowserTab, becomes_true, css, role }
 import ../art/design { Design }
 import ../art/samples
-import ../page_helpers { choose, design_on_screen, open_file, open_still }
+import ../page_helpers { choose, design_on_screen, open_file, open_on_a4, open_still }
 
 with test_tabs
 
@@ -13,6 +13,27 @@ fn earlier(tab: BrowserTab) -> List<Text> {
   captions = tab.texts(css("dialog li"))
   tab.click("Close")
   captions
+}
+
+test "both lists give each paper's pieces, and both places give the run's sheets" {
+  tab = open_on_a4("100", "100", "100")
+  listed: List<Text> = [
+    "Automatic", "US Letter (4 pieces)", "A4 (4 pieces)", "Tabloid (2 pieces)", "A3 (2 pieces)",
+    "A2 (1 piece)", "Just large enough",
+  ]
+
+  expect tab.texts(css("#box-paper option")) == listed
+  expect tab.texts(css(".panel .sheets")) == ["The run needs 40 sheets of 210 × 297 mm"]
+  tab.click("Export")
+  expect tab.texts(css("dialog option")) == listed
+  for (paper, sheets) in [
+    ("a3", "20 sheets of 297 × 420"),
+    ("automatic", "10 sheets of 439.6 × 354.8"),
+    ("just_large_enough", "10 sheets of 439.6 × 354.8"),
+  ] {
+    tab.type(css("dialog select"), paper)
+    expect tab.texts(css("dialog .sheets")) == ["The run needs {sheets} mm"]
+  }
 }
 
 test "paper that's chosen in Export is part of the design" {

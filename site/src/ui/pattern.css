@@ -29,6 +29,8 @@ path.card { fill: white }
 .marking.crease { stroke-dasharray: 5 3 }
 .marking.glue { fill: #00a65144 }
 
+.piece-number { fill: currentColor; text-anchor: middle; font-weight: 700 }
+
 .panel-name { fill: #22252b; text-anchor: middle; font-weight: 600 }
 .panel-name .size { fill: #666b75; font-weight: 400 }
 

@@ -1,9 +1,10 @@
 // The flat cutting pattern, as it will be exported.
 import extra/zoomable { Zoomable }
 import ../art/design { backdrop }
+import ../box/carton { Carton }
 import ../box/die { Marking }
 import ../dragging
-import ../geometry/plane { mm }
+import ../geometry/plane { Rect, in_mm, mm }
 import ../geometry/shape { svg_path }
 import ../studio
 import ./inks { Inks, PrintedBlock }
@@ -26,7 +27,7 @@ pub view Pattern() {
       <Zoomable label="The flat sheet" fills>
         <svg
           id="sheet"
-          viewBox={studio.carton.bounds().grown(8 * mm).view_box()}
+          viewBox={shown_area(studio.carton).view_box()}
           role="img"
           aria-label="The unfolded box"
         >
@@ -37,6 +38,7 @@ pub view Pattern() {
           } else {
             <PanelNames/>
           }
+          if studio.carton.split != :one { <PieceNumbers/> }
           for marking in Marking.all if not @hidden.has(marking) {
             <path class="marking {marking.name}" stroke={marking.color} d={marking_path(marking)}/>
           }
@@ -58,6 +60,30 @@ pub view Pattern() {
       }
     </div>
   </section>
+}
+
+// The pieces' numbers keep their size on screen, however large the box is.
+fn number_size(carton: Carton) -> Int {
+  max(carton.bounds().width(), carton.bounds().height()) / 25
+}
+
+fn shown_area(carton: Carton) -> Rect {
+  area = carton.bounds().grown(8 * mm)
+  if carton.split == :one { area } else { Rect { ..area, top: area.top - number_size(carton) } }
+}
+
+view PieceNumbers() {
+  for piece in studio.carton.pieces() {
+    bounds = studio.carton.bounds_of(piece)
+    <text
+      class="piece-number"
+      x={in_mm(bounds.center().x)}
+      y={in_mm(bounds.top - 6 * mm)}
+      font-size={in_mm(number_size(studio.carton))}
+    >
+      "{piece}"
+    </text>
+  }
 }
 
 fn marking_path(kind: Marking) -> Text {
