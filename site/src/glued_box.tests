@@ -21,7 +21,7 @@ pub type GluedBox { pieces: List<Glued>, thickness: Int }
 pub fn GluedBox.new(pieces: [Lines], held: Point, thickness: Int) -> GluedBox {
   var glued = List<Glued>(), free_end: End? = none
   for i, lines in pieces {
-    sheet = FoldedSheet(lines.cut, lines.creases, if i == 0 { held } else { tip(lines, -1).1 })
+    sheet = FoldedSheet(lines.cut, lines.creases, if i == 0 { held } else { on_a_wall(lines) })
     (left, right) = (end_of(lines, sheet, -1, thickness), end_of(lines, sheet, 1, thickness))
     if free_end is some(end) { expect end.is_tab != left.is_tab }
     piece = Glued { sheet, from: left, to: free_end else left }
@@ -42,14 +42,23 @@ fn tip(lines: Lines, way: Int) -> (Point, Point) {
   (point(x, y), point(x - way, y))
 }
 
-// A wall ends at its cut edge. A tab is told by its glue, and the next wall's edge lies on top of
-// its crease.
-fn end_of(lines: Lines, sheet: FoldedSheet, way: Int, thickness: Int) -> End {
-  (edge, inside) = tip(lines, way)
+// How far across the crease of the tab at that end is, if there is one. A tab is told by its glue.
+fn tab_crease(lines: Lines, way: Int) -> Int? {
   upright = segments(lines.creases).filter(((from, to)) => from.x == to.x).map(it => it.0.x)
-  crease = upright.max_by(x => way * x) else edge.x
-  is_tab = not upright.is_empty() and segments(lines.glue).any(it => way * it.0.x > way * crease)
-  start = if is_tab { point(crease, edge.y) } else { edge }
+  crease = try upright.max_by(x => way * x)
+  if segments(lines.glue).any(it => way * it.0.x > way * crease) { crease } else { none }
+}
+
+// A sheet that was held by a tab would take the wall's corners for the tab's.
+fn on_a_wall(lines: Lines) -> Point {
+  edge = tip(lines, -1).0
+  point((tab_crease(lines, -1) else edge.x) + 1, edge.y)
+}
+
+// A wall ends at its cut edge, which lies on top of the crease of the next piece's tab.
+fn end_of(lines: Lines, sheet: FoldedSheet, way: Int, thickness: Int) -> End {
+  ((edge, inside), crease) = (tip(lines, way), tab_crease(lines, way))
+  (start, is_tab) = (point(crease else edge.x, edge.y), crease is not none)
   at = sheet.carry(start, inside)
   across = direction(at, sheet.carry(point(start.x + 1, start.y), inside))
   inward = match across {

@@ -126,6 +126,10 @@ fn is_near(found: Step, wanted: Step, within: Int) -> Bool {
 
 fn distance(a: Point, b: Point) -> Int { max((a.x - b.x).abs(), (a.y - b.y).abs()) }
 
+pub fn Printout.inks(self, page: Rect) -> List<Ink> {
+  @on_sheet(page).filter_map(it => Ink { color: try it.fill, shape: it.shape })
+}
+
 // What a scanner reads at each place where the piece has a label.
 pub fn Printout.scans(
   self,
@@ -134,7 +138,7 @@ pub fn Printout.scans(
   serial: Str,
   piece: Int = 1,
 ) -> List<Text?> {
-  inks = @on_sheet(page).filter_map(it => Ink { color: try it.fill, shape: it.shape })
+  inks = @inks(page)
   design.labels(serial, piece).map(label => scan(inks, label.frame))
 }
 
@@ -173,4 +177,17 @@ pub fn Printout.lines(self, page: Rect) -> Lines {
 // The room inside the box that's cut, creased and folded from this printout.
 pub fn Printout.room_inside(self, page: Rect, thickness: Int) -> Point3 {
   GluedBox([@lines(page)], point(mm, mm), thickness).measure().1
+}
+
+// The files in a zip that isn't compressed.
+pub fn unzipped(archive: [u8]) -> Map<Text, Text> {
+  var files = Map<Text, Text>(), at = 0
+  while archive[at..].starts_with("PK\u{3}\u{4}") {
+    name_end = at + 30 + (archive.le16(at + 26) else panic("it's cut short"))
+    end = name_end + (archive.le32(at + 18) else panic("it's cut short"))
+    files[archive[at + 30..name_end].utf8_lossy()] = archive[name_end..end].utf8_lossy()
+    at = end
+  }
+
+  files
 }

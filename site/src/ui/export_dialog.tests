@@ -6,7 +6,7 @@ import ../art/serials { Run }
 import ../box/carton { Sizing }
 import ../files/paper { Paper, fitted_page }
 import ../files/pdf_reader { pdf_rounding, read_pdf }
-import ../files/print_shop { Painted, artwork, markings, two_labels }
+import ../files/print_shop { Painted, artwork, markings, two_labels, unzipped }
 import ../files/svg_reader { read_path, read_svg }
 import ../helpers { gadget_sizing }
 import ../page_helpers { enter, open_on_a4, open_still, open_with, shown_artwork }
@@ -179,19 +179,6 @@ test "the largest run of the largest box is exported to its last page" {
 
   wanted = artwork(design, "PROTOTYPE-100000248", 1) + markings(design.carton(), 1)
   printed[249].expect_to_show(fitted_page(design.carton(), 1), wanted, pdf_rounding)
-}
-
-// The files in a zip that isn't compressed.
-fn unzipped(archive: [u8]) -> Map<Text, Text> {
-  var files = Map<Text, Text>(), at = 0
-  while archive[at..].starts_with("PK\u{3}\u{4}") {
-    name_end = at + 30 + (archive.le16(at + 26) else panic("it's cut short"))
-    end = name_end + (archive.le32(at + 18) else panic("it's cut short"))
-    files[archive[at + 30..name_end].utf8_lossy()] = archive[name_end..end].utf8_lossy()
-    at = end
-  }
-
-  files
 }
 
 test "the zip has a file for each box, on the chosen paper, that scans as that box" {
