@@ -39,6 +39,19 @@ pub data Sheet { serial: Text, piece: Int }
 
 // They go box by box, with each box's pieces in order.
 pub fn Design.sheets(self) -> List<Sheet> {
+  spec pieces = @carton().split.count
+  claim result.size == @run.count * pieces
+  claim every box in 0..@run.count {
+    every piece in 1..=pieces {
+      result[box * pieces + piece - 1] == Sheet { serial: @run.serial(box), piece }
+    }
+  }
+
+  // No box gets a piece twice.
+  claim every later in 0..result.size {
+    every earlier in 0..later { result[earlier] != result[later] }
+  }
+
   (serials, count) = (@run.serials(), @carton().split.count)
   List.filled_by(serials.size * count, i => Sheet {
     serial: serials[i / count],
@@ -133,6 +146,12 @@ pub fn Design.blocks_on(self, face: Face) -> List<Block> {
 
 // A block goes wherever its face does.
 pub fn Design.blocks_on_piece(self, piece: Int) -> List<Block> {
+  claim every block in @blocks.all {
+    result.has(block)
+      == (block.position_on(@sizing.style) is some(it)
+        and @carton().panels_on(piece).has(it.face.panel()))
+  }
+
   carton = @carton()
   @blocks.all.filter(block => {
     block.position_on(carton.style) is some(it) and carton.piece_of(it.face.panel()) == piece
@@ -158,14 +177,30 @@ pub fn Design.shared_inks(self, piece: Int) -> List<Ink> {
 // The labels that go on top of a piece's shared artwork.
 pub fn Design.labels(self, serial: Str, piece: Int) -> List<Placed> {
   claim result.size == @blocks_on_piece(piece).count(block => block.content is :serial)
+  claim result.flat_map(label => label.inks)
+    == @blocks_on_piece(piece)
+      .filter(block => block.content is :serial)
+      .flat_map(block => @inks_of(block, serial))
 
   (carton, labels) = (@carton(), @blocks_on_piece(piece).filter(block => block.is_serial()))
-  labels.filter_map(block => print_block(carton, @scheme, block, serial))
+  proof @gathers_every_ink(labels, serial)
+  placed = labels.filter_map(block => print_block(carton, @scheme, block, serial))
+  prove placed.flat_map(it => it.inks) == labels.flat_map(block => @inks_of(block, serial))
+  placed
 }
 
-// Every box has a label on one of its pieces, whatever its style.
-pub proof fn Design.labels_every_box(self, serial: Str) {
-  claim any piece in 1..=@carton().split.count { not @labels(serial, piece).is_empty() }
+// So every box has a label on one of its pieces, whatever its style.
+pub proof fn Design.labels_every_box(self) {
+  claim any piece in 1..=@carton().split.count {
+    @blocks_on_piece(piece).count(block => block.content is :serial) > 0
+  }
+
+  if @blocks.all.first_where(block => block.is_serial()) is some(label)
+      and label.position_on(@sizing.style) is some(position) {
+    spec own = @carton().piece_of(position.face.panel())
+    prove @blocks_on_piece(own).has(label)
+    prove @blocks_on_piece(own).count(block => block.content is :serial) > 0
+  }
 }
 
 pub fn Design.label_inks(self, serial: Str, piece: Int) -> List<Ink> {
@@ -174,11 +209,15 @@ pub fn Design.label_inks(self, serial: Str, piece: Int) -> List<Ink> {
     .filter(block => block.content is :serial)
     .flat_map(block => @inks_of(block, serial))
 
-  proof @gathers_every_ink(@blocks_on_piece(piece).filter(block => block.is_serial()), serial)
   @labels(serial, piece).flat_map(label => label.inks)
 }
 
 pub fn Design.caption_inks(self, sheet: Sheet) -> List<Ink> {
+  require 1 <= sheet.piece <= @carton().split.count
+  claim every ink in result {
+    ink.is_in(caption_strip(@carton(), sheet.piece, @page(sheet.piece)))
+  }
+
   carton = @carton()
   if carton.split == :one { return [] }
   strip = caption_strip(carton, sheet.piece, @page(sheet.piece))

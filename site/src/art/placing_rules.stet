@@ -176,6 +176,10 @@ pub proof fn no_ink_is_near_a_flap(
     or all_points(placed.inks, at => at.x >= area.right + mm)
     or all_points(placed.inks, at => at.y <= area.top - mm)
     or all_points(placed.inks, at => at.y >= area.bottom + mm)
+
+  if block.position_on(carton.style) is some(position) {
+    blocks_are_placed(carton, colors, block, serial, placed, position, flap)
+  }
 }
 
 spec fn all_points(inks: [Ink], holds: fn(Point) -> Bool) -> Bool {

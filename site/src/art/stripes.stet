@@ -69,6 +69,27 @@ pub proof fn continues_across_folds(
   claim stripe.level(carton, panel, at) == stripe.level(carton, hinge.parent, at)
 }
 
+// At a seam, a wall's edge lies on its neighbor's tab, one thickness past the crease. The stripe
+// reaches that edge at the same place from both sides.
+pub proof fn continues_across_seams(
+  stripe: Stripe,
+  carton: Carton,
+  tab: Panel,
+  hinge: Hinge,
+  wall: Panel,
+  at: Point,
+) {
+  require carton.hinge(tab) == hinge and carton.style.wall_over(tab) == wall
+  require carton.crease(tab, hinge).has(at)
+
+  spec area = carton.area(wall)
+  spec past =
+    point(at.x + if hinge.side == :right { carton.thickness } else { -carton.thickness }, at.y)
+  spec edge = point(if hinge.side == :right { area.left } else { area.right }, at.y)
+  claim area.has(edge) and carton.slab(hinge.parent).fold(past) == carton.slab(wall).fold(edge)
+  claim stripe.level(carton, hinge.parent, past) == stripe.level(carton, wall, edge)
+}
+
 // The lowest and the highest level of each line.
 fn Stripe.slices(self, carton: Carton) -> List<(Int, Int)> {
   (normal, size) = (@normal(), carton.creased())

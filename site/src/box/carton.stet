@@ -63,6 +63,10 @@ pub fn Carton.pieces(self) -> List<Int> { List.filled_by(@split.count, i => i + 
 pub fn Carton.piece_of(self, panel: Panel) -> Int { @split.piece_with(@style.wall_of(panel)) }
 
 pub fn Carton.panels_on(self, piece: Int) -> List<Panel> {
+  claim every panel: Panel {
+    result.has(panel) == (@has(panel) and @piece_of(panel) == piece)
+  }
+
   Panel.all.filter(panel => @has(panel) and @piece_of(panel) == piece)
 }
 
@@ -73,6 +77,8 @@ pub fn Carton.tabs_on(self, piece: Int) -> List<Panel> {
 // The wall that the rest of a piece hangs from.
 pub fn Carton.anchor(self, piece: Int) -> Panel {
   require 1 <= piece <= @split.count
+  claim @panels_on(piece).has(result)
+  claim never panics
 
   @panels_on(piece).first_where(panel => @hinge(panel) is none) else panic("a piece has a wall")
 }
@@ -161,9 +167,22 @@ pub fn Carton.bounds(self) -> Rect {
   whole
 }
 
+// Every panel of every carton is in here, so no sum of their places can overflow.
+const any_sheet = rect(-5000 * mm, -5000 * mm, 10_000 * mm, 10_000 * mm)
+
 // The rectangle that one piece takes.
 pub fn Carton.bounds_of(self, piece: Int) -> Rect {
   require 1 <= piece <= @split.count
+  claim every panel in @panels_on(piece) { result.joined(@area(panel)) == result }
+
+  claim never panics
+  claim result.joined(any_sheet) == any_sheet and result.width() >= 0 and result.height() >= 0
+
+  // It's no larger than it has to be.
+  claim any panel in @panels_on(piece) { @area(panel).left == result.left }
+  claim any panel in @panels_on(piece) { @area(panel).top == result.top }
+  claim any panel in @panels_on(piece) { @area(panel).right == result.right }
+  claim any panel in @panels_on(piece) { @area(panel).bottom == result.bottom }
 
   var whole = @area(@anchor(piece))
   panels = @panels_on(piece)

@@ -1,7 +1,7 @@
 // What's proved about every carton. The first proofs show that a slab's place in the box is where
 // folding the flat sheet really puts it, and the others build on that.
 import ./carton { Carton, Slab }
-import ./panels { Face, Hinge, Panel, Style }
+import ./panels { Face, Hinge, Panel, Split, Style }
 import ../geometry/plane { Point }
 import ../geometry/solid { Direction, Point3, point3 }
 
@@ -33,6 +33,26 @@ pub proof fn hangs_together(carton: Carton, panel: Panel, other: Panel) {
   claim if carton.hinge(panel) is none and carton.hinge(other) is none {
     panel.face() is not none
       and (panel == other) == (carton.piece_of(panel) == carton.piece_of(other))
+  }
+}
+
+// Each panel is on exactly one piece, and the faces are on the pieces that the README lists.
+pub proof fn is_on_one_piece(carton: Carton, panel: Panel, piece: Int) {
+  require carton.has(panel)
+  claim carton.pieces().has(carton.piece_of(panel))
+  claim carton.panels_on(piece).has(panel) == (piece == carton.piece_of(panel))
+  claim if panel.face() is some(face) {
+    carton.piece_of(panel) == listed_piece(carton.style, carton.split, face)
+  }
+}
+
+spec fn listed_piece(style: Style, split: Split, face: Face) -> Int {
+  match (style, split, face) {
+    (_, :one, _) | (_, _, :front) | (:tuck, _, :bottom) => 1
+    (:tuck, :two, :left) | (:sleeve, :two, :bottom) => 1
+    (_, :two, _) | (:tuck, :four, :right) | (:sleeve, :four, :bottom) => 2
+    (_, :four, :back) | (:tuck, :four, :top) => 3
+    else => 4
   }
 }
 
@@ -121,6 +141,49 @@ pub proof fn can_be_glued(carton: Carton, panel: Panel, over: Panel, at: Point) 
   claim is_on(wall, tab.fold(at).moved(wall.lie.inward, -carton.thickness))
 }
 
+// The four walls make a ring. Where two meet there's a crease or else a tab, and never both.
+pub proof fn joins_every_corner(carton: Carton, wall: Panel, next: Panel) {
+  require (wall, next) is (:front, :right) | (:right, :back) | (:back, :left) | (:left, :front)
+      and carton.style == :tuck
+    or (wall, next) is (:front, :bottom) | (:bottom, :back) | (:back, :top) | (:top, :front)
+      and carton.style == :sleeve
+
+  spec is_creased = carton.hinge(wall)?.parent == next or carton.hinge(next)?.parent == wall
+  claim is_creased != any tab: Panel {
+    joins(carton, tab, wall, next) or joins(carton, tab, next, wall)
+  }
+}
+
+spec fn joins(carton: Carton, tab: Panel, from: Panel, to: Panel) -> Bool {
+  carton.hinge(tab)?.parent == from and carton.style.wall_over(tab) == to
+}
+
+// Every tab has a wall to go inside, and nothing else does.
+claim every style: Style {
+  every panel: Panel { (style.wall_over(panel) is not none) == panel.is_tab() }
+}
+
+// Through its whole thickness, a tab touches no other tab and no flap.
+pub proof fn tabs_keep_clear(
+  carton: Carton,
+  tab: Panel,
+  other: Panel,
+  at: Point,
+  other_at: Point,
+  sunk: Int,
+  other_sunk: Int,
+) {
+  require carton.has(tab) and tab.is_tab() and carton.area(tab).has(at)
+  require carton.has(other) and other != tab and other.face() is none
+  require carton.area(other).has(other_at)
+  require -carton.thickness <= 2 * sunk <= carton.thickness
+  require -carton.thickness <= 2 * other_sunk <= carton.thickness
+
+  spec (own, others) = (carton.slab(tab), carton.slab(other))
+  claim own.fold(at).moved(own.lie.inward, sunk)
+    != others.fold(other_at).moved(others.lie.inward, other_sunk)
+}
+
 spec fn is_on(slab: Slab, spot: Point3) -> Bool {
   (corner, lie) = (slab.corner, slab.lie)
   spot.reach(lie.inward) == corner.reach(lie.inward)
@@ -133,4 +196,6 @@ pub proof fn closes(carton: Carton, panel: Panel, other: Panel, at: Point) {
   require carton.has(panel) and carton.has(other) and panel != other
   require carton.area(panel).grown(-1).has(at)
   claim not is_on(carton.slab(other), carton.slab(panel).fold(at))
+
+  prove not is_on(carton.slab(other), carton.slab(panel).fold(at)) by { cases carton.split }
 }
