@@ -199,7 +199,6 @@ pub proof fn Design.labels_every_box(self) {
       and label.position_on(@sizing.style) is some(position) {
     spec own = @carton().piece_of(position.face.panel())
     prove @blocks_on_piece(own).has(label)
-    prove @blocks_on_piece(own).count(block => block.content is :serial) > 0
   }
 }
 

@@ -197,5 +197,5 @@ pub proof fn closes(carton: Carton, panel: Panel, other: Panel, at: Point) {
   require carton.area(panel).grown(-1).has(at)
   claim not is_on(carton.slab(other), carton.slab(panel).fold(at))
 
-  prove not is_on(carton.slab(other), carton.slab(panel).fold(at)) by { cases carton.split }
+  prove not is_on(carton.slab(other), carton.slab(panel).fold(at)) by { cases panel }
 }

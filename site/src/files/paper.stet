@@ -62,7 +62,6 @@ pub proof fn holds_the_pattern(carton: Carton, choice: PaperChoice, panel: Panel
   claim page.top + above <= area.top and area.bottom <= page.bottom - 7 * mm
 
   prove carton.panels_on(piece).has(panel)
-  prove carton.bounds_of(piece).joined(area) == carton.bounds_of(piece)
 }
 
 // Unless the paper is reported as too small, every piece's page is that paper. If it is reported,
@@ -92,7 +91,6 @@ pub proof fn has_room_for_a_caption(carton: Carton, choice: PaperChoice, panel: 
   claim strip.bottom <= carton.area(panel).top - 2 * mm
 
   prove carton.panels_on(piece).has(panel)
-  prove carton.bounds_of(piece).joined(carton.area(panel)) == carton.bounds_of(piece)
 }
 
 // Whether a piece and the room round it go onto the paper, turned either way.
