@@ -5,11 +5,11 @@ import ../art/samples
 import ../art/serials { Run }
 import ../box/carton { Sizing }
 import ../files/paper { Paper, fitted_page }
-import ../files/pdf_reader { pdf_rounding, read_pdf }
+import ../files/pdf_reader { page_titles, pdf_rounding, read_pdf }
 import ../files/print_shop { Painted, artwork, markings, two_labels, unzipped }
 import ../files/svg_reader { read_path, read_svg }
 import ../helpers { gadget_sizing }
-import ../page_helpers { enter, open_on_a4, open_still, open_with, shown_artwork }
+import ../page_helpers { design_on_screen, enter, open_on_a4, open_still, open_with, shown_artwork }
 
 with test_tabs
 
@@ -179,6 +179,47 @@ test "the largest run of the largest box is exported to its last page" {
 
   wanted = artwork(design, "PROTOTYPE-100000248", 1) + markings(design.carton(), 1)
   printed[249].expect_to_show(fitted_page(design.carton(), 1), wanted, pdf_rounding)
+}
+
+test "the largest run in the most pieces is exported to its last sheet" {
+  set_time_limit(120s)
+  sizing = Sizing { ..samples.blank().sizing, width: 300_000, height: 300_000, depth: 200_000 }
+  run = Run { prefix: "PROTOTYPE-", first: 99_999_999, count: 250 }
+  design = Design { ..samples.example(), sizing, run, paper: :a2 }
+  tab = open_with(design)
+  tab.click("Export")
+  tab.click("PDF")
+  tab.click("SVG files")
+  (titles, files) = (page_titles(tab.downloads()[0].text()), unzipped(tab.downloads()[1].body))
+  expect titles
+    == List.filled_by(1000, i => "PROTOTYPE-{99_999_999 + i / 4}, piece {i % 4 + 1} of 4")
+  expect files.size == 1013
+  last = "PROTOTYPE-100000248"
+  expect read_svg(files["boxes/{last}-piece-1.svg"]).scans(design.page(1), design, last)
+    == [some(last)]
+  read_svg(files["boxes/{last}-piece-4.svg"]).expect_caption("{last}, piece 4 of 4")
+}
+
+test "the pages of a box in pieces have all that the flat pattern shows, once" {
+  tab = open_on_a4("100", "100", "100")
+  (shown, design) = (shown_artwork(tab, "#sheet", ".backdrop"), design_on_screen(tab))
+  tab.click("Export")
+  tab.click("SVG files")
+  files = unzipped(tab.downloads()[1].body)
+  var printed = List<Painted>()
+  for piece in 1..=4 {
+    inks = read_svg(files["boxes/WREN-0001-piece-{piece}.svg"]).inks(design.page(piece))
+
+    // The caption comes last, and the flat pattern has none.
+    for ink in inks[..inks.size - 1] {
+      printed.push(Painted { layer: "Artwork", fill: ink.color, shape: ink.shape })
+    }
+  }
+
+  expect printed.size == shown.size
+  for it in shown {
+    expect printed.count(other => other == it) == shown.count(other => other == it)
+  }
 }
 
 test "the zip has a file for each box, on the chosen paper, that scans as that box" {
