@@ -94,41 +94,44 @@ blank one, leads to earlier ones, and lists the keys.
 
 ## The rules, and how they're checked
 
-The proofs cover both styles, and every size that the page accepts. They treat card as flat slabs
-that meet at sharp right angles. Real card bends round a crease, and nobody has yet cut out one of
-these boxes, so make one before you print a run.
+The proofs cover both styles, in one, two and four pieces, and every size that the page accepts. They
+treat card as flat slabs that meet at sharp right angles. Real card bends round a crease, and nobody
+has yet cut out one of these boxes, so make one before you print a run.
 
 | Rule | Proved | Only tested |
 |-|-|-|
 | Text reads the chosen way up once the box is folded. | After folding, every point of a block's drawing lies the chosen way up and isn't mirrored, whether or not it's shrunk. Nudging a block, or finding it a free spot, doesn't turn it. | That the drawing has the letters, symbol or logo that were chosen, upright. That the buttons choose the way that they name, and that dragging a block or changing its face keeps it. |
-| Text never lands on a glued or hidden flap. | All of a block's ink is inside its face's margin, and at least 1 mm from every other panel. No card is ever in front of a face. The artwork is the backdrop and the blocks' ink, and nothing else. | That the page and the files draw that ink where it was placed. |
+| Text never lands on a glued or hidden flap. | All of a block's ink is inside its face's margin, and at least 1 mm from every other panel. No card is ever in front of a face. A piece's shared artwork and its labels are the backdrop and its blocks' ink, and nothing else. | That the page and the files draw that ink where it was placed, and add only the caption. |
 | The inside clears the product by the allowance. | Every panel and flap, through its whole thickness, keeps the allowance from the product. Each wall covers the product, and is at most one flap further away than that. The crease lines are just the hinges of those panels. | That the cut line follows those panels, that the files have the lines in place and at true size, and the figures on the page. |
-| Every box in a run gets its own serial number. | A run has one serial for each box, and no two are the same. The artwork for a serial has all of the design's labels, and there's at least one. | That each page and file has its own box's labels, on top of the rest, and that a label's bars and letters spell that serial. |
+| Every box in a run gets its own serial number. | A run has one serial for each box, and no two are the same. Each piece has all the labels on its faces, and some piece has at least one. | That each page and file has its own box's labels, on top of the rest, and that a label's bars and letters spell that serial. |
 | "Start the next run" never gives a serial that this browser has exported. | The next run repeats no serial that's listed or in the record, whatever prefix made it. It starts one past the highest of those numbers, unless that's too high. | That each download gets into the record and stays there, in every tab, and that the buttons start that run. |
 | No serial is exported again without your being told first. | Given the exported serials, a run's repeats are just those of its serials that are among them. | That the dialog is given every download but its own, and shows the count, the first and the last. |
 | Starting or opening a design never loses the one before, until five others have been kept. | A design that's kept goes first, isn't listed twice, and leaves the rest in order. Only the oldest of five is dropped, and only for a new one. | That each way of replacing a design keeps it, unless it's an untouched sample, and that the list is stored and shared. |
-| Stripes continue across folds. | A point of a crease is at the same place across a stripe for both of its panels. | How that place is measured, and that the painted shapes match it. |
+| Stripes continue across folds and seams. | A point of a crease is at the same place across a stripe for both of its panels. So is a wall's edge at a seam, for that wall and for its neighbor carried on to the corner. | How that place is measured, and that the painted shapes match it. |
+| Unless you're told that your paper is too small, every piece lies whole on it at true size. | A named paper gets the fewest pieces that fit it, and each one's page is then that paper's size. Every panel is 7 mm inside its page, and 12 mm from the top if there are several pieces. If none of the three fits, the box is one piece on a page just large enough. | That you're told so in both places, with the papers that would do. That the files have those pages, at true size. Which paper Automatic picks. |
+| Glued together, the pieces make one box with each face once. | Each panel is on exactly one piece, and each face is on the piece in the table above. Each corner between walls has a crease or a tab, and never both. A tab lies against the inside of its wall, and touches no other tab and no flap. | That the exported lines glue up into that box, how wide the tabs are, and what the steps say. |
+| Every box gets each of its pieces exactly once, and they bear no serial but its own. | The run's list of sheets goes box by box, has each piece in order under that box's serial, and repeats none. A sheet's labels are drawn for its own serial. | That the PDF and the zip follow that list, and that a caption spells its sheet's serial and piece. |
 
 Under those, it's proved that:
 
 - The panels don't overlap on the sheet, and each one ends up where folding on its crease puts it.
-- The glue tab lies against the inside of a wall, and the glue patch is beyond the reach of the
-  bleed.
+- Every glue patch is on its tab, and beyond the reach of the bleed.
 - A block's drawing is shrunk no more than it has to be, and loses none of its lines or curves.
   Breaking its text into the lines that need the least shrinking is only tested.
-- Every panel is at least 7 mm inside any paper that's offered.
+- A caption's ink is at least 5 mm inside the paper, and above its piece's bleed.
 
 The proofs are in `box/carton_rules.stet` and `art/placing_rules.stet`, and beside the code. They
 stop at shapes on the sheet, so none covers a view or the text of a file. Nor do they cover a call
 that panics, as one would if a number overflowed. The limits on sizes and serials are checked at run
 time, as a field is entered or a design is read, and so is that a saved design has a serial label.
 
-The tests go on from there with four readers. None calls the code that wrote what it reads, and it
+The tests go on from there with five readers. None calls the code that wrote what it reads, and it
 has to stay that way, or one slip would change both.
 
 | | |
 |-|-|
-| `folded_sheet.tests` | Folds a box from its cut and crease lines alone, and measures the room inside. |
+| `folded_sheet.tests` | Folds a piece from its cut and crease lines alone. |
+| `glued_box.tests` | Glues those pieces together by their glue lines, checks that the last meets the first, and measures the room inside. |
 | `scanner.tests` | Scans a label's ink. Its Code 128 table is the one in Chromium's PDF engine. |
 | `files/pdf_reader.tests`, `files/svg_reader.tests` | Read each shape's place on the paper back from a file, for generated designs and for the page's own downloads. |
 
@@ -136,8 +139,10 @@ has to stay that way, or one slip would change both.
 page says about serials against the files that it downloaded, and the other checks the earlier
 designs against a plain list.
 
-The model, dragging, undo, saving, the warnings and logo tracing are only tested. The PDF has been
-opened in Chromium, but not by a print shop, and no real scanner has read the barcodes.
+The model, dragging, undo, saving, the warnings, the bleed round the cut and logo tracing are only
+tested. So is that a one-piece box's downloads are as they were, byte for byte, for the example in
+both styles. A one-piece PDF has been opened in Chromium, but none by a print shop, and no real
+scanner has read the barcodes.
 
 ## Choices that the brief left open
 
@@ -161,6 +166,16 @@ opened in Chromium, but not by a print shop, and no real scanner has read the ba
   clear background, and is left bare if it touches a darker one. If a picture has no clear pixels,
   the most common color round its edge is taken as the background. So one with no clear pixels and
   no margin may come out as its negative, and there's no switch to invert it.
+- "Above" a piece is as the flat pattern shows it, so a sleeve's caption is beyond one of its open
+  ends. The caption is part of the artwork, and a page or a file of markings has none.
+- The number of sheets counts the boxes' pieces, and not the pages of markings.
+- Two tabs that would touch are narrowed until they're one thickness of card apart.
+- At a seam, a wall's cut edge shows, one thickness wide. A stripe runs straight across that edge,
+  as it does at a one-piece box's seam.
+- The flat pattern leaves each piece beside the ones that it's glued to, so a tuck box's four run 4,
+  1, 2, 3.
+- In the zip, a piece's files are named like `boxes/WREN-0002-piece-1.svg` and `cut-piece-1.svg`. A
+  piece that has no tab or no crease still has that file, with nothing in it.
 - Colors are RGB, with 2 mm of bleed. The glue patch keeps 2 mm from its tab's edges, and is left
   bare.
 
@@ -171,10 +186,10 @@ All of it is in `site/src`. The first five folders have no vars or views.
 | | |
 |-|-|
 | `geometry/` | Points, rectangles and outlines, in whole micrometers |
-| `box/` | Panels, hinges, sizes and markings |
-| `art/` | Blocks, lettering, stripes and serials, and how they're placed on the sheet |
+| `box/` | Panels, hinges, pieces, sizes and markings |
+| `art/` | Blocks, lettering, stripes, serials and captions, and how they're placed on the sheet |
 | `model/` | Folding by degrees, the camera, and what's under the pointer |
-| `files/` | Paper sizes, PDF, SVG and zip |
+| `files/` | Paper and how many pieces it takes, PDF, SVG and zip |
 | `studio`, `exports`, `editor`, `dragging`, `viewer` | The page's state |
 | `ui/` | The views |
 
