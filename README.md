@@ -94,9 +94,9 @@ blank one, leads to earlier ones, and lists the keys.
 
 ## The rules, and how they're checked
 
-The proofs cover both styles, in one, two and four pieces, and every size that the page accepts. They
-treat card as flat slabs that meet at sharp right angles. Real card bends round a crease, and nobody
-has yet cut out one of these boxes, so make one before you print a run.
+The proofs cover both styles, in one, two and four pieces, and every size that the page accepts.
+They treat card as flat slabs that meet at sharp right angles. Real card bends round a crease, and
+nobody has yet cut out one of these boxes, so make one before you print a run.
 
 | Rule | Proved | Only tested |
 |-|-|-|
@@ -108,9 +108,9 @@ has yet cut out one of these boxes, so make one before you print a run.
 | No serial is exported again without your being told first. | Given the exported serials, a run's repeats are just those of its serials that are among them. | That the dialog is given every download but its own, and shows the count, the first and the last. |
 | Starting or opening a design never loses the one before, until five others have been kept. | A design that's kept goes first, isn't listed twice, and leaves the rest in order. Only the oldest of five is dropped, and only for a new one. | That each way of replacing a design keeps it, unless it's an untouched sample, and that the list is stored and shared. |
 | Stripes continue across folds and seams. | A point of a crease is at the same place across a stripe for both of its panels. So is a wall's edge at a seam, for that wall and for its neighbor carried on to the corner. | How that place is measured, and that the painted shapes match it. |
-| Unless you're told that your paper is too small, every piece lies whole on it at true size. | A named paper gets the fewest pieces that fit it, and each one's page is then that paper's size. Every panel is 7 mm inside its page, and 12 mm from the top if there are several pieces. If none of the three fits, the box is one piece on a page just large enough. | That you're told so in both places, with the papers that would do. That the files have those pages, at true size. Which paper Automatic picks. |
+| Unless you're told that your paper is too small, every piece lies whole on it at true size. | A named paper gets the fewest pieces that fit it, and each one's page is then that paper's size. Every panel is 7 mm inside its page, and 12 mm from the top if there are several pieces. If none of the three fits, the box is one piece on a page just large enough. | That you're told so in both places, with the papers that would do. That the files have those pages, at true size. That each choice means the paper that it names, and which one Automatic picks. |
 | Glued together, the pieces make one box with each face once. | Each panel is on exactly one piece, and each face is on the piece in the table above. Each corner between walls has a crease or a tab, and never both. A tab lies against the inside of its wall, and touches no other tab and no flap. | That the exported lines glue up into that box, how wide the tabs are, and what the steps say. |
-| Every box gets each of its pieces exactly once, and they bear no serial but its own. | The run's list of sheets goes box by box, has each piece in order under that box's serial, and repeats none. A sheet's labels are drawn for its own serial. | That the PDF and the zip follow that list, and that a caption spells its sheet's serial and piece. |
+| Every box gets each of its pieces exactly once, and they bear no serial but its own. | The run's list of sheets goes box by box, has each piece in order under that box's serial, and repeats none. | That the PDF and the zip follow that list, that a sheet's labels spell its own serial, and that its caption spells that serial and its piece. |
 
 Under those, it's proved that:
 

@@ -174,7 +174,6 @@ const any_sheet = rect(-5000 * mm, -5000 * mm, 10_000 * mm, 10_000 * mm)
 pub fn Carton.bounds_of(self, piece: Int) -> Rect {
   require 1 <= piece <= @split.count
   claim every panel in @panels_on(piece) { result.joined(@area(panel)) == result }
-
   claim never panics
   claim result.joined(any_sheet) == any_sheet and result.width() >= 0 and result.height() >= 0
 

@@ -196,6 +196,4 @@ pub proof fn closes(carton: Carton, panel: Panel, other: Panel, at: Point) {
   require carton.has(panel) and carton.has(other) and panel != other
   require carton.area(panel).grown(-1).has(at)
   claim not is_on(carton.slab(other), carton.slab(panel).fold(at))
-
-  prove not is_on(carton.slab(other), carton.slab(panel).fold(at)) by { cases panel }
 }
