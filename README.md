@@ -14,7 +14,7 @@ It's written in Stet, whose pages are experimental. It has been tried only in Ch
 ## Using it
 
 1. In **Box**, enter the product's size, the card's thickness and the allowance, pick a tuck box or
-   a sleeve, and choose your paper.
+   a sleeve, and choose your paper. A tuck box can have a thumb notch.
 2. Drag a name, a feature list, small print, a serial label or a symbol onto any face, or choose a
    picture of your logo. Click a block to change its text, its size and its way up.
 3. In **Colors**, pick a scheme and add stripes. In **Run**, say how many boxes you need.
@@ -24,6 +24,21 @@ It's written in Stet, whose pages are experimental. It has been tried only in Ch
 
 **Unfold** shows how the sheet becomes the box. The "…" menu saves the design as a file, starts a
 blank one, leads to earlier ones, and lists the keys.
+
+## The thumb notch
+
+- **Thumb notch**, in **Box**, is part of the design. It's off in both samples, and in every design
+  from before there was one.
+- It's a half circle, cut out of the middle of the front's top edge, where the lid tucks in. It's
+  20 mm across, or a third of the product's width or height, whichever is least, and half as deep.
+  The cut strays less than 0.1 mm from a true half circle. The bottom gets none.
+- It's part of the piece's one closed cut, in the flat pattern, the PDF and the zip, and the model
+  shows it. It changes no size, crease or glue patch, nor the number of pieces or sheets.
+- Once the box is closed, the lid's tuck flap lies behind all of it, so the product never shows.
+- It never cuts into a block. Blocks keep their margin from it, as they do from any edge.
+- A sleeve has no notch and no switch, but the design remembers it for a tuck box.
+- With the notch off, and for any sleeve, both downloads are as they were before there was one.
+- An older version of the page may drop a design's notch, or its paper.
 
 ## Paper and pieces
 
