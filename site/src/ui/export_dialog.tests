@@ -1,6 +1,8 @@
 import crc
 import test_tabs { BrowserTab, css, role }
+import ../art/block { Block }
 import ../art/design { Design }
+import ../art/placing { Position, Spot }
 import ../art/samples
 import ../art/serials { Run }
 import ../box/carton { Sizing }
@@ -9,7 +11,9 @@ import ../files/pdf_reader { page_titles, pdf_rounding, read_pdf }
 import ../files/print_shop { Painted, artwork, markings, two_labels, unzipped }
 import ../files/svg_reader { read_path, read_svg }
 import ../helpers { gadget_sizing }
-import ../page_helpers { design_on_screen, enter, open_on_a4, open_still, open_with, shown_artwork }
+import ../page_helpers {
+  design_on_screen, enter, open_on_a4, open_still, open_with, set_size, shown_artwork,
+}
 
 with test_tabs
 
@@ -251,4 +255,26 @@ test "a box in one piece is downloaded just as it always was" {
   expect tab.downloads().map(file => crc.crc32(0, file.body)) == [
     2375308929, 1674303625, 3921527584, 1403654925, 2558347465, 3918742560, 89084589, 3708755553,
   ]
+}
+
+// The sums are those of the files that the page wrote before there was a thumb notch.
+test "so is a box in pieces, with a block where a notch would be" {
+  set_time_limit(120s)
+  var design = Design { ..samples.example(), paper: :a4 }
+  position = Position { face: :front, spot: Spot { x: 5000, y: 0 }, up: :top }
+  _ = design.blocks.add(Block { id: 0, content: :note("Open here"), position, size: 4000 })
+  tab = open_with(design)
+  for (style, width, height, depth) in [
+    ("Tuck box", "120", "100", "35"),
+    ("Tuck box", "100", "100", "100"),
+    ("Sleeve", "150", "100", "60"),
+    ("Sleeve", "150", "200", "100"),
+  ] {
+    tab.click(style)
+    set_size(tab, width, height, depth)
+    for control in ["Export", "PDF", "SVG files", "Close"] { tab.click(control) }
+  }
+
+  expect tab.downloads().map(file => crc.crc32(0, file.body))
+    == [1916216331, 813289906, 938995967, 496169394, 2649375584, 1560378145, 1949969109, 2742448975]
 }
