@@ -9,6 +9,9 @@ import ./geometry/shape { Step }
 // Its tuck box is 63 × 93.5 × 33.5 mm from crease to crease.
 pub fn gadget(style: Style, split: Split = :one) -> Carton { gadget_sizing(style).carton(split) }
 
+// Its notch runs from 21.5 to 41.5 mm along the front's top edge.
+pub fn notched_gadget() -> Carton { Carton { ..gadget(:tuck), has_notch: true } }
+
 pub fn gadget_sizing(style: Style) -> Sizing {
   Sizing { style, width: 60 * mm, height: 90 * mm, depth: 30 * mm, thickness: 500, allowance: mm }
 }
@@ -23,6 +26,48 @@ pub fn segments(shape: [Step]) -> List<(Point, Point)> {
   }
 
   found
+}
+
+// The same shape, with each curve followed closely by short lines.
+pub fn flattened(shape: [Step]) -> List<Step> {
+  var steps = List<Step>(), pen = point(0, 0)
+  for step in shape {
+    if step is :curve(control, end) {
+      for i in 1..=16 {
+        (a, b, c) = ((16 - i) * (16 - i), 2 * i * (16 - i), i * i)
+        x = (a * pen.x + b * control.x + c * end.x) / 256
+        steps.push(:line(point(x, (a * pen.y + b * control.y + c * end.y) / 256)))
+      }
+    } else {
+      steps.push(step)
+    }
+
+    pen = step.end() else pen
+  }
+
+  steps
+}
+
+// The points where a cut runs inside a wall, and not along its edges.
+pub fn cut_into(cut: [Step], wall: Rect) -> List<Point> {
+  flattened(cut).filter_map(step => step.end()).filter(at => wall.grown(-1).has(at))
+}
+
+// The cut is one closed line. It leaves the wall only for a half circle, which runs between these
+// two places on the top edge.
+pub fn expect_notch(cut: [Step], wall: Rect, from: Int, to: Int) {
+  expect cut.count(step => step is :move(_)) == 1 and cut.count(step => step is :close) == 1
+  expect cut.last() == Step.close
+  (ends, inside) = (cut.filter_map(step => step.end()), cut_into(cut, wall))
+  expect ends.filter(at => at.y == wall.top and wall.left < at.x < wall.right).map(at => at.x)
+    == [from, to]
+  (middle, radius) = ((from + to) / 2, (to - from) / 2)
+  for at in inside {
+    expect F64(at.x - middle).hypot(F64(at.y - wall.top)).is_near(F64(radius), 100.0)
+  }
+
+  expect inside.size > 50 and around(inside).bottom == wall.top + radius
+  expect not covers(cut, point(middle, wall.top + radius / 2))
 }
 
 // Whether a point is painted when the shape is filled by the nonzero rule, as SVG and PDF do.

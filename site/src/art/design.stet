@@ -10,7 +10,7 @@ import ./block { Block }
 import ./blocks { Blocks }
 import ./caption
 import ./drawing { Ink }
-import ./placing { Placed, is_placed_at, place, room }
+import ./placing { Placed, Position, Zone, is_placed_at, place, room, round_the_notch }
 import ./scheme { Scheme }
 import ./serials { Run }
 import ./stripes { Stripe }
@@ -100,12 +100,38 @@ pub proof fn bleed_misses_the_glue(carton: Carton, panel: Panel, glued: Panel) {
 pub fn print_block(carton: Carton, colors: Scheme, block: Block, serial: Str) -> Placed? {
   claim (result is none) == (block.position_on(carton.style) is none)
   claim if result is some(placed) and block.position_on(carton.style) is some(position) {
-    is_placed_at(carton, position, placed)
-      and placed == place(carton, position, block.drawing(colors, serial, room(carton, position)))
+    is_placed_at(carton, position, placed) and any zone: Zone {
+      placed == place(
+        carton,
+        position,
+        block.drawing(colors, serial, room(carton, position, zone)),
+        zone: zone,
+      )
+    }
   }
 
   position = try block.position_on(carton.style)
-  place(carton, position, block.drawing(colors, serial, room(carton, position)))
+  usual = print_in(carton, colors, block, serial, position, :anywhere)
+  notch = round_the_notch(carton, position.face) else return usual
+  if not usual.frame.area.overlaps(notch) { return usual }
+
+  // A block that's in the notch's way moves down, unless it would be larger beside it.
+  below = print_in(carton, colors, block, serial, position, :below_notch)
+  beside = print_in(carton, colors, block, serial, position, :beside_notch)
+  if beside.scale > below.scale { beside } else { below }
+}
+
+fn print_in(
+  carton: Carton,
+  colors: Scheme,
+  block: Block,
+  serial: Str,
+  position: Position,
+  zone: Zone,
+) -> Placed {
+  require carton.style.has(position.face.panel())
+
+  place(carton, position, block.drawing(colors, serial, room(carton, position, zone)), zone: zone)
 }
 
 // The ink that one block puts on the box that has this serial.

@@ -1,11 +1,11 @@
 import ../box/panels { Split }
-import ../geometry/plane { point }
-import ../helpers { around, color_at, gadget, gadget_sizing }
+import ../geometry/plane { point, rect }
+import ../helpers { around, color_at, cut_into, gadget, gadget_sizing, notched_gadget }
 import ../scanner { scan }
 import ./barcode
 import ./block { BlockSize, Content }
 import ./font { Font }
-import ./placing { Position, middle }
+import ./placing { Share, Spot, middle }
 import ./samples
 import ./scheme { black, white }
 
@@ -214,7 +214,18 @@ test "asking for larger type never prints it smaller" (
   other_size: BlockSize,
 ) {
   set_time_limit(120s)
-  if not carton.style.has(style.position.face.panel()) { return }
+  if carton.style.has(style.position.face.panel()) {
+    expect_no_smaller(carton, style, fillers, other_size)
+  }
+}
+
+test "nor does it beside a notch" (style: Block, fillers: Fillers, other_size: BlockSize) {
+  set_time_limit(120s)
+  position = Position { ..style.position, face: :front }
+  expect_no_smaller(notched_gadget(), Block { ..style, position }, fillers, other_size)
+}
+
+fn expect_no_smaller(carton: Carton, style: Block, fillers: Fillers, other_size: BlockSize) {
   words = fillers.map(filler => filler.text).join("")
   for content in [Content.name(words), :features(words), :note(words)] {
     [smaller, larger] = [style.size, other_size].sorted()
@@ -249,5 +260,66 @@ test "text that's shrunk breaks the same way whatever size was asked for" {
   for size in [2700, 3000, 4003, 10_000] {
     expect printed_size(carton, Block { id: 0, content, position, size, font: :mono })
       is 2662..=2666
+  }
+}
+
+// Where a block that's at the very top of the front is printed.
+fn area_at_the_top(
+  carton: Carton,
+  x: Share,
+  content: Content,
+  size: BlockSize,
+  up: plane.Side = :top,
+) -> Rect {
+  position = Position { face: :front, spot: Spot { x, y: 0 }, up }
+  print_block(
+    carton,
+    samples.blank().scheme,
+    Block { id: 0, content, position, size },
+    "SN-0001",
+  )?.frame.area else panic("it's on a face")
+}
+
+test "a block that the notch would cut moves down, and one that's clear of it stays" {
+  // This label is 26.4 × 10 mm.
+  expect area_at_the_top(gadget(:tuck), 5000, :serial, 2 * mm)
+    == rect(18_300, 3 * mm, 26_400, 10 * mm)
+  expect area_at_the_top(notched_gadget(), 5000, :serial, 2 * mm)
+    == rect(18_300, 13 * mm, 26_400, 10 * mm)
+
+  // On its side it's five times its size across, and there are 15.5 mm on each side of the notch.
+  expect [3100, 3110].map(
+    size => area_at_the_top(notched_gadget(), 0, :serial, size, up: :left).top
+  ) == [3 * mm, 13 * mm]
+}
+
+test "a block that's too high to fit below the notch is shrunk, or stays beside it if that's where it was put" {
+  // On its side, this name is as long as the front has room for.
+  name = Content.name("Air quality monitor")
+  [centered, left, right] = [5000, 2900, 7100].map(
+    x => area_at_the_top(notched_gadget(), x, name, 12 * mm, up: :left)
+  ) else panic("there are three")
+  expect centered.top == 13 * mm and (centered.center().x - 31_500).abs() <= 1
+  expect 90_480 < centered.bottom <= 90_500
+  expect (left.top, left.right, right.top, right.left) == (3 * mm, 18_500, 3 * mm, 44_500)
+  expect 90_480 < left.bottom <= 90_500
+}
+
+test "no block comes near the cut of a notch, and a label there still scans" (
+  drawn: Carton,
+  block: Block,
+) {
+  carton = Carton { ..drawn, style: :tuck, has_notch: true }
+  edge = cut_into(die.marking(carton, 1, :cut), carton.area(:front))
+  position = Position { ..block.position, face: :front, spot: Spot { ..block.position.spot, y: 0 } }
+  for content in [block.content, :serial] {
+    placed = print_block(
+      carton,
+      samples.blank().scheme,
+      Block { ..block, content, position },
+      "SN-0001",
+    ) else panic("it's on a face")
+    expect not placed.frame.area.grown(mm).overlaps(around(edge))
+    if content is :serial { expect scan(placed.inks, placed.frame) == "SN-0001" }
   }
 }

@@ -75,19 +75,45 @@ pub fn face_frame(carton: Carton, face: Face) -> Frame {
 }
 
 // Blocks keep 3 mm from every cut and crease, or less on a face too small for that.
+fn margin(area: Rect) -> Int { min(3 * mm, min(area.width(), area.height()) / 6) }
+
 pub fn safe_area(carton: Carton, face: Face) -> Rect {
   require carton.style.has(face.panel())
 
   area = carton.area(face.panel())
-  area.grown(-min(3 * mm, min(area.width(), area.height()) / 6))
+  area.grown(-margin(area))
+}
+
+// A face's notch and the margin round it, which blocks keep out of.
+pub fn round_the_notch(carton: Carton, face: Face) -> Rect? {
+  carton.notch_in(face.panel())?.grown(margin(carton.area(face.panel())))
+}
+
+// The part of its face that a drawing is fitted into.
+pub type Zone = anywhere | below_notch | beside_notch
+
+// A drawing only goes beside the notch if its spot is on that side, so a centered one stays
+// centered.
+fn zone_area(carton: Carton, position: Position, zone: Zone) -> Rect {
+  require carton.style.has(position.face.panel())
+
+  safe = safe_area(carton, position.face)
+  notch = round_the_notch(carton, position.face) else return safe
+  x = face_frame(carton, position.face).point_at(position.spot).x
+  match zone {
+    :anywhere => safe
+    :beside_notch if x <= notch.left => Rect { ..safe, right: notch.left }
+    :beside_notch if x >= notch.right => Rect { ..safe, left: notch.right }
+    else => Rect { ..safe, top: notch.bottom }
+  }
 }
 
 // The most room that a drawing can have, along its lines and across them.
-pub fn room(carton: Carton, position: Position) -> (Int, Int) {
+pub fn room(carton: Carton, position: Position, zone: Zone) -> (Int, Int) {
   require carton.style.has(position.face.panel())
 
   up = face_frame(carton, position.face).up.turned(position.up)
-  Frame { area: safe_area(carton, position.face), up }.size()
+  Frame { area: zone_area(carton, position, zone), up }.size()
 }
 
 pub data Placed { frame: Frame, scale: Scale, inks: List<Ink> }
@@ -102,25 +128,30 @@ pub spec fn is_placed_at(carton: Carton, position: Position, placed: Placed) -> 
     and every ink in placed.inks { ink.is_in(placed.frame.area) }
 }
 
-// Shrinks a drawing if it has to, turns it for the sheet, and slides it in from the face's edges.
-pub fn place(carton: Carton, position: Position, drawing: Drawing) -> Placed {
+// Shrinks a drawing if it has to, turns it for the sheet, and slides it in from the zone's edges.
+pub fn place(
+  carton: Carton,
+  position: Position,
+  drawing: Drawing,
+  zone: Zone = :anywhere,
+) -> Placed {
   require carton.style.has(position.face.panel())
   claim is_placed_at(carton, position, result)
   claim is_copy_of(result.inks, drawing.inks, (from, to) => {
     to == result.frame.to_sheet(point(scaled(from.x, result.scale), scaled(from.y, result.scale)))
   })
 
-  (width, height) = room(carton, position)
+  (width, height) = room(carton, position, zone)
   scale = drawing.scale_to_fit(width, height)
   fitted = drawing.shrunk(scale)
-  frame = frame_for(carton, position, fitted.width, fitted.height)
+  frame = frame_for(carton, position, zone, fitted.width, fitted.height)
   Placed { frame, scale, inks: frame.carry(fitted) }
 }
 
-fn frame_for(carton: Carton, position: Position, width: Int, height: Int) -> Frame {
+fn frame_for(carton: Carton, position: Position, zone: Zone, width: Int, height: Int) -> Frame {
   require carton.style.has(position.face.panel())
 
-  (face, safe) = (face_frame(carton, position.face), safe_area(carton, position.face))
+  (face, safe) = (face_frame(carton, position.face), zone_area(carton, position, zone))
   (up, center) = (face.up.turned(position.up), face.point_at(position.spot))
   (across, down) = if up.is_sideways() { (height, width) } else { (width, height) }
   left = max(safe.left, min(center.x - across / 2, safe.right - across))

@@ -26,7 +26,8 @@ pub data Sizing {
   height: ProductLength,
   depth: ProductLength,
   thickness: Thickness,
-  allowance: Allowance,  // The gap on each side of the product.
+  allowance: Allowance,     // The gap on each side of the product.
+  has_notch: Bool = false,  // A sleeve has none, but this is kept for going back to a tuck box.
 }
 
 pub Sizing is Json
@@ -39,6 +40,7 @@ pub data Carton {
   depth: ProductLength,
   thickness: Thickness,
   allowance: Allowance,
+  has_notch: Bool,
   split: Split,
 }
 
@@ -50,6 +52,7 @@ pub fn Sizing.carton(self, split: Split) -> Carton {
     depth: @depth,
     thickness: @thickness,
     allowance: @allowance,
+    has_notch: @has_notch,
     split,
   }
 }
@@ -154,6 +157,15 @@ pub fn Carton.crease(self, panel: Panel, hinge: Hinge) -> Rect {
   require @hinge(panel) == hinge
 
   @area(panel).shared_with(@area(hinge.parent))
+}
+
+const widest_notch = 20 * mm
+
+// The rectangle round the half circle that's cut out of a panel's top edge, if one is.
+pub fn Carton.notch_in(self, panel: Panel) -> Rect? {
+  if not (@has_notch and @style == :tuck and panel == :front) { return none }
+  (wall, radius) = (@area(panel), min(widest_notch, min(@width, @height) / 3) / 2)
+  rect(wall.center().x - radius, wall.top, 2 * radius, radius)
 }
 
 // The rectangle that the whole flat pattern takes.

@@ -31,7 +31,7 @@ pub fn outline(carton: Carton, panel: Panel) -> Shape {
   if panel.face() is none and carton.hinge(panel) is some(hinge) {
     closed(flap_edge(carton, panel, hinge.side))
   } else {
-    polygon(carton.area(panel).corners())
+    closed(Side.all.flat_map(side => side_start(carton, panel, side)))
   }
 }
 
@@ -44,7 +44,7 @@ fn cut_line(carton: Carton, piece: Int) -> Shape {
 
 // Goes clockwise along one side of a face, and round whatever hangs from that side.
 fn walk_side(carton: Carton, face: Panel, side: Side) -> Shape {
-  var steps: List<Step> = [:line(first_corner(carton.area(face), side))]
+  var steps = side_start(carton, face, side)
   child = Panel.all.first_where(panel => carton.hinge(panel) == panels.Hinge { parent: face, side })
     else return steps
 
@@ -55,6 +55,31 @@ fn walk_side(carton: Carton, face: Panel, side: Side) -> Shape {
 
   steps.push(:line(first_corner(carton.area(child), side.opposite())))
   steps
+}
+
+// Goes to the corner where a side of a face begins, and on round any notch in that side.
+fn side_start(carton: Carton, face: Panel, side: Side) -> Shape {
+  corner: Shape = [:line(first_corner(carton.area(face), side))]
+  if side == :top and carton.notch_in(face) is some(notch) {
+    corner + half_circle(notch)
+  } else {
+    corner
+  }
+}
+
+// It runs from left to right, along four curves that stray by 0.3% of the radius.
+fn half_circle(area: Rect) -> Shape {
+  (x, y, radius) = (area.center().x, area.top, area.height())
+
+  // These go by the tangent of 22.5° and the sine of 45°.
+  (near, diagonal) = (radius * 41_421 / 100_000, radius * 70_711 / 100_000)
+  [
+    :line(point(area.left, y)),
+    :curve(point(area.left, y + near), point(x - diagonal, y + diagonal)),
+    :curve(point(x - near, area.bottom), point(x, area.bottom)),
+    :curve(point(x + near, area.bottom), point(x + diagonal, y + diagonal)),
+    :curve(point(area.right, y + near), point(area.right, y)),
+  ]
 }
 
 // The corner where a side begins, going clockwise.

@@ -1,7 +1,7 @@
 import ../geometry/solid { point3 }
 import ../geometry/shape { svg_path }
 import ../glued_box { GluedBox, Lines }
-import ../helpers { covers, gadget, segments }
+import ../helpers { covers, cut_into, expect_notch, flattened, gadget, notched_gadget, segments }
 
 test "a sleeve's markings are where a ruler says they should be" {
   sleeve = gadget(:sleeve)
@@ -112,4 +112,61 @@ test "glue goes on every tab, and only there" (carton: Carton) {
       for (corner, _) in segments(patch) { expect covers(outline(carton, tabs[i]), corner) }
     }
   }
+}
+
+test "a notch is where a ruler says it should be, in the cut and in the front's own outline" {
+  carton = notched_gadget()
+  for cut in [marking(carton, 1, :cut), outline(carton, :front)] {
+    expect_notch(cut, plane.rect(0, 0, 63_000, 93_500), 21_500, 41_500)
+  }
+}
+
+test "any tuck box's notch is a half circle in the middle of its front" (drawn: Carton) {
+  carton = Carton { ..drawn, style: :tuck, has_notch: true }
+  (front, radius) = (carton.area(:front), min(10 * mm, min(carton.width / 6, carton.height / 6)))
+  expect_notch(marking(carton, 1, :cut), front, front.right / 2 - radius, front.right / 2 + radius)
+}
+
+test "a notch changes no line but the cut along a tuck box's front" (drawn: Carton) {
+  (plain, notched) = (Carton { ..drawn, has_notch: false }, Carton { ..drawn, has_notch: true })
+  for piece in plain.pieces() {
+    for kind in Marking.all {
+      (before, after) = (marking(plain, piece, kind), marking(notched, piece, kind))
+      is_notched = drawn.style == :tuck and piece == 1 and kind == :cut
+      expect before == if is_notched { after[..1] + after[6..] } else { after }
+    }
+  }
+}
+
+// Each point of the notch's edge is carried round by the folds, and looked for on the flap's own
+// outline. The flap is convex, so it then covers all that's between those points.
+fn expect_flap_behind_notch(carton: Carton) {
+  (box, flap) = (folded(carton), carton.area(:top_tuck))
+  behind = flattened(outline(carton, :top_tuck)).map(step => step.mapped(at => {
+    spot = box.carry(carton.piece_of(:top_tuck), at, flap.center())
+    expect spot.z == carton.thickness
+    point(spot.x, spot.y)
+  }))
+
+  edge = cut_into(marking(carton, 1, :cut), carton.area(:front))
+  expect not edge.is_empty() and edge.all(at => covers(behind, at))
+}
+
+test "on the box that's folded from its lines, the tuck flap is behind the whole notch" (
+  carton: Carton,
+) {
+  expect_flap_behind_notch(Carton { ..carton, style: :tuck, has_notch: true })
+}
+
+test "it's so on the narrowest and the lowest boxes too, in the thinnest and the thickest card" {
+  (width, height) = (each(10 * mm, 60 * mm), each(10 * mm, 60 * mm))
+  (thickness, split) = (each(200, 3 * mm), each(panels.Split.one, :two, :four))
+  expect_flap_behind_notch(Carton {
+    ..notched_gadget(),
+    width,
+    height,
+    thickness,
+    split,
+    allowance: 0,
+  })
 }

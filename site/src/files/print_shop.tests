@@ -56,7 +56,7 @@ pub fn Order.design_in(self, split: Split) -> Design {
     :four => (100 * mm, if @sizing.style == :tuck { 100 * mm } else { 200 * mm }, 100 * mm)
   }
 
-  sizing = Sizing { style: @sizing.style, width, height, depth, thickness: 400, allowance: mm }
+  sizing = Sizing { ..@sizing, width, height, depth, thickness: 400, allowance: mm }
   made = Design { ..@design(), sizing, paper: :a4 }
   expect made.carton().split == split
   made
