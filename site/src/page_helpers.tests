@@ -126,3 +126,15 @@ pub fn design_on_screen(tab: BrowserTab) -> Design {
   expect becomes_true(2s, () => tab.downloads().size > count)
   json.decode<Design>(tab.downloads()[count].text())
 }
+
+pub fn download(tab: BrowserTab, button: Str, has_lines: Bool = true) -> List<u8> {
+  tab.click("Export")
+  if not has_lines { tab.click(css("dialog [type=checkbox]")) }
+  tab.click(button)
+  tab.click("Close")
+  tab.downloads().last()?.body else panic("it's downloaded")
+}
+
+pub fn download_pdf(tab: BrowserTab, has_lines: Bool = true) -> Text {
+  download(tab, "PDF", has_lines).utf8_lossy()
+}

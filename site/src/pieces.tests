@@ -9,21 +9,9 @@ import ./geometry/plane { mm, point }
 import ./geometry/solid { Cuboid, Direction, point3 }
 import ./glued_box { GluedBox }
 import ./helpers { around, color_at, covers, segments }
-import ./page_helpers { design_on_screen, enter, open_on_a4, set_size }
+import ./page_helpers { design_on_screen, download, download_pdf, enter, open_on_a4, set_size }
 
 with test_tabs
-
-fn download(tab: BrowserTab, button: Str, has_lines: Bool = true) -> List<u8> {
-  tab.click("Export")
-  if not has_lines { tab.click(css("dialog [type=checkbox]")) }
-  tab.click(button)
-  tab.click("Close")
-  tab.downloads().last()?.body else panic("it's downloaded")
-}
-
-fn download_pdf(tab: BrowserTab, has_lines: Bool = true) -> Text {
-  download(tab, "PDF", has_lines).utf8_lossy()
-}
 
 fn figures(tab: BrowserTab) -> List<Text> { tab.texts(css(".figures dd")) }
 

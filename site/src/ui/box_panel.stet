@@ -43,6 +43,17 @@ pub view BoxPanel() {
       </button>
     }
   </div>
+  if carton.style == :tuck {
+    <label>
+      <input
+        type="checkbox"
+        role="switch"
+        checked={carton.has_notch}
+        on.change={change(it => it.sizing.has_notch = checked)}
+      />
+      "Thumb notch"
+    </label>
+  }
   <h2>"Card and fit"</h2>
   <div class="fields">
     <LengthField

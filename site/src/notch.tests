@@ -1,0 +1,189 @@
+// The thumb notch, from its switch to the files that the page downloads.
+import json
+import test_tabs { BrowserTab, becomes_true, css }
+import ./art/design { Design }
+import ./art/samples
+import ./files/pdf_reader { read_pdf }
+import ./files/print_shop { unzipped }
+import ./files/svg_reader { read_path, read_svg }
+import ./geometry/plane { mm, rect }
+import ./geometry/shape { Shape }
+import ./helpers { cut_into, expect_notch }
+import ./page_helpers {
+  choose, design_on_screen, download, download_pdf, enter, open_file, open_on_a4, open_still,
+  set_size,
+}
+
+with test_tabs
+
+const notch = "Thumb notch"
+
+fn figures(tab: BrowserTab) -> List<Text> { tab.texts(css(".figures dd, .panel .sheets")) }
+
+fn drawn(tab: BrowserTab, selector: Str) -> Shape {
+  read_path(tab.attribute(css(selector), "d") else panic("it isn't drawn"))
+}
+
+fn download_zip(tab: BrowserTab, has_lines: Bool = true) -> Map<Text, Text> {
+  unzipped(download(tab, "SVG files", has_lines))
+}
+
+// The names of the files that differ.
+fn changed(before: Map<Text, Text>, after: Map<Text, Text>) -> List<Text> {
+  expect before.keys() == after.keys()
+  before.keys().filter(name => before[name] != after[name])
+}
+
+test "the example's notch is in the pattern, the model and both downloads, and changes nothing else" {
+  tab = open_still()
+  expect not tab.is_checked(notch)
+  (plain, plain_figures) = (download_zip(tab, has_lines: false), figures(tab))
+  tab.click(notch)
+  expect figures(tab) == plain_figures
+  expect [plain_figures[1], plain_figures[3]] == ["68 × 90 × 34 mm", "221.6 × 192.8 mm"]
+
+  (files, printed) = (download_zip(tab, has_lines: false), read_pdf(download_pdf(tab)))
+  expect changed(plain, files) == ["cut.svg"] and printed.size == 10
+  page = samples.example().page(1)
+  exported = (printed + [read_svg(files["cut.svg"])]).map(it => it.lines(page).cut)
+  shown = ["#sheet .marking.cut", "[data-panel=front] .bare", "[data-panel=front] clipPath path"]
+  for cut in exported + shown.map(selector => drawn(tab, selector)) {
+    expect_notch(cut, rect(0, 0, 68_800, 91_200), 24_400, 44_400)
+  }
+}
+
+test "a notch is 20 mm across, or a third of the product's width or height" {
+  tab = open_still()
+  choose(tab, "Start a blank box")
+  expect not tab.is_checked(notch)
+  tab.click(notch)
+
+  // The front is 2.8 mm wider than the product, and 3.2 mm higher.
+  for (width, height, depth, across) in [
+    (60, 60, 30, 20_000), (30, 90, 20, 10_000), (90, 24, 30, 8000), (10, 10, 10, 3332),
+  ] {
+    set_size(tab, "{width}", "{height}", "{depth}")
+    front = rect(0, 0, width * mm + 2800, height * mm + 3200)
+    cut = drawn(tab, "#sheet .marking.cut")
+    expect_notch(cut, front, (front.right - across) / 2, (front.right + across) / 2)
+  }
+}
+
+test "of a box's pieces, only the first has a notch" {
+  (width, depth, pieces, front_width) = each(("100", "100", 4, 102_400), ("120", "35", 2, 122_800))
+  tab = open_on_a4(width, "100", depth)
+  (plain, plain_figures) = (download_zip(tab), figures(tab))
+  tab.click(notch)
+  expect figures(tab) == plain_figures
+    and tab.has_text(css(".sheets"), "needs {10 * pieces} sheets")
+  (files, page) = (download_zip(tab), design_on_screen(tab).page(1))
+  names = changed(plain, files)
+  expect names == List.filled_by(11, i => {
+    if i == 0 { "cut-piece-1.svg" } else { "boxes/WREN-{i.zero_pad(4)}-piece-1.svg" }
+  })
+
+  for name in names {
+    cut = read_svg(files[name]).lines(page).cut
+    expect_notch(
+      cut,
+      rect(0, 0, front_width, 103_200),
+      front_width / 2 - 10 * mm,
+      front_width / 2 + 10 * mm,
+    )
+  }
+}
+
+test "the pages of markings are turned as their pieces' are, and only the first has a notch" {
+  tab = open_on_a4("240", "155", "10")
+  enter(tab, "Allowance", "0")
+  plain = read_pdf(download_pdf(tab, has_lines: false))
+  tab.click(notch)
+  printed = read_pdf(download_pdf(tab, has_lines: false))
+  sizes = printed.map(it => (it.width / mm, it.height / mm))
+  expect printed.size == 44 and sizes[..4] == sizes[40..]
+  expect sizes[40..] == [(297, 210), (210, 297), (297, 210), (210, 297)]
+  expect printed[..40] == plain[..40] and printed[41..] == plain[41..]
+  cut = printed[40].lines(design_on_screen(tab).page(1)).cut
+  expect_notch(cut, rect(0, 0, 240_400, 156_200), 110_200, 130_200)
+}
+
+test "a sleeve has no notch and no switch, but the design remembers it" {
+  tab = open_still()
+  tab.click("Sleeve")
+  plain = ["PDF", "SVG files"].map(button => download(tab, button))
+  for control in ["Tuck box", notch, "Sleeve"] { tab.click(control) }
+  expect not tab.is_visible(notch)
+  expect ["PDF", "SVG files"].map(button => download(tab, button)) == plain
+  tab.reload()
+  tab.click("Tuck box")
+  expect has_notch(tab)
+}
+
+// Whether the switch is on. The flat pattern has to agree with it.
+fn has_notch(tab: BrowserTab) -> Bool {
+  is_cut = not cut_into(drawn(tab, "#sheet .marking.cut"), rect(0, 0, 68_800, 91_200)).is_empty()
+  expect tab.is_checked(notch) == is_cut
+  is_cut
+}
+
+test "the notch is undone and redone, and outlasts a reload, a file and being replaced" {
+  (tab, other) = (open_still(), open_still())
+  tab.click(notch)
+  expect has_notch(tab) and has_notch(other)
+  tab.click("Undo")
+  expect not has_notch(tab) and tab.is_disabled("Undo")
+  tab.click("Redo")
+  expect has_notch(tab)
+  tab.reload()
+  expect has_notch(tab)
+
+  choose(tab, "Save the design as a file")
+  choose(tab, "Start from the example")
+  expect not has_notch(tab)
+  open_file(tab, tab.downloads()[0].body)
+  expect becomes_true(1s, () => has_notch(tab))
+
+  tab.click(notch)
+  expect not has_notch(tab)
+  choose(tab, "Earlier designs")
+  tab.click("Wren, 66 × 88 × 32 mm")
+  expect becomes_true(1s, () => has_notch(tab))
+}
+
+// A blank box of this depth on A3, exactly as the page wrote it before there was a notch.
+fn older_design(depth: Int) -> Text {
+  [
+    `{"carton":{"style":"tuck","width":66000,"height":88000,"depth":`,
+    "{depth}000",
+    `,"thickness":400,"allowance":1000},"run":{"prefix":"SN-","first":1,"count":10},`,
+    `"scheme":{"ground":"#ffffff","ink":"#1a1a1a","accent":"#d92b3a","second":"#c9ced6"},`,
+    `"stripes":[],"blocks":{"all":[{"id":1,"content":"serial","position":{"face":"bottom",`,
+    `"spot":{"x":5000,"y":5000},"up":"top"},"size":3000,"font":"plain","align":"center",`,
+    `"tone":"ink"}]},"paper":"a3"}`,
+  ].join("")
+}
+
+fn expect_plain(tab: BrowserTab, depth: Str) {
+  expect becomes_true(1s, () => tab.value("Depth") == depth)
+  expect not has_notch(tab)
+  expect not tab.has_text(css("body"), "couldn't be read")
+  expect not tab.has_text(css("body"), "isn't a design")
+}
+
+test "an older design opens with no notch, whether it was saved, kept or in a file" {
+  tab = open_still()
+  tab.store(:local, "design", older_design(41), is_heard: false)
+  tab.store(:local, "replaced-designs", "[{older_design(42)}]", is_heard: false)
+  tab.reload()
+  expect_plain(tab, "41")
+
+  tab.click(notch)
+  choose(tab, "Earlier designs")
+  tab.click("Unnamed box, 66 × 88 × 42 mm")
+  expect_plain(tab, "42")
+
+  tab.click(notch)
+  open_file(tab, older_design(43))
+  expect_plain(tab, "43")
+  expect json.decode<Design>(older_design(32)) == Design { ..samples.blank(), paper: :a3 }
+}
