@@ -47,6 +47,16 @@ test "a block goes round a corner, and stops at the margin if it's pulled off th
   expect (area.left, area.top) == (3000, 3000)
 }
 
+test "a block that's dragged at the notch stops at the guide round it" {
+  tab = open_still()
+  tab.click("Thumb notch")
+  pick_up_tagline(tab)
+  point_to(tab, "[data-panel=front]", dy: -400.0)
+  expect tab.count(css(`.guide[d="M21.4 3L47.4 3L47.4 13L21.4 13Z"]`)) == 1
+  tab.pointer_up()
+  expect ink_bounds(tab, tagline).0.top == 13_000
+}
+
 test "Escape, a canceled touch and a plain click all leave a block where it was" {
   tab = open_still()
   before = ink_bounds(tab, tagline).0

@@ -168,6 +168,13 @@ pub fn Carton.notch_in(self, panel: Panel) -> Rect? {
   rect(wall.center().x - radius, wall.top, 2 * radius, radius)
 }
 
+// Whether a point of a panel's area has been cut away for a notch.
+pub fn Carton.is_in_notch(self, panel: Panel, at: Point) -> Bool {
+  notch = @notch_in(panel) else return false
+  (across, down) = (at.x - notch.center().x, at.y - notch.top)
+  notch.has(at) and across * across + down * down < notch.height() * notch.height()
+}
+
 // The rectangle that the whole flat pattern takes.
 pub fn Carton.bounds(self) -> Rect {
   claim every panel in @panels() { result.joined(@area(panel)) == result }

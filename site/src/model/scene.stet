@@ -117,7 +117,7 @@ pub fn Scene.pick(self, x: F64, y: F64) -> Hit? {
   for panel in @carton.panels() {
     plate = @plate(panel)
     (at, distance) = plate.point_under(x, y) else continue
-    if plate.area.has(at) and distance < least {
+    if plate.area.has(at) and not @carton.is_in_notch(panel, at) and distance < least {
       (nearest, least) = (Hit { panel, at, is_on_print: plate.shows_print() }, distance)
     }
   }

@@ -1,5 +1,5 @@
 import ../art/placing { Spot, face_frame }
-import ../helpers { gadget }
+import ../helpers { gadget, notched_gadget }
 
 fn looking_at(carton: Carton, face: Face) -> Scene {
   (yaw, pitch) = angles_for(face)
@@ -30,6 +30,21 @@ test "flaps, the inside and the space round the box are no place for a block" {
 
   behind = Scene(gadget(:tuck), Camera { yaw: 180.0, pitch: 0.0, folded: 0.0 })
   expect behind.pick(0.0, 0.0) is some(inside) and inside.face() is none
+}
+
+test "a press in the notch finds the tuck flap, or nothing once the box is flat" {
+  (folded, behind) = each((1.0, some(Panel.top_tuck)), (0.0, none))
+  scene = Scene(notched_gadget(), Camera { yaw: 0.0, pitch: 0.0, folded })
+
+  // The last two are just outside the half circle.
+  found = [
+    point(31_500, 9500), point(38_000, 7000), point(31_500, 10_500), point(39_000, 7500),
+  ].map(at => {
+    (x, y) = scene.plate(:front).project(at)
+    scene.pick(x, y)?.panel
+  })
+
+  expect found == [behind, behind, some(Panel.front), some(Panel.front)]
 }
 
 test "the box stays on the stage as it turns and folds" (

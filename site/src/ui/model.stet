@@ -1,7 +1,7 @@
 // The box in 3D. Each panel is a flat SVG of its part of the sheet, which CSS puts in place.
 import ../art/block { Block }
 import ../art/design { coat }
-import ../art/placing { Position, Spot, face_frame, middle, safe_area, whole }
+import ../art/placing { Position, Spot, face_frame, middle, round_the_notch, safe_area, whole }
 import ../box/die
 import ../box/panels { Face, Panel }
 import ../dragging
@@ -59,8 +59,12 @@ view Card(panel: Panel) {
 // Shows the margin that blocks keep, and the center lines that one has snapped to.
 view Guides(target: Position) {
   frame = face_frame(studio.carton, target.face)
+  safe = safe_area(studio.carton, target.face)
 
-  <path class="guide" d={svg_path(polygon(safe_area(studio.carton, target.face).corners()))}/>
+  <path class="guide" d={svg_path(polygon(safe.corners()))}/>
+  if round_the_notch(studio.carton, target.face) is some(notch) {
+    <path class="guide" d={svg_path(polygon(notch.shared_with(safe).corners()))}/>
+  }
   if target.spot.x == middle.x {
     <path
       class="guide"
