@@ -110,6 +110,17 @@ pub fn print_block(carton: Carton, colors: Scheme, block: Block, serial: Str) ->
     }
   }
 
+  claim if result is some(placed) and round_the_notch(carton, block.position.face) is some(notch) {
+    not placed.frame.area.overlaps(notch)
+  }
+
+  // Only a block that's in a notch's way gives up any of its face.
+  claim if block.position_on(carton.style) is some(position) {
+    usual =
+      place(carton, position, block.drawing(colors, serial, room(carton, position, :anywhere)))
+    result == usual or round_the_notch(carton, position.face)?.overlaps(usual.frame.area) == true
+  }
+
   position = try block.position_on(carton.style)
   usual = print_in(carton, colors, block, serial, position, :anywhere)
   notch = round_the_notch(carton, position.face) else return usual

@@ -94,12 +94,10 @@ pub type Zone = anywhere | below_notch | beside_notch
 
 // A drawing only goes beside the notch if its spot is on that side, so a centered one stays
 // centered.
-fn zone_area(carton: Carton, position: Position, zone: Zone) -> Rect {
-  require carton.style.has(position.face.panel())
-
-  safe = safe_area(carton, position.face)
-  notch = round_the_notch(carton, position.face) else return safe
-  x = face_frame(carton, position.face).point_at(position.spot).x
+fn zone_area(face: Frame, cut_out: Rect?, spot: Spot, zone: Zone) -> Rect {
+  safe = face.area.grown(-margin(face.area))
+  notch = cut_out?.grown(margin(face.area)) else return safe
+  x = face.point_at(spot).x
   match zone {
     :anywhere => safe
     :beside_notch if x <= notch.left => Rect { ..safe, right: notch.left }
@@ -112,8 +110,9 @@ fn zone_area(carton: Carton, position: Position, zone: Zone) -> Rect {
 pub fn room(carton: Carton, position: Position, zone: Zone) -> (Int, Int) {
   require carton.style.has(position.face.panel())
 
-  up = face_frame(carton, position.face).up.turned(position.up)
-  Frame { area: zone_area(carton, position, zone), up }.size()
+  face = face_frame(carton, position.face)
+  safe = zone_area(face, carton.notch_in(position.face.panel()), position.spot, zone)
+  Frame { area: safe, up: face.up.turned(position.up) }.size()
 }
 
 pub data Placed { frame: Frame, scale: Scale, inks: List<Ink> }
@@ -137,21 +136,24 @@ pub fn place(
 ) -> Placed {
   require carton.style.has(position.face.panel())
   claim is_placed_at(carton, position, result)
+  claim if zone != :anywhere and round_the_notch(carton, position.face) is some(notch) {
+    not result.frame.area.overlaps(notch)
+  }
+
   claim is_copy_of(result.inks, drawing.inks, (from, to) => {
     to == result.frame.to_sheet(point(scaled(from.x, result.scale), scaled(from.y, result.scale)))
   })
 
-  (width, height) = room(carton, position, zone)
+  face = face_frame(carton, position.face)
+  safe = zone_area(face, carton.notch_in(position.face.panel()), position.spot, zone)
+  (width, height) = Frame { area: safe, up: face.up.turned(position.up) }.size()
   scale = drawing.scale_to_fit(width, height)
   fitted = drawing.shrunk(scale)
-  frame = frame_for(carton, position, zone, fitted.width, fitted.height)
+  frame = frame_for(face, safe, position, fitted.width, fitted.height)
   Placed { frame, scale, inks: frame.carry(fitted) }
 }
 
-fn frame_for(carton: Carton, position: Position, zone: Zone, width: Int, height: Int) -> Frame {
-  require carton.style.has(position.face.panel())
-
-  (face, safe) = (face_frame(carton, position.face), zone_area(carton, position, zone))
+fn frame_for(face: Frame, safe: Rect, position: Position, width: Int, height: Int) -> Frame {
   (up, center) = (face.up.turned(position.up), face.point_at(position.spot))
   (across, down) = if up.is_sideways() { (height, width) } else { (width, height) }
   left = max(safe.left, min(center.x - across / 2, safe.right - across))

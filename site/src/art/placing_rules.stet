@@ -2,12 +2,12 @@
 import ../box/carton { Carton }
 import ../box/carton_rules { is_right_handed }
 import ../box/panels { Face, Panel }
-import ../geometry/plane { Point, Side, mm, point, rect }
+import ../geometry/plane { Point, Rect, Side, mm, point, rect }
 import ../geometry/solid { Direction }
 import ./block { Block }
 import ./design { print_block }
 import ./drawing { Drawing, Ink, full_scale, is_copy_of }
-import ./placing { Placed, Position, face_frame, place }
+import ./placing { Placed, Position, Zone, face_frame, place, room, round_the_notch }
 import ./scheme { Scheme }
 
 // Which way a reader's head points, for each face and each side of it that can be chosen as the
@@ -36,13 +36,15 @@ pub proof fn reads_the_chosen_way(
   carton: Carton,
   position: Position,
   drawing: Drawing,
+  zone: Zone,
   at: Point,
   right: Direction,
 ) {
   require rect(0, 0, 1000 * mm, 1000 * mm).has(at)  // No face is as large as that.
   require carton.style.has(position.face.panel())
 
-  spec (frame, slab) = (place(carton, position, drawing).frame, carton.slab(position.face.panel()))
+  spec (frame, slab) =
+    (place(carton, position, drawing, zone: zone).frame, carton.slab(position.face.panel()))
   spec (here, up) = (slab.fold(frame.to_sheet(at)), chosen_up(position.face, position.up))
   claim slab.fold(frame.to_sheet(point(at.x, at.y - 1))) == here.moved(up, 1)
   claim if is_right_handed(right, up, position.face.outward) {
@@ -56,12 +58,14 @@ pub proof fn ink_reads_the_chosen_way(
   carton: Carton,
   position: Position,
   drawing: Drawing,
+  zone: Zone,
   right: Direction,
 ) {
   require carton.style.has(position.face.panel())
   require is_right_handed(right, chosen_up(position.face, position.up), position.face.outward)
 
-  spec (placed, slab) = (place(carton, position, drawing), carton.slab(position.face.panel()))
+  spec (placed, slab) =
+    (place(carton, position, drawing, zone: zone), carton.slab(position.face.panel()))
   spec corner = slab.fold(placed.frame.to_sheet(point(0, 0)))
   spec (up, scale) = (chosen_up(position.face, position.up), placed.scale)
   claim is_copy_of(placed.inks, drawing.inks, (drawn, printed) => {
@@ -84,12 +88,13 @@ pub proof fn stays_off_the_flaps(
   carton: Carton,
   position: Position,
   drawing: Drawing,
+  zone: Zone,
   other: Panel,
 ) {
   require carton.style.has(position.face.panel())
   require carton.has(other) and other != position.face.panel()
 
-  spec placed = place(carton, position, drawing)
+  spec placed = place(carton, position, drawing, zone: zone)
   claim every ink in placed.inks { ink.is_in(placed.frame.area) }
   claim placed.frame.area.joined(carton.area(position.face.panel()))
     == carton.area(position.face.panel())
@@ -98,12 +103,14 @@ pub proof fn stays_off_the_flaps(
 
 // The ink is the whole drawing, carried by its frame. It's only shrunk if it wouldn't fit
 // otherwise.
-pub proof fn prints_the_drawing(carton: Carton, position: Position, drawing: Drawing) {
+pub proof fn prints_the_drawing(carton: Carton, position: Position, drawing: Drawing, zone: Zone) {
   require carton.style.has(position.face.panel())
 
-  spec (placed, face) = (place(carton, position, drawing), carton.area(position.face.panel()))
+  spec (placed, face) =
+    (place(carton, position, drawing, zone: zone), carton.area(position.face.panel()))
   claim placed.inks == placed.frame.carry(drawing.shrunk(placed.scale))
-  claim if max(drawing.width, drawing.height) + 6 * mm <= min(face.width(), face.height()) {
+  claim if zone == :anywhere
+      and max(drawing.width, drawing.height) + 6 * mm <= min(face.width(), face.height()) {
     placed.scale == full_scale
   }
 }
@@ -135,6 +142,32 @@ pub proof fn fits_its_face(carton: Carton, position: Position, drawing: Drawing)
   claim if face.top + margin < area.top and area.bottom < face.bottom - margin {
     0 <= area.top + area.bottom - 2 * spot.y <= 1
   }
+}
+
+// A drawing that's sent below a notch keeps that margin from it too. It's shrunk no more than it
+// has to be there, and goes no further down than it has to.
+pub proof fn fits_below_the_notch(
+  carton: Carton,
+  position: Position,
+  drawing: Drawing,
+  notch: Rect,
+) {
+  require position.face == :front and carton.notch_in(:front) == notch
+
+  spec (placed, face) = (place(carton, position, drawing, zone: :below_notch), carton.area(:front))
+  spec (area, width, height) = (placed.frame.area, face.right - face.left, face.bottom - face.top)
+  spec margin = if min(width, height) >= 18 * mm { 3 * mm } else { min(width, height) / 6 }
+  claim notch.bottom + margin <= area.top
+
+  spec is_sideways = placed.frame.up is :left | :right
+  spec across = if is_sideways { drawing.height } else { drawing.width }
+  spec down = if is_sideways { drawing.width } else { drawing.height }
+  claim placed.scale == full_scale
+    or across * (placed.scale + 1) > (width - 2 * margin) * full_scale
+    or down * (placed.scale + 1) > (face.bottom - notch.bottom - 2 * margin) * full_scale
+
+  spec spot = face_frame(carton, :front).point_at(position.spot)
+  claim area.top == notch.bottom + margin or area.top + area.bottom <= 2 * spot.y + 1
 }
 
 // The same holds for every block of a design, as the page and the files print it. It's on a face,
@@ -179,6 +212,40 @@ pub proof fn no_ink_is_near_a_flap(
 
   if block.position_on(carton.style) is some(position) {
     blocks_are_placed(carton, colors, block, serial, placed, position, flap)
+  }
+}
+
+// Nor does a notch cut a block. All of its ink is beside the notch or below it, by the margin.
+pub proof fn no_ink_is_near_the_notch(
+  carton: Carton,
+  colors: Scheme,
+  block: Block,
+  serial: Str,
+  placed: Placed,
+  notch: Rect,
+) {
+  require print_block(carton, colors, block, serial) == placed
+  require block.position.face == :front and carton.notch_in(:front) == notch
+
+  spec side = min(carton.area(:front).width(), carton.area(:front).height())
+  spec margin = if side >= 18 * mm { 3 * mm } else { side / 6 }
+  claim margin > mm
+  claim all_points(placed.inks, at => at.x <= notch.left - margin)
+    or all_points(placed.inks, at => at.x >= notch.right + margin)
+    or all_points(placed.inks, at => at.y >= notch.bottom + margin)
+}
+
+// The switch makes no difference to a drawing that has its whole face. print_block gives that to
+// every block that's not within 3 mm of a notch, so those are printed as they'd be without one.
+pub proof fn other_blocks_stay(carton: Carton, position: Position, drawing: Drawing) {
+  require carton.style.has(position.face.panel())
+
+  spec plain = Carton { ..carton, has_notch: false }
+  claim room(carton, position, :anywhere) == room(plain, position, :anywhere)
+  claim place(carton, position, drawing) == place(plain, position, drawing)
+  claim if round_the_notch(carton, position.face) is some(kept_clear) {
+    carton.notch_in(position.face.panel()) is some(notch)
+      and kept_clear.joined(notch.grown(3 * mm)) == notch.grown(3 * mm)
   }
 }
 

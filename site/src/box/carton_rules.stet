@@ -1,8 +1,9 @@
 // What's proved about every carton. The first proofs show that a slab's place in the box is where
 // folding the flat sheet really puts it, and the others build on that.
 import ./carton { Carton, Slab }
+import ./die
 import ./panels { Face, Hinge, Panel, Split, Style }
-import ../geometry/plane { Point }
+import ../geometry/plane { Point, Rect, mm }
 import ../geometry/solid { Direction, Point3, point3 }
 
 // A panel stays joined to its parent all along their crease, and turns a right angle toward the
@@ -196,4 +197,47 @@ pub proof fn closes(carton: Carton, panel: Panel, other: Panel, at: Point) {
   require carton.has(panel) and carton.has(other) and panel != other
   require carton.area(panel).grown(-1).has(at)
   claim not is_on(carton.slab(other), carton.slab(panel).fold(at))
+}
+
+// Only a tuck box's front has a notch. It's in the middle of the edge that ends up on top, and is
+// the size that the README gives, to the micrometer.
+pub proof fn has_its_notch(carton: Carton, panel: Panel) {
+  claim (carton.notch_in(panel) is not none)
+    == (carton.has_notch and carton.style == :tuck and panel == :front)
+  claim if carton.notch_in(panel) is some(notch) {
+    front = carton.slab(:front)
+    (across, deep) = (notch.right - notch.left, notch.bottom - notch.top)
+    notch.top == front.area.top
+      and front.lie.toward(:top) == :up
+      and 0 <= (front.area.right - notch.right) - (notch.left - front.area.left) <= 1
+      and across == 2 * deep
+      and 0 <= min(60 * mm, min(carton.width, carton.height)) - 3 * across < 6
+  }
+}
+
+// In the closed box, the lid's tuck flap is one thickness behind every point of the notch, so the
+// product never shows. That holds even if the flap's rounded corners are cut straight across.
+pub proof fn hides_the_product(carton: Carton, notch: Rect, at: Point) {
+  require carton.notch_in(:front) == notch and notch.has(at)
+
+  spec (flap, spot) =
+    (carton.slab(:top_tuck), carton.slab(:front).fold(at).moved(:back, carton.thickness))
+  claim is_on(flap, spot) and spot.z < carton.product().low.z
+
+  // The flap's tip is the top of its area.
+  spec along = spot.reach(flap.lie.across) - flap.corner.reach(flap.lie.across)
+  spec from_tip = spot.reach(flap.lie.down) - flap.corner.reach(flap.lie.down)
+  claim min(along, flap.area.width() - along) + from_tip
+    >= die.rounding_of(flap.area.width(), flap.area.height())
+}
+
+// A notch moves no panel, crease or glue patch, and changes neither the room inside nor the
+// outside.
+pub proof fn notch_moves_nothing(carton: Carton, panel: Panel) {
+  require carton.has(panel)
+
+  spec plain = Carton { ..carton, has_notch: false }
+  claim carton.slab(panel) == plain.slab(panel) and carton.hinge(panel) == plain.hinge(panel)
+  claim die.glue_patch(carton, panel) == die.glue_patch(plain, panel)
+  claim carton.inside() == plain.inside() and carton.outside() == plain.outside()
 }

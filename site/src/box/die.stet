@@ -69,6 +69,9 @@ fn side_start(carton: Carton, face: Panel, side: Side) -> Shape {
 
 // It runs from left to right, along four curves that stray by 0.3% of the radius.
 fn half_circle(area: Rect) -> Shape {
+  require area.height() >= 0 and area.width() == 2 * area.height()
+  claim every step in result { step.is_in(area) }
+
   (x, y, radius) = (area.center().x, area.top, area.height())
 
   // These go by the tangent of 22.5° and the sine of 45°.
@@ -117,7 +120,7 @@ fn flap_edge(carton: Carton, flap: Panel, side: Side) -> Shape {
 // tapered, so that the flap slides in.
 fn profile(flap: Panel, length: Int, depth: Int) -> Shape {
   if flap is :top_tuck | :bottom_tuck {
-    radius = min(depth * 2 / 3, length / 3)
+    radius = rounding_of(length, depth)
     return [
       :line(point(0, 0)),
       :line(point(0, depth - radius)),
@@ -136,6 +139,9 @@ fn profile(flap: Panel, length: Int, depth: Int) -> Shape {
     :line(point(length, 0)),
   ]
 }
+
+// How far from each corner of a tuck flap its curve begins.
+pub fn rounding_of(length: Int, depth: Int) -> Int { min(depth * 2 / 3, length / 3) }
 
 fn taper_of(length: Int, depth: Int) -> Int { min(depth / 4, length / 6) }
 

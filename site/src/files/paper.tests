@@ -44,3 +44,15 @@ test "Automatic is A4, or else A3, or else just large enough" {
 
   expect widths == [297_000, 420_000, 503_600]
 }
+
+test "a notch changes neither the number of pieces nor their pages" (
+  sizing: Sizing,
+  paper: PaperChoice,
+) {
+  [plain, notched] = [false, true].map(has_notch => {
+    carton = Sizing { ..sizing, has_notch }.carton(paper.split_for(Sizing { ..sizing, has_notch }))
+    carton.pieces().map(piece => paper.page(carton, piece))
+  }) else panic("there are two")
+
+  expect notched == plain
+}

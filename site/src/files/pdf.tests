@@ -9,6 +9,7 @@ import ./pdf_reader {
   between, layer_names, page_titles, pages, pdf_rounding, read_catalog, read_pdf,
 }
 import ./print_shop { Order, Painted, artwork, markings, two_labels }
+import ./svg
 
 fn three_sleeves() -> Design {
   Design {
@@ -68,6 +69,14 @@ test "and it does so for every piece of every box" (
   marks_each_page: Bool,
 ) {
   expect_true_pages(order.design_in(split), marks_each_page)
+}
+
+test "the notch's switch makes no difference to a sleeve's downloads" (order: Order, split: Split) {
+  var plain = Order { ..order, sizing: Sizing { ..order.sizing, style: :sleeve } }.design_in(split)
+  var notched = copy plain
+  (plain.sizing.has_notch, notched.sizing.has_notch) = (false, true)
+  expect run_pdf(notched, true) == run_pdf(plain, true)
+  expect svg.run_files(notched, true) == svg.run_files(plain, true)
 }
 
 test "each piece is captioned with its own box's serial" (order: Order) {
