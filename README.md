@@ -117,7 +117,7 @@ nobody has yet cut out one of these boxes, so make one before you print a run.
 |-|-|-|
 | Text reads the chosen way up once the box is folded. | After folding, every point of a block's drawing lies the chosen way up and isn't mirrored, whether or not it's shrunk. Nudging a block, or finding it a free spot, doesn't turn it. | That the drawing has the letters, symbol or logo that were chosen, upright. That the buttons choose the way that they name, and that dragging a block or changing its face keeps it. |
 | Text never lands on a glued or hidden flap. | All of a block's ink is inside its face's margin, and at least 1 mm from every other panel. No card is ever in front of a face. A piece's shared artwork and its labels are the backdrop and its blocks' ink, and nothing else. | That the page and the files draw that ink where it was placed, and add only the caption. |
-| The inside clears the product by the allowance. | Every panel and flap, through its whole thickness, keeps the allowance from the product. Each wall covers the product, and is at most one flap further away than that. The crease lines are just the hinges of those panels. | That the cut line follows those panels, that the files have the lines in place and at true size, and the figures on the page. |
+| The inside clears the product by the allowance. | Every panel and flap, through its whole thickness, keeps the allowance from the product. Each wall covers the product, but for a notch, and is at most one flap further away than that. The crease lines are just the hinges of those panels. | That the cut line follows those panels, that the files have the lines in place and at true size, and the figures on the page. |
 | Every box in a run gets its own serial number. | A run has one serial for each box, and no two are the same. Each piece has all the labels on its faces, and some piece has at least one. | That each page and file has its own box's labels, on top of the rest, and that a label's bars and letters spell that serial. |
 | "Start the next run" never gives a serial that this browser has exported. | The next run repeats no serial that's listed or in the record, whatever prefix made it. It starts one past the highest of those numbers, unless that's too high. | That each download gets into the record and stays there, in every tab, and that the buttons start that run. |
 | No serial is exported again without your being told first. | Given the exported serials, a run's repeats are just those of its serials that are among them. | That the dialog is given every download but its own, and shows the count, the first and the last. |
@@ -126,13 +126,17 @@ nobody has yet cut out one of these boxes, so make one before you print a run.
 | Unless you're told that your paper is too small, every piece lies whole on it at true size. | A named paper gets the fewest pieces that fit it, and each one's page is then that paper's size. Every panel is 7 mm inside its page, and 12 mm from the top if there are several pieces. If none of the three fits, the box is one piece on a page just large enough. | That you're told so in both places, with the papers that would do. That the files have those pages, at true size. That each choice means the paper that it names, and which one Automatic picks. |
 | Glued together, the pieces make one box with each face once. | Each panel is on exactly one piece, and each face is on the piece in the table above. Each corner between walls has a crease or a tab, and never both. A tab lies against the inside of its wall, and touches no other tab and no flap. | That the exported lines glue up into that box, how wide the tabs are, and what the steps say. |
 | Every box gets each of its pieces exactly once, and they bear no serial but its own. | The run's list of sheets goes box by box, has each piece in order under that box's serial, and repeats none. | That the PDF and the zip follow that list, that a sheet's labels spell its own serial, and that its caption spells that serial and its piece. |
+| The product never shows through the notch. | Only a tuck box's front has a notch, in the middle of its top edge, and at the size above. In the closed box the lid's tuck flap is one thickness behind every point of it, clear of the flap's rounded corners. | That the cut follows that half circle and that flap, within 0.1 mm for the half circle, and that the model shows them. |
+| The notch never cuts into a block. | All of a block's ink is beside the notch or below it, by the face's margin. A block that isn't within 3 mm of it is given the same room and the same place as without it. | Whether one that's in the way goes below it or beside it. |
+| With the notch off, and for any sleeve, the downloads are as they were. | The switch moves no panel, crease or glue patch, and changes neither Free inside nor Outside. | That it changes no sleeve's files, and no box's pieces or pages. That the example's files are byte for byte as they were, in both styles and in one, two and four pieces. |
 
 Under those, it's proved that:
 
 - The panels don't overlap on the sheet, and each one ends up where folding on its crease puts it.
 - Every glue patch is on its tab, and beyond the reach of the bleed.
-- A block's drawing is shrunk no more than it has to be, and loses none of its lines or curves.
-  Breaking its text into the lines that need the least shrinking is only tested.
+- A block's drawing is shrunk no more than it has to be to fit its face, or the room below a notch,
+  and loses none of its lines or curves. How far one beside a notch is shrunk is only tested, and so
+  is breaking text into the lines that need the least shrinking.
 - A caption's ink is at least 5 mm inside the paper, and above its piece's bleed.
 
 The proofs are in `box/carton_rules.stet` and `art/placing_rules.stet`, and beside the code. They
@@ -155,9 +159,8 @@ page says about serials against the files that it downloaded, and the other chec
 designs against a plain list.
 
 The model, dragging, undo, saving, the warnings, the bleed round the cut and logo tracing are only
-tested. So is that a one-piece box's downloads are as they were, byte for byte, for the example in
-both styles. A one-piece PDF has been opened in Chromium, but none by a print shop, and no real
-scanner has read the barcodes.
+tested. A one-piece PDF has been opened in Chromium, but none by a print shop, and no real scanner
+has read the barcodes.
 
 ## Choices that the brief left open
 
@@ -170,6 +173,11 @@ scanner has read the barcodes.
   back.
 - Blocks keep 3 mm from each edge, or less on a face under 18 mm. One that's too large is shrunk,
   and never cropped. A block holds 500 characters, and an entry that would pass that is turned down.
+- A block that would come within that margin of the rectangle round a notch is printed below it, and
+  is shrunk if it no longer fits. If it was put to one side of the notch and would be larger there,
+  it stays on that side. No other block moves, and turning the notch off puts them all back.
+- The background and the stripes are printed right across a notch, which is their bleed. Nothing can
+  be dropped in it, since what shows there is a flap.
 - A sleeve has no left or right. Blocks there are kept but not printed, with a warning, except that
   a serial label moves to the bottom.
 - The last serial label can't be deleted, and labels print over everything else.
