@@ -127,7 +127,7 @@ nobody has yet cut out one of these boxes, so make one before you print a run.
 | Glued together, the pieces make one box with each face once. | Each panel is on exactly one piece, and each face is on the piece in the table above. Each corner between walls has a crease or a tab, and never both. A tab lies against the inside of its wall, and touches no other tab and no flap. | That the exported lines glue up into that box, how wide the tabs are, and what the steps say. |
 | Every box gets each of its pieces exactly once, and they bear no serial but its own. | The run's list of sheets goes box by box, has each piece in order under that box's serial, and repeats none. | That the PDF and the zip follow that list, that a sheet's labels spell its own serial, and that its caption spells that serial and its piece. |
 | The product never shows through the notch. | Only a tuck box's front has a notch, in the middle of its top edge, and at the size above. In the closed box the lid's tuck flap is one thickness behind every point of it, clear of the flap's rounded corners. | That the cut follows that half circle and that flap, within 0.1 mm for the half circle, and that the model shows them. |
-| The notch never cuts into a block. | All of a block's ink is beside the notch or below it, by the face's margin. A block that isn't within 3 mm of it is given the same room and the same place as without it. | Whether one that's in the way goes below it or beside it. |
+| The notch never cuts into a block. | All of a block's ink is beside the notch or below it, by the face's margin. A block that isn't within 3 mm of the rectangle round it is given the same room and the same place as without it. | Whether one that's in the way goes below it or beside it. |
 | With the notch off, and for any sleeve, the downloads are as they were. | The switch moves no panel, crease or glue patch, and changes neither Free inside nor Outside. | That it changes no sleeve's files, and no box's pieces or pages. That the example's files are byte for byte as they were, in both styles and in one, two and four pieces. |
 
 Under those, it's proved that:
