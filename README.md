@@ -109,40 +109,51 @@ blank one, leads to earlier ones, and lists the keys.
 
 ## The rules, and how they're checked
 
-The proofs cover both styles, in one, two and four pieces, and every size that the page accepts.
-They treat card as flat slabs that meet at sharp right angles. Real card bends round a crease, and
-nobody has yet cut out one of these boxes, so make one before you print a run.
+The proofs cover both styles, in one, two and four pieces, and every size that the page accepts. A
+*panel* is any wall, lid, flap or glue tab. A *block* is anything that you put on a face.
+
+These gaps apply to every rule:
+
+- **Real card.** The proofs treat card as flat slabs that meet at sharp right angles. Real card bends
+  round a crease, and nobody has yet cut out one of these boxes, so make one before you print a run.
+- **What you enter.** It's only tested that the box is worked out from the sizes, the paper and the
+  numbers that you entered.
+- **What you see and download.** The proofs stop at shapes on the flat sheet. It's only tested that
+  the page and the files draw those shapes, in place and at true size, and add only a caption.
+- **The cut line.** The proofs treat each panel as a rectangle. It's only tested that the cut follows
+  them, with its tapers, its rounded corners and its notch.
 
 | Rule | Proved | Only tested |
 |-|-|-|
-| Text reads the chosen way up once the box is folded. | After folding, every point of a block's drawing lies the chosen way up and isn't mirrored, whether or not it's shrunk. Nudging a block, or finding it a free spot, doesn't turn it. | That the drawing has the letters, symbol or logo that were chosen, upright. That the buttons choose the way that they name, and that dragging a block or changing its face keeps it. |
-| Text never lands on a glued or hidden flap. | All of a block's ink is inside its face's margin, and at least 1 mm from every other panel. No card is ever in front of a face. A piece's shared artwork and its labels are the backdrop and its blocks' ink, and nothing else. | That the page and the files draw that ink where it was placed, and add only the caption. |
-| The inside clears the product by the allowance. | Every panel and flap, through its whole thickness, keeps the allowance from the product. Each wall covers the product, but for a notch, and is at most one flap further away than that. The crease lines are just the hinges of those panels. | That the cut line follows those panels, that the files have the lines in place and at true size, and the figures on the page. |
-| Every box in a run gets its own serial number. | A run has one serial for each box, and no two are the same. Each piece has all the labels on its faces, and some piece has at least one. | That each page and file has its own box's labels, on top of the rest, and that a label's bars and letters spell that serial. |
-| "Start the next run" never gives a serial that this browser has exported. | The next run repeats no serial that's listed or in the record, whatever prefix made it. It starts one past the highest of those numbers, unless that's too high. | That each download gets into the record and stays there, in every tab, and that the buttons start that run. |
-| No serial is exported again without your being told first. | Given the exported serials, a run's repeats are just those of its serials that are among them. | That the dialog is given every download but its own, and shows the count, the first and the last. |
+| Text reads the chosen way up once the box is folded. | On the folded box, every block is the chosen way up and isn't mirrored, even if it's shrunk. Nudging a block, or finding it a free spot, doesn't turn it. | That a block shows the letters, symbol or logo that you chose, and that they start out upright. That the buttons choose the way that they name, and that dragging a block or changing its face keeps it. |
+| Text never lands on a glued or hidden flap. | All of a block's ink is inside its face's margin, and at least 1 mm from every other panel. No card is ever in front of a face. Each piece's artwork has every block on its faces. | That you're warned if a block is covered by another, or is too small or too faint to read. |
+| The inside clears the product by the allowance. | No card comes closer to the product than the allowance. No wall or lid is further off than the allowance and one thickness of card. Each covers its side of the product, but for a notch. The crease lines are exactly where the panels fold. | The figures on the page, such as Free inside. |
+| Every box in a run gets its own serial number. | A run has one serial for each box, and no two are the same. Every box has at least one label. | That each page and file has its own box's labels, on top of the other blocks. That a label's bars and letters spell that serial, and that you're warned if it's too small to scan. |
+| "Start the next run" never gives a serial that this browser has recorded as exported. | The next run repeats no serial of the present run or of the record, whatever prefix made it. It starts one past the highest number that's been used with the present prefix, unless that's too high. | That each download gets into the record and stays there, in every tab, and that the buttons start that run. |
+| No serial is exported again without your being told first, if this browser recorded it. Downloading again from the same open dialog brings no warning. | Given a list of exported serials, the run's repeats are all found, and nothing else is counted. | That the dialog is given every download but its own, and shows the count, the first and the last. |
 | Starting or opening a design never loses the one before, until five others have been kept. | A design that's kept goes first, isn't listed twice, and leaves the rest in order. Only the oldest of five is dropped, and only for a new one. | That each way of replacing a design keeps it, unless it's an untouched sample, and that the list is stored and shared. |
-| Stripes continue across folds and seams. | A point of a crease is at the same place across a stripe for both of its panels. So is a wall's edge at a seam, for that wall and for its neighbor carried on to the corner. | How that place is measured, and that the painted shapes match it. |
-| Unless you're told that your paper is too small, every piece lies whole on it at true size. | A named paper gets the fewest pieces that fit it, and each one's page is then that paper's size. Every panel is 7 mm inside its page, and 12 mm from the top if there are several pieces. If none of the three fits, the box is one piece on a page just large enough. | That you're told so in both places, with the papers that would do. That the files have those pages, at true size. That each choice means the paper that it names, and which one Automatic picks. |
-| Glued together, the pieces make one box with each face once. | Each panel is on exactly one piece, and each face is on the piece in the table above. Each corner between walls has a crease or a tab, and never both. A tab lies against the inside of its wall, and touches no other tab and no flap. | That the exported lines glue up into that box, how wide the tabs are, and what the steps say. |
-| Every box gets each of its pieces exactly once, and they bear no serial but its own. | The run's list of sheets goes box by box, has each piece in order under that box's serial, and repeats none. | That the PDF and the zip follow that list, that a sheet's labels spell its own serial, and that its caption spells that serial and its piece. |
-| The product never shows through the notch. | Only a tuck box's front has a notch, in the middle of its top edge, and at the size above. In the closed box the lid's tuck flap is one thickness behind every point of it, clear of the flap's rounded corners. | That the cut follows that half circle and that flap, within 0.1 mm for the half circle, and that the model shows them. |
-| The notch never cuts into a block. | All of a block's ink is beside the notch or below it, by the face's margin. A block that isn't within 3 mm of the rectangle round it is given the same room and the same place as without it. | Whether one that's in the way goes below it or beside it. |
-| With the notch off, and for any sleeve, the downloads are as they were. | The switch moves no panel, crease or glue patch, and changes neither Free inside nor Outside. | That it changes no sleeve's files, and no box's pieces or pages. That the example's files are byte for byte as they were, in both styles and in one, two and four pieces. |
+| Stripes continue across folds and seams. | Two panels that meet at a crease or a glued seam agree on where a stripe crosses it. | That the stripe is painted there, at the chosen place, width and slant. That it also meets at a lid's free edges. |
+| Unless you're told that your paper is too small, every piece lies whole on it at true size. | A named paper gets the fewest pieces that fit it, and each one's page is then that paper's size. Every panel is at least 7 mm inside its page, and 12 mm from the top if there are several pieces. If neither one, two nor four pieces fit, the box is one piece on a page just large enough. | That you're told so in both places, with the papers that would do. That each choice means the paper that it names, and which one Automatic picks. |
+| Glued together, the pieces make one box with each face once. | Each panel is on exactly one piece, and each face is on the piece that "Paper and pieces" gives. Each corner between walls has a crease or a tab, and never both. A tab lies against the inside of its wall, and touches no other tab and no flap. | That the exported lines glue up into that box, how wide the tabs are, and what the steps in Export say. |
+| Every box gets each of its pieces exactly once, and they bear no serial but its own. | The run's list of sheets goes box by box, has each piece in order under that box's serial, and repeats none. | That the PDF and the zip follow that list, and that each sheet's labels and caption spell its own serial. |
+| The product never shows through the notch. | Only a tuck box's front has a notch, in the middle of its top edge, at the size that "The thumb notch" gives. In the closed box the lid's tuck flap is right behind all of it, even with the flap's corners rounded. | That the cut is within 0.1 mm of a half circle. |
+| The notch never cuts into a block. | All of a block's ink is beside the notch or below it, by the face's margin. A block that isn't within 3 mm of the rectangle round the notch stays as it would be without one. | Whether a block that's in the way goes below the notch or beside it. |
+| With the notch off, and for any sleeve, the downloads are as they were before there was a notch. | The switch moves no panel, crease or glue patch, and changes neither Free inside nor Outside. | That it changes no sleeve's files, and no box's pieces or pages. That the example's files are byte for byte as they were, in both styles and in one, two and four pieces. |
 
-Under those, it's proved that:
+It's also proved that:
 
 - The panels don't overlap on the sheet, and each one ends up where folding on its crease puts it.
-- Every glue patch is on its tab, and beyond the reach of the bleed.
-- A block's drawing is shrunk no more than it has to be to fit its face, or the room below a notch,
-  and loses none of its lines or curves. How far one beside a notch is shrunk is only tested, and so
-  is breaking text into the lines that need the least shrinking.
+- Every glue patch is on its tab, and clear of the 2 mm of bleed round the other panels. That the
+  background and the stripes leave it bare is only tested.
+- A block is shrunk no more than it has to be to fit its face, or the room below a notch, and
+  shrinking crops nothing. How far one beside a notch is shrunk is only tested, and so is breaking
+  text into the lines that need the least shrinking.
 - A caption's ink is at least 5 mm inside the paper, and above its piece's bleed.
 
 The proofs are in `box/carton_rules.stet` and `art/placing_rules.stet`, and beside the code. They
-stop at shapes on the sheet, so none covers a view or the text of a file. Nor do they cover a call
-that panics, as one would if a number overflowed. The limits on sizes and serials are checked at run
-time, as a field is entered or a design is read, and so is that a saved design has a serial label.
+don't rule out the page stopping with an error, as it would if a number overflowed. The limits on
+sizes and serials are checked at run time, as a field is entered or a design is read, and so is that
+a saved design has a serial label.
 
 The tests go on from there with five readers. None calls the code that wrote what it reads, and it
 has to stay that way, or one slip would change both.
@@ -159,8 +170,9 @@ page says about serials against the files that it downloaded, and the other chec
 designs against a plain list.
 
 The model, dragging, undo, saving, the warnings, the bleed round the cut and logo tracing are only
-tested. A one-piece PDF has been opened in Chromium, but none by a print shop, and no real scanner
-has read the barcodes.
+tested, and REVIEWS.md has bugs in the overlap warning and in logo tracing. PDFs in one and in four
+pieces have been opened in Chromium, but none by a print shop, and no real scanner has read the
+barcodes.
 
 ## Choices that the brief left open
 
