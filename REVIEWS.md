@@ -63,3 +63,54 @@ I found nothing wrong with the box's sizes, its pieces or its serials.
 - **Dark lettering on a colored badge is traced as a solid slab,** with no warning. I tried black on
   a #ffd200 rounded rectangle, on clear and on white, and on #ee1111 on clear. README.md says that a
   logo is traced in one color, and the model shows the slab, but such a logo can't be used.
+
+## 2027-01-09, a second review of the same code
+
+I looked where the review above didn't, again in the built page in Chromium, and didn't retry its
+three bugs.
+
+- Changing an entry before leaving its field: 200 drawn runs of typing, arrows, Enter, Escape and
+  Ctrl+Z in Width. Leaving a field by a tab, a block, a chip or Export. Shortcuts in a list box and a
+  number field.
+- A tab that was frozen, or left and gone back to, while another changed the design and exported.
+  Going back to a page that has to load again. Clearing the site's data while the page is open.
+- Touch on a phone's screen, with drops round a corner, off the box and on the unfolded glue tab.
+- 14 odd texts, each through a reload and a PDF download, and an accent from an input method.
+- The model, the flat pattern and Export's steps, by eye, for six extreme boxes with stripes on all
+  three courses. 60 copies of a block (0.2 s for the last), and a zip of 910 MB (10 s).
+
+### Bugs
+
+**1. A size field can show one size while the box is made to another, too small for the product.**
+
+- Input: in the example, replace Width's 66 with 60, and press the up arrow, which makes it 61. Then
+  correct it to 66 by typing, and press Enter or Tab.
+- Right: a box for a product 66 wide, with Free inside 68 × 90 × 34. SPEC.md says that the inside
+  always clears the product by the chosen allowance.
+- Seen: Width shows 66, but Free inside is 63 × 90 × 34, and the zip's front is 63.8 wide in place
+  of 68.8. The product wouldn't go in. There's no warning on the page or in Export. Width goes on
+  showing 66 after another field is changed, and shows 61 once Box has been left and opened again.
+- It takes typing, an arrow, and then typing the value that the field began with. Allowance (0, up,
+  1) shows 1 and uses 0.25. Card thickness (0.3, down, 0.4) shows 0.4 and uses 0.25. Ending on 67 in
+  place of 66 works, and so does pressing Enter before the arrow.
+
+**2. An entry that's turned down is dropped without a word, if the next click opens another panel.**
+
+- Input: in the example, type "12 cm" in Width, and click the Blocks tab. Then open Export.
+- Right: "Width can be 10 to 600 mm, so it's still 66", as the page says after Enter, shown where it
+  can be read. A valid entry counts when it's left in this way, so the founder has reason to think
+  that this one did.
+- Seen: no message is left on the page, in Export, or on going back to Box. The box is still for a
+  product 66 wide, where the founder's is 120.
+- The same goes for clicking a block on the model or the Name chip, and for a tap on a phone. It
+  also happens with Width 650, Depth 8, Allowance 25, Boxes 300 and the prefix "ACME_".
+
+### For the owner to decide
+
+- **A logo is never called too small.** I added "Acme" with a line of small lettering under it, and
+  slid its size down to 1 mm. The page still said "nothing is too small". README.md speaks of a
+  warning for any block that's too small to read. Should a logo have a least size?
+- **Looking at the oldest of five earlier designs can lose it.** Choosing it keeps the design on
+  screen, which pushes the chosen one out of the list at once. I then pressed Undo, as the page
+  suggests, and reloaded, and it was gone. README.md allows that, but also says that the chosen one
+  "stays in the list until newer ones push it out". Should another go in its place?
