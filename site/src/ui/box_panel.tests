@@ -1,5 +1,9 @@
-import test_tabs { css }
-import ../page_helpers { enter, open_in_chromium, open_still }
+import test_tabs { BrowserTab, css, role }
+import ../art/samples
+import ../files/print_shop { unzipped }
+import ../files/svg_reader { read_svg }
+import ../helpers { segments }
+import ../page_helpers { download, enter, open_in_chromium, open_still }
 
 with test_tabs
 
@@ -97,4 +101,46 @@ test "the arrow keys step a length, as far as its limit" {
   for _ in 0..5 { tab.press_in("Card thickness", "down") }
   expect [tab.value("Width"), tab.value("Card thickness")] == ["67", "0.2"]
   expect tab.texts(css(".figures dd"))[1] == "69.6 × 90.8 × 34.8 mm"
+}
+
+// Types one entry, presses an arrow, and types another over the result.
+fn correct(tab: BrowserTab, field: Str, first: Str, arrow: Str, second: Str) {
+  tab.type(field, first)
+  tab.press(arrow)
+  tab.type(field, second)
+}
+
+test "a width that's stepped and then typed back is the one in use, however it's left" {
+  tab = open_in_chromium()
+  correct(tab, "Width", "60", "up", "66")
+  match each("enter", "tab", "Blocks", "Export") {
+    "Blocks" => for name in ["Blocks", "Box"] { tab.click(role(:tab, name)) }
+    "Export" => for button in ["Export", "Close"] { tab.click(button) }
+    key => tab.press(key)
+  }
+
+  for _ in 0..2 {
+    expect tab.value("Width") == "66" and tab.texts(css(".figures dd"))[0] == "68 × 90 × 34 mm"
+    creases = read_svg(unzipped(download(tab, "SVG files"))["crease.svg"])
+      .lines(samples.example().page(1)).creases
+
+    // The front is the panel that starts at zero.
+    corners = segments(creases).filter(((from, to)) => from.x == to.x).map(it => it.0.x)
+    expect corners.has(0) and corners.filter(x => x > 0).min() == 68_800
+    tab.reload()
+  }
+}
+
+test "so is every other length that's stepped and typed back" {
+  tab = open_in_chromium()
+  for (field, first, arrow, second) in [
+    ("Allowance", "0", "up", "1"), ("Card thickness", "0.3", "down", "0.4"),
+    ("Height", "80", "up", "88"), ("Depth", "30", "down", "32"),
+  ] {
+    correct(tab, field, first, arrow, second)
+    tab.press("enter")
+  }
+
+  expect tab.texts(css(".figures dd"))[..2] == ["68 × 90 × 34 mm", "69.2 × 91.6 × 35.6 mm"]
+  expect not tab.has_text(css(".checks"), "may be tight")
 }
