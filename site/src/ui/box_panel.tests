@@ -121,7 +121,7 @@ test "a width that's stepped and then typed back is the one in use, however it's
 
   for _ in 0..2 {
     expect tab.value("Width") == "66" and tab.texts(css(".figures dd"))[0] == "68 × 90 × 34 mm"
-    creases = read_svg(unzipped(download(tab, "SVG files"))["crease.svg"])
+    creases = read_svg(unzipped(download(tab, "SVG files"))["boxes/WREN-0001.svg"])
       .lines(samples.example().page(1)).creases
 
     // The front is the panel that starts at zero.

@@ -3,6 +3,36 @@ import ../art/scheme { Tone }
 import ../geometry/plane { in_mm, mm }
 import ../studio
 
+// Shows what's being typed, or else the value that's in use. It keeps the typed text itself, since
+// a browser sends no `change` if that ends as it began, even though an arrow has changed the value.
+// The arrows change a length by `step_by`.
+pub view EntryInput(in_use: Str, step_by: Int? = none, on.enter: Text, ...input) {
+  var typed: Text? = none
+
+  fn finish() {
+    if @typed.take() is some(text) { on.enter(text) }
+  }
+
+  fn step(event: KeyEvent, direction: Int) {
+    distance = step_by else return
+    from = read_length(@typed else in_use) else read_length(in_use) else panic("it's a length")
+    event.prevent_default()
+    @typed = in_mm(from + direction * distance)
+    finish()
+  }
+
+  <input
+    value={@typed else in_use}
+    on.input={@typed = value}
+    on.change={finish()}
+    on.blur={finish()}
+    on.keydown={if event.key == "Enter" { finish() }}
+    on.keydown.up={step(event, 1)}
+    on.keydown.down={step(event, -1)}
+    ...
+  />
+}
+
 // A length in millimeters. An entry that's out of range is turned down, and the field goes back to
 // the length that's in use, so it never shows a size that the box doesn't have.
 pub view LengthField(
@@ -22,21 +52,16 @@ pub view LengthField(
     if is_valid and entered is some(it) { on.enter(it) }
   }
 
-  fn step_by(typed: Str, distance: Int) {
-    enter(in_mm((read_length(typed) else length) + distance))
-  }
-
   <label class="length">
     <span>"{label} " <span class="muted">"mm"</span></span>
     // A number field would drop the keys that it doesn't like, and so make 15 of 1,5.
-    <input
+    <EntryInput
       inputmode="decimal"
       autocomplete="off"
       aria-label={label}
-      value={in_mm(length)}
-      on.change={enter(value)}
-      on.keydown.up.prevent={step_by(value, step)}
-      on.keydown.down.prevent={step_by(value, -step)}
+      in_use={in_mm(length)}
+      step_by={step}
+      on.enter={enter(value)}
     />
   </label>
   if @refused_at == length {

@@ -4,7 +4,7 @@ import ../art/serials { BoxCount, FirstNumber, Prefix, highest_first, largest_ru
 import ../exports
 import ../studio { change }
 import ../viewer
-import ./fields { Problem }
+import ./fields { EntryInput, Problem }
 
 pub view RunPanel() {
   var problem: Text? = none
@@ -38,19 +38,19 @@ pub view RunPanel() {
   <h2>"This run"</h2>
   <div class="fields">
     <label class="count">
-      "Boxes" <input type="number" value="{@run.count}" on.change={set_count(value)}/>
+      "Boxes" <EntryInput type="number" in_use="{@run.count}" on.enter={set_count(value)}/>
     </label>
     <label>
       "Prefix"
-      <input
+      <EntryInput
         autocapitalize="characters"
         spellcheck="false"
-        value="{@run.prefix}"
-        on.change={set_prefix(value)}
+        in_use="{@run.prefix}"
+        on.enter={set_prefix(value)}
       />
     </label>
     <label>
-      "First number" <input type="number" value="{@run.first}" on.change={set_first(value)}/>
+      "First number" <EntryInput type="number" in_use="{@run.first}" on.enter={set_first(value)}/>
     </label>
     if @problem is some(message) { <Problem>{message}</Problem> }
   </div>
