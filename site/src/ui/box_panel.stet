@@ -1,7 +1,4 @@
 // The product's size, the card and the style of box.
-import ../box/carton {
-  largest_allowance, longest_side, shortest_side, thickest_card, thinnest_card,
-}
 import ../box/panels { Style }
 import ../geometry/plane { in_mm }
 import ../geometry/solid { Point3 }
@@ -14,21 +11,9 @@ pub view BoxPanel() {
 
   <h2>"Your product"</h2>
   <div class="fields three">
-    <SizeField
-      label="Width"
-      length={carton.width}
-      on.enter={change(it => it.sizing.width = value)}
-    />
-    <SizeField
-      label="Height"
-      length={carton.height}
-      on.enter={change(it => it.sizing.height = value)}
-    />
-    <SizeField
-      label="Depth"
-      length={carton.depth}
-      on.enter={change(it => it.sizing.depth = value)}
-    />
+    <LengthField length={:width}/>
+    <LengthField length={:height}/>
+    <LengthField length={:depth}/>
   </div>
   <h2>"Style"</h2>
   <div class="fields" role="group" aria-label="Style">
@@ -56,22 +41,8 @@ pub view BoxPanel() {
   }
   <h2>"Card and fit"</h2>
   <div class="fields">
-    <LengthField
-      label="Card thickness"
-      length={carton.thickness}
-      least={thinnest_card}
-      most={thickest_card}
-      step={50}
-      on.enter={change(it => it.sizing.thickness = value)}
-    />
-    <LengthField
-      label="Allowance"
-      length={carton.allowance}
-      least={0}
-      most={largest_allowance}
-      step={250}
-      on.enter={change(it => it.sizing.allowance = value)}
-    />
+    <LengthField length={:thickness}/>
+    <LengthField length={:allowance}/>
   </div>
   <p class="hint">
     "Card of 300 g/m² is about 0.4 mm thick. The allowance is the gap on each side of the product, with every flap folded in."
@@ -93,16 +64,6 @@ pub view BoxPanel() {
 }
 
 fn dimensions(size: Point3) -> Text { "{in_mm(size.x)} × {in_mm(size.y)} × {in_mm(size.z)} mm" }
-
-view SizeField(label: Str, length: Int, on.enter: Int) {
-  <LengthField
-    label={label}
-    length={length}
-    least={shortest_side}
-    most={longest_side}
-    on.enter={on.enter(value)}
-  />
-}
 
 view Sketch(style: Style) {
   <svg class="sketch" viewBox="0 0 64 48" aria-hidden="true">

@@ -1,8 +1,8 @@
 // How many boxes there are, and their serial numbers.
 import icons { Icon }
-import ../art/serials { BoxCount, FirstNumber, Prefix, highest_first, largest_run, longest_prefix }
+import ../art/entry { Field }
 import ../exports
-import ../studio { change }
+import ../studio
 import ../viewer
 import ./fields { EntryInput, Problem }
 
@@ -10,47 +10,27 @@ pub view RunPanel() {
   var problem: Text? = none
   live run = studio.design.run
 
-  fn set_count(typed: Str) {
-    count =
-      BoxCount.of(typed.to_int() else -1) else return refuse("A run has 1 to {largest_run} boxes.")
-    @problem = none
-    change(it => it.run.count = count)
+  fn finish(field: Field, is_taken: Bool) {
+    @problem = if is_taken { none } else { field.refusal(studio.design) }
   }
-
-  fn set_prefix(typed: Str) {
-    prefix = Prefix.of(typed.trim().upper_ascii()) else return refuse(
-      "A prefix has up to {longest_prefix} letters from A to Z, digits and dashes, and can't start with a dash."
-    )
-    @problem = none
-    change(it => it.run.prefix = copy prefix)
-  }
-
-  fn set_first(typed: Str) {
-    first = FirstNumber.of(typed.to_int() else -1) else return refuse(
-      "The first number is a whole number from 0 to {highest_first.with_commas()}."
-    )
-    @problem = none
-    change(it => it.run.first = first)
-  }
-
-  fn refuse(reason: Str) { @problem = "{reason} The run hasn't changed." }
 
   <h2>"This run"</h2>
   <div class="fields">
     <label class="count">
-      "Boxes" <EntryInput type="number" in_use="{@run.count}" on.enter={set_count(value)}/>
+      "Boxes" <EntryInput type="number" field={:boxes} on.finish={finish(:boxes, value)}/>
     </label>
     <label>
       "Prefix"
       <EntryInput
         autocapitalize="characters"
         spellcheck="false"
-        in_use="{@run.prefix}"
-        on.enter={set_prefix(value)}
+        field={:prefix}
+        on.finish={finish(:prefix, value)}
       />
     </label>
     <label>
-      "First number" <EntryInput type="number" in_use="{@run.first}" on.enter={set_first(value)}/>
+      "First number"
+      <EntryInput type="number" field={:first_number} on.finish={finish(:first_number, value)}/>
     </label>
     if @problem is some(message) { <Problem>{message}</Problem> }
   </div>
