@@ -19,6 +19,14 @@ test "a size that's typed just before touching a block counts" {
   expect tab.value("Width") == "120"
 }
 
+test "a width that's turned down just before a click on Blocks is still explained" {
+  tab = open_still()
+  tab.type("Width", "12 cm")
+  tab.click(role(:tab, "Blocks"))
+  expect not tab.is_visible("Width")
+  expect tab.is_visible("Width can be 10 to 600 mm, so it's still 66.")
+}
+
 // Everything that puts another panel in the place of the one that's open.
 type Exit = touch_block | touch_pattern | touch_tab | touch_chip | drag_chip | add_logo
 
