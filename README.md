@@ -25,6 +25,15 @@ It's written in Stet, whose pages are experimental. It has been tried only in Ch
 **Unfold** shows how the sheet becomes the box. The "…" menu saves the design as a file, starts a
 blank one, leads to earlier ones, and lists the keys.
 
+## Entries
+
+- What you type in **Box** or **Run** counts when you press Enter or an arrow that steps it, or leave
+  the field in any way. The field then shows the value that's in use. Reloading the page while
+  you're still typing drops the entry.
+- An entry that's turned down changes nothing. Its message shows over every panel and dialog, and
+  each field has its own. It stays until you dismiss it, give that field an entry that it takes, or
+  reload. A message about a length always gives the one that's now in use, even after an Undo.
+
 ## The thumb notch
 
 - **Thumb notch**, in **Box**, is part of the design. It's off in both samples, and in every design

@@ -83,6 +83,9 @@ h1 svg { flex: none; width: 1.5rem; height: 1.5rem; color: var(--primary) }
   .settings { max-height: none; border: 0 }
   .top { gap: 0.125rem; padding-inline: 0.625rem }
   h1 { font-size: 0.8rem; line-height: 1.1 }
+
+  /* The foot of the screen has the fields and the keyboard, so a toast goes over the model. */
+  .toasts:not(dialog *) { --toasts-inset: 20dvh 1rem auto auto }
 }
 
 /* The settings panels share these. */

@@ -4,6 +4,7 @@ import widgets/toasts
 import widgets/tooltips
 import ./ui/keys
 import ./ui/pattern { Pattern }
+import ./ui/refusals { Refusals }
 import ./ui/settings { Settings }
 import ./ui/stage { Stage }
 import ./ui/toolbar { Toolbar }
@@ -19,6 +20,7 @@ view Page() {
       <div class="output"><Pattern/><Warnings/></div>
     </main>
     <dialog.ConfirmDialog/>
+    <Refusals/>
     <toasts.ToastList/>
     <tooltips.Tooltips/>
   </div>

@@ -58,7 +58,8 @@ fn leave(tab: BrowserTab, exit: Exit) {
     :block => {
       (x, y) = on_stage(tab, "[data-block='The pocket air monitor']")
       tab.point_at(css("#viewport"), x, y)
-      tab.click(css("#viewport"))
+      tab.pointer_down()
+      tab.pointer_up()
       expect tab.is_visible("Duplicate")
     }
     :chip => tab.click("Add Name")
@@ -125,7 +126,7 @@ test "an entry is either in use or explained on the screen, however it's left" {
     expect area.x >= 0.0 and area.x + area.width <= F64(width)
     expect area.y >= 0.0 and area.y + area.height <= 800.0
     come_back(tab, field)
-    expect tab.value(field.label) == was
+    expect tab.value(field.label) == was and tab.is_visible(field.message(was))
 
     good = field.text_of(:changed, was)
     tab.type(field.label, good)

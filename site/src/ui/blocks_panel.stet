@@ -11,7 +11,7 @@ import ../editor { change }
 import ../geometry/plane { Side, in_mm, mm }
 import ../geometry/shape { svg_path }
 import ../studio
-import ./fields { Choices, Problem, Slider, TonePicker }
+import ./fields { Choices, Slider, TonePicker }
 import ./palette { KindIcon }
 
 pub view BlocksPanel() {
@@ -140,9 +140,9 @@ view TextSettings(block: Block, words: Str) {
   </label>
   if @refused_count is some(count) {
     <div>
-      <Problem>
+      <small class="problem danger" role="alert">
         "A block holds {most_letters} characters, and that would make {count}. Share it between two."
-      </Problem>
+      </small>
     </div>
   }
   <Choices

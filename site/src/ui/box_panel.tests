@@ -32,12 +32,12 @@ test "a size that can't be made is turned down, and the field shows the real one
   enter(tab, "Width", "80")
   for typed in ["601", "9.9", "", "-80"] {
     enter(tab, "Width", typed)
-    expect tab.texts(css(".problem")) == ["Width can be 10 to 600 mm, so it's still 80."]
+    expect tab.texts(css(".toast > span")) == ["Width can be 10 to 600 mm, so it's still 80."]
     expect tab.value("Width") == "80"
   }
 
   enter(tab, "Width", "600")
-  expect tab.count(css(".problem")) == 0
+  expect tab.count(css(".toast")) == 0
 }
 
 test "changes can be undone and redone, and outlast a reload" {
@@ -86,7 +86,7 @@ test "a length is taken as it's written or turned down, and never becomes anothe
     for typed in ["{whole} cm", "{whole}\"", "1/{whole}", "1 {whole}", "{whole}.1,5"] {
       before = tab.value(field)
       enter(tab, field, typed)
-      if tab.value(field) != before or not tab.has_text(css(".panel"), "{field} can be") {
+      if tab.value(field) != before or not tab.has_text(css(".toasts"), "{field} can be") {
         misread.push("{field} {typed}")
       }
     }

@@ -2,9 +2,6 @@
 .length input { min-width: 0 }
 .length .muted { font-size: 0.8em; font-weight: 400 }
 
-/* In a row of fields, a problem goes below them all. */
-.problem { order: 1; grid-column: 1 / -1 }
-
 .choices, .slider { display: flex; align-items: center; gap: 0.5rem; min-height: 2rem }
 .caption { flex: none; width: 3.5rem; font-weight: 500 }
 

@@ -2,18 +2,19 @@
 import ../art/entry { Field, Length }
 import ../art/scheme { Tone }
 import ../studio
+import ./refusals
 
 // Shows what's being typed, or else the value that's in use. It keeps the typed text itself, since
 // a browser sends no `change` if that ends as it began, even though an arrow has changed the value.
-pub view EntryInput(field: Field, on.finish: Bool, ...input) {
+pub view EntryInput(field: Field, ...input) {
   var typed: Text? = none
   live text: Text = @typed else field.shown(studio.design)
 
   fn finish() {
     entry = @typed.take() else return
-    entered = field.entered(studio.design, entry)
-    if entered is some(changed) { studio.change(design => design = copy changed) }
-    on.finish(entered is not none)
+    changed = field.entered(studio.design, entry) else return refusals.report(field)
+    refusals.withdraw(field)
+    studio.change(design => design = copy changed)
   }
 
   // A number field has arrows of its own.
@@ -37,9 +38,6 @@ pub view EntryInput(field: Field, on.finish: Bool, ...input) {
 }
 
 pub view LengthField(length: Length) {
-  var refusal: Text? = none
-  live message = Field.length(length).refusal(studio.design)
-
   <label class="length">
     <span>"{length.label} " <span class="muted">"mm"</span></span>
     // A number field would drop the keys that it doesn't like, and so make 15 of 1,5.
@@ -48,14 +46,8 @@ pub view LengthField(length: Length) {
       inputmode="decimal"
       autocomplete="off"
       aria-label={length.label}
-      on.finish={@refusal = if value { none } else { @message }}
     />
   </label>
-  if @refusal == @message { <Problem>{@message}</Problem> }
-}
-
-pub view Problem(children: view()) {
-  <small class="problem danger" role="alert">children()</small>
 }
 
 // A row of buttons, of which one is chosen.

@@ -1,38 +1,21 @@
 // How many boxes there are, and their serial numbers.
 import icons { Icon }
-import ../art/entry { Field }
 import ../exports
 import ../studio
 import ../viewer
-import ./fields { EntryInput, Problem }
+import ./fields { EntryInput }
 
 pub view RunPanel() {
-  var problem: Text? = none
   live run = studio.design.run
-
-  fn finish(field: Field, is_taken: Bool) {
-    @problem = if is_taken { none } else { field.refusal(studio.design) }
-  }
 
   <h2>"This run"</h2>
   <div class="fields">
-    <label class="count">
-      "Boxes" <EntryInput type="number" field={:boxes} on.finish={finish(:boxes, value)}/>
-    </label>
+    <label class="count">"Boxes" <EntryInput field={:boxes} type="number"/></label>
     <label>
       "Prefix"
-      <EntryInput
-        autocapitalize="characters"
-        spellcheck="false"
-        field={:prefix}
-        on.finish={finish(:prefix, value)}
-      />
+      <EntryInput field={:prefix} autocapitalize="characters" spellcheck="false"/>
     </label>
-    <label>
-      "First number"
-      <EntryInput type="number" field={:first_number} on.finish={finish(:first_number, value)}/>
-    </label>
-    if @problem is some(message) { <Problem>{message}</Problem> }
+    <label>"First number" <EntryInput field={:first_number} type="number"/></label>
   </div>
   <h2>"Serial numbers"</h2>
   <p class="hint">"Choose one to see that box. A tick means that it was exported."</p>

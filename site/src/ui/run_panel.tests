@@ -43,7 +43,8 @@ test "a mistaken entry is explained, and changes nothing" {
   ] {
     before = tab.value(field)
     enter(tab, field, typed)
-    expect tab.has_text(css(".problem"), "The run hasn't changed.") and tab.value(field) == before
+    expect tab.has_text(css(".toast"), "The run hasn't changed.") and tab.value(field) == before
+    tab.click("OK")
   }
 
   expect tab.is_disabled("Undo")

@@ -23,7 +23,7 @@ test "a width that's turned down just before a click on Blocks is still explaine
   tab = open_still()
   tab.type("Width", "12 cm")
   tab.click(role(:tab, "Blocks"))
-  expect not tab.is_visible("Width")
+  expect not tab.is_visible(role(:field, "Width"))
   expect tab.is_visible("Width can be 10 to 600 mm, so it's still 66.")
 }
 
