@@ -1,0 +1,63 @@
+// A label grows when its number gains a digit, so it may cover a block on only some boxes of a run.
+import test_tabs { BrowserTab, css, role }
+import ./art/block { Block }
+import ./art/placing { Position, Spot, middle }
+import ./art/samples
+import ./page_helpers { choose, enter, look_at, open_still, open_with }
+
+with test_tabs
+
+fn expect_overlap_before_10000(tab: BrowserTab, title: Str) {
+  for (first, count) in [("9995", "10"), ("9995", "5"), ("9999", "250"), ("10000", "5")] {
+    tab.click(role(:tab, "Run"))
+    enter(tab, "First number", first)
+    enter(tab, "Boxes", count)
+    expected: List<Text> = if first == "10000" {
+      []
+    } else {
+      ["“Serial label” overlaps “{title}”."]
+    }
+
+    expect tab.texts(css(".checks button")) == expected
+    expect tab.has_text(css(".checks"), "Nothing overlaps") == expected.is_empty()
+    tab.click("Export")
+    expect tab.texts(css("dialog .warning li")) == expected
+    tab.click("Close")
+  }
+}
+
+fn move_to_top_left(tab: BrowserTab) {
+  for key in ["shift+left", "shift+up"] {
+    for _ in 0..12 { tab.press_in(css("#viewport"), key) }
+  }
+}
+
+test "a label that's beside the notch only while it's short is reported" {
+  tab = open_still()
+  choose(tab, "Start a blank box")
+  enter(tab, "Width", "112")
+  tab.click("Thumb notch")
+  look_at(tab, "Front")
+  tab.click("Add Name")
+  tab.type("Text", "Wren")
+  tab.type("Size", "10000")
+  move_to_top_left(tab)
+  tab.click("Add Serial label")
+  move_to_top_left(tab)
+  expect_overlap_before_10000(tab, "Wren")
+}
+
+test "a label that's taller while it's short is reported" {
+  var design = samples.blank()
+  design.run.prefix = ""
+  position = Position { face: :front, spot: middle, up: :top }
+  _ = design.blocks.add(Block { id: 0, content: :serial, position, size: 8000 })
+  _ = design.blocks.add(Block {
+    id: 0,
+    content: :note("Not for resale"),
+    position: Position { ..position, spot: Spot { ..middle, y: 6700 } },
+    size: 3000,
+  })
+
+  expect_overlap_before_10000(open_with(design), "Not for resale")
+}
