@@ -1,5 +1,6 @@
 import ../helpers { gadget_sizing }
 import ./samples
+import ./serials { Run }
 
 fn empty_box() -> Design { Design { ..samples.blank(), sizing: gadget_sizing(:tuck) } }
 
@@ -14,6 +15,22 @@ test "new blocks make room for each other" {
   }
 
   expect design.blocks_on(:front).map(block => block.position.spot.y) == [5000, 4000, 6000, 3000]
+}
+
+test "a free spot is free on every box, though the label changes when its number gains a digit" {
+  var design = Design { ..samples.blank(), run: Run { prefix: "", first: 9999, count: 2 } }
+  position = Position { face: :front, spot: middle, up: :top }
+  label = Block { id: 0, content: :serial, position, size: 8 * mm }
+  note = Block { ..label, content: :note("Not for resale"), size: each(2..=6) * mm }
+  _ = design.blocks.add(label)
+  _ = design.blocks.add(in_free_spot(design, note))
+  for serial in design.run.serials() {
+    [a, b] = design.blocks_on(:front).filter_map(block => {
+      print_block(design.carton(), design.scheme, block, serial)?.frame.area
+    }) else panic("both are printed")
+
+    expect not a.grown(mm).overlaps(b)
+  }
 }
 
 test "the serial label is found before a name that lies under it" {

@@ -1,11 +1,14 @@
+import random
 import ../box/carton { Sizing }
 import ../box/panels { Face }
 import ../files/paper { PaperChoice }
 import ../geometry/plane { mm }
 import ../helpers { gadget_sizing }
 import ./block { Content }
-import ./placing { Position, middle }
+import ./drawing { bounds }
+import ./placing { Position, Spot, middle }
 import ./samples
+import ./serials { Run }
 import ./stripes { Stripe }
 
 fn box_with(content: Content, face: Face = :front) -> Design {
@@ -101,4 +104,53 @@ test "a label that moves off a sleeve's open end is counted where it's printed" 
   design.sizing = Sizing { ..design.sizing, style: :sleeve, height: 200 * mm, depth: 100 * mm }
   expect design.carton().split == :four
   expect messages(design).any(it => it.contains("pieces together")) == is_apart
+}
+
+// A front with two labels and two names, in a run whose numbers gain a digit. Few generated designs
+// would be so crowded.
+fn crowded(seed: u32) -> Design {
+  var rng = random.new(seed), design = samples.blank()
+  design.sizing.width = (20 + rng.below(120)) * mm
+  design.sizing.has_notch = rng.below(2) == 0
+  first = Int(10).pow(4 + rng.below(4)) - 1 - rng.below(2)
+  design.run = Run { prefix: ["", "SN-"][rng.below(2)], first, count: 4 }
+  for content in [Content.serial, :name("A"), :serial, :name("B")] {
+    spot = Spot { x: rng.below(11) * 1000, y: max(0, rng.below(9000) - 2000) }
+    position = Position { face: :front, spot, up: if rng.below(4) == 0 { :left } else { :top } }
+    size = (2 + rng.below(9)) * mm
+    _ = design.blocks.add(Block { id: 0, content, position, size })
+  }
+
+  design
+}
+
+test "a run has each warning that any of its boxes would have alone, once" (seed: u32) {
+  design = crowded(seed)
+  alone = List.filled_by(design.run.count, box => {
+    warnings(Design {
+      ..design,
+      run: Run { ..design.run, first: design.run.first + box, count: 1 },
+    })
+  })
+
+  found = warnings(design)
+  expect Set.of(found) == Set.of(alone.flat_map(it => it)) and Set.of(found).size == found.size
+}
+
+test "ink that lies over another block's on any box is reported" (seed: u32) {
+  design = crowded(seed)
+  (blocks, found) = (design.blocks_in_order(), warnings(design))
+  for serial in design.run.serials() {
+    areas = blocks.map(block => {
+      bounds(print_block(design.carton(), design.scheme, block, serial)?.inks else [])
+    })
+
+    for over in 0..blocks.size {
+      for under in 0..over {
+        if not areas[over].overlaps(areas[under]) { continue }
+        message = "“{blocks[over].title()}” overlaps “{blocks[under].title()}”."
+        expect found.has(Warning { block_id: blocks[over].id, message })
+      }
+    }
+  }
 }
