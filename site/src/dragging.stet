@@ -44,8 +44,8 @@ fn previewed(design: Design, moving: Held?, content: Content?, landing: Position
 pub fn grab(x: F64, y: F64) {
   hit = viewer.scene.pick(x, y) else return
   face = hit.face() else return
-  block = block_at(studio.design, face, hit.at) else return
-  center = frame_of(studio.design, block)?.area.center() else return
+  block = block_at(studio.design, face, hit.at, studio.serial) else return
+  center = frame_of(studio.design, block, studio.serial)?.area.center() else return
   @held = Held { id: block.id, face, grip: point(center.x - hit.at.x, center.y - hit.at.y) }
   editor.select(block.id)
 }

@@ -3,7 +3,7 @@ import test_tabs { BrowserTab, css, role }
 import ./art/block { Block }
 import ./art/placing { Position, Spot, middle }
 import ./art/samples
-import ./page_helpers { choose, enter, look_at, open_still, open_with }
+import ./page_helpers { choose, enter, look_at, on_stage, open_still, open_with }
 
 with test_tabs
 
@@ -32,7 +32,7 @@ fn move_to_top_left(tab: BrowserTab) {
   }
 }
 
-test "a label that's beside the notch only while it's short is reported" {
+fn open_with_label_by_notch() -> BrowserTab {
   tab = open_still()
   choose(tab, "Start a blank box")
   enter(tab, "Width", "112")
@@ -44,7 +44,23 @@ test "a label that's beside the notch only while it's short is reported" {
   move_to_top_left(tab)
   tab.click("Add Serial label")
   move_to_top_left(tab)
-  expect_overlap_before_10000(tab, "Wren")
+  tab
+}
+
+test "a label that's beside the notch only while it's short is reported" {
+  expect_overlap_before_10000(open_with_label_by_notch(), "Wren")
+}
+
+test "that label is picked up where the model shows it, and not where the last box has it" {
+  set_time_limit(120s)
+  tab = open_with_label_by_notch()
+  tab.click(role(:tab, "Run"))
+  enter(tab, "First number", "9995")
+  (x, y) = on_stage(tab, "[data-panel=front] [data-block='Serial label']")
+  tab.point_at(css("#viewport"), x, y)
+  tab.pointer_down()
+  tab.pointer_up()
+  expect tab.texts(css(".panel h2")) == ["Serial label"]
 }
 
 test "a label that's taller while it's short is reported" {

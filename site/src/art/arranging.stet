@@ -9,15 +9,15 @@ import ./placing { Frame, Position, Spot, face_frame, middle, whole }
 // A block this near the pointer is taken hold of, so that even a thin one is easy to catch.
 pub const grip_margin = 1500
 
-// Where a block is on the sheet, on the run's last box. No serial is longer than that one's.
-pub fn frame_of(design: Design, block: Block) -> Frame? {
-  print_block(design.carton(), design.scheme, block, design.run.last_serial())?.frame
+// Where a block is on the sheet, on the box that has this serial.
+pub fn frame_of(design: Design, block: Block, serial: Str) -> Frame? {
+  print_block(design.carton(), design.scheme, block, serial)?.frame
 }
 
-// The topmost block at a point of one face.
-pub fn block_at(design: Design, face: Face, at: Point) -> Block? {
+// The topmost block at a point of one face, on the box that has this serial.
+pub fn block_at(design: Design, face: Face, at: Point, serial: Str) -> Block? {
   design.blocks_on(face).last_where(block => {
-    frame_of(design, block) is some(frame) and frame.area.grown(grip_margin).has(at)
+    frame_of(design, block, serial) is some(frame) and frame.area.grown(grip_margin).has(at)
   })
 }
 
@@ -40,19 +40,27 @@ spec fn has_only_slid(block: Block, was: Block) -> Bool {
   block == Block { ..was, position: Position { ..was.position, spot: block.position.spot } }
 }
 
-// Moves a block up or down its face to where it covers no other, if there's such a place.
+// Moves a block up or down its face to where it covers no other on any box, if there's such a
+// place.
 pub fn in_free_spot(design: Design, take block: Block) -> Block {
   claim has_only_slid(result, block)
 
   others = design.blocks_on(block.position.face).filter(other => other.id != block.id)
-  taken = others.filter_map(other => frame_of(design, other))
+  boxes = design.run.one_of_each_length().map(serial => {
+    (serial, others.filter_map(other => frame_of(design, other, serial)))
+  })
+
   for y in List
       .filled_by(21, step => step * whole / 20)
       .sorted_by(y => (y - block.position.spot.y).abs()) {
     var moved = copy block
     moved.position.spot.y = y
-    frame = frame_of(design, moved) else break
-    if not taken.any(other => other.area.grown(mm).overlaps(frame.area)) { return moved }
+    is_free = boxes.all(((serial, taken)) => {
+      frame_of(design, moved, serial) is some(frame)
+        and not taken.any(other => other.area.grown(mm).overlaps(frame.area))
+    })
+
+    if is_free { return moved }
   }
 
   block
@@ -66,8 +74,8 @@ pub fn snapped(spot: Spot) -> Spot {
   }
 }
 
-// Moves a block toward a side of its face. It starts from where it's printed, which differs from
-// its spot if it was held back from an edge.
+// Moves a block toward a side of its face. It starts from where it's printed on the last box, which
+// differs from its spot if it was held back from an edge.
 pub fn nudged(design: Design, take block: Block, toward: Side, distance: Int) -> Block {
   claim result.position.up == block.position.up
 
@@ -75,7 +83,7 @@ pub fn nudged(design: Design, take block: Block, toward: Side, distance: Int) ->
   claim if design.sizing.style.has(block.position.face.panel()) { has_only_slid(result, block) }
 
   position = block.position_on(design.sizing.style) else return block
-  frame = frame_of(design, block) else return block
+  frame = frame_of(design, block, design.run.last_serial()) else return block
   face = face_frame(design.carton(), position.face)
   from = face.from_sheet(frame.area.center())
   step = if toward is :left | :top { -distance } else { distance }

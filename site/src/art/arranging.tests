@@ -5,7 +5,7 @@ import ./serials { Run }
 fn empty_box() -> Design { Design { ..samples.blank(), sizing: gadget_sizing(:tuck) } }
 
 fn center(design: Design, block: Block) -> Point {
-  frame_of(design, block)?.area.center() else panic("it's printed")
+  frame_of(design, block, design.run.last_serial())?.area.center() else panic("it's printed")
 }
 
 test "new blocks make room for each other" {
@@ -36,8 +36,9 @@ test "a free spot is free on every box, though the label changes when its number
 test "the serial label is found before a name that lies under it" {
   var design = empty_box()
   _ = design.blocks.add(new_block(design.carton(), :name("Name"), :bottom))
-  expect block_at(design, :bottom, design.carton().area(:bottom).center())?.is_serial() == true
-  expect block_at(design, :front, design.carton().area(:front).center()) is none
+  expect block_at(design, :bottom, design.carton().area(:bottom).center(), "SN-0001")?.is_serial()
+    == true
+  expect block_at(design, :front, design.carton().area(:front).center(), "SN-0001") is none
 }
 
 test "a nudge to the right on the lid goes left on the sheet, even from the very edge" {

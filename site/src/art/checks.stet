@@ -15,9 +15,10 @@ const least_contrast = 2.5
 // One that has no block is about the box itself.
 pub data Warning { block_id: Int?, message: Text }
 
+// Each warning that holds for any box of the run is given once.
 pub fn warnings(design: Design) -> List<Warning> {
-  carton = design.carton()
-  var found = List<Warning>(), earlier = List<(Text, Rect)>()
+  (carton, serials) = (design.carton(), design.run.one_of_each_length())
+  var found = List<Warning>(), earlier = List<(Text, List<Rect>)>()
 
   if design.paper.too_small_for(design.sizing) is some(chosen) {
     found.push(Warning { block_id: none, message: too_small(chosen, papers_for(design.sizing)) })
@@ -39,25 +40,39 @@ pub fn warnings(design: Design) -> List<Warning> {
   }
 
   for block in design.blocks_in_order() {
-    placed = print_block(carton, design.scheme, block, design.run.last_serial()) else {
+    prints = serials.filter_map(serial => print_block(carton, design.scheme, block, serial))
+    if prints.is_empty() {
       found.push(warning(block, "is on an open end of the sleeve, so it won't be printed"))
       continue
     }
 
-    if placed.inks.all(ink => ink.shape.is_empty()) {
+    if prints.any(placed => placed.inks.all(ink => ink.shape.is_empty())) {
       found.push(warning(block, "is empty"))
       continue
     }
 
-    for problem in problems(design, block, placed) { found.push(warning(block, problem)) }
-    for (title, area) in earlier {
-      if area.overlaps(placed.frame.area) { found.push(warning(block, "overlaps “{title}”")) }
+    for problem in Set.of(prints.flat_map(placed => problems(design, block, placed))) {
+      found.push(warning(block, problem))
     }
 
-    earlier.push((block.title(), placed.frame.area))
+    areas = prints.map(placed => placed.frame.area)
+    for (title, others) in earlier {
+      if overlap_on_some_box(areas, others) { found.push(warning(block, "overlaps “{title}”")) }
+    }
+
+    earlier.push((block.title(), areas))
   }
 
   found
+}
+
+// Each list has one block's area on the same boxes.
+fn overlap_on_some_box(areas: [Rect], others: [Rect]) -> Bool {
+  for box, area in areas {
+    if area.overlaps(others[box]) { return true }
+  }
+
+  false
 }
 
 fn too_small(chosen: Paper, others: [Paper]) -> Text {

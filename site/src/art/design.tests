@@ -81,6 +81,22 @@ test "any run's label scans, at any size and anywhere on any box" (
   expect scan(label.inks, label.frame) == run.last_serial()
 }
 
+test "a label has the same size and place for any serial of the same length" (
+  carton: Carton,
+  run: Run,
+  position: Position,
+  size: BlockSize,
+) {
+  block = Block { id: 0, content: :serial, position, size }
+  serial = run.last_serial()
+  places = [serial, "Q".repeat(serial.size), "-".repeat(serial.size)].map(text => {
+    label = print_block(carton, samples.example().scheme, block, text)
+    (label?.frame, label?.scale)
+  })
+
+  expect places.all(other => other == places[0])
+}
+
 test "a label's letters are those of its serial, one after another" {
   for serial in ["ABCDEFGHIJ0123", "KLMNOPQRST456", "UVWXYZ-789"] {
     [label] = Design {

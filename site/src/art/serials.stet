@@ -42,6 +42,20 @@ pub fn Run.serials(self) -> List<Text> {
   List.filled_by(@count, box => @serial(box))
 }
 
+// A label's size and place depend only on its serial's length, so these stand for every box. The
+// longest alone wouldn't, since a shorter label may be shrunk less, or fit beside a notch.
+pub fn Run.one_of_each_length(self) -> List<Text> {
+  claim every serial in @serials() { result.any(other => other.size == serial.size) }
+  claim every serial in result { @serials().has(serial) }
+
+  var found = List<Text>()
+  for serial in @serials() {
+    if not found.any(other => other.size == serial.size) { found.push(serial) }
+  }
+
+  found
+}
+
 // Two serials are the same if they print the same, so it's their text that's compared.
 pub fn serials_of(runs: [Run]) -> Set<Text> {
   claim every serial: Text {
