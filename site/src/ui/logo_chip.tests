@@ -1,6 +1,8 @@
 import codec
 import test_tabs { BrowserTab, becomes_true, css }
-import ../page_helpers { ink_bounds, open_still }
+import ../geometry/plane { point }
+import ../helpers { covers }
+import ../page_helpers { design_on_screen, ink_bounds, open_still }
 
 with test_tabs
 
@@ -36,3 +38,29 @@ test "a file that's no picture is explained" {
   expect becomes_true(5s, () => tab.has_text(css(".toasts"), "That picture couldn't be read."))
   expect tab.is_disabled("Undo")
 }
+
+// Chromium drew these, at 1200 × 400. Each has a black disc beside a gray "Acme", which is #999999
+// in the PNGs and #a0a0a0 in the JPEG.
+const gray_on_white: [u8] = embed "pictures/gray-on-white.png"
+const gray_on_white_jpeg: [u8] = embed "pictures/gray-on-white.jpg"
+const gray_on_clear: [u8] = embed "pictures/gray-on-clear.png"
+
+fn expect_disc_and_name(picture: [u8]) {
+  tab = open_still()
+  choose_logo(tab, picture)
+  expect becomes_true(5s, () => tab.count(css("#sheet [data-block=Logo]")) == 1)
+  some(:logo(logo)) = design_on_screen(tab).blocks.all.last()?.content else panic("it's the last")
+
+  // There's an outline for the disc, for each letter and for the two holes, and none for a speck.
+  expect logo.count(step => step is :close) == 7
+  (solid, holes) =
+    ([(200, 200), (430, 270), (598, 220), (738, 240), (958, 220)], [(485, 195), (1005, 197)])
+  expect solid.all(((x, y)) => covers(logo, point(5 * x, 5 * y)))
+  expect not holes.any(((x, y)) => covers(logo, point(5 * x, 5 * y)))
+}
+
+test "a gray name beside a black disc is printed from a white background" {
+  expect_disc_and_name(each(gray_on_white, gray_on_white_jpeg))
+}
+
+test "so it is from a clear one" { expect_disc_and_name(gray_on_clear) }
