@@ -34,6 +34,22 @@ blank one, leads to earlier ones, and lists the keys.
   each field has its own. It stays until you dismiss it, give that field an entry that it takes, or
   reload. A message about a length always gives the one that's now in use, even after an Undo.
 
+## Logos
+
+- A logo comes from a PNG, a JPEG or a WebP, and is traced in one color, at 600 pixels along its
+  longer side. Give it a clear background, or else a plain one with a margin. A design keeps the
+  traced outline, so a logo that it already has never changes.
+- **On a plain background,** a part that stands alone is printed if its red, green or blue differs
+  from the background's by at least 55 in 255, as #c8c8c8 does from white. That holds however strong
+  the other parts are. A fainter one is printed only if the whole logo is faint.
+- **On a clear background,** a part that stands alone is printed whatever its shade. What's clear is
+  never printed, and a part that's less than a tenth opaque (24 in 255) counts as clear.
+- A pale part that touches a much stronger one is left bare, as white letters on a red badge are.
+- Dark lettering on a colored badge may come out as a slab. Such a logo needs a one-color picture.
+- If a picture has no clear pixels, the most common color round its edge is taken as the background.
+  So one with no margin may come out as its negative, and there's no switch to invert it. A shaded
+  background, or a heavily compressed JPEG, may leave patches or specks.
+
 ## The thumb notch
 
 - **Thumb notch**, in **Box**, is part of the design. It's off in both samples, and in every design
@@ -205,11 +221,6 @@ barcodes.
 - Lettering is exported as outlines. The four fonts cover most European languages, in Latin, Greek
   and Cyrillic, and any other letter gets a warning. Any kind of space prints as a plain one, and a
   character that can't be seen, such as a soft hyphen, is left out.
-- A logo comes from a PNG, a JPEG or a WebP, and is traced in one color. Give it a clear background,
-  or else a margin. What's clear is never printed. A pale part is printed if it stands alone on a
-  clear background, and is left bare if it touches a darker one. If a picture has no clear pixels,
-  the most common color round its edge is taken as the background. So one with no clear pixels and
-  no margin may come out as its negative, and there's no switch to invert it.
 - "Above" a piece is as the flat pattern shows it, so a sleeve's caption is beyond one of its open
   ends. The caption is part of the artwork, and a page or a file of markings has none.
 - The number of sheets counts the boxes' pieces, and not the pages of markings.

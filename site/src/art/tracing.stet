@@ -18,11 +18,14 @@ pub type TraceError = blank | too_detailed
 
 type Shade = (Int, Int, Int)  // Red, green and blue.
 
-// A pale gray differs from white by this much.
+// A pale gray differs from white by this much. A JPEG's ripples usually differ by less.
 const pale = 55
 
-// How much each pixel differs from the background. Pixels past `edge` are part of the logo.
-data Picture { width: Int, height: Int, levels: List<Int>, edge: Int }
+// A color or an opacity that's less than this can hardly be seen.
+const least_visible = 24
+
+// How much each pixel differs from the background. One that's past its edge is part of the logo.
+data Picture { width: Int, height: Int, levels: List<Int>, edges: List<Int> }
 
 // `pixels` has red, green, blue and alpha for each, row by row.
 pub fn trace(width: Int, height: Int, pixels: [u8]) -> Logo {
@@ -40,8 +43,9 @@ pub fn trace(width: Int, height: Int, pixels: [u8]) -> Logo {
   }
 
   strongest = levels.max() else 0
-  if strongest < 24 { fail TraceError.blank }
-  outlines = Picture { width, height, levels, edge: edge_for(strongest) }.outlines()
+  if strongest < least_visible { fail TraceError.blank }
+  edges = edges_by_part(width, levels, strongest)
+  outlines = Picture { width, height, levels, edges }.outlines()
   shape = outlines
     .map(points => simplified(points))
     .filter(points => points.size >= 3)
@@ -51,6 +55,46 @@ pub fn trace(width: Int, height: Int, pixels: [u8]) -> Logo {
 }
 
 fn edge_for(strongest: Int) -> Int { strongest * 2 / 5 }
+
+// Each part is judged by its own strongest pixel, so that a faint one isn't lost beside a strong
+// one. Parts spread from their strongest pixels in turn, as far as their own edges. One that meets
+// an earlier part doesn't stand alone, and takes that part's edge. What's less than pale starts no
+// part, and is judged by the whole picture.
+fn edges_by_part(width: Int, levels: [Int], strongest: Int) -> List<Int> {
+  var edges = List<Int?>.filled(levels.size, none), starts = List<Int>()
+  for i, level in levels {
+    if level >= pale { starts.push(i) }
+  }
+
+  starts.sort_by_int(i => -levels[i])
+  for start in starts {
+    if edges[start] is not none { continue }
+    own = edge_for(levels[start])
+    var edge = own, part = List<Int>(), waiting: List<Int> = [start]
+    while waiting.pop() is some(i) {
+      if i < 0 or i >= levels.size or levels[i] <= own { continue }
+      if edges[i] is some(met) {
+        edge = max(edge, met)
+        continue
+      }
+
+      edges[i] = own
+      part.push(i)
+      push_neighbors(edit waiting, width, i)
+    }
+
+    for i in part { edges[i] = edge }
+  }
+
+  edges.map(edge => edge else edge_for(strongest))
+}
+
+// The pixels above and below may be outside the picture.
+fn push_neighbors(edit waiting: List<Int>, width: Int, i: Int) {
+  waiting.extend([i - width, i + width])
+  if i % width > 0 { waiting.push(i - 1) }
+  if i % width < width - 1 { waiting.push(i + 1) }
+}
 
 // The picture as it looks on paper that's white, at 255, or black, at 0.
 fn flattened(pixels: [u8], paper: Int) -> List<Shade> {
@@ -65,17 +109,23 @@ fn flattened(pixels: [u8], paper: Int) -> List<Shade> {
 }
 
 // A clear picture is seen on white, so white that's on a darker color is a hole in it. But a part
-// that's pale all over, such as a white letter, is seen on black, and made as strong as the rest.
+// that's pale all over, such as a white letter, is seen on black. Each part that can be seen at all
+// is made as strong as the rest.
 fn levels_on_clear(width: Int, pixels: [u8], alphas: [Int]) -> List<Int> {
   var levels = flattened(pixels, paper: 255).map(shade => difference(shade, (255, 255, 255)))
   on_black = flattened(pixels, paper: 0).map(shade => difference(shade, (0, 0, 0)))
   darkest = levels.max() else 0
-  strongest = if darkest > pale { darkest } else { 255 }
   for part in separate_parts(width, alphas) {
+    if part.all(i => alphas[i] < least_visible) { continue }
+
     // A shadow can be seen through, so it doesn't make a part dark.
     is_dark = part.any(i => alphas[i] > 128 and levels[i] > max(pale, edge_for(darkest)))
-    if is_dark or part.all(i => on_black[i] <= levels[i]) { continue }
-    for i in part { levels[i] = on_black[i] * strongest / 255 }
+    if not is_dark and part.any(i => on_black[i] > levels[i]) {
+      for i in part { levels[i] = on_black[i] }
+    }
+
+    strongest = part.map(i => levels[i]).max() else panic("a part has a pixel")
+    for i in part { levels[i] = levels[i] * 255 / strongest }
   }
 
   levels
@@ -92,9 +142,7 @@ fn separate_parts(width: Int, alphas: [Int]) -> List<List<Int>> {
       if i < 0 or i >= alphas.size or not is_left[i] { continue }
       is_left[i] = false
       part.push(i)
-      waiting.extend([i - width, i + width])
-      if i % width > 0 { waiting.push(i - 1) }
-      if i % width < width - 1 { waiting.push(i + 1) }
+      push_neighbors(edit waiting, width, i)
     }
 
     parts.push(part)
@@ -123,7 +171,10 @@ fn Picture.level(self, at: Point) -> Int {
   if 0 <= at.x < @width and 0 <= at.y < @height { @levels[at.y * @width + at.x] } else { 0 }
 }
 
-fn Picture.is_inked(self, at: Point) -> Bool { @level(at) > @edge }
+fn Picture.edge(self, at: Point) -> Int { @edges[at.y * @width + at.x] }
+
+// Outside the picture there's no edge to look up, and the level is 0.
+fn Picture.is_inked(self, at: Point) -> Bool { @level(at) > 0 and @level(at) > @edge(at) }
 
 // This is marching squares. An outline passes between each inked pixel and a bare one beside it,
 // and `next` leads from each such pair to the following one. Holes come out the other way round.
@@ -160,7 +211,7 @@ fn Picture.link_square(self, x: Int, y: Int, edit next: Map<(Point, Point), (Poi
 
 // A soft pixel moves the outline part of the way, which is what keeps a curve smooth.
 fn Picture.crossing(self, inked: Point, bare: Point) -> Point {
-  way = steps_a_pixel * (@level(inked) - @edge) / (@level(inked) - @level(bare))
+  way = steps_a_pixel * (@level(inked) - @edge(inked)) / (@level(inked) - @level(bare))
   point(
     inked.x * steps_a_pixel + (bare.x - inked.x) * way,
     inked.y * steps_a_pixel + (bare.y - inked.y) * way,

@@ -54,7 +54,7 @@ fn expect_disc_and_name(picture: [u8]) {
   // There's an outline for the disc, for each letter and for the two holes, and none for a speck.
   expect logo.count(step => step is :close) == 7
   (solid, holes) =
-    ([(200, 200), (430, 270), (598, 220), (738, 240), (958, 220)], [(485, 195), (1005, 197)])
+    ([(200, 200), (425, 270), (583, 220), (711, 240), (900, 220)], [(479, 190), (939, 198)])
   expect solid.all(((x, y)) => covers(logo, point(5 * x, 5 * y)))
   expect not holes.any(((x, y)) => covers(logo, point(5 * x, 5 * y)))
 }
