@@ -10,6 +10,8 @@ import ../files/paper { Paper, fitted_page }
 import ../files/pdf_reader { page_titles, pdf_rounding, read_pdf }
 import ../files/print_shop { Painted, artwork, markings, two_labels, unzipped }
 import ../files/svg_reader { read_path, read_svg }
+import ../geometry/plane { rect }
+import ../geometry/shape { polygon }
 import ../helpers { gadget_sizing }
 import ../page_helpers {
   design_on_screen, enter, open_on_a4, open_still, open_with, set_size, shown_artwork,
@@ -277,4 +279,18 @@ test "so is a box in pieces, with a block where a notch would be" {
 
   expect tab.downloads().map(file => crc.crc32(0, file.body))
     == [1916216331, 813289906, 938995967, 496169394, 2649375584, 1560378145, 1949969109, 2742448975]
+}
+
+// The sums are those of the files that the page wrote before it traced a logo part by part.
+test "so is a saved logo, and a run whose labels grow beside a notch" {
+  var design = samples.blank()
+  (design.sizing.width, design.sizing.has_notch, design.run.first) = (112_000, true, 9995)
+  ring = polygon(rect(0, 0, 3000, 2000).corners())
+    + polygon(rect(500, 500, 900, 700).corners().reversed())
+  position = Position { face: :front, spot: Spot { x: 0, y: 0 }, up: :top }
+  _ = design.blocks.add(Block { id: 0, content: :logo(ring), position, size: 30_000 })
+  _ = design.blocks.add(Block { id: 0, content: :serial, position, size: 3000 })
+  tab = open_with(design)
+  for control in ["Export", "PDF", "SVG files"] { tab.click(control) }
+  expect tab.downloads().map(file => crc.crc32(0, file.body)) == [3317582774, 1675966000]
 }
