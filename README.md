@@ -34,6 +34,12 @@ blank one, leads to earlier ones, and lists the keys.
   each field has its own. It stays until you dismiss it, give that field an entry that it takes, or
   reload. A message about a length always gives the one that's now in use, even after an Undo.
 
+## Warnings
+
+- **Before you print** and **Export** give each warning that's true of any box in the run, once. A
+  label changes size when its number gains a digit, so it may overlap a block on only some boxes.
+- Only text and serial labels are ever called too small. Logos and symbols aren't, at any size.
+
 ## Logos
 
 - A logo comes from a PNG, a JPEG or a WebP, and is traced in one color, at 600 pixels along its
@@ -106,8 +112,9 @@ blank one, leads to earlier ones, and lists the keys.
 - The page records every serial that's downloaded, as a PDF or as SVG files. **The record knows only
   this one browser, and only exports from now on:** it has none that were made before the page began
   to keep it, and clearing the site's data erases it.
-- It's no part of the design. Undo, a new box, an opened file and a reload leave it alone, and every
-  tab shares it.
+- It's no part of the design, and a design's file doesn't carry it. So another browser that opens the
+  file can export the same serials with no warning. Undo, a new box, an opened file and a reload
+  leave it alone, and every tab shares it.
 - Two serials are the same if they print the same, as A with 10001 and A1 with 1 do.
 - "Start the next run" starts one past the highest number whose serial, with the present prefix, is
   listed or was exported. It isn't offered if that passes 99,999,999. The page never changes the
@@ -124,11 +131,12 @@ blank one, leads to earlier ones, and lists the keys.
   replace. The last five are kept, through reloads, and every tab shares them.
 - **Earlier designs**, in the "…" menu, lists them newest first, each with the first name on the box
   (or "Unnamed box") and its product's size. Choosing one keeps the design on screen in the same
-  way. The chosen one stays in the list until newer ones push it out. Two may share a caption, as
-  when only their colors or their paper differ.
+  way. The chosen one stays in the list until newer ones push it out, so choosing the oldest of five
+  may push it out at once. Two may share a caption, as when only their colors or their paper differ.
 - The untouched example and the untouched blank box aren't kept. A design that's already there moves
   to the front. Undo and Redo keep nothing, and remove nothing.
 - If the browser won't store the design, it's replaced only if you agree to save it as a file.
+- A list of earlier designs that can't be read shows as empty, with no message.
 - If the saved design can't be read, the page shows the example, says so, and offers exactly what was
   saved as a file. That outlasts changes and reloads. Dismissing it discards what was saved.
 
@@ -142,7 +150,7 @@ These gaps apply to every rule:
 - **Real card.** The proofs treat card as flat slabs that meet at sharp right angles. Real card bends
   round a crease, and nobody has yet cut out one of these boxes, so make one before you print a run.
 - **What you enter.** It's only tested that the box is worked out from the sizes, the paper and the
-  numbers that you entered.
+  numbers that you entered, and that you're told of an entry that's turned down.
 - **What you see and download.** The proofs stop at shapes on the flat sheet. It's only tested that
   the page and the files draw those shapes, in place and at true size, and add only a caption.
 - **The cut line.** The proofs treat each panel as a rectangle. It's only tested that the cut follows
@@ -151,7 +159,7 @@ These gaps apply to every rule:
 | Rule | Proved | Only tested |
 |-|-|-|
 | Text reads the chosen way up once the box is folded. | On the folded box, every block is the chosen way up and isn't mirrored, even if it's shrunk. Nudging a block, or finding it a free spot, doesn't turn it. | That a block shows the letters, symbol or logo that you chose, and that they start out upright. That the buttons choose the way that they name, and that dragging a block or changing its face keeps it. |
-| Text never lands on a glued or hidden flap. | All of a block's ink is inside its face's margin, and at least 1 mm from every other panel. No card is ever in front of a face. Each piece's artwork has every block on its faces. | That you're warned if a block is covered by another, or is too small or too faint to read. |
+| Text never lands on a glued or hidden flap. | All of a block's ink is inside its face's margin, and at least 1 mm from every other panel. No card is ever in front of a face. Each piece's artwork has every block on its faces. | That you're warned if a block is covered by another on any box of the run, or if text is too small or too faint to read. |
 | The inside clears the product by the allowance. | No card comes closer to the product than the allowance. No wall or lid is further off than the allowance and one thickness of card. Each covers its side of the product, but for a notch. The crease lines are exactly where the panels fold. | The figures on the page, such as Free inside. |
 | Every box in a run gets its own serial number. | A run has one serial for each box, and no two are the same. Every box has at least one label. | That each page and file has its own box's labels, on top of the other blocks. That a label's bars and letters spell that serial, and that you're warned if it's too small to scan. |
 | "Start the next run" never gives a serial that this browser has recorded as exported. | The next run repeats no serial of the present run or of the record, whatever prefix made it. It starts one past the highest number that's been used with the present prefix, unless that's too high. | That each download gets into the record and stays there, in every tab, and that the buttons start that run. |
@@ -173,6 +181,8 @@ It's also proved that:
 - A block is shrunk no more than it has to be to fit its face, or the room below a notch, and
   shrinking crops nothing. How far one beside a notch is shrunk is only tested, and so is breaking
   text into the lines that need the least shrinking.
+- Every serial of a run is as long as one of those that the warnings look at. That serials of the
+  same length get labels of the same size, in the same place, is only tested.
 - A caption's ink is at least 5 mm inside the paper, and above its piece's bleed.
 
 The proofs are in `box/carton_rules.stet` and `art/placing_rules.stet`, and beside the code. They
@@ -192,12 +202,12 @@ has to stay that way, or one slip would change both.
 
 `serial_sessions.tests` and `design_sessions.tests` draw sessions in two tabs. One checks what the
 page says about serials against the files that it downloaded, and the other checks the earlier
-designs against a plain list.
+designs against a plain list. `entries.tests` types in every field of **Box** and **Run** in Chromium,
+leaves it in seven ways, and checks what it shows against the stored design.
 
 The model, dragging, undo, saving, the warnings, the bleed round the cut and logo tracing are only
-tested, and REVIEWS.md has bugs in the overlap warning and in logo tracing. PDFs in one and in four
-pieces have been opened in Chromium, but none by a print shop, and no real scanner has read the
-barcodes.
+tested. PDFs in one and in four pieces have been opened in Chromium, but none by a print shop, and no
+real scanner has read the barcodes.
 
 ## Choices that the brief left open
 
@@ -206,6 +216,7 @@ barcodes.
   you print** and **Export** warn that the box may be tight, which stops no export.
 - Products are 10 to 600 mm a side, card is 0.2 to 3 mm, and a run is up to 250 boxes. Lengths are
   in millimeters, with a decimal point or a comma, and are rounded up to 0.01 mm.
+- The model draws card with no thickness.
 - "Upright" on the top reads from the front. On the bottom, it reads with the box tipped onto its
   back.
 - Blocks keep 3 mm from each edge, or less on a face under 18 mm. One that's too large is shrunk,
@@ -242,7 +253,7 @@ All of it is in `site/src`. The first five folders have no vars or views.
 |-|-|
 | `geometry/` | Points, rectangles and outlines, in whole micrometers |
 | `box/` | Panels, hinges, pieces, sizes and markings |
-| `art/` | Blocks, lettering, stripes, serials and captions, and how they're placed on the sheet |
+| `art/` | Blocks, lettering, stripes, serials and captions, how they're placed on the sheet, and what each field takes |
 | `model/` | Folding by degrees, the camera, and what's under the pointer |
 | `files/` | Paper and how many pieces it takes, PDF, SVG and zip |
 | `studio`, `exports`, `editor`, `dragging`, `viewer` | The page's state |

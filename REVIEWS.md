@@ -1,5 +1,7 @@
 # Reviews
 
+The five bugs below have been fixed, and README.md gives the owner's answer to each question.
+
 ## 2027-01-09, after the thumb notch
 
 I used the built page in Chromium, with real keys, clicks, files and downloads.
