@@ -139,11 +139,9 @@ view TextSettings(block: Block, words: Str) {
     <textarea rows="2" value={words} on.input={write(value)}></textarea>
   </label>
   if @refused_count is some(count) {
-    <div>
-      <small class="problem danger" role="alert">
-        "A block holds {most_letters} characters, and that would make {count}. Share it between two."
-      </small>
-    </div>
+    <small class="problem danger" role="alert">
+      "A block holds {most_letters} characters, and that would make {count}. Share it between two."
+    </small>
   }
   <Choices
     label="Font"
