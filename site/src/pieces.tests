@@ -210,3 +210,22 @@ test "labels on different pieces bring a warning to keep each box's pieces toget
   tab.type(css("#box-paper"), "a3")
   expect warns(tab, together) == (false, false)
 }
+
+test "labels on the first and the last of four pieces are warned of, until A3 puts them on one" {
+  tab = open_on_a4("100", "100", "100")
+  expect tab.texts(css(".figures dt"))[2..] == ["Piece 1", "Piece 2", "Piece 3", "Piece 4"]
+  expect figures(tab)[2..]
+    == ["130.4 × 222 mm", "103.2 × 204.8 mm", "130.4 × 222 mm", "103.2 × 204.8 mm"]
+  tab.click("Add Serial label")
+  tab.type("Face", "Left")
+  together = "The serial labels are on different pieces, so keep each box's pieces together."
+  expect labels_by_piece(tab) == [1, 0, 0, 1] and warns(tab, together) == (true, true)
+  tab.click(role(:tab, "Box"))
+  tab.type(css("#box-paper"), "a3")
+  expect labels_by_piece(tab) == [2, 0] and warns(tab, together) == (false, false)
+}
+
+fn labels_by_piece(tab: BrowserTab) -> List<Int> {
+  design = design_on_screen(tab)
+  design.carton().pieces().map(piece => design.labels("WREN-0001", piece).size)
+}

@@ -1,5 +1,5 @@
 import test_tabs { BrowserTab, css, role }
-import ../page_helpers { blocks_on, ink_bounds, look_at, open_in_chromium, open_still }
+import ../page_helpers { blocks_on, choose, ink_bounds, look_at, open_in_chromium, open_still }
 
 with test_tabs
 
@@ -106,13 +106,30 @@ test "a block on an open end waits there for the tuck box to come back" {
   tab = open_still()
   add_name(tab, "Left", "Side")
   for (style, where_it_is, count) in [("Sleeve", "Not printed", 0), ("Tuck box", "Left", 1)] {
-    tab.click(role(:tab, "Box"))
-    tab.click(style)
-    tab.click(role(:tab, "Blocks"))
+    choose_style(tab, style)
     if tab.is_visible("All blocks") { tab.click("All blocks") }
     expect tab.texts(css(".blocks small")).last() == where_it_is
     expect tab.count(css("#sheet [data-block=Side]")) == count
   }
+}
+
+fn choose_style(tab: BrowserTab, style: Str) {
+  tab.click(role(:tab, "Box"))
+  tab.click(style)
+  tab.click(role(:tab, "Blocks"))
+}
+
+test "a label that a sleeve moves to the bottom goes back in a tuck box, unless it was nudged" {
+  (is_nudged, face) = each((false, "left"), (true, "bottom"))
+  tab = open_still()
+  choose(tab, "Start a blank box")
+  tab.click(css("#sheet [data-block='Serial label']"))
+  tab.type("Face", "Left")
+  choose_style(tab, "Sleeve")
+  expect tab.value("Face") == "bottom"
+  if is_nudged { tab.press_in(css("#viewport"), "up") }
+  choose_style(tab, "Tuck box")
+  expect tab.value("Face") == face and blocks_on(tab, face) == 1
 }
 
 test "a symbol can be swapped for another" {

@@ -93,6 +93,20 @@ test "the last five designs are kept, and one that's there already moves to the 
   expect tab.value("Width") == "102" and kept(tab) == wrens([107, 104, 106, 105, 103])
 }
 
+test "a list of earlier designs that can't be read shows as empty, and then starts afresh" {
+  tab = open_still()
+  replace_at_width(tab, 101)
+  enter(tab, "Width", "123")
+  whole = tab.stored(:local, "replaced-designs") else panic("it's stored")
+  tab.store(:local, "replaced-designs", whole.first_bytes(whole.size - 20), is_heard: false)
+  tab.reload()
+  expect tab.value("Width") == "123" and not tab.has_text(css("body"), "couldn't be read")
+  expect kept(tab) == []
+  choose(tab, "Start a blank box")
+  tab.reload()
+  expect kept(tab) == wrens([123])
+}
+
 test "what's being typed when a file arrives is kept with the design that it was typed for" {
   tab = open_in_chromium()
   tab.type("Width", "123")

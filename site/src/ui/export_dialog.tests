@@ -59,6 +59,45 @@ test "a size that's typed just before exporting counts" {
   expect tab.has_text(css(".steps"), "689.6 mm from end to end")
 }
 
+fn steps(tab: BrowserTab) -> List<Text> {
+  tab.click("Export")
+  found = tab.texts(css(".steps > li"))
+  tab.click("Close")
+  found
+}
+
+test "a box in one piece has three steps, which give its width and say where its tab goes" {
+  tab = open_still()
+  expect steps(tab) == [
+    "Print at actual size, on 0.4 mm card. The cut line should be 221.6 mm from end to end.",
+    "Score the blue lines, and then cut the red one.",
+    "Fold away from the print, glue the green tab inside the left wall, and tuck in the ends.",
+  ]
+
+  tab.click("Sleeve")
+  expect steps(tab) == [
+    "Print at actual size, on 0.4 mm card. The cut line should be 264 mm from end to end.",
+    "Score the blue lines, and then cut the red one.",
+    "Fold away from the print, and glue the green tab inside the back.",
+  ]
+}
+
+test "a tuck box in pieces has a fourth step, to tuck in its ends, and a sleeve hasn't" {
+  tab = open_on_a4("100", "100", "100")
+  expect steps(tab)[3..] == ["Tuck in the ends."]
+  tab.click("Sleeve")
+  set_size(tab, "150", "100", "60")
+  expect steps(tab) == [
+    "Print at actual size, on 0.4 mm card. From left to right, the cut line should be 179.2 mm on piece 1, 179.2 mm on piece 2.",
+    "Score the blue lines, and then cut the red one. The caption gets cut off, so copy it onto the back of each piece, at the top.",
+    [
+      "Fold away from the print, and glue the green tabs. Left and right are as printed, with every piece the same way up.",
+      "Piece 1's right tab goes inside the back wall (piece 2).",
+      "Piece 2's right tab goes inside the front wall (piece 1).",
+    ].join(" "),
+  ]
+}
+
 test "the steps give each piece's width, and say which tab goes inside which wall" {
   tab = open_on_a4("120", "80", "35")
   tab.click("Export")
