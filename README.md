@@ -52,6 +52,8 @@ blank one, leads to earlier ones, and lists the keys.
   never printed, and a part that's less than a tenth opaque (24 in 255) counts as clear.
 - A pale part that touches a much stronger one is left bare, as white letters on a red badge are.
 - Dark lettering on a colored badge may come out as a slab. Such a logo needs a one-color picture.
+- A white logo with a soft shadow, on a clear background, is traced as its shadow, unless that
+  shadow is very light. Use a picture that has none.
 - If a picture has no clear pixels, the most common color round its edge is taken as the background.
   So one with no margin may come out as its negative, and there's no switch to invert it. A shaded
   background, or a heavily compressed JPEG, may leave patches or specks.

@@ -1,3 +1,6 @@
+import crc
+import random
+import ../geometry/shape { svg_path }
 import ../helpers { covers, sketch }
 import ./font { Font }
 
@@ -118,13 +121,20 @@ test "every separate part of a logo is printed, whatever the colors of the other
   expect sketch(trace(20, 20, pixels), rect(0, 0, 190, 190), 4, 4) == "#.#.\n....\n#.#.\n...."
 }
 
-test "a logo that can be seen through is printed, but a white logo's shadow isn't" {
+test "a logo that can be seen through is printed, but a white logo's light shadow isn't" {
   shadow: [u8; 4] = [0, 0, 0, 110]
   pairs: List<([u8; 4], [u8; 4])> = [(white, shadow), (shadow, clear), ([255, 255, 255, 90], clear)]
   for (left, middle) in pairs {
     pixels = painted(15, (x, _) => [left, middle, clear][x / 5])
     expect sketch(trace(15, 15, pixels), rect(0, 0, 140, 140), 3, 1) == "#.."
   }
+}
+
+test "a white logo is traced as its shadow, once that's more than half opaque anywhere" {
+  (opacity, traced) = each<(u8, Str)>((128, "#..."), (129, ".##."))
+  row: [[u8; 4]; 4] = [white, [0, 0, 0, opacity], [0, 0, 0, 70], clear]
+  logo = trace(20, 20, painted(20, (x, _) => row[x / 5]))
+  expect sketch(logo, rect(0, 0, 190, 190), 4, 1) == traced
 }
 
 // Four rings that stand apart, each as uneven as a picture that's been scaled.
@@ -261,4 +271,35 @@ test "pale letters on a badge are left bare" {
 
 test "a picture of any one color is blank" (color: [u8; 4]) {
   expect trace(8, 8, painted(8, (_, _) => color)) fails TraceError.blank
+}
+
+// Five soft spots of any color and strength, which may run into each other.
+fn spotted(seed: Int, ground: [u8; 4]) -> List<u8> {
+  var rng = random.new(seed)
+  spots = List.filled_by(5, _ => {
+    color = [rng.below(256), rng.below(256), rng.below(256), 255]
+    (point(rng.below(40), rng.below(40)), color, rng.below(400))
+  })
+
+  painted(40, (x, y) => {
+    var pixel = ground
+    for (center, color, strength) in spots {
+      share = (strength - 5 * ((x - center.x).pow(2) + (y - center.y).pow(2))).clamp(0, 255)
+      for i in 0..4 {
+        pixel[i] = u8((share * color[i] + (255 - share) * pixel[i]) / 255)
+      }
+    }
+
+    pixel
+  })
+}
+
+// The sums pin every point of each outline, so they change only if tracing is meant to.
+test "soft spots that touch are traced to the same outlines as ever, on any background" {
+  sums = [clear, [255, 255, 255, 0], white, gray(0x30)].map(ground => {
+    paths = List.filled_by(60, seed => svg_path(trace(40, 40, spotted(seed, ground))))
+    crc.crc32(0, paths.join("\n"))
+  })
+
+  expect sums == [753351644, 4047155754, 4182341644, 266618078]
 }

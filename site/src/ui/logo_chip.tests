@@ -64,3 +64,25 @@ test "a gray name beside a black disc is printed from a white background" {
 }
 
 test "so it is from a clear one" { expect_disc_and_name(gray_on_clear) }
+
+// These have the same disc and name, both in #e0e0e0, or in #f0f0f0 where they're too faint.
+const faint: [u8] = embed "pictures/faint-on-white.png"
+const faint_webp: [u8] = embed "pictures/faint-on-white.webp"
+const too_faint: [u8] = embed "pictures/too-faint-on-white.png"
+
+// Black and white squares of 8 pixels fill this one.
+const checkers: [u8] = embed "pictures/checkers.png"
+
+test "a logo that's faint all over is printed whole, from a PNG or a WebP" {
+  expect_disc_and_name(each(faint, faint_webp))
+}
+
+test "a picture that's too faint or too detailed is explained, and adds nothing" {
+  (picture, reason) =
+    each((too_faint, "seems to be blank"), (checkers, "has too much detail to trace"))
+  tab = open_still()
+  choose_logo(tab, picture)
+  message = "That picture {reason}. Try a PNG or a JPEG of a plain logo."
+  expect becomes_true(10s, () => tab.is_visible(message))
+  expect tab.is_disabled("Undo")
+}
