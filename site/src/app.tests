@@ -1,6 +1,5 @@
 import test_tabs { css, open_tab, role, wait }
-import ./files/svg_reader { read_path }
-import ./page_helpers { open_on_a4 }
+import ./page_helpers { drawn, open_on_a4 }
 
 with test_tabs
 
@@ -18,7 +17,7 @@ test "the pattern shows its markings, and each can be hidden" {
 
 test "the pattern and the model show every piece, and the pattern numbers them" {
   tab = open_on_a4("100", "100", "100")
-  cut = read_path(tab.attribute(css("#sheet .marking.cut"), "d") else "")
+  cut = drawn(tab, "#sheet .marking.cut")
   expect cut.count(step => step is :close) == 4 and tab.count(css("#sheet .block")) == 9
   expect tab.count(css("[data-panel]")) == 16
   expect tab.texts(css(".piece-number")) == ["1", "2", "3", "4"]

@@ -4,7 +4,7 @@ import random
 import test_tabs { css, wait }
 import ./art/design { Design }
 import ./art/samples
-import ./page_helpers { choose, design_on_screen, enter, open_file, open_still }
+import ./page_helpers { choose, design_on_screen, earlier_designs, enter, open_file, open_still }
 
 with test_tabs
 
@@ -46,10 +46,7 @@ test "a design that's replaced, by any means, can be had back until five others 
       replaced.push(before)
     }
 
-    either = tabs[rng.below(2)]
-    choose(either, "Earlier designs")
-    expect either.texts(css("dialog li")) == latest_five(replaced).map(caption)
-    either.click("Close")
+    expect earlier_designs(tabs[rng.below(2)]) == latest_five(replaced).map(caption)
   }
 
   // Otherwise the session was too tame to fill the list.

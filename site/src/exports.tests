@@ -1,19 +1,7 @@
 import test_tabs { BrowserTab, css, role }
-import ./page_helpers { enter, open_still }
+import ./page_helpers { download_pdf, enter, open_panel, open_still }
 
 with test_tabs
-
-fn open_run() -> BrowserTab {
-  tab = open_still()
-  tab.click(role(:tab, "Run"))
-  tab
-}
-
-fn download(tab: BrowserTab) {
-  tab.click("Export")
-  tab.click("PDF")
-  tab.click("Close")
-}
 
 fn marked(tab: BrowserTab) -> List<Text> { tab.texts(css(".serials .exported")) }
 fn offer(tab: BrowserTab) -> List<Text> { tab.texts(css(".panel > button")) }
@@ -21,7 +9,7 @@ fn alerts(tab: BrowserTab) -> List<Text> { tab.texts(css("dialog .alert p, dialo
 fn range(tab: BrowserTab) -> Text { tab.texts(css("dialog .range"))[0] }
 
 test "exports are remembered through a shorter run, Undo and a reload" {
-  tab = open_run()
+  tab = open_panel("Run")
   expect marked(tab) == []
   tab.click("Export")
   tab.click("PDF")
@@ -63,12 +51,12 @@ test "exports are remembered through a shorter run, Undo and a reload" {
 }
 
 test "another tab knows a serial by how it prints" {
-  (first, second) = (open_run(), open_run())
+  (first, second) = (open_panel("Run"), open_panel("Run"))
   for (field, typed) in [("Prefix", "A"), ("First number", "10001"), ("Boxes", "3")] {
     enter(first, field, typed)
   }
 
-  download(first)
+  _ = download_pdf(first)
   for (field, typed) in [("Prefix", "A1"), ("First number", "1"), ("Boxes", "2")] {
     enter(second, field, typed)
   }
@@ -89,9 +77,9 @@ test "an open dialog warns of another tab's download, even after one of its own"
 }
 
 test "a repeat gets its warning when there's no next run to offer" {
-  tab = open_run()
+  tab = open_panel("Run")
   enter(tab, "First number", "99999999")
-  download(tab)
+  _ = download_pdf(tab)
   enter(tab, "First number", "99999990")
   tab.click("Export")
   expect alerts(tab) == ["1 of these serials was exported before: WREN-99999999."]
@@ -103,7 +91,7 @@ test "a repeat gets its warning when there's no next run to offer" {
 
 test "Enter doesn't start the next run just because the dialog has opened" {
   tab = open_still()
-  download(tab)
+  _ = download_pdf(tab)
   tab.press_in("Export", "enter")
   expect tab.is_focused(css(".repeats"))
   tab.press("enter")
@@ -111,7 +99,7 @@ test "Enter doesn't start the next run just because the dialog has opened" {
 }
 
 test "a download that can't be recorded is reported, and this tab still knows of it" {
-  tab = open_run()
+  tab = open_panel("Run")
   tab.set_storage_full(true)
   tab.click("Export")
   tab.click("PDF")
@@ -123,8 +111,8 @@ test "a download that can't be recorded is reported, and this tab still knows of
 }
 
 test "a record that's damaged is reported, and no next run is guessed from the rest" {
-  tab = open_run()
-  download(tab)
+  tab = open_panel("Run")
+  _ = download_pdf(tab)
   tab.store_file("exports/damaged", `{"prefix":"WREN-","first":11,`.bytes)
   expect marked(tab).size == 10 and offer(tab) == []
   tab.click("Export")

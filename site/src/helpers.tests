@@ -28,6 +28,15 @@ pub fn segments(shape: [Step]) -> List<(Point, Point)> {
   found
 }
 
+// Every point of a shape, with the control points of its curves.
+pub fn points_of(shape: [Step]) -> List<Point> {
+  shape.flat_map(step => match step {
+    :move(at) | :line(at) => List.filled(1, at)
+    :curve(control, end) => [control, end]
+    :close => []
+  })
+}
+
 // The same shape, with each curve followed closely by short lines.
 pub fn flattened(shape: [Step]) -> List<Step> {
   var steps = List<Step>(), pen = point(0, 0)

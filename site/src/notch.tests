@@ -10,22 +10,16 @@ import ./geometry/plane { mm, rect }
 import ./geometry/shape { Shape }
 import ./helpers { cut_into, expect_notch }
 import ./page_helpers {
-  choose, design_on_screen, download, download_pdf, enter, open_file, open_on_a4, open_still,
-  set_size,
+  choose, design_on_screen, download, download_pdf, download_zip, drawn, enter, figures,
+  open_blank_box, open_file, open_on_a4, open_still, set_size,
 }
 
 with test_tabs
 
 const notch = "Thumb notch"
 
-fn figures(tab: BrowserTab) -> List<Text> { tab.texts(css(".figures dd, .panel .sheets")) }
-
-fn drawn(tab: BrowserTab, selector: Str) -> Shape {
-  read_path(tab.attribute(css(selector), "d") else panic("it isn't drawn"))
-}
-
-fn download_zip(tab: BrowserTab, has_lines: Bool = true) -> Map<Text, Text> {
-  unzipped(download(tab, "SVG files", has_lines))
+fn sheets_and_figures(tab: BrowserTab) -> List<Text> {
+  tab.texts(css(".panel .sheets")) + figures(tab)
 }
 
 // The names of the files that differ.
@@ -37,9 +31,9 @@ fn changed(before: Map<Text, Text>, after: Map<Text, Text>) -> List<Text> {
 test "the example's notch is in the pattern, the model and both downloads, and changes nothing else" {
   tab = open_still()
   expect not tab.is_checked(notch)
-  (plain, plain_figures) = (download_zip(tab, has_lines: false), figures(tab))
+  (plain, plain_figures) = (download_zip(tab, has_lines: false), sheets_and_figures(tab))
   tab.click(notch)
-  expect figures(tab) == plain_figures
+  expect sheets_and_figures(tab) == plain_figures
   expect [plain_figures[1], plain_figures[3]] == ["68 × 90 × 34 mm", "221.6 × 192.8 mm"]
 
   (files, printed) = (download_zip(tab, has_lines: false), read_pdf(download_pdf(tab)))
@@ -53,8 +47,7 @@ test "the example's notch is in the pattern, the model and both downloads, and c
 }
 
 test "a notch is 20 mm across, or a third of the product's width or height" {
-  tab = open_still()
-  choose(tab, "Start a blank box")
+  tab = open_blank_box()
   expect not tab.is_checked(notch)
   tab.click(notch)
 
@@ -72,9 +65,9 @@ test "a notch is 20 mm across, or a third of the product's width or height" {
 test "of a box's pieces, only the first has a notch" {
   (width, depth, pieces, front_width) = each(("100", "100", 4, 102_400), ("120", "35", 2, 122_800))
   tab = open_on_a4(width, "100", depth)
-  (plain, plain_figures) = (download_zip(tab), figures(tab))
+  (plain, plain_figures) = (download_zip(tab), sheets_and_figures(tab))
   tab.click(notch)
-  expect figures(tab) == plain_figures
+  expect sheets_and_figures(tab) == plain_figures
     and tab.has_text(css(".sheets"), "needs {10 * pieces} sheets")
   (files, page) = (download_zip(tab), design_on_screen(tab).page(1))
   names = changed(plain, files)

@@ -3,7 +3,7 @@ import test_tabs { BrowserTab, css, role }
 import ./art/block { Block }
 import ./art/placing { Position, Spot, middle }
 import ./art/samples
-import ./page_helpers { choose, enter, look_at, on_stage, open_still, open_with }
+import ./page_helpers { choose, enter, look_at, on_stage, open_blank_box, open_still, open_with }
 
 with test_tabs
 
@@ -33,8 +33,7 @@ fn move_to_top_left(tab: BrowserTab) {
 }
 
 fn open_with_label_by_notch() -> BrowserTab {
-  tab = open_still()
-  choose(tab, "Start a blank box")
+  tab = open_blank_box()
   enter(tab, "Width", "112")
   tab.click("Thumb notch")
   look_at(tab, "Front")

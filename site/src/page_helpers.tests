@@ -1,11 +1,13 @@
 // What the page tests share.
 import colors
 import json
-import test_tabs { BrowserTab, becomes_true, css, open_tab, wait }
+import test_tabs { BrowserTab, becomes_true, css, open_tab, role, wait }
 import ./art/design { Design }
-import ./files/print_shop { Painted }
+import ./files/print_shop { Painted, unzipped }
 import ./files/svg_reader { read_path }
-import ./geometry/plane { Point, Rect, point, rect }
+import ./geometry/plane { Point, Rect }
+import ./geometry/shape { Shape }
+import ./helpers { around, points_of }
 
 // Opens the page, and stops the model with its front toward the eye.
 pub fn open_still() -> BrowserTab {
@@ -20,6 +22,19 @@ pub fn open_still() -> BrowserTab {
 pub fn open_in_chromium() -> BrowserTab {
   tab = open_still()
   _ = tab.bounding_box(css("#viewport"))
+  tab
+}
+
+// Opens the page at "Blocks", "Colors" or "Run".
+pub fn open_panel(panel: Str) -> BrowserTab {
+  tab = open_still()
+  tab.click(role(:tab, panel))
+  tab
+}
+
+pub fn open_blank_box() -> BrowserTab {
+  tab = open_still()
+  choose(tab, "Start a blank box")
   tab
 }
 
@@ -66,29 +81,23 @@ pub fn open_on_a4(width: Str, height: Str, depth: Str) -> BrowserTab {
   tab
 }
 
+// What Box gives for Free inside, for Outside and then for each piece.
+pub fn figures(tab: BrowserTab) -> List<Text> { tab.texts(css(".figures dd")) }
+
 // How many blocks the model shows on a panel.
 pub fn blocks_on(tab: BrowserTab, panel: Str) -> Int {
   tab.count(css("[data-panel={panel}] .block"))
 }
 
-// The points of an SVG path, in micrometers.
-pub fn path_points(path: Str) -> List<Point> {
-  var spaced: Text = path
-  for letter in ["M", "L", "Q", "Z"] { spaced = spaced.replace(letter, " ") }
-  numbers = spaced.words()
-    .list()
-    .map(word => ((word.to_float() else panic("not a number")) * 1000.0).round().to_int_clamped())
-  List.filled_by(numbers.size / 2, i => point(numbers[2 * i], numbers[2 * i + 1]))
+// The shape of one of the page's SVG paths.
+pub fn drawn(tab: BrowserTab, selector: Str) -> Shape {
+  read_path(tab.attribute(css(selector), "d") else panic("it isn't drawn"))
 }
 
 // The rectangle round a block's ink on the flat pattern, and the points of that ink.
 pub fn ink_bounds(tab: BrowserTab, title: Str) -> (Rect, List<Point>) {
-  path = tab.attribute(css("#sheet [data-block='{title}'] path:first-child"), "d")
-    else panic("it isn't drawn")
-  points = path_points(path)
-  var area = rect(points[0].x, points[0].y, 0, 0)
-  for at in points { area = area.joined(rect(at.x, at.y, 0, 0)) }
-  (area, points)
+  points = points_of(drawn(tab, "#sheet [data-block='{title}'] path:first-child"))
+  (around(points), points)
 }
 
 // The artwork inside one of the page's <svg>s, from the lowest shape up. `ground` is the group that
@@ -127,6 +136,15 @@ pub fn design_on_screen(tab: BrowserTab) -> Design {
   json.decode<Design>(tab.downloads()[count].text())
 }
 
+// The captions that "Earlier designs" lists.
+pub fn earlier_designs(tab: BrowserTab) -> List<Text> {
+  choose(tab, "Earlier designs")
+  captions = tab.texts(css("dialog li"))
+  expect tab.is_visible("There are none.") == captions.is_empty()
+  tab.click("Close")
+  captions
+}
+
 pub fn download(tab: BrowserTab, button: Str, has_lines: Bool = true) -> List<u8> {
   tab.click("Export")
   if not has_lines { tab.click(css("dialog [type=checkbox]")) }
@@ -137,4 +155,8 @@ pub fn download(tab: BrowserTab, button: Str, has_lines: Bool = true) -> List<u8
 
 pub fn download_pdf(tab: BrowserTab, has_lines: Bool = true) -> Text {
   download(tab, "PDF", has_lines).utf8_lossy()
+}
+
+pub fn download_zip(tab: BrowserTab, has_lines: Bool = true) -> Map<Text, Text> {
+  unzipped(download(tab, "SVG files", has_lines))
 }

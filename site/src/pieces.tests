@@ -9,11 +9,11 @@ import ./geometry/plane { mm, point }
 import ./geometry/solid { Cuboid, Direction, point3 }
 import ./glued_box { GluedBox }
 import ./helpers { around, color_at, covers, segments }
-import ./page_helpers { design_on_screen, download, download_pdf, enter, open_on_a4, set_size }
+import ./page_helpers {
+  design_on_screen, download, download_pdf, download_zip, enter, figures, open_on_a4, set_size,
+}
 
 with test_tabs
-
-fn figures(tab: BrowserTab) -> List<Text> { tab.texts(css(".figures dd")) }
 
 fn listed(tab: BrowserTab, paper: Str) -> Text { tab.texts(css("#box-paper [value={paper}]"))[0] }
 
@@ -73,7 +73,7 @@ test "a box in two pieces has two pages, each with its own faces" {
 
 test "its zip has files for each piece, and each serial is listed and recorded once" {
   tab = open_on_a4("120", "80", "35")
-  files = unzipped(download(tab, "SVG files"))
+  files = download_zip(tab)
   expect files.size == 27 and files.keys().count(name => name.starts_with("boxes/")) == 20
   expect files.keys()[..8] == [
     "cut-piece-1.svg", "crease-piece-1.svg", "glue-piece-1.svg", "cut-piece-2.svg",

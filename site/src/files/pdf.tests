@@ -8,20 +8,11 @@ import ./paper { Paper, PaperChoice }
 import ./pdf_reader {
   between, layer_names, page_titles, pages, pdf_rounding, read_catalog, read_pdf,
 }
-import ./print_shop { Order, Painted, artwork, markings, two_labels }
+import ./print_shop { Order, Painted, artwork, markings, sleeves, two_labels }
 import ./svg
 
-fn three_sleeves() -> Design {
-  Design {
-    ..samples.blank(),
-    sizing: gadget_sizing(:sleeve),
-    run: Run { prefix: "A", first: 7, count: 3 },
-    paper: :just_large_enough,
-  }
-}
-
 test "each box has a page with the artwork, its own label and no other, and the markings" {
-  design = three_sleeves()
+  design = sleeves(3)
   drawn = pages(run_pdf(design, true))
   labels = ["A0007", "A0008", "A0009"].map(serial => filled(design.label_inks(serial, 1)))
   expect drawn.size == 3
@@ -122,14 +113,14 @@ test "each printed page scans as its own box, and folds round the product" {
 }
 
 test "the markings can be kept to a page of their own" {
-  design = three_sleeves()
+  design = sleeves(3)
   drawn = pages(run_pdf(design, false))
   expect drawn.map(page => page.contains("/Cut CS")) == [false, false, false, true]
   expect drawn.map(page => page.contains(" rg\n")) == [true, true, true, false]
 }
 
 test "the pattern is at its true size, in the middle of the paper" {
-  pdf = run_pdf(Design { ..three_sleeves(), paper: :a4 }, true)
+  pdf = run_pdf(Design { ..sleeves(3), paper: :a4 }, true)
   expect pdf.contains("/MediaBox [0 0 841.890 595.276]")
 
   // The sheet's zero is 16.25 + 125.5 mm from the left, and 74 + 62 mm from the bottom.
@@ -137,7 +128,7 @@ test "the pattern is at its true size, in the middle of the paper" {
 }
 
 test "a printer is told not to scale the page, and not to let a marking erase the artwork" {
-  pdf = run_pdf(three_sleeves(), true)
+  pdf = run_pdf(sleeves(3), true)
   expect read_catalog(pdf).contains("/ViewerPreferences << /PrintScaling /None >>")
   expect between(pdf, "/Overprint <<", ">>").contains("/OP true")
   expect layer_names(pdf) == ["Artwork", "Cut", "Crease", "Glue"]

@@ -5,7 +5,7 @@ import ../art/design { Design, Sheet, backdrop, print_block }
 import ../art/drawing { Ink }
 import ../art/font { Font }
 import ../art/samples
-import ../art/serials { Run }
+import ../art/serials { BoxCount, Run }
 import ../art/stripes { Stripe }
 import ../box/carton { Carton, Sizing }
 import ../box/die { Marking }
@@ -14,7 +14,7 @@ import ../geometry/plane { Point, Rect, mm, point }
 import ../geometry/shape { Shape, Step }
 import ../geometry/solid { Point3 }
 import ../glued_box { GluedBox, Lines }
-import ../helpers { around, covers }
+import ../helpers { around, covers, gadget_sizing }
 import ../scanner { scan }
 import ./paper { PaperChoice }
 
@@ -69,6 +69,16 @@ pub fn two_labels(sizing: Sizing) -> Design {
   (label.position.face, label.position.up) = (:back, :left)
   _ = made.blocks.add(label)
   made
+}
+
+// A run of blank sleeves from A0007, each on a page that's just large enough.
+pub fn sleeves(count: BoxCount) -> Design {
+  Design {
+    ..samples.blank(),
+    sizing: gadget_sizing(:sleeve),
+    run: Run { prefix: "A", first: 7, count },
+    paper: :just_large_enough,
+  }
 }
 
 // One piece of a box as the flat pattern shows it, with each block that lies inside its cut. Its

@@ -1,22 +1,11 @@
-import ../art/samples
-import ../art/serials { Run }
 import ../box/panels { Split }
 import ../geometry/solid { point3 }
 import ../helpers { gadget, gadget_sizing }
-import ./print_shop { Order, artwork, markings, two_labels }
+import ./print_shop { Order, artwork, markings, sleeves, two_labels }
 import ./svg_reader { read_svg }
 
-fn two_sleeves() -> Design {
-  Design {
-    ..samples.blank(),
-    sizing: gadget_sizing(:sleeve),
-    run: Run { prefix: "A", first: 7, count: 2 },
-    paper: :just_large_enough,
-  }
-}
-
 fn files(marks_each_box: Bool) -> Map<Text, Text> {
-  entries = run_files(two_sleeves(), marks_each_box)
+  entries = run_files(sleeves(2), marks_each_box)
   Map.of(entries, entry => (entry.name, entry.content))
 }
 
@@ -39,7 +28,7 @@ test "a box's file has its own label, and can have the markings as layers" {
   svg = files(true)["boxes/A0008.svg"]
   expect layers(svg) == ["Artwork", "Cut", "Crease", "Glue"]
   expect ["A0007", "A0008"].map(
-    serial => svg.contains(svg_path(two_sleeves().label_inks(serial, 1)[1].shape))
+    serial => svg.contains(svg_path(sleeves(2).label_inks(serial, 1)[1].shape))
   ) == [false, true]
 }
 

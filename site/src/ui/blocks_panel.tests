@@ -1,5 +1,7 @@
 import test_tabs { BrowserTab, css, role }
-import ../page_helpers { blocks_on, choose, ink_bounds, look_at, open_in_chromium, open_still }
+import ../page_helpers {
+  blocks_on, choose, ink_bounds, look_at, open_blank_box, open_in_chromium, open_still,
+}
 
 with test_tabs
 
@@ -121,8 +123,7 @@ fn choose_style(tab: BrowserTab, style: Str) {
 
 test "a label that a sleeve moves to the bottom goes back in a tuck box, unless it was nudged" {
   (is_nudged, face) = each((false, "left"), (true, "bottom"))
-  tab = open_still()
-  choose(tab, "Start a blank box")
+  tab = open_blank_box()
   tab.click(css("#sheet [data-block='Serial label']"))
   tab.type("Face", "Left")
   choose_style(tab, "Sleeve")

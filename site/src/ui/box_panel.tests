@@ -1,9 +1,8 @@
 import test_tabs { BrowserTab, css, role }
 import ../art/samples
-import ../files/print_shop { unzipped }
 import ../files/svg_reader { read_svg }
 import ../helpers { segments }
-import ../page_helpers { download, enter, open_in_chromium, open_still }
+import ../page_helpers { download, download_zip, enter, figures, open_in_chromium, open_still }
 
 with test_tabs
 
@@ -17,13 +16,11 @@ test "the figures follow the product, the card, the allowance and the style" {
   }
 
   // Across the sheet are 32.5 + 107 + 32.5 + 105.5 + 14, and down it 16 + 31 + 59 + 31 + 16.
-  expect tab.texts(css(".figures dd"))
-    == ["104 × 54.5 × 28 mm", "108.5 × 60.5 × 34 mm", "291.5 × 153 mm"]
+  expect figures(tab) == ["104 × 54.5 × 28 mm", "108.5 × 60.5 × 34 mm", "291.5 × 153 mm"]
   tab.click("Sleeve")
 
   // Across are 56 + 31 + 56 + 29.5 + 14.
-  expect tab.texts(css(".figures dd"))
-    == ["104 × 54.5 × 28 mm", "104 × 57.5 × 32.5 mm", "186.5 × 104 mm"]
+  expect figures(tab) == ["104 × 54.5 × 28 mm", "104 × 57.5 × 32.5 mm", "186.5 × 104 mm"]
   expect tab.count(css("[data-panel]")) == 5 and not tab.is_visible("Left")
 }
 
@@ -63,7 +60,7 @@ test "two tabs build on each other's changes, and neither can undo the other's" 
 test "an allowance of 1,5 is a millimeter and a half" {
   tab = open_in_chromium()
   enter(tab, "Allowance", "1,5")
-  expect tab.texts(css(".figures dd"))[0] == "69 × 91 × 35 mm"
+  expect figures(tab)[0] == "69 × 91 × 35 mm"
 }
 
 test "a length is taken as it's written or turned down, and never becomes another number" {
@@ -100,7 +97,7 @@ test "the arrow keys step a length, as far as its limit" {
   tab.press_in("Width", "up")
   for _ in 0..5 { tab.press_in("Card thickness", "down") }
   expect [tab.value("Width"), tab.value("Card thickness")] == ["67", "0.2"]
-  expect tab.texts(css(".figures dd"))[1] == "69.6 × 90.8 × 34.8 mm"
+  expect figures(tab)[1] == "69.6 × 90.8 × 34.8 mm"
 }
 
 // Types one entry, presses an arrow, and types another over the result.
@@ -120,9 +117,9 @@ test "a width that's stepped and then typed back is the one in use, however it's
   }
 
   for _ in 0..2 {
-    expect tab.value("Width") == "66" and tab.texts(css(".figures dd"))[0] == "68 × 90 × 34 mm"
-    creases = read_svg(unzipped(download(tab, "SVG files"))["boxes/WREN-0001.svg"])
-      .lines(samples.example().page(1)).creases
+    expect tab.value("Width") == "66" and figures(tab)[0] == "68 × 90 × 34 mm"
+    creases =
+      read_svg(download_zip(tab)["boxes/WREN-0001.svg"]).lines(samples.example().page(1)).creases
 
     // The front is the panel that starts at zero.
     corners = segments(creases).filter(((from, to)) => from.x == to.x).map(it => it.0.x)
@@ -141,6 +138,6 @@ test "so is every other length that's stepped and typed back" {
     tab.press("enter")
   }
 
-  expect tab.texts(css(".figures dd"))[..2] == ["68 × 90 × 34 mm", "69.2 × 91.6 × 35.6 mm"]
+  expect figures(tab)[..2] == ["68 × 90 × 34 mm", "69.2 × 91.6 × 35.6 mm"]
   expect not tab.has_text(css(".checks"), "may be tight")
 }

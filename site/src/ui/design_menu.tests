@@ -1,5 +1,7 @@
 import test_tabs { BrowserTab, becomes_true, css }
-import ../page_helpers { choose, design_on_screen, enter, open_file, open_in_chromium, open_still }
+import ../page_helpers {
+  choose, design_on_screen, earlier_designs, enter, open_file, open_in_chromium, open_still,
+}
 
 with test_tabs
 
@@ -48,30 +50,22 @@ test "a design that a blank box replaced can be had back after a reload" {
   expect tab.value("Width") == "123" and tab.count(css("#sheet .block")) == 9
 }
 
-fn kept(tab: BrowserTab) -> List<Text> {
-  choose(tab, "Earlier designs")
-  captions = tab.texts(css("dialog li"))
-  expect tab.is_visible("There are none.") == captions.is_empty()
-  tab.click("Close")
-  captions
-}
-
 fn wrens(widths: [Int]) -> List<Text> { widths.map(width => "Wren, {width} × 88 × 32 mm") }
 
 test "the untouched samples aren't kept, and a design comes back whole" {
   tab = open_still()
-  expect kept(tab) == []
+  expect earlier_designs(tab) == []
   enter(tab, "Width", "123")
   mine = design_on_screen(tab)
   choose(tab, "Start a blank box")
   choose(tab, "Start from the example")
   tab.reload()
-  expect kept(tab) == wrens([123])
+  expect earlier_designs(tab) == wrens([123])
   choose(tab, "Earlier designs")
   tab.click("Wren, 123 × 88 × 32 mm")
   expect design_on_screen(tab) == mine
   tab.click("Undo")
-  expect design_on_screen(tab) == samples.example() and kept(tab) == wrens([123])
+  expect design_on_screen(tab) == samples.example() and earlier_designs(tab) == wrens([123])
 }
 
 fn replace_at_width(tab: BrowserTab, width: Int) {
@@ -82,15 +76,15 @@ fn replace_at_width(tab: BrowserTab, width: Int) {
 test "the last five designs are kept, and one that's there already moves to the front" {
   tab = open_still()
   for width in 101..=106 { replace_at_width(tab, width) }
-  expect kept(tab) == wrens([106, 105, 104, 103, 102])
+  expect earlier_designs(tab) == wrens([106, 105, 104, 103, 102])
   replace_at_width(tab, 104)
-  expect kept(tab) == wrens([104, 106, 105, 103, 102])
+  expect earlier_designs(tab) == wrens([104, 106, 105, 103, 102])
 
   // The oldest can be chosen, though keeping the design on screen pushes it out.
   enter(tab, "Width", "107")
   choose(tab, "Earlier designs")
   tab.click("Wren, 102 × 88 × 32 mm")
-  expect tab.value("Width") == "102" and kept(tab) == wrens([107, 104, 106, 105, 103])
+  expect tab.value("Width") == "102" and earlier_designs(tab) == wrens([107, 104, 106, 105, 103])
 }
 
 test "a list of earlier designs that can't be read shows as empty, and then starts afresh" {
@@ -101,10 +95,10 @@ test "a list of earlier designs that can't be read shows as empty, and then star
   tab.store(:local, "replaced-designs", whole.first_bytes(whole.size - 20), is_heard: false)
   tab.reload()
   expect tab.value("Width") == "123" and not tab.has_text(css("body"), "couldn't be read")
-  expect kept(tab) == []
+  expect earlier_designs(tab) == []
   choose(tab, "Start a blank box")
   tab.reload()
-  expect kept(tab) == wrens([123])
+  expect earlier_designs(tab) == wrens([123])
 }
 
 test "what's being typed when a file arrives is kept with the design that it was typed for" {
@@ -112,7 +106,7 @@ test "what's being typed when a file arrives is kept with the design that it was
   tab.type("Width", "123")
   open_file(tab, json.encode(samples.blank()))
   expect becomes_true(2s, () => tab.count(css("#sheet .block")) == 1)
-  expect kept(tab) == wrens([123]) and tab.value("Width") == "66"
+  expect earlier_designs(tab) == wrens([123]) and tab.value("Width") == "66"
 }
 
 test "a design that the browser can't keep is replaced only once it's saved as a file" {

@@ -11,10 +11,11 @@ import ../files/pdf_reader { page_titles, pdf_rounding, read_pdf }
 import ../files/print_shop { Painted, artwork, markings, two_labels, unzipped }
 import ../files/svg_reader { read_path, read_svg }
 import ../geometry/plane { rect }
-import ../geometry/shape { polygon }
+import ../geometry/shape { Shape, polygon, svg_path }
 import ../helpers { gadget_sizing }
 import ../page_helpers {
-  design_on_screen, enter, open_on_a4, open_still, open_with, set_size, shown_artwork,
+  design_on_screen, drawn, enter, figures, open_on_a4, open_still, open_with, set_size,
+  shown_artwork,
 }
 
 with test_tabs
@@ -142,7 +143,7 @@ test "a tight allowance gets a warning in both places, and stops no download" {
   enter(tab, "Card thickness", "3")
   enter(tab, "Allowance", allowance)
   expect tab.has_text(css(".checks"), tight) == is_tight
-  expect tab.texts(css(".figures dd"))[0] == inside
+  expect figures(tab)[0] == inside
   tab.click("Export")
   expect tab.has_text(css("dialog"), tight) == is_tight
   tab.click("PDF")
@@ -152,24 +153,20 @@ test "a tight allowance gets a warning in both places, and stops no download" {
 
 test "the exported artwork is just what the flat pattern shows" {
   tab = open_still()
-  var shown = List<Text>()
+  var shown = List<Shape>()
   for layer in 1..=6 {
-    shown.push(outline(tab, ".backdrop path:nth-child({layer})"))
+    shown.push(drawn(tab, "#sheet .backdrop path:nth-child({layer})"))
   }
 
   for title in ["Hello, fresh air.", "Smoke, dust and humidity", "Battery inside", "Serial label"] {
-    shown.push(outline(tab, "[data-block='{title}'] path:nth-last-child(2)"))
+    shown.push(drawn(tab, "#sheet [data-block='{title}'] path:nth-last-child(2)"))
   }
 
-  for marking in ["cut", "crease", "glue"] { shown.push(outline(tab, ".marking.{marking}")) }
+  for marking in ["cut", "crease", "glue"] { shown.push(drawn(tab, "#sheet .marking.{marking}")) }
   tab.click("Export")
   tab.click("SVG files")
   archive = tab.downloads()[0].body
-  for path in shown { expect archive.contains("d='{path}'") }
-}
-
-fn outline(tab: BrowserTab, selector: Str) -> Text {
-  tab.attribute(css("#sheet {selector}"), "d") else panic("it isn't drawn")
+  for shape in shown { expect archive.contains("d='{svg_path(shape)}'") }
 }
 
 test "each page of the PDF is what the flat pattern shows for that box, with both of its labels" {
@@ -187,7 +184,7 @@ test "each page of the PDF is what the flat pattern shows for that box, with bot
     lines = ["Cut", "Crease", "Glue"].map(layer => Painted {
       layer,
       fill: none,
-      shape: read_path(outline(tab, ".marking.{layer.lower_ascii()}")),
+      shape: drawn(tab, "#sheet .marking.{layer.lower_ascii()}"),
     })
 
     printed[box].expect_to_show(

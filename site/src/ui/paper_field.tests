@@ -2,18 +2,13 @@ import json
 import test_tabs { BrowserTab, becomes_true, css, role }
 import ../art/design { Design }
 import ../art/samples
-import ../page_helpers { choose, design_on_screen, open_file, open_on_a4, open_still }
+import ../page_helpers {
+  choose, design_on_screen, earlier_designs, open_file, open_on_a4, open_still,
+}
 
 with test_tabs
 
 fn chosen(tab: BrowserTab) -> Text { tab.value(css("#box-paper")) }
-
-fn earlier(tab: BrowserTab) -> List<Text> {
-  choose(tab, "Earlier designs")
-  captions = tab.texts(css("dialog li"))
-  tab.click("Close")
-  captions
-}
 
 test "both lists give each paper's pieces, and both places give the run's sheets" {
   tab = open_on_a4("100", "100", "100")
@@ -52,7 +47,7 @@ test "paper that's chosen in Export is part of the design" {
 
   choose(tab, "Save the design as a file")
   choose(tab, "Start a blank box")
-  expect chosen(tab) == "automatic" and earlier(tab) == ["Wren, 66 × 88 × 32 mm"]
+  expect chosen(tab) == "automatic" and earlier_designs(tab) == ["Wren, 66 × 88 × 32 mm"]
   open_file(tab, tab.downloads()[0].body)
   expect becomes_true(1s, () => chosen(tab) == "letter")
   expect design_on_screen(tab) == Design { ..samples.example(), paper: :letter }
@@ -62,7 +57,7 @@ test "paper that's chosen in Export is part of the design" {
   tab.click(role(:tab, "Colors"))
   tab.type(css(".tone:first-child input"), "#102030")
   choose(tab, "Start a blank box")
-  expect earlier(tab) == ["Wren, 66 × 88 × 32 mm", "Wren, 66 × 88 × 32 mm"]
+  expect earlier_designs(tab) == ["Wren, 66 × 88 × 32 mm", "Wren, 66 × 88 × 32 mm"]
 }
 
 // A blank box of this width, exactly as the page wrote it before a design had paper.

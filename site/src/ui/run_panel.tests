@@ -1,15 +1,9 @@
 import test_tabs { BrowserTab, css, role }
 import ../art/samples
 import ../geometry/shape { svg_path }
-import ../page_helpers { enter, open_still }
+import ../page_helpers { enter, open_panel, open_still }
 
 with test_tabs
-
-fn open_run() -> BrowserTab {
-  tab = open_still()
-  tab.click(role(:tab, "Run"))
-  tab
-}
 
 fn shows_label_for(tab: BrowserTab, serial: Str) -> Bool {
   tab.attribute(css("#viewport [data-block='Serial label'] path:nth-child(2)"), "d")
@@ -17,7 +11,7 @@ fn shows_label_for(tab: BrowserTab, serial: Str) -> Bool {
 }
 
 test "the run lists a serial for each box, and the next run goes on from there" {
-  tab = open_run()
+  tab = open_panel("Run")
   enter(tab, "Boxes", "3")
   enter(tab, "Prefix", " evt-")
   enter(tab, "First number", "99")
@@ -27,7 +21,7 @@ test "the run lists a serial for each box, and the next run goes on from there" 
 }
 
 test "the model shows the chosen box, or the last one if the run gets shorter" {
-  tab = open_run()
+  tab = open_panel("Run")
   expect shows_label_for(tab, "WREN-0001")
   tab.click("WREN-0007")
   expect shows_label_for(tab, "WREN-0007")
@@ -36,7 +30,7 @@ test "the model shows the chosen box, or the last one if the run gets shorter" {
 }
 
 test "a mistaken entry is explained, and changes nothing" {
-  tab = open_run()
+  tab = open_panel("Run")
   for (field, typed) in [
     ("Boxes", "0"), ("Boxes", "2.5"), ("Boxes", "251"), ("Prefix", "né"), ("Prefix", "=A1"),
     ("First number", ""),
@@ -51,7 +45,7 @@ test "a mistaken entry is explained, and changes nothing" {
 }
 
 test "the next run starts past what was exported, though the run has been shortened since" {
-  tab = open_run()
+  tab = open_panel("Run")
   tab.click("Export")
   tab.click("PDF")
   tab.click("Close")
