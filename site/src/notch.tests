@@ -17,6 +17,7 @@ import ./page_helpers {
 with test_tabs
 
 const notch = "Thumb notch"
+const example_front = rect(0, 0, 68_800, 91_200)
 
 fn sheets_and_figures(tab: BrowserTab) -> List<Text> {
   tab.texts(css(".panel .sheets")) + figures(tab)
@@ -42,7 +43,7 @@ test "the example's notch is in the pattern, the model and both downloads, and c
   exported = (printed + [read_svg(files["cut.svg"])]).map(it => it.lines(page).cut)
   shown = ["#sheet .marking.cut", "[data-panel=front] .bare", "[data-panel=front] clipPath path"]
   for cut in exported + shown.map(selector => drawn(tab, selector)) {
-    expect_notch(cut, rect(0, 0, 68_800, 91_200), 24_400, 44_400)
+    expect_notch(cut, example_front, 24_400, 44_400)
   }
 }
 
@@ -113,8 +114,8 @@ test "a sleeve has no notch and no switch, but the design remembers it" {
 }
 
 // Whether the switch is on. The flat pattern has to agree with it.
-fn has_notch(tab: BrowserTab) -> Bool {
-  is_cut = not cut_into(drawn(tab, "#sheet .marking.cut"), rect(0, 0, 68_800, 91_200)).is_empty()
+pub fn has_notch(tab: BrowserTab) -> Bool {
+  is_cut = not cut_into(drawn(tab, "#sheet .marking.cut"), example_front).is_empty()
   expect tab.is_checked(notch) == is_cut
   is_cut
 }
@@ -141,42 +142,4 @@ test "the notch is undone and redone, and outlasts a reload, a file and being re
   choose(tab, "Earlier designs")
   tab.click("Wren, 66 × 88 × 32 mm")
   expect becomes_true(1s, () => has_notch(tab))
-}
-
-// A blank box of this depth on A3, exactly as the page wrote it before there was a notch.
-fn older_design(depth: Int) -> Text {
-  [
-    `{"carton":{"style":"tuck","width":66000,"height":88000,"depth":`,
-    "{depth}000",
-    `,"thickness":400,"allowance":1000},"run":{"prefix":"SN-","first":1,"count":10},`,
-    `"scheme":{"ground":"#ffffff","ink":"#1a1a1a","accent":"#d92b3a","second":"#c9ced6"},`,
-    `"stripes":[],"blocks":{"all":[{"id":1,"content":"serial","position":{"face":"bottom",`,
-    `"spot":{"x":5000,"y":5000},"up":"top"},"size":3000,"font":"plain","align":"center",`,
-    `"tone":"ink"}]},"paper":"a3"}`,
-  ].join("")
-}
-
-fn expect_plain(tab: BrowserTab, depth: Str) {
-  expect becomes_true(1s, () => tab.value("Depth") == depth)
-  expect not has_notch(tab)
-  expect not tab.has_text(css("body"), "couldn't be read")
-  expect not tab.has_text(css("body"), "isn't a design")
-}
-
-test "an older design opens with no notch, whether it was saved, kept or in a file" {
-  tab = open_still()
-  tab.store(:local, "design", older_design(41), is_heard: false)
-  tab.store(:local, "replaced-designs", "[{older_design(42)}]", is_heard: false)
-  tab.reload()
-  expect_plain(tab, "41")
-
-  tab.click(notch)
-  choose(tab, "Earlier designs")
-  tab.click("Unnamed box, 66 × 88 × 42 mm")
-  expect_plain(tab, "42")
-
-  tab.click(notch)
-  open_file(tab, older_design(43))
-  expect_plain(tab, "43")
-  expect json.decode<Design>(older_design(32)) == Design { ..samples.blank(), paper: :a3 }
 }

@@ -1,4 +1,3 @@
-import json
 import test_tabs { BrowserTab, becomes_true, css, role }
 import ../art/design { Design }
 import ../art/samples
@@ -58,42 +57,4 @@ test "paper that's chosen in Export is part of the design" {
   tab.type(css(".tone:first-child input"), "#102030")
   choose(tab, "Start a blank box")
   expect earlier_designs(tab) == ["Wren, 66 × 88 × 32 mm", "Wren, 66 × 88 × 32 mm"]
-}
-
-// A blank box of this width, exactly as the page wrote it before a design had paper.
-fn older_design(width: Int) -> Text {
-  [
-    `{"carton":{"style":"tuck","width":`,
-    "{width}000",
-    `,"height":88000,"depth":32000,"thickness":400,"allowance":1000},"run":{"prefix":"SN-",`,
-    `"first":1,"count":10},"scheme":{"ground":"#ffffff","ink":"#1a1a1a","accent":"#d92b3a",`,
-    `"second":"#c9ced6"},"stripes":[],"blocks":{"all":[{"id":1,"content":"serial","position":`,
-    `{"face":"bottom","spot":{"x":5000,"y":5000},"up":"top"},"size":3000,"font":"plain",`,
-    `"align":"center","tone":"ink"}]}}`,
-  ].join("")
-}
-
-fn expect_automatic(tab: BrowserTab, width: Str) {
-  expect becomes_true(1s, () => tab.value("Width") == width)
-  expect chosen(tab) == "automatic"
-  expect not tab.has_text(css("body"), "couldn't be read")
-  expect not tab.has_text(css("body"), "isn't a design")
-}
-
-test "an older design opens with Automatic, whether it was saved, kept or in a file" {
-  tab = open_still()
-  tab.store(:local, "design", older_design(101), is_heard: false)
-  tab.store(:local, "replaced-designs", "[{older_design(102)}]", is_heard: false)
-  tab.reload()
-  expect_automatic(tab, "101")
-
-  tab.type(css("#box-paper"), "a3")
-  choose(tab, "Earlier designs")
-  tab.click("Unnamed box, 102 × 88 × 32 mm")
-  expect_automatic(tab, "102")
-
-  tab.type(css("#box-paper"), "a3")
-  open_file(tab, older_design(103))
-  expect_automatic(tab, "103")
-  expect json.decode<Design>(older_design(66)) == samples.blank()
 }
