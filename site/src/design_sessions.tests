@@ -1,7 +1,7 @@
 // Draws sessions in two tabs, and checks the designs that are kept against a plain list.
 import json
 import random
-import test_tabs { css, wait }
+import test_tabs { wait }
 import ./art/design { Design }
 import ./art/samples
 import ./page_helpers { choose, design_on_screen, earlier_designs, enter, open_file, open_still }

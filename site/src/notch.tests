@@ -1,13 +1,9 @@
 // The thumb notch, from its switch to the files that the page downloads.
-import json
 import test_tabs { BrowserTab, becomes_true, css }
-import ./art/design { Design }
 import ./art/samples
 import ./files/pdf_reader { read_pdf }
-import ./files/print_shop { unzipped }
-import ./files/svg_reader { read_path, read_svg }
+import ./files/svg_reader { read_svg }
 import ./geometry/plane { mm, rect }
-import ./geometry/shape { Shape }
 import ./helpers { cut_into, expect_notch }
 import ./page_helpers {
   choose, design_on_screen, download, download_pdf, download_zip, drawn, enter, figures,

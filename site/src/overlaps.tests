@@ -3,7 +3,7 @@ import test_tabs { BrowserTab, css, role }
 import ./art/block { Block }
 import ./art/placing { Position, Spot, middle }
 import ./art/samples
-import ./page_helpers { choose, enter, look_at, on_stage, open_blank_box, open_still, open_with }
+import ./page_helpers { enter, look_at, on_stage, open_blank_box, open_with }
 
 with test_tabs
 

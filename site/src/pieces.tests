@@ -3,14 +3,14 @@ import test_tabs { BrowserTab, css, role }
 import ./art/design { Design }
 import ./box/panels { Face }
 import ./files/pdf_reader { page_titles, read_pdf }
-import ./files/print_shop { Printout, unzipped }
+import ./files/print_shop { Printout }
 import ./files/svg_reader { read_svg }
 import ./geometry/plane { mm, point }
 import ./geometry/solid { Cuboid, Direction, point3 }
 import ./glued_box { GluedBox }
 import ./helpers { around, color_at, covers, segments }
 import ./page_helpers {
-  design_on_screen, download, download_pdf, download_zip, enter, figures, open_on_a4, set_size,
+  design_on_screen, download_pdf, download_zip, enter, figures, open_on_a4, set_size,
 }
 
 with test_tabs

@@ -1,6 +1,6 @@
 import ../helpers { gadget_sizing }
-import ./samples
 import ./serials { Run }
+import ./samples
 
 fn empty_box() -> Design { Design { ..samples.blank(), sizing: gadget_sizing(:tuck) } }
 

@@ -1,15 +1,15 @@
-import ../art/samples
 import ../art/serials { Run }
 import ../box/carton { Carton, Sizing }
 import ../box/panels { Split, Style }
 import ../geometry/solid { point3 }
 import ../helpers { gadget, gadget_sizing }
-import ./paper { Paper, PaperChoice }
+import ./paper { Paper }
 import ./pdf_reader {
   between, layer_names, page_titles, pages, pdf_rounding, read_catalog, read_pdf,
 }
 import ./print_shop { Order, Painted, artwork, markings, sleeves, two_labels }
 import ./svg
+import ../art/samples
 
 test "each box has a page with the artwork, its own label and no other, and the markings" {
   design = sleeves(3)

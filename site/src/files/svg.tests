@@ -1,6 +1,6 @@
 import ../box/panels { Split }
 import ../geometry/solid { point3 }
-import ../helpers { gadget, gadget_sizing }
+import ../helpers { gadget_sizing }
 import ./print_shop { Order, artwork, markings, sleeves, two_labels }
 import ./svg_reader { read_svg }
 

@@ -1,6 +1,6 @@
 import test_tabs { BrowserTab, css, role }
 import ../page_helpers {
-  blocks_on, choose, ink_bounds, look_at, open_blank_box, open_in_chromium, open_still,
+  blocks_on, ink_bounds, look_at, open_blank_box, open_in_chromium, open_still,
 }
 
 with test_tabs

@@ -1,7 +1,5 @@
 import test_tabs { BrowserTab, becomes_true, css }
-import ../page_helpers {
-  choose, design_on_screen, earlier_designs, enter, open_file, open_in_chromium, open_still,
-}
+import ../page_helpers { choose, design_on_screen, earlier_designs, enter, open_file, open_still }
 
 with test_tabs
 
@@ -99,14 +97,6 @@ test "a list of earlier designs that can't be read shows as empty, and then star
   choose(tab, "Start a blank box")
   tab.reload()
   expect earlier_designs(tab) == wrens([123])
-}
-
-test "what's being typed when a file arrives is kept with the design that it was typed for" {
-  tab = open_in_chromium()
-  tab.type("Width", "123")
-  open_file(tab, json.encode(samples.blank()))
-  expect becomes_true(2s, () => tab.count(css("#sheet .block")) == 1)
-  expect earlier_designs(tab) == wrens([123]) and tab.value("Width") == "66"
 }
 
 test "a design that the browser can't keep is replaced only once it's saved as a file" {

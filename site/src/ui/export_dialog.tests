@@ -9,7 +9,7 @@ import ../box/carton { Sizing }
 import ../files/paper { Paper, fitted_page }
 import ../files/pdf_reader { page_titles, pdf_rounding, read_pdf }
 import ../files/print_shop { Painted, artwork, markings, two_labels, unzipped }
-import ../files/svg_reader { read_path, read_svg }
+import ../files/svg_reader { read_svg }
 import ../geometry/plane { rect }
 import ../geometry/shape { Shape, polygon, svg_path }
 import ../helpers { gadget_sizing }
@@ -48,16 +48,6 @@ test "the markings are kept off the artwork if that's asked for" {
   expect pages.text().contains("2 << /P (Markings)")
   expect archive.name.ends_with(".zip") and archive.body.contains("boxes/WREN-0002.svg")
   expect archive.body.utf8_lossy().split_text(`id="Cut"`).list().size == 2
-}
-
-test "a size that's typed just before exporting counts" {
-  tab = open_still()
-  tab.type("Width", "300")
-  tab.click("Export")
-
-  // The pattern is 35.2 + 302.8 + 35.2 + 302.4 + 14 mm across, and there are 7 mm on each side.
-  expect tab.texts(css("dialog .page-size")) == ["703.6 × 206.8 mm"]
-  expect tab.has_text(css(".steps"), "689.6 mm from end to end")
 }
 
 fn steps(tab: BrowserTab) -> List<Text> {

@@ -1,10 +1,10 @@
 import test_tabs { css }
 import ../art/design { Design }
-import ../art/samples
 import ../box/panels { Style }
 import ../files/print_shop { two_labels }
 import ../helpers { around, gadget_sizing }
 import ../page_helpers { look_at, open_with, shown_artwork }
+import ../art/samples
 
 with test_tabs
 

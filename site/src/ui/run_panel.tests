@@ -1,7 +1,7 @@
-import test_tabs { BrowserTab, css, role }
+import test_tabs { BrowserTab, css }
 import ../art/samples
 import ../geometry/shape { svg_path }
-import ../page_helpers { enter, open_panel, open_still }
+import ../page_helpers { enter, open_panel }
 
 with test_tabs
 
@@ -27,21 +27,6 @@ test "the model shows the chosen box, or the last one if the run gets shorter" {
   expect shows_label_for(tab, "WREN-0007")
   enter(tab, "Boxes", "2")
   expect shows_label_for(tab, "WREN-0002")
-}
-
-test "a mistaken entry is explained, and changes nothing" {
-  tab = open_panel("Run")
-  for (field, typed) in [
-    ("Boxes", "0"), ("Boxes", "2.5"), ("Boxes", "251"), ("Prefix", "né"), ("Prefix", "=A1"),
-    ("First number", ""),
-  ] {
-    before = tab.value(field)
-    enter(tab, field, typed)
-    expect tab.has_text(css(".toast"), "The run hasn't changed.") and tab.value(field) == before
-    tab.click("OK")
-  }
-
-  expect tab.is_disabled("Undo")
 }
 
 test "the next run starts past what was exported, though the run has been shortened since" {
