@@ -1,9 +1,11 @@
 // What several test files share.
 import colors { Color }
+import ./art/block { Block, BlockSize, Content }
 import ./art/drawing { Ink }
+import ./art/placing { Position, Spot }
 import ./box/carton { Carton, Sizing }
-import ./box/panels { Split, Style }
-import ./geometry/plane { Point, Rect, mm, point }
+import ./box/panels { Face, Split, Style }
+import ./geometry/plane { Point, Rect, Side, mm, point }
 import ./geometry/shape { Step }
 
 // Its tuck box is 63 × 93.5 × 33.5 mm from crease to crease.
@@ -14,6 +16,17 @@ pub fn notched_gadget() -> Carton { Carton { ..gadget(:tuck), has_notch: true } 
 
 pub fn gadget_sizing(style: Style) -> Sizing {
   Sizing { style, width: 60 * mm, height: 90 * mm, depth: 30 * mm, thickness: 500, allowance: mm }
+}
+
+// A block gets its real id when it's added to a design.
+pub fn block_on(
+  face: Face,
+  content: Content,
+  size: BlockSize,
+  spot: Spot = placing.middle,
+  up: Side = :top,
+) -> Block {
+  Block { id: 0, content, position: Position { face, spot, up }, size }
 }
 
 // The straight pieces of a shape, with each curve taken as the line between its ends.

@@ -1,8 +1,8 @@
 // A label grows when its number gains a digit, so it may cover a block on only some boxes of a run.
 import test_tabs { BrowserTab, css, role }
-import ./art/block { Block }
-import ./art/placing { Position, Spot, middle }
+import ./art/placing { Spot, middle }
 import ./art/samples
+import ./helpers { block_on }
 import ./page_helpers { enter, look_at, on_stage, open_blank_box, open_with }
 
 with test_tabs
@@ -65,14 +65,8 @@ test "that label is picked up where the model shows it, and not where the last b
 test "a label that's taller while it's short is reported" {
   var design = samples.blank()
   design.run.prefix = ""
-  position = Position { face: :front, spot: middle, up: :top }
-  _ = design.blocks.add(Block { id: 0, content: :serial, position, size: 8000 })
-  _ = design.blocks.add(Block {
-    id: 0,
-    content: :note("Not for resale"),
-    position: Position { ..position, spot: Spot { ..middle, y: 6700 } },
-    size: 3000,
-  })
-
+  lower = Spot { ..middle, y: 6700 }
+  _ = design.blocks.add(block_on(:front, :serial, 8000))
+  _ = design.blocks.add(block_on(:front, :note("Not for resale"), 3000, spot: lower))
   expect_overlap_before_10000(open_with(design), "Not for resale")
 }

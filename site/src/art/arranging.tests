@@ -1,6 +1,6 @@
-import ../helpers { gadget_sizing }
-import ./serials { Run }
+import ../helpers { block_on, gadget_sizing }
 import ./samples
+import ./serials { Run }
 
 fn empty_box() -> Design { Design { ..samples.blank(), sizing: gadget_sizing(:tuck) } }
 
@@ -19,8 +19,7 @@ test "new blocks make room for each other" {
 
 test "a free spot is free on every box, though the label changes when its number gains a digit" {
   var design = Design { ..samples.blank(), run: Run { prefix: "", first: 9999, count: 2 } }
-  position = Position { face: :front, spot: middle, up: :top }
-  label = Block { id: 0, content: :serial, position, size: 8 * mm }
+  label = block_on(:front, :serial, 8 * mm)
   note = Block { ..label, content: :note("Not for resale"), size: each(2..=6) * mm }
   _ = design.blocks.add(label)
   _ = design.blocks.add(in_free_spot(design, note))

@@ -1,11 +1,9 @@
-import ../helpers { sketch }
-import ./placing { middle }
+import ../helpers { block_on, sketch }
 import ./scheme { Preset }
 
 // A rough picture of a block as it's drawn, before it's turned for the sheet.
 fn picture(content: Content, columns: Int, rows: Int) -> Text {
-  position = Position { face: :front, spot: middle, up: :top }
-  block = Block { id: 0, content, position, size: 10 * mm, font: :bold, align: :left }
+  block = Block { ..block_on(:front, content, 10 * mm), font: :bold, align: :left }
   drawing = block.drawing(Preset.paper.scheme(), "", (30 * mm, 90 * mm))
   sketch(drawing.inks[0].shape, rect(0, 0, drawing.width, drawing.height), columns, rows)
 }
@@ -102,8 +100,7 @@ test "so are a symbol and a logo" {
 test "a logo from a design file that was edited by hand has a start for each outline" {
   (a, b, c) = (point(0, 0), point(6000, 0), point(0, 6000))
   logo: Logo = [:close, :curve(b, a), :line(b), :line(c), :close, :line(c), :curve(a, b)]
-  position = Position { face: :front, spot: middle, up: :top }
-  block = Block { id: 0, content: :logo(logo), position, size: logo_size }
+  block = block_on(:front, :logo(logo), logo_size)
   expect json.try_decode<Block>(json.encode(block)) == block
   expect block.drawing(Preset.paper.scheme(), "", (30 * mm, 90 * mm)).inks[0].shape
     == [:move(a), :line(b), :line(c), :close, :move(c), :curve(a, b)]

@@ -2,24 +2,18 @@ import random
 import ../box/carton { Sizing }
 import ../box/panels { Face }
 import ../files/paper { PaperChoice }
-import ../geometry/plane { mm }
-import ../helpers { gadget_sizing }
+import ../geometry/plane { Side, mm }
+import ../helpers { block_on, gadget_sizing }
 import ./block { Content }
 import ./drawing { bounds }
-import ./placing { Position, Spot, middle }
+import ./placing { Spot }
 import ./samples
 import ./serials { Run }
 import ./stripes { Stripe }
 
 fn box_with(content: Content, face: Face = :front) -> Design {
   var design = Design { ..samples.blank(), sizing: gadget_sizing(:tuck) }
-  _ = design.blocks.add(Block {
-    id: 0,
-    content,
-    position: Position { face, spot: middle, up: :top },
-    size: 5 * mm,
-  })
-
+  _ = design.blocks.add(block_on(face, content, 5 * mm))
   design
 }
 
@@ -116,9 +110,9 @@ fn crowded(seed: u32) -> Design {
   design.run = Run { prefix: ["", "SN-"][rng.below(2)], first, count: 4 }
   for content in [Content.serial, :name("A"), :serial, :name("B")] {
     spot = Spot { x: rng.below(11) * 1000, y: max(0, rng.below(9000) - 2000) }
-    position = Position { face: :front, spot, up: if rng.below(4) == 0 { :left } else { :top } }
+    up: Side = if rng.below(4) == 0 { :left } else { :top }
     size = (2 + rng.below(9)) * mm
-    _ = design.blocks.add(Block { id: 0, content, position, size })
+    _ = design.blocks.add(block_on(:front, content, size, spot: spot, up: up))
   }
 
   design

@@ -1,6 +1,6 @@
 import ../box/panels { Split }
 import ../geometry/plane { point, rect }
-import ../helpers { around, color_at, cut_into, gadget, gadget_sizing, notched_gadget }
+import ../helpers { around, block_on, color_at, cut_into, gadget, gadget_sizing, notched_gadget }
 import ../scanner { scan }
 import ./barcode
 import ./block { BlockSize, Content }
@@ -75,7 +75,7 @@ test "any run's label scans, at any size and anywhere on any box" (
   position: Position,
   size: BlockSize,
 ) {
-  block = Block { id: 0, content: :serial, position, size }
+  block = block_on(position.face, :serial, size, spot: position.spot, up: position.up)
   label = print_block(carton, samples.example().scheme, block, run.last_serial())
     else panic("a label is always printed")
   expect scan(label.inks, label.frame) == run.last_serial()
@@ -87,7 +87,7 @@ test "a label has the same size and place for any serial of the same length" (
   position: Position,
   size: BlockSize,
 ) {
-  block = Block { id: 0, content: :serial, position, size }
+  block = block_on(position.face, :serial, size, spot: position.spot, up: position.up)
   serial = run.last_serial()
   places = [serial, "Q".repeat(serial.size), "-".repeat(serial.size)].map(text => {
     label = print_block(carton, samples.example().scheme, block, text)
@@ -121,13 +121,7 @@ test "a sleeve leaves out what's on its open ends, but never its serial" {
   var design = Design { ..samples.blank(), sizing: gadget_sizing(:sleeve) }
   on_the_end = Position { face: :left, spot: middle, up: :top }
   design.blocks.update(Block { ..design.blocks.all[0], position: on_the_end })
-  _ = design.blocks.add(Block {
-    id: 0,
-    content: :name("Hidden"),
-    position: on_the_end,
-    size: 5 * mm,
-  })
-
+  _ = design.blocks.add(block_on(:left, :name("Hidden"), 5 * mm))
   expect design.shared_inks(1) == backdrop(design.carton(), 1, design.scheme, [])
   expect design.labels("1", 1).map(it => design.carton().area(:bottom).has(it.frame.area.center()))
     == [true]
@@ -154,8 +148,7 @@ test "a file's name has nothing in it that a file system would refuse" {
 test "the shared artwork has the background, the stripes and the blocks on top" {
   var design = Design { ..samples.blank(), sizing: gadget_sizing(:tuck) }
   design.stripes = [Stripe { course: :belt, position: 5000, width: 30 * mm, tone: :accent }]
-  position = Position { face: :front, spot: middle, up: :top }
-  _ = design.blocks.add(Block { id: 0, content: :name("I"), position, size: 10 * mm })
+  _ = design.blocks.add(block_on(:front, :name("I"), 10 * mm))
   (inks, colors) = (design.shared_inks(1), design.scheme)
   expect [46_750, 55 * mm, 70 * mm].map(y => color_at(inks, point(31_500, y)))
     == [some(colors.ink), some(colors.accent), some(colors.ground)]
@@ -172,18 +165,16 @@ test "a label spells out its serial under the bars" {
 
 test "long lines wrap to a narrow face, and keep their size" {
   words = "A line that is far too long for one side"
-  position = Position { face: :right, spot: middle, up: :top }
   for content in [Content.features(words), :note(words)] {
-    block = Block { id: 0, content, position, size: 4 * mm }
+    block = block_on(:right, content, 4 * mm)
     expect print_block(gadget(:tuck), samples.blank().scheme, block, "")?.scale == 10_000
   }
 }
 
 test "a second label is printed too, and both go over a block that's added after them" {
   var design = Design { ..samples.blank(), sizing: gadget_sizing(:tuck) }
-  on_the_back = Position { face: :back, spot: middle, up: :top }
-  _ = design.blocks.add(Block { id: 0, content: :serial, position: on_the_back, size: 3 * mm })
-  _ = design.blocks.add(Block { id: 0, content: :name("I"), position: on_the_back, size: 90 * mm })
+  _ = design.blocks.add(block_on(:back, :serial, 3 * mm))
+  _ = design.blocks.add(block_on(:back, :name("I"), 90 * mm))
   expect design.blocks_on(:back).map(block => block.title()) == ["I", "Serial label"]
 
   // A label is 15 mm high, and its top 2.1 mm are white.
@@ -201,13 +192,7 @@ fn printed_size(carton: Carton, block: Block) -> Int {
 
 test "a feature list that fits the lid at 7 mm is no smaller when it's set to 11" {
   content = Content.features("What it does\nWhy it's better\nWhat's in the box")
-  block = Block {
-    id: 0,
-    content,
-    position: Position { face: :top, spot: middle, up: :top },
-    size: 7 * mm,
-  }
-
+  block = block_on(:top, content, 7 * mm)
   expect printed_size(samples.blank().carton(), block) == 7 * mm
   expect printed_size(samples.blank().carton(), Block { ..block, size: 11 * mm }) >= 7 * mm
 }
@@ -272,9 +257,8 @@ test "however its lines are broken, text has each of its letters once" (
 test "text that's shrunk breaks the same way whatever size was asked for" {
   carton = Carton { ..gadget(:tuck), width: 22_979, depth: 31_573, thickness: 200, allowance: 0 }
   content = Content.note("gypsy ".repeat(7) + "a ".repeat(8))
-  position = Position { face: :bottom, spot: middle, up: :top }
   for size in [2700, 3000, 4003, 10_000] {
-    expect printed_size(carton, Block { id: 0, content, position, size, font: :mono })
+    expect printed_size(carton, Block { ..block_on(:bottom, content, size), font: :mono })
       is 2662..=2666
   }
 }
@@ -287,13 +271,9 @@ fn area_at_the_top(
   size: BlockSize,
   up: plane.Side = :top,
 ) -> Rect {
-  position = Position { face: :front, spot: Spot { x, y: 0 }, up }
-  print_block(
-    carton,
-    samples.blank().scheme,
-    Block { id: 0, content, position, size },
-    "SN-0001",
-  )?.frame.area else panic("it's on a face")
+  block = block_on(:front, content, size, spot: Spot { x, y: 0 }, up: up)
+  placed = print_block(carton, samples.blank().scheme, block, "SN-0001")
+  placed?.frame.area else panic("it's on a face")
 }
 
 test "a block that the notch would cut moves down, and one that's clear of it stays" {

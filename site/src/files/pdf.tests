@@ -1,3 +1,4 @@
+import ../art/samples
 import ../art/serials { Run }
 import ../box/carton { Carton, Sizing }
 import ../box/panels { Split, Style }
@@ -9,7 +10,6 @@ import ./pdf_reader {
 }
 import ./print_shop { Order, Painted, artwork, markings, sleeves, two_labels }
 import ./svg
-import ../art/samples
 
 test "each box has a page with the artwork, its own label and no other, and the markings" {
   design = sleeves(3)

@@ -1,8 +1,7 @@
 import crc
 import test_tabs { BrowserTab, css, role }
-import ../art/block { Block }
 import ../art/design { Design }
-import ../art/placing { Position, Spot }
+import ../art/placing { Spot }
 import ../art/samples
 import ../art/serials { Run }
 import ../box/carton { Sizing }
@@ -12,7 +11,7 @@ import ../files/print_shop { Painted, artwork, markings, two_labels, unzipped }
 import ../files/svg_reader { read_svg }
 import ../geometry/plane { rect }
 import ../geometry/shape { Shape, polygon, svg_path }
-import ../helpers { gadget_sizing }
+import ../helpers { block_on, gadget_sizing }
 import ../page_helpers {
   design_on_screen, drawn, enter, figures, open_on_a4, open_still, open_with, set_size,
   shown_artwork,
@@ -289,8 +288,7 @@ test "a box in one piece is downloaded just as it always was" {
 test "so is a box in pieces, with a block where a notch would be" {
   set_time_limit(120s)
   var design = Design { ..samples.example(), paper: :a4 }
-  position = Position { face: :front, spot: Spot { x: 5000, y: 0 }, up: :top }
-  _ = design.blocks.add(Block { id: 0, content: :note("Open here"), position, size: 4000 })
+  _ = design.blocks.add(block_on(:front, :note("Open here"), 4000, spot: Spot { x: 5000, y: 0 }))
   tab = open_with(design)
   for (style, width, height, depth) in [
     ("Tuck box", "120", "100", "35"),
@@ -313,9 +311,9 @@ test "so is a saved logo, and a run whose labels grow beside a notch" {
   (design.sizing.width, design.sizing.has_notch, design.run.first) = (112_000, true, 9995)
   ring = polygon(rect(0, 0, 3000, 2000).corners())
     + polygon(rect(500, 500, 900, 700).corners().reversed())
-  position = Position { face: :front, spot: Spot { x: 0, y: 0 }, up: :top }
-  _ = design.blocks.add(Block { id: 0, content: :logo(ring), position, size: 30_000 })
-  _ = design.blocks.add(Block { id: 0, content: :serial, position, size: 3000 })
+  top_left = Spot { x: 0, y: 0 }
+  _ = design.blocks.add(block_on(:front, :logo(ring), 30_000, spot: top_left))
+  _ = design.blocks.add(block_on(:front, :serial, 3000, spot: top_left))
   tab = open_with(design)
   for control in ["Export", "PDF", "SVG files"] { tab.click(control) }
   expect tab.downloads().map(file => crc.crc32(0, file.body)) == [3317582774, 1675966000]

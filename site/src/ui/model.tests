@@ -1,10 +1,10 @@
 import test_tabs { css }
 import ../art/design { Design }
+import ../art/samples
 import ../box/panels { Style }
 import ../files/print_shop { two_labels }
-import ../helpers { around, gadget_sizing }
+import ../helpers { around, block_on, gadget_sizing }
 import ../page_helpers { look_at, open_with, shown_artwork }
-import ../art/samples
 
 with test_tabs
 
@@ -34,8 +34,7 @@ test "the browser draws every face the right way up, and not mirrored" {
     var design = Design { ..samples.blank(), sizing: gadget_sizing(style) }
     for face in style.faces() {
       for (name, x, y) in [("A", 0, 0), ("B", whole, 0), ("C", 0, whole)] {
-        position = Position { face, spot: Spot { x, y }, up: :top }
-        _ = design.blocks.add(Block { id: 0, content: :name(name), position, size: 3 * mm })
+        _ = design.blocks.add(block_on(face, :name(name), 3 * mm, spot: Spot { x, y }))
       }
     }
 

@@ -1,9 +1,9 @@
 import test_tabs { BrowserTab, becomes_true, css, role }
 import ../art/design { Design }
+import ../art/samples
 import ../page_helpers {
   choose, design_on_screen, earlier_designs, open_file, open_on_a4, open_still,
 }
-import ../art/samples
 
 with test_tabs
 
