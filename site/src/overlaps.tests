@@ -50,7 +50,7 @@ test "a label that's beside the notch only while it's short is reported" {
   expect_overlap_before_10000(open_with_label_by_notch(), "Wren")
 }
 
-test "that label is picked up where the model shows it, and not where the last box has it" {
+test "a label beside the notch is picked up where the model shows it, and not where the last box has it" {
   set_time_limit(120s)
   tab = open_with_label_by_notch()
   tab.click(role(:tab, "Run"))

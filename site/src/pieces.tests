@@ -15,7 +15,9 @@ import ./page_helpers {
 
 with test_tabs
 
-fn listed(tab: BrowserTab, paper: Str) -> Text { tab.texts(css("#box-paper [value={paper}]"))[0] }
+fn paper_option(tab: BrowserTab, paper: Str) -> Text {
+  tab.texts(css("#box-paper [value={paper}]"))[0]
+}
 
 fn is_a4(printout: Printout) -> Bool {
   [printout.width, printout.height].sorted() == [210 * mm, 297 * mm]
@@ -38,7 +40,7 @@ fn glued(design: Design, printed: [Printout]) -> GluedBox {
 
 test "a box is one piece until it's a hair too high for the paper" {
   tab = open_on_a4("66", "91.2", "32")
-  expect listed(tab, "a4") == "A4 (1 piece)" and figures(tab)[2..] == ["221.6 × 196 mm"]
+  expect paper_option(tab, "a4") == "A4 (1 piece)" and figures(tab)[2..] == ["221.6 × 196 mm"]
   whole = download_pdf(tab)
   expect page_titles(whole)[..2] == ["WREN-0001", "WREN-0002"]
 
@@ -46,13 +48,15 @@ test "a box is one piece until it's a hair too high for the paper" {
   ink = read_pdf(whole)[0].painted.flat_map(it => it.shape.filter_map(step => step.end()))
   expect around(ink).height() == 200 * mm
   enter(tab, "Height", "91.21")
-  expect [listed(tab, "a4"), listed(tab, "letter")] == ["A4 (2 pieces)", "US Letter (1 piece)"]
+  expect [paper_option(tab, "a4"), paper_option(tab, "letter")]
+    == ["A4 (2 pieces)", "US Letter (1 piece)"]
 }
 
 test "a box in two pieces has two pages, each with its own faces" {
   tab = open_on_a4("120", "80", "35")
   expect figures(tab)[..2] == ["122 × 82 × 37 mm", "123.6 × 83.6 × 38.6 mm"]
-  expect listed(tab, "a4") == "A4 (2 pieces)" and tab.has_text(css(".sheets"), "needs 20 sheets")
+  expect paper_option(tab, "a4") == "A4 (2 pieces)"
+    and tab.has_text(css(".sheets"), "needs 20 sheets")
   (pdf, design) = (download_pdf(tab), design_on_screen(tab))
   printed = read_pdf(pdf)
   expect printed.size == 20 and printed.all(is_a4)
@@ -71,7 +75,7 @@ test "a box in two pieces has two pages, each with its own faces" {
   expect figures(tab)[..2] == ["122 × 82 × 37 mm", "123.2 × 83.6 × 38.6 mm"]
 }
 
-test "its zip has files for each piece, and each serial is listed and recorded once" {
+test "the zip of a box in two has files for each piece, and each serial is listed and recorded once" {
   tab = open_on_a4("120", "80", "35")
   files = download_zip(tab)
   expect files.size == 27 and files.keys().count(name => name.starts_with("boxes/")) == 20
@@ -142,14 +146,14 @@ test "four pages glue into a box whose text is the right way up, and whose strip
 test "a sleeve in pieces grows in depth, and keeps its room" {
   tab = open_on_a4("150", "100", "60")
   tab.click("Sleeve")
-  expect listed(tab, "a4") == "A4 (2 pieces)"
+  expect paper_option(tab, "a4") == "A4 (2 pieces)"
   expect figures(tab)[..2] == ["152 × 102 × 62 mm", "152 × 102.8 × 63.6 mm"]
   tab.type(css("#box-paper"), "automatic")
   expect figures(tab)[..2] == ["152 × 102 × 62 mm", "152 × 102.8 × 63.2 mm"]
 
   tab.type(css("#box-paper"), "a4")
   set_size(tab, "150", "200", "100")
-  expect listed(tab, "a4") == "A4 (4 pieces)" and figures(tab)[0] == "152 × 202 × 102 mm"
+  expect paper_option(tab, "a4") == "A4 (4 pieces)" and figures(tab)[0] == "152 × 202 × 102 mm"
 
   // A sleeve lies on its side on the sheet.
   expect glued(design_on_screen(tab), read_pdf(download_pdf(tab))).measure().1
@@ -165,7 +169,7 @@ fn touches(a: Cuboid, b: Cuboid) -> Bool {
 test "in the flattest box, the tabs keep clear of each other, of the tuck flaps and of ink" {
   tab = open_on_a4("240", "155", "10")
   enter(tab, "Allowance", "0")
-  expect listed(tab, "a4") == "A4 (4 pieces)" and figures(tab)[0] == "240 × 155 × 10 mm"
+  expect paper_option(tab, "a4") == "A4 (4 pieces)" and figures(tab)[0] == "240 × 155 × 10 mm"
   (printed, design) = (read_pdf(download_pdf(tab)), design_on_screen(tab))
   box = glued(design, printed)
   expect box.measure().1 == point3(240 * mm, 155 * mm, 10 * mm)
@@ -189,7 +193,7 @@ test "in the flattest box, the tabs keep clear of each other, of the tuck flaps 
 
 test "paper that's too small stays chosen, and the box gets a page that's just large enough" {
   tab = open_on_a4("200", "140", "50")
-  expect tab.value(css("#box-paper")) == "a4" and listed(tab, "a4") == "A4 (too small)"
+  expect tab.value(css("#box-paper")) == "a4" and paper_option(tab, "a4") == "A4 (too small)"
   expect warns(tab, "A4 is too small") == (true, true)
   expect warns(tab, ". Tabloid, A3 or A2 would do.") == (true, true)
   expect read_pdf(download_pdf(tab)).map(it => (it.width, it.height)) == [(539_600, 294_800); 10]

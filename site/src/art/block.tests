@@ -26,7 +26,7 @@ test "a name is upright, and runs from left to right and from the top down" {
     """
 }
 
-test "so is small print, which wraps" {
+test "small print is upright, and wraps" {
   expect picture(:note("LF EE TL"), 48, 14) == """
     .###........########.........########...########
     .###........###..............###........###.....
@@ -45,7 +45,7 @@ test "so is small print, which wraps" {
     """
 }
 
-test "so is a feature list, whose lines hang beside their bullets" {
+test "a feature list is upright, and its lines hang beside their bullets" {
   expect picture(:features("LF EE\nT"), 44, 24) == """
     .....................###.........##########.
     .####................###.........####.......
@@ -74,7 +74,7 @@ test "so is a feature list, whose lines hang beside their bullets" {
     """
 }
 
-test "so are a symbol and a logo" {
+test "a symbol and a logo are upright, and aren't mirrored" {
   expect picture(:symbol(:this_way_up), 21, 10) == """
     ....##.........##....
     ...####.......####...

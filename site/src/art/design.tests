@@ -220,7 +220,11 @@ test "asking for larger type never prints it smaller" (
   }
 }
 
-test "nor does it beside a notch" (style: Block, fillers: Fillers, other_size: BlockSize) {
+test "asking for larger type never prints it smaller on a front that has a notch" (
+  style: Block,
+  fillers: Fillers,
+  other_size: BlockSize,
+) {
   set_time_limit(120s)
   position = Position { ..style.position, face: :front }
   expect_no_smaller(notched_gadget(), Block { ..style, position }, fillers, other_size)

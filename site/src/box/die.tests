@@ -1,5 +1,5 @@
-import ../geometry/solid { point3 }
 import ../geometry/shape { svg_path }
+import ../geometry/solid { point3 }
 import ../glued_box { GluedBox, Lines }
 import ../helpers { covers, cut_into, expect_notch, flattened, gadget, notched_gadget, segments }
 
@@ -12,7 +12,7 @@ test "a sleeve's markings are where a ruler says they should be" {
   expect svg_path(marking(sleeve, 1, :glue)) == "M127 5.5L137 5.5L137 56.5L127 56.5Z"
 }
 
-test "so are a tuck box's creases and its glue" {
+test "a tuck box's creases and its glue are where a ruler says they should be" {
   tuck = gadget(:tuck)
   expect svg_path(marking(tuck, 1, :crease))
     == [
@@ -59,7 +59,9 @@ test "the box that's folded and glued from the lines alone clears the product by
   expect upright == [carton.outside(), carton.inside()]
 }
 
-test "that box has each panel where the proofs put it" (carton: Carton) {
+test "the box that's folded and glued from the lines has each panel where the proofs put it" (
+  carton: Carton,
+) {
   (box, front) = (folded(carton), carton.slab(:front))
   for panel in carton.panels() {
     for corner in carton.area(panel).corners() {
@@ -158,7 +160,7 @@ test "on the box that's folded from its lines, the tuck flap is behind the whole
   expect_flap_behind_notch(Carton { ..carton, style: :tuck, has_notch: true })
 }
 
-test "it's so on the narrowest and the lowest boxes too, in the thinnest and the thickest card" {
+test "the tuck flap is behind the notch of the narrowest and the lowest boxes, in thin and thick card" {
   (width, height) = (each(10 * mm, 60 * mm), each(10 * mm, 60 * mm))
   (thickness, split) = (each(200, 3 * mm), each(panels.Split.one, :two, :four))
   expect_flap_behind_notch(Carton {

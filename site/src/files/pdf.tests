@@ -54,7 +54,7 @@ test "a printer puts every shape of any design where the flat pattern has it" (
   expect_true_pages(order.design(), marks_each_page)
 }
 
-test "and it does so for every piece of every box" (
+test "a printer puts every shape of a box in pieces where the flat pattern has it" (
   order: Order,
   split: Split,
   marks_each_page: Bool,

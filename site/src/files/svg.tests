@@ -61,7 +61,7 @@ test "the files have every shape of any design where the flat pattern has it" (
   expect_true_files(order.design(), marks_each_box)
 }
 
-test "and they do so for every piece of every box" (
+test "the files have every shape of a box in pieces where the flat pattern has it" (
   order: Order,
   split: Split,
   marks_each_box: Bool,

@@ -285,7 +285,7 @@ test "a box in one piece is downloaded just as it always was" {
 }
 
 // The sums are those of the files that the page wrote before there was a thumb notch.
-test "so is a box in pieces, with a block where a notch would be" {
+test "a box in pieces, with a block where a notch would be, is downloaded just as it always was" {
   set_time_limit(120s)
   var design = Design { ..samples.example(), paper: :a4 }
   _ = design.blocks.add(block_on(:front, :note("Open here"), 4000, spot: Spot { x: 5000, y: 0 }))
@@ -306,7 +306,7 @@ test "so is a box in pieces, with a block where a notch would be" {
 }
 
 // The sums are those of the files that the page wrote before it traced a logo part by part.
-test "so is a saved logo, and a run whose labels grow beside a notch" {
+test "a saved logo, and labels that grow beside a notch, are downloaded just as they always were" {
   var design = samples.blank()
   (design.sizing.width, design.sizing.has_notch, design.run.first) = (112_000, true, 9995)
   ring = polygon(rect(0, 0, 3000, 2000).corners())

@@ -63,7 +63,9 @@ test "a gray name beside a black disc is printed from a white background" {
   expect_disc_and_name(each(gray_on_white, gray_on_white_jpeg))
 }
 
-test "so it is from a clear one" { expect_disc_and_name(gray_on_clear) }
+test "a gray name beside a black disc is printed from a clear background" {
+  expect_disc_and_name(gray_on_clear)
+}
 
 // These have the same disc and name, both in #e0e0e0, or in #f0f0f0 where they're too faint.
 const faint: [u8] = embed "pictures/faint-on-white.png"
