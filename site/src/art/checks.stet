@@ -1,6 +1,6 @@
 // Looks for things that would print, but would disappoint. None of them stops an export.
 import palette
-import ../files/paper { Paper, papers_for }
+import ../box/paper { Paper, papers_for }
 import ../geometry/plane { Rect }
 import ./block { Block, bar_width }
 import ./design { Design, print_block }

@@ -1,7 +1,7 @@
 import random
 import ../box/carton { Sizing }
 import ../box/panels { Face }
-import ../files/paper { PaperChoice }
+import ../box/paper { PaperChoice }
 import ../geometry/plane { Side, mm }
 import ../helpers { block_on, gadget_sizing }
 import ./block { Content }

@@ -1,7 +1,7 @@
 import ../box/panels { Face }
 import ../geometry/plane { rect }
 import ../helpers { color_at, covers, gadget }
-import ./design { backdrop }
+import ./backdrop { backdrop }
 import ./placing { Frame, Spot, face_frame }
 import ./scheme { Preset }
 

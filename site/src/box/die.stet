@@ -11,6 +11,9 @@ pub table Marking | label: Str | color: Literal {
   glue            | "Glue"     | "#00a651"
 }
 
+// Color goes on this far past the cut, so that a cut that's slightly off shows no white.
+pub const bleed = 2 * mm
+
 pub fn marking(carton: Carton, piece: Int, kind: Marking) -> Shape {
   require 1 <= piece <= carton.split.count
 

@@ -2,9 +2,9 @@ import ../art/samples
 import ../art/serials { Run }
 import ../box/carton { Carton, Sizing }
 import ../box/panels { Split, Style }
+import ../box/paper { Paper }
 import ../geometry/solid { point3 }
 import ../helpers { gadget, gadget_sizing }
-import ./paper { Paper }
 import ./pdf_reader {
   between, layer_names, page_titles, pages, pdf_rounding, read_catalog, read_pdf,
 }

@@ -1,7 +1,8 @@
 // What a print shop finds in an exported file, and what it should find there.
 import colors { Color, rgb }
+import ../art/backdrop { backdrop }
 import ../art/block { Block }
-import ../art/design { Design, Sheet, backdrop, print_block }
+import ../art/design { Design, Sheet, print_block }
 import ../art/drawing { Ink }
 import ../art/font { Font }
 import ../art/samples
@@ -10,13 +11,13 @@ import ../art/stripes { Stripe }
 import ../box/carton { Carton, Sizing }
 import ../box/die { Marking }
 import ../box/panels { Split }
+import ../box/paper { PaperChoice }
 import ../geometry/plane { Point, Rect, mm, point }
 import ../geometry/shape { Shape, Step }
 import ../geometry/solid { Point3 }
 import ../glued_box { GluedBox, Lines }
 import ../helpers { around, covers, gadget_sizing }
 import ../scanner { scan }
-import ./paper { PaperChoice }
 
 // A marking is a line, and has no `fill`.
 pub data Painted { layer: Text, fill: Color?, shape: Shape }

@@ -5,7 +5,7 @@ import ../art/placing { Spot }
 import ../art/samples
 import ../art/serials { Run }
 import ../box/carton { Sizing }
-import ../files/paper { Paper, fitted_page }
+import ../box/paper { Paper, fitted_page }
 import ../files/pdf_reader { page_titles, pdf_rounding, read_pdf }
 import ../files/print_shop { Painted, artwork, markings, two_labels, unzipped }
 import ../files/svg_reader { read_svg }

@@ -1,6 +1,6 @@
 // The box in 3D. Each panel is a flat SVG of its part of the sheet, which CSS puts in place.
+import ../art/backdrop { coat }
 import ../art/block { Block }
-import ../art/design { coat }
 import ../art/placing { Position, Spot, face_frame, middle, round_the_notch, safe_area, whole }
 import ../box/die
 import ../box/panels { Face, Panel }

@@ -1,6 +1,6 @@
 // The choice of paper, which is in both Box and Export.
 import ../box/carton { Sizing }
-import ../files/paper { PaperChoice }
+import ../box/paper { PaperChoice }
 import ../geometry/plane { in_mm }
 import ../studio
 

@@ -1,6 +1,6 @@
 // The flat cutting pattern, as it will be exported.
 import extra/zoomable { Zoomable }
-import ../art/design { backdrop }
+import ../art/backdrop { backdrop }
 import ../box/carton { Carton }
 import ../box/die { Marking }
 import ../dragging

@@ -1,10 +1,10 @@
 // The sheet that each piece is printed on, and how many pieces that takes. Nothing is scaled to
 // fit.
 import json { Json }
-import ../art/design { bleed }
 import ../box/carton { Carton, Sizing }
 import ../box/panels { Panel, Split }
 import ../geometry/plane { Rect, mm, rect }
+import ./die { bleed }
 
 // From the smallest to the largest.
 pub table Paper | label: Str  | short: Int | long: Int {
