@@ -4,7 +4,7 @@ import widgets/toasts
 import ./art/arranging { block_at, frame_of, new_block, snapped }
 import ./art/block { Block, Content }
 import ./art/design { Design }
-import ./art/placing { Position, face_frame }
+import ./art/position { Position, face_frame }
 import ./box/panels { Face }
 import ./editor
 import ./geometry/plane { Point, point }

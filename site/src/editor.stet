@@ -2,7 +2,7 @@
 import browser
 import ./art/arranging { in_free_spot, new_block, nudged }
 import ./art/block { Block, Content }
-import ./art/placing { middle }
+import ./art/position { middle }
 import ./box/panels { Face }
 import ./geometry/plane { Side }
 import ./studio

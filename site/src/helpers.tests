@@ -2,7 +2,7 @@
 import colors { Color }
 import ./art/block { Block, BlockSize, Content }
 import ./art/drawing { Ink }
-import ./art/placing { Position, Spot }
+import ./art/position { Spot, Position }
 import ./box/carton { Carton, Sizing }
 import ./box/panels { Face, Split, Style }
 import ./geometry/plane { Point, Rect, Side, mm, point }
@@ -23,7 +23,7 @@ pub fn block_on(
   face: Face,
   content: Content,
   size: BlockSize,
-  spot: Spot = placing.middle,
+  spot: Spot = position.middle,
   up: Side = :top,
 ) -> Block {
   Block { id: 0, content, position: Position { face, spot, up }, size }

@@ -2,7 +2,7 @@
 // art/barcode.stet, and has to stay that way, or one slip would change both.
 import colors { Color, rgb }
 import ./art/drawing { Ink }
-import ./art/placing { Frame }
+import ./art/position { Frame }
 import ./geometry/plane { point }
 import ./helpers { color_at, segments }
 

@@ -3,8 +3,9 @@ import ../box/carton { Carton }
 import ../box/panels { Face }
 import ../geometry/plane { Point, Side, mm, point }
 import ./block { Block, Content }
-import ./design { Design, print_block }
-import ./placing { Frame, Position, Spot, face_frame, middle, whole }
+import ./design { Design }
+import ./placing { print_block }
+import ./position { whole, Spot, middle, Position, Frame, face_frame }
 
 // A block this near the pointer is taken hold of, so that even a thin one is easy to catch.
 pub const grip_margin = 1500

@@ -6,7 +6,7 @@ import ../geometry/shape { Step, polygon, resized, well_begun }
 import ./barcode
 import ./drawing { Drawing, Ink }
 import ./font { Font }
-import ./placing { Position }
+import ./position { Position }
 import ./scheme { Scheme, Tone, black, white }
 import ./symbols { Symbol }
 import ./tracing { Logo, logo_size }

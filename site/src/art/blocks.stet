@@ -1,7 +1,7 @@
 // All of a design's blocks, from the lowest to the topmost.
 import json { Json }
 import ./block { Block }
-import ./placing { Position, middle }
+import ./position { middle, Position }
 
 pub type Blocks { pub readonly all: List<Block> }
   // Without a serial label, the boxes of a run couldn't be told apart.

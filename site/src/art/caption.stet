@@ -3,7 +3,7 @@ import ../box/carton { Carton }
 import ../geometry/plane { Rect, point, rect }
 import ./drawing { Drawing, Ink }
 import ./font { Font }
-import ./placing { Frame }
+import ./position { Frame }
 import ./scheme { black }
 
 const type_size = 3500

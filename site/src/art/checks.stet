@@ -3,9 +3,9 @@ import palette
 import ../box/paper { Paper, papers_for }
 import ../geometry/plane { Rect }
 import ./block { Block, bar_width }
-import ./design { Design, print_block }
+import ./design { Design }
 import ./drawing { scaled }
-import ./placing { Placed }
+import ./placing { Placed, print_block }
 import ./scheme { Tone }
 
 const smallest_legible_type = 1750  // That's about 5 points.

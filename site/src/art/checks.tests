@@ -6,7 +6,7 @@ import ../geometry/plane { Side, mm }
 import ../helpers { block_on, gadget_sizing }
 import ./block { Content }
 import ./drawing { bounds }
-import ./placing { Spot }
+import ./position { Spot }
 import ./samples
 import ./serials { Run }
 import ./stripes { Stripe }

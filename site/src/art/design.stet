@@ -1,7 +1,6 @@
 // Everything that someone decides about their box, and the artwork that follows from it.
 import json { Json }
 import ../box/carton { Carton, Sizing }
-import ../box/die
 import ../box/panels { Face, Panel }
 import ../box/paper { PaperChoice, caption_strip }
 import ../geometry/plane { Rect, mm }
@@ -10,7 +9,8 @@ import ./block { Block }
 import ./blocks { Blocks }
 import ./caption
 import ./drawing { Ink }
-import ./placing { Placed, Position, Zone, is_placed_at, place, room, round_the_notch }
+import ./placing { Placed, Zone, is_placed_at, place, print_block, room, round_the_notch }
+import ./position { Position }
 import ./scheme { Scheme }
 import ./serials { Run }
 import ./stripes { Stripe }
@@ -54,55 +54,6 @@ pub fn Design.sheets(self) -> List<Sheet> {
     serial: serials[i / count],
     piece: i % count + 1,
   })
-}
-
-// A block as it's printed on the box that has this serial, or none if it's left out.
-pub fn print_block(carton: Carton, colors: Scheme, block: Block, serial: Str) -> Placed? {
-  claim (result is none) == (block.position_on(carton.style) is none)
-  claim if result is some(placed) and block.position_on(carton.style) is some(position) {
-    is_placed_at(carton, position, placed) and any zone: Zone {
-      placed == place(
-        carton,
-        position,
-        block.drawing(colors, serial, room(carton, position, zone)),
-        zone: zone,
-      )
-    }
-  }
-
-  claim if result is some(placed) and round_the_notch(carton, block.position.face) is some(notch) {
-    not placed.frame.area.overlaps(notch)
-  }
-
-  // Only a block that's in a notch's way gives up any of its face.
-  claim if block.position_on(carton.style) is some(position) {
-    usual =
-      place(carton, position, block.drawing(colors, serial, room(carton, position, :anywhere)))
-    result == usual or round_the_notch(carton, position.face)?.overlaps(usual.frame.area) == true
-  }
-
-  position = try block.position_on(carton.style)
-  usual = print_in(carton, colors, block, serial, position, :anywhere)
-  notch = round_the_notch(carton, position.face) else return usual
-  if not usual.frame.area.overlaps(notch) { return usual }
-
-  // A block that's in the notch's way moves down, unless it would be larger beside it.
-  below = print_in(carton, colors, block, serial, position, :below_notch)
-  beside = print_in(carton, colors, block, serial, position, :beside_notch)
-  if beside.scale > below.scale { beside } else { below }
-}
-
-fn print_in(
-  carton: Carton,
-  colors: Scheme,
-  block: Block,
-  serial: Str,
-  position: Position,
-  zone: Zone,
-) -> Placed {
-  require carton.style.has(position.face.panel())
-
-  place(carton, position, block.drawing(colors, serial, room(carton, position, zone)), zone: zone)
 }
 
 // The ink that one block puts on the box that has this serial.

@@ -1,10 +1,10 @@
-import ../geometry/plane { point, rect }
-import ../helpers { around, block_on, color_at, cut_into, gadget, gadget_sizing, notched_gadget }
+import ../geometry/plane { point }
+import ../helpers { block_on, color_at, gadget_sizing }
 import ../scanner { scan }
 import ./barcode
-import ./block { BlockSize, Content }
+import ./block { BlockSize }
 import ./font { Font }
-import ./placing { Share, Spot, middle }
+import ./position { middle }
 import ./samples
 import ./scheme { black, white }
 
@@ -83,13 +83,6 @@ test "a sleeve leaves out what's on its open ends, but never its serial" {
     == [true]
 }
 
-test "any block can be printed on any box" (carton: Carton, block: Block) {
-  placed = print_block(carton, samples.blank().scheme, block, "SN-0001") else return
-  for panel in carton.panels() {
-    if panel.face() is none { expect not placed.frame.area.overlaps(carton.area(panel)) }
-  }
-}
-
 test "a design reads back from its file" {
   expect json.try_decode<Design>(json.encode(samples.example())) == samples.example()
 }
@@ -119,14 +112,6 @@ test "a label spells out its serial under the bars" {
   expect marks[marks.size - spelled.size..] == spelled
 }
 
-test "long lines wrap to a narrow face, and keep their size" {
-  words = "A line that is far too long for one side"
-  for content in [Content.features(words), :note(words)] {
-    block = block_on(:right, content, 4 * mm)
-    expect print_block(gadget(:tuck), samples.blank().scheme, block, "")?.scale == 10_000
-  }
-}
-
 test "a second label is printed too, and both go over a block that's added after them" {
   var design = Design { ..samples.blank(), sizing: gadget_sizing(:tuck) }
   _ = design.blocks.add(block_on(:back, :serial, 3 * mm))
@@ -138,144 +123,4 @@ test "a second label is printed too, and both go over a block that's added after
   expect inks[inks.size - 4..].map(ink => ink.color) == [white, black, white, black]
   expect [38 * mm, 40 * mm].map(y => color_at(inks, point(127_750, y)))
     == [some(design.scheme.ink), some(white)]
-}
-
-// The size of type that a block ends up with, once it has been fitted to its face.
-fn printed_size(carton: Carton, block: Block) -> Int {
-  placed = print_block(carton, samples.blank().scheme, block, "") else panic("it's on a face")
-  block.size * placed.scale / 10_000
-}
-
-test "a feature list that fits the lid at 7 mm is no smaller when it's set to 11" {
-  content = Content.features("What it does\nWhy it's better\nWhat's in the box")
-  block = block_on(:top, content, 7 * mm)
-  expect printed_size(samples.blank().carton(), block) == 7 * mm
-  expect printed_size(samples.blank().carton(), Block { ..block, size: 11 * mm }) >= 7 * mm
-}
-
-table Filler | text: Str {
-  short      | "a "
-  tall       | "Wi-Fi "
-  low        | "gypsy "
-  flat       | "warm "
-  long       | "rechargeable "
-  line_break | "\n"
-}
-
-type Fillers = List<Filler> where it.size <= 30
-
-test "asking for larger type never prints it smaller" (
-  carton: Carton,
-  style: Block,
-  fillers: Fillers,
-  other_size: BlockSize,
-) {
-  set_time_limit(120s)
-  if carton.style.has(style.position.face.panel()) {
-    expect_no_smaller(carton, style, fillers, other_size)
-  }
-}
-
-test "asking for larger type never prints it smaller on a front that has a notch" (
-  style: Block,
-  fillers: Fillers,
-  other_size: BlockSize,
-) {
-  set_time_limit(120s)
-  position = Position { ..style.position, face: :front }
-  expect_no_smaller(notched_gadget(), Block { ..style, position }, fillers, other_size)
-}
-
-fn expect_no_smaller(carton: Carton, style: Block, fillers: Fillers, other_size: BlockSize) {
-  words = fillers.map(filler => filler.text).join("")
-  for content in [Content.name(words), :features(words), :note(words)] {
-    [smaller, larger] = [style.size, other_size].sorted()
-        .map(size => printed_size(carton, Block { ..style, content, size }))
-      else panic("there are two")
-
-    // A scale goes in steps of up to 12 µm of type, and each point of a letter is rounded.
-    expect larger >= smaller - 12 - smaller / 200
-  }
-}
-
-test "however its lines are broken, text has each of its letters once" (
-  carton: Carton,
-  style: Block,
-  fillers: Fillers,
-) {
-  set_time_limit(120s)
-  words = fillers.map(filler => filler.text).join("")
-  bullets = "•".repeat(words.lines().count(line => not line.is_blank()))
-  cases: List<(Content, Text)> = [(:note(words), words), (:features(words), words + bullets)]
-  for (content, letters) in cases {
-    placed = print_block(carton, samples.blank().scheme, Block { ..style, content }, "") else return
-    expect placed.inks[0].shape.size == style.font.write(letters, mm, point(0, 0)).size
-  }
-}
-
-// "gypsy gypsy" and "gypsy a a a" are equally wide, and rounding mustn't tell them apart.
-test "text that's shrunk breaks the same way whatever size was asked for" {
-  carton = Carton { ..gadget(:tuck), width: 22_979, depth: 31_573, thickness: 200, allowance: 0 }
-  content = Content.note("gypsy ".repeat(7) + "a ".repeat(8))
-  for size in [2700, 3000, 4003, 10_000] {
-    expect printed_size(carton, Block { ..block_on(:bottom, content, size), font: :mono })
-      is 2662..=2666
-  }
-}
-
-// Where a block that's at the very top of the front is printed.
-fn area_at_the_top(
-  carton: Carton,
-  x: Share,
-  content: Content,
-  size: BlockSize,
-  up: plane.Side = :top,
-) -> Rect {
-  block = block_on(:front, content, size, spot: Spot { x, y: 0 }, up: up)
-  placed = print_block(carton, samples.blank().scheme, block, "SN-0001")
-  placed?.frame.area else panic("it's on a face")
-}
-
-test "a block that the notch would cut moves down, and one that's clear of it stays" {
-  // This label is 26.4 × 10 mm.
-  expect area_at_the_top(gadget(:tuck), 5000, :serial, 2 * mm)
-    == rect(18_300, 3 * mm, 26_400, 10 * mm)
-  expect area_at_the_top(notched_gadget(), 5000, :serial, 2 * mm)
-    == rect(18_300, 13 * mm, 26_400, 10 * mm)
-
-  // On its side it's five times its size across, and there are 15.5 mm on each side of the notch.
-  expect [3100, 3110].map(
-    size => area_at_the_top(notched_gadget(), 0, :serial, size, up: :left).top
-  ) == [3 * mm, 13 * mm]
-}
-
-test "a block that's too high to fit below the notch is shrunk, or stays beside it if that's where it was put" {
-  // On its side, this name is as long as the front has room for.
-  name = Content.name("Air quality monitor")
-  [centered, left, right] = [5000, 2900, 7100].map(
-    x => area_at_the_top(notched_gadget(), x, name, 12 * mm, up: :left)
-  ) else panic("there are three")
-  expect centered.top == 13 * mm and (centered.center().x - 31_500).abs() <= 1
-  expect 90_480 < centered.bottom <= 90_500
-  expect (left.top, left.right, right.top, right.left) == (3 * mm, 18_500, 3 * mm, 44_500)
-  expect 90_480 < left.bottom <= 90_500
-}
-
-test "no block comes near the cut of a notch, and a label there still scans" (
-  drawn: Carton,
-  block: Block,
-) {
-  carton = Carton { ..drawn, style: :tuck, has_notch: true }
-  edge = cut_into(die.marking(carton, 1, :cut), carton.area(:front))
-  position = Position { ..block.position, face: :front, spot: Spot { ..block.position.spot, y: 0 } }
-  for content in [block.content, :serial] {
-    placed = print_block(
-      carton,
-      samples.blank().scheme,
-      Block { ..block, content, position },
-      "SN-0001",
-    ) else panic("it's on a face")
-    expect not placed.frame.area.grown(mm).overlaps(around(edge))
-    if content is :serial { expect scan(placed.inks, placed.frame) == "SN-0001" }
-  }
 }

@@ -5,9 +5,9 @@ import ../box/panels { Face, Panel }
 import ../geometry/plane { Point, Rect, Side, mm, point, rect }
 import ../geometry/solid { Direction }
 import ./block { Block }
-import ./design { print_block }
 import ./drawing { Drawing, Ink, full_scale, is_copy_of }
-import ./placing { Placed, Position, Zone, face_frame, place, room, round_the_notch }
+import ./placing { Placed, Zone, place, print_block, room, round_the_notch }
+import ./position { Position, face_frame }
 import ./scheme { Scheme }
 
 // Which way a reader's head points, for each face and each side of it that can be chosen as the

@@ -5,7 +5,7 @@ import ../geometry/plane { Side, mm }
 import ./block { Block, BlockSize, Content }
 import ./blocks { Blocks }
 import ./design { Design }
-import ./placing { Position, Share, Spot }
+import ./position { Share, Spot, Position }
 import ./scheme { Preset }
 import ./serials { Run }
 import ./stripes { Stripe }

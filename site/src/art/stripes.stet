@@ -7,7 +7,7 @@ import ../box/panels { Hinge, Panel }
 import ../geometry/plane { Point, Rect, mm, point }
 import ../geometry/shape { Shape, Step, polygon }
 import ../geometry/solid { Point3, point3 }
-import ./placing { Share, whole }
+import ./position { whole, Share }
 import ./scheme { Tone }
 
 pub table Course | label: Str {

@@ -2,7 +2,7 @@ import ../box/panels { Face }
 import ../geometry/plane { rect }
 import ../helpers { color_at, covers, gadget }
 import ./backdrop { backdrop }
-import ./placing { Frame, Spot, face_frame }
+import ./position { Spot, Frame, face_frame }
 import ./scheme { Preset }
 
 fn stripe(course: Course, position: Share) -> Stripe {

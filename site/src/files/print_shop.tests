@@ -2,9 +2,10 @@
 import colors { Color, rgb }
 import ../art/backdrop { backdrop }
 import ../art/block { Block }
-import ../art/design { Design, Sheet, print_block }
+import ../art/design { Design, Sheet }
 import ../art/drawing { Ink }
 import ../art/font { Font }
+import ../art/placing { print_block }
 import ../art/samples
 import ../art/serials { BoxCount, Run }
 import ../art/stripes { Stripe }

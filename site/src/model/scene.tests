@@ -1,4 +1,4 @@
-import ../art/placing { Spot, face_frame }
+import ../art/position { Spot, face_frame }
 import ../helpers { gadget, notched_gadget }
 
 fn looking_at(carton: Carton, face: Face) -> Scene {

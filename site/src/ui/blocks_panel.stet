@@ -1,9 +1,9 @@
 // The list of blocks, or the settings of the one that's selected.
 import icons { Icon }
 import ../art/block { Block, Words, largest_size, most_letters, smallest_size }
-import ../art/design { print_block }
 import ../art/drawing { full_scale, scaled }
 import ../art/font { Font }
+import ../art/placing { print_block }
 import ../art/symbols { Symbol }
 import ../art/typesetting { Align }
 import ../box/panels { Face }

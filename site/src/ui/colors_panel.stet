@@ -1,7 +1,7 @@
 // The color scheme, and the stripes.
 import colors
 import icons { Icon }
-import ../art/placing { whole }
+import ../art/position { whole }
 import ../art/scheme { Preset, Tone, hex }
 import ../art/stripes { Course, Stripe, most_lines, narrowest, widest }
 import ../geometry/plane { in_mm, mm }

@@ -1,7 +1,7 @@
 import crc
 import test_tabs { BrowserTab, css, role }
 import ../art/design { Design }
-import ../art/placing { Spot }
+import ../art/position { Spot }
 import ../art/samples
 import ../art/serials { Run }
 import ../box/carton { Sizing }

@@ -1,8 +1,8 @@
 // Draws artwork in an <svg> whose units are the sheet's millimeters.
 import ../art/arranging { grip_margin }
 import ../art/block { Block }
-import ../art/design { print_block }
 import ../art/drawing { Ink }
+import ../art/placing { print_block }
 import ../editor
 import ../geometry/shape { polygon, svg_path }
 import ../studio

@@ -1,7 +1,8 @@
 // The box in 3D. Each panel is a flat SVG of its part of the sheet, which CSS puts in place.
 import ../art/backdrop { coat }
 import ../art/block { Block }
-import ../art/placing { Position, Spot, face_frame, middle, round_the_notch, safe_area, whole }
+import ../art/placing { round_the_notch, safe_area }
+import ../art/position { whole, Spot, middle, Position, face_frame }
 import ../box/die
 import ../box/panels { Face, Panel }
 import ../dragging
