@@ -2,8 +2,8 @@
 import json
 import random
 import test_tabs { wait }
-import ./art/design { Design }
-import ./art/samples
+import ./design/design { Design }
+import ./design/samples
 import ./page_helpers { choose, design_on_screen, earlier_designs, enter, open_file, open_still }
 
 with test_tabs

@@ -1,11 +1,11 @@
 // A block that's being carried over the model. The design doesn't change until it's dropped, so a
 // drag that's cut short leaves no trace.
 import widgets/toasts
-import ./art/arranging { block_at, frame_of, new_block, snapped }
 import ./art/block { Block, Content }
-import ./art/design { Design }
 import ./art/position { Position, face_frame }
 import ./box/panels { Face }
+import ./design/arranging { block_at, frame_of, new_block, snapped }
+import ./design/design { Design }
 import ./editor
 import ./geometry/plane { Point, point }
 import ./studio

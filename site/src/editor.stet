@@ -1,9 +1,9 @@
 // Which block is selected, and what can be done to it.
 import browser
-import ./art/arranging { in_free_spot, new_block, nudged }
 import ./art/block { Block, Content }
 import ./art/position { middle }
 import ./box/panels { Face }
+import ./design/arranging { in_free_spot, new_block, nudged }
 import ./geometry/plane { Side }
 import ./studio
 import ./viewer

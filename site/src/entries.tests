@@ -2,8 +2,8 @@
 // explained, and that none is lost when its field or its panel is left.
 import json
 import test_tabs { BrowserTab, becomes_true, css, role, wait }
-import ./art/design { Design }
-import ./art/samples
+import ./design/design { Design }
+import ./design/samples
 import ./files/svg_reader { read_svg }
 import ./geometry/plane { in_mm }
 import ./helpers { segments }

@@ -1,6 +1,6 @@
 // The thumb notch, from its switch to the files that the page downloads.
 import test_tabs { BrowserTab, becomes_true, css }
-import ./art/samples
+import ./design/samples
 import ./files/pdf_reader { read_pdf }
 import ./files/svg_reader { read_svg }
 import ./geometry/plane { mm, rect }

@@ -1,8 +1,8 @@
 // Designs that older versions of the page wrote. Their texts are never to be brought up to date.
 import json
 import test_tabs { BrowserTab, becomes_true, css }
-import ./art/design { Design }
-import ./art/samples
+import ./design/design { Design }
+import ./design/samples
 import ./notch { has_notch }
 import ./page_helpers { choose, open_file, open_still }
 

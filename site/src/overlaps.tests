@@ -1,7 +1,7 @@
 // A label grows when its number gains a digit, so it may cover a block on only some boxes of a run.
 import test_tabs { BrowserTab, css, role }
 import ./art/position { Spot, middle }
-import ./art/samples
+import ./design/samples
 import ./helpers { block_on }
 import ./page_helpers { enter, look_at, on_stage, open_blank_box, open_with }
 

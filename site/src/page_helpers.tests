@@ -2,7 +2,7 @@
 import colors
 import json
 import test_tabs { BrowserTab, becomes_true, css, open_tab, role, wait }
-import ./art/design { Design }
+import ./design/design { Design }
 import ./files/print_shop { Painted, unzipped }
 import ./files/svg_reader { read_path }
 import ./geometry/plane { Point, Rect }

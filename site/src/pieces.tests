@@ -1,7 +1,8 @@
 // Boxes in pieces, from the page's controls to the files that it downloads.
 import test_tabs { BrowserTab, css, role }
-import ./art/design { Design }
 import ./box/panels { Face }
+import ./design/design { Design }
+import ./design/piece_ink { labels_on }
 import ./files/pdf_reader { page_titles, read_pdf }
 import ./files/print_shop { Printout }
 import ./files/svg_reader { read_svg }
@@ -231,5 +232,5 @@ test "labels on the first and the last of four pieces are warned of, until A3 pu
 
 fn labels_by_piece(tab: BrowserTab) -> List<Int> {
   design = design_on_screen(tab)
-  design.carton().pieces().map(piece => design.labels("WREN-0001", piece).size)
+  design.carton().pieces().map(piece => labels_on(design, "WREN-0001", piece).size)
 }

@@ -3,7 +3,7 @@
 import json
 import random
 import test_tabs { BrowserTab, becomes_true, css, role, wait }
-import ./art/samples
+import ./design/samples
 import ./page_helpers { choose, enter, open_file, open_still }
 
 with test_tabs

@@ -2,9 +2,9 @@
 import json
 import storage
 import extra/undo
-import ./art/design { Design }
-import ./art/keeping
-import ./art/samples
+import ./design/design { Design }
+import ./design/keeping
+import ./design/samples
 
 const design_key = "design"
 

@@ -1,7 +1,7 @@
 import ../box/panels { Split }
+import ../design/samples
 import ../geometry/plane { mm, point }
 import ../helpers { around, color_at, gadget }
-import ./samples
 
 test "color bleeds past the cut, and the glue stays on bare card" (carton: Carton) {
   example = samples.example()

@@ -89,6 +89,9 @@ pub fn Block.position_on(self, style: Style) -> Position? {
   if @is_serial() { Position { ..@position, face: :bottom } } else { none }
 }
 
+// Only a label prints its serial. Every other block is the same on each box, so it's given this.
+pub const no_serial = ""
+
 // Lines wrap to suit the width and the height of `room`.
 pub fn Block.drawing(self, colors: Scheme, serial: Str, room: (Int, Int)) -> Drawing {
   lettering = Lettering { font: @font, size: @size, align: @align }

@@ -1,5 +1,6 @@
 import colors
 import ../box/die
+import ../design/samples
 import ../geometry/plane { Side }
 import ../geometry/shape { polygon }
 import ../helpers { around, block_on, cut_into, gadget, notched_gadget, sketch }
@@ -7,7 +8,6 @@ import ../scanner { scan }
 import ./block { BlockSize, Content }
 import ./font { Font }
 import ./position { Share, Spot, middle }
-import ./samples
 import ./scheme { black }
 
 fn bar(width: Int, height: Int) -> Drawing {

@@ -1,11 +1,11 @@
 // How text is broken into lines once it's fitted to a face.
 import ../box/carton { Carton }
+import ../design/samples
 import ../geometry/plane { mm }
 import ../helpers { block_on, gadget, notched_gadget }
 import ./block { Block, BlockSize, Content }
 import ./placing { print_block }
 import ./position { Position }
-import ./samples
 
 test "long lines wrap to a narrow face, and keep their size" {
   words = "A line that is far too long for one side"

@@ -1,5 +1,5 @@
-import ../art/samples
 import ../box/panels { Style }
+import ../design/samples
 
 // The example's card and allowance, round a product whose size is in micrometers.
 fn sized(style: Style, width: Int, height: Int, depth: Int) -> Sizing {

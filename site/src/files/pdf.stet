@@ -3,10 +3,12 @@
 // apart.
 import colors { Color }
 import ../art/caption
-import ../art/design { Design }
 import ../art/drawing { Ink }
 import ../box/carton { Carton }
 import ../box/die { Marking }
+import ../design/design { Design }
+import ../design/piece_ink { own_inks, shared_inks }
+import ../design/sheets { sheets_of }
 import ../geometry/plane { Point, Rect, in_mm, point }
 import ../geometry/shape { Step }
 
@@ -42,15 +44,15 @@ pub fn run_pdf(design: Design, marks_each_page: Bool) -> Text {
   var parts = Map<Int, PieceParts>()
   for piece in carton.pieces() {
     page = design.page(piece)
-    shared = objects.add_stream(layer(0, page, filled(design.shared_inks(piece))))
+    shared = objects.add_stream(layer(0, page, filled(shared_inks(design, piece))))
     lines = Marking.all.map(marking => stroked(carton, piece, marking, page))
     parts[piece] = PieceParts { page, shared, marks: objects.add_stream(lines.join("\n")) }
   }
 
   common = objects.add(resources(layers))
-  for sheet in design.sheets() {
+  for sheet in sheets_of(design) {
     part = parts[sheet.piece]
-    own = objects.add_stream(layer(0, part.page, filled(design.own_inks(sheet))))
+    own = objects.add_stream(layer(0, part.page, filled(own_inks(design, sheet))))
     artwork = "{part.shared} {own}"
     contents: Text = if marks_each_page { "{artwork} {part.marks}" } else { artwork }
     titles.add("{pages.size} << /P ({caption.title(carton, sheet.serial, sheet.piece)}) >> ")

@@ -1,8 +1,9 @@
-import ../art/samples
 import ../art/serials { Run }
 import ../box/carton { Carton, Sizing }
 import ../box/panels { Split, Style }
 import ../box/paper { Paper }
+import ../design/piece_ink { label_inks, shared_inks }
+import ../design/samples
 import ../geometry/solid { point3 }
 import ../helpers { gadget, gadget_sizing }
 import ./pdf_reader {
@@ -14,11 +15,11 @@ import ./svg
 test "each box has a page with the artwork, its own label and no other, and the markings" {
   design = sleeves(3)
   drawn = pages(run_pdf(design, true))
-  labels = ["A0007", "A0008", "A0009"].map(serial => filled(design.label_inks(serial, 1)))
+  labels = ["A0007", "A0008", "A0009"].map(serial => filled(label_inks(design, serial, 1)))
   expect drawn.size == 3
   for i, page in drawn {
     expect labels.map(label => page.contains(label)) == [i == 0, i == 1, i == 2]
-    expect page.contains(filled(design.shared_inks(1)))
+    expect page.contains(filled(shared_inks(design, 1)))
     expect between(page, "/Layer1", "EMC").contains("/Cut CS 1 SCN 0.2 w [] 0 d\n0 0 m\n92.5 0 l")
     expect between(page, "/Layer2", "EMC")
       .contains("/Crease CS 1 SCN 0.2 w [2 1] 0 d\n-33 0 m\n-33 62 l")

@@ -2,17 +2,19 @@
 import colors { Color, rgb }
 import ../art/backdrop { backdrop }
 import ../art/block { Block }
-import ../art/design { Design, Sheet }
 import ../art/drawing { Ink }
 import ../art/font { Font }
 import ../art/placing { print_block }
-import ../art/samples
 import ../art/serials { BoxCount, Run }
 import ../art/stripes { Stripe }
 import ../box/carton { Carton, Sizing }
 import ../box/die { Marking }
 import ../box/panels { Split }
 import ../box/paper { PaperChoice }
+import ../design/design { Design }
+import ../design/piece_ink { caption_inks, labels_on }
+import ../design/samples
+import ../design/sheets { Sheet }
 import ../geometry/plane { Point, Rect, mm, point }
 import ../geometry/shape { Shape, Step }
 import ../geometry/solid { Point3 }
@@ -94,7 +96,7 @@ pub fn artwork(design: Design, serial: Str, piece: Int) -> List<Painted> {
     if covers(cut, placed.frame.area.center()) { inks.append(placed.inks) }
   }
 
-  inks.append(design.caption_inks(Sheet { serial, piece }))
+  inks.append(caption_inks(design, Sheet { serial, piece }))
   inks
     .filter(ink => not ink.shape.is_empty())
     .map(ink => Painted { layer: "Artwork", fill: ink.color, shape: ink.shape })
@@ -151,7 +153,7 @@ pub fn Printout.scans(
   piece: Int = 1,
 ) -> List<Text?> {
   inks = @inks(page)
-  design.labels(serial, piece).map(label => scan(inks, label.frame))
+  labels_on(design, serial, piece).map(label => scan(inks, label.frame))
 }
 
 // The last of the artwork spells these words in black, at least 5 mm inside the paper. It's above

@@ -1,11 +1,13 @@
 // A run as SVG files, for a cutting machine or a drawing program. A piece's files all have the same
 // page, in millimeters, so they line up when they're laid over each other.
 import markup
-import ../art/design { Design }
 import ../art/drawing { Ink }
 import ../art/scheme { hex }
 import ../box/carton { Carton }
 import ../box/die { Marking }
+import ../design/design { Design }
+import ../design/piece_ink { own_inks, shared_inks }
+import ../design/sheets { sheets_of }
 import ../geometry/plane { Rect, in_mm }
 import ../geometry/shape { svg_path }
 import ./zip { Entry }
@@ -32,14 +34,14 @@ pub fn run_files(design: Design, marks_each_box: Bool) -> List<Entry> {
 
     parts[piece] = PieceParts {
       page,
-      shared: filled(design.shared_inks(piece)),
+      shared: filled(shared_inks(design, piece)),
       marks: Html.join(marks),
     }
   }
 
-  for sheet in design.sheets() {
+  for sheet in sheets_of(design) {
     part = parts[sheet.piece]
-    artwork = layer("Artwork", "{part.shared}{filled(design.own_inks(sheet))}")
+    artwork = layer("Artwork", "{part.shared}{filled(own_inks(design, sheet))}")
     entries.push(Entry {
       name: "boxes/{file_name(carton, sheet.serial, sheet.piece)}",
       content: document(part.page, "{artwork}{part.marks}"),

@@ -1,4 +1,5 @@
 import ../box/panels { Split }
+import ../design/piece_ink { label_inks }
 import ../geometry/solid { point3 }
 import ../helpers { gadget_sizing }
 import ./print_shop { Order, artwork, markings, sleeves, two_labels }
@@ -28,7 +29,7 @@ test "a box's file has its own label, and can have the markings as layers" {
   svg = files(true)["boxes/A0008.svg"]
   expect layers(svg) == ["Artwork", "Cut", "Crease", "Glue"]
   expect ["A0007", "A0008"].map(
-    serial => svg.contains(svg_path(sleeves(2).label_inks(serial, 1)[1].shape))
+    serial => svg.contains(svg_path(label_inks(sleeves(2), serial, 1)[1].shape))
   ) == [false, true]
 }
 

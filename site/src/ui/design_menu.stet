@@ -5,9 +5,9 @@ import uploads
 import widgets/dialog
 import widgets/menus { Menu, MenuItem }
 import widgets/toasts
-import ../art/design { Design }
-import ../art/keeping { most_kept }
-import ../art/samples
+import ../design/design { Design }
+import ../design/keeping { most_kept }
+import ../design/samples
 import ../editor
 import ../geometry/plane { in_mm }
 import ../studio

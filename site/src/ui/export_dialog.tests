@@ -1,11 +1,11 @@
 import crc
 import test_tabs { BrowserTab, css, role }
-import ../art/design { Design }
 import ../art/position { Spot }
-import ../art/samples
 import ../art/serials { Run }
 import ../box/carton { Sizing }
 import ../box/paper { Paper, fitted_page }
+import ../design/design { Design }
+import ../design/samples
 import ../files/pdf_reader { page_titles, pdf_rounding, read_pdf }
 import ../files/print_shop { Painted, artwork, markings, two_labels, unzipped }
 import ../files/svg_reader { read_svg }

@@ -1,6 +1,6 @@
 // Form controls that several panels use.
-import ../art/entry { Field, Length }
 import ../art/scheme { Tone }
+import ../design/entry { Field, Length }
 import ../studio
 import ./refusals
 

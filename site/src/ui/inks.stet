@@ -1,8 +1,8 @@
 // Draws artwork in an <svg> whose units are the sheet's millimeters.
-import ../art/arranging { grip_margin }
-import ../art/block { Block }
+import ../art/block { Block, no_serial }
 import ../art/drawing { Ink }
 import ../art/placing { print_block }
+import ../design/arranging { grip_margin }
 import ../editor
 import ../geometry/shape { polygon, svg_path }
 import ../studio
@@ -12,7 +12,7 @@ pub view Inks(inks: List<Ink>) {
 }
 
 pub view PrintedBlock(block: Block) {
-  live serial = if block.is_serial() { studio.serial } else { "" }
+  live serial = if block.is_serial() { studio.serial } else { no_serial }
   live placed = print_block(studio.carton, studio.scheme, block, @serial)
 
   if @placed is some(placed) {

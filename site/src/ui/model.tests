@@ -1,7 +1,7 @@
 import test_tabs { css }
-import ../art/design { Design }
-import ../art/samples
 import ../box/panels { Style }
+import ../design/design { Design }
+import ../design/samples
 import ../files/print_shop { two_labels }
 import ../helpers { around, block_on, gadget_sizing }
 import ../page_helpers { look_at, open_with, shown_artwork }

@@ -1,13 +1,14 @@
 // The choice of paper, which is in both Box and Export.
 import ../box/carton { Sizing }
 import ../box/paper { PaperChoice }
+import ../design/sheets { sheets_of }
 import ../geometry/plane { in_mm }
 import ../studio
 
 pub view PaperField(id: HtmlName) {
   live sizing = studio.design.sizing
   page = studio.design.page(1)
-  sheets = studio.design.sheets().size
+  sheets = sheets_of(studio.design).size
 
   fn choose(choice: PaperChoice) { studio.change(design => design.paper = choice) }
 

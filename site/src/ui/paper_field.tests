@@ -1,6 +1,6 @@
 import test_tabs { BrowserTab, becomes_true, css, role }
-import ../art/design { Design }
-import ../art/samples
+import ../design/design { Design }
+import ../design/samples
 import ../page_helpers {
   choose, design_on_screen, earlier_designs, open_file, open_on_a4, open_still,
 }

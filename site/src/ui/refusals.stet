@@ -1,7 +1,7 @@
 // Says which entries were turned down. Leaving a field often closes its panel, covers it or scrolls
 // it away, so the message is a toast, which shows over everything.
 import widgets/toasts
-import ../art/entry { Field }
+import ../design/entry { Field }
 import ../studio
 
 // The fields whose latest entry was turned down, until their messages are dismissed.

@@ -1,5 +1,6 @@
 import test_tabs { BrowserTab, css }
-import ../art/samples
+import ../design/piece_ink { labels_on }
+import ../design/samples
 import ../geometry/shape { svg_path }
 import ../page_helpers { enter, open_panel }
 
@@ -7,7 +8,7 @@ with test_tabs
 
 fn shows_label_for(tab: BrowserTab, serial: Str) -> Bool {
   tab.attribute(css("#viewport [data-block='Serial label'] path:nth-child(2)"), "d")
-    == svg_path(samples.example().labels(serial, 1)[0].inks[1].shape)
+    == svg_path(labels_on(samples.example(), serial, 1)[0].inks[1].shape)
 }
 
 test "the run lists a serial for each box, and the next run goes on from there" {

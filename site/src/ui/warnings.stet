@@ -1,6 +1,6 @@
 // What to look at before printing.
 import icons { Icon }
-import ../art/checks
+import ../design/checks
 import ../editor
 import ../studio
 

@@ -1,15 +1,16 @@
 import random
+import ../art/block { Content }
+import ../art/drawing { bounds }
+import ../art/position { Spot }
+import ../art/serials { Run }
+import ../art/stripes { Stripe }
 import ../box/carton { Sizing }
 import ../box/panels { Face }
 import ../box/paper { PaperChoice }
 import ../geometry/plane { Side, mm }
 import ../helpers { block_on, gadget_sizing }
-import ./block { Content }
-import ./drawing { bounds }
-import ./position { Spot }
+import ./piece_ink { shared_inks }
 import ./samples
-import ./serials { Run }
-import ./stripes { Stripe }
 
 fn box_with(content: Content, face: Face = :front) -> Design {
   var design = Design { ..samples.blank(), sizing: gadget_sizing(:tuck) }
@@ -63,7 +64,7 @@ test "text is judged against the stripes under it" {
 test "text that's pasted from a web page is printed as it looked there" {
   pasted = box_with(:name("5\u{a0}V proto\u{ad}type, Cafe\u{301}™\u{fe0f} Wi\u{2011}Fi"))
   expect messages(pasted) == []
-  expect pasted.shared_inks(1) == box_with(:name("5 V prototype, Café™ Wi-Fi")).shared_inks(1)
+  expect shared_inks(pasted, 1) == shared_inks(box_with(:name("5 V prototype, Café™ Wi-Fi")), 1)
 }
 
 test "paper that's too small is reported, with every paper that would do" {

@@ -1,6 +1,6 @@
+import ../art/serials { Run }
 import ../helpers { block_on, gadget_sizing }
 import ./samples
-import ./serials { Run }
 
 fn empty_box() -> Design { Design { ..samples.blank(), sizing: gadget_sizing(:tuck) } }
 

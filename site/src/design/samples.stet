@@ -1,14 +1,14 @@
 // The designs that someone starts from.
+import ../art/block { Block, BlockSize, Content }
+import ../art/blocks { Blocks }
+import ../art/position { Share, Spot, Position }
+import ../art/scheme { Preset }
+import ../art/serials { Run }
+import ../art/stripes { Stripe }
 import ../box/carton { Sizing }
 import ../box/panels { Face }
 import ../geometry/plane { Side, mm }
-import ./block { Block, BlockSize, Content }
-import ./blocks { Blocks }
 import ./design { Design }
-import ./position { Share, Spot, Position }
-import ./scheme { Preset }
-import ./serials { Run }
-import ./stripes { Stripe }
 
 // Its pattern fits on both A4 and US Letter.
 pub fn blank() -> Design {

@@ -1,10 +1,10 @@
 // The parts of a design that are typed in, what each of them takes, and how that's explained.
+import ../art/serials { BoxCount, FirstNumber, Prefix, highest_first, largest_run, longest_prefix }
 import ../box/carton {
   Sizing, largest_allowance, longest_side, shortest_side, thickest_card, thinnest_card,
 }
 import ../geometry/plane { in_mm, mm }
 import ./design { Design }
-import ./serials { BoxCount, FirstNumber, Prefix, highest_first, largest_run, longest_prefix }
 
 // An arrow key changes one by its `step`.
 pub table Length | label: Str       | least: Int    | most: Int         | step: Int {

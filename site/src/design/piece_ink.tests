@@ -1,17 +1,20 @@
-import ../geometry/plane { point }
+import ../art/barcode
+import ../art/block { BlockSize }
+import ../art/font { Font }
+import ../art/position { Position, middle }
+import ../art/scheme { black, white }
+import ../art/serials { Run }
+import ../art/stripes { Stripe }
+import ../box/carton { Carton, Sizing }
+import ../geometry/plane { mm, point }
 import ../helpers { block_on, color_at, gadget_sizing }
 import ../scanner { scan }
-import ./barcode
-import ./block { BlockSize }
-import ./font { Font }
-import ./position { middle }
 import ./samples
-import ./scheme { black, white }
 
 test "a scan of the printed label reads that box's serial" {
   design = Design { ..samples.blank(), sizing: gadget_sizing(:tuck) }
   for serial in design.run.serials() {
-    [label] = design.labels(serial, 1) else panic("there's one label")
+    [label] = labels_on(design, serial, 1) else panic("there's one label")
     (width, height) = label.frame.size()
     var runs: List<Int> = [0], last = white
     for x in 150..width by 300 {
@@ -54,11 +57,9 @@ test "a label has the same size and place for any serial of the same length" (
 }
 
 test "a label's letters are those of its serial, one after another" {
+  design = Design { ..samples.blank(), sizing: Sizing { ..gadget_sizing(:tuck), width: 90 * mm } }
   for serial in ["ABCDEFGHIJ0123", "KLMNOPQRST456", "UVWXYZ-789"] {
-    [label] = Design {
-      ..samples.blank(),
-      sizing: Sizing { ..gadget_sizing(:tuck), width: 90 * mm },
-    }.labels(serial, 1) else panic("there's one label")
+    [label] = labels_on(design, serial, 1) else panic("there's one label")
 
     // Each letter is 1.806 mm wide, and they're centered on a baseline that's 13.2 mm down.
     area = label.frame.area
@@ -78,33 +79,23 @@ test "a sleeve leaves out what's on its open ends, but never its serial" {
   on_the_end = Position { face: :left, spot: middle, up: :top }
   design.blocks.update(Block { ..design.blocks.all[0], position: on_the_end })
   _ = design.blocks.add(block_on(:left, :name("Hidden"), 5 * mm))
-  expect design.shared_inks(1) == backdrop(design.carton(), 1, design.scheme, [])
-  expect design.labels("1", 1).map(it => design.carton().area(:bottom).has(it.frame.area.center()))
+  expect shared_inks(design, 1) == backdrop(design.carton(), 1, design.scheme, [])
+  expect labels_on(design, "1", 1)
+      .map(it => design.carton().area(:bottom).has(it.frame.area.center()))
     == [true]
-}
-
-test "a design reads back from its file" {
-  expect json.try_decode<Design>(json.encode(samples.example())) == samples.example()
-}
-
-test "a file's name has nothing in it that a file system would refuse" {
-  var design = samples.blank()
-  expect design.file_stem() == "box"
-  _ = design.blocks.add(Block { ..design.blocks.all[0], content: :name("../Wren:\nMk 2™") })
-  expect design.file_stem() == "wren-mk-2"
 }
 
 test "the shared artwork has the background, the stripes and the blocks on top" {
   var design = Design { ..samples.blank(), sizing: gadget_sizing(:tuck) }
   design.stripes = [Stripe { course: :belt, position: 5000, width: 30 * mm, tone: :accent }]
   _ = design.blocks.add(block_on(:front, :name("I"), 10 * mm))
-  (inks, colors) = (design.shared_inks(1), design.scheme)
+  (inks, colors) = (shared_inks(design, 1), design.scheme)
   expect [46_750, 55 * mm, 70 * mm].map(y => color_at(inks, point(31_500, y)))
     == [some(colors.ink), some(colors.accent), some(colors.ground)]
 }
 
 test "a label spells out its serial under the bars" {
-  [label] = samples.blank().labels("AB-0042", 1) else panic("there's one label")
+  [label] = labels_on(samples.blank(), "AB-0042", 1) else panic("there's one label")
   (area, marks) = (label.frame.area, label.inks[1].shape)
 
   // Seven letters of 1.806 mm are centered, on a baseline that's 13.2 mm down.
@@ -119,7 +110,7 @@ test "a second label is printed too, and both go over a block that's added after
   expect design.blocks_on(:back).map(block => block.title()) == ["I", "Serial label"]
 
   // A label is 15 mm high, and its top 2.1 mm are white.
-  inks = design.shared_inks(1) + design.label_inks("SN-0001", 1)
+  inks = shared_inks(design, 1) + label_inks(design, "SN-0001", 1)
   expect inks[inks.size - 4..].map(ink => ink.color) == [white, black, white, black]
   expect [38 * mm, 40 * mm].map(y => color_at(inks, point(127_750, y)))
     == [some(design.scheme.ink), some(white)]

@@ -1,12 +1,12 @@
 // Looks for things that would print, but would disappoint. None of them stops an export.
 import palette
+import ../art/block { Block, bar_width }
+import ../art/drawing { scaled }
+import ../art/placing { Placed, print_block }
+import ../art/scheme { Tone }
 import ../box/paper { Paper, papers_for }
 import ../geometry/plane { Rect }
-import ./block { Block, bar_width }
 import ./design { Design }
-import ./drawing { scaled }
-import ./placing { Placed, print_block }
-import ./scheme { Tone }
 
 const smallest_legible_type = 1750  // That's about 5 points.
 const narrowest_scannable_bar = 190

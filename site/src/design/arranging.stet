@@ -1,11 +1,11 @@
 // Finding blocks on a box, and choosing where they go.
+import ../art/block { Block, Content }
+import ../art/placing { print_block }
+import ../art/position { whole, Spot, middle, Position, Frame, face_frame }
 import ../box/carton { Carton }
 import ../box/panels { Face }
 import ../geometry/plane { Point, Side, mm, point }
-import ./block { Block, Content }
 import ./design { Design }
-import ./placing { print_block }
-import ./position { whole, Spot, middle, Position, Frame, face_frame }
 
 // A block this near the pointer is taken hold of, so that even a thin one is easy to catch.
 pub const grip_margin = 1500
