@@ -70,14 +70,3 @@ pub fn Design.title(self) -> Text {
 
   "Unnamed box"
 }
-
-// Files are called after the first name on the box.
-pub fn Design.file_stem(self) -> Text {
-  name = @blocks.all.first_where(block => block.content is :name(_))?.words() else ""
-  var plain = ""
-  for c in name.first_bytes(40).lower_ascii().bytes {
-    plain.push(if c is 'a'..='z' | '0'..='9' { c } else { ' ' })
-  }
-
-  if plain.is_blank() { "box" } else { plain.words().list().join("-") }
-}

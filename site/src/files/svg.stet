@@ -10,6 +10,7 @@ import ../design/piece_ink { own_inks, shared_inks }
 import ../design/sheets { sheets_of }
 import ../geometry/plane { Rect, in_mm }
 import ../geometry/shape { svg_path }
+import ./names { piece_file }
 import ./zip { Entry }
 
 // What all the files of one piece have in common.
@@ -25,7 +26,7 @@ pub fn run_files(design: Design, marks_each_box: Bool) -> List<Entry> {
     for marking in Marking.all {
       drawn = marking_layer(carton, piece, marking)
       entries.push(Entry {
-        name: file_name(carton, marking.name, piece),
+        name: piece_file(carton, marking.name, piece),
         content: document(page, drawn),
       })
 
@@ -43,17 +44,13 @@ pub fn run_files(design: Design, marks_each_box: Bool) -> List<Entry> {
     part = parts[sheet.piece]
     artwork = layer("Artwork", "{part.shared}{filled(own_inks(design, sheet))}")
     entries.push(Entry {
-      name: "boxes/{file_name(carton, sheet.serial, sheet.piece)}",
+      name: "boxes/{piece_file(carton, sheet.serial, sheet.piece)}",
       content: document(part.page, "{artwork}{part.marks}"),
     })
   }
 
   for box, serial in design.run.serials() { list.add("{box + 1},{serial}\n") }
   entries + [Entry { name: "serials.csv", content: list }]
-}
-
-fn file_name(carton: Carton, stem: Str, piece: Int) -> Text {
-  if carton.split == :one { "{stem}.svg" } else { "{stem}-piece-{piece}.svg" }
 }
 
 fn document(page: Rect, layers: Html) -> Text {

@@ -9,6 +9,7 @@ import ../design/design { Design }
 import ../design/keeping { most_kept }
 import ../design/samples
 import ../editor
+import ../files/names { design_file }
 import ../geometry/plane { in_mm }
 import ../studio
 
@@ -72,7 +73,7 @@ view EarlierDialog(on.choose: Design, on.close) {
 }
 
 fn save() {
-  name = "{studio.design.file_stem()}.box.json"
+  name = design_file(studio.design)
   Files.download(Files.from_bytes(name, "application/json", json.encode(studio.design)))
 }
 

@@ -4,6 +4,7 @@ import widgets/dialog
 import ../box/carton { Carton }
 import ../box/panels { Panel }
 import ../exports
+import ../files/names { run_file }
 import ../files/pdf
 import ../files/svg
 import ../files/zip
@@ -18,21 +19,21 @@ pub view ExportDialog(on.close) {
   var own_downloads = List<Text>()
   live run = studio.design.run
   live repeats = @run.repeats(exports.serials_apart_from(@own_downloads))
-  live file_stem = "{studio.design.file_stem()}-{@run.serial(0)}-to-{@run.last_serial()}"
 
-  fn download(name: Str, content_type: Str, bytes: [u8]) {
+  fn download(extension: Str, content_type: Str, bytes: [u8]) {
+    name = run_file(studio.design, extension)
     @own_downloads.push(exports.record(@run))
     Files.download(Files.from_bytes(name, content_type, bytes))
     @saved_as = name
   }
 
   fn download_pdf() {
-    download("{@file_stem}.pdf", "application/pdf", pdf.run_pdf(studio.design, @marks_each_box))
+    download("pdf", "application/pdf", pdf.run_pdf(studio.design, @marks_each_box))
   }
 
   fn download_svgs() {
     files = svg.run_files(studio.design, @marks_each_box)
-    download("{@file_stem}.zip", "application/zip", zip.pack(files))
+    download("zip", "application/zip", zip.pack(files))
   }
 
   fn start_next_run() {
