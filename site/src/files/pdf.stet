@@ -4,13 +4,13 @@
 import colors { Color }
 import ../art/caption
 import ../art/drawing { Ink }
-import ../box/carton { Carton }
 import ../box/die { Marking }
 import ../design/design { Design }
-import ../design/piece_ink { own_inks, shared_inks }
+import ../design/piece_ink { own_inks }
 import ../design/sheets { sheets_of }
 import ../geometry/plane { Point, Rect, in_mm, point }
 import ../geometry/shape { Step }
+import ./piece_parts { parts_by_piece }
 
 const points_a_mm = 72.0 / 25.4
 
@@ -26,11 +26,8 @@ fn Objects.add_stream(edit self, content: Str) -> Text {
   @add("<< /Length {content.size} >>\nstream\n{content}\nendstream")
 }
 
-// What all the pages of one piece have in common. `shared` and `marks` refer to streams.
-data PieceParts { page: Rect, shared: Text, marks: Text }
-
-// Without `marks_each_page`, the markings come last, on a page for each piece.
-pub fn run_pdf(design: Design, marks_each_page: Bool) -> Text {
+// Without `marks_each_box`, the markings come last, on a page for each piece.
+pub fn run_pdf(design: Design, marks_each_box: Bool) -> Text {
   // The first two objects are the catalog and the list of pages, which are filled in last.
   var objects = Objects { bodies: ["", ""] }
   var layers = List<Text>()
@@ -40,29 +37,29 @@ pub fn run_pdf(design: Design, marks_each_page: Bool) -> Text {
     layers.push(objects.add("<< /Type /OCG /Name ({name}) >>"))
   }
 
-  carton = design.carton()
-  var parts = Map<Int, PieceParts>()
-  for piece in carton.pieces() {
-    page = design.page(piece)
-    shared = objects.add_stream(layer(0, page, filled(shared_inks(design, piece))))
-    lines = Marking.all.map(marking => stroked(carton, piece, marking, page))
-    parts[piece] = PieceParts { page, shared, marks: objects.add_stream(lines.join("\n")) }
+  // A piece's pages all refer to one stream of its shared artwork, and one of its markings.
+  (carton, parts) = (design.carton(), parts_by_piece(design))
+  var shared = Map<Int, Text>(), marks = Map<Int, Text>()
+  for piece, part in parts {
+    shared[piece] = objects.add_stream(layer(0, part.page, filled(part.inks)))
+    lines = part.markings.map((marking, shape) => stroked(marking, shape, part.page))
+    marks[piece] = objects.add_stream(lines.join("\n"))
   }
 
   common = objects.add(resources(layers))
   for sheet in sheets_of(design) {
-    part = parts[sheet.piece]
-    own = objects.add_stream(layer(0, part.page, filled(own_inks(design, sheet))))
-    artwork = "{part.shared} {own}"
-    contents: Text = if marks_each_page { "{artwork} {part.marks}" } else { artwork }
+    page = parts[sheet.piece].page
+    own = objects.add_stream(layer(0, page, filled(own_inks(design, sheet))))
+    artwork = "{shared[sheet.piece]} {own}"
+    contents: Text = if marks_each_box { "{artwork} {marks[sheet.piece]}" } else { artwork }
     titles.add("{pages.size} << /P ({caption.title(carton, sheet.serial, sheet.piece)}) >> ")
-    pages.push(objects.add(page_object(part.page, common, contents)))
+    pages.push(objects.add(page_object(page, common, contents)))
   }
 
-  if not marks_each_page {
+  if not marks_each_box {
     for piece, part in parts {
       titles.add("{pages.size} << /P ({caption.title(carton, "Markings", piece)}) >> ")
-      pages.push(objects.add(page_object(part.page, common, part.marks)))
+      pages.push(objects.add(page_object(part.page, common, marks[piece])))
     }
   }
 
@@ -126,10 +123,9 @@ fn filled(inks: [Ink]) -> Text {
     .join("")
 }
 
-fn stroked(carton: Carton, piece: Int, marking: Marking, page: Rect) -> Text {
+fn stroked(marking: Marking, lines: [Step], page: Rect) -> Text {
   dashes = if marking == :crease { "[2 1] 0 d" } else { "[] 0 d" }
   pen = "/Overprint gs /{marking.label} CS 1 SCN 0.2 w {dashes}"
-  lines = die.marking(carton, piece, marking)
 
   // A piece may have no glue or no crease, and it's an error to stroke nothing.
   layer(1 + Int(marking), page, if lines.is_empty() { "" } else { "{pen}\n{path(lines)}S\n" })

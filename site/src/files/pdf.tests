@@ -27,21 +27,21 @@ test "each box has a page with the artwork, its own label and no other, and the 
   }
 }
 
-fn expect_true_pages(design: Design, marks_each_page: Bool) {
+fn expect_true_pages(design: Design, marks_each_box: Bool) {
   var wanted = List<(Int, List<Painted>)>()
   pieces = design.carton().pieces()
   for serial in design.run.serials() {
     for piece in pieces {
-      lines = markings(design.carton(), piece).filter(_ => marks_each_page)
+      lines = markings(design.carton(), piece).filter(_ => marks_each_box)
       wanted.push((piece, artwork(design, serial, piece) + lines))
     }
   }
 
-  if not marks_each_page {
+  if not marks_each_box {
     wanted.append(pieces.map(piece => (piece, markings(design.carton(), piece))))
   }
 
-  printed = read_pdf(run_pdf(design, marks_each_page))
+  printed = read_pdf(run_pdf(design, marks_each_box))
   expect printed.size == wanted.size
   for i, (piece, painted) in wanted {
     printed[i].expect_to_show(design.page(piece), painted, pdf_rounding)
@@ -50,17 +50,17 @@ fn expect_true_pages(design: Design, marks_each_page: Bool) {
 
 test "a printer puts every shape of any design where the flat pattern has it" (
   order: Order,
-  marks_each_page: Bool,
+  marks_each_box: Bool,
 ) {
-  expect_true_pages(order.design(), marks_each_page)
+  expect_true_pages(order.design(), marks_each_box)
 }
 
 test "a printer puts every shape of a box in pieces where the flat pattern has it" (
   order: Order,
   split: Split,
-  marks_each_page: Bool,
+  marks_each_box: Bool,
 ) {
-  expect_true_pages(order.design_in(split), marks_each_page)
+  expect_true_pages(order.design_in(split), marks_each_box)
 }
 
 test "the notch's switch makes no difference to a sleeve's downloads" (order: Order, split: Split) {

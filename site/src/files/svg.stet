@@ -3,49 +3,42 @@
 import markup
 import ../art/drawing { Ink }
 import ../art/scheme { hex }
-import ../box/carton { Carton }
 import ../box/die { Marking }
 import ../design/design { Design }
-import ../design/piece_ink { own_inks, shared_inks }
+import ../design/piece_ink { own_inks }
 import ../design/sheets { sheets_of }
 import ../geometry/plane { Rect, in_mm }
-import ../geometry/shape { svg_path }
+import ../geometry/shape { Step, svg_path }
 import ./names { piece_file }
+import ./piece_parts { parts_by_piece }
 import ./zip { Entry }
-
-// What all the files of one piece have in common.
-data PieceParts { page: Rect, shared: Html, marks: Html }
 
 // Each piece has a file for each marking and one for each box. A list of the serials comes last.
 pub fn run_files(design: Design, marks_each_box: Bool) -> List<Entry> {
-  carton = design.carton()
-  var entries = List<Entry>(), parts = Map<Int, PieceParts>(), list = "box,serial\n"
-  for piece in carton.pieces() {
-    page = design.page(piece)
-    var marks = List<Html>()
-    for marking in Marking.all {
-      drawn = marking_layer(carton, piece, marking)
+  (carton, parts) = (design.carton(), parts_by_piece(design))
+  var entries = List<Entry>(), list = "box,serial\n"
+  var shared = Map<Int, Html>(), marks = Map<Int, Html>()
+  for piece, part in parts {
+    var layers = List<Html>()
+    for marking, lines in part.markings {
+      drawn = marking_layer(marking, lines)
       entries.push(Entry {
         name: piece_file(carton, marking.name, piece),
-        content: document(page, drawn),
+        content: document(part.page, drawn),
       })
 
-      if marks_each_box { marks.push(drawn) }
+      if marks_each_box { layers.push(drawn) }
     }
 
-    parts[piece] = PieceParts {
-      page,
-      shared: filled(shared_inks(design, piece)),
-      marks: Html.join(marks),
-    }
+    shared[piece] = filled(part.inks)
+    marks[piece] = Html.join(layers)
   }
 
   for sheet in sheets_of(design) {
-    part = parts[sheet.piece]
-    artwork = layer("Artwork", "{part.shared}{filled(own_inks(design, sheet))}")
+    artwork = layer("Artwork", "{shared[sheet.piece]}{filled(own_inks(design, sheet))}")
     entries.push(Entry {
       name: "boxes/{piece_file(carton, sheet.serial, sheet.piece)}",
-      content: document(part.page, "{artwork}{part.marks}"),
+      content: document(parts[sheet.piece].page, "{artwork}{marks[sheet.piece]}"),
     })
   }
 
@@ -80,8 +73,8 @@ fn filled(inks: [Ink]) -> Html {
 }
 
 // Lines are solid, since a cutting machine would take the dashes of a crease for perforations.
-fn marking_layer(carton: Carton, piece: Int, marking: Marking) -> Html {
-  outline = svg_path(die.marking(carton, piece, marking))
+fn marking_layer(marking: Marking, lines: [Step]) -> Html {
+  outline = svg_path(lines)
   if outline.is_empty() { return layer(marking.label, "") }
   line: Html = "<path fill='none' stroke='{marking.color}' stroke-width='0.2' d='{outline}'/>"
   layer(marking.label, line)
