@@ -5,9 +5,9 @@
 //
 // The pieces of a box share one sheet's coordinates, where they lie side by side and apart.
 import json { Json }
-import ./panels { Hinge, Panel, Split, Style }
 import ../geometry/plane { Point, Rect, mm, rect }
 import ../geometry/solid { Cuboid, Lie, Point3, point3 }
+import ./panels { Hinge, Panel, Split, Style }
 
 pub const shortest_side = 10 * mm
 pub const longest_side = 600 * mm
@@ -179,11 +179,7 @@ pub fn Carton.is_in_notch(self, panel: Panel, at: Point) -> Bool {
 pub fn Carton.bounds(self) -> Rect {
   claim every panel in @panels() { result.joined(@area(panel)) == result }
 
-  var whole = @area(:front)
-  panels = @panels()
-  for panel in panels { whole = whole.joined(@area(panel)) }
-
-  whole
+  @rect_round(:front, @panels())
 }
 
 // Every panel of every carton is in here, so no sum of their places can overflow.
@@ -202,8 +198,12 @@ pub fn Carton.bounds_of(self, piece: Int) -> Rect {
   claim any panel in @panels_on(piece) { @area(panel).right == result.right }
   claim any panel in @panels_on(piece) { @area(panel).bottom == result.bottom }
 
-  var whole = @area(@anchor(piece))
-  panels = @panels_on(piece)
+  @rect_round(@anchor(piece), @panels_on(piece))
+}
+
+// The smallest rectangle that holds a wall and these panels.
+fn Carton.rect_round(self, wall: Panel, panels: [Panel]) -> Rect {
+  var whole = @area(wall)
   for panel in panels { whole = whole.joined(@area(panel)) }
 
   whole

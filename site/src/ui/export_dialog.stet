@@ -77,7 +77,7 @@ pub view ExportDialog(on.close) {
           "That suits cutting by hand, though the crease lines will show on the folds. For a print shop or a cutting machine, turn it off, and they come separately."
         </small>
       </label>
-      if studio.carton.split == :one { <Instructions/> } else { <PieceInstructions/> }
+      <Instructions/>
       <p role="status" class="success">
         if @saved_as is some(name) { "Downloaded {name}" }
       </p>
@@ -122,42 +122,41 @@ view Instructions() {
   carton = studio.carton
 
   <ol class="steps">
+    <li>"Print at actual size, on {in_mm(carton.thickness)} mm card. {measuring(carton)}"</li>
     <li>
-      "Print at actual size, on {in_mm(carton.thickness)} mm card. The cut line should be {in_mm(carton.bounds().width())} mm from end to end."
-    </li>
-    <li>"Score the blue lines, and then cut the red one."</li>
-    <li>
-      if carton.style == :tuck {
-        "Fold away from the print, glue the green tab inside the left wall, and tuck in the ends."
-      } else {
-        "Fold away from the print, and glue the green tab inside the back."
+      "Score the blue lines, and then cut the red one."
+      if carton.split != :one {
+        " The caption gets cut off, so copy it onto the back of each piece, at the top."
       }
     </li>
+    match (carton.split, carton.style) {
+      (:one, :tuck) => <li>
+        "Fold away from the print, glue the green tab inside the left wall, and tuck in the ends."
+      </li>
+      (:one, :sleeve) => <li>
+        "Fold away from the print, and glue the green tab inside the back."
+      </li>
+      else => {
+        <li>
+          "Fold away from the print, and glue the green tabs. Left and right are as printed, with every piece the same way up."
+          <ul>
+            for tab in carton.pieces().flat_map(piece => carton.tabs_on(piece)) {
+              <li>{gluing(carton, tab)}</li>
+            }
+          </ul>
+        </li>
+        if carton.style == :tuck { <li>"Tuck in the ends."</li> }
+      }
+    }
   </ol>
 }
 
-view PieceInstructions() {
-  carton = studio.carton
-  widths =
-    carton.pieces().map(piece => "{in_mm(carton.bounds_of(piece).width())} mm on piece {piece}")
-
-  <ol class="steps">
-    <li>
-      "Print at actual size, on {in_mm(carton.thickness)} mm card. From left to right, the cut line should be {widths.join(", ")}."
-    </li>
-    <li>
-      "Score the blue lines, and then cut the red one. The caption gets cut off, so copy it onto the back of each piece, at the top."
-    </li>
-    <li>
-      "Fold away from the print, and glue the green tabs. Left and right are as printed, with every piece the same way up."
-      <ul>
-        for tab in carton.pieces().flat_map(piece => carton.tabs_on(piece)) {
-          <li>{gluing(carton, tab)}</li>
-        }
-      </ul>
-    </li>
-    if carton.style == :tuck { <li>"Tuck in the ends."</li> }
-  </ol>
+// How to tell that the printer hasn't scaled the page.
+fn measuring(carton: Carton) -> Text {
+  widths = carton.pieces().map(piece => "{in_mm(carton.bounds_of(piece).width())} mm")
+  if widths is [whole] { return "The cut line should be {whole} from end to end." }
+  each_piece = carton.pieces().map(piece => "{widths[piece - 1]} on piece {piece}")
+  "From left to right, the cut line should be {each_piece.join(", ")}."
 }
 
 fn gluing(carton: Carton, tab: Panel) -> Text {
