@@ -6,24 +6,19 @@ import ../box/panels { Panel, Split }
 import ../geometry/plane { Rect, mm, rect }
 import ./die { bleed }
 
-// From the smallest to the largest.
-pub table Paper | label: Str  | short: Int | long: Int {
-  letter        | "US Letter" | 215_900    | 279_400
-  a4            | "A4"        | 210_000    | 297_000
-  tabloid       | "Tabloid"   | 279_400    | 431_800
-  a3            | "A3"        | 297_000    | 420_000
-  a2            | "A2"        | 420_000    | 594_000
-}
+// The sides of a named paper.
+pub data Paper { short: Int, long: Int } where 0 < short <= long <= 1000 * mm
 
-// What's chosen for a design, in the order that it's offered.
-pub table PaperChoice | paper: Paper? {
-  automatic           | none
-  letter              | Paper.letter
-  a4                  | Paper.a4
-  tabloid             | Paper.tabloid
-  a3                  | Paper.a3
-  a2                  | Paper.a2
-  just_large_enough   | none
+// What's chosen for a design, in the order that it's offered. The named papers go from the smallest
+// to the largest.
+pub table PaperChoice | label: Str          | paper: Paper? {
+  automatic           | "Automatic"         | none
+  letter              | "US Letter"         | Paper { short: 215_900, long: 279_400 }
+  a4                  | "A4"                | Paper { short: 210_000, long: 297_000 }
+  tabloid             | "Tabloid"           | Paper { short: 279_400, long: 431_800 }
+  a3                  | "A3"                | Paper { short: 297_000, long: 420_000 }
+  a2                  | "A2"                | Paper { short: 420_000, long: 594_000 }
+  just_large_enough   | "Just large enough" | none
 }
 
 pub PaperChoice is Json
@@ -71,7 +66,7 @@ pub proof fn prints_on_the_paper(sizing: Sizing, choice: PaperChoice, paper: Pap
 
   spec carton = sizing.carton(choice.split_for(sizing))
   spec page = choice.page(carton, piece)
-  claim if choice.too_small_for(sizing) is none {
+  claim if not choice.is_too_small_for(sizing) {
     min(page.width(), page.height()) == paper.short
       and max(page.width(), page.height()) == paper.long
   } else {
@@ -147,10 +142,13 @@ pub fn Paper.split_for(self, sizing: Sizing) -> Split? {
   Split.all.first_where(split => @holds(sizing.carton(split)))
 }
 
-pub fn papers_for(sizing: Sizing) -> List<Paper> {
-  claim every paper: Paper { result.has(paper) == (paper.split_for(sizing) is not none) }
+// The named papers that the box fits, in four pieces at most.
+pub fn papers_for(sizing: Sizing) -> List<PaperChoice> {
+  claim every choice: PaperChoice {
+    result.has(choice) == (choice.paper?.split_for(sizing) is not none)
+  }
 
-  Paper.all.filter(paper => paper.split_for(sizing) is not none)
+  PaperChoice.all.filter(choice => choice.paper?.split_for(sizing) is not none)
 }
 
 // Only a named paper splits a box, and one that's too small for it leaves it whole.
@@ -160,10 +158,9 @@ pub fn PaperChoice.split_for(self, sizing: Sizing) -> Split {
   @paper?.split_for(sizing) else :one
 }
 
-// The chosen paper, if even four pieces won't fit it.
-pub fn PaperChoice.too_small_for(self, sizing: Sizing) -> Paper? {
-  paper = try @paper
-  if paper.split_for(sizing) is none { paper } else { none }
+// Whether it's a named paper that even four pieces won't fit.
+pub fn PaperChoice.is_too_small_for(self, sizing: Sizing) -> Bool {
+  @paper is some(paper) and paper.split_for(sizing) is none
 }
 
 // A piece that the chosen paper doesn't hold gets a page that's just large enough.
@@ -173,7 +170,9 @@ pub fn PaperChoice.page(self, carton: Carton, piece: Int) -> Rect {
   claim result.joined(fitted_page(carton, piece)) == result
 
   paper = if self == :automatic {
-    [Paper.a4, :a3].first_where(usual => usual.holds(carton))
+    [PaperChoice.a4, :a3]
+      .filter_map(choice => choice.paper)
+      .first_where(usual => usual.holds(carton))
   } else {
     @paper
   }

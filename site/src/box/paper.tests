@@ -1,5 +1,6 @@
 import ../box/panels { Style }
 import ../design/samples
+import ../helpers { gadget }
 
 // The example's card and allowance, round a product whose size is in micrometers.
 fn sized(style: Style, width: Int, height: Int, depth: Int) -> Sizing {
@@ -8,7 +9,9 @@ fn sized(style: Style, width: Int, height: Int, depth: Int) -> Sizing {
 
 // On US Letter, A4, Tabloid, A3 and A2. Zero is too small.
 fn counts(sizing: Sizing) -> List<Int> {
-  Paper.all.map(paper => paper.split_for(sizing)?.count else 0)
+  PaperChoice.all
+    .filter_map(choice => choice.paper)
+    .map(paper => paper.split_for(sizing)?.count else 0)
 }
 
 test "a box takes the fewest pieces that fit" {
@@ -23,17 +26,17 @@ test "a box takes the fewest pieces that fit" {
 
 test "a piece needs 7 mm all round, and 5 mm more above it" {
   // A sleeve's pieces are 2 mm longer than its product, and that runs down the sheet.
-  expect Paper.a4.split_for(sized(:sleeve, 276_000, 100_000, 60_000)) == Split.two
-  expect Paper.a4.split_for(sized(:sleeve, 276_001, 100_000, 60_000)) is none
+  expect PaperChoice.a4.paper?.split_for(sized(:sleeve, 276_000, 100_000, 60_000)) == Split.two
+  expect PaperChoice.a4.paper?.split_for(sized(:sleeve, 276_001, 100_000, 60_000)) is none
 
   // Across it, the front, the bottom and a tab are 19.2 mm more than the height and the depth.
-  expect Paper.a4.split_for(sized(:sleeve, 276_000, 116_800, 60_000)) == Split.two
-  expect Paper.a4.split_for(sized(:sleeve, 276_000, 116_801, 60_000)) == Split.four
+  expect PaperChoice.a4.paper?.split_for(sized(:sleeve, 276_000, 116_800, 60_000)) == Split.two
+  expect PaperChoice.a4.paper?.split_for(sized(:sleeve, 276_000, 116_801, 60_000)) == Split.four
 }
 
 test "each piece's sheet is turned its own way" {
   carton = sized(:sleeve, 150_000, 200_000, 100_000).carton(:four)
-  expect carton.pieces().map(piece => Paper.a4.page(carton, piece)?.width())
+  expect carton.pieces().map(piece => PaperChoice.a4.paper?.page(carton, piece)?.width())
     == [some(297_000), some(210_000), some(297_000), some(210_000)]
 }
 
@@ -55,4 +58,20 @@ test "a notch changes neither the number of pieces nor their pages" (
   }) else panic("there are two")
 
   expect notched == plain
+}
+
+fn whole_on(carton: Carton) -> List<PaperChoice> {
+  PaperChoice.all.filter(choice => choice.paper?.page(carton, 1) is not none)
+}
+
+test "paper holds a box in one piece only if the pattern fits with its bleed and margins" {
+  all_five = [PaperChoice.letter, :a4, :tabloid, :a3, :a2]
+
+  // The tuck box's pattern is 206.5 × 191.5 mm, and the sleeve's is 264.5 × 62 mm.
+  expect whole_on(gadget(:tuck)) == all_five and whole_on(gadget(:sleeve)) == all_five
+  expect whole_on(Carton { ..gadget(:tuck), height: 94_501 })
+    == [PaperChoice.letter, :tabloid, :a3, :a2]
+  expect whole_on(Carton { ..gadget(:sleeve), height: 90_500 })
+    == [PaperChoice.a4, :tabloid, :a3, :a2]
+  expect whole_on(Carton { ..gadget(:tuck), width: 600_000 }).is_empty()
 }

@@ -4,7 +4,7 @@ import ../art/block { Block, bar_width }
 import ../art/drawing { scaled }
 import ../art/placing { Placed, print_block }
 import ../art/scheme { Tone }
-import ../box/paper { Paper, papers_for }
+import ../box/paper { PaperChoice, papers_for }
 import ../geometry/plane { Rect }
 import ./design { Design }
 
@@ -20,8 +20,9 @@ pub fn warnings(design: Design) -> List<Warning> {
   (carton, serials) = (design.carton(), design.run.one_of_each_length())
   var found = List<Warning>(), earlier = List<(Text, List<Rect>)>()
 
-  if design.paper.too_small_for(design.sizing) is some(chosen) {
-    found.push(Warning { block_id: none, message: too_small(chosen, papers_for(design.sizing)) })
+  if design.paper.is_too_small_for(design.sizing) {
+    message = too_small(design.paper, papers_for(design.sizing))
+    found.push(Warning { block_id: none, message })
   }
 
   if carton.pieces().count(piece => design.blocks_on_piece(piece).any(it => it.is_serial())) > 1 {
@@ -75,7 +76,7 @@ fn overlap_on_some_box(areas: [Rect], others: [Rect]) -> Bool {
   false
 }
 
-fn too_small(chosen: Paper, others: [Paper]) -> Text {
+fn too_small(chosen: PaperChoice, others: [PaperChoice]) -> Text {
   names = others.map(other => other.label)
   remedy: Text = match names[..] {
     [] => "No paper"

@@ -1,11 +1,10 @@
 import ../art/serials { Run }
-import ../box/carton { Carton, Sizing }
+import ../box/carton { Sizing }
 import ../box/panels { Split, Style }
-import ../box/paper { Paper }
 import ../design/piece_ink { label_inks, shared_inks }
 import ../design/samples
 import ../geometry/solid { point3 }
-import ../helpers { gadget, gadget_sizing }
+import ../helpers { gadget_sizing }
 import ./pdf_reader {
   between, layer_names, page_titles, pages, pdf_rounding, read_catalog, read_pdf,
 }
@@ -133,18 +132,6 @@ test "a printer is told not to scale the page, and not to let a marking erase th
   expect read_catalog(pdf).contains("/ViewerPreferences << /PrintScaling /None >>")
   expect between(pdf, "/Overprint <<", ">>").contains("/OP true")
   expect layer_names(pdf) == ["Artwork", "Cut", "Crease", "Glue"]
-}
-
-fn whole_on(carton: Carton) -> List<Paper> {
-  Paper.all.filter(paper => paper.page(carton, 1) is not none)
-}
-
-test "paper holds a box in one piece only if the pattern fits with its bleed and margins" {
-  // The tuck box's pattern is 206.5 × 191.5 mm, and the sleeve's is 264.5 × 62 mm.
-  expect whole_on(gadget(:tuck)) == Paper.all and whole_on(gadget(:sleeve)) == Paper.all
-  expect whole_on(Carton { ..gadget(:tuck), height: 94_501 }) == [Paper.letter, :tabloid, :a3, :a2]
-  expect whole_on(Carton { ..gadget(:sleeve), height: 90_500 }) == [Paper.a4, :tabloid, :a3, :a2]
-  expect whole_on(Carton { ..gadget(:tuck), width: 600_000 }).is_empty()
 }
 
 expect path([:move(point(0, 0)), :curve(point(3000, 0), point(3000, 6000))])

@@ -3,7 +3,7 @@ import test_tabs { BrowserTab, css, role }
 import ../art/position { Spot }
 import ../art/serials { Run }
 import ../box/carton { Sizing }
-import ../box/paper { Paper, fitted_page }
+import ../box/paper { PaperChoice, fitted_page }
 import ../design/design { Design }
 import ../design/samples
 import ../files/pdf_reader { page_titles, pdf_rounding, read_pdf }
@@ -259,7 +259,7 @@ test "the zip has a file for each box, on the chosen paper, that scans as that b
   tab.type(css("dialog select"), "A3 (1 piece)")
   tab.click("SVG files")
   (files, design) = (unzipped(tab.downloads()[0].body), samples.example())
-  page = Paper.a3.page(design.carton(), 1) else panic("it fits")
+  page = PaperChoice.a3.paper?.page(design.carton(), 1) else panic("it fits")
   expect files.size == 14
   read_svg(files["cut.svg"]).expect_to_show(page, markings(design.carton(), 1)[..1], 0)
   for number in 1..=10 {

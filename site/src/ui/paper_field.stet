@@ -27,8 +27,7 @@ pub view PaperField(id: HtmlName) {
 }
 
 fn option_text(choice: PaperChoice, sizing: Sizing) -> Text {
-  paper = choice.paper
-    else return if choice == :automatic { "Automatic" } else { "Just large enough" }
-  split = paper.split_for(sizing) else return "{paper.label} (too small)"
-  "{paper.label} ({split.count.with_noun("piece", "pieces")})"
+  paper = choice.paper else return choice.label
+  split = paper.split_for(sizing) else return "{choice.label} (too small)"
+  "{choice.label} ({split.count.with_noun("piece", "pieces")})"
 }
