@@ -72,7 +72,7 @@ fn landing_under(x: F64, y: F64) -> (Face, Point)? {
   if viewer.scene.pick(x, y) is some(hit) and hit.face() is some(face) { return (face, hit.at) }
   moving = try @held
   last = @target?.face else moving.face
-  if not studio.carton.style.has(last.panel()) { return none }
+  if not studio.carton.has_face(last) { return none }
   (last, (try viewer.scene.plate(last.panel()).point_under(x, y)).0)
 }
 

@@ -52,7 +52,7 @@ pub fn deselect() { @selected_id = none }
 // Selects a block, and turns the model to where it is.
 pub fn show(id: Int) {
   select(id)
-  if @selected?.position_on(studio.carton.style) is some(position) { viewer.look_at(position.face) }
+  if @selected?.position_on(studio.sizing.style) is some(position) { viewer.look_at(position.face) }
 }
 
 pub fn add(block: Block) {

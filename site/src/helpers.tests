@@ -12,7 +12,9 @@ import ./geometry/shape { Step }
 pub fn gadget(style: Style, split: Split = :one) -> Carton { gadget_sizing(style).carton(split) }
 
 // Its notch runs from 21.5 to 41.5 mm along the front's top edge.
-pub fn notched_gadget() -> Carton { Carton { ..gadget(:tuck), has_notch: true } }
+pub fn notched_gadget() -> Carton {
+  Sizing { ..gadget_sizing(:tuck), has_notch: true }.carton(:one)
+}
 
 pub fn gadget_sizing(style: Style) -> Sizing {
   Sizing { style, width: 60 * mm, height: 90 * mm, depth: 30 * mm, thickness: 500, allowance: mm }

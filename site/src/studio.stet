@@ -29,6 +29,7 @@ var burst: Text? = none
 var shown_box = 0
 
 pub live design: Design = @saved.value
+pub live sizing = @design.sizing
 pub live carton = @design.carton()
 pub live scheme = @design.scheme
 pub live serial = @design.run.serial(min(@shown_box, @design.run.count - 1))

@@ -1,7 +1,8 @@
+import ../box/carton { Sizing }
 import ../box/panels { Split }
 import ../design/samples
 import ../geometry/plane { mm, point }
-import ../helpers { around, color_at, gadget }
+import ../helpers { around, color_at, gadget, gadget_sizing }
 
 test "color bleeds past the cut, and the glue stays on bare card" (carton: Carton) {
   example = samples.example()
@@ -31,8 +32,12 @@ fn is_glue_on_bare_card(carton: Carton) -> Bool {
 
 test "the bleed stays off the glue even where the tab is at its narrowest" {
   split = each(Split.one, :two, :four)
-  expect is_glue_on_bare_card(Carton { ..gadget(:tuck, split), depth: 10 * mm, allowance: 0 })
-  expect is_glue_on_bare_card(Carton { ..gadget(:sleeve, split), height: 10 * mm, allowance: 0 })
+  expect is_glue_on_bare_card(
+    Sizing { ..gadget_sizing(:tuck), depth: 10 * mm, allowance: 0 }.carton(split)
+  )
+  expect is_glue_on_bare_card(
+    Sizing { ..gadget_sizing(:sleeve), height: 10 * mm, allowance: 0 }.carton(split)
+  )
 }
 
 test "a slanted stripe's bleed doesn't show on the panel beside it" {

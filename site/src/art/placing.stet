@@ -15,7 +15,7 @@ pub data Placed { frame: Frame, scale: Scale, inks: List<Ink> }
 fn margin(area: Rect) -> Int { min(3 * mm, min(area.width(), area.height()) / 6) }
 
 pub fn safe_area(carton: Carton, face: Face) -> Rect {
-  require carton.style.has(face.panel())
+  require carton.has_face(face)
 
   area = carton.area(face.panel())
   area.grown(-margin(area))
@@ -45,8 +45,8 @@ fn Zone.area(self, face: Rect, cut_out: Rect?, spot: Point) -> Rect {
 // A block as it's printed on the box that has this serial, or none if it's left out. One that's in
 // the notch's way moves down, unless it would be larger beside it.
 pub fn print_block(carton: Carton, colors: Scheme, block: Block, serial: Str) -> Placed? {
-  claim (result is none) == (block.position_on(carton.style) is none)
-  claim if result is some(placed) and block.position_on(carton.style) is some(position) {
+  claim (result is none) == (block.position_on(carton.sizing.style) is none)
+  claim if result is some(placed) and block.position_on(carton.sizing.style) is some(position) {
     is_placed_at(carton, position, placed) and any zone: Zone {
       placed == place(
         carton,
@@ -62,7 +62,7 @@ pub fn print_block(carton: Carton, colors: Scheme, block: Block, serial: Str) ->
   }
 
   // Only a block that's in a notch's way gives up any of its face.
-  claim if block.position_on(carton.style) is some(position) {
+  claim if block.position_on(carton.sizing.style) is some(position) {
     usual = place(
       carton,
       position,
@@ -71,7 +71,7 @@ pub fn print_block(carton: Carton, colors: Scheme, block: Block, serial: Str) ->
     result == usual or round_the_notch(carton, position.face)?.overlaps(usual.frame.area) == true
   }
 
-  position = try block.position_on(carton.style)
+  position = try block.position_on(carton.sizing.style)
   usual = print_in(carton, colors, block, serial, position, :anywhere)
   notch = round_the_notch(carton, position.face) else return usual
   if not usual.frame.area.overlaps(notch) { return usual }
@@ -89,7 +89,7 @@ fn print_in(
   position: Position,
   zone: Zone,
 ) -> Placed {
-  require carton.style.has(position.face.panel())
+  require carton.has_face(position.face)
 
   place(
     carton,
@@ -101,7 +101,7 @@ fn print_in(
 
 // The ink is inside the face's margins, and is turned as far from the face's top as was chosen.
 pub spec fn is_placed_at(carton: Carton, position: Position, placed: Placed) -> Bool {
-  require carton.style.has(position.face.panel())
+  require carton.has_face(position.face)
 
   safe = safe_area(carton, position.face)
   placed.frame.up == face_frame(carton, position.face).up.turned(position.up)
@@ -116,7 +116,7 @@ pub fn place(
   drawing: Drawing,
   zone: Zone = :anywhere,
 ) -> Placed {
-  require carton.style.has(position.face.panel())
+  require carton.has_face(position.face)
   claim is_placed_at(carton, position, result)
   claim if zone != :anywhere and round_the_notch(carton, position.face) is some(notch) {
     not result.frame.area.overlaps(notch)
@@ -138,7 +138,7 @@ pub fn place(
 pub data Room { frame: Frame, spot: Point }
 
 pub fn room(carton: Carton, position: Position, zone: Zone) -> Room {
-  require carton.style.has(position.face.panel())
+  require carton.has_face(position.face)
 
   face = face_frame(carton, position.face)
   spot = face.point_at(position.spot)

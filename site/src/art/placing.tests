@@ -1,4 +1,5 @@
 import colors
+import ../box/carton { Sizing }
 import ../box/die
 import ../design/samples
 import ../geometry/plane { Side }
@@ -28,7 +29,7 @@ test "the lid hangs from the back, so it's printed upside down" {
 
 test "a sleeve lies on its side, and its back is turned the other way from its front" {
   sleeve = gadget(:sleeve)
-  expect sleeve.style.faces().map(face => face_frame(sleeve, face).up)
+  expect sleeve.sizing.style.faces().map(face => face_frame(sleeve, face).up)
     == [Side.left, :right, :left, :left]
   expect place(sleeve, upright(:front, middle), bar(20 * mm, 5 * mm)).frame.area
     == rect(43_750, 21 * mm, 5 * mm, 20 * mm)
@@ -110,7 +111,7 @@ test "no block comes near the cut of a notch, and a label there still scans" (
   drawn: Carton,
   block: Block,
 ) {
-  carton = Carton { ..drawn, style: :tuck, has_notch: true }
+  carton = Sizing { ..drawn.sizing, style: :tuck, has_notch: true }.carton(drawn.split)
   edge = cut_into(die.marking(carton, 1, :cut), carton.area(:front))
   position = Position { ..block.position, face: :front, spot: Spot { ..block.position.spot, y: 0 } }
   for content in [block.content, :serial] {

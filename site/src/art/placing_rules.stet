@@ -1,5 +1,5 @@
 // What's proved about every drawing that's placed on a box.
-import ../box/carton { Carton }
+import ../box/carton { Carton, Sizing }
 import ../box/carton_rules { is_right_handed }
 import ../box/panels { Face, Panel }
 import ../geometry/plane { Point, Rect, Side, mm, point, rect }
@@ -41,7 +41,7 @@ pub proof fn reads_the_chosen_way(
   right: Direction,
 ) {
   require rect(0, 0, 1000 * mm, 1000 * mm).has(at)  // No face is as large as that.
-  require carton.style.has(position.face.panel())
+  require carton.has_face(position.face)
 
   spec (frame, slab) =
     (place(carton, position, drawing, zone: zone).frame, carton.slab(position.face.panel()))
@@ -61,7 +61,7 @@ pub proof fn ink_reads_the_chosen_way(
   zone: Zone,
   right: Direction,
 ) {
-  require carton.style.has(position.face.panel())
+  require carton.has_face(position.face)
   require is_right_handed(right, chosen_up(position.face, position.up), position.face.outward)
 
   spec (placed, slab) =
@@ -91,7 +91,7 @@ pub proof fn stays_off_the_flaps(
   zone: Zone,
   other: Panel,
 ) {
-  require carton.style.has(position.face.panel())
+  require carton.has_face(position.face)
   require carton.has(other) and other != position.face.panel()
 
   spec placed = place(carton, position, drawing, zone: zone)
@@ -104,7 +104,7 @@ pub proof fn stays_off_the_flaps(
 // The ink is the whole drawing, carried by its frame. It's only shrunk if it wouldn't fit
 // otherwise.
 pub proof fn prints_the_drawing(carton: Carton, position: Position, drawing: Drawing, zone: Zone) {
-  require carton.style.has(position.face.panel())
+  require carton.has_face(position.face)
 
   spec (placed, face) =
     (place(carton, position, drawing, zone: zone), carton.area(position.face.panel()))
@@ -119,7 +119,7 @@ pub proof fn prints_the_drawing(carton: Carton, position: Position, drawing: Dra
 // that's shrunk would cross that margin if it were a step larger, and one that has room is centered
 // on its spot.
 pub proof fn fits_its_face(carton: Carton, position: Position, drawing: Drawing) {
-  require carton.style.has(position.face.panel())
+  require carton.has_face(position.face)
 
   spec (placed, face) = (place(carton, position, drawing), carton.area(position.face.panel()))
   spec (area, width, height) = (placed.frame.area, face.right - face.left, face.bottom - face.top)
@@ -182,7 +182,7 @@ pub proof fn blocks_are_placed(
   flap: Panel,
 ) {
   require print_block(carton, colors, block, serial) == placed
-  require block.position_on(carton.style) == position
+  require block.position_on(carton.sizing.style) == position
   require carton.has(flap) and flap is not :front | :right | :back | :left | :top | :bottom
   claim every ink in placed.inks { ink.is_in(placed.frame.area) }
   claim not placed.frame.area.grown(mm).overlaps(carton.area(flap))
@@ -210,7 +210,7 @@ pub proof fn no_ink_is_near_a_flap(
     or all_points(placed.inks, at => at.y <= area.top - mm)
     or all_points(placed.inks, at => at.y >= area.bottom + mm)
 
-  if block.position_on(carton.style) is some(position) {
+  if block.position_on(carton.sizing.style) is some(position) {
     blocks_are_placed(carton, colors, block, serial, placed, position, flap)
   }
 }
@@ -238,9 +238,9 @@ pub proof fn no_ink_is_near_the_notch(
 // The switch makes no difference to a drawing that has its whole face. print_block gives that to
 // every block that's not within 3 mm of a notch, so those are printed as they'd be without one.
 pub proof fn other_blocks_stay(carton: Carton, position: Position, drawing: Drawing) {
-  require carton.style.has(position.face.panel())
+  require carton.has_face(position.face)
 
-  spec plain = Carton { ..carton, has_notch: false }
+  spec plain = Sizing { ..carton.sizing, has_notch: false }.carton(carton.split)
   claim room(carton, position, :anywhere) == room(plain, position, :anywhere)
   claim place(carton, position, drawing) == place(plain, position, drawing)
   claim if round_the_notch(carton, position.face) is some(kept_clear) {

@@ -68,7 +68,7 @@ pub fn Frame.spot_at(self, at: Point) -> Spot {
 
 // A face's panel, and which of its sides ends up as the face's top.
 pub fn face_frame(carton: Carton, face: Face) -> Frame {
-  require carton.style.has(face.panel())
+  require carton.has_face(face)
 
   slab = carton.slab(face.panel())
   Frame { area: slab.area, up: slab.lie.side_toward(face.up) }

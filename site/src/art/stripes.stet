@@ -79,12 +79,14 @@ pub proof fn continues_across_seams(
   wall: Panel,
   at: Point,
 ) {
-  require carton.hinge(tab) == hinge and carton.style.wall_over(tab) == wall
+  require carton.hinge(tab) == hinge and carton.sizing.style.wall_over(tab) == wall
   require carton.crease(tab, hinge).has(at)
 
   spec area = carton.area(wall)
-  spec past =
-    point(at.x + if hinge.side == :right { carton.thickness } else { -carton.thickness }, at.y)
+  spec past = point(
+    at.x + if hinge.side == :right { carton.sizing.thickness } else { -carton.sizing.thickness },
+    at.y,
+  )
   spec edge = point(if hinge.side == :right { area.left } else { area.right }, at.y)
   claim area.has(edge) and carton.slab(hinge.parent).fold(past) == carton.slab(wall).fold(edge)
   claim stripe.level(carton, hinge.parent, past) == stripe.level(carton, wall, edge)

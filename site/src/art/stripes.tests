@@ -46,7 +46,7 @@ test "a face is painted just where it lies in a slice" (
   face: Face,
   spots: List<Spot>,
 ) {
-  if not carton.style.has(face.panel()) { return }
+  if not carton.has_face(face) { return }
   shape = lines.shape_on(carton, face.panel(), mm)
   for spot in spots {
     at = face_frame(carton, face).point_at(spot)

@@ -1,8 +1,8 @@
 // How text is broken into lines once it's fitted to a face.
-import ../box/carton { Carton }
+import ../box/carton { Carton, Sizing }
 import ../design/samples
 import ../geometry/plane { mm }
-import ../helpers { block_on, gadget, notched_gadget }
+import ../helpers { block_on, gadget, gadget_sizing, notched_gadget }
 import ./block { Block, BlockSize, Content }
 import ./placing { print_block }
 import ./position { Position }
@@ -46,9 +46,7 @@ test "asking for larger type never prints it smaller" (
   other_size: BlockSize,
 ) {
   set_time_limit(120s)
-  if carton.style.has(style.position.face.panel()) {
-    expect_no_smaller(carton, style, fillers, other_size)
-  }
+  if carton.has_face(style.position.face) { expect_no_smaller(carton, style, fillers, other_size) }
 }
 
 test "asking for larger type never prints it smaller on a front that has a notch" (
@@ -90,7 +88,14 @@ test "however its lines are broken, text has each of its letters once" (
 
 // "gypsy gypsy" and "gypsy a a a" are equally wide, and rounding mustn't tell them apart.
 test "text that's shrunk breaks the same way whatever size was asked for" {
-  carton = Carton { ..gadget(:tuck), width: 22_979, depth: 31_573, thickness: 200, allowance: 0 }
+  carton = Sizing {
+    ..gadget_sizing(:tuck),
+    width: 22_979,
+    depth: 31_573,
+    thickness: 200,
+    allowance: 0,
+  }.carton(:one)
+
   content = Content.note("gypsy ".repeat(7) + "a ".repeat(8))
   for size in [2700, 3000, 4003, 10_000] {
     expect printed_size(carton, Block { ..block_on(:bottom, content, size), font: :mono })

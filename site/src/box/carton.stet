@@ -7,7 +7,7 @@
 import json { Json }
 import ../geometry/plane { Point, Rect, mm, rect }
 import ../geometry/solid { Cuboid, Lie, Point3, point3 }
-import ./panels { Hinge, Panel, Split, Style }
+import ./panels { Face, Hinge, Panel, Split, Style }
 
 pub const shortest_side = 10 * mm
 pub const longest_side = 600 * mm
@@ -32,38 +32,22 @@ pub data Sizing {
 
 pub Sizing is Json
 
-// The box that's made to a sizing. It's worked out, and never saved.
-pub data Carton {
-  style: Style,
-  width: ProductLength,
-  height: ProductLength,
-  depth: ProductLength,
-  thickness: Thickness,
-  allowance: Allowance,
-  has_notch: Bool,
-  split: Split,
-}
+// The box that's made to a sizing, in some number of pieces. It's worked out, and never saved.
+pub data Carton { sizing: Sizing, split: Split }
 
-pub fn Sizing.carton(self, split: Split) -> Carton {
-  Carton {
-    style: @style,
-    width: @width,
-    height: @height,
-    depth: @depth,
-    thickness: @thickness,
-    allowance: @allowance,
-    has_notch: @has_notch,
-    split,
-  }
-}
+pub fn Sizing.carton(self, split: Split) -> Carton { Carton { sizing: self, split } }
 
-pub fn Carton.has(self, panel: Panel) -> Bool { @style.has(panel) and @split.has(panel) }
+pub fn Carton.has(self, panel: Panel) -> Bool { @sizing.style.has(panel) and @split.has(panel) }
+
+pub fn Carton.has_face(self, face: Face) -> Bool { @sizing.style.has(face.panel()) }
 
 pub fn Carton.panels(self) -> List<Panel> { Panel.all.filter(panel => @has(panel)) }
 
 pub fn Carton.pieces(self) -> List<Int> { List.filled_by(@split.count, i => i + 1) }
 
-pub fn Carton.piece_of(self, panel: Panel) -> Int { @split.piece_with(@style.wall_of(panel)) }
+pub fn Carton.piece_of(self, panel: Panel) -> Int {
+  @split.piece_with(@sizing.style.wall_of(panel))
+}
 
 pub fn Carton.panels_on(self, piece: Int) -> List<Panel> {
   claim every panel: Panel {
@@ -88,44 +72,44 @@ pub fn Carton.anchor(self, piece: Int) -> Panel {
 
 // The crease that a panel hangs from, unless it's an anchor.
 pub fn Carton.hinge(self, panel: Panel) -> Hinge? {
-  joint = try @style.joint(panel)
+  joint = try @sizing.style.joint(panel)
   if @has(panel) and @piece_of(panel) == @piece_of(joint.parent) { joint } else { none }
 }
 
 // The room that's free inside, with every flap folded in.
 pub fn Carton.inside(self) -> Point3 {
-  gaps = 2 * @allowance
-  point3(@width + gaps, @height + gaps, @depth + gaps)
+  gaps = 2 * @sizing.allowance
+  point3(@sizing.width + gaps, @sizing.height + gaps, @sizing.depth + gaps)
 }
 
 // The size from crease to crease. That takes in half of each outer wall, and all of each flap.
 pub fn Carton.creased(self) -> Point3 {
-  (room, card) = (@inside(), @thickness)
+  (room, card) = (@inside(), @sizing.thickness)
 
   // One piece has a tab inside one wall. More have tabs inside the opposite wall too.
   tabs = if @split == :one { card } else { 2 * card }
-  match @style {
+  match @sizing.style {
     :tuck => point3(room.x + card + tabs, room.y + 3 * card, room.z + 3 * card)
     :sleeve => point3(room.x, room.y + card, room.z + card + tabs)
   }
 }
 
 pub fn Carton.outside(self) -> Point3 {
-  (size, card) = (@creased(), @thickness)
-  point3(if @style == :tuck { size.x + card } else { size.x }, size.y + card, size.z + card)
+  (size, card) = (@creased(), @sizing.thickness)
+  point3(if @sizing.style == :tuck { size.x + card } else { size.x }, size.y + card, size.z + card)
 }
 
 // Where the product sits in the folded box.
 pub fn Carton.product(self) -> Cuboid {
-  (gap, wall) = (@allowance, @thickness / 2)
-  wall_and_flap = wall + @thickness
+  (gap, wall) = (@sizing.allowance, @sizing.thickness / 2)
+  wall_and_flap = wall + @sizing.thickness
   sleeve_front = if @split == :one { wall } else { wall_and_flap }
-  low = match @style {
+  low = match @sizing.style {
     :tuck => point3(wall_and_flap + gap, wall_and_flap + gap, wall_and_flap + gap)
     :sleeve => point3(gap, wall + gap, sleeve_front + gap)
   }
 
-  Cuboid { low, high: point3(low.x + @width, low.y + @height, low.z + @depth) }
+  Cuboid { low, high: point3(low.x + @sizing.width, low.y + @sizing.height, low.z + @sizing.depth) }
 }
 
 // A panel's place on the flat sheet, and in the folded box. `corner` is where the top left corner
@@ -140,7 +124,7 @@ pub fn Slab.fold(self, at: Point) -> Point3 {
 pub fn Carton.slab(self, panel: Panel) -> Slab {
   require @has(panel)
 
-  match @style {
+  match @sizing.style {
     :tuck => @tuck_slab(panel)
     :sleeve => @sleeve_slab(panel)
   }
@@ -163,8 +147,8 @@ const widest_notch = 20 * mm
 
 // The rectangle round the half circle that's cut out of a panel's top edge, if one is.
 pub fn Carton.notch_in(self, panel: Panel) -> Rect? {
-  if not (@has_notch and @style == :tuck and panel == :front) { return none }
-  (wall, radius) = (@area(panel), min(widest_notch, min(@width, @height) / 3) / 2)
+  if not (@sizing.has_notch and @sizing.style == :tuck and panel == :front) { return none }
+  (wall, radius) = (@area(panel), min(widest_notch, min(@sizing.width, @sizing.height) / 3) / 2)
   rect(wall.center().x - radius, wall.top, 2 * radius, radius)
 }
 
@@ -219,19 +203,19 @@ fn slab(area: Rect, corner: Point3, lie: Lie) -> Slab { Slab { area, corner, lie
 // end of that wall, and if they'd touch, they stop one thickness apart.
 fn Carton.tab_width(self, wall: Int) -> Int {
   usual = min(longest_glue_tab, wall * 2 / 3)
-  if @split == :four and 2 * usual >= wall { (wall - @thickness) / 2 } else { usual }
+  if @split == :four and 2 * usual >= wall { (wall - @sizing.thickness) / 2 } else { usual }
 }
 
 // What a seam does to a corner: how far its tab's crease is set in, and how far its walls are apart
 // on the sheet. Both are zero if this carton hasn't that tab.
 fn Carton.seam(self, tab: Panel, tab_width: Int) -> (Int, Int) {
-  if @split.has(tab) { (@thickness, tab_width + between_pieces) } else { (0, 0) }
+  if @split.has(tab) { (@sizing.thickness, tab_width + between_pieces) } else { (0, 0) }
 }
 
 // The walls run left, front, right and back across the sheet. The tabs hang from the front and the
 // back, and are glued inside the left and the right.
 fn Carton.tuck_slab(self, panel: Panel) -> Slab {
-  (size, card) = (@creased(), @thickness)
+  (size, card) = (@creased(), @sizing.thickness)
   (w, h, d) = (size.x, size.y, size.z)
   (glue, tab_height) = (@tab_width(d), h - 4 * card)
   (second_inset, second_gap) = @seam(:second_tab, glue)
@@ -305,7 +289,7 @@ fn Carton.tuck_slab(self, panel: Panel) -> Slab {
 fn Carton.sleeve_slab(self, panel: Panel) -> Slab {
   require Style.sleeve.has(panel)
 
-  (size, card) = (@creased(), @thickness)
+  (size, card) = (@creased(), @sizing.thickness)
   (w, h, d) = (size.x, size.y, size.z)
   glue = @tab_width(h)
   (second_inset, second_gap) = @seam(:second_tab, glue)

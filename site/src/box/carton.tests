@@ -1,5 +1,5 @@
 import ../geometry/plane { point }
-import ../helpers { gadget }
+import ../helpers { gadget, gadget_sizing }
 
 test "a tuck box allows for its walls and flaps" {
   carton = gadget(:tuck)
@@ -49,8 +49,8 @@ fn tab_widths(carton: Carton) -> List<Int> {
 
 test "tabs are narrowed only where two would touch" {
   // The side walls are 3.5 mm wider than the product is deep.
-  expect tab_widths(Carton { ..gadget(:tuck, :four), depth: 24_510 }) == [14_000; 4]
-  expect tab_widths(Carton { ..gadget(:tuck, :four), depth: 24_500 }) == [13_750; 4]
-  expect tab_widths(Carton { ..gadget(:tuck, :two), depth: 11_500 }) == [10_000; 2]
-  expect tab_widths(Carton { ..gadget(:sleeve, :four), height: 12_500 }) == [7250; 4]
+  expect tab_widths(Sizing { ..gadget_sizing(:tuck), depth: 24_510 }.carton(:four)) == [14_000; 4]
+  expect tab_widths(Sizing { ..gadget_sizing(:tuck), depth: 24_500 }.carton(:four)) == [13_750; 4]
+  expect tab_widths(Sizing { ..gadget_sizing(:tuck), depth: 11_500 }.carton(:two)) == [10_000; 2]
+  expect tab_widths(Sizing { ..gadget_sizing(:sleeve), height: 12_500 }.carton(:four)) == [7250; 4]
 }

@@ -1,10 +1,10 @@
 // What's proved about every carton. The first proofs show that a slab's place in the box is where
 // folding the flat sheet really puts it, and the others build on that.
-import ./carton { Carton, Slab }
-import ./die
-import ./panels { Face, Hinge, Panel, Split, Style }
 import ../geometry/plane { Point, Rect, mm }
 import ../geometry/solid { Direction, Point3, point3 }
+import ./carton { Carton, Sizing, Slab }
+import ./die
+import ./panels { Face, Hinge, Panel, Split, Style }
 
 // A panel stays joined to its parent all along their crease, and turns a right angle toward the
 // parent's plain side.
@@ -43,7 +43,7 @@ pub proof fn is_on_one_piece(carton: Carton, panel: Panel, piece: Int) {
   claim carton.pieces().has(carton.piece_of(panel))
   claim carton.panels_on(piece).has(panel) == (piece == carton.piece_of(panel))
   claim if panel.face() is some(face) {
-    carton.piece_of(panel) == listed_piece(carton.style, carton.split, face)
+    carton.piece_of(panel) == listed_piece(carton.sizing.style, carton.split, face)
   }
 }
 
@@ -83,11 +83,11 @@ pub proof fn lies_flat(carton: Carton, panel: Panel, other: Panel) {
 // product. `sunk` is how far the bit is from the middle of the card.
 pub proof fn clears_the_product(carton: Carton, panel: Panel, at: Point, sunk: Int) {
   require carton.has(panel) and carton.area(panel).has(at)
-  require -carton.thickness <= 2 * sunk <= carton.thickness
+  require -carton.sizing.thickness <= 2 * sunk <= carton.sizing.thickness
 
-  spec (product, gap) = (carton.product(), carton.allowance)
+  spec (product, gap) = (carton.product(), carton.sizing.allowance)
   spec bit = carton.slab(panel).fold(at).moved(carton.slab(panel).lie.inward, sunk)
-  claim product.size() == point3(carton.width, carton.height, carton.depth)
+  claim product.size() == point3(carton.sizing.width, carton.sizing.height, carton.sizing.depth)
   claim bit.x <= product.low.x - gap
     or bit.x >= product.high.x + gap
     or bit.y <= product.low.y - gap
@@ -99,19 +99,21 @@ pub proof fn clears_the_product(carton: Carton, panel: Panel, at: Point, sunk: I
 // The product is inside the box and not beside it, and the box is no looser than it has to be. Past
 // the allowance there's half a wall, and at most one flap.
 pub proof fn holds_the_product(carton: Carton, face: Face) {
-  require carton.style.has(face.panel())
+  require carton.has_face(face)
 
   spec (product, wall) = (carton.product(), carton.slab(face.panel()))
   spec side = max(product.low.reach(face.outward), product.high.reach(face.outward))
   spec gap = wall.corner.reach(face.outward) - side
-  claim carton.thickness <= 2 * (gap - carton.allowance) <= 3 * carton.thickness
+  claim carton.sizing.thickness
+    <= 2 * (gap - carton.sizing.allowance)
+    <= 3 * carton.sizing.thickness
 }
 
 // Each wall is wide and high enough to cover the product, with the allowance all round it.
 pub proof fn covers_the_product(carton: Carton, face: Face, spot: Point3) {
-  require carton.style.has(face.panel())
+  require carton.has_face(face)
 
-  spec (product, gap, wall) = (carton.product(), carton.allowance, carton.slab(face.panel()))
+  spec (product, gap, wall) = (carton.product(), carton.sizing.allowance, carton.slab(face.panel()))
   claim if product.low.x - gap <= spot.x <= product.high.x + gap
       and product.low.y - gap <= spot.y <= product.high.y + gap
       and product.low.z - gap <= spot.z <= product.high.z + gap {
@@ -124,7 +126,7 @@ pub proof fn covers_the_product(carton: Carton, face: Face, spot: Point3) {
 
 // A face shows its print to the outside, and no card is ever in front of it. So nothing hides it.
 pub proof fn shows_its_faces(carton: Carton, face: Face, other: Panel, at: Point) {
-  require carton.style.has(face.panel()) and carton.has(other)
+  require carton.has_face(face) and carton.has(other)
   require carton.area(other).has(at)
 
   spec wall = carton.slab(face.panel())
@@ -134,20 +136,20 @@ pub proof fn shows_its_faces(carton: Carton, face: Face, other: Panel, at: Point
 
 // Every tab lies against the inside of its wall, exactly one thickness in, and within its edges.
 pub proof fn can_be_glued(carton: Carton, panel: Panel, over: Panel, at: Point) {
-  require carton.has(panel) and carton.style.wall_over(panel) == over
+  require carton.has(panel) and carton.sizing.style.wall_over(panel) == over
   require carton.area(panel).has(at)
 
   spec (tab, wall) = (carton.slab(panel), carton.slab(over))
   claim tab.lie.inward == wall.lie.inward
-  claim is_on(wall, tab.fold(at).moved(wall.lie.inward, -carton.thickness))
+  claim is_on(wall, tab.fold(at).moved(wall.lie.inward, -carton.sizing.thickness))
 }
 
 // The four walls make a ring. Where two meet there's a crease or else a tab, and never both.
 pub proof fn joins_every_corner(carton: Carton, wall: Panel, next: Panel) {
   require (wall, next) is (:front, :right) | (:right, :back) | (:back, :left) | (:left, :front)
-      and carton.style == :tuck
+      and carton.sizing.style == :tuck
     or (wall, next) is (:front, :bottom) | (:bottom, :back) | (:back, :top) | (:top, :front)
-      and carton.style == :sleeve
+      and carton.sizing.style == :sleeve
 
   spec is_creased = carton.hinge(wall)?.parent == next or carton.hinge(next)?.parent == wall
   claim is_creased != any tab: Panel {
@@ -156,7 +158,7 @@ pub proof fn joins_every_corner(carton: Carton, wall: Panel, next: Panel) {
 }
 
 spec fn joins(carton: Carton, tab: Panel, from: Panel, to: Panel) -> Bool {
-  carton.hinge(tab)?.parent == from and carton.style.wall_over(tab) == to
+  carton.hinge(tab)?.parent == from and carton.sizing.style.wall_over(tab) == to
 }
 
 // Every tab has a wall to go inside, and nothing else does.
@@ -177,8 +179,8 @@ pub proof fn tabs_keep_clear(
   require carton.has(tab) and tab.is_tab() and carton.area(tab).has(at)
   require carton.has(other) and other != tab and other.face() is none
   require carton.area(other).has(other_at)
-  require -carton.thickness <= 2 * sunk <= carton.thickness
-  require -carton.thickness <= 2 * other_sunk <= carton.thickness
+  require -carton.sizing.thickness <= 2 * sunk <= carton.sizing.thickness
+  require -carton.sizing.thickness <= 2 * other_sunk <= carton.sizing.thickness
 
   spec (own, others) = (carton.slab(tab), carton.slab(other))
   claim own.fold(at).moved(own.lie.inward, sunk)
@@ -203,7 +205,7 @@ pub proof fn closes(carton: Carton, panel: Panel, other: Panel, at: Point) {
 // the size that the README gives, to the micrometer.
 pub proof fn has_its_notch(carton: Carton, panel: Panel) {
   claim (carton.notch_in(panel) is not none)
-    == (carton.has_notch and carton.style == :tuck and panel == :front)
+    == (carton.sizing.has_notch and carton.sizing.style == :tuck and panel == :front)
   claim if carton.notch_in(panel) is some(notch) {
     front = carton.slab(:front)
     (across, deep) = (notch.right - notch.left, notch.bottom - notch.top)
@@ -211,7 +213,7 @@ pub proof fn has_its_notch(carton: Carton, panel: Panel) {
       and front.lie.toward(:top) == :up
       and 0 <= (front.area.right - notch.right) - (notch.left - front.area.left) <= 1
       and across == 2 * deep
-      and 0 <= min(60 * mm, min(carton.width, carton.height)) - 3 * across < 6
+      and 0 <= min(60 * mm, min(carton.sizing.width, carton.sizing.height)) - 3 * across < 6
   }
 }
 
@@ -221,7 +223,7 @@ pub proof fn hides_the_product(carton: Carton, notch: Rect, at: Point) {
   require carton.notch_in(:front) == notch and notch.has(at)
 
   spec (flap, spot) =
-    (carton.slab(:top_tuck), carton.slab(:front).fold(at).moved(:back, carton.thickness))
+    (carton.slab(:top_tuck), carton.slab(:front).fold(at).moved(:back, carton.sizing.thickness))
   claim is_on(flap, spot) and spot.z < carton.product().low.z
 
   // The flap's tip is the top of its area.
@@ -236,7 +238,7 @@ pub proof fn hides_the_product(carton: Carton, notch: Rect, at: Point) {
 pub proof fn notch_moves_nothing(carton: Carton, panel: Panel) {
   require carton.has(panel)
 
-  spec plain = Carton { ..carton, has_notch: false }
+  spec plain = Sizing { ..carton.sizing, has_notch: false }.carton(carton.split)
   claim carton.slab(panel) == plain.slab(panel) and carton.hinge(panel) == plain.hinge(panel)
   claim die.glue_patch(carton, panel) == die.glue_patch(plain, panel)
   claim carton.inside() == plain.inside() and carton.outside() == plain.outside()

@@ -2,6 +2,7 @@ import ../geometry/shape { svg_path }
 import ../geometry/solid { point3 }
 import ../glued_box { GluedBox, Lines }
 import ../helpers { covers, cut_into, expect_notch, flattened, gadget, notched_gadget, segments }
+import ./carton { Sizing }
 
 test "a sleeve's markings are where a ruler says they should be" {
   sleeve = gadget(:sleeve)
@@ -39,23 +40,24 @@ fn folded(carton: Carton) -> GluedBox {
     glue: marking(carton, piece, :glue),
   })
 
-  GluedBox(pieces, point(mm, mm), carton.thickness)
+  GluedBox(pieces, point(mm, mm), carton.sizing.thickness)
 }
 
 test "the box that's folded and glued from the lines alone clears the product by the allowance" (
   carton: Carton,
 ) {
   (outside, inside) = folded(carton).measure()
-  gaps = 2 * carton.allowance
+  gaps = 2 * carton.sizing.allowance
 
   // A sleeve lies on its side on the sheet.
-  upright = [outside, inside].map(size => if carton.style == :sleeve {
+  upright = [outside, inside].map(size => if carton.sizing.style == :sleeve {
     point3(size.y, size.x, size.z)
   } else {
     size
   })
 
-  expect upright[1] == point3(carton.width + gaps, carton.height + gaps, carton.depth + gaps)
+  expect upright[1]
+    == point3(carton.sizing.width + gaps, carton.sizing.height + gaps, carton.sizing.depth + gaps)
   expect upright == [carton.outside(), carton.inside()]
 }
 
@@ -102,7 +104,7 @@ test "every crease has card on both sides, and is never cut" (carton: Carton) {
   }
 
   // A seam takes away a crease between walls, and adds one for its tab.
-  expect count == if carton.style == :tuck { 12 } else { 4 }
+  expect count == if carton.sizing.style == :tuck { 12 } else { 4 }
 }
 
 test "glue goes on every tab, and only there" (carton: Carton) {
@@ -124,17 +126,21 @@ test "a notch is where a ruler says it should be, in the cut and in the front's 
 }
 
 test "any tuck box's notch is a half circle in the middle of its front" (drawn: Carton) {
-  carton = Carton { ..drawn, style: :tuck, has_notch: true }
-  (front, radius) = (carton.area(:front), min(10 * mm, min(carton.width / 6, carton.height / 6)))
+  carton = Sizing { ..drawn.sizing, style: :tuck, has_notch: true }.carton(drawn.split)
+  (front, radius) =
+    (carton.area(:front), min(10 * mm, min(carton.sizing.width / 6, carton.sizing.height / 6)))
   expect_notch(marking(carton, 1, :cut), front, front.right / 2 - radius, front.right / 2 + radius)
 }
 
 test "a notch changes no line but the cut along a tuck box's front" (drawn: Carton) {
-  (plain, notched) = (Carton { ..drawn, has_notch: false }, Carton { ..drawn, has_notch: true })
+  (plain, notched) = (
+    Sizing { ..drawn.sizing, has_notch: false }.carton(drawn.split),
+    Sizing { ..drawn.sizing, has_notch: true }.carton(drawn.split),
+  )
   for piece in plain.pieces() {
     for kind in Marking.all {
       (before, after) = (marking(plain, piece, kind), marking(notched, piece, kind))
-      is_notched = drawn.style == :tuck and piece == 1 and kind == :cut
+      is_notched = drawn.sizing.style == :tuck and piece == 1 and kind == :cut
       expect before == if is_notched { after[..1] + after[6..] } else { after }
     }
   }
@@ -146,7 +152,7 @@ fn expect_flap_behind_notch(carton: Carton) {
   (box, flap) = (folded(carton), carton.area(:top_tuck))
   behind = flattened(outline(carton, :top_tuck)).map(step => step.mapped(at => {
     spot = box.carry(carton.piece_of(:top_tuck), at, flap.center())
-    expect spot.z == carton.thickness
+    expect spot.z == carton.sizing.thickness
     point(spot.x, spot.y)
   }))
 
@@ -157,18 +163,14 @@ fn expect_flap_behind_notch(carton: Carton) {
 test "on the box that's folded from its lines, the tuck flap is behind the whole notch" (
   carton: Carton,
 ) {
-  expect_flap_behind_notch(Carton { ..carton, style: :tuck, has_notch: true })
+  expect_flap_behind_notch(
+    Sizing { ..carton.sizing, style: :tuck, has_notch: true }.carton(carton.split)
+  )
 }
 
 test "the tuck flap is behind the notch of the narrowest and the lowest boxes, in thin and thick card" {
   (width, height) = (each(10 * mm, 60 * mm), each(10 * mm, 60 * mm))
   (thickness, split) = (each(200, 3 * mm), each(panels.Split.one, :two, :four))
-  expect_flap_behind_notch(Carton {
-    ..notched_gadget(),
-    width,
-    height,
-    thickness,
-    split,
-    allowance: 0,
-  })
+  sizing = Sizing { ..notched_gadget().sizing, width, height, thickness, allowance: 0 }
+  expect_flap_behind_notch(sizing.carton(split))
 }

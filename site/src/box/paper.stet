@@ -1,10 +1,10 @@
 // The sheet that each piece is printed on, and how many pieces that takes. Nothing is scaled to
 // fit.
 import json { Json }
-import ../box/carton { Carton, Sizing }
-import ../box/panels { Panel, Split }
 import ../geometry/plane { Rect, mm, rect }
+import ./carton { Carton, Sizing }
 import ./die { bleed }
+import ./panels { Panel, Split }
 
 // The sides of a named paper.
 pub data Paper { short: Int, long: Int } where 0 < short <= long <= 1000 * mm

@@ -1,6 +1,6 @@
-import ../box/panels { Style }
 import ../design/samples
-import ../helpers { gadget }
+import ../helpers { gadget, gadget_sizing }
+import ./panels { Style }
 
 // The example's card and allowance, round a product whose size is in micrometers.
 fn sized(style: Style, width: Int, height: Int, depth: Int) -> Sizing {
@@ -69,9 +69,9 @@ test "paper holds a box in one piece only if the pattern fits with its bleed and
 
   // The tuck box's pattern is 206.5 × 191.5 mm, and the sleeve's is 264.5 × 62 mm.
   expect whole_on(gadget(:tuck)) == all_five and whole_on(gadget(:sleeve)) == all_five
-  expect whole_on(Carton { ..gadget(:tuck), height: 94_501 })
+  expect whole_on(Sizing { ..gadget_sizing(:tuck), height: 94_501 }.carton(:one))
     == [PaperChoice.letter, :tabloid, :a3, :a2]
-  expect whole_on(Carton { ..gadget(:sleeve), height: 90_500 })
+  expect whole_on(Sizing { ..gadget_sizing(:sleeve), height: 90_500 }.carton(:one))
     == [PaperChoice.a4, :tabloid, :a3, :a2]
-  expect whole_on(Carton { ..gadget(:tuck), width: 600_000 }).is_empty()
+  expect whole_on(Sizing { ..gadget_sizing(:tuck), width: 600_000 }.carton(:one)).is_empty()
 }

@@ -24,7 +24,7 @@ pub fn block_at(design: Design, face: Face, at: Point, serial: Str) -> Block? {
 
 // A new block, with a size and a font that suit what it is and the box that it's for.
 pub fn new_block(carton: Carton, content: Content, face: Face) -> Block {
-  side = min(carton.width, carton.height)
+  side = min(carton.sizing.width, carton.sizing.height)
   position = Position { face, spot: middle, up: :top }
   block = Block { id: 0, content, position, size: 3 * mm }
   match content {

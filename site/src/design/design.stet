@@ -58,7 +58,7 @@ pub fn Design.blocks_on_piece(self, piece: Int) -> List<Block> {
 
   carton = @carton()
   @blocks.all.filter(block => {
-    block.position_on(carton.style) is some(it) and carton.piece_of(it.face.panel()) == piece
+    block.position_on(@sizing.style) is some(it) and carton.piece_of(it.face.panel()) == piece
   })
 }
 

@@ -31,12 +31,12 @@ pub fn lying(lie: Lie, corner: Point3) -> Pose {
 
 // Takes a panel's points from the sheet into space. `folded` runs from 0 for flat to 1 for closed.
 pub fn pose(carton: Carton, panel: Panel, folded: F64) -> Pose {
-  hinge = carton.style.joint(panel) else {
+  hinge = carton.sizing.style.joint(panel) else {
     front = carton.slab(:front)
     return lying(front.lie, front.corner)
   }
 
-  degrees = angle(carton.style, panel, folded)
+  degrees = angle(carton.sizing.style, panel, folded)
   (pivot, held) = if carton.hinge(panel) is none {
     // A piece slides up to its neighbor as it turns, so the two lie apart when they're flat.
     (own, parent) = (carton.slab(panel), carton.slab(hinge.parent))

@@ -8,7 +8,7 @@ import ../box/carton { Carton }
 import ../box/panels { Face, Panel }
 import ../geometry/plane { Point, Rect, point, rect }
 import ../geometry/solid { Lie }
-import ./folding { Pose, Vector, lying, on_sheet, shift, turn, unit, vector }
+import ./folding { Pose, Vector, lying, on_sheet, shift, turn, unit }
 
 pub const eye_distance = 260.0
 
@@ -127,6 +127,7 @@ pub fn Scene.pick(self, x: F64, y: F64) -> Hit? {
 
 // The face that's turned most squarely to the eye, or would be if the box were closed.
 pub fn Scene.facing(self) -> Face {
-  nearest = @carton.style.faces().min_by(face => @lens.transform_vector(unit(face.outward)).z)
+  nearest =
+    @carton.sizing.style.faces().min_by(face => @lens.transform_vector(unit(face.outward)).z)
   nearest else panic("a box has faces")
 }

@@ -10,7 +10,7 @@ test "each face is seen upright, and a press on it finds the point that's drawn 
   carton: Carton,
   face: Face,
 ) {
-  if not carton.style.has(face.panel()) { return }
+  if not carton.has_face(face) { return }
   (scene, frame) = (looking_at(carton, face), face_frame(carton, face))
   plate = scene.plate(face.panel())
   expect scene.facing() == face

@@ -30,7 +30,7 @@ view BlockList() {
         <KindIcon content={block.content}/>
         <span class="title">{block.title()}</span>
         <small class="muted">
-          {block.position_on(studio.carton.style)?.face.label else "Not printed"}
+          {block.position_on(studio.sizing.style)?.face.label else "Not printed"}
         </small>
       </button>
     }
@@ -114,7 +114,7 @@ view Inspector(block: Block) {
 
 // The slider stops where the box makes a larger size pointless, so that it stays easy to set.
 fn slider_top(block: Block) -> Int {
-  side = max(studio.carton.width, studio.carton.height)
+  side = max(studio.sizing.width, studio.sizing.height)
   useful = if block.content is :features(_) | :note(_) | :serial { side / 8 } else { side }
   (useful / mm * mm).clamp(6 * mm, largest_size)
 }
@@ -171,7 +171,7 @@ table way_up(side: Side) -> Str {
 }
 
 view Placement(block: Block) {
-  style = studio.carton.style
+  style = studio.sizing.style
   face = block.position_on(style)?.face else block.position.face
 
   <Choices

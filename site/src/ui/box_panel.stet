@@ -20,7 +20,7 @@ pub view BoxPanel() {
     for style in Style.all {
       <button
         class="choice"
-        aria-pressed={carton.style == style}
+        aria-pressed={studio.sizing.style == style}
         on.click={change(it => it.sizing.style = style)}
       >
         <Sketch style={style}/>
@@ -28,12 +28,12 @@ pub view BoxPanel() {
       </button>
     }
   </div>
-  if carton.style == :tuck {
+  if studio.sizing.style == :tuck {
     <label>
       <input
         type="checkbox"
         role="switch"
-        checked={carton.has_notch}
+        checked={studio.sizing.has_notch}
         on.change={change(it => it.sizing.has_notch = checked)}
       />
       "Thumb notch"

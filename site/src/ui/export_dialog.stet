@@ -122,14 +122,16 @@ view Instructions() {
   carton = studio.carton
 
   <ol class="steps">
-    <li>"Print at actual size, on {in_mm(carton.thickness)} mm card. {measuring(carton)}"</li>
+    <li>
+      "Print at actual size, on {in_mm(carton.sizing.thickness)} mm card. {measuring(carton)}"
+    </li>
     <li>
       "Score the blue lines, and then cut the red one."
       if carton.split != :one {
         " The caption gets cut off, so copy it onto the back of each piece, at the top."
       }
     </li>
-    match (carton.split, carton.style) {
+    match (carton.split, carton.sizing.style) {
       (:one, :tuck) => <li>
         "Fold away from the print, glue the green tab inside the left wall, and tuck in the ends."
       </li>
@@ -145,7 +147,7 @@ view Instructions() {
             }
           </ul>
         </li>
-        if carton.style == :tuck { <li>"Tuck in the ends."</li> }
+        if carton.sizing.style == :tuck { <li>"Tuck in the ends."</li> }
       }
     }
   </ol>
@@ -161,6 +163,6 @@ fn measuring(carton: Carton) -> Text {
 
 fn gluing(carton: Carton, tab: Panel) -> Text {
   side = carton.hinge(tab)?.side else panic("a tab has a crease")
-  wall = carton.style.wall_over(tab) else panic("a tab has a wall")
+  wall = carton.sizing.style.wall_over(tab) else panic("a tab has a wall")
   "Piece {carton.piece_of(tab)}'s {side.name} tab goes inside the {wall.name} wall (piece {carton.piece_of(wall)})."
 }

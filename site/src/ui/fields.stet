@@ -21,7 +21,7 @@ pub view EntryInput(field: Field, ...input) {
   fn step(event: KeyEvent, direction: Int) {
     :length(length) = field else return
     event.prevent_default()
-    @typed = length.stepped(studio.design.sizing, @text, direction)
+    @typed = length.stepped(studio.sizing, @text, direction)
     finish()
   }
 

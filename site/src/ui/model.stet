@@ -15,7 +15,7 @@ import ../viewer
 import ./inks { Inks, PrintedBlock }
 
 pub view Model() {
-  live shows_product = studio.carton.style == :sleeve or viewer.camera.folded < 1.0
+  live shows_product = studio.sizing.style == :sleeve or viewer.camera.folded < 1.0
 
   <div class="eye" style.perspective="{eye_distance}cqmin" aria-hidden="true">
     <div class="space">

@@ -6,7 +6,6 @@ import ../geometry/plane { in_mm }
 import ../studio
 
 pub view PaperField(id: HtmlName) {
-  live sizing = studio.design.sizing
   page = studio.design.page(1)
   sheets = sheets_of(studio.design).size
 
@@ -16,7 +15,7 @@ pub view PaperField(id: HtmlName) {
     "Paper"
     <select id={id} aria-label="Paper" value={studio.design.paper} on.change={choose(value)}>
       for choice in PaperChoice.all {
-        <option value={choice.name}>{option_text(choice, @sizing)}</option>
+        <option value={choice.name}>{option_text(choice, studio.sizing)}</option>
       }
     </select>
     <small class="sheets">

@@ -44,7 +44,7 @@ pub view RunPanel() {
 fn show_box(box: Int) {
   studio.show_box(box)
   for block in studio.design.blocks.all {
-    if block.is_serial() and block.position_on(studio.carton.style) is some(position) {
+    if block.is_serial() and block.position_on(studio.sizing.style) is some(position) {
       return viewer.look_at(position.face)
     }
   }

@@ -89,7 +89,7 @@ view ViewControls() {
 
   <div class="controls">
     <div class="segmented" role="group" aria-label="Look at">
-      for face in studio.carton.style.faces() {
+      for face in studio.sizing.style.faces() {
         <button class="small" aria-pressed={viewer.facing == face} on.click={viewer.look_at(face)}>
           {face.label}
         </button>
