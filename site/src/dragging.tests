@@ -96,7 +96,7 @@ test "nothing can be dropped on a flap" {
   tab = open_still()
   tab.click("Unfold")
   wait(4s)
-  for flap in ["glue_tab", "top_tuck", "bottom_left_dust"] {
+  for flap in ["back_left_tab", "top_tuck", "bottom_left_dust"] {
     pick_up_chip(tab)
     point_to(tab, "[data-panel={flap}]")
     expect tab.is_visible("Drop it on a face")

@@ -79,7 +79,7 @@ pub proof fn continues_across_seams(
   wall: Panel,
   at: Point,
 ) {
-  require carton.hinge(tab) == hinge and carton.sizing.style.wall_over(tab) == wall
+  require carton.hinge(tab) == hinge and tab.wall_over() == wall
   require carton.crease(tab, hinge).has(at)
 
   spec area = carton.area(wall)

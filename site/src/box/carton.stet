@@ -215,17 +215,20 @@ fn Carton.seam(self, tab: Panel, tab_width: Int) -> (Int, Int) {
 // The walls run left, front, right and back across the sheet. The tabs hang from the front and the
 // back, and are glued inside the left and the right.
 fn Carton.tuck_slab(self, panel: Panel) -> Slab {
+  require Style.tuck.has(panel)
+
   (size, card) = (@creased(), @sizing.thickness)
   (w, h, d) = (size.x, size.y, size.z)
   (glue, tab_height) = (@tab_width(d), h - 4 * card)
-  (second_inset, second_gap) = @seam(:second_tab, glue)
-  (third_inset, third_gap) = @seam(:third_tab, glue)
-  (fourth_inset, fourth_gap) = @seam(:fourth_tab, glue)
-  (front_width, back_width) = (w - second_inset - third_inset, w - card - fourth_inset)
-  (left_x, right_x) = (-third_gap - d, front_width + second_gap)
-  (back_x, back_end) = (right_x + d + fourth_gap, w - fourth_inset)
+  (front_right_inset, front_right_gap) = @seam(:front_right_tab, glue)
+  (front_left_inset, front_left_gap) = @seam(:front_left_tab, glue)
+  (back_right_inset, back_right_gap) = @seam(:back_right_tab, glue)
+  (front_width, back_width) =
+    (w - front_right_inset - front_left_inset, w - card - back_right_inset)
+  (left_x, right_x) = (-front_left_gap - d, front_width + front_right_gap)
+  (back_x, back_end) = (right_x + d + back_right_gap, w - back_right_inset)
   (side_height, lid_depth) = (h - 2 * card, d - card)
-  (tuck, tuck_width) = (min(longest_tuck, h / 3), w - 3 * card - second_inset)
+  (tuck, tuck_width) = (min(longest_tuck, h / 3), w - 3 * card - front_right_inset)
   (dust, dust_width) = (min(w / 2 - card, (d + tuck) / 2), d - 4 * card)
 
   front = Lie { across: :right, down: :down, inward: :back }
@@ -234,25 +237,25 @@ fn Carton.tuck_slab(self, panel: Panel) -> Slab {
   (top, bottom) = (back.folded_at(:top), front.folded_at(:bottom))
 
   match panel {
-    :front => slab(rect(0, 0, front_width, h), point3(third_inset, 0, 0), front)
+    :front => slab(rect(0, 0, front_width, h), point3(front_left_inset, 0, 0), front)
     :left => slab(rect(left_x, card, d, side_height), point3(0, card, d), left)
     :right => slab(rect(right_x, card, d, side_height), point3(w, card, 0), right)
     :back => slab(rect(back_x, 0, back_width, h), point3(back_end, 0, d), back)
     :top => slab(rect(back_x, -lid_depth, back_width, lid_depth), point3(back_end, 0, card), top)
-    :bottom => slab(rect(0, h, front_width, lid_depth), point3(third_inset, h, 0), bottom)
-    :glue_tab => {
+    :bottom => slab(rect(0, h, front_width, lid_depth), point3(front_left_inset, h, 0), bottom)
+    :back_left_tab => {
       area = rect(back_x + back_width, 2 * card, glue, tab_height)
       slab(area, point3(card, 2 * card, d), back.folded_at(:right))
     }
-    :second_tab => {
+    :front_right_tab => {
       area = rect(front_width, 2 * card, glue, tab_height)
       slab(area, point3(w - card, 2 * card, 0), front.folded_at(:right))
     }
-    :third_tab => {
+    :front_left_tab => {
       area = rect(-glue, 2 * card, glue, tab_height)
       slab(area, point3(card, 2 * card, glue), front.folded_at(:left))
     }
-    :fourth_tab => {
+    :back_right_tab => {
       area = rect(back_x - glue, 2 * card, glue, tab_height)
       slab(area, point3(w - card, 2 * card, d - glue), back.folded_at(:left))
     }
@@ -262,7 +265,7 @@ fn Carton.tuck_slab(self, panel: Panel) -> Slab {
       slab(area, point3(start, tuck, card), top.folded_at(:top))
     }
     :bottom_tuck => {
-      area = rect(2 * card - third_inset, h + lid_depth, tuck_width, tuck)
+      area = rect(2 * card - front_left_inset, h + lid_depth, tuck_width, tuck)
       slab(area, point3(2 * card, h, lid_depth), bottom.folded_at(:bottom))
     }
     :top_left_dust => {
@@ -277,7 +280,7 @@ fn Carton.tuck_slab(self, panel: Panel) -> Slab {
       area = rect(right_x + 2 * card, card - dust, dust_width, dust)
       slab(area, point3(w - dust, card, 2 * card), right.folded_at(:top))
     }
-    :bottom_right_dust => {
+    else => {
       area = rect(right_x + 2 * card, h - card, dust_width, dust)
       slab(area, point3(w, h - card, 2 * card), right.folded_at(:bottom))
     }
@@ -292,11 +295,11 @@ fn Carton.sleeve_slab(self, panel: Panel) -> Slab {
   (size, card) = (@creased(), @sizing.thickness)
   (w, h, d) = (size.x, size.y, size.z)
   glue = @tab_width(h)
-  (second_inset, second_gap) = @seam(:second_tab, glue)
-  (third_inset, third_gap) = @seam(:third_tab, glue)
-  (fourth_inset, fourth_gap) = @seam(:fourth_tab, glue)
-  (top_depth, bottom_depth) = (d - second_inset - fourth_inset, d - card - third_inset)
-  (top_x, bottom_x) = (-second_gap - top_depth, h + third_gap)
+  (front_top_inset, front_top_gap) = @seam(:front_top_tab, glue)
+  (front_bottom_inset, front_bottom_gap) = @seam(:front_bottom_tab, glue)
+  (back_top_inset, back_top_gap) = @seam(:back_top_tab, glue)
+  (top_depth, bottom_depth) = (d - front_top_inset - back_top_inset, d - card - front_bottom_inset)
+  (top_x, bottom_x) = (-front_top_gap - top_depth, h + front_bottom_gap)
 
   front = Lie { across: :down, down: :left, inward: :back }
   (top, bottom) = (front.folded_at(:left), front.folded_at(:right))
@@ -304,12 +307,12 @@ fn Carton.sleeve_slab(self, panel: Panel) -> Slab {
 
   match panel {
     :front => slab(rect(0, 0, h, w), point3(w, 0, 0), front)
-    :top => slab(rect(top_x, 0, top_depth, w), point3(w, 0, d - fourth_inset), top)
-    :back => slab(rect(top_x - fourth_gap - h, 0, h, w), point3(w, h, d), back)
-    :bottom => slab(rect(bottom_x, 0, bottom_depth, w), point3(w, h, third_inset), bottom)
-    :second_tab => slab(rect(top_x + top_depth, 0, glue, w), point3(w, 0, card), front)
-    :third_tab => slab(rect(bottom_x - glue, 0, glue, w), point3(w, h - glue, card), front)
-    :fourth_tab => slab(rect(top_x - glue, 0, glue, w), point3(w, glue, d - card), back)
+    :top => slab(rect(top_x, 0, top_depth, w), point3(w, 0, d - back_top_inset), top)
+    :back => slab(rect(top_x - back_top_gap - h, 0, h, w), point3(w, h, d), back)
+    :bottom => slab(rect(bottom_x, 0, bottom_depth, w), point3(w, h, front_bottom_inset), bottom)
+    :front_top_tab => slab(rect(top_x + top_depth, 0, glue, w), point3(w, 0, card), front)
+    :front_bottom_tab => slab(rect(bottom_x - glue, 0, glue, w), point3(w, h - glue, card), front)
+    :back_top_tab => slab(rect(top_x - glue, 0, glue, w), point3(w, glue, d - card), back)
     else => slab(rect(bottom_x + bottom_depth, 0, glue, w), point3(w, h, d - card), back)
   }
 }

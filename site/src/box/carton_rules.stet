@@ -136,7 +136,7 @@ pub proof fn shows_its_faces(carton: Carton, face: Face, other: Panel, at: Point
 
 // Every tab lies against the inside of its wall, exactly one thickness in, and within its edges.
 pub proof fn can_be_glued(carton: Carton, panel: Panel, over: Panel, at: Point) {
-  require carton.has(panel) and carton.sizing.style.wall_over(panel) == over
+  require carton.has(panel) and panel.wall_over() == over
   require carton.area(panel).has(at)
 
   spec (tab, wall) = (carton.slab(panel), carton.slab(over))
@@ -158,13 +158,11 @@ pub proof fn joins_every_corner(carton: Carton, wall: Panel, next: Panel) {
 }
 
 spec fn joins(carton: Carton, tab: Panel, from: Panel, to: Panel) -> Bool {
-  carton.hinge(tab)?.parent == from and carton.sizing.style.wall_over(tab) == to
+  carton.hinge(tab)?.parent == from and tab.wall_over() == to
 }
 
 // Every tab has a wall to go inside, and nothing else does.
-claim every style: Style {
-  every panel: Panel { (style.wall_over(panel) is not none) == panel.is_tab() }
-}
+claim every panel: Panel { (panel.wall_over() is not none) == panel.is_tab() }
 
 // Through its whole thickness, a tab touches no other tab and no flap.
 pub proof fn tabs_keep_clear(

@@ -30,6 +30,8 @@ pub table Face | label: Str | outward: Direction | up: Direction {
 
 pub Face is Json
 
+// A glue tab is named for the two walls whose seam it closes. The first four are a tuck box's, and
+// the others a sleeve's.
 pub table Panel     | label: Str {
   front             | "Front"
   right             | "Right"
@@ -37,10 +39,14 @@ pub table Panel     | label: Str {
   left              | "Left"
   top               | "Top"
   bottom            | "Bottom"
-  glue_tab          | "Glue tab"
-  second_tab        | "Glue tab"
-  third_tab         | "Glue tab"
-  fourth_tab        | "Glue tab"
+  back_left_tab     | "Glue tab"
+  front_right_tab   | "Glue tab"
+  front_left_tab    | "Glue tab"
+  back_right_tab    | "Glue tab"
+  back_bottom_tab   | "Glue tab"
+  front_top_tab     | "Glue tab"
+  front_bottom_tab  | "Glue tab"
+  back_top_tab      | "Glue tab"
   top_tuck          | "Tuck flap"
   bottom_tuck       | "Tuck flap"
   top_left_dust     | "Dust flap"
@@ -61,18 +67,30 @@ pub table Face.panel(self) -> Panel {
 // A flap is no face: it's glued or hidden once the box is closed.
 pub fn Panel.face(self) -> Face? { Face.all.first_where(face => face.panel() == self) }
 
-pub fn Panel.is_tab(self) -> Bool { self is :glue_tab | :second_tab | :third_tab | :fourth_tab }
+pub fn Panel.is_tab(self) -> Bool { @is_tuck_box_tab() or @is_sleeve_tab() }
+
+fn Panel.is_tuck_box_tab(self) -> Bool {
+  self is :back_left_tab | :front_right_tab | :front_left_tab | :back_right_tab
+}
+
+fn Panel.is_sleeve_tab(self) -> Bool {
+  self is :back_bottom_tab | :front_top_tab | :front_bottom_tab | :back_top_tab
+}
 
 // A sleeve is open at its left and right.
 pub fn Style.has(self, panel: Panel) -> Bool {
-  self == :tuck or panel is :front | :back | :top | :bottom or panel.is_tab()
+  match self {
+    :tuck => not panel.is_sleeve_tab()
+    :sleeve => panel is :front | :back | :top | :bottom or panel.is_sleeve_tab()
+  }
 }
 
 // There are as many seams as pieces, and each has a tab.
 pub table Split.has(self, panel: Panel) -> Bool {
-  :one         | :second_tab               => false
-  :one or :two | :third_tab or :fourth_tab => false
-  _            | _                         => true
+  :one         | :front_right_tab or :front_top_tab   => false
+  :one or :two | :front_left_tab or :front_bottom_tab => false
+  :one or :two | :back_right_tab or :back_top_tab     => false
+  _            | _                                    => true
 }
 
 pub fn Style.faces(self) -> List<Face> { Face.all.filter(face => @has(face.panel())) }
@@ -88,10 +106,10 @@ pub table Style.joint(self, panel: Panel) -> Hinge? {
   :tuck   | :left              => hung(:front, :left)
   :tuck   | :right             => hung(:front, :right)
   :tuck   | :back              => hung(:right, :right)
-  :tuck   | :glue_tab          => hung(:back, :right)
-  :tuck   | :second_tab        => hung(:front, :right)
-  :tuck   | :third_tab         => hung(:front, :left)
-  :tuck   | :fourth_tab        => hung(:back, :left)
+  :tuck   | :back_left_tab     => hung(:back, :right)
+  :tuck   | :front_right_tab   => hung(:front, :right)
+  :tuck   | :front_left_tab    => hung(:front, :left)
+  :tuck   | :back_right_tab    => hung(:back, :left)
   :tuck   | :top               => hung(:back, :top)
   :tuck   | :top_tuck          => hung(:top, :top)
   :tuck   | :bottom            => hung(:front, :bottom)
@@ -103,30 +121,32 @@ pub table Style.joint(self, panel: Panel) -> Hinge? {
   :sleeve | :top               => hung(:front, :left)
   :sleeve | :back              => hung(:top, :left)
   :sleeve | :bottom            => hung(:front, :right)
-  :sleeve | :glue_tab          => hung(:bottom, :right)
-  :sleeve | :second_tab        => hung(:top, :right)
-  :sleeve | :third_tab         => hung(:bottom, :left)
-  :sleeve | :fourth_tab        => hung(:top, :left)
+  :sleeve | :back_bottom_tab   => hung(:bottom, :right)
+  :sleeve | :front_top_tab     => hung(:top, :right)
+  :sleeve | :front_bottom_tab  => hung(:bottom, :left)
+  :sleeve | :back_top_tab      => hung(:top, :left)
   _       | _                  => none
 }
 
 // The wall that a tab is glued inside.
-pub table Style.wall_over(self, tab: Panel) -> Panel? {
-  :tuck   | :glue_tab or :third_tab    => :left
-  :tuck   | :second_tab or :fourth_tab => :right
-  :sleeve | :glue_tab or :fourth_tab   => :back
-  :sleeve | :second_tab or :third_tab  => :front
-  _       | _                          => none
+pub table Panel.wall_over(self) -> Panel? {
+  :back_left_tab or :front_left_tab   => :left
+  :back_right_tab or :front_right_tab => :right
+  :back_bottom_tab or :back_top_tab   => :back
+  :front_bottom_tab or :front_top_tab => :front
+  else                                => none
 }
 
 // Lids, flaps and tabs stay on their walls, however the box is split.
 pub table Style.wall_of(self, panel: Panel) -> Panel {
-  :tuck   | :bottom or :bottom_tuck or :second_tab or :third_tab => :front
-  :tuck   | :top or :top_tuck or :glue_tab or :fourth_tab => :back
+  :tuck   | :bottom or :bottom_tuck               => :front
+  :tuck   | :front_left_tab or :front_right_tab   => :front
+  :tuck   | :top or :top_tuck                     => :back
+  :tuck   | :back_left_tab or :back_right_tab     => :back
   :tuck   | :top_left_dust or :bottom_left_dust   => :left
   :tuck   | :top_right_dust or :bottom_right_dust => :right
-  :sleeve | :glue_tab or :third_tab               => :bottom
-  :sleeve | :second_tab or :fourth_tab            => :top
+  :sleeve | :back_bottom_tab or :front_bottom_tab => :bottom
+  :sleeve | :back_top_tab or :front_top_tab       => :top
   _       | _                                     => panel
 }
 

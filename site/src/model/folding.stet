@@ -67,7 +67,7 @@ table hinge_axis(side: Side) -> Direction {
 }
 
 fn angle(style: Style, panel: Panel, folded: F64) -> F64 {
-  (start, end) = timing(style, if panel.is_tab() { :glue_tab } else { panel })
+  (start, end) = if panel.is_tab() { tab_timing(style) } else { timing(style, panel) }
   progress = eased(((folded - start) / (end - start)).clamp(0.0, 1.0))
 
   // A tuck flap is bent further while its lid is ajar, so that it slips in behind the wall.
@@ -78,12 +78,15 @@ fn angle(style: Style, panel: Panel, folded: F64) -> F64 {
   progress * 90.0
 }
 
-// When each fold starts and ends, in the order that a person would make them.
+// When each fold starts and ends, in the order that a person would make them. The tabs go first.
+table tab_timing(style: Style) -> (F64, F64) {
+  :sleeve => (0.0, 0.5)
+  :tuck   => (0.0, 0.25)
+}
+
 table timing(style: Style, panel: Panel) -> (F64, F64) {
-  :sleeve | :glue_tab                               => (0.0, 0.5)
   :sleeve | :back                                   => (0.3, 1.0)
   :sleeve | _                                       => (0.0, 0.75)
-  :tuck   | :glue_tab                               => (0.0, 0.25)
   :tuck   | :left                                   => (0.1, 0.46)
   :tuck   | :bottom_left_dust or :bottom_right_dust => (0.42, 0.54)
   :tuck   | :bottom_tuck                            => (0.46, 0.6)

@@ -24,8 +24,8 @@ test "each face is seen upright, and a press on it finds the point that's drawn 
 
 test "flaps, the inside and the space round the box are no place for a block" {
   flat = Scene(gadget(:tuck), Camera { yaw: 0.0, pitch: 0.0, folded: 0.0 })
-  (x, y) = flat.plate(:glue_tab).project(gadget(:tuck).area(:glue_tab).center())
-  expect flat.pick(x, y) is some(hit) and hit.panel == :glue_tab and hit.face() is none
+  (x, y) = flat.plate(:back_left_tab).project(gadget(:tuck).area(:back_left_tab).center())
+  expect flat.pick(x, y) is some(hit) and hit.panel == :back_left_tab and hit.face() is none
   expect flat.pick(49.0, 49.0) is none
 
   behind = Scene(gadget(:tuck), Camera { yaw: 180.0, pitch: 0.0, folded: 0.0 })

@@ -163,6 +163,6 @@ fn measuring(carton: Carton) -> Text {
 
 fn gluing(carton: Carton, tab: Panel) -> Text {
   side = carton.hinge(tab)?.side else panic("a tab has a crease")
-  wall = carton.sizing.style.wall_over(tab) else panic("a tab has a wall")
+  wall = tab.wall_over() else panic("a tab has a wall")
   "Piece {carton.piece_of(tab)}'s {side.name} tab goes inside the {wall.name} wall (piece {carton.piece_of(wall)})."
 }
