@@ -206,84 +206,162 @@ fn Carton.tab_width(self, wall: Int) -> Int {
   if @split == :four and 2 * usual >= wall { (wall - @sizing.thickness) / 2 } else { usual }
 }
 
-// What a seam does to a corner: how far its tab's crease is set in, and how far its walls are apart
-// on the sheet. Both are zero if this carton hasn't that tab.
-fn Carton.seam(self, tab: Panel, tab_width: Int) -> (Int, Int) {
-  if @split.has(tab) { (@sizing.thickness, tab_width + between_pieces) } else { (0, 0) }
+// What a seam does to a corner: its tab's crease is set in by `inset`, and its walls are `gap`
+// apart on the sheet.
+data Seam { inset: Int, gap: Int }
+
+// A corner whose tab this carton hasn't is a plain crease.
+fn Carton.seam(self, tab: Panel, tab_width: Int) -> Seam {
+  if not @split.has(tab) { return Seam { inset: 0, gap: 0 } }
+  Seam { inset: @sizing.thickness, gap: tab_width + between_pieces }
 }
 
-// The walls run left, front, right and back across the sheet. The tabs hang from the front and the
-// back, and are glued inside the left and the right.
+// What a tuck box's panels are laid out by. The walls run left, front, right and back across the
+// sheet, and the front starts at zero.
+data TuckPlan {
+  size: Point3,  // The box, from crease to crease.
+  card: Int,     // The card's thickness.
+  tab_width: Int,
+  left_x: Int,  // Where each other wall starts on the sheet.
+  right_x: Int,
+  back_x: Int,
+  front_width: Int,  // These are the box's width, less a thickness for each of the wall's tabs.
+  back_width: Int,
+  front_start: Int,  // How far across the folded box the front's left edge is.
+  back_end: Int,     // How far across it the back's right edge is, as seen from the front.
+}
+
+fn Carton.tuck_plan(self) -> TuckPlan {
+  (size, card) = (@creased(), @sizing.thickness)
+  tab_width = @tab_width(size.z)
+  front_left = @seam(:front_left_tab, tab_width)
+  front_right = @seam(:front_right_tab, tab_width)
+  back_right = @seam(:back_right_tab, tab_width)
+  front_width = size.x - front_left.inset - front_right.inset
+  right_x = front_width + front_right.gap
+  TuckPlan {
+    size,
+    card,
+    tab_width,
+    left_x: -front_left.gap - size.z,
+    right_x,
+    back_x: right_x + size.z + back_right.gap,
+    front_width,
+    back_width: size.x - card - back_right.inset,
+    front_start: front_left.inset,
+    back_end: size.x - back_right.inset,
+  }
+}
+
+// How each face of a tuck box lies once it's folded.
+const front_lie = Lie { across: :right, down: :down, inward: :back }
+const left_lie = front_lie.folded_at(:left)
+const right_lie = front_lie.folded_at(:right)
+const back_lie = right_lie.folded_at(:right)
+const top_lie = back_lie.folded_at(:top)
+const bottom_lie = front_lie.folded_at(:bottom)
+
 fn Carton.tuck_slab(self, panel: Panel) -> Slab {
   require Style.tuck.has(panel)
 
-  (size, card) = (@creased(), @sizing.thickness)
-  (w, h, d) = (size.x, size.y, size.z)
-  (glue, tab_height) = (@tab_width(d), h - 4 * card)
-  (front_right_inset, front_right_gap) = @seam(:front_right_tab, glue)
-  (front_left_inset, front_left_gap) = @seam(:front_left_tab, glue)
-  (back_right_inset, back_right_gap) = @seam(:back_right_tab, glue)
-  (front_width, back_width) =
-    (w - front_right_inset - front_left_inset, w - card - back_right_inset)
-  (left_x, right_x) = (-front_left_gap - d, front_width + front_right_gap)
-  (back_x, back_end) = (right_x + d + back_right_gap, w - back_right_inset)
-  (side_height, lid_depth) = (h - 2 * card, d - card)
-  (tuck, tuck_width) = (min(longest_tuck, h / 3), w - 3 * card - front_right_inset)
-  (dust, dust_width) = (min(w / 2 - card, (d + tuck) / 2), d - 4 * card)
-
-  front = Lie { across: :right, down: :down, inward: :back }
-  (left, right) = (front.folded_at(:left), front.folded_at(:right))
-  back = right.folded_at(:right)
-  (top, bottom) = (back.folded_at(:top), front.folded_at(:bottom))
-
+  plan = @tuck_plan()
   match panel {
-    :front => slab(rect(0, 0, front_width, h), point3(front_left_inset, 0, 0), front)
-    :left => slab(rect(left_x, card, d, side_height), point3(0, card, d), left)
-    :right => slab(rect(right_x, card, d, side_height), point3(w, card, 0), right)
-    :back => slab(rect(back_x, 0, back_width, h), point3(back_end, 0, d), back)
-    :top => slab(rect(back_x, -lid_depth, back_width, lid_depth), point3(back_end, 0, card), top)
-    :bottom => slab(rect(0, h, front_width, lid_depth), point3(front_left_inset, h, 0), bottom)
+    :front | :right | :back | :left | :top | :bottom => plan.face(panel)
+    :top_tuck | :bottom_tuck => plan.tuck_flap(panel)
+    :top_left_dust | :top_right_dust | :bottom_left_dust | :bottom_right_dust =>
+      plan.dust_flap(panel)
+    else => plan.tab(panel)
+  }
+}
+
+// A lid stops one thickness short, so that its tuck flap goes in behind the far wall.
+fn TuckPlan.lid_depth(self) -> Int { @size.z - @card }
+
+// The left and the right are lower by a thickness at each end, where their dust flaps go under a
+// lid.
+fn TuckPlan.face(self, face: Panel) -> Slab {
+  (side_height, lid) = (@size.y - 2 * @card, @lid_depth())
+  match face {
+    :front => slab(rect(0, 0, @front_width, @size.y), point3(@front_start, 0, 0), front_lie)
+    :left => slab(rect(@left_x, @card, @size.z, side_height), point3(0, @card, @size.z), left_lie)
+    :right =>
+      slab(rect(@right_x, @card, @size.z, side_height), point3(@size.x, @card, 0), right_lie)
+    :back => slab(rect(@back_x, 0, @back_width, @size.y), point3(@back_end, 0, @size.z), back_lie)
+    :top => slab(rect(@back_x, -lid, @back_width, lid), point3(@back_end, 0, @card), top_lie)
+    :bottom =>
+      slab(rect(0, @size.y, @front_width, lid), point3(@front_start, @size.y, 0), bottom_lie)
+    else => panic("it isn't a face")
+  }
+}
+
+// The tabs hang from the front and the back, and are glued inside the left and the right. They stop
+// two thicknesses from each end, clear of the dust flaps.
+fn TuckPlan.tab(self, tab: Panel) -> Slab {
+  (width, height, top) = (@tab_width, @size.y - 4 * @card, 2 * @card)
+  match tab {
     :back_left_tab => {
-      area = rect(back_x + back_width, 2 * card, glue, tab_height)
-      slab(area, point3(card, 2 * card, d), back.folded_at(:right))
+      area = rect(@back_x + @back_width, top, width, height)
+      slab(area, point3(@card, top, @size.z), back_lie.folded_at(:right))
     }
     :front_right_tab => {
-      area = rect(front_width, 2 * card, glue, tab_height)
-      slab(area, point3(w - card, 2 * card, 0), front.folded_at(:right))
+      area = rect(@front_width, top, width, height)
+      slab(area, point3(@size.x - @card, top, 0), front_lie.folded_at(:right))
     }
     :front_left_tab => {
-      area = rect(-glue, 2 * card, glue, tab_height)
-      slab(area, point3(card, 2 * card, glue), front.folded_at(:left))
+      area = rect(-width, top, width, height)
+      slab(area, point3(@card, top, width), front_lie.folded_at(:left))
     }
     :back_right_tab => {
-      area = rect(back_x - glue, 2 * card, glue, tab_height)
-      slab(area, point3(w - card, 2 * card, d - glue), back.folded_at(:left))
+      area = rect(@back_x - width, top, width, height)
+      slab(area, point3(@size.x - @card, top, @size.z - width), back_lie.folded_at(:left))
     }
+    else => panic("it isn't a tuck box's tab")
+  }
+}
+
+// How far a tuck flap reaches into the box.
+fn TuckPlan.tuck_depth(self) -> Int { min(longest_tuck, @size.y / 3) }
+
+// A tuck flap runs across the folded box from `left` to `right`, clear of the walls and their tabs.
+fn TuckPlan.tuck_flap(self, flap: Panel) -> Slab {
+  (left, right) = (2 * @card, @front_start + @front_width - @card)
+  (depth, lid) = (@tuck_depth(), @lid_depth())
+  match flap {
     :top_tuck => {
-      start = 2 * card + tuck_width
-      area = rect(back_x + back_end - start, -lid_depth - tuck, tuck_width, tuck)
-      slab(area, point3(start, tuck, card), top.folded_at(:top))
+      area = rect(@back_x + @back_end - right, -lid - depth, right - left, depth)
+      slab(area, point3(right, depth, @card), top_lie.folded_at(:top))
     }
     :bottom_tuck => {
-      area = rect(2 * card - front_left_inset, h + lid_depth, tuck_width, tuck)
-      slab(area, point3(2 * card, h, lid_depth), bottom.folded_at(:bottom))
+      area = rect(left - @front_start, @size.y + lid, right - left, depth)
+      slab(area, point3(left, @size.y, lid), bottom_lie.folded_at(:bottom))
     }
+    else => panic("it isn't a tuck flap")
+  }
+}
+
+// A dust flap stops two thicknesses from the front and the back, clear of the tuck flaps. It
+// reaches `depth` under its lid, which is never as far as the one that's opposite.
+fn TuckPlan.dust_flap(self, flap: Panel) -> Slab {
+  (inset, top, bottom) = (2 * @card, @card, @size.y - @card)
+  (width, depth) = (@size.z - 2 * inset, min(@size.x / 2 - @card, (@size.z + @tuck_depth()) / 2))
+  match flap {
     :top_left_dust => {
-      area = rect(left_x + 2 * card, card - dust, dust_width, dust)
-      slab(area, point3(dust, card, d - 2 * card), left.folded_at(:top))
+      area = rect(@left_x + inset, top - depth, width, depth)
+      slab(area, point3(depth, top, @size.z - inset), left_lie.folded_at(:top))
     }
     :bottom_left_dust => {
-      area = rect(left_x + 2 * card, h - card, dust_width, dust)
-      slab(area, point3(0, h - card, d - 2 * card), left.folded_at(:bottom))
+      area = rect(@left_x + inset, bottom, width, depth)
+      slab(area, point3(0, bottom, @size.z - inset), left_lie.folded_at(:bottom))
     }
     :top_right_dust => {
-      area = rect(right_x + 2 * card, card - dust, dust_width, dust)
-      slab(area, point3(w - dust, card, 2 * card), right.folded_at(:top))
+      area = rect(@right_x + inset, top - depth, width, depth)
+      slab(area, point3(@size.x - depth, top, inset), right_lie.folded_at(:top))
     }
-    else => {
-      area = rect(right_x + 2 * card, h - card, dust_width, dust)
-      slab(area, point3(w, h - card, 2 * card), right.folded_at(:bottom))
+    :bottom_right_dust => {
+      area = rect(@right_x + inset, bottom, width, depth)
+      slab(area, point3(@size.x, bottom, inset), right_lie.folded_at(:bottom))
     }
+    else => panic("it isn't a dust flap")
   }
 }
 
@@ -295,11 +373,13 @@ fn Carton.sleeve_slab(self, panel: Panel) -> Slab {
   (size, card) = (@creased(), @sizing.thickness)
   (w, h, d) = (size.x, size.y, size.z)
   glue = @tab_width(h)
-  (front_top_inset, front_top_gap) = @seam(:front_top_tab, glue)
-  (front_bottom_inset, front_bottom_gap) = @seam(:front_bottom_tab, glue)
-  (back_top_inset, back_top_gap) = @seam(:back_top_tab, glue)
-  (top_depth, bottom_depth) = (d - front_top_inset - back_top_inset, d - card - front_bottom_inset)
-  (top_x, bottom_x) = (-front_top_gap - top_depth, h + front_bottom_gap)
+  front_top = @seam(:front_top_tab, glue)
+  front_bottom = @seam(:front_bottom_tab, glue)
+  back_top = @seam(:back_top_tab, glue)
+
+  // The top and the bottom lose a thickness for each of their tabs. The front starts at zero.
+  (top_depth, bottom_depth) = (d - front_top.inset - back_top.inset, d - card - front_bottom.inset)
+  (top_x, bottom_x) = (-front_top.gap - top_depth, h + front_bottom.gap)
 
   front = Lie { across: :down, down: :left, inward: :back }
   (top, bottom) = (front.folded_at(:left), front.folded_at(:right))
@@ -307,12 +387,14 @@ fn Carton.sleeve_slab(self, panel: Panel) -> Slab {
 
   match panel {
     :front => slab(rect(0, 0, h, w), point3(w, 0, 0), front)
-    :top => slab(rect(top_x, 0, top_depth, w), point3(w, 0, d - back_top_inset), top)
-    :back => slab(rect(top_x - back_top_gap - h, 0, h, w), point3(w, h, d), back)
-    :bottom => slab(rect(bottom_x, 0, bottom_depth, w), point3(w, h, front_bottom_inset), bottom)
+    :top => slab(rect(top_x, 0, top_depth, w), point3(w, 0, d - back_top.inset), top)
+    :back => slab(rect(top_x - back_top.gap - h, 0, h, w), point3(w, h, d), back)
+    :bottom => slab(rect(bottom_x, 0, bottom_depth, w), point3(w, h, front_bottom.inset), bottom)
+    :back_bottom_tab =>
+      slab(rect(bottom_x + bottom_depth, 0, glue, w), point3(w, h, d - card), back)
     :front_top_tab => slab(rect(top_x + top_depth, 0, glue, w), point3(w, 0, card), front)
     :front_bottom_tab => slab(rect(bottom_x - glue, 0, glue, w), point3(w, h - glue, card), front)
     :back_top_tab => slab(rect(top_x - glue, 0, glue, w), point3(w, glue, d - card), back)
-    else => slab(rect(bottom_x + bottom_depth, 0, glue, w), point3(w, h, d - card), back)
+    else => panic("a sleeve has no other panel")
   }
 }
