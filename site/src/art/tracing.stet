@@ -1,6 +1,10 @@
 // Traces a picture of a logo into an outline of one color, which then prints as sharply as text.
+//
+// Each pixel gets a level, which is how much it differs from the background, and a threshold, which
+// depends on the part of the logo that it's in. The outline goes round the pixels whose level is
+// above their threshold.
 import ../geometry/plane { Point, point, rect }
-import ../geometry/shape { Shape, Step, polygon }
+import ../geometry/shape { Shape, polygon }
 
 // A picture is read with this many pixels along its longer side, and traced to a tenth of a pixel.
 pub const picture_size = 600
@@ -18,14 +22,29 @@ pub type TraceError = blank | too_detailed
 
 type Shade = (Int, Int, Int)  // Red, green and blue.
 
-// A pale gray differs from white by this much. A JPEG's ripples usually differ by less.
-const pale = 55
+// A picture is blank unless some pixel has this level. Levels and opacities run from 0 to 255.
+const least_visible_level = 24
 
-// A color or an opacity that's less than this can hardly be seen.
-const least_visible = 24
+// A part needs a pixel with this level to be judged by itself. A pale gray differs from white by
+// this much, and a JPEG's ripples usually differ by less.
+const least_part_level = 55
 
-// How much each pixel differs from the background. One that's past its edge is part of the logo.
-data Picture { width: Int, height: Int, levels: List<Int>, edges: List<Int> }
+// A threshold is this share of the strongest level that it goes by.
+const threshold_percent = 40
+
+// Scaling a clear picture leaves a haze of up to this opacity between its parts.
+const haze_opacity = 16
+
+// A part of a clear picture can hardly be seen unless some pixel has this opacity.
+const least_visible_opacity = 24
+
+// What's no more opaque than this is taken for a shadow.
+const shadow_opacity = 128
+
+// What differs from white by no more than this is pale, whatever else is in the picture.
+const pale_level = 55
+
+data Picture { width: Int, height: Int, levels: List<Int>, thresholds: List<Int> }
 
 // `pixels` has red, green, blue and alpha for each, row by row.
 pub fn trace(width: Int, height: Int, pixels: [u8]) -> Logo {
@@ -37,15 +56,13 @@ pub fn trace(width: Int, height: Int, pixels: [u8]) -> Logo {
   levels = if alphas.has(0) {
     levels_on_clear(width, pixels, alphas)
   } else {
-    shades = flattened(pixels, paper: 255)
-    ground = background(width, shades)
-    shades.map(shade => difference(shade, ground))
+    levels_on_plain(width, pixels)
   }
 
   strongest = levels.max() else 0
-  if strongest < least_visible { fail TraceError.blank }
-  edges = edges_by_part(width, levels, strongest)
-  outlines = Picture { width, height, levels, edges }.outlines()
+  if strongest < least_visible_level { fail TraceError.blank }
+  thresholds = thresholds_by_part(width, levels, strongest)
+  outlines = Picture { width, height, levels, thresholds }.outlines()
   shape = outlines
     .map(points => simplified(points))
     .filter(points => points.size >= 3)
@@ -54,46 +71,71 @@ pub fn trace(width: Int, height: Int, pixels: [u8]) -> Logo {
   Logo.of(shape) else fail TraceError.too_detailed
 }
 
-fn edge_for(strongest: Int) -> Int { strongest * 2 / 5 }
-
-// Each part is judged by its own strongest pixel, so that a faint one isn't lost beside a strong
-// one. Parts spread from their strongest pixels in turn, as far as their own edges. One that meets
-// an earlier part doesn't stand alone, and takes that part's edge. What's less than pale starts no
-// part, and is judged by the whole picture.
-fn edges_by_part(width: Int, levels: [Int], strongest: Int) -> List<Int> {
-  var edges = List<Int?>.filled(levels.size, none), starts = List<Int>()
-  for i, level in levels {
-    if level >= pale { starts.push(i) }
-  }
-
-  starts.sort_by_int(i => -levels[i])
-  for start in starts {
-    if edges[start] is not none { continue }
-    own = edge_for(levels[start])
-    var edge = own, part = List<Int>(), waiting: List<Int> = [start]
-    while waiting.pop() is some(i) {
-      if i < 0 or i >= levels.size or levels[i] <= own { continue }
-      if edges[i] is some(met) {
-        edge = max(edge, met)
-        continue
-      }
-
-      edges[i] = own
-      part.push(i)
-      push_neighbors(edit waiting, width, i)
+// A part is some pixels that are joined up, and whose values are all above its floor. This finds
+// the one that has `start`, and records its floor for each of them in `floors`. It stops at any
+// part that's there already, and then records that one's floor if it's higher.
+fn find_part(start: Int, floor: Int, width: Int, values: [Int], edit floors: [Int?]) -> List<Int> {
+  var pixels = List<Int>(), highest = floor, waiting: List<Int> = [start]
+  while waiting.pop() is some(i) {
+    if i < 0 or i >= values.size or values[i] <= floor { continue }
+    if floors[i] is some(met) {
+      highest = max(highest, met)
+      continue
     }
 
-    for i in part { edges[i] = edge }
+    floors[i] = floor
+    pixels.push(i)
+    waiting.extend([i - width, i + width])
+    if i % width > 0 { waiting.push(i - 1) }
+    if i % width < width - 1 { waiting.push(i + 1) }
   }
 
-  edges.map(edge => edge else edge_for(strongest))
+  if highest > floor {
+    for i in pixels { floors[i] = highest }
+  }
+
+  pixels
 }
 
-// The pixels above and below may be outside the picture.
-fn push_neighbors(edit waiting: List<Int>, width: Int, i: Int) {
-  waiting.extend([i - width, i + width])
-  if i % width > 0 { waiting.push(i - 1) }
-  if i % width < width - 1 { waiting.push(i + 1) }
+// If nothing is clear, the background is the most common color round the border, since a logo may
+// touch the border too.
+fn levels_on_plain(width: Int, pixels: [u8]) -> List<Int> {
+  shades = flattened(pixels, paper: 255)
+  var counts = Map<Shade, Int>()
+  for i, shade in shades {
+    is_on_border = i < width or i >= shades.size - width or i % width == 0 or i % width == width - 1
+    if is_on_border { counts.get_or_insert(shade, 0) += 1 }
+  }
+
+  background = counts.keys().max_by(shade => counts[shade]) else panic("a picture has a border")
+  shades.map(shade => difference(shade, background))
+}
+
+// A clear picture is seen on white, so white that's on a darker color is a hole in it. But a part
+// that's pale all over, such as a white letter, is seen on black. Each part that can be seen at all
+// is made as strong as the rest.
+fn levels_on_clear(width: Int, pixels: [u8], alphas: [Int]) -> List<Int> {
+  var levels = flattened(pixels, paper: 255).map(shade => difference(shade, (255, 255, 255)))
+  on_black = flattened(pixels, paper: 0).map(shade => difference(shade, (0, 0, 0)))
+  pale_up_to = max(pale_level, threshold_for(levels.max() else 0))
+  var floors = List<Int?>.filled(alphas.size, none)
+  for start, alpha in alphas {
+    if alpha <= haze_opacity or floors[start] is not none { continue }
+    part = find_part(start, haze_opacity, width, alphas, edit floors)
+    if part.all(i => alphas[i] < least_visible_opacity) { continue }
+
+    // A light shadow doesn't make a part dark, but a heavier one does, and so may the pixels where
+    // a shadow blends into a white logo's edge. That logo is then traced as its shadow.
+    is_dark = part.any(i => alphas[i] > shadow_opacity and levels[i] > pale_up_to)
+    if not is_dark and part.any(i => on_black[i] > levels[i]) {
+      for i in part { levels[i] = on_black[i] }
+    }
+
+    strongest = part.map(i => levels[i]).max() else panic("a part has a pixel")
+    for i in part { levels[i] = levels[i] * 255 / strongest }
+  }
+
+  levels
 }
 
 // The picture as it looks on paper that's white, at 255, or black, at 0.
@@ -108,73 +150,38 @@ fn flattened(pixels: [u8], paper: Int) -> List<Shade> {
   shades
 }
 
-// A clear picture is seen on white, so white that's on a darker color is a hole in it. But a part
-// that's pale all over, such as a white letter, is seen on black. Each part that can be seen at all
-// is made as strong as the rest.
-fn levels_on_clear(width: Int, pixels: [u8], alphas: [Int]) -> List<Int> {
-  var levels = flattened(pixels, paper: 255).map(shade => difference(shade, (255, 255, 255)))
-  on_black = flattened(pixels, paper: 0).map(shade => difference(shade, (0, 0, 0)))
-  darkest = levels.max() else 0
-  for part in separate_parts(width, alphas) {
-    if part.all(i => alphas[i] < least_visible) { continue }
-
-    // A shadow can be seen through, so it doesn't make a part dark.
-    is_dark = part.any(i => alphas[i] > 128 and levels[i] > max(pale, edge_for(darkest)))
-    if not is_dark and part.any(i => on_black[i] > levels[i]) {
-      for i in part { levels[i] = on_black[i] }
-    }
-
-    strongest = part.map(i => levels[i]).max() else panic("a part has a pixel")
-    for i in part { levels[i] = levels[i] * 255 / strongest }
-  }
-
-  levels
-}
-
-// The pixels of each part of the picture that has clear ones all round it. Scaling a picture leaves
-// a faint haze between its parts, which doesn't join them.
-fn separate_parts(width: Int, alphas: [Int]) -> List<List<Int>> {
-  var parts = List<List<Int>>(), is_left = alphas.map(alpha => alpha > 16)
-  for start in 0..alphas.size {
-    if not is_left[start] { continue }
-    var part = List<Int>(), waiting: List<Int> = [start]
-    while waiting.pop() is some(i) {
-      if i < 0 or i >= alphas.size or not is_left[i] { continue }
-      is_left[i] = false
-      part.push(i)
-      push_neighbors(edit waiting, width, i)
-    }
-
-    parts.push(part)
-  }
-
-  parts
-}
-
-// If nothing is clear, the background is the most common color round the edge, since a logo may
-// touch the edge too.
-fn background(width: Int, shades: [Shade]) -> Shade {
-  var counts = Map<Shade, Int>()
-  for i, shade in shades {
-    is_on_edge = i < width or i >= shades.size - width or i % width == 0 or i % width == width - 1
-    if is_on_edge { counts.get_or_insert(shade, 0) += 1 }
-  }
-
-  counts.keys().max_by(shade => counts[shade]) else panic("a picture has an edge")
-}
-
 fn difference(a: Shade, b: Shade) -> Int {
   max((a.0 - b.0).abs(), max((a.1 - b.1).abs(), (a.2 - b.2).abs()))
+}
+
+fn threshold_for(strongest: Int) -> Int { strongest * threshold_percent / 100 }
+
+// Each part's threshold goes by its own strongest pixel, so that a faint one isn't lost beside a
+// strong one. The strongest are found first, so one that doesn't stand alone takes the threshold of
+// the one that it touches. What's in no part goes by the whole picture.
+fn thresholds_by_part(width: Int, levels: [Int], strongest: Int) -> List<Int> {
+  var floors = List<Int?>.filled(levels.size, none), starts = List<Int>()
+  for i, level in levels {
+    if level >= least_part_level { starts.push(i) }
+  }
+
+  starts.sort_by_int(i => -levels[i])
+  for start in starts {
+    if floors[start] is not none { continue }
+    _ = find_part(start, threshold_for(levels[start]), width, levels, edit floors)
+  }
+
+  floors.map(floor => floor else threshold_for(strongest))
 }
 
 fn Picture.level(self, at: Point) -> Int {
   if 0 <= at.x < @width and 0 <= at.y < @height { @levels[at.y * @width + at.x] } else { 0 }
 }
 
-fn Picture.edge(self, at: Point) -> Int { @edges[at.y * @width + at.x] }
+fn Picture.threshold(self, at: Point) -> Int { @thresholds[at.y * @width + at.x] }
 
-// Outside the picture there's no edge to look up, and the level is 0.
-fn Picture.is_inked(self, at: Point) -> Bool { @level(at) > 0 and @level(at) > @edge(at) }
+// Outside the picture there's no threshold to look up, and the level is 0.
+fn Picture.is_inked(self, at: Point) -> Bool { @level(at) > 0 and @level(at) > @threshold(at) }
 
 // This is marching squares. An outline passes between each inked pixel and a bare one beside it,
 // and `next` leads from each such pair to the following one. Holes come out the other way round.
@@ -211,7 +218,7 @@ fn Picture.link_square(self, x: Int, y: Int, edit next: Map<(Point, Point), (Poi
 
 // A soft pixel moves the outline part of the way, which is what keeps a curve smooth.
 fn Picture.crossing(self, inked: Point, bare: Point) -> Point {
-  way = steps_a_pixel * (@level(inked) - @edge(inked)) / (@level(inked) - @level(bare))
+  way = steps_a_pixel * (@level(inked) - @threshold(inked)) / (@level(inked) - @level(bare))
   point(
     inked.x * steps_a_pixel + (bare.x - inked.x) * way,
     inked.y * steps_a_pixel + (bare.y - inked.y) * way,
