@@ -1,4 +1,4 @@
-// Draws sessions in two tabs, and checks the designs that are kept against a plain list.
+// Draws sessions in two tabs, and checks the earlier designs against a plain list.
 import json
 import random
 import test_tabs { wait }
@@ -12,7 +12,7 @@ type Step = start_blank | start_example | open_a_file | open_earlier | undo | re
 
 test "a design that's replaced, by any means, can be had back until five others are kept" {
   set_time_limit(120s)
-  var rng = random.new(each(1, 2, 3)), replaced = List<Design>()
+  var rng = random.new(each(1, 2, 3)), earlier = List<Design>()
   tabs = [open_still(), open_still()]
   for _ in 0..30 {
     tab = tabs[rng.below(2)]
@@ -31,9 +31,9 @@ test "a design that's replaced, by any means, can be had back until five others 
         wait(100ms)
       }
       :open_earlier => {
-        kept = latest_five(replaced)
-        if kept.is_empty() { continue }
-        wanted = copy kept[rng.below(kept.size)]
+        listed = latest_five(earlier)
+        if listed.is_empty() { continue }
+        wanted = copy listed[rng.below(listed.size)]
         choose(tab, "Earlier designs")
         tab.click(caption(wanted))
       }
@@ -43,19 +43,19 @@ test "a design that's replaced, by any means, can be had back until five others 
 
     if step is not (:undo | :reload) {
       expect design_on_screen(tab) == wanted
-      replaced.push(before)
+      earlier.push(before)
     }
 
-    expect earlier_designs(tabs[rng.below(2)]) == latest_five(replaced).map(caption)
+    expect earlier_designs(tabs[rng.below(2)]) == latest_five(earlier).map(caption)
   }
 
   // Otherwise the session was too tame to fill the list.
-  expect latest_five(replaced).size == 5
+  expect latest_five(earlier).size == 5
 }
 
-fn latest_five(replaced: [Design]) -> List<Design> {
+fn latest_five(earlier: [Design]) -> List<Design> {
   var found = List<Design>()
-  for design in replaced.reversed() {
+  for design in earlier.reversed() {
     if design == samples.example() or design == samples.blank() { continue }
     if found.size < 5 and not found.has(design) { found.push(design) }
   }

@@ -1,24 +1,13 @@
 // The design that's being worked on, and its history. It's saved in the browser at each change.
-import json
 import storage
 import extra/undo
 import ./design/design { Design }
-import ./design/keeping
 import ./design/samples
 
-const design_key = "design"
-
-// A slot copies a text that it can't read to this key, before it saves over it.
-const unread_key = "design.unread"
+pub const design_key = "design"
 
 // Undo would erase another tab's work, so a change from there clears the history.
 live saved = storage.slot(design_key, samples.example(), on.outside_change: @history.clear())
-
-live replaced = storage.slot("replaced-designs", List<Design>())
-
-// The text of a saved design that couldn't be read, until that's dismissed.
-pub var unread: Text? = find_unread()
-live other_tabs = storage.watch(design_key, on.outside_change: @unread = find_unread())
 
 var history = undo.History<Design>.new(max_steps: 200)
 
@@ -33,7 +22,6 @@ pub live sizing = @design.sizing
 pub live carton = @design.carton()
 pub live scheme = @design.scheme
 pub live serial = @design.run.serial(min(@shown_box, @design.run.count - 1))
-pub live kept: List<Design> = @replaced.value
 pub live can_undo = @history.can_undo()
 pub live can_redo = @history.can_redo()
 
@@ -58,35 +46,13 @@ action end_burst_soon() {
 }
 
 pub fn undo() {
-  var earlier = copy @design
-  if @history.undo(edit earlier) { @saved.set(earlier) }
+  var undone = copy @design
+  if @history.undo(edit undone) { @saved.set(undone) }
   @burst = none
 }
 
 pub fn redo() {
-  var later = copy @design
-  if @history.redo(edit later) { @saved.set(later) }
+  var redone = copy @design
+  if @history.redo(edit redone) { @saved.set(redone) }
   @burst = none
-}
-
-// Keeps the design, which is about to be replaced. Returns false if the browser wouldn't store it.
-pub fn keep() -> Bool {
-  current = copy @design
-  if keeping.is_untouched(current) { return true }
-  @replaced.change(designs => designs = keeping.with_newest(designs, current))
-  not @replaced.has_failed
-}
-
-fn unreadable_design() -> Text? {
-  text = try Storage.get(:local, design_key)
-  if json.try_decode<Design>(text) is none { text } else { none }
-}
-
-fn find_unread() -> Text? { unreadable_design() else Storage.get(:local, unread_key) }
-
-// The design on screen is saved over it, or a reload would report it again.
-pub fn dismiss_unread() {
-  if unreadable_design() is not none { _ = Storage.set(:local, design_key, json.encode(@design)) }
-  _ = Storage.set(:local, unread_key, none)
-  @unread = none
 }

@@ -1,4 +1,4 @@
-// Starts a new design, goes back to an earlier one, or keeps one in a file.
+// Starts a new design, goes back to an earlier one, or saves one as a file.
 import icons { Icon }
 import json
 import uploads
@@ -6,8 +6,9 @@ import widgets/dialog
 import widgets/menus { Menu, MenuItem }
 import widgets/toasts
 import ../design/design { Design }
-import ../design/keeping { most_kept }
+import ../design/earlier_list { most_earlier }
 import ../design/samples
+import ../earlier
 import ../editor
 import ../files/names { design_file }
 import ../geometry/plane { in_mm }
@@ -50,14 +51,14 @@ view EarlierDialog(on.choose: Design, on.close) {
       <hgroup>
         <h2>"Earlier designs"</h2>
         <p>
-          "Starting or opening a design keeps the one that it replaces. The last {most_kept} are here, newest first."
+          "Starting or opening a design keeps the one that it replaces. The last {most_earlier} are here, newest first."
         </p>
       </hgroup>
-      if studio.kept.is_empty() {
+      if earlier.designs.is_empty() {
         <p class="empty">"There are none."</p>
       } else {
         <ul class="earlier stack">
-          for i, design in studio.kept key i {
+          for i, design in earlier.designs key i {
             size = design.sizing
             <li>
               <button on.click={on.choose(design)}>
@@ -92,7 +93,7 @@ action start_from(other: Design) {
   queue if running
 
   await editor.finish_entry()
-  if not studio.keep() {
+  if not earlier.add_current() {
     goes_on = await dialog.confirm(
       "This browser couldn't keep your design",
       detail: "Its storage is full or turned off.",

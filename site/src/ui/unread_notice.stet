@@ -1,8 +1,8 @@
 // Says that the saved design couldn't be read, and offers what was saved.
-import ../studio
+import ../unread
 
 pub view UnreadNotice() {
-  text = studio.unread else return
+  text = unread.text else return
 
   <div class="unread alert warning" role="alert">
     <p>
@@ -13,6 +13,6 @@ pub view UnreadNotice() {
     >
       "Download what was saved"
     </button>
-    <button class="ghost" on.click={studio.dismiss_unread()}>"Dismiss"</button>
+    <button class="ghost" on.click={unread.dismiss()}>"Dismiss"</button>
   </div>
 }

@@ -1,5 +1,6 @@
 import json
 import test_tabs { BrowserTab, becomes_true, css, wait }
+import ./design/samples
 import ./page_helpers { enter, open_still }
 
 with test_tabs
