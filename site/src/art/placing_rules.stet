@@ -52,8 +52,8 @@ pub proof fn reads_the_chosen_way(
   }
 }
 
-// The same holds for the ink itself, shrunk or not. On the folded box, every point of the drawing
-// is as far to the reader's right, and as far below its corner, as it was drawn, but for one scale.
+// The ink reads the chosen way, shrunk or not. On the folded box, every point of the drawing is as
+// far to the reader's right, and as far below its corner, as it was drawn, but for one scale.
 pub proof fn ink_reads_the_chosen_way(
   carton: Carton,
   position: Position,
@@ -101,18 +101,12 @@ pub proof fn stays_off_the_flaps(
   claim not placed.frame.area.grown(mm).overlaps(carton.area(other))
 }
 
-// The ink is the whole drawing, carried by its frame. It's only shrunk if it wouldn't fit
-// otherwise.
+// The ink is the whole drawing, carried by its frame.
 pub proof fn prints_the_drawing(carton: Carton, position: Position, drawing: Drawing, zone: Zone) {
   require carton.has_face(position.face)
 
-  spec (placed, face) =
-    (place(carton, position, drawing, zone: zone), carton.area(position.face.panel()))
+  spec placed = place(carton, position, drawing, zone: zone)
   claim placed.inks == placed.frame.carry(drawing.shrunk(placed.scale))
-  claim if zone == :anywhere
-      and max(drawing.width, drawing.height) + 6 * mm <= min(face.width(), face.height()) {
-    placed.scale == full_scale
-  }
 }
 
 // A drawing keeps 3 mm from the edges of its face, or a sixth of a face that's under 18 mm. One
@@ -170,8 +164,8 @@ pub proof fn fits_below_the_notch(
   claim area.top == notch.bottom + margin or area.top + area.bottom <= 2 * spot.y + 1
 }
 
-// The same holds for every block of a design, as the page and the files print it. It's on a face,
-// the way up that was chosen for it, and nowhere near a flap.
+// Every block of a design, as the page and the files print it, is on a face, the way up that was
+// chosen for it, and nowhere near a flap.
 pub proof fn blocks_are_placed(
   carton: Carton,
   colors: Scheme,

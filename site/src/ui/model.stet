@@ -21,7 +21,7 @@ pub view Model() {
     <div class="space">
       for panel in studio.carton.panels() { <Card panel={panel}/> }
       for face in Face.all if @shows_product {
-        <Placed plate={viewer.scene.product_plate(face)}><div class="product"></div></Placed>
+        <OnPlate plate={viewer.scene.product_plate(face)}><div class="product"></div></OnPlate>
       }
     </div>
   </div>
@@ -37,7 +37,7 @@ view Card(panel: Panel) {
     []
   }
 
-  <Placed plate={viewer.scene.plate(panel)}>
+  <OnPlate plate={viewer.scene.plate(panel)}>
     <svg
       viewBox={studio.carton.area(panel).view_box()}
       preserveAspectRatio="none"
@@ -54,7 +54,7 @@ view Card(panel: Panel) {
       </g>
       <path class="rim" d={@outline}/>
     </svg>
-  </Placed>
+  </OnPlate>
 }
 
 // Shows the margin that blocks keep, and the center lines that one has snapped to.
@@ -80,8 +80,9 @@ view Guides(target: Position) {
   }
 }
 
-// CSS has z toward the eye, so every term that mixes z with x or y changes its sign.
-view Placed(plate: Plate, children: view()) {
+// Draws its children on a plate of the scene. CSS has z toward the eye, so every term that mixes z
+// with x or y changes its sign.
+view OnPlate(plate: Plate, children: view()) {
   scale = plate.scale()
   corner = plate.pose.transform_point(on_sheet(point(plate.area.left, plate.area.top)))
   axes = plate.pose.linear
