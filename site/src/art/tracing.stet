@@ -52,7 +52,7 @@ pub fn trace(width: Int, height: Int, pixels: [u8]) -> Logo {
     and 0 < height <= picture_size
     and pixels.size == 4 * width * height
 
-  alphas = pixels.chunks(4).list().map(pixel => Int(pixel[3]))
+  alphas = List.filled_by(width * height, i => Int(pixels[4 * i + 3]))
   levels = if alphas.has(0) {
     levels_on_clear(width, pixels, alphas)
   } else {
@@ -74,7 +74,13 @@ pub fn trace(width: Int, height: Int, pixels: [u8]) -> Logo {
 // A part is some pixels that are joined up, and whose values are all above its floor. This finds
 // the one that has `start`, and records its floor for each of them in `floors`. It stops at any
 // part that's there already, and then records that one's floor if it's higher.
-fn find_part(start: Int, floor: Int, width: Int, values: [Int], edit floors: [Int?]) -> List<Int> {
+fn find_part(
+  start: Int,
+  floor: Int,
+  width: Int,
+  values: [Int],
+  edit floors: List<Int?>,
+) -> List<Int> {
   var pixels = List<Int>(), highest = floor, waiting: List<Int> = [start]
   while waiting.pop() is some(i) {
     if i < 0 or i >= values.size or values[i] <= floor { continue }
