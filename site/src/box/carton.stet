@@ -39,7 +39,12 @@ pub fn Sizing.carton(self, split: Split) -> Carton { Carton { sizing: self, spli
 
 pub fn Carton.has(self, panel: Panel) -> Bool { @sizing.style.has(panel) and @split.has(panel) }
 
-pub fn Carton.has_face(self, face: Face) -> Bool { @sizing.style.has(face.panel()) }
+pub fn Carton.has_face(self, face: Face) -> Bool {
+  // The proofs about faces require this, so it mustn't leave any out.
+  claim result == (@sizing.style == :tuck or face is not :left | :right)
+
+  @sizing.style.has(face.panel())
+}
 
 pub fn Carton.panels(self) -> List<Panel> { Panel.all.filter(panel => @has(panel)) }
 
