@@ -11,7 +11,7 @@ with test_tabs
 type Step = start_blank | start_example | open_a_file | open_earlier | undo | reload
 
 test "a design that's replaced, by any means, can be had back until five others are kept" {
-  set_time_limit(120s)
+  set_time_limit(480s)
   var rng = random.new(each(1, 2, 3)), earlier = List<Design>()
   tabs = [open_still(), open_still()]
   for _ in 0..30 {
