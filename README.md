@@ -92,19 +92,22 @@ any face, and click it to change its text, its size and its way up.
 
 It's proved that every block is the chosen way up on the folded box and isn't mirrored, and that
 nudging it or finding it a free spot doesn't turn it. All of its ink is inside its face's margin and
-at least 1 mm from every other panel, and no card is in front of that face. It's shrunk no more than
-its face requires, and each piece's artwork has every block on its faces, whole. It's only tested
-that a block is drawn upright with what you chose, and that the controls set and keep its way up.
+at least 1 mm from every other panel, and no card is in front of that face. One that has its whole
+face is shrunk no more than it has to be, and each piece's artwork has every block on its faces,
+whole. It's only tested that a block is drawn upright with what you chose, and that the controls set
+and keep its way up.
 
 ### Logos
 
 - A logo comes from a PNG, a JPEG or a WebP, and is traced in one color, at 600 pixels along its
-  longer side. The design keeps the outline, so a logo that it already has never changes.
+  longer side. Give it a clear background, or else a plain one with a margin. The design keeps the
+  outline, so a logo that it already has never changes.
 - On a clear background, a part that stands alone is printed whatever its shade. What's clear is
   never printed, and a part that's less than a tenth opaque (24 in 255) counts as clear.
 - If no pixel is clear, the background is the most common color round the picture's border. A part
   that stands alone is then printed if its red, green or blue differs from that by at least 55 in
-  255, as #c8c8c8 does from white. A fainter one is printed only if the whole logo is faint.
+  255, as #c8c8c8 does from white, however strong the other parts are. A fainter one is printed only
+  if the whole logo is faint.
 
 Tracing is only tested, and it has these limits:
 
@@ -157,7 +160,7 @@ doesn't move. The curve is only tested, and so are which way a block goes and it
   ever scaled.
 - When there are several pieces, each needs 5 mm more above it, for a caption such as "WREN-0002,
   piece 1 of 2". That's outside the bleed and at least 5 mm inside the paper. "Above" is as the flat
-  pattern shows it, so a sleeve's caption is beyond an open end.
+  pattern shows it, so a sleeve's caption is beyond an open end. A box in one piece has none.
 - Seams run only along the corners between walls, and lids and flaps stay on their walls. Blocks
   keep their face, their place and their way up. The pieces are numbered in this order:
 
